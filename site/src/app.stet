@@ -1,0 +1,5 @@
+view Page() {
+  <main class="flow">
+    <h1>"Everyone in the Slideshow"</h1>
+  </main>
+}

@@ -1,0 +1,26 @@
+// Ten seconds at 120 beats a minute, whose first beat comes 0.3 seconds in.
+const song = Music { length: 10 * second, beat_length: 500_000, first_beat: 300_000 }
+
+test "the grid covers the music from its start to its end" {
+  expect song.beats() == 19
+  expect [0, 1, 2, 18, 19].map(line => song.time_of(line))
+    == [0, 800_000, 1_300_000, 9_300_000, 10_000_000]
+}
+
+test "a time belongs to the beat that's playing" {
+  expect [0, 799_999, 800_000, 9_900_000, 10_000_000].map(time => song.beat_at(time))
+    == [0, 0, 1, 18, 18]
+}
+
+test "a tempo is turned into the length of a beat" {
+  expect beat_length_at(120.0) == 500_000
+  expect beat_length_at(92.5) == 648_649
+  expect [0.0, -60.0, 39.9, 240.1].all(tempo => beat_length_at(tempo) is none)
+  expect song.tempo() == 120.0
+}
+
+test "music needs room for a beat, and lasts an hour at most" {
+  expect Music.of(second, 500_000, first_beat: 500_000) is not none
+  expect Music.of(second, 500_000, first_beat: 500_001) is none
+  expect Music.of(3601 * second, 500_000) is none
+}

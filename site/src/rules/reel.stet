@@ -1,0 +1,201 @@
+// The slides in order. Their lengths are counted in whole beats, so a cut can't fall anywhere else.
+import json { Json }
+import ./music { Music }
+
+pub type PhotoId = Int
+pub type Beats = Int where it >= 1
+
+// A slide with no photo is the title card, which fills the music until there's a photo to show.
+pub data Slide { photo: PhotoId?, beats: Beats }
+
+pub type Reel { pub readonly slides: List<Slide>, pub readonly beats: Beats }
+  // The slides fill the music exactly.
+  claim @slides.sum(slide => slide.beats) == @beats
+  claim 1 <= @slides.size <= @beats
+  // No photo is shown twice.
+  // allow(slow-guard): a show has hundreds of slides at most, and is read from its owner's file.
+  claim every i, a in @slides {
+    every j, b in @slides { i == j or a.photo != b.photo }
+  }
+
+pub Reel is Json
+
+// Every slide needs at least one beat.
+pub data TooFewBeats {}
+
+pub fn Reel.new(beats: Beats) -> Reel { Reel { slides: [Slide { photo: none, beats }], beats } }
+
+pub fn Reel.has(self, photo: PhotoId) -> Bool { @slides.any(slide => slide.photo == photo) }
+
+pub fn Reel.position_of(self, photo: PhotoId?) -> Size? {
+  @slides.find_where(slide => slide.photo == photo)
+}
+
+// The line of the grid that a slide starts on. The one after the last slide is the music's end.
+pub fn Reel.start_of(self, position: Size) -> Int {
+  require position <= @slides.size
+
+  @slides[..position].sum(slide => slide.beats)
+}
+
+// The position of the slide that's on screen during this beat.
+pub fn Reel.position_at(self, beat: Int) -> Size {
+  claim result < @slides.size
+  claim if 0 <= beat < @beats { @start_of(result) <= beat < @start_of(result + 1) }
+
+  var end = 0
+  for position, slide in @slides {
+    end += slide.beats
+    if beat < end { return position }
+  }
+
+  @slides.size - 1
+}
+
+// How long a slide is on screen, in microseconds.
+pub fn Reel.time_on_screen(self, position: Size, music: Music) -> Int {
+  require position < @slides.size
+
+  music.time_of(@start_of(position + 1)) - music.time_of(@start_of(position))
+}
+
+pub spec fn has_same_photos(a: Reel, b: Reel) -> Bool {
+  a.slides.size == b.slides.size
+    and every i in 0..a.slides.size { a.slides[i].photo == b.slides[i].photo }
+}
+
+// Moves the cut after a slide, as far as it can go while both of its slides keep a beat.
+pub fn Reel.move_cut(edit self, position: Size, distance: Int) {
+  require position + 1 < @slides.size
+  claim @beats == old @beats and has_same_photos(self, old self)
+  claim every i in 0..@slides.size {
+    i == position or i == position + 1 or @slides[i] == old @slides[i]
+  }
+
+  claim if -(old @slides[position].beats) < distance < old @slides[position + 1].beats {
+    @slides[position].beats == old @slides[position].beats + distance
+  }
+
+  moved = distance.clamp(1 - @slides[position].beats, @slides[position + 1].beats - 1)
+  @slides[position].beats += moved
+  @slides[position + 1].beats -= moved
+}
+
+// Shows another photo on a slide, between the same cuts.
+pub fn Reel.replace(edit self, position: Size, photo: PhotoId) {
+  require position < @slides.size and not @has(photo)
+
+  @slides[position].photo = photo
+}
+
+// Adds a slide, which takes half the beats of the slide that can best spare them.
+pub fn Reel.insert(edit self, position: Size, photo: PhotoId) {
+  require position <= @slides.size and not @has(photo)
+  claim @beats == old @beats
+  claim fails == (old @slides.size == @beats)
+  claim if fails { identical(self, old self) } else { @slides[position].photo == photo }
+  claim every id: PhotoId { id == photo or @has(id) == old @has(id) }
+
+  if @slides.size == @beats { fail TooFewBeats {} }
+  donor = @donor_near(position)
+  beats = @slides[donor].beats / 2
+  @slides[donor].beats -= beats
+  @slides.insert(position, Slide { photo, beats })
+}
+
+// The longest slide, and of those the nearest, so that few other cuts move.
+fn Reel.donor_near(self, position: Size) -> Size {
+  claim result < @slides.size
+  claim every slide in @slides { slide.beats <= @slides[result].beats }
+
+  var best: Size = 0
+  for i, slide in @slides {
+    is_nearer = (i - position).abs() < (best - position).abs()
+    if slide.beats > @slides[best].beats or (slide.beats == @slides[best].beats and is_nearer) {
+      best = i
+    }
+  }
+
+  best
+}
+
+// Takes a slide out, and gives its beats to a neighbor. The only slide becomes the title card.
+pub fn Reel.remove(edit self, position: Size) {
+  require position < @slides.size
+  claim @beats == old @beats
+  claim every id: PhotoId {
+    @has(id) == (old @has(id) and old @slides[position].photo != id)
+  }
+
+  if @slides.size == 1 {
+    @slides[0].photo = none
+    return
+  }
+
+  removed = @slides.remove(position)
+  @slides[max(position - 1, 0)].beats += removed.beats
+}
+
+// A slide keeps its length as it moves.
+pub fn Reel.move(edit self, from: Size, to: Size) {
+  require from < @slides.size and to < @slides.size
+  claim @beats == old @beats and @slides[to] == old @slides[from]
+  claim every id: PhotoId { @has(id) == old @has(id) }
+
+  slide = @slides.remove(from)
+  @slides.insert(to, slide)
+}
+
+// Gives every slide the same length, to within a beat.
+pub fn Reel.even_out(edit self) {
+  claim @beats == old @beats and has_same_photos(self, old self)
+
+  count = @slides.size
+  @recut(@beats, List.filled_by(count, i => (i + 1) * @beats / count))
+}
+
+// Stretches or squeezes the slides to fill other music, keeping their proportions where it can.
+pub fn Reel.fit(edit self, beats: Beats) {
+  claim fails == (beats < old @slides.size)
+  claim if fails { identical(self, old self) } else { @beats == beats }
+  claim has_same_photos(self, old self)
+
+  if beats < @slides.size { fail TooFewBeats {} }
+  ends = List.filled_by(@slides.size, i => (@start_of(i + 1) * beats + @beats / 2) / @beats)
+  @recut(beats, ends)
+}
+
+// Ends each slide as near to its wanted line as leaves a beat for every slide.
+fn Reel.recut(edit self, beats: Beats, wanted_ends: [Int]) {
+  require wanted_ends.size == @slides.size <= beats
+  claim @beats == beats and has_same_photos(self, old self)
+
+  var slides = List<Slide>(), start = 0
+  for i, slide in @slides {
+    invariant slides.size == i and slides.sum(it => it.beats) == start
+    invariant start <= beats - (@slides.size - i) and (i < @slides.size or start == beats)
+    invariant every done in 0..i { slides[done].photo == @slides[done].photo }
+
+    slides_after = @slides.size - 1 - i
+    wanted = if slides_after == 0 { beats } else { wanted_ends[i] }
+    end = wanted.clamp(start + 1, beats - slides_after)
+    slides.push(Slide { photo: slide.photo, beats: end - start })
+    start = end
+  }
+
+  self = Reel { slides, beats }
+}
+
+// In real time, the slides run from the start of the music to its end, with every cut on a beat.
+pub proof fn slides_fill_the_music(reel: Reel, music: Music) {
+  require reel.beats == music.beats()
+  claim music.time_of(reel.start_of(0)) == 0
+  claim music.time_of(reel.start_of(reel.slides.size)) == music.length
+  claim every cut in 1..reel.slides.size {
+    music.time_of(reel.start_of(cut)) == music.first_beat + reel.start_of(cut) * music.beat_length
+  }
+
+  claim every position in 0..reel.slides.size {
+    reel.time_on_screen(position, music) >= music.beat_length
+  }
+}

@@ -1,0 +1,37 @@
+// Three generations, with one person in each household.
+fn three_generations() -> Family {
+  var family = Family()
+  for id, parent in [none, some(0), some(1)] {
+    family.put_household(id, Household { name: "House {id}", parent })
+    family.put_person(10 + id, Person { name: "Person {id}", household: id })
+  }
+
+  family
+}
+
+test "a household can't descend from itself or from its own descendants" {
+  family = three_generations()
+  expect family.ancestors(2) == [1, 0]
+  expect family.can_descend_from(2, 0)
+  expect not family.can_descend_from(0, 2) and not family.can_descend_from(1, 1)
+}
+
+test "households that descend from each other are both put at the top" {
+  var family = three_generations()
+  family.put_household(0, Household { name: "House 0", parent: 1 })
+  expect family.parent_of(0) is none and family.parent_of(1) is none
+  expect family.parent_of(2) == 1
+}
+
+test "removing a household removes its members, and moves its children up" {
+  var family = three_generations()
+  family.remove_household(1)
+  expect family.people.keys() == [10, 12]
+  expect family.parent_of(2) == 0
+}
+
+test "nobody joins a household that isn't there" {
+  var family = three_generations()
+  family.put_person(unused_id(family.people), Person { name: "Stray", household: 7 })
+  expect family.people.size == 3
+}

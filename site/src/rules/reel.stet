@@ -83,14 +83,14 @@ pub fn Reel.move_cut(edit self, position: Size, distance: Int) {
 
 // Shows another photo on a slide, between the same cuts.
 pub fn Reel.replace(edit self, position: Size, photo: PhotoId) {
-  require position < @slides.size and not @has(photo)
+  proved require position < @slides.size and not @has(photo)
 
   @slides[position].photo = photo
 }
 
 // Adds a slide, which takes half the beats of the slide that can best spare them.
 pub fn Reel.insert(edit self, position: Size, photo: PhotoId) {
-  require position <= @slides.size and not @has(photo)
+  proved require position <= @slides.size and not @has(photo)
   claim @beats == old @beats
   claim fails == (old @slides.size == @beats)
   claim if fails { identical(self, old self) } else { @slides[position].photo == photo }

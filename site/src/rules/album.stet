@@ -1,0 +1,152 @@
+// The whole document: the family, its photos, the music and the slides. Other files can change it
+// only through the functions here, so no handler can break the claims below.
+import json { Json }
+import ./family { Family, Household, HouseholdId, Person, PersonId }
+import ./music { Music }
+import ./photo { Photo }
+import ./reel { PhotoId, Reel }
+
+pub type Album {
+  pub title: Text,
+  pub readonly music: Music,
+  pub readonly reel: Reel,
+  pub readonly family: Family = Family(),
+  pub readonly photos: Map<PhotoId, Photo> = Map(),
+}
+  // The reel fills its beats exactly, and those are the beats of this music.
+  claim @reel.beats == @music.beats()
+  // A slide never shows a photo that was deleted.
+  claim every slide in @reel.slides {
+    if slide.photo is some(id) { @photos.has(id) }
+  }
+  // Someone who was removed from the family doesn't go on crowding a picture.
+  claim every _, listed in @photos {
+    every person in listed.people { @family.people.has(person) }
+  }
+
+pub Album is Json
+
+pub fn Album.new(title: Str, music: Music) -> Album {
+  Album { title, music, reel: Reel(music.beats()) }
+}
+
+// The title card, which has no photo, has nobody in it.
+pub fn Album.people_in(self, photo: PhotoId?) -> Set<PersonId> {
+  @photos.get(photo else return Set())?.people else Set()
+}
+
+pub fn Album.caption_of(self, photo: PhotoId?) -> Text {
+  @photos.get(photo else return "Title card")?.caption else "A photo"
+}
+
+pub fn Album.is_pinned(self, photo: PhotoId?) -> Bool {
+  @photos.get(photo else return false)?.is_pinned else false
+}
+
+// Whether the person is on any slide.
+pub fn Album.shows(self, person: PersonId) -> Bool {
+  @reel.slides.any(slide => @people_in(slide.photo).has(person))
+}
+
+pub fn Album.set_music(edit self, music: Music) {
+  claim fails == (music.beats() < old @reel.slides.size)
+  claim if fails { identical(self, old self) } else { @music == music }
+  claim reel.has_same_photos(@reel, old @reel)
+
+  @reel.fit(music.beats())
+  @music = music
+}
+
+// Moves the cut at the end of this photo's slide. The last slide has none.
+pub fn Album.move_cut(edit self, photo: PhotoId?, distance: Int) {
+  position = @reel.position_of(photo) else return
+  if position + 1 < @reel.slides.size { @reel.move_cut(position, distance) }
+}
+
+pub fn Album.even_out(edit self) { @reel.even_out() }
+
+pub fn Album.move_slide(edit self, photo: PhotoId?, to: Size) {
+  from = @reel.position_of(photo) else return
+  if to < @reel.slides.size { @reel.move(from, to) }
+}
+
+fn Album.date_order(self, photo: PhotoId?) -> Int {
+  @photos.get(photo else return Int.max_value())?.date_order() else Int.max_value()
+}
+
+pub fn Album.sort_by_date(edit self) {
+  in_order = @reel.slides.map(slide => slide.photo).sorted_by(photo => @date_order(photo))
+  for position, photo in in_order { @move_slide(photo, position) }
+}
+
+// Gives a photo a slide, before the first one that was taken later.
+pub fn Album.put_in_show(edit self, photo: PhotoId) {
+  claim if succeeds and @photos.has(photo) { @reel.has(photo) }
+  claim every id: PhotoId { id == photo or @reel.has(id) == old @reel.has(id) }
+
+  if @reel.has(photo) or not @photos.has(photo) { return }
+  if @reel.position_of(none) is some(title_card) { return @reel.replace(title_card, photo) }
+
+  later = @reel.slides.find_where(slide => @date_order(slide.photo) > @date_order(photo))
+  @reel.insert(later else @reel.slides.size, photo)
+}
+
+// A pinned photo stays until it's unpinned.
+pub fn Album.take_out_of_show(edit self, photo: PhotoId) {
+  claim @reel.has(photo) == (old @reel.has(photo) and @is_pinned(photo))
+
+  if @is_pinned(photo) { return }
+  @reel.remove(@reel.position_of(photo) else return)
+}
+
+pub fn Album.replace_slide(edit self, position: Size, photo: PhotoId) {
+  proved require position < @reel.slides.size and @photos.has(photo) and not @reel.has(photo)
+
+  @reel.replace(position, photo)
+}
+
+pub fn Album.set_pinned(edit self, photo: PhotoId, is_pinned: Bool) {
+  if edit @photos.get(photo) is some(found) { found.is_pinned = is_pinned }
+}
+
+// Adds or replaces a photo, leaving out anyone who's no longer in the family.
+pub fn Album.put_photo(edit self, id: PhotoId, take photo: Photo) {
+  photo.people.retain(person => @family.people.has(person))
+  @photos[id] = photo
+}
+
+pub fn Album.delete_photo(edit self, id: PhotoId) {
+  if @reel.position_of(id) is some(position) { @reel.remove(position) }
+  @photos.retain((other, _) => other != id)
+}
+
+pub fn Album.put_household(edit self, id: HouseholdId, household: Household) {
+  @family.put_household(id, household)
+}
+
+pub fn Album.put_person(edit self, id: PersonId, person: Person) { @family.put_person(id, person) }
+
+pub fn Album.remove_person(edit self, id: PersonId) {
+  @family.remove_person(id)
+  @photos = only_showing(@photos, @family)
+}
+
+pub fn Album.remove_household(edit self, id: HouseholdId) {
+  @family.remove_household(id)
+  @photos = only_showing(@photos, @family)
+}
+
+// The same photos, without anyone who isn't in this family.
+fn only_showing(photos: Map<PhotoId, Photo>, family: Family) -> Map<PhotoId, Photo> {
+  claim every id, _ in photos { result.has(id) }
+  claim every _, kept in result {
+    every person in kept.people { family.people.has(person) }
+  }
+
+  var kept = Map<PhotoId, Photo>()
+  for id, listed in photos {
+    kept[id] = Photo { ..listed, people: listed.people.filter(person => family.people.has(person)) }
+  }
+
+  kept
+}

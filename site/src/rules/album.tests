@@ -1,0 +1,60 @@
+import ./helpers { album_of, lengths, music_of, shown }
+import ./reel { TooFewBeats }
+
+test "the first photo takes the place of the title card" {
+  var album = album_of(0, [[]], [])
+  expect album.caption_of(album.reel.slides[0].photo) == "Title card"
+  album.put_in_show(0)
+  album.put_in_show(0)
+  expect shown(album) == [0] and album.reel.slides.size == 1
+}
+
+test "a photo goes into the show in order of date" {
+  var album = album_of(0, [[], [], [], []], [2, 3, 4])
+  album.take_out_of_show(1)
+  expect lengths(album) == [5, 4]
+  album.put_in_show(3)
+  album.put_in_show(1)
+  expect shown(album) == [0, 1, 2, 3]
+}
+
+test "sorting by date keeps each slide's length" {
+  var album = album_of(0, [[], [], []], [2, 3, 4])
+  album.move_slide(2, 0)
+  album.move_slide(1, 1)
+  expect shown(album) == [2, 1, 0]
+  album.sort_by_date()
+  expect shown(album) == [0, 1, 2] and lengths(album) == [2, 3, 4]
+}
+
+test "a pinned photo can't be taken out, but can be deleted" {
+  var album = album_of(0, [[], []], [2, 3])
+  album.set_pinned(0, true)
+  album.take_out_of_show(0)
+  expect shown(album) == [0, 1]
+  album.delete_photo(0)
+  expect shown(album) == [1] and lengths(album) == [5] and album.photos.keys() == [1]
+}
+
+test "music with fewer beats than there are slides is refused" {
+  var album = album_of(0, [[], [], []], [2, 2, 2])
+  expect album.set_music(music_of(2)) fails TooFewBeats {}
+  album.set_music(music_of(9))
+  expect lengths(album) == [3, 3, 3]
+}
+
+test "people who leave the family leave its photos" {
+  var album = album_of(4, [[0, 1, 2, 3, 99]], [4])
+  album.remove_person(2)
+  expect album.people_in(0).keys() == [0, 1, 3]
+  album.remove_household(0)
+  expect album.people_in(0).keys() == [3]
+}
+
+test "a saved album reads back, unless its slides no longer fill its music" {
+  album = album_of(2, [[0], [1]], [3, 5])
+  text = json.encode(album)
+  expect json.try_decode<Album>(text) == album
+  expect json.try_decode<Album>(text.replace(`"beats":3`, `"beats":4`)) is none
+  expect json.try_decode<Album>(text.replace(`"length":8000000`, `"length":9000000`)) is none
+}

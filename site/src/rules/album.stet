@@ -2,12 +2,14 @@
 // only through the functions here, so no handler can break the claims below.
 import json { Json }
 import ./family { Family, Household, HouseholdId, Person, PersonId }
-import ./music { Music }
+import ./music { Music, Time, second }
 import ./photo { Photo }
 import ./reel { PhotoId, Reel }
 
 pub type Album {
   pub title: Text,
+  // Someone with less screen time than this has only been glimpsed.
+  pub good_look: Time = second,
   pub readonly music: Music,
   pub readonly reel: Reel,
   pub readonly family: Family = Family(),

@@ -1,0 +1,120 @@
+// How much of the show each relative gets. A slide's time is shared equally among the people in
+// it, so four seconds alone count as four, and four seconds in a crowd of twenty as a fifth of one.
+import ./album { Album }
+import ./family { PersonId }
+
+pub table Standing | label: Str {
+  seen             | "Seen"
+  glimpsed         | "Only glimpsed"
+  left_out         | "Left out"
+  unphotographed   | "In no photo"
+}
+
+pub fn share(time: Int, crowd: Size) -> Int { time / max(crowd, 1) }
+
+// A crowded picture never counts for more, and nobody is given time that the slide doesn't have.
+pub proof fn crowds_count_for_less(time: Size, few: Size, many: Size) {
+  require 1 <= few <= many
+  claim share(time, many) <= share(time, few)
+  claim time - many < share(time, many) * many <= time
+}
+
+// What each person on a slide gets from the part of it that comes before the line `until`.
+fn share_of_slide(album: Album, position: Size, until: Int) -> Int {
+  require position < album.reel.slides.size
+
+  start = album.music.time_of(album.reel.start_of(position))
+  end = album.music.time_of(min(album.reel.start_of(position + 1), until))
+  share(end - start, album.people_in(album.reel.slides[position].photo).size)
+}
+
+spec fn is_on(album: Album, position: Int, person: PersonId, until: Int) -> Bool {
+  0 <= position < album.reel.slides.size
+    and album.reel.start_of(position) < until
+    and album.people_in(album.reel.slides[position].photo).has(person)
+}
+
+// A person's shares of the first `count` slides.
+spec fn total(album: Album, count: Int, person: PersonId, until: Int) -> Int {
+  if count <= 0 { return 0 }
+  last = count - 1
+  total(album, last, person, until)
+    + if is_on(album, last, person, until) { share_of_slide(album, last, until) } else { 0 }
+}
+
+// The screen time of everyone who has appeared before the line `until`, in microseconds.
+pub fn measure(album: Album, until: Int) -> Map<PersonId, Int> {
+  claim every person: PersonId {
+    result.has(person) == (any i in 0..album.reel.slides.size { is_on(album, i, person, until) })
+  }
+
+  claim every person: PersonId {
+    (result.get(person) else 0) == total(album, album.reel.slides.size, person, until)
+  }
+
+  var times = Map<PersonId, Int>()
+  for position, slide in album.reel.slides {
+    invariant every person: PersonId {
+      times.has(person) == (any i in 0..position { is_on(album, i, person, until) })
+    }
+
+    invariant every person: PersonId {
+      (times.get(person) else 0) == total(album, position, person, until)
+    }
+
+    if album.reel.start_of(position) >= until { continue }
+    credit(edit times, album.people_in(slide.photo), share_of_slide(album, position, until))
+  }
+
+  times
+}
+
+fn credit(edit times: Map<PersonId, Int>, people: Set<PersonId>, time: Int) {
+  claim every person: PersonId {
+    times.has(person) == (old times.has(person) or people.has(person))
+  }
+
+  claim every person: PersonId {
+    (times.get(person) else 0)
+      == ((old times).get(person) else 0) + if people.has(person) { time } else { 0 }
+  }
+
+  for person in people { times.get_or_insert(person, 0) += time }
+}
+
+// The relatives who are in none of the photos, whether or not those are in the show.
+pub fn unphotographed(album: Album) -> List<PersonId> {
+  claim every person: PersonId {
+    result.has(person)
+      == (album.family.people.has(person)
+        and every _, photo in album.photos { not photo.people.has(person) })
+  }
+
+  album.family.people.keys()
+    .filter(person => not album.photos.any((_, photo) => photo.people.has(person)))
+}
+
+// How everyone fares over the whole show.
+pub type Census {
+  times: Map<PersonId, Int>,
+  good_look: Int,
+  pub readonly unphotographed: List<PersonId>,
+}
+
+pub fn Census.new(album: Album) -> Census {
+  Census {
+    times: measure(album, album.reel.beats),
+    good_look: album.good_look,
+    unphotographed: unphotographed(album),
+  }
+}
+
+pub fn Census.time_of(self, person: PersonId) -> Int { @times.get(person) else 0 }
+
+pub fn Census.standing_of(self, person: PersonId) -> Standing {
+  if @times.get(person) is some(time) {
+    return if time < @good_look { :glimpsed } else { :seen }
+  }
+
+  if @unphotographed.has(person) { :unphotographed } else { :left_out }
+}

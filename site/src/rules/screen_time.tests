@@ -1,0 +1,31 @@
+import ./helpers { album_of }
+
+// Person 4 is only in a photo that has no slide, and person 5 is in none.
+fn example() -> Album { album_of(6, [[0], [0, 1, 2, 3], [1], [4]], [4, 2, 3]) }
+
+test "a slide's time is shared among the people in it" {
+  census = Census(example())
+  expect [0, 1, 2, 3, 4].map(person => census.time_of(person))
+    == [4_500_000, 3_500_000, 500_000, 500_000, 0]
+}
+
+test "part of the way through, only the beats so far count" {
+  expect measure(example(), 0).is_empty()
+  expect measure(example(), 4).keys() == [0]
+  expect measure(example(), 5).values() == [4_250_000, 250_000, 250_000, 250_000]
+}
+
+test "people in no photo are told apart from those who are left out" {
+  census = Census(example())
+  expect [0, 2, 4, 5].map(person => census.standing_of(person))
+    == [:seen, :glimpsed, :left_out, :unphotographed]
+  expect census.unphotographed == [5]
+}
+
+test "exactly a good look is enough" {
+  var album = example()
+  album.good_look = 500_000
+  expect Census(album).standing_of(2) == :seen
+  album.good_look = 500_001
+  expect Census(album).standing_of(2) == :glimpsed
+}

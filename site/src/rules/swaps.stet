@@ -1,0 +1,58 @@
+// What a swap may and may not do. Finding good ones is the job of suggestions.stet.
+import ./album { Album }
+import ./family { PersonId }
+import ./reel { PhotoId }
+
+// It names the photo that leaves, and not its position, so it still means the same if slides move.
+pub data Swap { leaving: PhotoId?, coming: PhotoId }
+
+// Whether going from one album to the other has cost nobody their place, and moved no cut.
+pub spec fn does_no_harm(before: Album, after: Album) -> Bool {
+  keeps_people = every person: PersonId {
+    if before.shows(person) { after.shows(person) }
+  }
+
+  keeps_pins = every photo: PhotoId {
+    if before.is_pinned(photo) and before.reel.has(photo) {
+      after.is_pinned(photo) and after.reel.has(photo)
+    }
+  }
+
+  keeps_cuts = after.music == before.music
+    and after.reel.slides.size == before.reel.slides.size
+    and every i in 0..before.reel.slides.size {
+      after.reel.slides[i].beats == before.reel.slides[i].beats
+    }
+
+  keeps_people and keeps_pins and keeps_cuts
+}
+
+// Whether the person is on no slide but this photo's.
+pub fn depends_on(album: Album, person: PersonId, photo: PhotoId?) -> Bool {
+  not album.reel.slides.any(
+    slide => slide.photo != photo and album.people_in(slide.photo).has(person)
+  )
+}
+
+// Someone's only photo may go if they're also in the one that replaces it.
+pub fn Swap.is_safe(self, album: Album) -> Bool {
+  album.reel.position_of(@leaving) is not none
+    and not album.is_pinned(@leaving)
+    and album.photos.has(@coming)
+    and not album.reel.has(@coming)
+    and album.people_in(@leaving).all(
+      person => album.people_in(@coming).has(person) or not depends_on(album, person, @leaving)
+    )
+}
+
+// Returns false, and changes nothing, if the swap isn't safe for the album as it is now.
+pub fn Swap.make(self, edit album: Album) -> ignorable Bool {
+  claim does_no_harm(old album, album)
+  claim result == @is_safe(old album)
+  claim if result { album.reel.has(@coming) } else { identical(album, old album) }
+
+  if not @is_safe(album) { return false }
+  position = album.reel.position_of(@leaving) else panic("a safe swap has a slide")
+  album.replace_slide(position, @coming)
+  true
+}

@@ -7,6 +7,8 @@ pub type Year = Int where 1000 <= it <= 9999, "Give a year with four digits."
 
 pub data Person { name: Text, household: HouseholdId, born: Year? = none }
 
+pub fn Person.first_name(self) -> Text { @name.cut(' ').0 }
+
 // `parent` is the household that this one grew out of, which is drawn above it in the chart.
 pub data Household { name: Text, parent: HouseholdId? = none }
 

@@ -1,0 +1,159 @@
+// Reads relatives and photos from spreadsheets, since nobody wants to type in hundreds of either.
+import csv
+import unicode
+import ./album { Album }
+import ./family { Family, Household, HouseholdId, Person, PersonId, Year, unused_id }
+import ./photo { Photo, Taken }
+
+pub data SheetProblem { message: Text }
+
+// `number` is the one that a spreadsheet shows beside the row.
+data Row { number: Int, cells: Map<Text, Text> }
+
+fn Row.cell(self, column: Str) -> Text { @cells.get(column) else "" }
+
+fn Row.problem(self, what: Str) -> SheetProblem {
+  SheetProblem { message: "Row {@number}: {what}" }
+}
+
+// Adds a sheet of relatives or of photos, which its headings tell apart. One bad row refuses it
+// all.
+pub fn add_sheet(edit album: Album, text: Str) {
+  claim if fails { identical(album, old album) }
+
+  (headings, rows) = read_rows(text)
+  var changed = album
+  if headings.has("name") and headings.has("household") {
+    for row in rows { add_relative(edit changed, row) }
+    for row in rows { link_household(edit changed, row) }
+  } else if headings.has("caption") and headings.has("people") {
+    for row in rows { add_photo(edit changed, row, album) }
+  } else {
+    fail SheetProblem {
+      message: "The first row needs the headings Name and Household, or Caption and People.",
+    }
+  }
+
+  album = changed
+}
+
+fn read_rows(text: Str) -> (List<Text>, List<Row>) {
+  first_line = text.cut('\n').0
+  separator: csv.Separator = if first_line.has('\t') {
+    '\t'
+  } else {
+    csv.guess_separator(first_line)
+  }
+
+  lines = csv.reader_with_blank_lines(csv.repair(text, separator), separator).read_all() catch e {
+    fail SheetProblem { message: "That isn't a spreadsheet's text: {e}" }
+  }
+
+  headings = (lines.first() else []).map(heading => unicode.lower(unicode.trim(heading)))
+  var rows = List<Row>()
+  for index, line in lines {
+    if index == 0 or line.all(cell => cell.is_blank()) { continue }
+    var row = Row { number: index + 1, cells: Map() }
+    for column, cell in line {
+      if cell.is_blank() { continue }
+      heading = headings.get(column) else fail row.problem("there are more cells than headings.")
+      row.cells[heading] = unicode.trim(cell)
+    }
+
+    rows.push(row)
+  }
+
+  (headings, rows)
+}
+
+fn is_same_name(a: Str, b: Str) -> Bool { unicode.name_key(a) == unicode.name_key(b) }
+
+fn household_named(edit album: Album, name: Str) -> HouseholdId {
+  for id, household in album.family.households {
+    if is_same_name(household.name, name) { return id }
+  }
+
+  id = unused_id(album.family.households)
+  album.put_household(id, Household { name })
+  id
+}
+
+// Someone who's already in that household, with that name and year of birth, isn't added again.
+fn add_relative(edit album: Album, row: Row) {
+  if row.cell("name").is_empty() or row.cell("household").is_empty() {
+    fail row.problem("a relative needs a name and a household.")
+  }
+
+  born = row.cell("born").to_int().map(year => Year.of(year)) else none
+  if born is none and not row.cell("born").is_empty() {
+    fail row.problem("“{row.cell("born")}” isn't a year.")
+  }
+
+  person = Person {
+    name: row.cell("name"),
+    household: household_named(edit album, row.cell("household")),
+    born,
+  }
+
+  is_listed = album.family.people.any(
+    (_, other) => other.household == person.household
+      and other.born == born
+      and is_same_name(other.name, person.name)
+  )
+  if not is_listed { album.put_person(unused_id(album.family.people), person) }
+}
+
+fn link_household(edit album: Album, row: Row) {
+  if row.cell("descends from").is_empty() { return }
+  id = household_named(edit album, row.cell("household"))
+  parent = household_named(edit album, row.cell("descends from"))
+  if not album.family.can_descend_from(id, parent) {
+    fail row.problem("{row.cell("household")} would descend from itself.")
+  }
+
+  album.put_household(id, Household { name: album.family.household_name(id), parent })
+}
+
+// A photo that was listed before this sheet, with the same people and date, isn't added again.
+fn add_photo(edit album: Album, row: Row, before: Album) {
+  if row.cell("caption").is_empty() { fail row.problem("a photo needs a caption.") }
+  var photo = Photo { caption: row.cell("caption"), taken: Taken.read(row.cell("date")) }
+  if photo.taken is none and not row.cell("date").is_empty() {
+    fail row.problem("write the date as 1962, 1962-07 or 1962-07-04.")
+  }
+
+  for name in row.cell("people").replace(",", ";").split(';') {
+    if not name.is_blank() {
+      photo.people.add(person_named(album.family, unicode.trim(name), row))
+    }
+  }
+
+  is_listed = before.photos.any(
+    (_, other) => other.caption == photo.caption
+      and other.taken == photo.taken
+      and other.people == photo.people
+  )
+  if not is_listed { album.put_photo(unused_id(album.photos), photo) }
+}
+
+// A whole name is tried first, then a name with its household in brackets, and then a first name.
+fn person_named(family: Family, name: Str, row: Row) -> PersonId {
+  key = unicode.name_key(name)
+  var found = family.people.filter((_, person) => unicode.name_key(person.name) == key)
+  if found.is_empty() {
+    found = family.people.filter(
+      (_, person) => unicode.name_key("{person.name} ({family.household_name(person.household)})")
+          == key
+        or unicode.name_key(person.first_name()) == key
+    )
+  }
+
+  match found.keys() {
+    [id] => id
+    [] => fail row.problem("nobody in the family is called {name}.")
+    [id, ..] => {
+      example = "{family.name_of(id)} ({family.household_name(found[id].household)})"
+      fail row.problem("{name} could be several people. Write it like “{example}”.")
+    }
+  }
+}

@@ -1,0 +1,90 @@
+import ./helpers { album_of, shown }
+import ./screen_time { Census, Standing }
+
+fn everyone(album: Album) -> Set<PersonId> { Set.of(album.family.people.keys()) }
+fn swaps_for(album: Album) -> List<Swap> { suggest(album, everyone(album)).map(it => it.swap) }
+
+test "a household that's missing altogether comes before a larger gain" {
+  album = album_of(6, [[0, 2], [0, 2], [1, 3], [4]], [4, 4])
+  found = suggest(album, everyone(album))
+  expect found.map(it => (it.swap.coming, it.brings_in, it.new_households))
+    == [(3, [4], [2]), (2, [1, 3], [])]
+}
+
+test "of equal slides, the one nearest in date is offered" {
+  expect swaps_for(album_of(2, [[0], [0], [0], [1]], [2, 2, 2])) == [Swap { leaving: 2, coming: 3 }]
+}
+
+test "nothing is suggested if every slide is pinned or is someone's only one" {
+  var album = album_of(3, [[0], [0, 1], [2]], [4, 4])
+  expect swaps_for(album) == [Swap { leaving: 0, coming: 2 }]
+  album.set_pinned(0, true)
+  expect swaps_for(album).is_empty()
+}
+
+test "a suggestion says who would drop to a glimpse" {
+  album = album_of(4, [[0], [0, 1, 2], [3]], [4, 1])
+  expect suggest(album, everyone(album)).map(it => (it.brings_in, it.dims)) == [([3], [0])]
+}
+
+test "only swaps for the wanted people are suggested" {
+  album = album_of(3, [[0], [0], [1], [2]], [2, 2])
+  expect suggest(album, Set.of([2])).map(it => it.swap.coming) == [3]
+}
+
+type Someone = Int where 0 <= it < 8
+type Length = Int where 1 <= it <= 4
+data Shot { people: List<Someone>, length: Length, is_pinned: Bool }
+type Shots = List<Shot> where it.size <= 12
+
+// About half of the shots are slides.
+fn album_from(shots: [Shot]) -> Album {
+  photos = shots.map(shot => shot.people.map(person => Int(person)))
+  var album = album_of(8, photos, shots[..shots.size / 2].map(shot => Int(shot.length)))
+  for id, shot in shots { album.set_pinned(id, shot.is_pinned) }
+  album
+}
+
+fn who_went(before: Album, after: Album, from: [Standing], to: [Standing]) -> List<PersonId> {
+  (was, now) = (Census(before), Census(after))
+  before.family.people.keys()
+    .filter(it => from.has(was.standing_of(it)) and to.has(now.standing_of(it)))
+}
+
+// The slow way: make every safe swap, and measure the whole show again.
+fn photos_that_could_help(album: Album) -> List<PhotoId> {
+  album.photos.keys().filter(coming => album.reel.slides.any(slide => {
+    var after = copy album
+    Swap { leaving: slide.photo, coming }.make(edit after)
+    brings_in = who_went(album, after, [:left_out], [:glimpsed, :seen])
+    lifts = who_went(album, after, [:glimpsed], [:seen])
+    dims = who_went(album, after, [:seen], [:glimpsed])
+    not brings_in.is_empty() or (not lifts.is_empty() and dims.is_empty())
+  }))
+}
+
+test "every photo that could help is suggested, and does what its suggestion says" (shots: Shots) {
+  album = album_from(shots)
+  found = suggest(album, everyone(album))
+  expect found.map(it => it.swap.coming).sorted() == photos_that_could_help(album)
+  for suggestion in found {
+    var after = copy album
+    expect suggestion.swap.make(edit after)
+    expect suggestion.brings_in.sorted() == who_went(album, after, [:left_out], [:glimpsed, :seen])
+    expect suggestion.lifts.sorted() == who_went(album, after, [:glimpsed], [:seen])
+    expect suggestion.dims.sorted() == who_went(album, after, [:seen], [:glimpsed])
+  }
+}
+
+test "making every swap leaves none that would help" (shots: Shots) {
+  var album = album_from(shots)
+  _ = make_all(edit album, everyone(album))
+  expect photos_that_could_help(album).is_empty()
+}
+
+test "two swaps that each look safe don't take both of someone's slides" {
+  var album = album_of(3, [[0], [0], [1], [2]], [2, 2])
+  expect swaps_for(album).size == 2
+  expect make_all(edit album, everyone(album)) == 1
+  expect shown(album) == [0, 3]
+}

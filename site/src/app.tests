@@ -1,5 +1,7 @@
 import test_tabs { css, open_tab }
 
-test "the page says what it is" with test_tabs {
-  expect open_tab("/").texts(css("h1")) == ["Everyone in the Slideshow"]
+test "a first visit shows the example, with a figure for each person" with test_tabs {
+  tab = open_tab("/")
+  expect tab.texts(css(".screen .names"))[0] == "Walter, Tom, Frank, Alice, Grace and Ruth"
+  expect tab.count(css(".screen:first-child .doll")) == 6
 }

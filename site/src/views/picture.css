@@ -1,0 +1,22 @@
+.picture {
+  display: block;
+  container-type: size;
+  overflow: hidden;
+  width: 100%;
+  height: 100%;
+  background: #1d1a2e;
+}
+
+svg { display: block; width: 100%; height: 100%; }
+.sepia { filter: sepia(0.9); }
+.faded { filter: sepia(0.35) contrast(0.95); }
+
+.title-card {
+  display: grid;
+  place-items: center;
+  height: 100%;
+  padding: 0 8cqw;
+  color: var(--lamp);
+  font: italic 12cqh / 1.2 var(--font-heading);
+  text-align: center;
+}

@@ -1,0 +1,26 @@
+.screen {
+  position: relative;
+  container-type: inline-size;
+  display: grid;
+  grid-template-rows: minmax(0, 1fr) auto;
+  overflow: hidden;
+  aspect-ratio: 4 / 3;
+  margin: 0;
+  background: #0a0913;
+}
+
+figcaption {
+  display: grid;
+  grid-template-columns: minmax(0, 1fr) auto;
+  align-items: baseline;
+  gap: 0 3cqw;
+  padding: 1.8cqw 3.5cqw 2.2cqw;
+  color: #c9c3d9;
+  font-size: 3cqw;
+  line-height: 1.35;
+}
+
+strong { color: #fff6e3; font: 400 4.3cqw / 1.35 var(--font-heading); }
+time { color: var(--lamp); font-size: inherit; }
+.names { grid-column: 1 / -1; min-height: 1lh; }
+strong, .names { overflow: hidden; text-overflow: ellipsis; white-space: nowrap; }

@@ -1,0 +1,30 @@
+// How times and lists of people are written.
+import ../rules/family { Family, PersonId }
+import ../rules/music { second }
+
+// Writes "Ann, Bob and Cy", or "Ann, Bob and 5 others" if there are more than `most`.
+pub fn listed(names: [Text], most: Size = 6) -> Text {
+  if names.size > most and most >= 1 {
+    return "{names[..most - 1].join(", ")} and {names.size - most + 1} others"
+  }
+
+  last = names.last() else return ""
+  if names.size == 1 { last } else { "{names[..names.size - 1].join(", ")} and {last}" }
+}
+
+pub fn first_names(family: Family, people: [PersonId], most: Size = 6) -> Text {
+  listed(people.filter_map(person => family.people.get(person)?.first_name()), most: most)
+}
+
+// Rounds down, so that someone just short of a good look isn't shown as having one.
+pub fn seconds(time: Int) -> Text {
+  if 0 < time < second / 10 { return "under 0.1 s" }
+  "{time / second}.{time % second / (second / 10)} s"
+}
+
+pub fn clock(time: Int) -> Text { "{time / second / 60}:{(time / second % 60).zero_pad(2)}" }
+
+expect listed([]) == "" and listed(["A"]) == "A" and listed(["A", "B", "C"]) == "A, B and C"
+expect listed(["A", "B", "C", "D"], most: 3) == "A, B and 2 others"
+expect [0, 99_999, 999_999, 12_340_000].map(seconds) == ["0.0 s", "under 0.1 s", "0.9 s", "12.3 s"]
+expect clock(65_900_000) == "1:05"

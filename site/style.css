@@ -15,3 +15,11 @@
   --lamp: #ffd27a;
   --missing: #ff8f87;
 }
+
+.panel {
+  overflow: hidden;
+  min-width: 0;
+  border: 1px solid var(--border);
+  border-radius: 12px;
+  background: var(--card);
+}

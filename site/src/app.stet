@@ -1,11 +1,12 @@
-import ./state/project
-import ./views/stage { Screen }
+import widgets/tooltips
+import ./views/stage { Stage }
+import ./views/timeline { Timeline }
 
 view Page() {
-  <main class="dark flow">
+  <main class="editor dark">
     <h1>"Everyone in the Slideshow"</h1>
-    <div class="columns">
-      for slide in project.album.reel.slides key slide.photo { <Screen photo={slide.photo}/> }
-    </div>
+    <Stage/>
+    <Timeline/>
+    <tooltips.Tooltips/>
   </main>
 }

@@ -44,7 +44,7 @@ view Doll(figure: Figure) {
     />
     <path d="M-3.5-34.5 L0-29 L3.5-34.5Z" fill="hsl({hue} 60% 92%)"/>
     <circle cy="-41.6" r={head + 0.7} fill="hsl({hue} 40% 24%)"/>
-    <ellipse cy="-39.8" rx={head - 0.6} ry={head - 1.0} fill="hsl({hue} 62% 84%)"/>
+    <ellipse cy="-39.8" rx={head - 0.6} ry={head - 1.0} fill="#ecc9a0"/>
     <path
       d="M-2.3-40.6v.2 M2.3-40.6v.2 M-1.8-37.6q1.8 1.5 3.6 0"
       fill="none"

@@ -24,3 +24,9 @@ strong { color: #fff6e3; font: 400 4.3cqw / 1.35 var(--font-heading); }
 time { color: var(--lamp); font-size: inherit; }
 .names { grid-column: 1 / -1; min-height: 1lh; }
 strong, .names { overflow: hidden; text-overflow: ellipsis; white-space: nowrap; }
+
+.stage { display: grid; grid-area: stage; grid-template: 1fr auto / minmax(0, 1fr); }
+.stage .screen { width: 100%; min-height: 100%; }
+.details { display: flex; align-items: center; gap: 2px; padding: 8px 8px 8px 14px; }
+.facts { display: grid; flex: 1; margin: 0; line-height: 1.35; }
+.facts small { color: var(--muted-foreground); }

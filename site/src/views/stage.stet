@@ -1,8 +1,34 @@
 // The screen that the relatives will see.
 import ../rules/reel { PhotoId }
+import ../rules/screen_time { share }
+import ../state/player
 import ../state/project
 import ./picture { Picture }
 import ./wording
+
+pub view Stage() {
+  live reel = project.album.reel
+  live time = @reel.time_on_screen(player.position, project.album.music)
+  live crowd = project.album.people_in(player.slide.photo).size
+
+  <section class="stage panel" aria-label="Current slide">
+    <Screen photo={player.slide.photo}/>
+    <div class="details">
+      <p class="facts">
+        <span>"Slide {player.position + 1} of {@reel.slides.size} · {wording.seconds(@time)}"</span>
+        <small>{describe_shares(@time, @crowd)}</small>
+      </p>
+    </div>
+  </section>
+}
+
+fn describe_shares(time: Int, crowd: Size) -> Text {
+  match crowd {
+    0 => "Nobody is listed in it"
+    1 => "It all counts for one person"
+    else => "{wording.seconds(share(time, crowd))} each for {crowd} people"
+  }
+}
 
 pub view Screen(photo: PhotoId?) {
   <figure class="screen" key={photo else 0}>

@@ -1,0 +1,39 @@
+// What the page tests share.
+import json
+import test_tabs { BrowserTab, css, open_tab }
+import ./rules/album { Album }
+import ./rules/family { Household, Person }
+import ./rules/helpers { album_of }
+
+// Twelve beats of a second each. The Leeds and York households descend from the Elders.
+//
+//   Slide 1, Photo 0, 4 beats: Ann                    Unused, Photo 3: Eve, Cy
+//   Slide 2, Photo 1, 2 beats: Ann, Bob, Cy, Di       Unused, Photo 4: Di
+//   Slide 3, Photo 2, 6 beats: Ann, Bob               In no photo: Flo
+pub fn small_album() -> Album {
+  var made = album_of(6, [[0], [0, 1, 2, 3], [0, 1], [4, 2], [3]], [4, 2, 6])
+  made.put_household(0, Household { name: "Elders" })
+  made.put_household(1, Household { name: "Leeds", parent: 0 })
+  made.put_household(2, Household { name: "York", parent: 0 })
+  for id, name in ["Ann", "Bob", "Cy", "Di", "Eve", "Flo"] {
+    made.put_person(id, Person { name: "{name} Lee", household: id / 2 })
+  }
+
+  made
+}
+
+pub fn open_album(saved: Album) -> BrowserTab {
+  tab = open_tab("/")
+  tab.store(:unsent, "album", json.encode(saved))
+  tab.reload()
+  tab
+}
+
+pub fn open_small() -> BrowserTab { open_album(small_album()) }
+
+pub fn text_of(tab: BrowserTab, selector: Str) -> Text { tab.texts(css(selector)).join(" | ") }
+pub fn captions(tab: BrowserTab) -> List<Text> { tab.texts(css(".slide .caption")) }
+
+pub fn lengths(tab: BrowserTab) -> List<Int> {
+  tab.texts(css(".slide .beats")).filter_map(text => text.cut(' ').0.to_int())
+}

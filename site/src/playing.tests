@@ -1,0 +1,38 @@
+import test_tabs { css, wait }
+import ./pages { captions, lengths, open_small, text_of }
+
+with test_tabs
+
+test "the timeline has a card for each slide" {
+  tab = open_small()
+  expect captions(tab) == ["Photo 0", "Photo 1", "Photo 2"] and lengths(tab) == [4, 2, 6]
+}
+
+test "the slide changes on the beat, and the show stops when the music does" {
+  tab = open_small()
+  tab.click("Play")
+  wait(3900ms)
+  expect text_of(tab, ".screen strong") == "Photo 0"
+  wait(200ms)
+  expect text_of(tab, ".screen strong") == "Photo 1"
+  expect text_of(tab, ".facts > *") == "Slide 2 of 3 · 2.0 s | 0.5 s each for 4 people"
+  wait(9s)
+  expect text_of(tab, ".clock") == "0:12 / 0:12" and text_of(tab, ".screen strong") == "Photo 2"
+
+  tab.click("Play")
+  wait(1100ms)
+  tab.click("Pause")
+  wait(5s)
+  expect text_of(tab, ".clock") == "0:01 / 0:12"
+}
+
+test "the playhead goes to a beat or a card, and plays on from there" {
+  tab = open_small()
+  tab.type("Playhead", "5")
+  expect text_of(tab, ".clock") == "0:05 / 0:12" and text_of(tab, ".current .caption") == "Photo 1"
+  tab.click("Play")
+  wait(300ms)
+  tab.click(css(".slide .caption", text: "Photo 2"))
+  wait(1100ms)
+  expect text_of(tab, ".clock") == "0:07 / 0:12"
+}

@@ -1,0 +1,45 @@
+// The playhead. The slide under it is also the one that's selected.
+import ./project
+
+pub var is_playing = false
+var playhead = 0
+
+// Playback starts afresh whenever this changes.
+pub var jumps = 0
+
+// The music may have been shortened since the playhead was put where it is.
+pub live time = min(@playhead, project.album.music.length)
+pub live beat = project.album.music.beat_at(@time)
+pub live position = project.album.reel.position_at(@beat)
+pub live slide = project.album.reel.slides[@position]
+pub live is_at_end = @time == project.album.music.length
+
+pub fn seek(line: Int) {
+  @playhead = project.album.music.time_of(line)
+  @jumps += 1
+}
+
+pub fn go_to_slide(position: Int) {
+  if 0 <= position <= project.album.reel.slides.size { seek(project.album.reel.start_of(position)) }
+}
+
+pub fn pause() { @is_playing = false }
+
+pub fn toggle() {
+  if not @is_playing and @is_at_end { seek(0) }
+  @is_playing = not @is_playing
+}
+
+// The time is measured from the start, and not added up by frames, so it can't drift off the beat.
+task advance {
+  run while @is_playing
+  restart on @jumps
+
+  (from, started) = (@time, Clock.monotonic())
+  while not @is_at_end {
+    _ = await Window.next_frame()
+    @playhead = from + (Clock.monotonic() - started).ms() * 1000
+  }
+
+  @is_playing = false
+}

@@ -1,0 +1,150 @@
+// The slides as cards along the beat grid, under the playhead.
+import icons { Icon }
+import ../rules/music { beats_per_bar }
+import ../rules/reel { Slide }
+import ../state/player
+import ../state/project
+import ./picture { Picture }
+import ./wording
+
+// What the page's margins and the timeline's own take from the window, in pixels.
+const margins = 76.0
+const narrowest_beat = 10.0
+const widest_beat = 64.0
+
+var window_width = F64(Window.size().0)
+var zoom = 1.0
+var scrolled = 0.0
+
+live room = @window_width - margins
+live beat_width = max(@room / F64(project.album.reel.beats), narrowest_beat) * @zoom
+
+// The grid's beats are all drawn alike, though the first and the last may be longer.
+live playhead_x = {
+  (start, end) =
+    (project.album.music.time_of(player.beat), project.album.music.time_of(player.beat + 1))
+  (F64(player.beat) + F64(player.time - start) / F64(end - start)) * @beat_width
+}
+
+task watch_window {
+  loop {
+    await Window.wait_for(["resize"])
+    @window_width = F64(Window.size().0)
+  }
+}
+
+task keep_playhead_in_view {
+  restart on player.beat, @beat_width
+
+  await next_draw()
+  if @scrolled <= @playhead_x <= @scrolled + @room { return }
+  Window.scroll("track", (@playhead_x - @room / 5.0).to_int_clamped(0, 1 << 24), 0)
+}
+
+pub view Timeline() {
+  <section class="timeline panel" aria-label="Timeline">
+    <Transport/>
+    <div id="track" on.scroll={@scrolled = event.left}>
+      <div
+        class="track"
+        style.width="{F64(project.album.reel.beats) * @beat_width}px"
+        style.--beat="{@beat_width}px"
+        style.--bar="{@beat_width * F64(beats_per_bar)}px"
+      >
+        <Ruler/>
+        <ul class="cards">
+          for slide in project.album.reel.slides key slide.photo { <li><Card slide={slide}/></li> }
+        </ul>
+        <div class="playhead" style.translate="{@playhead_x}px"></div>
+      </div>
+    </div>
+  </section>
+}
+
+view Transport() {
+  <div class="transport">
+    <button class="primary play" on.click={player.toggle()}>
+      if player.is_playing {
+        <Icon name={icons.pause}/>"Pause"
+      } else {
+        <Icon name={icons.play}/>"Play"
+      }
+    </button>
+    <button
+      class="ghost icon"
+      aria-label="Go to the start"
+      data-tip="Go to the start"
+      on.click={player.seek(0)}
+    >
+      <Icon name={icons.skip_back}/>
+    </button>
+    <button
+      class="ghost icon"
+      aria-label="Go to the end"
+      data-tip="Go to the end"
+      on.click={player.seek(project.album.reel.beats)}
+    >
+      <Icon name={icons.skip_forward}/>
+    </button>
+    <span class="clock">
+      "{wording.clock(player.time)} / {wording.clock(project.album.music.length)}"
+    </span>
+    <span class="tools">
+      <button
+        class="ghost icon"
+        aria-label="Narrower beats"
+        data-tip="Narrower beats"
+        disabled={@zoom == 1.0}
+        on.click={@zoom /= 2.0}
+      >
+        <Icon name={icons.zoom_out}/>
+      </button>
+      <button
+        class="ghost icon"
+        aria-label="Wider beats"
+        data-tip="Wider beats"
+        disabled={@beat_width >= widest_beat}
+        on.click={@zoom *= 2.0}
+      >
+        <Icon name={icons.zoom_in}/>
+      </button>
+    </span>
+  </div>
+}
+
+// The browser's own slider lies unseen over the bar numbers, and brings its keys and its dragging.
+view Ruler() {
+  live beats = project.album.reel.beats
+  live line = if player.is_at_end { @beats } else { player.beat }
+
+  <div class="ruler">
+    for bar in 0..@beats.ceil_div(beats_per_bar) { <span aria-hidden="true">{bar + 1}</span> }
+    <input
+      type="range"
+      aria-label="Playhead"
+      aria-valuetext="Bar {@line / beats_per_bar + 1}, beat {@line % beats_per_bar + 1}"
+      min="0"
+      max={@beats}
+      value={@line}
+      on.input={player.seek(value)}
+    />
+  </div>
+}
+
+view Card(slide: Slide) {
+  <div
+    class="slide"
+    class.current={slide.photo == player.slide.photo}
+    style.width="{F64(slide.beats) * @beat_width}px"
+    on.click={player.go_to_slide(project.album.reel.position_of(slide.photo) else return)}
+  >
+    <div class="face">
+      <Picture id={slide.photo}/>
+      <span class="caption">{project.album.caption_of(slide.photo)}</span>
+      <small class="beats">{slide.beats.with_noun("beat", "beats")}</small>
+      if project.album.is_pinned(slide.photo) {
+        <span class="pin" role="img" aria-label="Pinned"><Icon name={icons.pin}/></span>
+      }
+    </div>
+  </div>
+}

@@ -1,12 +1,15 @@
+import widgets/toasts
 import widgets/tooltips
+import ./views/header { Header }
 import ./views/stage { Stage }
 import ./views/timeline { Timeline }
 
 view Page() {
   <main class="editor dark">
-    <h1>"Everyone in the Slideshow"</h1>
+    <Header/>
     <Stage/>
     <Timeline/>
+    <toasts.ToastList/>
     <tooltips.Tooltips/>
   </main>
 }

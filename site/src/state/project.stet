@@ -1,10 +1,55 @@
-// The album that is open, which is saved in the browser.
+// The album that's open. Every change to it goes through `change`, which saves it in the browser
+// and makes it one step to undo.
 import storage
+import extra/undo
 import ../example/example { example_album }
 import ../rules/album { Album }
+import ../rules/reel { PhotoId }
 import ../views/colors
 
-live saved = storage.slot("album", example_album(), area: :unsent)
+// A cut that's being dragged. It isn't saved until it's let go.
+data Trim { photo: PhotoId?, distance: Int = 0 }
 
-pub live album: Album = @saved.value
-pub live hues = colors.household_hues(@album.family)
+pub var history = undo.History<Album>.new(max_steps: 200)
+var trim: Trim? = none
+
+live saved =
+  storage.slot("album", example_album(), area: :unsent, on.outside_change: forget_history())
+
+pub live settled: Album = @saved.value
+pub live album: Album = if @trim is some(held) { trimmed(@settled, held) } else { @settled }
+pub live hues = colors.household_hues(@settled.family)
+
+fn trimmed(take album: Album, trim: Trim) -> Album {
+  album.move_cut(trim.photo, trim.distance)
+  album
+}
+
+// Otherwise Undo would wipe out what another tab has done.
+fn forget_history() { @history.clear() }
+
+// If `make_change` fails, nothing has changed.
+pub fn change<E>(make_change: fn(edit Album) fails E) fails E {
+  var changed = copy @settled
+  make_change(edit changed)
+  if changed == @settled { return }
+  @history.record(@settled)
+  @saved.set(changed)
+}
+
+pub fn undo() {
+  var restored = copy @settled
+  if @history.undo(edit restored) { @saved.set(restored) }
+}
+
+pub fn redo() {
+  var restored = copy @settled
+  if @history.redo(edit restored) { @saved.set(restored) }
+}
+
+pub fn hold_cut(photo: PhotoId?, distance: Int) { @trim = Trim { photo, distance } }
+
+pub fn release_cut() {
+  held = @trim.take() else return
+  change(album => album.move_cut(held.photo, held.distance))
+}

@@ -1,8 +1,10 @@
 // The screen that the relatives will see.
+import icons { Icon }
 import ../rules/reel { PhotoId }
 import ../rules/screen_time { share }
 import ../state/player
 import ../state/project
+import ../state/slides
 import ./picture { Picture }
 import ./wording
 
@@ -18,8 +20,32 @@ pub view Stage() {
         <span>"Slide {player.position + 1} of {@reel.slides.size} · {wording.seconds(@time)}"</span>
         <small>{describe_shares(@time, @crowd)}</small>
       </p>
+      if player.slide.photo is some(photo) { <SlideButtons photo={photo}/> }
     </div>
   </section>
+}
+
+view SlideButtons(photo: PhotoId) {
+  live is_pinned = project.album.is_pinned(photo)
+
+  <button
+    class="ghost"
+    aria-pressed={@is_pinned}
+    data-tip="No swap will replace a pinned photo"
+    on.click={slides.toggle_pin(photo)}
+  >
+    <Icon name={icons.pin}/>
+    if @is_pinned { "Pinned" } else { "Pin" }
+  </button>
+  <button
+    class="ghost icon"
+    aria-label="Take this slide out"
+    data-tip="Take this slide out"
+    disabled={@is_pinned}
+    on.click={slides.take_out(photo)}
+  >
+    <Icon name={icons.x}/>
+  </button>
 }
 
 fn describe_shares(time: Int, crowd: Size) -> Text {

@@ -51,40 +51,3 @@
   border: 6px solid transparent;
   border-top: 9px solid #fff;
 }
-
-.cards { display: flex; margin: 0; padding: 0; list-style: none; }
-
-.slide { box-sizing: border-box; height: 104px; padding: 0 1px 0 2px; cursor: pointer; }
-
-.face {
-  position: relative;
-  container-type: inline-size;
-  display: grid;
-  grid-template: minmax(0, 1fr) auto auto / minmax(0, 1fr);
-  overflow: hidden;
-  height: 100%;
-  border-radius: 5px;
-  background: #2e2b48;
-  line-height: 1.25;
-}
-
-.current .face { outline: 2px solid var(--lamp); outline-offset: -1px; background: #4a3f3a; }
-.caption, .beats { overflow: hidden; padding: 0 5px; text-overflow: ellipsis; white-space: nowrap; }
-.caption { padding-top: 3px; font-size: 11.5px; }
-.beats { padding-bottom: 3px; color: #bdb8d4; font-size: 10.5px; }
-
-.pin {
-  position: absolute;
-  top: 3px;
-  right: 3px;
-  display: grid;
-  padding: 3px;
-  border-radius: 50%;
-  background: #1b1a2d;
-  color: var(--lamp);
-  font-size: 11px;
-}
-
-@container (width < 34px) {
-  .caption, .beats { visibility: hidden; }
-}

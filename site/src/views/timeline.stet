@@ -1,10 +1,9 @@
 // The slides as cards along the beat grid, under the playhead.
 import icons { Icon }
 import ../rules/music { beats_per_bar }
-import ../rules/reel { Slide }
 import ../state/player
 import ../state/project
-import ./picture { Picture }
+import ./cards { Cards }
 import ./wording
 
 // What the page's margins and the timeline's own take from the window, in pixels.
@@ -52,9 +51,7 @@ pub view Timeline() {
         style.--bar="{@beat_width * F64(beats_per_bar)}px"
       >
         <Ruler/>
-        <ul class="cards">
-          for slide in project.album.reel.slides key slide.photo { <li><Card slide={slide}/></li> }
-        </ul>
+        <Cards beat_width={@beat_width}/>
         <div class="playhead" style.translate="{@playhead_x}px"></div>
       </div>
     </div>
@@ -90,6 +87,12 @@ view Transport() {
       "{wording.clock(player.time)} / {wording.clock(project.album.music.length)}"
     </span>
     <span class="tools">
+      <button class="ghost" on.click={project.change(album => album.sort_by_date())}>
+        <Icon name={icons.calendar_arrow_up}/>"Sort by date"
+      </button>
+      <button class="ghost" on.click={project.change(album => album.even_out())}>
+        <Icon name={icons.columns_3}/>"Even out"
+      </button>
       <button
         class="ghost icon"
         aria-label="Narrower beats"
@@ -128,23 +131,5 @@ view Ruler() {
       value={@line}
       on.input={player.seek(value)}
     />
-  </div>
-}
-
-view Card(slide: Slide) {
-  <div
-    class="slide"
-    class.current={slide.photo == player.slide.photo}
-    style.width="{F64(slide.beats) * @beat_width}px"
-    on.click={player.go_to_slide(project.album.reel.position_of(slide.photo) else return)}
-  >
-    <div class="face">
-      <Picture id={slide.photo}/>
-      <span class="caption">{project.album.caption_of(slide.photo)}</span>
-      <small class="beats">{slide.beats.with_noun("beat", "beats")}</small>
-      if project.album.is_pinned(slide.photo) {
-        <span class="pin" role="img" aria-label="Pinned"><Icon name={icons.pin}/></span>
-      }
-    </div>
   </div>
 }

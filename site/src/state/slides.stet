@@ -1,0 +1,27 @@
+// What the organizer does to slides, with a word about any harm that it does.
+import widgets/toasts
+import ../rules/reel { PhotoId }
+import ../views/wording
+import ./player
+import ./project
+
+pub fn toggle_pin(photo: PhotoId) {
+  project.change(album => album.set_pinned(photo, not album.is_pinned(photo)))
+}
+
+// Unlike a suggested swap, this may cost someone their only appearance.
+pub fn take_out(photo: PhotoId) {
+  shown = project.album.people_in(photo).keys().filter(person => project.album.shows(person))
+  project.change(album => album.take_out_of_show(photo))
+  lost = shown.filter(person => not project.album.shows(person))
+  if lost.is_empty() { return }
+  toasts.show(
+    "That was the only slide with {wording.first_names(project.album.family, lost)}.",
+    kind: :warning,
+  )
+}
+
+pub fn move(photo: PhotoId?, to: Size) {
+  project.change(album => album.move_slide(photo, to))
+  player.go_to_slide(to)
+}

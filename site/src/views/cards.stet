@@ -1,0 +1,68 @@
+// The timeline's cards, which are dragged into order, and the cuts between them.
+import icons { Icon }
+import extra/panes/divider { Divider }
+import extra/sortable { Sortable }
+import ../rules/reel { Slide }
+import ../state/player
+import ../state/project
+import ../state/slides
+import ./picture { Picture }
+
+// A card that's narrower than this, in pixels, has no room for words.
+const slimmest_label = 34.0
+
+pub view Cards(beat_width: F64) {
+  live reel = project.album.reel
+
+  <div class="strip">
+    <Sortable
+      class="cards"
+      label="Slides"
+      flow={:across}
+      items={@reel.slides}
+      id={slide => slide.photo}
+      name={slide => project.album.caption_of(slide.photo)}
+      on.move={slides.move(value.id, value.to.index)}
+    >
+      view row(slide) {
+        <Card slide={slide} width={F64(slide.beats) * beat_width}/>
+      }
+    </Sortable>
+    for position, slide in @reel.slides key slide.photo {
+      next = @reel.slides.get(position + 1) else continue
+      <Divider
+        class="cut"
+        style.left="{F64(@reel.start_of(position + 1)) * beat_width}px"
+        label="Cut after {project.album.caption_of(slide.photo)}"
+        size={slide.beats}
+        least={1}
+        most={slide.beats + next.beats - 1}
+        step={whole(beat_width)}
+        on.grab={project.hold_cut(slide.photo, 0)}
+        on.move={project.hold_cut(slide.photo, whole(F64(value) / beat_width))}
+        on.release={project.release_cut()}
+      />
+    }
+  </div>
+}
+
+fn whole(number: F64) -> Int { number.round().to_int() else 0 }
+
+view Card(slide: Slide, width: F64) {
+  <div
+    class="slide"
+    class.current={slide.photo == player.slide.photo}
+    class.slim={width < slimmest_label}
+    style.width="{width}px"
+    on.click={player.go_to_slide(project.album.reel.position_of(slide.photo) else return)}
+  >
+    <div class="face">
+      <Picture id={slide.photo}/>
+      <span class="caption">{project.album.caption_of(slide.photo)}</span>
+      <small class="beats">{slide.beats.with_noun("beat", "beats")}</small>
+      if project.album.is_pinned(slide.photo) {
+        <span class="pin" role="img" aria-label="Pinned"><Icon name={icons.pin}/></span>
+      }
+    </div>
+  </div>
+}

@@ -1,5 +1,6 @@
 import widgets/toasts
 import widgets/tooltips
+import ./views/chart { Chart }
 import ./views/header { Header }
 import ./views/stage { Stage }
 import ./views/timeline { Timeline }
@@ -8,6 +9,7 @@ view Page() {
   <main class="editor dark">
     <Header/>
     <Stage/>
+    <Chart/>
     <Timeline/>
     <toasts.ToastList/>
     <tooltips.Tooltips/>

@@ -3,6 +3,7 @@ import icons { Icon }
 import ../rules/music { beats_per_bar }
 import ../state/player
 import ../state/project
+import ../state/viewport
 import ./cards { Cards }
 import ./wording
 
@@ -11,11 +12,10 @@ const margins = 76.0
 const narrowest_beat = 10.0
 const widest_beat = 64.0
 
-var window_width = F64(Window.size().0)
 var zoom = 1.0
 var scrolled = 0.0
 
-live room = @window_width - margins
+live room = viewport.width - margins
 live beat_width = max(@room / F64(project.album.reel.beats), narrowest_beat) * @zoom
 
 // The grid's beats are all drawn alike, though the first and the last may be longer.
@@ -23,13 +23,6 @@ live playhead_x = {
   (start, end) =
     (project.album.music.time_of(player.beat), project.album.music.time_of(player.beat + 1))
   (F64(player.beat) + F64(player.time - start) / F64(end - start)) * @beat_width
-}
-
-task watch_window {
-  loop {
-    await Window.wait_for(["resize"])
-    @window_width = F64(Window.size().0)
-  }
 }
 
 task keep_playhead_in_view {

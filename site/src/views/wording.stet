@@ -1,6 +1,7 @@
 // How times and lists of people are written.
 import ../rules/family { Family, PersonId }
 import ../rules/music { second }
+import ../rules/screen_time { Census }
 
 // Writes "Ann, Bob and Cy", or "Ann, Bob and 5 others" if there are more than `most`.
 pub fn listed(names: [Text], most: Size = 6) -> Text {
@@ -24,6 +25,27 @@ pub fn seconds(time: Int) -> Text {
 
 pub fn clock(time: Int) -> Text { "{time / second / 60}:{(time / second % 60).zero_pad(2)}" }
 
+pub fn shortened(text: Str, most_letters: Int) -> Text {
+  if text.char_count() <= most_letters { return text }
+  var start = ""
+  for letter in text.chars {
+    if start.char_count() < most_letters - 1 { start.push_char(letter) }
+  }
+
+  "{start}…"
+}
+
+// How someone fares over the whole show.
+pub fn fortune(census: Census, person: PersonId) -> Text {
+  match census.standing_of(person) {
+    :seen => "{seconds(census.time_of(person))} in all"
+    :glimpsed => "only glimpsed, {seconds(census.time_of(person))} in all"
+    :left_out => "left out"
+    :unphotographed => "in no photo"
+  }
+}
+
+expect shortened("Zoë", 3) == "Zoë" and shortened("Éléonore", 4) == "Élé…"
 expect listed([]) == "" and listed(["A"]) == "A" and listed(["A", "B", "C"]) == "A, B and C"
 expect listed(["A", "B", "C", "D"], most: 3) == "A, B and 2 others"
 expect [0, 99_999, 999_999, 12_340_000].map(seconds) == ["0.0 s", "under 0.1 s", "0.9 s", "12.3 s"]

@@ -1,0 +1,48 @@
+import test_tabs { BrowserTab, css, role, wait }
+import ./pages { open_small, text_of }
+
+with test_tabs
+
+fn names(tab: BrowserTab, kind: Str) -> List<Text> { tab.texts(css(".window.{kind} text")) }
+
+test "windows light up as the playhead passes, and go dark when it goes back" {
+  tab = open_small()
+  expect names(tab, "full") == ["Ann"] and tab.texts(css(".house.lit .sign")) == ["Elders"]
+  expect text_of(tab, ".progress") == "1 of 6 relatives and 1 of 3 households so far"
+
+  tab.click("Play")
+  wait(4100ms)
+  expect names(tab, "on-screen") == ["Ann", "Bob", "Cy", "Di"] and names(tab, "full") == ["Ann"]
+  expect text_of(tab, ".progress") == "4 of 6 relatives and 2 of 3 households so far"
+  wait(9s)
+  expect names(tab, "on-screen") == ["Ann", "Bob"] and names(tab, "full") == ["Ann", "Bob"]
+  expect tab.texts(css(".house.lit .sign")) == ["Elders", "Leeds"]
+
+  tab.click("Go to the start")
+  expect names(tab, "full") == ["Ann"] and tab.texts(css(".house.lit .sign")) == ["Elders"]
+}
+
+test "a crowded picture lights a window only part of the way" {
+  tab = open_small()
+  light = css(`[aria-label^="Cy Lee"] .light`)
+  for (beat, height) in [("3", "0"), ("4", "0.25"), ("12", "0.5")] {
+    tab.type("Playhead", beat)
+    expect tab.attribute(light, "style") == "scale: 1 {height};"
+  }
+}
+
+test "each window says how its owner fares over the whole show" {
+  tab = open_small()
+  expect names(tab, "left_out") == ["Eve"] and names(tab, "unphotographed") == ["Flo"]
+  for label in [
+    "Ann Lee: 7.5 s in all",
+    "Bob Lee: 3.5 s in all",
+    "Di Lee: only glimpsed, 0.5 s in all",
+  ] {
+    expect tab.is_visible(role(:img, label))
+  }
+
+  tab.press_in("Cut after Photo 1", "right")
+  tab.press("right")
+  expect tab.is_visible(role(:img, "Di Lee: 1.0 s in all"))
+}

@@ -1,0 +1,140 @@
+// The family chart, whose windows light up as the show plays.
+import extra/zoomable { Zoomable }
+import ../rules/family { PersonId }
+import ../state/audience
+import ../state/project
+import ../state/viewport
+import ./village { House, roof_height, wall, window_height, window_width }
+import ./wording
+
+const pane_width = 27
+const pane_height = 23
+
+// A small family isn't blown up to fill the frame.
+const least_width = 420
+const margin = 12
+
+pub view Chart() {
+  live family = project.settled.family
+  live inhabited = Set.of(@family.people.values().map(person => person.household)).size
+
+  <section class="chart panel" aria-label="Family chart">
+    <header>
+      <p class="progress">
+        <strong>"{audience.so_far.size} of {@family.people.size}"</strong>
+        " relatives and "
+        <strong>"{audience.households_so_far.size} of {@inhabited}"</strong>
+        " households so far"
+      </p>
+    </header>
+    if @family.households.is_empty() {
+      <p class="vacant">
+        "Each household gets a house here, and each relative a window. Add them under Family."
+      </p>
+    } else {
+      <div class="frame">
+        <Zoomable label="Households" fills={true} most={16.0}><Village/></Zoomable>
+      </div>
+    }
+    <Legend/>
+  </section>
+}
+
+view Village() {
+  live family = project.settled.family
+  live plot = village.lay_out(@family, if viewport.is_narrow { 0.8 } else { 3.2 })
+  live width = max(@plot.width, least_width) + 2 * margin
+
+  <svg
+    class="village"
+    viewBox="{(@plot.width - @width) / 2} {-margin} {@width} {@plot.height + 2 * margin}"
+  >
+    // The lit paths come last, since siblings share part of the way.
+    for is_lit in [false, true] {
+      for house in @plot.houses if audience.households_so_far.has(house.household) == is_lit {
+        <polyline
+          class="path"
+          class.lit={is_lit}
+          points={house.path.map(point => "{point.x},{point.y}").join(" ")}
+        />
+      }
+    }
+    for house in @plot.houses { <Home house={house}/> }
+  </svg>
+}
+
+view Home(house: House) {
+  live name = project.settled.family.household_name(house.household)
+  live width = house.width()
+
+  <g
+    class="house"
+    class.lit={audience.households_so_far.has(house.household)}
+    style.--hue={project.hues.get(house.household) else 0}
+    transform="translate({house.x} {house.y})"
+  >
+    <rect
+      class="walls"
+      y={roof_height - 4}
+      width={@width}
+      height={house.height() - roof_height + 4}
+      rx="3"
+    />
+    <path class="roof" d="M-3 {roof_height - 3}L6 1H{@width - 6}L{@width + 3} {roof_height - 3}Z"/>
+    <text class="sign" x={@width / 2} y="14">{wording.shortened(@name, @width / 6)}</text>
+    for index, person in house.members key person {
+      (row, column) = (index / house.columns, index % house.columns)
+      in_row = min(house.columns, house.members.size - row * house.columns)
+      indent = wall + (house.columns - in_row) * window_width / 2
+      <Pane
+        person={person}
+        x={indent + column * window_width + window_width / 2}
+        y={roof_height + row * window_height + 4}
+      />
+    }
+  </g>
+}
+
+// The light rises in a window until its owner has had a good look.
+view Pane(person: PersonId, x: Int, y: Int) {
+  live standing = audience.census.standing_of(person)
+  live light = if audience.so_far.get(person) is some(time) {
+    min(F64(time) / F64(max(project.album.good_look, 1)), 1.0)
+  } else {
+    0.0
+  }
+
+  relative = project.settled.family.people.get(person) else return
+  description = "{relative.name}: {wording.fortune(audience.census, person)}"
+
+  <g
+    class="window {@standing.name}"
+    class.full={@light == 1.0}
+    class.on-screen={audience.on_screen.has(person)}
+    transform="translate({x - pane_width / 2} {y})"
+    role="img"
+    aria-label={description}
+    data-tip={description}
+  >
+    <rect class="glass" width={pane_width} height={pane_height} rx="2"/>
+    <rect class="light" width={pane_width} height={pane_height} rx="2" style.scale="1 {@light}"/>
+    if @standing == :unphotographed {
+      <path class="shutter" d="M3 5h21M3 9.5h21M3 14h21M3 18.5h21"/>
+    } else {
+      <path class="figure" d="M6 23q0-8 7.5-8t7.5 8Z M13.5 5a4.5 4.5 0 1 0 .01 0Z"/>
+    }
+    <text x={pane_width / 2} y={pane_height + 12}>
+      {wording.shortened(relative.first_name(), 6)}
+    </text>
+  </g>
+}
+
+view Legend() {
+  <ul class="legend">
+    <li><i class="key-full"></i>"A good look"</li>
+    <li><i class="key-part"></i>"A glimpse, as crowds count for less"</li>
+    <li><i></i>"Still to come"</li>
+    <li><i class="key-missing"></i>"Left out"</li>
+    <li><i class="key-shut"></i>"In no photo"</li>
+  </ul>
+}

@@ -3,6 +3,7 @@ import widgets/tooltips
 import ./views/chart { Chart }
 import ./views/header { Header }
 import ./views/stage { Stage }
+import ./views/swaps_panel { SwapsPanel }
 import ./views/timeline { Timeline }
 
 view Page() {
@@ -11,6 +12,7 @@ view Page() {
     <Stage/>
     <Chart/>
     <Timeline/>
+    <div class="desk"><SwapsPanel/></div>
     <toasts.ToastList/>
     <tooltips.Tooltips/>
   </main>

@@ -1,6 +1,9 @@
 // What the organizer does to slides, with a word about any harm that it does.
 import widgets/toasts
+import ../rules/family { PersonId }
 import ../rules/reel { PhotoId }
+import ../rules/suggestions
+import ../rules/swaps { Swap }
 import ../views/wording
 import ./player
 import ./project
@@ -24,4 +27,24 @@ pub fn take_out(photo: PhotoId) {
 pub fn move(photo: PhotoId?, to: Size) {
   project.change(album => album.move_slide(photo, to))
   player.go_to_slide(to)
+}
+
+pub fn make_swap(swap: Swap) {
+  project.change(album => _ = swap.make(edit album))
+  player.go_to_slide(project.album.reel.position_of(swap.coming) else return)
+}
+
+pub fn make_all_swaps(wanted: Set<PersonId>) {
+  missing = project.album.family.people.keys().filter(person => not project.album.shows(person))
+  var count = 0
+  project.change(album => count = suggestions.make_all(edit album, wanted))
+  gained = missing.count(person => project.album.shows(person))
+  made = "Made {count.with_noun("swap", "swaps")}"
+  news = if gained == 0 {
+    "{made}."
+  } else {
+    "{made}, and brought in {gained.with_noun("relative", "relatives")}."
+  }
+
+  toasts.show(news, kind: :success)
 }

@@ -14,6 +14,7 @@ header { display: flex; flex-wrap: wrap; align-items: center; gap: 4px 12px; pad
 
 .frame { position: relative; }
 .frame > :global(*) { position: absolute; inset: 0; border: 0; background: none; }
+.frame :global(:has(> button)) { inset: 8px 10px auto auto; }
 .village { display: block; width: 100%; height: 100%; user-select: none; }
 
 .path { fill: none; stroke: #46436b; stroke-width: 1.5; stroke-linejoin: round; }
@@ -34,7 +35,7 @@ text { font-size: 11px; text-anchor: middle; }
 .full .light { fill: var(--lamp); filter: drop-shadow(0 0 4px #ffb73d); }
 .full .figure { fill: #b9772a; }
 .full text { fill: #fff0cf; }
-.on-screen .glass { stroke: #fff; stroke-width: 5; }
+.on-screen .glass { stroke: #fff; stroke-width: 3; }
 .on-screen .figure { fill: #4a2a0c; }
 .on-screen text { fill: #fff; }
 .left_out .glass { stroke: var(--missing); stroke-width: 1.5; stroke-dasharray: 4 2.5; }

@@ -17,7 +17,7 @@
 
 .ruler { position: relative; display: flex; overflow: hidden; height: 28px; }
 .ruler span { flex: 0 0 var(--bar); padding-left: 5px; color: var(--muted-foreground); font-size: 11px; }
-.ruler:has(:focus-visible) { outline: 2px solid var(--ring); }
+.ruler:has(:focus-visible) { border-radius: 3px; outline: 1px solid var(--ring); outline-offset: -1px; }
 
 .ruler input {
   position: absolute;

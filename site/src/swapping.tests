@@ -1,0 +1,58 @@
+import test_tabs { css, open_tab }
+import ./pages { captions, lengths, open_album, open_small, small_album, text_of }
+
+with test_tabs
+
+test "the left out, the glimpsed and those in no photo are listed apart" {
+  tab = open_small()
+  expect text_of(tab, ".roll.left_out li") == "York: Eve"
+  expect text_of(tab, ".roll.glimpsed li") == "Leeds: Cy, Di"
+  expect text_of(tab, ".roll.unphotographed li") == "York: Flo"
+  expect tab.texts(css(".roll .count")) == ["1", "1", "2"]
+}
+
+test "a suggestion says what it does, does it, and keeps the cuts" {
+  var album = small_album()
+  album.set_pinned(0, true)
+  tab = open_album(album)
+  expect tab.texts(css(".effects > *"))
+    == ["Brings in Eve", "A good look at Cy", "First sight of York", "Leaves only a glimpse of Bob"]
+  expect text_of(tab, ".suggestion small") == "“Photo 3” replaces slide 3, “Photo 2”"
+
+  tab.click("Swap in Photo 3")
+  expect captions(tab) == ["Photo 0", "Photo 1", "Photo 3"] and lengths(tab) == [4, 2, 6]
+  expect text_of(tab, ".screen strong") == "Photo 3"
+  expect text_of(tab, ".roll.glimpsed li") == "Elders: Bob | Leeds: Di"
+  expect tab.texts(css(".roll .count")) == ["0", "1", "2"]
+}
+
+test "pinning a slide steers the suggestions away from it, until none is left" {
+  tab = open_small()
+  expect tab.texts(css(".suggestion small"))
+    == ["“Photo 3” replaces slide 1, “Photo 0”", "“Photo 4” replaces slide 1, “Photo 0”"]
+  tab.click("Pin")
+  tab.click("Go to the end")
+  tab.click("Pin")
+  expect tab.count(css(".suggestion")) == 0
+  expect text_of(tab, ".no-swaps").starts_with("No safe swap is left")
+}
+
+test "a double click makes one swap" {
+  tab = open_tab("/")
+  tab.double_click(css(".suggestion:first-child button"))
+  tab.click("Undo")
+  expect tab.is_disabled("Undo")
+}
+
+test "in the example, swaps bring in everyone who's in a photo, as one step" {
+  tab = open_tab("/")
+  (before, cuts) = (captions(tab), lengths(tab))
+  expect text_of(tab, ".roll.left_out .count") == "14"
+  tab.click("Swap until none would help")
+  expect text_of(tab, ".roll.left_out .count") == "0"
+  expect tab.has_text(css(".toast"), "brought in 14 relatives.")
+  expect lengths(tab) == cuts
+    and [0, 2, 12, 15].all(pinned => captions(tab)[pinned] == before[pinned])
+  tab.click("Undo")
+  expect captions(tab) == before
+}

@@ -1,0 +1,132 @@
+// The suggested swaps, beside the lists of who's missing.
+import icons { Icon }
+import ../rules/family { PersonId }
+import ../rules/screen_time { Standing }
+import ../rules/suggestions { Suggestion, suggest }
+import ../state/audience
+import ../state/project
+import ../state/slides
+import ./picture { Picture }
+import ./wording
+
+const first_few = 9
+
+pub view SwapsPanel() {
+  var shows_all = false
+  live wanted = Set.of(project.settled.family.people.keys())
+  live found = suggest(project.settled, @wanted)
+
+  <div class="swaps-panel">
+    <section aria-label="Suggested swaps" tabindex="-1">
+      if @found.is_empty() {
+        <p class="no-swaps">{why_none(@wanted)}</p>
+      } else {
+        <header>
+          <p>
+            "A swap keeps the slide's beats, and never takes a pinned photo or anyone's only appearance."
+          </p>
+          <button on.click={slides.make_all_swaps(@wanted)}>
+            <Icon name={icons.sparkles}/>"Swap until none would help"
+          </button>
+        </header>
+        <ul class="suggestions">
+          for rank, suggestion in @found
+              if @shows_all or rank < first_few
+              key suggestion.swap.coming {
+            <SwapCard suggestion={suggestion}/>
+          }
+        </ul>
+        if @found.size > first_few and not @shows_all {
+          <button class="link more" on.click={@shows_all = true}>
+            "Show {@found.size - first_few} more"
+          </button>
+        }
+      }
+    </section>
+    <aside>
+      <Roll standing={:left_out} advice="They're in photos that have no slide."/>
+      <Roll
+        standing={:unphotographed}
+        advice="No swap can bring them in. Ask their households for a photo."
+      />
+      <Roll
+        standing={:glimpsed}
+        advice="They get less than {wording.seconds(project.album.good_look)} each."
+      />
+    </aside>
+  </div>
+}
+
+fn why_none(wanted: Set<PersonId>) -> Text {
+  standings = wanted.map(person => audience.census.standing_of(person))
+  if standings.has(:left_out) {
+    "No safe swap is left, since each slide is pinned or is someone's only appearance. Unpin one, or add a slide under Photos."
+  } else if standings.has(:glimpsed) {
+    "Everyone who's in a photo is in the show. To turn a glimpse into a good look, lengthen that slide or add another."
+  } else if standings.has(:seen) {
+    "Everyone who's in a photo gets a good look."
+  } else {
+    "Swaps will be suggested once there are photos with people in them."
+  }
+}
+
+view SwapCard(suggestion: Suggestion) {
+  live swap = suggestion.swap
+  live family = project.settled.family
+  live coming = project.settled.caption_of(@swap.coming)
+  live leaving = project.settled.caption_of(@swap.leaving)
+
+  position = project.settled.reel.position_of(@swap.leaving) else return
+
+  <li class="suggestion">
+    <div class="exchange">
+      <span class="leaving"><Picture id={@swap.leaving}/></span>
+      <span class="coming"><Picture id={@swap.coming}/></span>
+    </div>
+    <div class="effects">
+      if not suggestion.brings_in.is_empty() {
+        <strong>"Brings in {wording.first_names(@family, suggestion.brings_in)}"</strong>
+      }
+      if not suggestion.lifts.is_empty() {
+        <span class="lifts">"A good look at {wording.first_names(@family, suggestion.lifts)}"</span>
+      }
+      if not suggestion.new_households.is_empty() {
+        <span class="first">
+          "First sight of {wording.listed(suggestion.new_households.map(id => @family.household_name(id)), most: 3)}"
+        </span>
+      }
+      if not suggestion.dims.is_empty() {
+        <span class="dims">
+          "Leaves only a glimpse of {wording.first_names(@family, suggestion.dims)}"
+        </span>
+      }
+    </div>
+    <small>"“{@coming}” replaces slide {position + 1}, “{@leaving}”"</small>
+    <button class="small" aria-label="Swap in {@coming}" on.click={slides.make_swap(@swap)}>
+      "Swap"
+    </button>
+  </li>
+}
+
+// Everyone of one standing, by household.
+view Roll(standing: Standing, advice: Str) {
+  live family = project.settled.family
+  live people = @family.people.filter((id, _) => audience.census.standing_of(id) == standing)
+
+  <section class="roll {standing.name}" aria-label={standing.label}>
+    <h2>{standing.label} <span class="count">"{@people.size}"</span></h2>
+    if not @people.is_empty() {
+      <p>{advice}</p>
+      <ul>
+        for id, household in @family.households key id {
+          members = @people.filter((_, person) => person.household == id)
+          if members.is_empty() { continue }
+          <li>
+            <span class="household">"{household.name}: "</span>
+            {members.values().map(person => person.first_name()).join(", ")}
+          </li>
+        }
+      </ul>
+    }
+  </section>
+}

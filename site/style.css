@@ -23,3 +23,5 @@
   border-radius: 12px;
   background: var(--card);
 }
+
+.field { display: grid; gap: 6px; }

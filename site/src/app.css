@@ -11,8 +11,6 @@
   padding: 10px 16px 40px;
 }
 
-.desk { grid-area: desk; min-width: 0; }
-
 @media (width < 860px) {
   .editor { grid-template: "header" "stage" "timeline" "chart" "desk" / minmax(0, 1fr); }
 }

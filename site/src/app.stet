@@ -1,9 +1,11 @@
 import widgets/toasts
 import widgets/tooltips
+import ./state/dialogs
 import ./views/chart { Chart }
+import ./views/desk { Desk }
 import ./views/header { Header }
+import ./views/photo_form { PhotoForm }
 import ./views/stage { Stage }
-import ./views/swaps_panel { SwapsPanel }
 import ./views/timeline { Timeline }
 
 view Page() {
@@ -12,7 +14,12 @@ view Page() {
     <Stage/>
     <Chart/>
     <Timeline/>
-    <div class="desk"><SwapsPanel/></div>
+    <Desk/>
+    if dialogs.current is some(form) {
+      match form {
+        :photo(id) => <PhotoForm id={id}/>
+      }
+    }
     <toasts.ToastList/>
     <tooltips.Tooltips/>
   </main>

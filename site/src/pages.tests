@@ -32,6 +32,12 @@ pub fn open_album(saved: Album) -> BrowserTab {
 pub fn open_small() -> BrowserTab { open_album(small_album()) }
 
 pub fn text_of(tab: BrowserTab, selector: Str) -> Text { tab.texts(css(selector)).join(" | ") }
+
+// The cells of one column of the table that's open, counted from 1.
+pub fn column(tab: BrowserTab, number: Int) -> List<Text> {
+  tab.texts(css("tbody td:nth-child({number})"))
+}
+
 pub fn captions(tab: BrowserTab) -> List<Text> { tab.texts(css(".slide .caption")) }
 
 pub fn lengths(tab: BrowserTab) -> List<Int> {

@@ -12,6 +12,17 @@ pub fn toggle_pin(photo: PhotoId) {
   project.change(album => album.set_pinned(photo, not album.is_pinned(photo)))
 }
 
+pub fn put_in(photo: PhotoId) {
+  project.change(album => album.put_in_show(photo)) catch _ {
+    return toasts.show(
+      "Every slide is down to one beat. Take one out, or choose longer music.",
+      kind: :error,
+    )
+  }
+
+  player.go_to_slide(project.album.reel.position_of(photo) else return)
+}
+
 // Unlike a suggested swap, this may cost someone their only appearance.
 pub fn take_out(photo: PhotoId) {
   shown = project.album.people_in(photo).keys().filter(person => project.album.shows(person))

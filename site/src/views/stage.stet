@@ -2,6 +2,7 @@
 import icons { Icon }
 import ../rules/reel { PhotoId }
 import ../rules/screen_time { share }
+import ../state/dialogs
 import ../state/player
 import ../state/project
 import ../state/slides
@@ -36,6 +37,14 @@ view SlideButtons(photo: PhotoId) {
   >
     <Icon name={icons.pin}/>
     if @is_pinned { "Pinned" } else { "Pin" }
+  </button>
+  <button
+    class="ghost icon"
+    aria-label="Edit this photo"
+    data-tip="Edit this photo"
+    on.click={dialogs.open(:photo(photo))}
+  >
+    <Icon name={icons.pencil}/>
   </button>
   <button
     class="ghost icon"

@@ -1,0 +1,14 @@
+// Which dialog is open. A form that's given no id is for something new.
+import ../rules/reel { PhotoId }
+import ./player
+
+pub type Form = photo(PhotoId?)
+
+pub var current: Form? = none
+
+pub fn open(form: Form) {
+  player.pause()
+  @current = form
+}
+
+pub fn close() { @current = none }

@@ -1,0 +1,31 @@
+// The tabs under the timeline.
+import widgets/tabs
+import ./photos_panel { PhotosPanel }
+import ./swaps_panel { SwapsPanel }
+
+table Drawer | label: Str {
+  swaps      | "Swaps"
+  photos     | "Photos"
+}
+
+var drawer = Drawer.swaps
+
+pub view Desk() {
+  <div class="desk">
+    <tabs.Tabs
+      id="desk"
+      aria-label="Lists"
+      items={Drawer.all}
+      selected={@drawer}
+      on.select={@drawer = value}
+    >
+      view label(choice) { {choice.label} }
+    </tabs.Tabs>
+    <tabs.Panel id="desk" class="drawer">
+      match @drawer {
+        :swaps => <SwapsPanel/>
+        :photos => <PhotosPanel/>
+      }
+    </tabs.Panel>
+  </div>
+}

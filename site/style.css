@@ -11,6 +11,8 @@
   --card: #1b1a2d;
   --popover: #232138;
   --muted: #26243c;
+  --secondary: #2e2b48;
+  --accent: #37335a;
   --border: #312f4b;
   --lamp: #ffd27a;
   --missing: #ff8f87;

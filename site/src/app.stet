@@ -1,8 +1,10 @@
 import widgets/toasts
 import widgets/tooltips
 import ./state/dialogs
+import ./state/project
 import ./views/chart { Chart }
 import ./views/desk { Desk }
+import ./views/family_forms { HouseholdForm, PersonForm }
 import ./views/header { Header }
 import ./views/photo_form { PhotoForm }
 import ./views/stage { Stage }
@@ -18,6 +20,10 @@ view Page() {
     if dialogs.current is some(form) {
       match form {
         :photo(id) => <PhotoForm id={id}/>
+        :household(id) => <HouseholdForm id={id}/>
+        :person(id) => if project.settled.family.people.get(id) is some(person) {
+          <PersonForm id={id} person={person}/>
+        }
       }
     }
     <toasts.ToastList/>

@@ -9,6 +9,24 @@ pub data Person { name: Text, household: HouseholdId, born: Year? = none }
 
 pub fn Person.first_name(self) -> Text { @name.cut(' ').0 }
 
+// Reads names that are on separate lines or between commas. A year after one is their birth.
+pub fn Person.read_all(text: Str, household: HouseholdId) -> List<Person> {
+  var people = List<Person>()
+  for line in text.replace(",", "\n").lines() {
+    words = line.words().list()
+    last = words.last() else continue
+    born = Year.of(last.parse_digits(10) else 0)
+    name = words[..words.size - if born is none { 0 } else { 1 }].join(" ")
+    if not name.is_empty() {
+      people.push(Person { name, household, born })
+    } else if not people.is_empty() {
+      people[people.size - 1].born = born
+    }
+  }
+
+  people
+}
+
 // `parent` is the household that this one grew out of, which is drawn above it in the chart.
 pub data Household { name: Text, parent: HouseholdId? = none }
 

@@ -35,3 +35,9 @@ test "nobody joins a household that isn't there" {
   family.put_person(unused_id(family.people), Person { name: "Stray", household: 7 })
   expect family.people.size == 3
 }
+
+test "typed names may have a year of birth after them" {
+  people = Person.read_all("1900\n Ann  Lee 1980\n\nBob, 1950, Henry 8", 1)
+  expect people.map(person => (person.name, person.born))
+    == [("Ann Lee", some(1980)), ("Bob", some(1950)), ("Henry 8", none)]
+}

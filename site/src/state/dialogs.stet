@@ -1,8 +1,9 @@
 // Which dialog is open. A form that's given no id is for something new.
+import ../rules/family { HouseholdId, PersonId }
 import ../rules/reel { PhotoId }
 import ./player
 
-pub type Form = photo(PhotoId?)
+pub type Form = photo(PhotoId?) | household(HouseholdId?) | person(PersonId)
 
 pub var current: Form? = none
 

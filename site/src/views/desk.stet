@@ -1,11 +1,13 @@
 // The tabs under the timeline.
 import widgets/tabs
+import ./family_panel { FamilyPanel }
 import ./photos_panel { PhotosPanel }
 import ./swaps_panel { SwapsPanel }
 
 table Drawer | label: Str {
   swaps      | "Swaps"
   photos     | "Photos"
+  family     | "Family"
 }
 
 var drawer = Drawer.swaps
@@ -25,6 +27,7 @@ pub view Desk() {
       match @drawer {
         :swaps => <SwapsPanel/>
         :photos => <PhotosPanel/>
+        :family => <FamilyPanel/>
       }
     </tabs.Panel>
   </div>

@@ -1,0 +1,111 @@
+// The forms for a household and for one relative.
+import unicode
+import ../rules/family { Household, HouseholdId, Person, PersonId, Year, unused_id }
+import ../state/dialogs
+import ../state/project
+import ./form { Form }
+
+pub view HouseholdForm(id: HouseholdId?) {
+  var name = if id is some(known) { project.settled.family.household_name(known) } else { "" }
+  var parent = if id is some(known) { project.settled.family.parent_of(known) } else { none }
+  var newcomers = ""
+  var problem: Text? = none
+  live family = project.settled.family
+  live saved_id = id else unused_id(@family.households)
+
+  fn save() {
+    household = Household { name: unicode.trim(@name), parent: @parent }
+    if household.name.is_empty() {
+      @problem = "Give the household a name."
+      return
+    }
+
+    home = @saved_id
+    people = Person.read_all(@newcomers, home)
+    project.change(album => {
+      album.put_household(home, household)
+      for person in people { album.put_person(unused_id(album.family.people), person) }
+    })
+
+    dialogs.close()
+  }
+
+  fn remove(known: HouseholdId) {
+    project.change(album => album.remove_household(known))
+    dialogs.close()
+  }
+
+  <Form
+    title={if id is none { "Add a household" } else { "Edit the household" }}
+    problem={@problem}
+    on.save={save()}
+  >
+    <label>
+      "Household's name" <input autofocus placeholder="The Okafors" value={edit @name}/>
+    </label>
+    <label>
+      "Descends from"
+      <select value={edit @parent}>
+        <option value="">"None of these"</option>
+        for other, household in @family.households
+            if @family.can_descend_from(@saved_id, other)
+            key other {
+          <option value={other}>{household.name}</option>
+        }
+      </select>
+    </label>
+    <label>
+      "People to add"
+      <textarea rows="3" placeholder="Helen Okafor 1981" value={edit @newcomers}></textarea>
+      <small>"One to a line, with the year of birth if you know it."</small>
+    </label>
+    view extra_buttons() {
+      if id is some(known) {
+        <button type="button" class="ghost danger" on.click={remove(known)}>
+          "Remove it and its people"
+        </button>
+      }
+    }
+  </Form>
+}
+
+pub view PersonForm(id: PersonId, person: Person) {
+  var name = person.name
+  var born: Year? = person.born
+  var household = person.household
+  var problem: Text? = none
+
+  fn save() {
+    changed = Person { name: unicode.trim(@name), household: @household, born: @born }
+    if changed.name.is_empty() {
+      @problem = "Give them a name."
+      return
+    }
+
+    project.change(album => album.put_person(id, changed))
+    dialogs.close()
+  }
+
+  fn remove() {
+    project.change(album => album.remove_person(id))
+    dialogs.close()
+  }
+
+  <Form title="Edit a relative" problem={@problem} on.save={save()}>
+    <label>"Name" <input autofocus value={edit @name}/></label>
+    <label>"Year of birth" <input inputmode="numeric" value={edit @born}/></label>
+    <label>
+      "Household"
+      <select value={edit @household}>
+        for other, home in project.settled.family.households key other {
+          <option value={other}>{home.name}</option>
+        }
+      </select>
+    </label>
+    view extra_buttons() {
+      <button type="button" class="ghost danger" on.click={remove()}>
+        "Remove from the family"
+      </button>
+    }
+  </Form>
+}

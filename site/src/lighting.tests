@@ -1,5 +1,5 @@
 import test_tabs { BrowserTab, css, role, wait }
-import ./pages { open_small, text_of }
+import ./pages { column, open_small, text_of }
 
 with test_tabs
 
@@ -45,4 +45,19 @@ test "each window says how its owner fares over the whole show" {
   tab.press_in("Cut after Photo 1", "right")
   tab.press("right")
   expect tab.is_visible(role(:img, "Di Lee: 1.0 s in all"))
+}
+
+test "the table gives everyone's time, with the least first" {
+  tab = open_small()
+  tab.click("Screen time")
+  expect column(tab, 1) == ["Eve Lee", "Flo Lee", "Cy Lee", "Di Lee", "Bob Lee", "Ann Lee"]
+  expect column(tab, 2) == ["York", "York", "Leeds", "Leeds", "Elders", "Elders"]
+  expect column(tab, 3)
+    == ["Left out", "In no photo", "Only glimpsed", "Only glimpsed", "Seen", "Seen"]
+  expect column(tab, 4) == ["", "", "2", "2", "2, 3", "1, 2, 3"]
+  expect column(tab, 5) == ["0.0 s", "0.0 s", "0.5 s", "0.5 s", "3.5 s", "7.5 s"]
+  expect tab.attribute(css("tr:nth-child(5) .bar i"), "style") == "width: 46%;"
+
+  tab.type("A good look is at least", "5.0 s")
+  expect column(tab, 3)[4..] == ["Only glimpsed", "Seen"]
 }

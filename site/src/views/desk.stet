@@ -3,9 +3,11 @@ import widgets/tabs
 import ./family_panel { FamilyPanel }
 import ./photos_panel { PhotosPanel }
 import ./swaps_panel { SwapsPanel }
+import ./times_panel { TimesPanel }
 
 table Drawer | label: Str {
   swaps      | "Swaps"
+  times      | "Screen time"
   photos     | "Photos"
   family     | "Family"
 }
@@ -26,6 +28,7 @@ pub view Desk() {
     <tabs.Panel id="desk" class="drawer">
       match @drawer {
         :swaps => <SwapsPanel/>
+        :times => <TimesPanel/>
         :photos => <PhotosPanel/>
         :family => <FamilyPanel/>
       }

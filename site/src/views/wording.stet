@@ -1,4 +1,5 @@
 // How times and lists of people are written.
+import ../rules/album { Album }
 import ../rules/family { Family, PersonId }
 import ../rules/music { second }
 import ../rules/screen_time { Census }
@@ -15,6 +16,16 @@ pub fn listed(names: [Text], most: Size = 6) -> Text {
 
 pub fn first_names(family: Family, people: [PersonId], most: Size = 6) -> Text {
   listed(people.filter_map(person => family.people.get(person)?.first_name()), most: most)
+}
+
+// The slides that have any of these people, counted from 1.
+pub fn slide_numbers(album: Album, people: Set<PersonId>) -> List<Text> {
+  var numbers = List<Text>()
+  for position, slide in album.reel.slides {
+    if album.people_in(slide.photo).has_any(people) { numbers.push("{position + 1}") }
+  }
+
+  numbers
 }
 
 // Rounds down, so that someone just short of a good look isn't shown as having one.

@@ -15,6 +15,7 @@
   --accent: #37335a;
   --border: #312f4b;
   --lamp: #ffd27a;
+  --gain: #7ff0b8;
   --missing: #ff8f87;
 }
 

@@ -6,6 +6,7 @@ import ../rules/reel { Slide }
 import ../state/player
 import ../state/project
 import ../state/slides
+import ../state/spotlight
 import ./picture { Picture }
 
 // A card that's narrower than this, in pixels, has no room for words.
@@ -52,6 +53,11 @@ view Card(slide: Slide, width: F64) {
   <div
     class="slide"
     class.current={slide.photo == player.slide.photo}
+    class.aside={
+      spotlight.subject is not none
+        and not project.album.people_in(slide.photo).has_any(spotlight.people)
+    }
+    class.leaving={spotlight.considered is some(it) and it.swap.leaving == slide.photo}
     class.slim={width < slimmest_label}
     style.width="{width}px"
     on.click={player.go_to_slide(project.album.reel.position_of(slide.photo) else return)}

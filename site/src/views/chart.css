@@ -41,6 +41,11 @@ text { font-size: 11px; text-anchor: middle; }
 .left_out .glass { stroke: var(--missing); stroke-width: 1.5; stroke-dasharray: 4 2.5; }
 .left_out text { fill: var(--missing); }
 .unphotographed .glass { fill: #35335a; }
+.helped .glass { fill: #1f6b4c; stroke: var(--gain); stroke-width: 3; stroke-dasharray: none; }
+.helped text { fill: var(--gain); }
+
+.house { cursor: pointer; }
+.house.aside, .house:not(.aside) .window.aside { opacity: 0.35; }
 
 .legend {
   display: flex;

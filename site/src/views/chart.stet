@@ -3,7 +3,9 @@ import extra/zoomable { Zoomable }
 import ../rules/family { PersonId }
 import ../state/audience
 import ../state/project
+import ../state/spotlight
 import ../state/viewport
+import ./finder { Finder }
 import ./village { House, roof_height, wall, window_height, window_width }
 import ./wording
 
@@ -26,6 +28,7 @@ pub view Chart() {
         <strong>"{audience.households_so_far.size} of {@inhabited}"</strong>
         " households so far"
       </p>
+      <Finder/>
     </header>
     if @family.households.is_empty() {
       <p class="vacant">
@@ -70,6 +73,11 @@ view Home(house: House) {
   <g
     class="house"
     class.lit={audience.households_so_far.has(house.household)}
+    class.aside={
+      spotlight.subject is some(subject)
+        and subject.home_in(project.settled.family) != house.household
+    }
+    on.click={spotlight.toggle(:household(house.household))}
     style.--hue={project.hues.get(house.household) else 0}
     transform="translate({house.x} {house.y})"
   >
@@ -110,11 +118,17 @@ view Pane(person: PersonId, x: Int, y: Int) {
   <g
     class="window {@standing.name}"
     class.full={@light == 1.0}
+    class.aside={not spotlight.people.has(person)}
+    class.helped={spotlight.considered?.helped().has(person) else false}
     class.on-screen={audience.on_screen.has(person)}
     transform="translate({x - pane_width / 2} {y})"
     role="img"
     aria-label={description}
     data-tip={description}
+    on.click={
+      event.stop_propagation()
+      spotlight.toggle(:person(person))
+    }
   >
     <rect class="glass" width={pane_width} height={pane_height} rx="2"/>
     <rect class="light" width={pane_width} height={pane_height} rx="2" style.scale="1 {@light}"/>

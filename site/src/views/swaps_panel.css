@@ -2,6 +2,7 @@
 section:focus { outline: none; }
 header { display: flex; flex-wrap: wrap; align-items: center; gap: 6px 16px; margin-bottom: 10px; }
 header p { flex: 1 1 300px; margin: 0; color: var(--muted-foreground); }
+.only-for { margin: 0 0 4px; font: 400 19px var(--font-heading); letter-spacing: 0; }
 .more { margin-top: 10px; }
 
 .no-swaps {
@@ -27,7 +28,7 @@ ul { margin: 0; padding: 0; list-style: none; }
   background: var(--card);
 }
 
-.suggestion:hover { border-color: var(--lamp); }
+.suggestion:hover { border-color: var(--gain); }
 .suggestion small { grid-column: 1 / 3; align-self: center; color: var(--muted-foreground); line-height: 1.3; }
 .suggestion button { align-self: end; }
 

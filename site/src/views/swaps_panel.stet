@@ -6,6 +6,7 @@ import ../rules/suggestions { Suggestion, suggest }
 import ../state/audience
 import ../state/project
 import ../state/slides
+import ../state/spotlight
 import ./picture { Picture }
 import ./wording
 
@@ -13,19 +14,21 @@ const first_few = 9
 
 pub view SwapsPanel() {
   var shows_all = false
-  live wanted = Set.of(project.settled.family.people.keys())
-  live found = suggest(project.settled, @wanted)
+  live found = suggest(project.settled, spotlight.people)
 
   <div class="swaps-panel">
     <section aria-label="Suggested swaps" tabindex="-1">
+      if spotlight.subject is some(subject) {
+        <h2 class="only-for">"For {subject.name_in(project.settled.family)}"</h2>
+      }
       if @found.is_empty() {
-        <p class="no-swaps">{why_none(@wanted)}</p>
+        <p class="no-swaps">{why_none(spotlight.people)}</p>
       } else {
         <header>
           <p>
             "A swap keeps the slide's beats, and never takes a pinned photo or anyone's only appearance."
           </p>
-          <button on.click={slides.make_all_swaps(@wanted)}>
+          <button on.click={slides.make_all_swaps(spotlight.people)}>
             <Icon name={icons.sparkles}/>"Swap until none would help"
           </button>
         </header>
@@ -65,6 +68,8 @@ fn why_none(wanted: Set<PersonId>) -> Text {
     "Everyone who's in a photo is in the show. To turn a glimpse into a good look, lengthen that slide or add another."
   } else if standings.has(:seen) {
     "Everyone who's in a photo gets a good look."
+  } else if spotlight.subject is not none {
+    "They're in none of the photos, so no swap can bring them in."
   } else {
     "Swaps will be suggested once there are photos with people in them."
   }
@@ -78,7 +83,11 @@ view SwapCard(suggestion: Suggestion) {
 
   position = project.settled.reel.position_of(@swap.leaving) else return
 
-  <li class="suggestion">
+  <li
+    class="suggestion"
+    on.pointerenter={spotlight.consider(suggestion)}
+    on.pointerleave={spotlight.consider(none)}
+  >
     <div class="exchange">
       <span class="leaving"><Picture id={@swap.leaving}/></span>
       <span class="coming"><Picture id={@swap.coming}/></span>

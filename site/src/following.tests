@@ -1,0 +1,49 @@
+import test_tabs { css, role }
+import ./pages { open_small, text_of }
+
+with test_tabs
+
+test "following a household picks out its slides, its windows and its swaps" {
+  tab = open_small()
+  tab.type("Find a household or a relative", "york")
+  tab.press("enter")
+  expect text_of(tab, ".followed") == "York: not on any slide"
+  expect tab.texts(css(".window:not(.aside) text")) == ["Eve", "Flo"]
+  expect tab.count(css(".suggestion")) == 1
+
+  tab.click("Swap in Photo 3")
+  expect text_of(tab, ".followed") == "York: slide 1"
+  expect tab.texts(css(".slide:not(.aside) .caption")) == ["Photo 3"]
+  tab.click("Show everyone")
+  expect tab.count(css(".aside")) == 0
+}
+
+test "a click on a window or a roof follows it, and a second lets go" {
+  tab = open_small()
+  tab.click(role(:img, "Bob Lee: 3.5 s in all"))
+  expect text_of(tab, ".followed") == "Bob Lee: slides 2 and 3"
+  tab.click(role(:img, "Flo Lee: in no photo"))
+  expect text_of(tab, ".no-swaps") == "They're in none of the photos, so no swap can bring them in."
+  tab.click(css(".sign", text: "Leeds"))
+  expect text_of(tab, ".followed") == "Leeds: slide 2"
+  tab.click(css(".sign", text: "Leeds"))
+  expect tab.count(css(".followed")) == 0
+}
+
+test "someone who's removed is no longer followed" {
+  tab = open_small()
+  tab.click(role(:img, "Eve Lee: left out"))
+  tab.click("Family")
+  tab.click("Edit Eve Lee")
+  tab.click("Remove from the family")
+  expect tab.count(css(".followed")) == 0 and tab.count(css(".aside")) == 0
+}
+
+test "pointing at a suggestion shows the slide that would go and the people who would gain" {
+  tab = open_small()
+  tab.hover("Swap in Photo 3")
+  expect text_of(tab, ".slide.leaving .caption") == "Photo 0"
+  expect tab.texts(css(".helped text")) == ["Cy", "Eve"]
+  tab.hover("Play")
+  expect tab.count(css(".helped")) == 0
+}

@@ -1,0 +1,67 @@
+// Finds a household or a relative, as each guest will, and says where they are in the show.
+import icons { Icon }
+import text_search
+import widgets/combobox { Combobox }
+import ../rules/family { Family }
+import ../state/project
+import ../state/spotlight { Subject }
+import ./wording
+
+const most_matches = 12
+
+pub view Finder() {
+  var typed = ""
+  live family = project.settled.family
+
+  if spotlight.subject is some(subject) {
+    <p class="followed">
+      <span role="status">"{subject.name_in(@family)}: {whereabouts()}"</span>
+      <button
+        class="ghost icon small"
+        aria-label="Show everyone"
+        data-tip="Show everyone"
+        on.click={spotlight.follow(none)}
+      >
+        <Icon name={icons.x}/>
+      </button>
+    </p>
+  }
+  <div class="finder">
+    <Combobox
+      aria-label="Find a household or a relative"
+      placeholder="Find a household or a relative"
+      mode={:auto_highlight}
+      text={@typed}
+      options={matching(@family, @typed)}
+      on.input={@typed = value}
+      on.pick={
+        spotlight.follow(value)
+        @typed = ""
+      }
+    >
+      view row(option) {
+        {option.name_in(@family)}
+        if option is :person(_) and option.home_in(@family) is some(home) {
+          " " <small class="muted">{@family.household_name(home)}</small>
+        }
+      }
+    </Combobox>
+  </div>
+}
+
+fn matching(family: Family, typed: Str) -> List<Subject> {
+  all = family.households.map((id, _) => Subject.household(id))
+    + family.people.map((id, _) => Subject.person(id))
+  var found = all.filter(subject => text_search.contains(subject.name_in(family), typed))
+  found.truncate(most_matches)
+  found
+}
+
+fn whereabouts() -> Text {
+  numbers = wording.slide_numbers(project.album, spotlight.people)
+  match numbers {
+    [] => "not on any slide"
+    [only] => "slide {only}"
+    else => "slides {wording.listed(numbers, most: 8)}"
+  }
+}

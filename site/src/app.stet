@@ -6,6 +6,7 @@ import ./views/chart { Chart }
 import ./views/desk { Desk }
 import ./views/family_forms { HouseholdForm, PersonForm }
 import ./views/header { Header }
+import ./views/music_form { MusicForm }
 import ./views/photo_form { PhotoForm }
 import ./views/stage { Stage }
 import ./views/timeline { Timeline }
@@ -20,6 +21,7 @@ view Page() {
     if dialogs.current is some(form) {
       match form {
         :photo(id) => <PhotoForm id={id}/>
+        :music => <MusicForm/>
         :household(id) => <HouseholdForm id={id}/>
         :person(id) => if project.settled.family.people.get(id) is some(person) {
           <PersonForm id={id} person={person}/>

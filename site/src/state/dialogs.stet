@@ -3,7 +3,7 @@ import ../rules/family { HouseholdId, PersonId }
 import ../rules/reel { PhotoId }
 import ./player
 
-pub type Form = photo(PhotoId?) | household(HouseholdId?) | person(PersonId)
+pub type Form = photo(PhotoId?) | household(HouseholdId?) | person(PersonId) | music
 
 pub var current: Form? = none
 

@@ -1,4 +1,5 @@
-.finder { flex: 0 1 230px; }
+.finder { flex: 0 1 250px; }
+.finder :global(input) { width: 100%; }
 
 .followed {
   display: flex;

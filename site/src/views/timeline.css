@@ -3,6 +3,8 @@
 .transport { display: flex; flex-wrap: wrap; align-items: center; gap: 4px; padding: 10px 14px 4px; }
 .play { min-width: 6.5em; margin-inline-end: 4px; }
 .clock { margin-inline: 8px 12px; font-variant-numeric: tabular-nums; }
+.song { max-width: min(420px, 100% - 44px); font-weight: 400; }
+.song span { overflow: hidden; text-overflow: ellipsis; white-space: nowrap; }
 .tools { display: flex; flex-wrap: wrap; gap: 2px; margin-inline-start: auto; }
 
 #track { overflow-x: auto; overflow-y: hidden; padding: 0 12px 8px; scrollbar-width: thin; }

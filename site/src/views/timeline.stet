@@ -1,6 +1,8 @@
 // The slides as cards along the beat grid, under the playhead.
 import icons { Icon }
 import ../rules/music { beats_per_bar }
+import ../sound/speaker
+import ../state/dialogs
 import ../state/player
 import ../state/project
 import ../state/viewport
@@ -79,6 +81,7 @@ view Transport() {
     <span class="clock">
       "{wording.clock(player.time)} / {wording.clock(project.album.music.length)}"
     </span>
+    <MusicButtons/>
     <span class="tools">
       <button class="ghost" on.click={project.change(album => album.sort_by_date())}>
         <Icon name={icons.calendar_arrow_up}/>"Sort by date"
@@ -106,6 +109,31 @@ view Transport() {
       </button>
     </span>
   </div>
+}
+
+view MusicButtons() {
+  live song = project.album.music
+  live mute_label = if speaker.is_muted { "Turn the sound on" } else { "Turn the sound off" }
+
+  <button
+    class="song"
+    aria-label="Change the music"
+    data-tip="Change the music"
+    on.click={dialogs.open(:music)}
+  >
+    <Icon name={icons.music}/>
+    <span>
+      "Music box · {@song.tempo().to_fixed(0)} bpm · {@song.beats().with_noun("beat", "beats")}"
+    </span>
+  </button>
+  <button
+    class="ghost icon"
+    aria-label={@mute_label}
+    data-tip={@mute_label}
+    on.click={speaker.toggle_mute()}
+  >
+    <Icon name={if speaker.is_muted { icons.volume_x } else { icons.volume_2 }}/>
+  </button>
 }
 
 // The browser's own slider lies unseen over the bar numbers, and brings its keys and its dragging.

@@ -1,5 +1,7 @@
-import test_tabs { css }
-import ./pages { lengths, open_small, text_of }
+import test_tabs { becomes_true, css, open_tab, wait }
+import ./pages { lengths, open_album, open_small, small_album, text_of }
+import ./rules/attachment { Attachment }
+import ./sound/beat_finder { drumming, sample_rate }
 
 with test_tabs
 
@@ -21,7 +23,7 @@ test "the slides stretch to fill new music" {
 }
 
 test "music that can't be used is refused, with the reason" {
-  tab = test_tabs.open_tab("/")
+  tab = open_tab("/")
   tab.click("Change the music")
   for (tempo, bars, reason) in [
     ("300", "24", "Give a tempo from 40 to 240."),
@@ -36,4 +38,54 @@ test "music that can't be used is refused, with the reason" {
 
   tab.click("Cancel")
   expect tab.is_disabled("Undo")
+}
+
+// A WAV file of one channel, with a byte for each sample.
+fn wav_of(samples: [F32]) -> List<u8> {
+  var file = concat(["RIFF"])
+  file.put_le32(u32(36 + samples.size))
+  file.extend("WAVEfmt ")
+  for number in [16, 0x0001_0001, sample_rate, sample_rate, 0x0008_0001] {
+    file.put_le32(u32(number))
+  }
+
+  file.extend("data")
+  file.put_le32(u32(samples.size))
+  file + samples.map(sample => u8((128.0 + 127.0 * F64(sample)).to_int_clamped(0, 255)))
+}
+
+test "a recording's beat is found, and the slides fill the recording exactly" {
+  tab = open_small()
+  tab.add_file("Polka.wav", "audio/wav", wav_of(drumming(120.0, 0.3, 10)))
+  tab.click("Change the music")
+  tab.type(css("dialog input[type=file]"), "Polka.wav")
+  expect becomes_true(10s, () => tab.is_visible("The slides will fill 19 beats, which take 0:10."))
+  expect tab.value("Beats a minute") == "120"
+    and tab.value("Seconds before the first beat") == "0.3"
+  tab.click("Save")
+  wait(1s)
+
+  tab.reload()
+  expect text_of(tab, ".song") == "Polka · 120 bpm · 19 beats" and lengths(tab) == [6, 4, 9]
+  expect text_of(tab, ".facts span") == "Slide 1 of 3 · 3.3 s"
+  tab.click("Play")
+  wait(11s)
+  expect text_of(tab, ".facts span") == "Slide 3 of 3 · 4.7 s"
+  expect text_of(tab, ".clock") == "0:10 / 0:10" and tab.count(css(".transport .warning")) == 0
+}
+
+test "a file that isn't music is refused" {
+  tab = open_small()
+  tab.add_file("notes.mp3", "audio/mpeg", "Bring a salad.")
+  tab.click("Change the music")
+  tab.type(css("dialog input[type=file]"), "notes.mp3")
+  expect becomes_true(10s, () => tab.is_visible("This browser can't play notes.mp3."))
+  expect tab.is_visible("The built-in music box")
+}
+
+test "a show whose recording isn't in this browser says so" {
+  var album = small_album()
+  album.recording = Attachment { name: "Polka.wav", size: 1 }
+  tab = open_album(album)
+  expect becomes_true(10s, () => tab.count(css(".transport .warning")) == 1)
 }

@@ -1,6 +1,7 @@
 // The whole document: the family, its photos, the music and the slides. Other files can change it
 // only through the functions here, so no handler can break the claims below.
 import json { Json }
+import ./attachment { Attachment }
 import ./family { Family, Household, HouseholdId, Person, PersonId }
 import ./music { Music, Time, second }
 import ./photo { Photo }
@@ -10,6 +11,8 @@ pub type Album {
   pub title: Text,
   // Someone with less screen time than this has only been glimpsed.
   pub good_look: Time = second,
+  // With no recording, the built-in tune plays.
+  pub recording: Attachment? = none,
   pub readonly music: Music,
   pub readonly reel: Reel,
   pub readonly family: Family = Family(),

@@ -1,8 +1,10 @@
 // Plays the music from wherever the playhead is.
 import browser
 import ../rules/music { Music, second }
+import ../state/media
 import ../state/player
 import ../state/project
+import ./recordings
 import ./tune { Note }
 
 // Notes are scheduled this many seconds ahead, so that a busy page doesn't make them late.
@@ -16,12 +18,29 @@ var audio: AudioContext? = none
 // Everything is played through this, so that disconnecting it stops what's already scheduled.
 var output: GainNode? = none
 
+// The organizer's own music, once it's ready to play.
+var decoded: AudioBuffer? = none
+var decodings = 0
+
 live song = project.settled.music
+live recording = project.settled.recording
+live file = media.file_of(@recording)
+
+// A show that was opened from a file names its recording, but this browser may not have it.
+pub live is_recording_missing = media.is_loaded and @recording is not none and @file is none
 
 pub fn toggle_mute() { @is_muted = not @is_muted }
 
+task decode_recording {
+  restart on @recording, @is_recording_missing, media.is_loaded
+
+  @decoded = none
+  @decoded = await recordings.decode(@file else return, 44_100)
+  @decodings += 1
+}
+
 task follow_playhead {
-  restart on player.is_playing, player.jumps, @is_muted, @song
+  restart on player.is_playing, player.jumps, @is_muted, @song, @recording, @decodings
 
   if @output.take() is some(previous) { previous.disconnect() }
   if not player.is_playing or @is_muted or not window.supports("AudioContext") { return }
@@ -36,7 +55,11 @@ task follow_playhead {
   // A wireless speaker can lag by a good part of a beat, so the sound is sent that much early.
   lag = if context.supports("outputLatency") { context.output_latency } else { 0.0 }
   origin = context.current_time - in_seconds(player.time) - lag
-  await play_tune(context, bus, origin, copy @song)
+  if @recording is none { return await play_tune(context, bus, origin, copy @song) }
+
+  source = AudioBufferSourceNode(context, buffer: @decoded else return)
+  source.connect(bus)
+  source.start(0, context.current_time - origin)
 }
 
 fn in_seconds(time: Int) -> F64 { F64(time) / F64(second) }

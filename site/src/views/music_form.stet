@@ -1,8 +1,11 @@
 // Chooses the music. The slides stretch or squeeze to fill it.
-import ../rules/music {
-  Music, beat_length_at, beats_per_bar, fastest_tempo, longest_minutes, slowest_tempo,
-}
+import icons { Icon }
+import uploads
+import ../rules/attachment { Attachment }
+import ../rules/music { Music, beat_length_at, beats_per_bar, second }
+import ../sound/recordings
 import ../state/dialogs
+import ../state/media
 import ../state/player
 import ../state/project
 import ./form { Form }
@@ -10,47 +13,117 @@ import ./wording
 
 type Bars = Int where 1 <= it <= 9999, "Give a number of bars from 1 to 9999."
 
+// `file` is there if it has just been chosen, and isn't stored yet.
+data Recording { attachment: Attachment, length: Int, file: File? = none }
+
 pub view MusicForm() {
-  var tempo: F64? = rounded_tempo(project.settled.music)
+  var recording = project.settled.recording.map(attachment => Recording {
+    attachment,
+    length: project.settled.music.length,
+  })
+
+  var tempo: F64? = to_hundredths(project.settled.music.tempo())
+  var first_beat: F64? = F64(project.settled.music.first_beat) / F64(second)
   var bars: Bars? = Bars.of(project.settled.reel.beats.ceil_div(beats_per_bar))
   var problem: Text? = none
 
-  live beat_length = beat_length_at(@tempo else 0.0)
-  live chosen = if @beat_length is some(beat) {
-    Music.of((@bars else 0) * beats_per_bar * beat, beat)
-  } else {
-    none
+  live song = music_from(@tempo, @recording, @first_beat, @bars)
+
+  action choose(file: File) {
+    restart if running
+
+    @problem = none
+    attachment = media.attachment_for(file)
+    heard = await recordings.listen_to(file) else {
+      @problem = "This browser can't play {attachment.name}."
+      return
+    }
+
+    @recording = Recording { attachment, length: heard.length, file }
+
+    // The show's own recording may be chosen again on another computer, and keeps its grid.
+    if attachment == project.settled.recording { return }
+    pulse = heard.pulse else {
+      @problem = "No beat could be found in it, so type in its tempo."
+      return
+    }
+
+    @tempo = to_hundredths(60.0 * F64(second) / F64(pulse.beat_length))
+    @first_beat = F64(pulse.first_beat) / F64(second)
   }
 
   fn save() {
-    if @beat_length is none {
-      @problem = "Give a tempo from {slowest_tempo} to {fastest_tempo}."
-    } else if @chosen is some(song) {
-      @problem = use(song)
+    if choose.running { return }
+    if beat_length_at(@tempo else 0.0) is none {
+      @problem = "Give a tempo from {music.slowest_tempo} to {music.fastest_tempo}."
+    } else if @song is some(chosen) {
+      @problem = use(chosen, @recording)
     } else {
-      @problem = "The music has to last from one beat to {longest_minutes} minutes."
+      @problem = "The music has to last from one beat to {music.longest_minutes} minutes."
     }
   }
 
   <Form title="Music" problem={@problem} on.save={save()}>
+    <div class="row">
+      <strong class="source">
+        if choose.running {
+          "Listening for the beat…"
+        } else {
+          {@recording?.attachment.name else "The built-in music box"}
+        }
+      </strong>
+      <uploads.FileButton
+        accept="audio/*"
+        multiple={false}
+        on.files={for file in value { choose(file) }}
+      >
+        <Icon name={icons.file_music}/>"Choose a recording"
+      </uploads.FileButton>
+    </div>
     <label>"Beats a minute" <input inputmode="decimal" value={edit @tempo}/></label>
-    <label>"Bars of four beats" <input inputmode="numeric" value={edit @bars}/></label>
-    if @chosen is some(song) {
-      <p class="muted" role="status">
-        "The slides will fill {song.beats().with_noun("beat", "beats")}, which take {wording.clock(song.length)}."
+    if @recording is none {
+      <label>"Bars of four beats" <input inputmode="numeric" value={edit @bars}/></label>
+    } else {
+      <label>
+        "Seconds before the first beat" <input inputmode="decimal" value={edit @first_beat}/>
+      </label>
+      <small class="muted">
+        "These were found by ear, for a steady beat. Correct them if the cuts feel off."
+      </small>
+    }
+    if @song is some(chosen) {
+      <p role="status">
+        "The slides will fill {chosen.beats().with_noun("beat", "beats")}, which take {wording.clock(chosen.length)}."
       </p>
+    }
+    view extra_buttons() {
+      if @recording is not none {
+        <button type="button" class="ghost" on.click={@recording = none}>
+          "Use the music box"
+        </button>
+      }
     }
   </Form>
 }
 
-fn rounded_tempo(song: Music) -> F64 { (song.tempo() * 100.0).round() / 100.0 }
+fn to_hundredths(number: F64) -> F64 { (number * 100.0).round() / 100.0 }
+
+fn music_from(tempo: F64?, recording: Recording?, first_beat: F64?, bars: Bars?) -> Music? {
+  beat = try beat_length_at(try tempo)
+  length = recording?.length else return Music.of((try bars) * beats_per_bar * beat, beat)
+  Music.of(length, beat, first_beat: try ((first_beat else 0.0) * F64(second)).round().to_int())
+}
 
 // Returns why the music can't be used, if it can't.
-fn use(song: Music) -> Text? {
-  project.change(album => album.set_music(song)) catch _ {
+fn use(song: Music, recording: Recording?) -> Text? {
+  project.change(album => {
+    album.set_music(song)
+    album.recording = recording?.attachment
+  }) catch _ {
     return "That's too short for {project.settled.reel.slides.size} slides, which need a beat each."
   }
 
+  if recording is some(chosen) and chosen.file is some(file) { media.keep(chosen.attachment, file) }
   player.seek(0)
   dialogs.close()
   none

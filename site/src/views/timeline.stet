@@ -113,6 +113,7 @@ view Transport() {
 
 view MusicButtons() {
   live song = project.album.music
+  live name = project.album.recording?.title() else "Music box"
   live mute_label = if speaker.is_muted { "Turn the sound on" } else { "Turn the sound off" }
 
   <button
@@ -123,7 +124,7 @@ view MusicButtons() {
   >
     <Icon name={icons.music}/>
     <span>
-      "Music box · {@song.tempo().to_fixed(0)} bpm · {@song.beats().with_noun("beat", "beats")}"
+      "{@name} · {@song.tempo().to_fixed(0)} bpm · {@song.beats().with_noun("beat", "beats")}"
     </span>
   </button>
   <button
@@ -134,6 +135,11 @@ view MusicButtons() {
   >
     <Icon name={if speaker.is_muted { icons.volume_x } else { icons.volume_2 }}/>
   </button>
+  if speaker.is_recording_missing {
+    <span class="warning" role="status">
+      "This browser doesn't have the recording. Choose it again to hear it."
+    </span>
+  }
 }
 
 // The browser's own slider lies unseen over the bar numbers, and brings its keys and its dragging.

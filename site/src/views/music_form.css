@@ -1,0 +1,1 @@
+.source { flex: 1 1 8em; overflow-wrap: anywhere; }

@@ -1,5 +1,6 @@
 import json { Json }
 import time
+import ./attachment { Attachment }
 import ./family { PersonId, Year }
 
 const month_names: List<Text> = [
@@ -18,6 +19,7 @@ pub data Photo {
   taken: Taken? = none,
   people: Set<PersonId> = Set(),
   is_pinned: Bool = false,
+  picture: Attachment? = none,
 }
 
 Photo is Json

@@ -3,6 +3,7 @@ import icons { Icon }
 import uploads
 import ../rules/attachment { Attachment }
 import ../rules/music { Music, beat_length_at, beats_per_bar, second }
+import ../sound/beat_finder { Pulse }
 import ../sound/recordings
 import ../state/dialogs
 import ../state/media
@@ -41,9 +42,7 @@ pub view MusicForm() {
 
     @recording = Recording { attachment, length: heard.length, file }
 
-    // The show's own recording may be chosen again on another computer, and keeps its grid.
-    if attachment == project.settled.recording { return }
-    pulse = heard.pulse else {
+    pulse = known_pulse(attachment) else heard.pulse else {
       @problem = "No beat could be found in it, so type in its tempo."
       return
     }
@@ -107,6 +106,13 @@ pub view MusicForm() {
 }
 
 fn to_hundredths(number: F64) -> F64 { (number * 100.0).round() / 100.0 }
+
+// The show's own recording may be chosen again on another computer, and keeps its grid.
+fn known_pulse(recording: Attachment) -> Pulse? {
+  if recording != project.settled.recording { return none }
+  song = project.settled.music
+  Pulse { beat_length: song.beat_length, first_beat: song.first_beat }
+}
 
 fn music_from(tempo: F64?, recording: Recording?, first_beat: F64?, bars: Bars?) -> Music? {
   beat = try beat_length_at(try tempo)

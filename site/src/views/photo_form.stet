@@ -1,11 +1,15 @@
 // Lists a photo, or changes one.
+import icons { Icon }
 import text_search
 import unicode
+import uploads
 import widgets/combobox { MultiSelect, Option }
 import ../rules/family { PersonId, unused_id }
 import ../rules/photo { Photo, Taken }
 import ../rules/reel { PhotoId }
 import ../state/dialogs
+import ../state/media
+import ../state/pictures
 import ../state/project
 import ./form { Form }
 
@@ -13,10 +17,24 @@ pub view PhotoForm(id: PhotoId?) {
   var caption = photo_or_blank(id).caption
   var date = photo_or_blank(id).taken?.digits() else ""
   var people = photo_or_blank(id).people.keys()
+  var picture = photo_or_blank(id).picture
   var problem: Text? = none
 
+  action choose(file: File) {
+    restart if running
+
+    chosen = await pictures.take_in(file) else {
+      @problem = "This browser can't show {Files.name(file)}."
+      return
+    }
+
+    (@picture, @problem) = (chosen, none)
+    if @caption.is_blank() { @caption = chosen.title() }
+  }
+
   fn save() {
-    var photo = photo_or_blank(id)
+    if choose.running { return }
+    var photo = Photo { ..photo_or_blank(id), picture: @picture }
     (photo.caption, photo.taken, photo.people) =
       (unicode.trim(@caption), Taken.read(@date), Set.of(@people))
     if photo.caption.is_empty() {
@@ -39,9 +57,25 @@ pub view PhotoForm(id: PhotoId?) {
     problem={@problem}
     on.save={save()}
   >
+    if media.file_of(@picture) is some(file) { <img file={file} alt="The chosen picture"/> }
     <label>"Caption" <input autofocus value={edit @caption}/></label>
     <label>"Date" <input placeholder="1962, 1962-07 or 1962-07-04" value={edit @date}/></label>
     <PeopleField people={edit @people}/>
+    <div class="row">
+      <uploads.FileButton
+        accept="image/*"
+        multiple={false}
+        aria-busy={choose.running}
+        on.files={for file in value { choose(file) }}
+      >
+        <Icon name={icons.image}/>"Choose a picture"
+      </uploads.FileButton>
+      if @picture is none {
+        <small class="muted">"Until then, it has a placeholder."</small>
+      } else {
+        <button type="button" class="ghost" on.click={@picture = none}>"Use a placeholder"</button>
+      }
+    </div>
     view extra_buttons() {
       if id is some(listed) {
         <button type="button" class="ghost danger" on.click={delete(listed)}>"Delete photo"</button>

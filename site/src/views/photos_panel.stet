@@ -1,10 +1,12 @@
 // Every photo that the organizer has, whether or not it's in the show.
 import fields
 import icons { Icon }
+import uploads
 import extra/data_table { DataTable }
 import ../rules/album { Album }
 import ../rules/reel { PhotoId }
 import ../state/dialogs
+import ../state/pictures
 import ../state/project
 import ../state/slides
 import ./picture { Picture }
@@ -34,12 +36,27 @@ pub view PhotosPanel() {
   live rows = rows_of(project.settled)
   live table = data_table.table(@rows, row => "{row.id}", @columns, default_sort: "date")
 
-  <DataTable table={@table} label="Photos" empty="List a photo, with its date and who's in it.">
-    view buttons() {
-      <button on.click={dialogs.open(:photo(none))}><Icon name={icons.plus}/>"List a photo"</button>
-    }
-    view cell(row, field) { <Cell row={row} field={field}/> }
-  </DataTable>
+  <uploads.DropZone class="drop" on.files={pictures.add_all(value)}>
+    <DataTable
+      table={@table}
+      label="Photos"
+      empty="List a photo, with its date and who's in it, or drop pictures here."
+    >
+      view buttons() {
+        <uploads.FileButton
+          accept="image/*"
+          aria-busy={pictures.add_all.running}
+          on.files={pictures.add_all(value)}
+        >
+          <Icon name={icons.images}/>"Add pictures"
+        </uploads.FileButton>
+        <button on.click={dialogs.open(:photo(none))}>
+          <Icon name={icons.plus}/>"List a photo"
+        </button>
+      }
+      view cell(row, field) { <Cell row={row} field={field}/> }
+    </DataTable>
+  </uploads.DropZone>
 }
 
 view Cell(row: Row, field: Str) {

@@ -7,7 +7,8 @@
   background: #1d1a2e;
 }
 
-svg { display: block; width: 100%; height: 100%; }
+svg, img { display: block; width: 100%; height: 100%; }
+img { object-fit: var(--fit, cover); }
 .sepia { filter: sepia(0.9); }
 .faded { filter: sepia(0.35) contrast(0.95); }
 

@@ -1,17 +1,26 @@
 // What a slide looks like, at any size.
 import ../rules/photo { Photo }
 import ../rules/reel { PhotoId }
+import ../state/media
 import ../state/project
 import ./posing { Figure, Setting }
 
 pub view Picture(id: PhotoId?) {
   <span class="picture">
     if id is some(listed) and project.album.photos.get(listed) is some(photo) {
-      <Placeholder photo={photo}/>
+      <Likeness photo={photo}/>
     } else {
       <span class="title-card">{project.album.title}</span>
     }
   </span>
+}
+
+view Likeness(photo: Photo) {
+  if media.file_of(photo.picture) is some(file) {
+    <img file={file} alt="" draggable="false"/>
+  } else {
+    <Placeholder photo={photo}/>
+  }
 }
 
 view Placeholder(photo: Photo) {

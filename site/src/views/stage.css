@@ -1,4 +1,7 @@
 .screen {
+  /* Cropping could cut someone out of the picture. */
+  --fit: contain;
+
   position: relative;
   container-type: inline-size;
   display: grid;

@@ -1,0 +1,68 @@
+// Real pictures, which take the place of placeholder cards.
+import browser
+import widgets/toasts
+import ../rules/attachment { Attachment }
+import ../rules/family { unused_id }
+import ../rules/photo { Photo }
+import ../views/wording
+import ./media
+import ./project
+
+// That's enough for a projector, and keeps hundreds of pictures light.
+const longest_side = 1920.0
+
+// Keeps a copy of the picture. Returns none if the browser can't show this kind of file.
+pub fn take_in(file: File) -> Attachment? {
+  attachment = media.attachment_for(file)
+  media.keep(attachment, await shrunk(file) catch _ { return none })
+  attachment
+}
+
+fn shrunk(file: File) -> File {
+  bitmap = await window.create_image_bitmap(file)
+  scale = min(longest_side / F64(max(bitmap.width, bitmap.height)), 1.0)
+  (width, height) = ((F64(bitmap.width) * scale).ceil(), (F64(bitmap.height) * scale).ceil())
+  canvas = OffscreenCanvas(width, height)
+  pen = canvas.get_context("2d") else panic("a new canvas has a 2D context")
+  pen.draw_image(bitmap, 0, 0, width, height)
+  bitmap.close()
+  File(
+    [await canvas.convert_to_blob(quality: 0.88, type: "image/jpeg")],
+    Files.name(file),
+    type: "image/jpeg",
+  )
+}
+
+// Lists a photo for each picture, unless one already names it.
+pub action add_all(files: List<File>) {
+  queue if running
+
+  var taken = List<Attachment>(), refused = List<Text>()
+  for file in files {
+    if await take_in(file) is some(picture) {
+      taken.push(picture)
+    } else {
+      refused.push(Files.name(file))
+    }
+  }
+
+  listed_before = project.settled.photos.size
+  project.change(album => {
+    for picture in taken {
+      if album.photos.any((_, photo) => photo.picture == picture) { continue }
+      album.put_photo(unused_id(album.photos), Photo { caption: picture.title(), picture })
+    }
+  })
+
+  added = project.settled.photos.size - listed_before
+  if added > 0 {
+    toasts.show(
+      "Listed {added.with_noun("photo", "photos")}. Use Edit to say who's in each.",
+      kind: :success,
+    )
+  }
+
+  if not refused.is_empty() {
+    toasts.show("This browser can't show {wording.listed(refused, most: 3)}.", kind: :error)
+  }
+}

@@ -1,0 +1,1 @@
+img { width: 100%; max-height: 220px; object-fit: contain; }

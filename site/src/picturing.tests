@@ -42,3 +42,17 @@ test "dropped pictures are listed once each, and a file that isn't one is named"
     wait(10s)
   }
 }
+
+test "only the pictures that no photo uses are deleted" {
+  tab = open_with_files()
+  tab.click("Photos")
+  tab.drop_files(css(".drop"), ["Barn dance.gif"])
+  expect becomes_true(5s, () => tab.count(css("tbody img")) == 1)
+  for report in ["Deleted 0 files.", "Deleted 1 file."] {
+    tab.click("File")
+    tab.click("Delete unused pictures and music")
+    tab.click("Delete")
+    expect becomes_true(5s, () => tab.is_visible(report))
+    if tab.is_enabled("Undo") { tab.click("Undo") }
+  }
+}

@@ -37,3 +37,17 @@ pub action keep(attachment: Attachment, file: File) {
     )
   }
 }
+
+// Returns how many files it deleted.
+pub fn delete_all_but(wanted: [Attachment]) -> Int {
+  kept = Set.of(wanted.map(attachment => prefix + attachment.key()))
+  var count = 0
+  for key in @files.keys().filter(key => not kept.has(key)) {
+    if await Storage.set_file(key, none) {
+      _ = @files.swap_remove(key)
+      count += 1
+    }
+  }
+
+  count
+}

@@ -13,11 +13,13 @@ data Trim { photo: PhotoId?, distance: Int = 0 }
 pub var history = undo.History<Album>.new(max_steps: 200)
 var trim: Trim? = none
 
-live saved =
-  storage.slot("album", example_album(), area: :unsent, on.outside_change: forget_history())
+live example = example_album()
+live saved = storage.slot("album", @example, area: :unsent, on.outside_change: forget_history())
 
 pub live settled: Album = @saved.value
 pub live album: Album = if @trim is some(held) { trimmed(@settled, held) } else { @settled }
+pub live is_example = @settled == @example
+pub live is_unreadable = @saved.is_unreadable
 pub live hues = colors.household_hues(@settled.family)
 
 fn trimmed(take album: Album, trim: Trim) -> Album {

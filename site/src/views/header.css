@@ -13,3 +13,5 @@ input {
 }
 
 input:hover, input:focus { border-color: var(--input); }
+
+.notice { flex-basis: 100%; margin: 0; color: var(--muted-foreground); }

@@ -1,4 +1,7 @@
 import icons { Icon }
+import uploads
+import widgets/menus
+import ../state/documents
 import ../state/project
 
 pub view Header() {
@@ -18,5 +21,38 @@ pub view Header() {
     <button class="ghost" disabled={not project.history.can_redo()} on.click={project.redo()}>
       <Icon name={icons.redo_2}/>"Redo"
     </button>
+    <uploads.FileButton
+      class="ghost"
+      accept=".json"
+      multiple={false}
+      on.files={for file in value { documents.open(file) }}
+    >
+      <Icon name={icons.folder_open}/>"Open"
+    </uploads.FileButton>
+    <FileMenu/>
+    if project.is_unreadable {
+      <p class="alert danger notice" role="alert">
+        "The show that was saved in this browser can't be read, so this is the example."
+      </p>
+    } else if project.is_example {
+      <p class="notice">
+        "This family is made up. Play the show, drag its cuts and try a swap, or "
+        <button class="link" on.click={documents.start_afresh()}>"start your own"</button>
+        "."
+      </p>
+    }
   </header>
+}
+
+view FileMenu() {
+  <menus.Menu class="ghost">
+    view label() { "File" <Icon name={icons.chevron_down}/> }
+    <menus.MenuItem on.click={documents.start_afresh()}>"Start a new show"</menus.MenuItem>
+    <menus.MenuItem on.click={documents.open_example()}>"Open the example"</menus.MenuItem>
+    <menus.MenuItem on.click={documents.save()}>"Save to a file"</menus.MenuItem>
+    <menus.MenuItem on.click={documents.save_cut_list()}>"Download the cut list"</menus.MenuItem>
+    <menus.MenuItem on.click={documents.delete_unused_media()}>
+      "Delete unused pictures and music"
+    </menus.MenuItem>
+  </menus.Menu>
 }

@@ -1,0 +1,71 @@
+import csv
+import test_tabs { css, open_tab, wait }
+import ./pages { captions, lengths, open_small, text_of }
+
+with test_tabs
+
+test "a new show is empty but still fills its music, and every list says what to do" {
+  tab = open_tab("/")
+  tab.click("start your own")
+  expect captions(tab) == ["Title card"] and lengths(tab) == [96]
+  expect text_of(tab, ".progress") == "0 of 0 relatives and 0 of 0 households so far"
+  for (list, advice) in [
+    ("Swaps", "Swaps will be suggested"),
+    ("Screen time", "Add relatives under Family"),
+    ("Photos", "List a photo, with its date"),
+    ("Family", "Begin with the oldest household"),
+  ] {
+    tab.click(list)
+    expect tab.has_text(css(".drawer"), advice)
+  }
+
+  tab.type("Title of the show", "Lee Day")
+  tab.press("enter")
+  expect text_of(tab, ".screen") == "Lee Day"
+}
+
+test "a show is replaced only once that's confirmed, and opens again from its file" {
+  tab = open_small()
+  tab.click("File")
+  tab.click("Save to a file")
+  saved = tab.downloads()[0]
+  expect saved.name == "Test.json"
+
+  for (answer, slides) in [("Cancel", 3), ("Replace", 16)] {
+    tab.click("File")
+    tab.click("Open the example")
+    tab.click(answer)
+    expect captions(tab).size == slides
+  }
+
+  tab.add_file(saved.name, "application/json", saved.body)
+  tab.type(css("header input[type=file]"), saved.name)
+  wait(1s)
+  expect lengths(tab) == [4, 2, 6] and text_of(tab, ".roll.left_out li") == "York: Eve"
+}
+
+test "a damaged file is refused, and a damaged save is reported" {
+  tab = open_small()
+  damaged = (tab.stored(:unsent, "album") else "").replace(`"beats":4`, `"beats":5`)
+  tab.add_file("old.json", "application/json", damaged)
+  tab.type(css("header input[type=file]"), "old.json")
+  wait(1s)
+  expect tab.has_text(css(".toast"), "old.json isn't a show") and lengths(tab) == [4, 2, 6]
+
+  tab.store(:unsent, "album", damaged)
+  tab.reload()
+  expect text_of(tab, ".notice")
+    .starts_with("The show that was saved in this browser can't be read")
+}
+
+test "the cut list gives each slide's start and end" {
+  tab = open_small()
+  tab.click("File")
+  tab.click("Download the cut list")
+  rows = csv.rows(tab.downloads()[0].body.utf8_lossy(), ',')
+  expect rows[1..].map(cells => cells.join(",")) == [
+    "1,0.000,4.000,4,Photo 0,1950,Ann Lee,",
+    "2,4.000,6.000,2,Photo 1,1951,Ann Lee; Bob Lee; Cy Lee; Di Lee,",
+    "3,6.000,12.000,6,Photo 2,1952,Ann Lee; Bob Lee,",
+  ]
+}

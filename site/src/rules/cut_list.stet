@@ -1,0 +1,29 @@
+// The show as a spreadsheet, for whoever will put it together in a video editor.
+import csv
+import ./album { Album }
+import ./music { second }
+
+pub fn cut_list(album: Album) -> Text {
+  var sheet = csv.Writer.for_people(',')
+  sheet.write_row(["Slide", "Starts", "Ends", "Beats", "Caption", "Date", "People", "Picture"])
+  for position, slide in album.reel.slides {
+    photo = if slide.photo is some(id) { album.photos.get(id) } else { none }
+    sheet.write_row([
+      "{position + 1}",
+      time_of_cut(album, position),
+      time_of_cut(album, position + 1),
+      "{slide.beats}",
+      album.caption_of(slide.photo),
+      photo?.taken?.in_words() else "",
+      album.people_in(slide.photo).map(person => album.family.name_of(person)).join("; "),
+      photo?.picture?.name else "",
+    ])
+  }
+
+  sheet.take_text()
+}
+
+// In seconds, to the millisecond.
+fn time_of_cut(album: Album, position: Size) -> Text {
+  (F64(album.music.time_of(album.reel.start_of(position))) / F64(second)).to_fixed(3)
+}

@@ -9,6 +9,7 @@ import ./views/family_forms { HouseholdForm, PersonForm }
 import ./views/header { Header }
 import ./views/music_form { MusicForm }
 import ./views/photo_form { PhotoForm }
+import ./views/sheet_form { SheetForm }
 import ./views/stage { Stage }
 import ./views/timeline { Timeline }
 
@@ -22,6 +23,8 @@ view Page() {
     if dialogs.current is some(form) {
       match form {
         :photo(id) => <PhotoForm id={id}/>
+        :relatives_sheet => <SheetForm sheet={:relatives}/>
+        :photos_sheet => <SheetForm sheet={:photos}/>
         :music => <MusicForm/>
         :household(id) => <HouseholdForm id={id}/>
         :person(id) => if project.settled.family.people.get(id) is some(person) {

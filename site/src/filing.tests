@@ -69,3 +69,29 @@ test "the cut list gives each slide's start and end" {
     "3,6.000,12.000,6,Photo 2,1952,Ann Lee; Bob Lee,",
   ]
 }
+
+test "a show is made from nothing but two spreadsheets" {
+  tab = open_tab("/")
+  tab.click("start your own")
+  tab.click("Import relatives")
+  tab.paste("Cells", "Name\tHousehold\nAnn Lee\tLeeds\nBob Lee\tLeeds\nCy Lee\tYork")
+  tab.click("Import")
+  expect tab.is_visible("Added 3 relatives.")
+    and text_of(tab, ".headcount") == "3 relatives in 2 households"
+
+  tab.click("Photos")
+  tab.click("Import photos")
+  tab.paste("Cells", "Caption,People\nPicnic,Ann\nBarn,Zed")
+  tab.click("Import")
+  expect text_of(tab, "form .alert") == "Row 3: nobody in the family is called Zed."
+  tab.add_file("photos.csv", "text/csv", "Caption,People\nPicnic,Ann; Bob")
+  tab.type(css("dialog input[type=file]"), "photos.csv")
+  wait(1s)
+  tab.click("Import")
+  expect tab.is_visible("Added 1 photo.")
+
+  tab.click("Swaps")
+  tab.click("Swap in Picnic")
+  expect captions(tab) == ["Picnic"] and lengths(tab) == [96]
+  expect text_of(tab, ".roll li") == "York: Cy"
+}

@@ -3,7 +3,13 @@ import ../rules/family { HouseholdId, PersonId }
 import ../rules/reel { PhotoId }
 import ./player
 
-pub type Form = photo(PhotoId?) | household(HouseholdId?) | person(PersonId) | music
+pub type Form =
+  | photo(PhotoId?)
+  | household(HouseholdId?)
+  | person(PersonId)
+  | music
+  | relatives_sheet
+  | photos_sheet
 
 pub var current: Form? = none
 

@@ -1,5 +1,6 @@
 // The tabs under the timeline.
 import widgets/tabs
+import ../state/project
 import ./family_panel { FamilyPanel }
 import ./photos_panel { PhotosPanel }
 import ./swaps_panel { SwapsPanel }
@@ -13,6 +14,14 @@ table Drawer | label: Str {
 }
 
 var drawer = Drawer.swaps
+
+live is_family_empty = project.settled.family.households.is_empty()
+
+task begin_with_the_family {
+  restart on @is_family_empty
+
+  if @is_family_empty { @drawer = :family }
+}
 
 pub view Desk() {
   <div class="desk">

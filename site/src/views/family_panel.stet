@@ -11,6 +11,9 @@ pub view FamilyPanel() {
     <p class="headcount">
       "{@family.people.size.with_noun("relative", "relatives")} in {@family.households.size.with_noun("household", "households")}"
     </p>
+    <button on.click={dialogs.open(:relatives_sheet)}>
+      <Icon name={icons.sheet}/>"Import relatives"
+    </button>
     <button on.click={dialogs.open(:household(none))}>
       <Icon name={icons.plus}/>"Add a household"
     </button>

@@ -43,6 +43,9 @@ pub view PhotosPanel() {
       empty="List a photo, with its date and who's in it, or drop pictures here."
     >
       view buttons() {
+        <button on.click={dialogs.open(:photos_sheet)}>
+          <Icon name={icons.sheet}/>"Import photos"
+        </button>
         <uploads.FileButton
           accept="image/*"
           aria-busy={pictures.add_all.running}

@@ -1,0 +1,73 @@
+// Takes a spreadsheet of relatives or of photos, pasted or from a file.
+import icons { Icon }
+import uploads
+import widgets/toasts
+import ../example/example { photos_sheet, relatives_sheet }
+import ../rules/sheets
+import ../state/dialogs
+import ../state/project
+import ./form { Form }
+
+// The sheet's own headings say which it is. This only chooses the advice.
+pub table Sheet | title: Str         | advice: Str {
+  relatives     | "Import relatives" | "Name and Household are needed. Descends from and Born can be left out."
+  photos        | "Import photos"    | "Caption and People are needed, with semicolons between names. Date can be left out."
+}
+
+pub view SheetForm(sheet: Sheet) {
+  var text = ""
+  var problem: Text? = none
+  live sample = if sheet == :relatives { relatives_sheet } else { photos_sheet }
+
+  action read(file: File) {
+    restart if running
+
+    contents = await Files.read_text(file)
+    @text = contents else ""
+    @problem = if contents is none {
+      "Save the sheet as “CSV UTF-8”, or paste its cells here."
+    } else {
+      none
+    }
+  }
+
+  fn add() {
+    (people, photos) = (project.settled.family.people.size, project.settled.photos.size)
+    typed = copy @text
+    project.change(album => sheets.add_sheet(edit album, typed)) catch refusal {
+      @problem = refusal.message
+      return
+    }
+
+    toasts.show(
+      report(project.settled.family.people.size - people, project.settled.photos.size - photos)
+    )
+    dialogs.close()
+  }
+
+  <Form title={sheet.title} problem={@problem} save_label="Import" on.save={add()}>
+    <p class="muted">"Paste cells from a spreadsheet, with their headings. {sheet.advice}"</p>
+    <textarea
+      autofocus
+      aria-label="Cells"
+      wrap="off"
+      placeholder={@sample.lines()[..6].join("\n")}
+      value={edit @text}
+    ></textarea>
+    view extra_buttons() {
+      <uploads.FileButton
+        accept=".csv,.tsv,.txt"
+        multiple={false}
+        on.files={for file in value { read(file) }}
+      >
+        <Icon name={icons.sheet}/>"Choose a CSV file"
+      </uploads.FileButton>
+    }
+  </Form>
+}
+
+fn report(people: Int, photos: Int) -> Text {
+  if people > 0 { return "Added {people.with_noun("relative", "relatives")}." }
+  if photos > 0 { return "Added {photos.with_noun("photo", "photos")}." }
+  "No new relatives or photos were in it."
+}

@@ -1,39 +1,45 @@
 import widgets/dialog
 import widgets/toasts
 import widgets/tooltips
-import ./state/dialogs
+import ./state/dialogs { Dialog }
 import ./state/project
 import ./views/chart { Chart }
 import ./views/desk { Desk }
 import ./views/family_forms { HouseholdForm, PersonForm }
 import ./views/header { Header }
+import ./views/keys
 import ./views/music_form { MusicForm }
 import ./views/photo_form { PhotoForm }
+import ./views/presentation { Presentation }
 import ./views/sheet_form { SheetForm }
 import ./views/stage { Stage }
 import ./views/timeline { Timeline }
 
 view Page() {
-  <main class="editor dark">
+  <main class="editor dark" on.keydown={keys.press(event)}>
     <Header/>
     <Stage/>
     <Chart/>
     <Timeline/>
     <Desk/>
-    if dialogs.current is some(form) {
-      match form {
-        :photo(id) => <PhotoForm id={id}/>
-        :relatives_sheet => <SheetForm sheet={:relatives}/>
-        :photos_sheet => <SheetForm sheet={:photos}/>
-        :music => <MusicForm/>
-        :household(id) => <HouseholdForm id={id}/>
-        :person(id) => if project.settled.family.people.get(id) is some(person) {
-          <PersonForm id={id} person={person}/>
-        }
-      }
-    }
+    if dialogs.current is some(open) { <OpenDialog which={open}/> }
     <dialog.ConfirmDialog/>
     <toasts.ToastList/>
     <tooltips.Tooltips/>
   </main>
+}
+
+view OpenDialog(which: Dialog) {
+  match which {
+    :photo(id) => <PhotoForm id={id}/>
+    :household(id) => <HouseholdForm id={id}/>
+    :person(id) => if project.settled.family.people.get(id) is some(person) {
+      <PersonForm id={id} person={person}/>
+    }
+    :music => <MusicForm/>
+    :relatives_sheet => <SheetForm sheet={:relatives}/>
+    :photos_sheet => <SheetForm sheet={:photos}/>
+    :presentation => <Presentation/>
+    :help => <keys.Help/>
+  }
 }

@@ -36,3 +36,29 @@ test "the playhead goes to a beat or a card, and plays on from there" {
   wait(1100ms)
   expect text_of(tab, ".clock") == "0:07 / 0:12"
 }
+
+test "the presentation plays from the start, one slide at a time, and stops when it's left" {
+  tab = open_small()
+  tab.click("Go to the end")
+  tab.click("Present")
+  expect text_of(tab, ".hall strong") == "Photo 0"
+  wait(4100ms)
+  expect text_of(tab, ".hall strong") == "Photo 1"
+  tab.press("escape")
+  wait(3s)
+  expect tab.count(css(".hall")) == 0 and text_of(tab, ".clock") == "0:04 / 0:12"
+}
+
+test "the keys play, step, pin and undo, but not while someone is typing" {
+  tab = open_small()
+  for key in ["l", "l", "j", "p"] { tab.press(key) }
+  expect text_of(tab, ".slide:has(.pin) .caption") == "Photo 1"
+  tab.press("ctrl+z")
+  expect tab.count(css(".slide .pin")) == 0
+  tab.press("space")
+  wait(1100ms)
+  tab.press("k")
+  tab.type("Title of the show", "jpk lf")
+  wait(2s)
+  expect text_of(tab, ".clock") == "0:05 / 0:12" and tab.count(css(".slide .pin")) == 0
+}

@@ -3,19 +3,21 @@ import ../rules/family { HouseholdId, PersonId }
 import ../rules/reel { PhotoId }
 import ./player
 
-pub type Form =
+pub type Dialog =
   | photo(PhotoId?)
   | household(HouseholdId?)
   | person(PersonId)
   | music
   | relatives_sheet
   | photos_sheet
+  | presentation
+  | help
 
-pub var current: Form? = none
+pub var current: Dialog? = none
 
-pub fn open(form: Form) {
+pub fn open(dialog: Dialog) {
   player.pause()
-  @current = form
+  @current = dialog
 }
 
 pub fn close() { @current = none }

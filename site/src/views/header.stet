@@ -1,8 +1,10 @@
 import icons { Icon }
 import uploads
 import widgets/menus
+import ../state/dialogs
 import ../state/documents
 import ../state/project
+import ./presentation { present }
 
 pub view Header() {
   <header>
@@ -30,6 +32,10 @@ pub view Header() {
       <Icon name={icons.folder_open}/>"Open"
     </uploads.FileButton>
     <FileMenu/>
+    <button class="ghost icon" aria-label="Help" data-tip="Help" on.click={dialogs.open(:help)}>
+      <Icon name={icons.circle_question_mark}/>
+    </button>
+    <button on.click={present()}><Icon name={icons.projector}/>"Present"</button>
     if project.is_unreadable {
       <p class="alert danger notice" role="alert">
         "The show that was saved in this browser can't be read, so this is the example."

@@ -28,7 +28,7 @@ view Placeholder(photo: Photo) {
 
   <svg
     viewBox="0 0 {posing.card_width} 100"
-    preserveAspectRatio="xMidYMid slice"
+    preserveAspectRatio="xMidYMax slice"
     aria-hidden="true"
     class.sepia={@year < 1960}
     class.faded={1960 <= @year < 1995}

@@ -3,7 +3,7 @@
   --fit: contain;
 
   position: relative;
-  container-type: inline-size;
+  container-type: size;
   display: grid;
   grid-template-rows: minmax(0, 1fr) auto;
   overflow: hidden;
@@ -16,14 +16,14 @@ figcaption {
   display: grid;
   grid-template-columns: minmax(0, 1fr) auto;
   align-items: baseline;
-  gap: 0 3cqw;
-  padding: 1.8cqw 3.5cqw 2.2cqw;
+  gap: 0 4cqmin;
+  padding: 2.2cqmin 4.5cqmin 2.6cqmin;
   color: #c9c3d9;
-  font-size: 3cqw;
+  font-size: 3.9cqmin;
   line-height: 1.35;
 }
 
-strong { color: #fff6e3; font: 400 4.3cqw / 1.35 var(--font-heading); }
+strong { color: #fff6e3; font: 400 5.6cqmin / 1.35 var(--font-heading); }
 time { color: var(--lamp); font-size: inherit; }
 .names { grid-column: 1 / -1; min-height: 1lh; }
 strong, .names { overflow: hidden; text-overflow: ellipsis; white-space: nowrap; }

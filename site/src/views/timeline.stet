@@ -157,6 +157,7 @@ view Ruler() {
       max={@beats}
       value={@line}
       on.input={player.seek(value)}
+      on.keydown.space.prevent={player.toggle()}
     />
   </div>
 }

@@ -2,11 +2,13 @@
 
 @palette { color: #f2b84b; gray: cool }
 
-/* The page is always dark, as the hall will be, so that a lit window stands out. */
 :root {
-  color-scheme: dark;
   --font-size: 14px;
   --font-heading: "Iowan Old Style", "Palatino Linotype", Palatino, Georgia, serif;
+}
+
+/* The page is always dark, as the hall will be, so that a lit window stands out. */
+:root:has(.dark) {
   --background: #12111f;
   --card: #1b1a2d;
   --popover: #232138;

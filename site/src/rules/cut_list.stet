@@ -2,12 +2,13 @@
 import csv
 import ./album { Album }
 import ./music { second }
+import ./photo { Photo }
 
 pub fn cut_list(album: Album) -> Text {
   var sheet = csv.Writer.for_people(',')
   sheet.write_row(["Slide", "Starts", "Ends", "Beats", "Caption", "Date", "People", "Picture"])
   for position, slide in album.reel.slides {
-    photo = if slide.photo is some(id) { album.photos.get(id) } else { none }
+    photo: read Photo? = if slide.photo is some(id) { album.photos.get(id) } else { none }
     sheet.write_row([
       "{position + 1}",
       time_of_cut(album, position),

@@ -2,7 +2,9 @@
 import ./project
 
 pub var is_playing = false
-var playhead = 0
+
+// The example opens part of the way through, where there are lit windows to see.
+var playhead = if project.is_example { project.album.music.length * 3 / 4 - 1 } else { 0 }
 
 // Playback starts afresh whenever this changes.
 pub var jumps = 0

@@ -19,6 +19,7 @@ live saved = storage.slot("album", @example, area: :unsent, on.outside_change: f
 pub live settled: Album = @saved.value
 pub live album: Album = if @trim is some(held) { trimmed(@settled, held) } else { @settled }
 pub live is_example = @settled == @example
+pub live has_example_family = @settled.family == @example.family
 pub live is_unreadable = @saved.is_unreadable
 pub live hues = colors.household_hues(@settled.family)
 

@@ -52,6 +52,7 @@ fn whole(number: F64) -> Int { number.round().to_int() else 0 }
 view Card(slide: Slide, width: F64) {
   <div
     class="slide"
+    role="presentation"
     class.current={slide.photo == player.slide.photo}
     class.aside={
       spotlight.subject is not none

@@ -72,6 +72,7 @@ view Home(house: House) {
 
   <g
     class="house"
+    role="presentation"
     class.lit={audience.households_so_far.has(house.household)}
     class.aside={
       spotlight.subject is some(subject)
@@ -125,6 +126,7 @@ view Pane(person: PersonId, x: Int, y: Int) {
     role="img"
     aria-label={description}
     data-tip={description}
+    // allow(a11y): hundreds of tab stops would be in the way, and the finder does this by keys.
     on.click={
       event.stop_propagation()
       spotlight.toggle(:person(person))

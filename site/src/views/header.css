@@ -14,4 +14,8 @@ input {
 
 input:hover, input:focus { border-color: var(--input); }
 
+@media (width < 860px) {
+  header > :global(button) { padding-inline: 6px; }
+}
+
 .notice { flex-basis: 100%; margin: 0; color: var(--muted-foreground); }

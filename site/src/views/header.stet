@@ -40,7 +40,7 @@ pub view Header() {
       <p class="alert danger notice" role="alert">
         "The show that was saved in this browser can't be read, so this is the example."
       </p>
-    } else if project.is_example {
+    } else if project.has_example_family {
       <p class="notice">
         "This family is made up. Play the show, drag its cuts and try a swap, or "
         <button class="link" on.click={documents.start_afresh()}>"start your own"</button>

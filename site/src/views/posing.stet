@@ -6,6 +6,9 @@ import ../rules/photo { Photo }
 
 pub const card_width = 160.0
 
+// More people than this stand in several rows.
+const longest_row = 7
+
 pub table Setting | words: Str {
   shore           | "beach sea lake fishing boat swimming island"
   snow            | "snow ski winter sled skating"
@@ -26,11 +29,16 @@ pub fn setting_of(photo: Photo) -> Setting {
 
 // The back row comes first, so that the front is drawn over it.
 pub fn figures_in(photo: Photo, family: Family) -> List<Figure> {
-  people = photo.people.keys()
+  var people = photo.people.keys()
   if people.is_empty() { return [] }
 
+  // In a crowd, the children stand at the front.
+  if people.size > longest_row {
+    people.sort_by(person => family.people.get(person)?.born else 0)
+  }
+
   row_count = max((F64(people.size) / 3.0).sqrt().round().to_int_clamped(1, 12), 1)
-  per_row = people.size.ceil_div(if people.size <= 7 { 1 } else { row_count })
+  per_row = people.size.ceil_div(if people.size <= longest_row { 1 } else { row_count })
   spacing = min(128.0 / F64(per_row), 27.0)
   rows = people.size.ceil_div(per_row)
 

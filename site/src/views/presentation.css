@@ -13,7 +13,7 @@ dialog {
 .projected :global(.screen) { width: 100%; height: 100%; aspect-ratio: auto; }
 .waiting { visibility: hidden; }
 
-.controls { position: absolute; top: 0; right: 0; display: flex; gap: 8px; padding: 16px 16px 15vh 15vw; }
+.controls { position: absolute; top: 0; left: 0; display: flex; gap: 8px; padding: 16px 15vw 15vh 16px; }
 
 /* The buttons are shown for a moment, and then only to a pointer that goes looking for them. */
 .playing .controls:not(:hover) { animation: fade 0.6s 1.5s forwards; }

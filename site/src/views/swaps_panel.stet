@@ -85,7 +85,7 @@ view SwapCard(suggestion: Suggestion) {
 
   <li
     class="suggestion"
-    on.pointerenter={spotlight.consider(suggestion)}
+    on.pointerenter={spotlight.consider(copy suggestion)}
     on.pointerleave={spotlight.consider(none)}
   >
     <div class="exchange">

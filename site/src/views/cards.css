@@ -53,7 +53,8 @@
   font-size: 11px;
 }
 
-.slim .caption, .slim .beats { color: transparent; }
+.slim .caption { color: transparent; }
+.slim .beats { padding-inline: 0; text-align: center; }
 
 .cut {
   position: absolute;

@@ -9,8 +9,9 @@ import ../state/slides
 import ../state/spotlight
 import ./picture { Picture }
 
-// A card that's narrower than this, in pixels, has no room for words.
-const slimmest_label = 34.0
+// In pixels. Narrow cards give up the word "beats", and then their captions.
+const widest_bare_number = 50.0
+const slimmest_caption = 34.0
 
 pub view Cards(beat_width: F64) {
   live reel = project.album.reel
@@ -59,14 +60,20 @@ view Card(slide: Slide, width: F64) {
         and not project.album.people_in(slide.photo).has_any(spotlight.people)
     }
     class.leaving={spotlight.considered is some(it) and it.swap.leaving == slide.photo}
-    class.slim={width < slimmest_label}
+    class.slim={width < slimmest_caption}
     style.width="{width}px"
     on.click={player.go_to_slide(project.album.reel.position_of(slide.photo) else return)}
   >
     <div class="face">
       <Picture id={slide.photo}/>
       <span class="caption">{project.album.caption_of(slide.photo)}</span>
-      <small class="beats">{slide.beats.with_noun("beat", "beats")}</small>
+      <small class="beats">
+        if width < widest_bare_number {
+          "{slide.beats}"
+        } else {
+          {slide.beats.with_noun("beat", "beats")}
+        }
+      </small>
       if project.album.is_pinned(slide.photo) {
         <span class="pin" role="img" aria-label="Pinned"><Icon name={icons.pin}/></span>
       }

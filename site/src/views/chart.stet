@@ -1,4 +1,5 @@
 // The family chart, whose windows light up as the show plays.
+import page
 import extra/zoomable { Zoomable }
 import ../rules/family { PersonId }
 import ../state/audience
@@ -16,9 +17,21 @@ const pane_height = 23
 const least_width = 420
 const margin = 12
 
+// With more households than this, the names are too small to read until the chart is zoomed in.
+const most_legible_households = 24
+
 pub view Chart() {
   live family = project.settled.family
   live inhabited = Set.of(@family.people.values().map(person => person.household)).size
+  var zoom = zoomable.Zoom.new()
+
+  task zoom_to_subject {
+    restart on spotlight.subject
+
+    if @family.households.size <= most_legible_households { return }
+    await next_draw()
+    @zoom = zoom_to_followed_house() else zoomable.Zoom.new()
+  }
 
   <section class="chart panel" aria-label="Family chart">
     <header>
@@ -36,11 +49,24 @@ pub view Chart() {
       </p>
     } else {
       <div class="frame">
-        <Zoomable label="Households" fills={true} most={16.0}><Village/></Zoomable>
+        <Zoomable label="Households" fills={true} most={16.0} zoom={edit @zoom}>
+          <Village/>
+        </Zoomable>
       </div>
     }
     <Legend/>
   </section>
+}
+
+// The drawing is letterboxed in its frame, so where a house ends up has to be measured.
+fn zoom_to_followed_house() -> zoomable.Zoom? {
+  if spotlight.subject is none { return none }
+  (whole, house) = (try page.rect(".village"), try page.rect(".house:not(.aside)"))
+  zoomable.Zoom.new(
+    scale: min(whole.height / house.height / 2.5, 8.0),
+    x: (house.x + house.width / 2.0 - whole.x) / whole.width,
+    y: (house.y + house.height / 2.0 - whole.y) / whole.height,
+  )
 }
 
 view Village() {
@@ -116,6 +142,7 @@ view Pane(person: PersonId, x: Int, y: Int) {
   relative = project.settled.family.people.get(person) else return
   description = "{relative.name}: {wording.fortune(audience.census, person)}"
 
+  // allow(a11y): hundreds of tab stops would be in the way, and the finder does this by keys.
   <g
     class="window {@standing.name}"
     class.full={@light == 1.0}
@@ -126,7 +153,6 @@ view Pane(person: PersonId, x: Int, y: Int) {
     role="img"
     aria-label={description}
     data-tip={description}
-    // allow(a11y): hundreds of tab stops would be in the way, and the finder does this by keys.
     on.click={
       event.stop_propagation()
       spotlight.toggle(:person(person))

@@ -44,6 +44,7 @@
   background: #fff;
   box-shadow: 0 0 6px #000;
   pointer-events: none;
+  will-change: translate;
 }
 
 .playhead::before {

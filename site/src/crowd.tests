@@ -1,0 +1,68 @@
+// A family association of the real size: 400 relatives, 500 photos and 100 slides.
+import random
+import test_tabs { css, wait }
+import ./pages { lengths, open_album, text_of }
+import ./rules/album { Album }
+import ./rules/family { Household, Person }
+import ./rules/helpers { music_of }
+import ./rules/photo { Photo, Taken }
+
+with test_tabs
+
+// Each household has four people. Each photo has three from one household, and one from anywhere.
+fn large_album() -> Album {
+  var made = Album("The Association", music_of(400)), dice = random.new(1)
+  for id in 0..100 {
+    parent = if id == 0 { none } else { some((id - 1) / 5) }
+    made.put_household(id, Household { name: "House {id}", parent })
+  }
+
+  for id in 0..400 {
+    made.put_person(id, Person { name: "No.{id}", household: id / 4 })
+  }
+
+  for id in 0..500 {
+    first = dice.below(100) * 4 + dice.below(2)
+    people = Set.of([first, first + 1, first + 2, dice.below(400)])
+    made.put_photo(id, Photo {
+      caption: "Photo {id}",
+      taken: Taken.read("{1950 + id / 7}"),
+      people,
+    })
+
+    if id < 100 {
+      made.put_in_show(id) catch _ { panic("there's a beat for each slide") }
+    }
+  }
+
+  made.even_out()
+  made
+}
+
+test "hundreds of relatives can be played through, trimmed and swapped in" {
+  set_time_limit(4m)
+  tab = open_album(large_album())
+  tab.resize(1440, 900)
+  tab.type("Playhead", "380")
+  tab.click("Play")
+  wait(3s)
+  tab.click("Pause")
+  tab.press_in("Cut after Photo 1", "right")
+  expect lengths(tab)[..4] == [4, 5, 3, 4]
+  before = text_of(tab, ".roll.left_out .count").to_int() else 0
+  tab.click("Swap until none would help")
+  after = text_of(tab, ".roll.left_out .count").to_int() else 400
+  expect after < before / 2 and lengths(tab).sum() == 400
+}
+
+test "a household that's found in a large chart is brought close enough to read" {
+  set_time_limit(4m)
+  tab = open_album(large_album())
+  tab.type("Find a household or a relative", "House 77")
+  tab.press("enter")
+  wait(1s)
+  (frame, house) = (tab.bounding_box(css(".frame")), tab.bounding_box(css(".house:not(.aside)")))
+  expect house.width > 80.0
+  expect frame.x < house.x < frame.x + frame.width - house.width
+  expect frame.y < house.y < frame.y + frame.height - house.height
+}

@@ -1,4 +1,5 @@
 import test_tabs { css, open_tab }
+import ./pages { lengths, open_small, text_of }
 
 test "a first visit shows the example, with a figure for each person" with test_tabs {
   tab = open_tab("/")
@@ -12,5 +13,15 @@ test "every list fits a phone" with test_tabs {
   for list in ["Swaps", "Screen time", "Photos", "Family"] {
     tab.click(list)
     expect not tab.overflows_horizontally(css("html"))
+  }
+}
+
+test "whatever is clicked or typed, the cards add up to the music" with test_tabs {
+  set_time_limit(4m)
+  tab = open_small()
+  for _ in 0..6 {
+    tab.run_random_steps(25)
+    tab.reload()
+    expect text_of(tab, ".song").ends_with("· {lengths(tab).sum().with_noun("beat", "beats")}")
   }
 }

@@ -22,6 +22,12 @@ pub proof fn crowds_count_for_less(time: Size, few: Size, many: Size) {
 // What each person on a slide gets from the part of it that comes before the line `until`.
 fn share_of_slide(album: Album, position: Size, until: Int) -> Int {
   require position < album.reel.slides.size
+  claim if until >= album.reel.start_of(position + 1) {
+    result == share(
+      album.reel.time_on_screen(position, album.music),
+      album.people_in(album.reel.slides[position].photo).size,
+    )
+  }
 
   start = album.music.time_of(album.reel.start_of(position))
   end = album.music.time_of(min(album.reel.start_of(position + 1), until))
@@ -117,4 +123,14 @@ pub fn Census.standing_of(self, person: PersonId) -> Standing {
   }
 
   if @unphotographed.has(person) { :unphotographed } else { :left_out }
+}
+
+// Nobody who's missing from the show is counted as in it, and the two ways to be missing are never
+// confused.
+pub proof fn the_missing_are_told_apart(album: Album, census: Census, person: PersonId) {
+  require identical(census, Census(album)) and album.family.people.has(person)
+
+  spec is_photographed = any _, photo in album.photos { photo.people.has(person) }
+  claim (census.standing_of(person) == :unphotographed) == not is_photographed
+  claim (census.standing_of(person) == :left_out) == (is_photographed and not album.shows(person))
 }

@@ -53,6 +53,8 @@ test "hundreds of relatives can be played through, trimmed and swapped in" {
   tab.click("Swap until none would help")
   after = text_of(tab, ".roll.left_out .count").to_int() else 400
   expect after < before / 2 and lengths(tab).sum() == 400
+  tab.click("Add slides for those left out")
+  expect text_of(tab, ".roll.left_out .count") == "0" and lengths(tab).sum() == 400
 }
 
 test "a household that's found in a large chart is brought close enough to read" {

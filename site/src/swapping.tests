@@ -35,6 +35,12 @@ test "pinning a slide steers the suggestions away from it, until none is left" {
   tab.click("Pin")
   expect tab.count(css(".suggestion")) == 0
   expect text_of(tab, ".no-swaps").starts_with("No safe swap is left")
+
+  tab.click("Add slides for those left out")
+  expect captions(tab) == ["Photo 0", "Photo 1", "Photo 2", "Photo 3"]
+    and lengths(tab) == [4, 2, 3, 3]
+  expect tab.is_visible("Added 1 slide, with beats from the longest.")
+  expect text_of(tab, ".roll.left_out .count") == "0"
 }
 
 test "a double click makes one swap" {

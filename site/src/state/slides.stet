@@ -2,11 +2,14 @@
 import widgets/toasts
 import ../rules/family { PersonId }
 import ../rules/reel { PhotoId }
+import ../rules/squeezing
 import ../rules/suggestions
 import ../rules/swaps { Swap }
 import ../views/wording
 import ./player
 import ./project
+
+const no_room = "Every slide is down to one beat. Take one out, or choose longer music."
 
 pub fn toggle_pin(photo: PhotoId) {
   project.change(album => album.set_pinned(photo, not album.is_pinned(photo)))
@@ -14,10 +17,7 @@ pub fn toggle_pin(photo: PhotoId) {
 
 pub fn put_in(photo: PhotoId) {
   project.change(album => album.put_in_show(photo)) catch _ {
-    return toasts.show(
-      "Every slide is down to one beat. Take one out, or choose longer music.",
-      kind: :error,
-    )
+    return toasts.show(no_room, kind: :error)
   }
 
   player.go_to_slide(project.album.reel.position_of(photo) else return)
@@ -58,4 +58,19 @@ pub fn make_all_swaps(wanted: Set<PersonId>) {
   }
 
   toasts.show(news, kind: :success)
+}
+
+pub fn squeeze_in(wanted: Set<PersonId>) {
+  before = photos_shown()
+  project.change(album => squeezing.squeeze_in(edit album, wanted))
+  added = photos_shown() - before
+  if added == 0 { return toasts.show(no_room, kind: :error) }
+  toasts.show(
+    "Added {added.with_noun("slide", "slides")}, with beats from the longest.",
+    kind: :success,
+  )
+}
+
+fn photos_shown() -> Int {
+  project.album.reel.slides.count(slide => slide.photo is not none)
 }

@@ -10,9 +10,11 @@ header p { flex: 1 1 300px; margin: 0; color: var(--muted-foreground); }
   padding: 48px 15%;
   border: 1px dashed var(--border);
   border-radius: 12px;
-  font: 19px / 1.4 var(--font-heading);
   text-align: center;
 }
+
+.no-swaps p { margin: 0; font: 19px / 1.4 var(--font-heading); }
+.no-swaps button { margin-top: 16px; }
 
 ul { margin: 0; padding: 0; list-style: none; }
 .suggestions { display: grid; grid-template-columns: repeat(auto-fill, minmax(min(330px, 100%), 1fr)); gap: 10px; }

@@ -1,6 +1,5 @@
 // The suggested swaps, beside the lists of who's missing.
 import icons { Icon }
-import ../rules/family { PersonId }
 import ../rules/screen_time { Standing }
 import ../rules/suggestions { Suggestion, suggest }
 import ../state/audience
@@ -22,7 +21,7 @@ pub view SwapsPanel() {
         <h2 class="only-for">"For {subject.name_in(project.settled.family)}"</h2>
       }
       if @found.is_empty() {
-        <p class="no-swaps">{why_none(spotlight.people)}</p>
+        <NoSwaps/>
       } else {
         <header>
           <p>
@@ -60,10 +59,22 @@ pub view SwapsPanel() {
   </div>
 }
 
-fn why_none(wanted: Set<PersonId>) -> Text {
-  standings = wanted.map(person => audience.census.standing_of(person))
+view NoSwaps() {
+  live standings = spotlight.people.map(person => audience.census.standing_of(person))
+
+  <div class="no-swaps">
+    <p>{why_none(@standings)}</p>
+    if @standings.has(:left_out) {
+      <button on.click={slides.squeeze_in(spotlight.people)}>
+        <Icon name={icons.plus}/>"Add slides for those left out"
+      </button>
+    }
+  </div>
+}
+
+fn why_none(standings: [Standing]) -> Text {
   if standings.has(:left_out) {
-    "No safe swap is left, since each slide is pinned or is someone's only appearance. Unpin one, or add a slide under Photos."
+    "No safe swap is left, since each slide is pinned or is someone's only appearance. More slides can fit in the same music, if the others get shorter."
   } else if standings.has(:glimpsed) {
     "Everyone who's in a photo is in the show. To turn a glimpse into a good look, lengthen that slide or add another."
   } else if standings.has(:seen) {

@@ -30,3 +30,6 @@
 }
 
 .field { display: grid; gap: 6px; }
+
+dialog h2 { margin: 0; font: 400 22px var(--font-heading); letter-spacing: 0; }
+dialog h2 + p { color: inherit; }

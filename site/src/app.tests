@@ -5,6 +5,8 @@ test "a first visit shows the example, with a figure for each person" with test_
   tab = open_tab("/")
   expect tab.texts(css(".screen .names"))[0] == "Beth, Sofia, Mateo and Luis"
   expect tab.count(css(".screen .doll")) == 4
+  tab.click("Watch it from the start")
+  expect text_of(tab, ".screen strong") == "The house on Alder Street" and tab.is_visible("Pause")
 }
 
 test "every list fits a phone" with test_tabs {

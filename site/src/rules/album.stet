@@ -88,6 +88,9 @@ pub fn Album.sort_by_date(edit self) {
 pub fn Album.put_in_show(edit self, photo: PhotoId) {
   claim if succeeds and @photos.has(photo) { @reel.has(photo) }
   claim every id: PhotoId { id == photo or @reel.has(id) == old @reel.has(id) }
+  claim every id: PhotoId {
+    if old @reel.has(id) { @reel.has(id) }
+  }
 
   if @reel.has(photo) or not @photos.has(photo) { return }
   if @reel.position_of(none) is some(title_card) { return @reel.replace(title_card, photo) }

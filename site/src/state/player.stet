@@ -4,7 +4,7 @@ import ./project
 pub var is_playing = false
 
 // The example opens part of the way through, where there are lit windows to see.
-var playhead = if project.is_example { project.album.music.length * 3 / 4 - 1 } else { 0 }
+var playhead = if project.is_example { project.album.music.length * 72 / 100 } else { 0 }
 
 // Playback starts afresh whenever this changes.
 pub var jumps = 0
@@ -27,9 +27,13 @@ pub fn go_to_slide(position: Int) {
 
 pub fn pause() { @is_playing = false }
 
+pub fn play_from_start() {
+  seek(0)
+  @is_playing = true
+}
+
 pub fn toggle() {
-  if not @is_playing and @is_at_end { seek(0) }
-  @is_playing = not @is_playing
+  if @is_at_end { play_from_start() } else { @is_playing = not @is_playing }
 }
 
 // The time is measured from the start, and not added up by frames, so it can't drift off the beat.

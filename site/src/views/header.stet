@@ -3,6 +3,7 @@ import uploads
 import widgets/menus
 import ../state/dialogs
 import ../state/documents
+import ../state/player
 import ../state/project
 import ./presentation { present }
 
@@ -42,7 +43,9 @@ pub view Header() {
       </p>
     } else if project.has_example_family {
       <p class="notice">
-        "This family is made up. Play the show, drag its cuts and try a swap, or "
+        "This family is made up. "
+        <button class="link" on.click={player.play_from_start()}>"Watch it from the start"</button>
+        ", drag its cuts and try a swap, or "
         <button class="link" on.click={documents.start_afresh()}>"start your own"</button>
         "."
       </p>

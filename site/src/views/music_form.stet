@@ -87,7 +87,7 @@ pub view MusicForm() {
         "Seconds before the first beat" <input inputmode="decimal" value={edit @first_beat}/>
       </label>
       <small class="muted">
-        "These were found by ear, for a steady beat. Correct them if the cuts feel off."
+        "These are guessed from the recording, for a steady beat. Correct them if the cuts feel off."
       </small>
     }
     if @song is some(chosen) {

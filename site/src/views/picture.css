@@ -18,6 +18,6 @@ img { object-fit: var(--fit, cover); }
   height: 100%;
   padding: 0 8cqw;
   color: var(--lamp);
-  font: italic 12cqh / 1.2 var(--font-heading);
+  font: italic max(12cqh, min(18px, 7cqw)) / 1.2 var(--font-heading);
   text-align: center;
 }

@@ -8,8 +8,7 @@ import ./stage { Screen }
 
 pub fn present() {
   dialogs.open(:presentation)
-  player.seek(0)
-  player.toggle()
+  player.play_from_start()
 }
 
 fn leave() {

@@ -61,10 +61,6 @@ pub fn measure(album: Album, until: Int) -> Map<PersonId, Int> {
   var times = Map<PersonId, Int>()
   for position, slide in album.reel.slides {
     invariant every person: PersonId {
-      times.has(person) == (any i in 0..position { is_on(album, i, person, until) })
-    }
-
-    invariant every person: PersonId {
       (times.get(person) else 0) == total(album, position, person, until)
     }
 

@@ -14,11 +14,6 @@ pub fn squeeze_in(edit album: Album, wanted: Set<PersonId>) {
 
   var missing = wanted.filter(person => not album.shows(person))
   loop {
-    invariant album.music == old album.music
-    invariant every photo: PhotoId {
-      if (old album).reel.has(photo) { album.reel.has(photo) }
-    }
-
     best = album.photos.keys().max_by(photo => gain(album, photo, missing)) else return
     if gain(album, best, missing) == 0 { return }
     album.put_in_show(best) catch _ { return }

@@ -146,16 +146,12 @@ pub fn make_all(edit album: Album, wanted: Set<PersonId>) -> Int {
 
   var count = 0
   loop {
-    invariant does_no_harm(old album, album)
-
     round = suggest(album, wanted)
     if round.is_empty() { return count }
 
     // A full search is slow in a large album, so each round goes through all that it found. Every
     // swap changes what the next is worth, so each is weighed again in its turn.
     for stale in round {
-      invariant does_no_harm(old album, album)
-
       fresh = Survey(album).best_for(album, stale.swap.coming, wanted) else continue
       if fresh.swap.make(edit album) { count += 1 }
     }

@@ -18,6 +18,9 @@ test "windows light up as the playhead passes, and go dark when it goes back" {
   expect names(tab, "on-screen") == ["Ann", "Bob"] and names(tab, "full") == ["Ann", "Bob"]
   expect tab.texts(css(".house.lit .sign")) == ["Elders", "Leeds"]
 
+  // The path is lit from the Elders' door to the roof of Leeds, which is the left of two houses.
+  expect tab.attribute(css(".path.lit:last-of-type"), "points") == "93,69 93,82 44,82 44,95"
+
   tab.click("Go to the start")
   expect names(tab, "full") == ["Ann"] and tab.texts(css(".house.lit .sign")) == ["Elders"]
 }

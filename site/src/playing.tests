@@ -1,4 +1,4 @@
-import test_tabs { css, wait }
+import test_tabs { css, open_tab, wait }
 import ./pages { captions, lengths, open_small, text_of }
 
 with test_tabs
@@ -61,4 +61,18 @@ test "the keys play, step, pin and undo, but not while someone is typing" {
   tab.type("Title of the show", "jpk lf")
   wait(2s)
   expect text_of(tab, ".clock") == "0:05 / 0:12" and tab.count(css(".slide .pin")) == 0
+}
+
+test "the playhead is drawn over its beat, and stays in view on a wide timeline" {
+  tab = open_small()
+  tab.type("Playhead", "9")
+  (track, line) = (tab.bounding_box(css(".track")), tab.bounding_box(css(".playhead")))
+  expect ((line.x + line.width / 2.0 - track.x) / track.width * 12.0).to_fixed(2) == "9.00"
+
+  example = open_tab("/", browser: "another")
+  example.click("Wider beats")
+  wait(1s)
+  (frame, followed) = (example.bounding_box(css("#track")), example.bounding_box(css(".playhead")))
+  expect example.bounding_box(css(".track")).width > 1.5 * frame.width
+  expect frame.x < followed.x < frame.x + frame.width
 }

@@ -30,6 +30,9 @@ test "pinning a slide steers the suggestions away from it, until none is left" {
   tab = open_small()
   expect tab.texts(css(".suggestion small"))
     == ["“Photo 3” replaces slide 1, “Photo 0”", "“Photo 4” replaces slide 1, “Photo 0”"]
+  expect tab.count(css(".suggestion:last-child .coming .doll")) == 1
+  expect tab.count(css(".suggestion:first-child .coming .doll")) == 2
+  expect tab.count(css(".suggestion:first-child .leaving .doll")) == 1
   tab.click("Pin")
   tab.click("Go to the end")
   tab.click("Pin")
@@ -61,4 +64,11 @@ test "in the example, swaps bring in everyone who's in a photo, as one step" {
     and [0, 2, 12, 15].all(pinned => captions(tab)[pinned] == before[pinned])
   tab.click("Undo")
   expect captions(tab) == before
+}
+
+test "the best nine suggestions are shown, and the rest on request" {
+  tab = open_tab("/")
+  expect tab.count(css(".suggestion")) == 9
+  tab.click("Show 2 more")
+  expect tab.count(css(".suggestion")) == 11
 }

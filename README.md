@@ -35,6 +35,7 @@ These are proved for every album that the page can make. A saved album is checke
 These are only tested:
 
 - That the suggestions are any good. On generated albums, they're compared with trying every swap: each photo that could help is offered, and each says truly who gains and loses. Their order, and that "Swap until none would help" comes to an end, aren't proved either.
+- The small lookups that the claims share with the code: who is in a photo, whether it's pinned and whether it has a slide.
 - Everything that's drawn: the lists, the table, the lights, the timeline and the cut list are read back and compared with answers worked out by hand. One test has 400 relatives and 500 photos.
 - Dragging, forms, Undo, two tabs at once, saving, spreadsheets and the chart's layout.
 - Finding a recording's beat, which has been tried only on synthetic drumming.

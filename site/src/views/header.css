@@ -16,6 +16,9 @@ input:hover, input:focus { border-color: var(--input); }
 
 @media (width < 860px) {
   header > :global(button) { padding-inline: 6px; }
+  header > :global(.ghost:not(.icon) > svg) { display: none; }
+  header > button:last-of-type { margin-inline-start: auto; }
+  input { padding-inline: 0; }
 }
 
 .notice { flex-basis: 100%; margin: 0; color: var(--muted-foreground); }

@@ -1,0 +1,63 @@
+// Repeated names, as the organizer meets them on the page.
+import test_tabs { BrowserTab, css, open_tab }
+import ./pages { text_of }
+
+with test_tabs
+
+fn open_new_show() -> BrowserTab {
+  tab = open_tab("/")
+  tab.click("start your own")
+  tab
+}
+
+// Returns the refusal, if there is one. The rows have " / " between their cells.
+fn paste_sheet(tab: BrowserTab, rows: [Text]) -> Text? {
+  tab.paste("Cells", rows.join("\n").replace(" / ", "\t"))
+  tab.click("Import")
+  refusal = try tab.texts(css("form .alert")).first()
+  tab.click("Cancel")
+  refusal
+}
+
+fn import_relatives(tab: BrowserTab, rows: [Text]) -> Text? {
+  tab.click("Family")
+  tab.click("Import relatives")
+  paste_sheet(tab, ["Name / Household / Descends from / Born"] + rows)
+}
+
+fn add_household(tab: BrowserTab, name: Str, people: Str = "") {
+  tab.click("Family")
+  tab.click("Add a household")
+  tab.type("Household's name", name)
+  tab.type(css("form textarea"), people)
+  tab.click("Save")
+}
+
+test "a sheet can't give a household a second parent, though its form can move it" {
+  tab = open_new_show()
+  first_rows: List<Text> = ["Ann Lee / Ann's", "Bob Lee / Bob's", "Cy Lee / The Lees / Ann's"]
+  clash = "The Lees already descends from Ann's, so it can't descend from Bob's. Two households need different names."
+  expect import_relatives(tab, first_rows + ["Di Lee / The Lees / Bob's"]) == "Row 5: {clash}"
+  expect text_of(tab, ".headcount") == "0 relatives in 0 households"
+
+  expect import_relatives(tab, first_rows + ["Di Lee / The Lees / "]) is none
+  expect import_relatives(tab, ["Eve Lee / The Lees / Bob's"]) == "Row 2: {clash}"
+  expect text_of(tab, ".headcount") == "4 relatives in 3 households"
+  expect text_of(tab, ".household hgroup p") == "From Ann's"
+
+  tab.click("Edit The Lees")
+  tab.type("Descends from", "Bob's")
+  tab.click("Save")
+  expect text_of(tab, ".household hgroup p") == "From Bob's"
+}
+
+test "a row can't name a household when the family has two of that name" {
+  tab = open_new_show()
+  add_household(tab, "The Lees")
+  add_household(tab, "The Lees")
+  refusal =
+    "Row 2: more than one household is called The Lees. Give them different names under Family."
+  expect import_relatives(tab, ["Cy Lee / The Lees"]) == refusal
+  expect import_relatives(tab, ["Cy Lee / York / The Lees"]) == refusal
+  expect text_of(tab, ".headcount") == "0 relatives in 2 households"
+}

@@ -21,6 +21,11 @@ fn Row.problem(self, what: Str) -> SheetProblem {
 pub fn add_sheet(edit album: Album, text: Str) {
   claim if fails { identical(album, old album) }
 
+  // A household that had a parent keeps it.
+  claim every id, before in old album.family.households {
+    before.parent is none or album.family.households.get(id)?.parent == before.parent
+  }
+
   (headings, rows) = read_rows(text)
   var changed = album
   if headings.has("name") and headings.has("household") {

@@ -67,3 +67,55 @@ test "any text is either added or refused" (text: Text) {
   _ = refusal_of("Name,Household,Descends from,Born\n{text}")
   _ = refusal_of("Caption,Date,People\n{text}")
 }
+
+// With so few names, the rows often meet.
+type Home = leeds | york | hull
+data Link { home: Home, parent: Home? }
+type Homes = List<Home> where it.size <= 3
+type Links = List<Link> where it.size <= 3
+
+// Whether one family could have all these links, with one parent each and no circle.
+fn are_possible(links: [Link]) -> Bool {
+  var parents = Map<Home, Home>()
+  for link in links {
+    parent = link.parent else continue
+    if parents.get_or_insert(link.home, parent) != parent { return false }
+  }
+
+  Home.all.all(home => {
+    var above = home
+    for _ in Home.all { above = parents.get(above) else return true }
+    false
+  })
+}
+
+test "sheets are accepted just when each name is one household, and all that they say comes true" (
+  homes: Homes,
+  first: Links,
+  second: Links,
+) {
+  var album = Album("Test", music_of(8)), accepted = List<Link>()
+  for id, home in homes { album.put_household(id, Household { name: home.name }) }
+
+  for links in [first, second] {
+    rows = links.map(link => "\nAnn,{link.home.name},{link.parent?.name.upper_ascii() else ""}")
+    sheet = "Name,Household,Descends from{rows.join("")}"
+    named = links.map(link => link.home) + links.filter_map(link => link.parent)
+    is_clear = named.all(name => homes.count(home => home == name) <= 1)
+    if not (is_clear and are_possible(accepted + links)) {
+      expect add_sheet(edit album, sheet) fails SheetProblem { .. }
+      continue
+    }
+
+    add_sheet(edit album, sheet)
+    accepted.extend(links)
+    family = album.family
+    drawn = family.households.keys().filter_map(id => {
+      parent = try family.parent_of(id)
+      (family.household_name(id).lower_ascii(), family.household_name(parent).lower_ascii())
+    })
+
+    said = accepted.filter_map(link => (Text(link.home.name), Text((try link.parent).name)))
+    expect Set.of(drawn) == Set.of(said)
+  }
+}

@@ -22,6 +22,12 @@ It opens on a made-up family. For your own, choose **File → Start a new show**
 5. Under **Swaps**, make the suggested swaps one by one or all at once. When none is safe, the page offers to add slides by shortening the longest.
 6. **Present** the show, or download its cut list for a video editor. `?` lists the keys.
 
+## Spreadsheets and repeated names
+
+One bad row refuses a whole sheet. Capitals don't matter in names.
+
+- **A sheet knows a household by its name,** so two households need different names. A row of relatives is refused if it names a household that the family has two of, or gives one a parent other than the one it has, from the family or from an earlier row. A blank cell conflicts with nothing. To move a household, edit it under **Family**.
+
 ## The rules, and what's proved
 
 These are proved for every album that the page can make. A saved album is checked as it's read, and a damaged one is refused.
@@ -31,6 +37,7 @@ These are proved for every album that the page can make. A saved album is checke
 - **People who are in none of the photos are told apart** from those who are in a photo that has no slide, and from those in the show.
 - **Crowded pictures count for less.** A person's time is the sum of their equal shares of the slides that they're on.
 - No photo is shown twice, no slide shows a deleted photo, and no photo lists someone who has left the family.
+- A refused sheet changes nothing, and no sheet changes a household's parent once it has one.
 
 These are only tested:
 

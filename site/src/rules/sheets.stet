@@ -16,23 +16,39 @@ fn Row.problem(self, what: Str) -> SheetProblem {
   SheetProblem { message: "Row {@number}: {what}" }
 }
 
+spec fn keeps_parents(before: Family, after: Family) -> Bool {
+  every id, household in before.households {
+    household.parent is none or after.households.get(id)?.parent == household.parent
+  }
+}
+
 // Adds a sheet of relatives or of photos, which its headings tell apart. One bad row refuses it
 // all.
 pub fn add_sheet(edit album: Album, text: Str) {
   claim if fails { identical(album, old album) }
 
-  // A household that had a parent keeps it.
-  claim every id, before in old album.family.households {
-    before.parent is none or album.family.households.get(id)?.parent == before.parent
-  }
+  claim keeps_parents(old album.family, album.family)
 
   (headings, rows) = read_rows(text)
   var changed = album
   if headings.has("name") and headings.has("household") {
-    for row in rows { add_relative(edit changed, row) }
-    for row in rows { link_household(edit changed, row) }
+    for row in rows {
+      invariant keeps_parents(album.family, changed.family)
+
+      add_relative(edit changed, row)
+    }
+
+    for row in rows {
+      invariant keeps_parents(album.family, changed.family)
+
+      link_household(edit changed, row)
+    }
   } else if headings.has("caption") and headings.has("people") {
-    for row in rows { add_photo(edit changed, row, album) }
+    for row in rows {
+      invariant keeps_parents(album.family, changed.family)
+
+      add_photo(edit changed, row, album)
+    }
   } else {
     fail SheetProblem {
       message: "The first row needs the headings Name and Household, or Caption and People.",
@@ -73,11 +89,19 @@ fn read_rows(text: Str) -> (List<Text>, List<Row>) {
 
 fn is_same_name(a: Str, b: Str) -> Bool { unicode.name_key(a) == unicode.name_key(b) }
 
-fn household_named(edit album: Album, name: Str) -> HouseholdId {
-  for id, household in album.family.households {
-    if is_same_name(household.name, name) { return id }
+// The household that a row names in this column, which is added if it's new.
+fn household_in(edit album: Album, row: Row, column: Str) -> HouseholdId {
+  claim keeps_parents(old album.family, album.family)
+
+  name = row.cell(column)
+  found = album.family.households.filter((_, household) => is_same_name(household.name, name))
+  if found.size > 1 {
+    fail row.problem(
+      "more than one household is called {name}. Give them different names under Family."
+    )
   }
 
+  if found.keys() is [known] { return known }
   id = unused_id(album.family.households)
   album.put_household(id, Household { name })
   id
@@ -85,6 +109,8 @@ fn household_named(edit album: Album, name: Str) -> HouseholdId {
 
 // Someone who's already in that household, with that name and year of birth, isn't added again.
 fn add_relative(edit album: Album, row: Row) {
+  claim keeps_parents(old album.family, album.family)
+
   if row.cell("name").is_empty() or row.cell("household").is_empty() {
     fail row.problem("a relative needs a name and a household.")
   }
@@ -96,7 +122,7 @@ fn add_relative(edit album: Album, row: Row) {
 
   person = Person {
     name: row.cell("name"),
-    household: household_named(edit album, row.cell("household")),
+    household: household_in(edit album, row, "household"),
     born,
   }
 
@@ -109,9 +135,19 @@ fn add_relative(edit album: Album, row: Row) {
 }
 
 fn link_household(edit album: Album, row: Row) {
+  claim keeps_parents(old album.family, album.family)
+
   if row.cell("descends from").is_empty() { return }
-  id = household_named(edit album, row.cell("household"))
-  parent = household_named(edit album, row.cell("descends from"))
+  id = household_in(edit album, row, "household")
+  parent = household_in(edit album, row, "descends from")
+  if album.family.households.get(id)?.parent is some(given) and given != parent {
+    (name, first, second) =
+      (row.cell("household"), album.family.household_name(given), row.cell("descends from"))
+    fail row.problem(
+      "{name} already descends from {first}, so it can't descend from {second}. Two households need different names."
+    )
+  }
+
   if not album.family.can_descend_from(id, parent) {
     fail row.problem("{row.cell("household")} would descend from itself.")
   }

@@ -25,6 +25,34 @@ fn import_relatives(tab: BrowserTab, rows: [Text]) -> Text? {
   paste_sheet(tab, ["Name / Household / Descends from / Born"] + rows)
 }
 
+fn import_photos(tab: BrowserTab, rows: [Text]) -> Text? {
+  tab.click("Photos")
+  tab.click("Import photos")
+  paste_sheet(tab, ["Caption / People"] + rows)
+}
+
+// The name and year of birth of each member of the only household, as their forms give them.
+fn relatives(tab: BrowserTab) -> List<Text> {
+  tab.click("Family")
+  var found = List<Text>()
+  for position in 1..=tab.count(css(".members button")) {
+    tab.click(css(".members button:nth-child({position})"))
+    found.push("{tab.value("Name")} / {tab.value("Year of birth")}")
+    tab.click("Cancel")
+  }
+
+  found
+}
+
+// Those who are chosen under "Who's in it".
+fn people_in(tab: BrowserTab, caption: Str) -> List<Text> {
+  tab.click("Photos")
+  tab.click("Edit {caption}")
+  chosen = tab.texts(css("form [class*=chip]:not(button)")).map(chip => chip.replace(" ×", ""))
+  tab.click("Cancel")
+  chosen
+}
+
 fn add_household(tab: BrowserTab, name: Str, people: Str = "") {
   tab.click("Family")
   tab.click("Add a household")
@@ -60,4 +88,20 @@ test "a row can't name a household when the family has two of that name" {
   expect import_relatives(tab, ["Cy Lee / The Lees"]) == refusal
   expect import_relatives(tab, ["Cy Lee / York / The Lees"]) == refusal
   expect text_of(tab, ".headcount") == "0 relatives in 2 households"
+}
+
+const york = "Tom Lee 1950\nTom Lee, Jr. 1980\nAnn Lee, 1952"
+
+test "each line under People to add is one person" {
+  tab = open_new_show()
+  add_household(tab, "York", people: york)
+  expect relatives(tab) == ["Tom Lee / 1950", "Tom Lee, Jr. / 1980", "Ann Lee / 1952"]
+}
+
+test "a photo sheet can name someone whose name has a comma" {
+  tab = open_new_show()
+  expect import_relatives(tab, ["Tom Lee / York", "Tom Lee, Jr. / York", "Ann Lee / York"]) is none
+  expect import_photos(tab, ["Picnic / Tom Lee, Jr.; Ann Lee", "Barn / Tom Lee, Ann Lee"]) is none
+  expect people_in(tab, "Picnic") == ["Tom Lee, Jr.", "Ann Lee"]
+  expect people_in(tab, "Barn") == ["Tom Lee", "Ann Lee"]
 }

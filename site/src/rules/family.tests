@@ -41,3 +41,31 @@ test "typed names may have a year of birth after them" {
   expect people.map(person => (person.name, person.born))
     == [("Ann Lee", some(1980)), ("Bob", some(1950)), ("Henry 8", none)]
 }
+
+table Word         | spelling: Str {
+  plain            | "Tom"
+  before_comma     | "Lee,"
+  around_comma     | "Lee,Jr."
+  before_semicolon | "Lee;"
+  in_brackets      | "(Sr.)"
+  number           | "8"
+}
+
+table Gap | spelling: Str {
+  space   | " "
+  comma   | ","
+  both    | ", "
+}
+
+data Typed { words: List<Word>, gap: Gap, born: Year? }
+
+test "each line is read as the one person who was typed on it" (lines: List<Typed>) {
+  var text = "", expected = List<Person>()
+  for line in lines {
+    name = "{line.words.map(word => "{word.spelling} ").join("")}Jr."
+    text.add(if line.born is some(year) { "{name}{line.gap.spelling}{year}\n" } else { "{name}\n" })
+    expected.push(Person { name, household: 1, born: line.born })
+  }
+
+  expect Person.read_all(text, 1) == expected
+}

@@ -119,3 +119,29 @@ test "sheets are accepted just when each name is one household, and all that the
     expect Set.of(drawn) == Set.of(said)
   }
 }
+
+// Names with every mark that means something in a sheet, and names that are parts of those.
+table Punctuated | spelling: Str {
+  father         | "Tom Lee"
+  son            | "Tom Lee, Jr."
+  suffix         | "Jr."
+  inverted       | "Lee, Ann"
+  semicolon      | "Tom Lee; Sr."
+  bracketed      | "Ann (Nan, Gran)"
+  unclosed       | "Bo :("
+}
+
+fn photo_sheet(people: Str) -> Text { "Caption\tPeople\nPicnic\t{people}" }
+
+test "whole names with semicolons between them are those people, however they're punctuated" (
+  pictured: List<Punctuated>,
+) {
+  var album = Album("Test", music_of(8))
+  album.put_household(0, Household { name: "York" })
+  for name in Punctuated.all {
+    album.put_person(Int(name), Person { name: name.spelling, household: 0 })
+  }
+
+  add_sheet(edit album, photo_sheet(pictured.map(name => name.spelling).join("; ")))
+  expect album.people_in(1) == Set.of(pictured.map(name => Int(name)))
+}

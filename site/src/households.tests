@@ -7,7 +7,7 @@ test "a new household gets a house, and its people are listed as in no photo" {
   tab = open_small()
   tab.click("Family")
   tab.click("Add a household")
-  tab.type(css("form textarea"), "Gus Lee 2001, Hal Lee")
+  tab.type(css("form textarea"), "Gus Lee 2001\nHal Lee")
   tab.click("Save")
   expect tab.is_visible("Give the household a name.")
   tab.type("Household's name", "Hull")

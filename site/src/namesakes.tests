@@ -48,7 +48,8 @@ fn relatives(tab: BrowserTab) -> List<Text> {
 fn people_in(tab: BrowserTab, caption: Str) -> List<Text> {
   tab.click("Photos")
   tab.click("Edit {caption}")
-  chosen = tab.texts(css("form [class*=chip]:not(button)")).map(chip => chip.replace(" ×", ""))
+  chosen =
+    tab.texts(css("form [class*=chip]")).filter_map(chip => Text(try chip.strip_suffix(" ×")))
   tab.click("Cancel")
   chosen
 }

@@ -1,25 +1,29 @@
 // The relatives, and the households that they'll each be looking for.
 import json { Json }
 
+const after_first_name = ascii_set(",;")
+const around_year = ascii_set(", ")
+
 pub type PersonId = Int
 pub type HouseholdId = Int
 pub type Year = Int where 1000 <= it <= 9999, "Give a year with four digits."
 
 pub data Person { name: Text, household: HouseholdId, born: Year? = none }
 
-pub fn Person.first_name(self) -> Text { @name.cut(' ').0 }
+pub fn Person.first_name(self) -> Text { @name.cut(' ').0.trim_end_chars(after_first_name) }
 
-// Reads names that are on separate lines or between commas. A year after one is their birth.
+// Reads one person from each line. A year after their name is their birth.
 pub fn Person.read_all(text: Str, household: HouseholdId) -> List<Person> {
   var people = List<Person>()
-  for line in text.replace(",", "\n").lines() {
-    words = line.words().list()
-    last = words.last() else continue
+  for line in text.lines() {
+    spaced = line.words().list().join(" ")
+    typed = spaced.trim_chars(around_year)
+    last = typed.split_in(around_year).last() else continue
     born = Year.of(last.parse_digits(10) else 0)
-    name = words[..words.size - if born is none { 0 } else { 1 }].join(" ")
+    name = if born is none { typed } else { typed.trim_suffix(last).trim_end_chars(around_year) }
     if not name.is_empty() {
       people.push(Person { name, household, born })
-    } else if not people.is_empty() {
+    } else if born is not none and not people.is_empty() {
       people[people.size - 1].born = born
     }
   }

@@ -37,10 +37,16 @@ test "nobody joins a household that isn't there" {
 }
 
 test "typed names may have a year of birth after them" {
-  people = Person.read_all("1900\n Ann  Lee 1980\n\nBob, 1950, Henry 8", 1)
+  people = Person.read_all("1900\n Ann  Lee 1980\n\nBob, 1950\nHenry 8,", 1)
   expect people.map(person => (person.name, person.born))
     == [("Ann Lee", some(1980)), ("Bob", some(1950)), ("Henry 8", none)]
 }
+
+test "a year on a line of its own belongs to the person above" {
+  expect Person.read_all("Bob,\n1950\n\n", 1) == [Person { name: "Bob", household: 1, born: 1950 }]
+}
+
+expect Person { name: "Tom, Jr.", household: 1 }.first_name() == "Tom"
 
 table Word         | spelling: Str {
   plain            | "Tom"

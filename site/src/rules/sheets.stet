@@ -3,6 +3,7 @@ import csv
 import unicode
 import ./album { Album }
 import ./family { Family, Household, HouseholdId, Person, PersonId, Year, unused_id }
+import ./naming
 import ./photo { Photo, Taken }
 
 pub data SheetProblem { message: Text }
@@ -163,10 +164,8 @@ fn add_photo(edit album: Album, row: Row, before: Album) {
     fail row.problem("write the date as 1962, 1962-07 or 1962-07-04.")
   }
 
-  for name in row.cell("people").replace(",", ";").split(';') {
-    if not name.is_blank() {
-      photo.people.add(person_named(album.family, unicode.trim(name), row))
-    }
+  for name in naming.names_in(album.family, row.cell("people")) {
+    photo.people.add(person_named(album.family, name, row))
   }
 
   is_listed = before.photos.any(
@@ -177,23 +176,12 @@ fn add_photo(edit album: Album, row: Row, before: Album) {
   if not is_listed { album.put_photo(unused_id(album.photos), photo) }
 }
 
-// A whole name is tried first, then a name with its household in brackets, and then a first name.
 fn person_named(family: Family, name: Str, row: Row) -> PersonId {
-  key = unicode.name_key(name)
-  var found = family.people.filter((_, person) => unicode.name_key(person.name) == key)
-  if found.is_empty() {
-    found = family.people.filter(
-      (_, person) => unicode.name_key("{person.name} ({family.household_name(person.household)})")
-          == key
-        or unicode.name_key(person.first_name()) == key
-    )
-  }
-
-  match found.keys() {
+  match naming.people_called(family, name) {
     [id] => id
     [] => fail row.problem("nobody in the family is called {name}.")
     [id, ..] => {
-      example = "{family.name_of(id)} ({family.household_name(found[id].household)})"
+      example = "{family.name_of(id)} ({family.household_name(family.people[id].household)})"
       fail row.problem("{name} could be several people. Write it like “{example}”.")
     }
   }

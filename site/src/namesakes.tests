@@ -1,6 +1,8 @@
 // Repeated names, as the organizer meets them on the page.
+import json
 import test_tabs { BrowserTab, css, open_tab }
 import ./pages { text_of }
+import ./rules/album { Album }
 
 with test_tabs
 
@@ -105,4 +107,30 @@ test "a photo sheet can name someone whose name has a comma" {
   expect import_photos(tab, ["Picnic / Tom Lee, Jr.; Ann Lee", "Barn / Tom Lee, Ann Lee"]) is none
   expect people_in(tab, "Picnic") == ["Tom Lee, Jr.", "Ann Lee"]
   expect people_in(tab, "Barn") == ["Tom Lee", "Ann Lee"]
+}
+
+const johns: List<Text> = ["John Lee / Leeds /  / 1950", "John Lee / Leeds /  / 1980"]
+
+// The years of birth of those in the photo, as the saved album has them.
+fn years_in(tab: BrowserTab, caption: Str) -> List<Int?> {
+  album = json.decode<Album>(tab.stored(:unsent, "album") else "")
+  photo = album.photos.values().first_where(it => it.caption == caption) else return []
+  photo.people.map(id => album.family.people[id].born)
+}
+
+test "a photo sheet tells a father from his son by the year of birth" {
+  tab = open_new_show()
+  expect import_relatives(tab, johns) is none
+  expect import_photos(tab, ["Barn / John Lee (Leeds)"])
+    == "Row 2: John Lee (Leeds) could be several people. Write it like “John Lee (1950)”."
+  expect import_photos(tab, ["Barn / John Lee (1981)"])
+    == "Row 2: nobody in the family is called John Lee (1981)."
+
+  expect import_photos(tab, [
+    "Barn / John Lee (1950)",
+    "Lake / John Lee (1980)",
+    "Fair / John Lee (Leeds, 1980)",
+  ]) is none
+  expect years_in(tab, "Barn") == [some(1950)]
+  expect years_in(tab, "Lake") == [some(1980)] and years_in(tab, "Fair") == [some(1980)]
 }

@@ -1,4 +1,4 @@
-import ./helpers { music_of }
+import ./helpers { Namesake, Namesakes, album_with, music_of }
 
 const relatives = """
   Name,Household,Descends from,Born
@@ -144,4 +144,55 @@ test "whole names with semicolons between them are those people, however they're
 
   add_sheet(edit album, photo_sheet(pictured.map(name => name.spelling).join("; ")))
   expect album.people_in(1) == Set.of(pictured.map(name => Int(name)))
+}
+
+// Who's in a photo that's listed with this text. It fails if the sheet is refused.
+fn pictured_by(take album: Album, people: Str) -> List<PersonId> {
+  add_sheet(edit album, photo_sheet(people))
+  album.people_in(1).keys()
+}
+
+fn spellings(person: Namesake) -> List<Text> {
+  (name, home) = (person.called.spelling, person.housed.spelling)
+  plain: List<Text> = [name, name.cut(' ').0, "{name} ({home})", "{name}({home})"]
+  year = person.birth.year else return plain
+  plain + ["{name} ({year})", "{name} ({home}, {year})", "{name} ({home},{year})"]
+}
+
+fn is_distinct(people: [Namesake], person: Namesake) -> Bool {
+  people.count(
+    other => other.called.spelling.equals_no_case_ascii(person.called.spelling)
+      and other.housed.spelling == person.housed.spelling
+      and (person.birth == :unknown or other.birth == person.birth)
+  ) == 1
+}
+
+fn expect_nameable(people: [Namesake]) {
+  album = album_with(people)
+  for id, person in people {
+    var is_named = false
+    for spelling in spellings(person) {
+      found = pictured_by(album, spelling) catch refusal {
+        if refusal.message.cut_text("“").1?.cut_text("”").0 is some(suggested) {
+          expect pictured_by(album, suggested).size == 1
+        } else {
+          expect refusal.message.ends_with("different names or years under Family.")
+        }
+
+        continue
+      }
+
+      expect found.size == 1
+      expect spellings(people[found[0]]).any(it => it.equals_no_case_ascii(spelling))
+      if found == [id] { is_named = true }
+    }
+
+    expect is_named == is_distinct(people, person)
+  }
+}
+
+test "whoever differs from the rest can be named, nobody else is guessed, and advice works" (
+  people: Namesakes,
+) {
+  expect_nameable(people)
 }

@@ -1,20 +1,49 @@
 // Works out whom a written name means, in a family that's full of repeated names.
 import unicode
-import ./family { Family, PersonId }
+import ./family { Family, Person, PersonId }
 
-// A whole name is tried first, then a name with its household in brackets, and then a first name.
-pub fn people_called(family: Family, name: Str) -> List<PersonId> {
-  key = unicode.name_key(name)
-  var found = family.people.filter((_, person) => unicode.name_key(person.name) == key)
-  if found.is_empty() {
-    found = family.people.filter(
-      (_, person) => unicode.name_key("{person.name} ({family.household_name(person.household)})")
-          == key
-        or unicode.name_key(person.first_name()) == key
-    )
+// The ways in which a written name can fit someone. The first that fits anyone decides.
+type Fit = whole_name | household | household_and_year | year | first_name
+
+// `key` is the written name's `name_key`.
+fn fit_of(family: Family, person: Person, key: Str) -> Fit? {
+  if key.strip_prefix(unicode.name_key(person.name)) is some(rest) {
+    if rest.is_empty() { return :whole_name }
+    if rest.trim().strip_prefix("(")?.strip_suffix(")") is some(details) {
+      home = family.household_name(person.household)
+      if is_same_name(details, home) { return :household }
+      (before, after) = details.cut_last(',')
+      if person.born is some(year) and (after else details).trim() == "{year}" {
+        if after is none { return :year }
+        if is_same_name(before, home) { return :household_and_year }
+      }
+    }
   }
 
-  found.keys()
+  if unicode.name_key(person.first_name()) == key { :first_name } else { none }
+}
+
+pub fn is_same_name(a: Str, b: Str) -> Bool { unicode.name_key(a) == unicode.name_key(b) }
+
+pub fn people_called(family: Family, name: Str) -> List<PersonId> {
+  key = unicode.name_key(name)
+  fits = family.people.map((id, person) => (id, fit_of(family, person, key)))
+  best = Fit.all.first_where(way => fits.any(((_, fit)) => fit == way)) else return []
+  fits.filter(((_, fit)) => fit == best).map(((id, _)) => id)
+}
+
+// A way to write someone that means nobody else, if there is one.
+pub fn spelling_of(family: Family, id: PersonId) -> Text? {
+  claim if result is some(spelling) { people_called(family, spelling) == [id] }
+
+  person = try family.people.get(id)
+  home = family.household_name(person.household)
+  var details: List<Text> = [home]
+  if person.born is some(year) { details += ["{year}", "{home}, {year}", "{home},{year}"] }
+
+  // Those that lack a space are for when the usual one is another relative's name or household.
+  spellings = details.map(it => "{person.name} ({it})") + ["{person.name}({home})"]
+  spellings.first_where(spelling => people_called(family, spelling) == [id])
 }
 
 // Splits a list at its semicolons and then at its commas, but not within anyone's name.
@@ -31,7 +60,7 @@ pub fn names_in(family: Family, list: Str) -> List<Text> {
 
     written = pieces[start..end].join(";")
     if written.has(',') and people_called(family, written).is_empty() {
-      for name in written.split(',') { names.push(name) }
+      names += split_at_commas(written)
     } else {
       names.push(written)
     }
@@ -41,3 +70,19 @@ pub fn names_in(family: Family, list: Str) -> List<Text> {
 
   names.filter(name => not name.is_blank()).map(name => Text(unicode.trim(name)))
 }
+
+// The comma in "John Lee (Leeds, 1980)" doesn't end a name.
+fn split_at_commas(list: Str) -> List<Text> {
+  var names = List<Text>()
+  for part in list.split(',') {
+    if are_brackets_closed(list) and not are_brackets_closed(names.last() else "") {
+      names[names.size - 1].add(",{part}")
+    } else {
+      names.push(part)
+    }
+  }
+
+  names
+}
+
+fn are_brackets_closed(text: Str) -> Bool { text.count("(") <= text.count(")") }

@@ -3,7 +3,7 @@ import csv
 import unicode
 import ./album { Album }
 import ./family { Family, Household, HouseholdId, Person, PersonId, Year, unused_id }
-import ./naming
+import ./naming { is_same_name }
 import ./photo { Photo, Taken }
 
 pub data SheetProblem { message: Text }
@@ -87,8 +87,6 @@ fn read_rows(text: Str) -> (List<Text>, List<Row>) {
 
   (headings, rows)
 }
-
-fn is_same_name(a: Str, b: Str) -> Bool { unicode.name_key(a) == unicode.name_key(b) }
 
 // The household that a row names in this column, which is added if it's new.
 fn household_in(edit album: Album, row: Row, column: Str) -> HouseholdId {
@@ -180,9 +178,21 @@ fn person_named(family: Family, name: Str, row: Row) -> PersonId {
   match naming.people_called(family, name) {
     [id] => id
     [] => fail row.problem("nobody in the family is called {name}.")
-    [id, ..] => {
-      example = "{family.name_of(id)} ({family.household_name(family.people[id].household)})"
-      fail row.problem("{name} could be several people. Write it like “{example}”.")
-    }
+    several => fail row.problem("{name} could be several people. {advice_for(family, several)}")
   }
+}
+
+fn advice_for(family: Family, namesakes: [PersonId]) -> Text {
+  remedy = "different names or years under Family."
+  spellings = namesakes.filter_map(id => naming.spelling_of(family, id))
+  example = spellings.first() else return "Give them {remedy}"
+  separators = if example.has(',') or example.has(';') {
+    ", with semicolons between names"
+  } else {
+    ""
+  }
+
+  advice = "Write it like “{example}”{separators}."
+  if spellings.size == namesakes.size { return advice }
+  "{advice} Some of them can't be told apart until you give them {remedy}"
 }

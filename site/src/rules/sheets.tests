@@ -1,4 +1,4 @@
-import ./helpers { Namesake, Namesakes, album_with, music_of }
+import ./helpers { Birth, Called, Namesake, Namesakes, album_with, music_of }
 
 const relatives = """
   Name,Household,Descends from,Born
@@ -195,4 +195,48 @@ test "whoever differs from the rest can be named, nobody else is guessed, and ad
   people: Namesakes,
 ) {
   expect_nameable(people)
+}
+
+fn in_leeds(called: Called, birth: Birth) -> Namesake { Namesake { called, housed: :leeds, birth } }
+
+test "someone can be named even if their usual spelling is another's name or household" {
+  expect_nameable([
+    in_leeds(:plain, :unknown),
+    in_leeds(:like_household, :unknown),
+    Namesake { called: :plain, housed: :punctuated, birth: :unknown },
+  ])
+  expect_nameable([
+    in_leeds(:plain, :late),
+    in_leeds(:plain, :early),
+    in_leeds(:like_year, :unknown),
+    Namesake { called: :plain, housed: :like_both, birth: :unknown },
+    Namesake { called: :plain, housed: :like_year, birth: :unknown },
+  ])
+}
+
+fn advice_among(people: [Namesake], name: Str) -> Text {
+  _ = pictured_by(album_with(people), name) catch refusal {
+    return refusal.message.trim_prefix("Row 2: {name} could be several people. ")
+  }
+
+  "It was accepted."
+}
+
+test "a refusal says what to write, or what to change if nothing would work" {
+  (unknown, son) = (in_leeds(:plain, :unknown), in_leeds(:plain, :late))
+  expect advice_among([son, son], "John Lee (1980)")
+    == "Give them different names or years under Family."
+  expect advice_among([unknown, son], "John Lee (Leeds)")
+    == "Write it like “John Lee (1980)”. Some of them can't be told apart until you give them different names or years under Family."
+  expect advice_among([in_leeds(:comma, :early), in_leeds(:comma, :late)], "John Lee, Jr.")
+    == "Write it like “John Lee, Jr. (1950)”, with semicolons between names."
+}
+
+test "commas separate names, except inside brackets" {
+  album = album_with([in_leeds(:plain, :early), in_leeds(:plain, :late), in_leeds(:other, :late)])
+  expect pictured_by(album, "Ann, john lee (leeds, 1980), John Lee (1950)") == [2, 1, 0]
+  expect naming.names_in(album.family, "Bo :(, Ann,;") == ["Bo :(", "Ann"]
+  expect pictured_by(album, "John Lee (1980, 1980)") fails SheetProblem {
+    message: "Row 2: nobody in the family is called John Lee (1980, 1980).",
+  }
 }

@@ -1,6 +1,6 @@
 // Repeated names, as the organizer meets them on the page.
 import json
-import test_tabs { BrowserTab, css, open_tab }
+import test_tabs { BrowserTab, css, open_tab, role }
 import ./pages { text_of }
 import ./rules/album { Album }
 
@@ -133,4 +133,54 @@ test "a photo sheet tells a father from his son by the year of birth" {
   ]) is none
   expect years_in(tab, "Barn") == [some(1950)]
   expect years_in(tab, "Lake") == [some(1980)] and years_in(tab, "Fair") == [some(1980)]
+}
+
+test "Who's in it and the search give namesakes their years" {
+  tab = open_new_show()
+  expect import_relatives(tab, johns + ["John Lee / York /  / 1990"]) is none
+  offered: List<Text> = ["John Lee (1950) Leeds", "John Lee (1980) Leeds", "John Lee York"]
+  tab.type("Find a household or a relative", "john")
+  expect tab.texts(css("[role=option]")) == offered
+  tab.type("Find a household or a relative", "John Lee (1980)")
+  tab.press("enter")
+  expect text_of(tab, ".followed") == "John Lee (1980): not on any slide"
+
+  tab.click("Photos")
+  tab.click("List a photo")
+  tab.type("Caption", "Lake")
+  tab.type("Who's in it", "john")
+  expect tab.texts(css("[role=option]")) == offered
+  tab.type("Who's in it", "1980")
+  tab.click(role(:option, "John Lee (1980) Leeds"))
+  tab.click("Save")
+  expect people_in(tab, "Lake") == ["John Lee (1980)"] and years_in(tab, "Lake") == [some(1980)]
+}
+
+test "the lists under Swaps give whole names where first names would read the same" {
+  tab = open_new_show()
+  add_household(tab, "York", people: york)
+  tab.click("Swaps")
+  expect text_of(tab, ".roll.unphotographed li") == "York: Tom Lee; Tom Lee, Jr.; Ann"
+
+  expect import_photos(tab, [
+    "Picnic / Tom Lee, Jr.; Ann Lee",
+    "Barn / Tom Lee, Ann Lee",
+    "Fair / Tom Lee, Jr.; Tom Lee; Ann",
+  ]) is none
+  tab.click("Swaps")
+  expect tab.texts(css(".effects strong")) == [
+    "Brings in Tom Lee, Jr.; Tom Lee and Ann",
+    "Brings in Tom Lee, Jr. and Ann",
+    "Brings in Tom Lee and Ann",
+  ]
+}
+
+test "namesakes have their years even when they're in different lists under Swaps" {
+  tab = open_new_show()
+  expect import_relatives(tab, johns + ["John Lee / York /  / 1990"]) is none
+  expect import_photos(tab, ["Lake / John Lee (1980)"]) is none
+  tab.click("Swaps")
+  expect text_of(tab, ".roll.left_out li") == "Leeds: John Lee (1980)"
+  expect text_of(tab, ".roll.unphotographed li") == "Leeds: John Lee (1950) | York: John"
+  expect text_of(tab, ".effects strong") == "Brings in John Lee (1980)"
 }

@@ -1,8 +1,9 @@
 // Repeated names, as the organizer meets them on the page.
 import json
 import test_tabs { BrowserTab, css, open_tab, role }
-import ./pages { text_of }
+import ./pages { open_album, text_of }
 import ./rules/album { Album }
+import ./rules/helpers { Housed, Namesake, Namesakes, album_with }
 
 with test_tabs
 
@@ -183,4 +184,49 @@ test "namesakes have their years even when they're in different lists under Swap
   expect text_of(tab, ".roll.left_out li") == "Leeds: John Lee (1980)"
   expect text_of(tab, ".roll.unphotographed li") == "Leeds: John Lee (1950) | York: John"
   expect text_of(tab, ".effects strong") == "Brings in John Lee (1980)"
+}
+
+// The shortest of these that no housemate shares, or else the last.
+fn shortest_name(people: [Namesake], person: Namesake, forms: [Form]) -> Text {
+  housemates = people.filter(other => other.housed == person.housed)
+  form = forms.first_where(
+    it => housemates.count(other => it.name_for(other).equals_no_case_ascii(it.name_for(person)))
+      == 1
+  )
+  (form else :dated).name_for(person)
+}
+
+type Form = first | whole | dated
+
+fn Form.name_for(self, person: Namesake) -> Text {
+  name = person.called.spelling
+  match self {
+    :first => name.cut(' ').0
+    :whole => name
+    :dated => "{name} ({person.birth.year else return name})"
+  }
+}
+
+test "each place says just enough to tell housemates apart" (people: Namesakes) {
+  set_time_limit(4m)
+  tab = open_album(album_with(people))
+  rolls = Housed.all.filter_map(home => {
+    names =
+      people.filter(it => it.housed == home).map(it => shortest_name(people, it, [:first, :whole]))
+    if names.is_empty() { return none }
+    "{home.spelling}: {names.join(if names.any(name => name.has(',')) { "; " } else { ", " })}"
+  })
+
+  expect tab.texts(css(".roll.unphotographed li")) == rolls
+
+  offered = people
+    .filter(it => it.called != :other)
+    .map(it => "{shortest_name(people, it, [:whole])} {it.housed.spelling}")
+  tab.type("Find a household or a relative", "john")
+  expect tab.texts(css("[role=option]")) == offered
+  tab.press("escape")
+  tab.click("Photos")
+  tab.click("List a photo")
+  tab.type("Who's in it", "john")
+  expect tab.texts(css("[role=option]")) == offered
 }

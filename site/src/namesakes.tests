@@ -1,9 +1,10 @@
 // Repeated names, as the organizer meets them on the page.
 import json
+import random
 import test_tabs { BrowserTab, css, open_tab, role }
 import ./pages { open_album, text_of }
 import ./rules/album { Album }
-import ./rules/helpers { Housed, Namesake, Namesakes, album_with }
+import ./rules/helpers { Birth, Called, Housed, Namesake, album_with }
 
 with test_tabs
 
@@ -207,8 +208,15 @@ fn Form.name_for(self, person: Namesake) -> Text {
   }
 }
 
-test "each place says just enough to tell housemates apart" (people: Namesakes) {
-  set_time_limit(4m)
+test "each place says just enough to tell housemates apart" {
+  set_time_limit(2m)
+  var dice = random.new(each(0..20))
+  people = List.filled_by(11, _ => Namesake {
+    called: Called.all[dice.below(Called.all.size)],
+    housed: Housed.all[dice.below(Housed.all.size)],
+    birth: Birth.all[dice.below(Birth.all.size)],
+  })
+
   tab = open_album(album_with(people))
   rolls = Housed.all.filter_map(home => {
     names =
@@ -219,14 +227,13 @@ test "each place says just enough to tell housemates apart" (people: Namesakes) 
 
   expect tab.texts(css(".roll.unphotographed li")) == rolls
 
-  offered = people
-    .filter(it => it.called != :other)
-    .map(it => "{shortest_name(people, it, [:whole])} {it.housed.spelling}")
-  tab.type("Find a household or a relative", "john")
-  expect tab.texts(css("[role=option]")) == offered
+  // Everyone's name has an n, and so does one household's.
+  offered = people.map(it => "{shortest_name(people, it, [:whole])} {it.housed.spelling}")
+  tab.type("Find a household or a relative", "n")
+  expect tab.texts(css("[role=option]")) == ["Tom; June (UK)"] + offered
   tab.press("escape")
   tab.click("Photos")
   tab.click("List a photo")
-  tab.type("Who's in it", "john")
+  tab.type("Who's in it", "n")
   expect tab.texts(css("[role=option]")) == offered
 }

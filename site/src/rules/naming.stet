@@ -1,6 +1,6 @@
-// Works out whom a written name means, in a family that's full of repeated names.
+// Whom a written name means, and what to call each relative, in a family full of repeated names.
 import unicode
-import ./family { Family, Person, PersonId }
+import ./family { Family, HouseholdId, Person, PersonId }
 
 // The ways in which a written name can fit someone. The first that fits anyone decides.
 type Fit = whole_name | household | household_and_year | year | first_name
@@ -86,3 +86,30 @@ fn split_at_commas(list: Str) -> List<Text> {
 }
 
 fn are_brackets_closed(text: Str) -> Bool { text.count("(") <= text.count(")") }
+
+// What the page calls someone, where people of one household mustn't read the same. `whole` has
+// their year of birth if a housemate has their name, and `brief` is their first name if that's enough.
+pub data Label { brief: Text, whole: Text }
+
+pub fn labels(family: Family) -> Map<PersonId, Label> {
+  first_is_shared = shared_at_home(family, person => person.first_name())
+  whole_is_shared = shared_at_home(family, person => person.name)
+  var found = Map<PersonId, Label>()
+  for id, person in family.people {
+    whole = if whole_is_shared.has(id) and person.born is some(year) { "{person.name} ({year})" } else { person.name }
+    found[id] = Label { brief: if first_is_shared.has(id) { whole } else { person.first_name() }, whole }
+  }
+
+  found
+}
+
+// Those who would read the same as someone else in their household.
+fn shared_at_home(family: Family, reading: fn(Person) -> Text) -> Set<PersonId> {
+  var first_seen = Map<(HouseholdId, Text), PersonId>(), shared = Set<PersonId>()
+  for id, person in family.people {
+    first = first_seen.get_or_insert((person.household, unicode.name_key(reading(person))), id)
+    if first != id { shared.extend([first, id]) }
+  }
+
+  shared
+}

@@ -4,6 +4,8 @@ import storage
 import extra/undo
 import ../example/example { example_album }
 import ../rules/album { Album }
+import ../rules/family { PersonId }
+import ../rules/naming { Label }
 import ../rules/reel { PhotoId }
 import ../views/colors
 
@@ -22,6 +24,11 @@ pub live is_example = @settled == @example
 pub live has_example_family = @settled.family == @example.family
 pub live is_unreadable = @saved.is_unreadable
 pub live hues = colors.household_hues(@settled.family)
+live labels = naming.labels(@settled.family)
+
+pub fn label_of(person: PersonId) -> Label {
+  @labels.get(person) else Label { brief: "Someone", whole: "Someone" }
+}
 
 fn trimmed(take album: Album, trim: Trim) -> Album {
   album.move_cut(trim.photo, trim.distance)

@@ -5,10 +5,10 @@ import ./project
 
 pub type Subject = person(PersonId) | household(HouseholdId)
 
-pub fn Subject.name_in(self, family: Family) -> Text {
+pub fn Subject.label(self) -> Text {
   match self {
-    :person(id) => family.name_of(id)
-    :household(id) => family.household_name(id)
+    :person(id) => project.label_of(id).whole
+    :household(id) => project.settled.family.household_name(id)
   }
 }
 

@@ -15,7 +15,7 @@ pub view Finder() {
 
   if spotlight.subject is some(subject) {
     <p class="followed">
-      <span role="status">"{subject.name_in(@family)}: {whereabouts()}"</span>
+      <span role="status">"{subject.label()}: {whereabouts()}"</span>
       <button
         class="ghost icon small"
         aria-label="Show everyone"
@@ -40,7 +40,7 @@ pub view Finder() {
       }
     >
       view row(option) {
-        {option.name_in(@family)}
+        {option.label()}
         if option is :person(_) and option.home_in(@family) is some(home) {
           " " <small class="muted">{@family.household_name(home)}</small>
         }
@@ -52,7 +52,7 @@ pub view Finder() {
 fn matching(family: Family, typed: Str) -> List<Subject> {
   all = family.households.map((id, _) => Subject.household(id))
     + family.people.map((id, _) => Subject.person(id))
-  var found = all.filter(subject => text_search.contains(subject.name_in(family), typed))
+  var found = all.filter(subject => text_search.contains(subject.label(), typed))
   found.truncate(most_matches)
   found
 }

@@ -93,7 +93,7 @@ view PeopleField(edit people: List<PersonId>) {
   var typed = ""
   live family = project.settled.family
   live matches = @family.people.keys()
-    .filter(person => text_search.contains("{@family.name_of(person)} {home_of(person)}", @typed))
+    .filter(person => text_search.contains("{@family.name_of(person)} {home_of(person)}", @typed) or text_search.contains(project.label_of(person).whole, @typed))
 
   <div class="field">
     <label for="people">"Who's in it"</label>
@@ -114,7 +114,7 @@ view PeopleField(edit people: List<PersonId>) {
 }
 
 fn option_for(person: PersonId) -> Option {
-  Option { value: "{person}", label: project.settled.family.name_of(person) }
+  Option { value: "{person}", label: project.label_of(person).whole }
 }
 
 fn home_of(person: PersonId) -> Text {

@@ -1,5 +1,6 @@
 // The suggested swaps, beside the lists of who's missing.
 import icons { Icon }
+import ../rules/family { PersonId }
 import ../rules/screen_time { Standing }
 import ../rules/suggestions { Suggestion, suggest }
 import ../state/audience
@@ -18,7 +19,7 @@ pub view SwapsPanel() {
   <div class="swaps-panel">
     <section aria-label="Suggested swaps" tabindex="-1">
       if spotlight.subject is some(subject) {
-        <h2 class="only-for">"For {subject.name_in(project.settled.family)}"</h2>
+        <h2 class="only-for">"For {subject.label()}"</h2>
       }
       if @found.is_empty() {
         <NoSwaps/>
@@ -86,6 +87,10 @@ fn why_none(standings: [Standing]) -> Text {
   }
 }
 
+fn brief_names(people: [PersonId]) -> List<Text> {
+  people.map(person => project.label_of(person).brief)
+}
+
 view SwapCard(suggestion: Suggestion) {
   live swap = suggestion.swap
   live family = project.settled.family
@@ -105,10 +110,10 @@ view SwapCard(suggestion: Suggestion) {
     </div>
     <div class="effects">
       if not suggestion.brings_in.is_empty() {
-        <strong>"Brings in {wording.first_names(@family, suggestion.brings_in)}"</strong>
+        <strong>"Brings in {wording.listed(brief_names(suggestion.brings_in))}"</strong>
       }
       if not suggestion.lifts.is_empty() {
-        <span class="lifts">"A good look at {wording.first_names(@family, suggestion.lifts)}"</span>
+        <span class="lifts">"A good look at {wording.listed(brief_names(suggestion.lifts))}"</span>
       }
       if not suggestion.new_households.is_empty() {
         <span class="first">
@@ -117,7 +122,7 @@ view SwapCard(suggestion: Suggestion) {
       }
       if not suggestion.dims.is_empty() {
         <span class="dims">
-          "Leaves only a glimpse of {wording.first_names(@family, suggestion.dims)}"
+          "Leaves only a glimpse of {wording.listed(brief_names(suggestion.dims))}"
         </span>
       }
     </div>
@@ -143,7 +148,7 @@ view Roll(standing: Standing, advice: Str) {
           if members.is_empty() { continue }
           <li>
             <span class="household">"{household.name}: "</span>
-            {members.values().map(person => person.first_name()).join(", ")}
+            {wording.joined(brief_names(members.keys()))}
           </li>
         }
       </ul>

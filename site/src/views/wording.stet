@@ -4,14 +4,25 @@ import ../rules/family { Family, PersonId }
 import ../rules/music { second }
 import ../rules/screen_time { Census }
 
+// Semicolons take the place of commas if a name has a comma of its own.
+fn separator_for(names: [Text]) -> Str {
+  if names.any(name => name.has(',')) { "; " } else { ", " }
+}
+
+pub fn joined(names: [Text]) -> Text { names.join(separator_for(names)) }
+
 // Writes "Ann, Bob and Cy", or "Ann, Bob and 5 others" if there are more than `most`.
 pub fn listed(names: [Text], most: Size = 6) -> Text {
   if names.size > most and most >= 1 {
-    return "{names[..most - 1].join(", ")} and {names.size - most + 1} others"
+    return "{joined(names[..most - 1])} and {names.size - most + 1} others"
   }
 
   last = names.last() else return ""
-  if names.size == 1 { last } else { "{names[..names.size - 1].join(", ")} and {last}" }
+  if names.size == 1 {
+    last
+  } else {
+    "{names[..names.size - 1].join(separator_for(names))} and {last}"
+  }
 }
 
 pub fn first_names(family: Family, people: [PersonId], most: Size = 6) -> Text {
@@ -59,5 +70,7 @@ pub fn fortune(census: Census, person: PersonId) -> Text {
 expect shortened("Zoë", 3) == "Zoë" and shortened("Éléonore", 4) == "Élé…"
 expect listed([]) == "" and listed(["A"]) == "A" and listed(["A", "B", "C"]) == "A, B and C"
 expect listed(["A", "B", "C", "D"], most: 3) == "A, B and 2 others"
+expect listed(["A", "B", "C, Jr."]) == "A; B and C, Jr."
+expect listed(["A, Jr.", "B", "C", "D"], most: 3) == "A, Jr.; B and 2 others"
 expect [0, 99_999, 999_999, 12_340_000].map(seconds) == ["0.0 s", "under 0.1 s", "0.9 s", "12.3 s"]
 expect clock(65_900_000) == "1:05"

@@ -237,3 +237,41 @@ test "each place says just enough to tell housemates apart" {
   tab.type("Who's in it", "n")
   expect tab.texts(css("[role=option]")) == offered
 }
+
+fn expect_no_change(tab: BrowserTab, rows: [Text]) {
+  before = tab.stored(:unsent, "album")
+  expect import_relatives(tab, rows) is none
+  expect tab.stored(:unsent, "album") == before
+  expect tab.is_visible("No new relatives or photos were in it.")
+}
+
+test "a sheet that's pasted again with years fills them in, and doubles nobody" {
+  tab = open_new_show()
+  undated: List<Text> = ["Ann Lee / Leeds", "Bob Lee / Leeds"]
+  expect import_relatives(tab, undated) is none
+  expect import_photos(tab, ["Picnic / Ann"]) is none
+  expect import_relatives(tab, ["Ann Lee / Leeds /  / 1950", "Bob Lee / Leeds /  / 1952"]) is none
+  expect relatives(tab) == ["Ann Lee / 1950", "Bob Lee / 1952"]
+  expect tab.is_visible("Filled in 2 years of birth.")
+  expect people_in(tab, "Picnic") == ["Ann Lee"]
+  expect_no_change(tab, undated)
+}
+
+test "the first row that could be someone without a year is them" {
+  tab = open_new_show()
+  expect import_relatives(tab, ["John Lee / Leeds"]) is none
+  expect import_photos(tab, ["Barn / John"]) is none
+  expect import_relatives(tab, johns) is none
+  expect relatives(tab) == ["John Lee / 1950", "John Lee / 1980"]
+  expect tab.is_visible("Added 1 relative. Filled in 1 year of birth.")
+  expect years_in(tab, "Barn") == [some(1950)]
+}
+
+test "a row that matches exactly comes before an earlier one that would fill in a year" {
+  tab = open_new_show()
+  expect import_relatives(tab, ["John Lee / Leeds"]) is none
+  both: List<Text> = ["John Lee / Leeds /  / 1980", "John Lee / Leeds"]
+  expect import_relatives(tab, both) is none
+  expect relatives(tab) == ["John Lee / ", "John Lee / 1980"]
+  expect_no_change(tab, both)
+}

@@ -39,29 +39,29 @@ pub fn shown(of: Album) -> List<Int> { of.reel.slides.filter_map(slide => slide.
 
 // Names that repeat, and names that look like a way to tell those apart.
 pub table Called | spelling: Str {
-  plain | "John Lee"
-  capitals | "JOHN LEE"
-  in_law | "John Ray"
-  first_only | "John"
-  comma | "John Lee, Jr."
-  semicolon | "John Lee; Sr."
+  plain          | "John Lee"
+  capitals       | "JOHN LEE"
+  in_law         | "John Ray"
+  first_only     | "John"
+  comma          | "John Lee, Jr."
+  semicolon      | "John Lee; Sr."
   like_household | "John Lee (Leeds)"
-  like_year | "John Lee (1980)"
-  other | "Ann Lee"
+  like_year      | "John Lee (1980)"
+  other          | "Ann Lee"
 }
 
 pub table Housed | spelling: Str {
-  leeds | "Leeds"
-  other_leeds | "Leeds"
-  like_year | "1980"
-  like_both | "Leeds, 1980"
-  punctuated | "Tom; June (UK)"
+  leeds          | "Leeds"
+  other_leeds    | "Leeds"
+  like_year      | "1980"
+  like_both      | "Leeds, 1980"
+  punctuated     | "Tom; June (UK)"
 }
 
 pub table Birth | year: Year? {
-  unknown | none
-  early | 1950
-  late | 1980
+  unknown       | none
+  early         | 1950
+  late          | 1980
 }
 
 pub data Namesake { called: Called, housed: Housed, birth: Birth }
@@ -70,9 +70,16 @@ pub type Namesakes = List<Namesake> where it.size <= 8
 // Person n is `people[n]`.
 pub fn album_with(people: [Namesake]) -> Album {
   var made = Album("Test", music_of(8))
-  for home in Housed.all { made.put_household(Int(home), Household { name: home.spelling }) }
+  for home in Housed.all {
+    made.put_household(Int(home), Household { name: home.spelling })
+  }
+
   for id, it in people {
-    made.put_person(id, Person { name: it.called.spelling, household: Int(it.housed), born: it.birth.year })
+    made.put_person(id, Person {
+      name: it.called.spelling,
+      household: Int(it.housed),
+      born: it.birth.year,
+    })
   }
 
   made

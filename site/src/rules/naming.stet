@@ -49,14 +49,19 @@ pub fn spelling_of(family: Family, id: PersonId) -> Text? {
 // Splits a list at its semicolons and then at its commas, but not within anyone's name.
 pub fn names_in(family: Family, list: Str) -> List<Text> {
   pieces = list.split(';').list()
-  most_semicolons = family.people.map(
-    (_, person) => person.name.count(";") + family.household_name(person.household).count(";")
-  ).max() else 0
+  most_semicolons = family.people
+      .map(
+        (_, person) => person.name.count(";") + family.household_name(person.household).count(";")
+      )
+      .max()
+    else 0
 
   var names = List<Text>(), start = 0
   while start < pieces.size {
     var end = min(start + 1 + most_semicolons, pieces.size)
-    while end > start + 1 and people_called(family, pieces[start..end].join(";")).is_empty() { end -= 1 }
+    while end > start + 1 and people_called(family, pieces[start..end].join(";")).is_empty() {
+      end -= 1
+    }
 
     written = pieces[start..end].join(";")
     if written.has(',') and people_called(family, written).is_empty() {
@@ -88,7 +93,8 @@ fn split_at_commas(list: Str) -> List<Text> {
 fn are_brackets_closed(text: Str) -> Bool { text.count("(") <= text.count(")") }
 
 // What the page calls someone, where people of one household mustn't read the same. `whole` has
-// their year of birth if a housemate has their name, and `brief` is their first name if that's enough.
+// their year of birth if a housemate has their name, and `brief` is their first name if that's
+// enough.
 pub data Label { brief: Text, whole: Text }
 
 pub fn labels(family: Family) -> Map<PersonId, Label> {
@@ -96,8 +102,16 @@ pub fn labels(family: Family) -> Map<PersonId, Label> {
   whole_is_shared = shared_at_home(family, person => person.name)
   var found = Map<PersonId, Label>()
   for id, person in family.people {
-    whole = if whole_is_shared.has(id) and person.born is some(year) { "{person.name} ({year})" } else { person.name }
-    found[id] = Label { brief: if first_is_shared.has(id) { whole } else { person.first_name() }, whole }
+    whole = if whole_is_shared.has(id) and person.born is some(year) {
+      "{person.name} ({year})"
+    } else {
+      person.name
+    }
+
+    found[id] = Label {
+      brief: if first_is_shared.has(id) { whole } else { person.first_name() },
+      whole,
+    }
   }
 
   found

@@ -92,8 +92,10 @@ fn photo_or_blank(id: PhotoId?) -> Photo {
 view PeopleField(edit people: List<PersonId>) {
   var typed = ""
   live family = project.settled.family
-  live matches = @family.people.keys()
-    .filter(person => text_search.contains("{@family.name_of(person)} {home_of(person)}", @typed) or text_search.contains(project.label_of(person).whole, @typed))
+  live matches = @family.people.keys().filter(
+    person => text_search.contains("{@family.name_of(person)} {home_of(person)}", @typed)
+      or text_search.contains(project.label_of(person).whole, @typed)
+  )
 
   <div class="field">
     <label for="people">"Who's in it"</label>

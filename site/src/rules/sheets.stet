@@ -17,36 +17,48 @@ fn Row.problem(self, what: Str) -> SheetProblem {
   SheetProblem { message: "Row {@number}: {what}" }
 }
 
-spec fn keeps_parents(before: Family, after: Family) -> Bool {
-  every id, household in before.households {
-    household.parent is none or after.households.get(id)?.parent == household.parent
+// Everyone is still in their household, and no parent or year that was given has changed.
+spec fn keeps_known(before: Family, after: Family) -> Bool {
+  keeps_parents = every id, household in before.households {
+    after.households.has(id)
+      and (household.parent is none or after.households[id].parent == household.parent)
   }
+
+  keeps_people = every id, person in before.people {
+    after.people.has(id)
+      and after.people[id].name == person.name
+      and after.people[id].household == person.household
+      and (person.born is none or after.people[id].born == person.born)
+  }
+
+  keeps_parents and keeps_people
 }
 
 // Adds a sheet of relatives or of photos, which its headings tell apart. One bad row refuses it
 // all.
 pub fn add_sheet(edit album: Album, text: Str) {
   claim if fails { identical(album, old album) }
-
-  claim keeps_parents(old album.family, album.family)
+  claim keeps_known(old album.family, album.family)
+  claim every id, listed in old album.photos { album.photos.get(id) == listed }
 
   (headings, rows) = read_rows(text)
   var changed = album
   if headings.has("name") and headings.has("household") {
     for row in rows {
-      invariant keeps_parents(album.family, changed.family)
+      invariant keeps_known(album.family, changed.family)
 
       add_relative(edit changed, row)
     }
 
     for row in rows {
-      invariant keeps_parents(album.family, changed.family)
+      invariant keeps_known(album.family, changed.family)
 
       link_household(edit changed, row)
     }
   } else if headings.has("caption") and headings.has("people") {
     for row in rows {
-      invariant keeps_parents(album.family, changed.family)
+      invariant keeps_known(album.family, changed.family)
+      invariant every id, listed in album.photos { changed.photos.get(id) == listed }
 
       add_photo(edit changed, row, album)
     }
@@ -90,7 +102,7 @@ fn read_rows(text: Str) -> (List<Text>, List<Row>) {
 
 // The household that a row names in this column, which is added if it's new.
 fn household_in(edit album: Album, row: Row, column: Str) -> HouseholdId {
-  claim keeps_parents(old album.family, album.family)
+  claim keeps_known(old album.family, album.family)
 
   name = row.cell(column)
   found = album.family.households.filter((_, household) => is_same_name(household.name, name))
@@ -108,7 +120,7 @@ fn household_in(edit album: Album, row: Row, column: Str) -> HouseholdId {
 
 // Someone who's already in that household, with that name and year of birth, isn't added again.
 fn add_relative(edit album: Album, row: Row) {
-  claim keeps_parents(old album.family, album.family)
+  claim keeps_known(old album.family, album.family)
 
   if row.cell("name").is_empty() or row.cell("household").is_empty() {
     fail row.problem("a relative needs a name and a household.")
@@ -134,7 +146,7 @@ fn add_relative(edit album: Album, row: Row) {
 }
 
 fn link_household(edit album: Album, row: Row) {
-  claim keeps_parents(old album.family, album.family)
+  claim keeps_known(old album.family, album.family)
 
   if row.cell("descends from").is_empty() { return }
   id = household_in(edit album, row, "household")
@@ -156,6 +168,8 @@ fn link_household(edit album: Album, row: Row) {
 
 // A photo that was listed before this sheet, with the same people and date, isn't added again.
 fn add_photo(edit album: Album, row: Row, before: Album) {
+  claim every id, listed in old album.photos { album.photos.get(id) == listed }
+
   if row.cell("caption").is_empty() { fail row.problem("a photo needs a caption.") }
   var photo = Photo { caption: row.cell("caption"), taken: Taken.read(row.cell("date")) }
   if photo.taken is none and not row.cell("date").is_empty() {

@@ -240,3 +240,75 @@ test "commas separate names, except inside brackets" {
     message: "Row 2: nobody in the family is called John Lee (1980, 1980).",
   }
 }
+
+// Few enough that a row often matches someone.
+data Listed { is_john: Bool, is_in_leeds: Bool, birth: Birth }
+type Listing = List<Listed> where it.size <= 6
+
+fn Listed.is_namesake_of(self, other: Listed) -> Bool {
+  @is_john == other.is_john and @is_in_leeds == other.is_in_leeds
+}
+
+fn Listed.person(self) -> Person {
+  Person {
+    name: if @is_john { "John" } else { "Ann" },
+    household: if @is_in_leeds { 1 } else { 2 },
+    born: @birth.year,
+  }
+}
+
+// README.md's rule, on plain lists.
+fn after_import(before: [Listed], rows: [Listed]) -> List<Listed> {
+  var after: List<Listed> = before
+  var unmatched = List.filled_by(before.size, i => i)
+  var remaining = List<Listed>()
+  for index, row in rows {
+    if rows[..index].has(row) { continue }
+    if before.find(row) is some(same) {
+      unmatched.retain(i => i != same)
+    } else {
+      remaining.push(row)
+    }
+  }
+
+  for row in remaining {
+    near = unmatched.first_where(
+      i => before[i].is_namesake_of(row) and (row.birth == :unknown or before[i].birth == :unknown)
+    ) else {
+      after.push(row)
+      continue
+    }
+
+    unmatched.retain(i => i != near)
+    if row.birth != :unknown { after[near] = row }
+  }
+
+  after
+}
+
+fn in_capitals(person: Person) -> Person { Person { ..person, name: person.name.upper_ascii() } }
+
+test "a sheet counts each relative once, and a second time changes nothing" (
+  before: Listing,
+  rows: Listing,
+) {
+  var album = Album("Test", music_of(8))
+  album.put_household(1, Household { name: "Leeds" })
+  album.put_household(2, Household { name: "York" })
+  for id, listed in before { album.put_person(id, listed.person()) }
+
+  var sheet = "Name,Household,Born"
+  for index, row in rows {
+    person = row.person()
+    line = "{person.name},{album.family.household_name(person.household)},{person.born.map(year => "{year}") else ""}"
+    sheet.add("\n{if index % 2 == 0 { line } else { line.upper_ascii() }}")
+  }
+
+  add_sheet(edit album, sheet)
+  expect album.family.people.values().map(in_capitals)
+    == after_import(before, rows).map(it => in_capitals(it.person()))
+
+  once = copy album
+  add_sheet(edit album, sheet)
+  expect album == once
+}

@@ -27,6 +27,7 @@ It opens on a made-up family. For your own, choose **File → Start a new show**
 One bad row refuses a whole sheet. Capitals don't matter in names.
 
 - **A sheet knows a household by its name,** so two households need different names. A row of relatives is refused if it names a household that the family has two of, or gives one a parent other than the one it has, from the family or from an earlier row. A blank cell conflicts with nothing. To move a household, edit it under **Family**.
+- **A sheet of relatives can be pasted again.** A row with someone's name, household and year is that person. Of the remaining rows, in order, one that differs only by a missing year (its own or theirs) is the first such relative who was there before the sheet and whom no other row has matched. A year is filled in, never erased, and the page says how many. **Two rows with the same name, household and year, or both with none, are one person,** so give such namesakes their years, or add the second by the form.
 - **A name may have a comma.** Each line under "People to add" is one person, and a year at its end is their birth. In a photo sheet, what stands between semicolons is one person if it names one, and otherwise commas separate names. A name that has a semicolon of its own is read whole too, and a comma in brackets separates nothing.
 - **Namesakes are told apart in brackets.** A photo sheet takes "John Lee", "John Lee (Leeds)", "John Lee (Leeds, 1980)", "John Lee (1980)" or "John", and tries them in that order. If that could be several people, the refusal suggests a spelling that works, or says to give them different names or years under **Family**. Someone with no year who shares both name and household with another needs a year before a sheet can name them.
 - **Housemates don't read the same** under "Who's in it", in the chart's search or under **Swaps**. Those who share a first name get their whole names, and those who share that get their years in brackets, where known. A list has semicolons if one of its names has a comma.
@@ -40,7 +41,7 @@ These are proved for every album that the page can make. A saved album is checke
 - **People who are in none of the photos are told apart** from those who are in a photo that has no slide, and from those in the show.
 - **Crowded pictures count for less.** A person's time is the sum of their equal shares of the slides that they're on.
 - No photo is shown twice, no slide shows a deleted photo, and no photo lists someone who has left the family.
-- A refused sheet changes nothing, and no sheet changes a household's parent once it has one.
+- A refused sheet changes nothing. No sheet takes anyone out of a photo or a household, or changes a relative's name, a parent or a year of birth that was already given.
 
 These are only tested:
 

@@ -44,12 +44,14 @@ pub fn add_sheet(edit album: Album, text: Str) {
   (headings, rows) = read_rows(text)
   var changed = album
   if headings.has("name") and headings.has("household") {
+    var relatives = List<Person>()
     for row in rows {
       invariant keeps_known(album.family, changed.family)
 
-      add_relative(edit changed, row)
+      relatives.push(relative_in(edit changed, row))
     }
 
+    add_relatives(edit changed, relatives)
     for row in rows {
       invariant keeps_known(album.family, changed.family)
 
@@ -118,8 +120,7 @@ fn household_in(edit album: Album, row: Row, column: Str) -> HouseholdId {
   id
 }
 
-// Someone who's already in that household, with that name and year of birth, isn't added again.
-fn add_relative(edit album: Album, row: Row) {
+fn relative_in(edit album: Album, row: Row) -> Person {
   claim keeps_known(old album.family, album.family)
 
   if row.cell("name").is_empty() or row.cell("household").is_empty() {
@@ -131,18 +132,48 @@ fn add_relative(edit album: Album, row: Row) {
     fail row.problem("“{row.cell("born")}” isn't a year.")
   }
 
-  person = Person {
-    name: row.cell("name"),
-    household: household_in(edit album, row, "household"),
-    born,
+  Person { name: row.cell("name"), household: household_in(edit album, row, "household"), born }
+}
+
+// Exact matches go first, so that a row can't fill in the year of someone whom a later row lists
+// as they are. Each relative is matched once at most.
+fn add_relatives(edit album: Album, rows: [Person]) {
+  claim keeps_known(old album.family, album.family)
+
+  var unmatched = copy album.family.people
+  var seen = Set<(Text, HouseholdId, Year?)>(), remaining = List<Person>()
+  for row in rows {
+    if not seen.add((unicode.name_key(row.name), row.household, row.born)) { continue }
+    if take_match(edit unmatched, row, born => born == row.born) is none { remaining.push(row) }
   }
 
-  is_listed = album.family.people.any(
-    (_, other) => other.household == person.household
-      and other.born == born
-      and is_same_name(other.name, person.name)
+  for row in remaining {
+    invariant keeps_known(old album.family, album.family)
+
+    if take_match(edit unmatched, row, born => born is none or row.born is none) is some(id) {
+      known = album.family.people[id]
+      album.put_person(id, Person { ..known, born: known.born else row.born })
+    } else {
+      album.put_person(unused_id(album.family.people), row)
+    }
+  }
+}
+
+// Takes out the first listed who has the row's name and household, and a year that fits.
+fn take_match(
+  edit people: Map<PersonId, Person>,
+  row: Person,
+  fits: fn(Year?) -> Bool,
+) -> PersonId? {
+  namesakes = people.filter(
+    (_, person) => person.household == row.household
+      and fits(person.born)
+      and is_same_name(person.name, row.name)
   )
-  if not is_listed { album.put_person(unused_id(album.family.people), person) }
+
+  id = try namesakes.keys().first()
+  people.retain((other, _) => other != id)
+  id
 }
 
 fn link_household(edit album: Album, row: Row) {

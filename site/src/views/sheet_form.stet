@@ -3,6 +3,7 @@ import icons { Icon }
 import uploads
 import widgets/toasts
 import ../example/example { photos_sheet, relatives_sheet }
+import ../rules/album { Album }
 import ../rules/sheets
 import ../state/dialogs
 import ../state/project
@@ -32,16 +33,14 @@ pub view SheetForm(sheet: Sheet) {
   }
 
   fn add() {
-    (people, photos) = (project.settled.family.people.size, project.settled.photos.size)
+    before = copy project.settled
     typed = copy @text
     project.change(album => sheets.add_sheet(edit album, typed)) catch refusal {
       @problem = refusal.message
       return
     }
 
-    toasts.show(
-      report(project.settled.family.people.size - people, project.settled.photos.size - photos)
-    )
+    toasts.show(report(before, project.settled))
     dialogs.close()
   }
 
@@ -66,8 +65,20 @@ pub view SheetForm(sheet: Sheet) {
   </Form>
 }
 
-fn report(people: Int, photos: Int) -> Text {
-  if people > 0 { return "Added {people.with_noun("relative", "relatives")}." }
-  if photos > 0 { return "Added {photos.with_noun("photo", "photos")}." }
-  "No new relatives or photos were in it."
+fn report(before: Album, after: Album) -> Text {
+  people = after.family.people.size - before.family.people.size
+  photos = after.photos.size - before.photos.size
+  years = before.family.people.count((id, person) => after.family.people[id].born != person.born)
+
+  var news = List<Text>()
+  if people > 0 {
+    news.push("Added {people.with_noun("relative", "relatives")}.")
+  }
+
+  if photos > 0 { news.push("Added {photos.with_noun("photo", "photos")}.") }
+  if years > 0 {
+    news.push("Filled in {years.with_noun("year", "years")} of birth.")
+  }
+
+  if news.is_empty() { "No new relatives or photos were in it." } else { news.join(" ") }
 }

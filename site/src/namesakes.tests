@@ -105,7 +105,7 @@ test "each line under People to add is one person" {
 
 test "a photo sheet can name someone whose name has a comma" {
   tab = open_new_show()
-  expect import_relatives(tab, ["Tom Lee / York", "Tom Lee, Jr. / York", "Ann Lee / York"]) is none
+  add_household(tab, "York", people: york)
   expect import_photos(tab, ["Picnic / Tom Lee, Jr.; Ann Lee", "Barn / Tom Lee, Ann Lee"]) is none
   expect people_in(tab, "Picnic") == ["Tom Lee, Jr.", "Ann Lee"]
   expect people_in(tab, "Barn") == ["Tom Lee", "Ann Lee"]
@@ -274,4 +274,25 @@ test "a row that matches exactly comes before an earlier one that would fill in 
   expect import_relatives(tab, both) is none
   expect relatives(tab) == ["John Lee / ", "John Lee / 1980"]
   expect_no_change(tab, both)
+}
+
+test "400 relatives who share 40 names are imported twice, and named in 500 photos" {
+  set_time_limit(4m)
+  tab = open_new_show()
+  everyone = List.filled_by(400, n => "Kin{n / 2 % 40} Lee / House {n / 4}")
+  dated = List.filled_by(400, n => "{everyone[n]} /  / {1500 + n}")
+  expect import_relatives(tab, everyone) is none
+  expect import_relatives(tab, dated) is none
+  expect tab.is_visible("Added 200 relatives. Filled in 200 years of birth.")
+
+  photos = List.filled_by(500, n => {
+    people = List.filled_by(4, place => (n + place) % 400)
+    names = people.map(it => "Kin{it / 2 % 40} Lee (House {it / 4}, {1500 + it})")
+    "Photo {n} / {names.join("; ")}"
+  })
+
+  expect import_photos(tab, photos) is none
+  expect years_in(tab, "Photo 399") == [some(1899), some(1500), some(1501), some(1502)]
+  tab.click("Swaps")
+  expect tab.texts(css(".roll .count")) == ["400", "0", "0"]
 }

@@ -9,8 +9,6 @@ It's written in Stet, whose pages are experimental, and it has only been tried i
     stet prove          # proves the claims
     stet release        # writes the site to site/dist
 
-**An open question.** May a swap replace someone's only photo with another that they're also in? Here it may, since they still appear. If that turns a good look at them into a glimpse, the suggestion says so.
-
 ## Using it
 
 It opens on a made-up family. For your own, choose **File → Start a new show**.
@@ -48,13 +46,16 @@ These are only tested:
 - That the suggestions are any good. On generated albums, they're compared with trying every swap: each photo that could help is offered, and each says truly who gains and loses. Their order, and that "Swap until none would help" comes to an end, aren't proved either.
 - The small lookups that the claims share with the code: who is in a photo, whether it's pinned and whether it has a slide.
 - Everything that's drawn: the lists, the table, the lights, the timeline and the cut list are read back and compared with answers worked out by hand. One test has 400 relatives and 500 photos.
-- Dragging, forms, Undo, two tabs at once, saving, spreadsheets and the chart's layout.
+- The rest of what a sheet does. On generated families and sheets: which rows are refused for their households, which are someone already listed, and that a second import changes nothing.
+- That anyone who differs from every other relative in name, household name or a known year of birth can be named in a photo sheet. A refusal's suggested spelling is checked each time, by looking it up before it's offered.
+- Dragging, forms, Undo, two tabs at once, saving and the chart's layout.
 - Finding a recording's beat, which has been tried only on synthetic drumming.
 
 The tests run the code that plays sound, but nothing has checked what it sounds like, or how closely a real speaker keeps time with the slides.
 
 ## What was decided where the brief is silent
 
+- A swap may replace someone's only photo with another that they're also in, since they still appear. If that turns a good look at them into a glimpse, the suggestion says so.
 - Four seconds among four people count as one second each. Under a second in all is "only glimpsed", and that limit can be changed under **Screen time**.
 - Swaps that bring in a household with nobody on screen come first. A swapped-in photo takes its slide's place, so it may be out of date order until you sort.
 - The chart counts up to the end of the beat that's playing.

@@ -49,16 +49,14 @@ pub fn spelling_of(family: Family, id: PersonId) -> Text? {
 // Splits a list at its semicolons and then at its commas, but not within anyone's name.
 pub fn names_in(family: Family, list: Str) -> List<Text> {
   pieces = list.split(';').list()
-  most_semicolons = family.people
-      .map(
-        (_, person) => person.name.count(";") + family.household_name(person.household).count(";")
-      )
-      .max()
-    else 0
+  semicolons = family.people.map(
+    (_, person) => person.name.count(";") + family.household_name(person.household).count(";")
+  )
+  most_pieces = 1 + (semicolons.max() else 0)
 
   var names = List<Text>(), start = 0
   while start < pieces.size {
-    var end = min(start + 1 + most_semicolons, pieces.size)
+    var end = min(start + most_pieces, pieces.size)
     while end > start + 1 and people_called(family, pieces[start..end].join(";")).is_empty() {
       end -= 1
     }

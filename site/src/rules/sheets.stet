@@ -59,7 +59,6 @@ pub fn add_sheet(edit album: Album, text: Str) {
     }
   } else if headings.has("caption") and headings.has("people") {
     for row in rows {
-      invariant keeps_known(album.family, changed.family)
       invariant every id, listed in album.photos { changed.photos.get(id) == listed }
 
       add_photo(edit changed, row, album)

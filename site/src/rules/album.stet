@@ -37,6 +37,12 @@ pub fn Album.new(title: Str, music: Music) -> Album {
 
 // The title card, which has no photo, has nobody in it.
 pub fn Album.people_in(self, photo: PhotoId?) -> Set<PersonId> {
+  claim if photo is some(id) and @photos.has(id) {
+    identical(result, @photos[id].people)
+  } else {
+    result.is_empty()
+  }
+
   @photos.get(photo else return Set())?.people else Set()
 }
 
@@ -45,11 +51,16 @@ pub fn Album.caption_of(self, photo: PhotoId?) -> Text {
 }
 
 pub fn Album.is_pinned(self, photo: PhotoId?) -> Bool {
+  claim result == any id, listed in @photos { id == photo and listed.is_pinned }
+
   @photos.get(photo else return false)?.is_pinned else false
 }
 
 // Whether the person is on any slide.
 pub fn Album.shows(self, person: PersonId) -> Bool {
+  claim result
+    == any slide in @reel.slides { slide.photo is some(id) and @photos[id].people.has(person) }
+
   @reel.slides.any(slide => @people_in(slide.photo).has(person))
 }
 

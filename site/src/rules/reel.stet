@@ -25,15 +25,28 @@ pub data TooFewBeats {}
 
 pub fn Reel.new(beats: Beats) -> Reel { Reel { slides: [Slide { photo: none, beats }], beats } }
 
-pub fn Reel.has(self, photo: PhotoId) -> Bool { @slides.any(slide => slide.photo == photo) }
+pub fn Reel.has(self, photo: PhotoId) -> Bool {
+  claim result == any i in 0..@slides.size { @slides[i].photo == photo }
+
+  @slides.any(slide => slide.photo == photo)
+}
 
 pub fn Reel.position_of(self, photo: PhotoId?) -> Size? {
+  claim every i, slide in @slides { (result == i) == (slide.photo == photo) }
+  claim if result is some(position) { position < @slides.size }
+
   @slides.find_where(slide => slide.photo == photo)
 }
 
 // The line of the grid that a slide starts on. The one after the last slide is the music's end.
 pub fn Reel.start_of(self, position: Size) -> Int {
   require position <= @slides.size
+  claim if position == 0 { result == 0 }
+  claim if position > 0 {
+    result == @slides[..position - 1].sum(it => it.beats) + @slides[position - 1].beats
+  }
+
+  claim position <= result <= @beats - (@slides.size - position)
 
   @slides[..position].sum(slide => slide.beats)
 }
@@ -55,6 +68,18 @@ pub fn Reel.position_at(self, beat: Int) -> Size {
 // How long a slide is on screen, in microseconds.
 pub fn Reel.time_on_screen(self, position: Size, music: Music) -> Int {
   require position < @slides.size
+
+  // It's as long as its beats, with any lead-in for the first slide and any tail for the last.
+  claim if @beats == music.beats() {
+    result
+      == @slides[position].beats * music.beat_length
+        + (if position == 0 { music.first_beat } else { 0 })
+        + (if position + 1 == @slides.size {
+          (music.length - music.first_beat) % music.beat_length
+        } else {
+          0
+        })
+  }
 
   music.time_of(@start_of(position + 1)) - music.time_of(@start_of(position))
 }

@@ -1,8 +1,10 @@
 import widgets/dialog
 import widgets/toasts
 import widgets/tooltips
+import ./rules/album { Album }
 import ./state/dialogs { Dialog }
 import ./state/project
+import ./state/slides
 import ./views/chart { Chart }
 import ./views/desk { Desk }
 import ./views/family_forms { HouseholdForm, PersonForm }
@@ -14,6 +16,9 @@ import ./views/presentation { Presentation }
 import ./views/sheet_form { SheetForm }
 import ./views/stage { Stage }
 import ./views/timeline { Timeline }
+
+// No handler can take a slide out without saying who has lost their place.
+claim never uses Album.take_out_of_show except [slides.take_out]
 
 view Page() {
   <main class="editor dark" on.keydown={keys.press(event)}>

@@ -28,8 +28,37 @@ pub type Album {
   claim every _, listed in @photos {
     every person in listed.people { @family.people.has(person) }
   }
+  // Only these edits, which the organizer makes by hand, can cost a pinned photo its pin or its
+  // slide, or a relative their place. Any other method has to keep both, even one that's added
+  // later.
+  claim every method except [set_pinned, put_photo, delete_photo] {
+    every photo: PhotoId {
+      if has_pinned(old @reel, old @photos, photo) { has_pinned(@reel, @photos, photo) }
+    }
+  }
+  claim every method except [
+    take_out_of_show,
+    put_photo,
+    delete_photo,
+    remove_person,
+    remove_household,
+  ] {
+    every person: PersonId {
+      if has_person(old @reel, old @photos, person) { has_person(@reel, @photos, person) }
+    }
+  }
 
 pub Album is Json
+
+spec fn has_pinned(reel: Reel, photos: Map<PhotoId, Photo>, photo: PhotoId) -> Bool {
+  reel.has(photo) and photos.has(photo) and photos[photo].is_pinned
+}
+
+spec fn has_person(reel: Reel, photos: Map<PhotoId, Photo>, person: PersonId) -> Bool {
+  any slide in reel.slides {
+    slide.photo is some(id) and photos.has(id) and photos[id].people.has(person)
+  }
+}
 
 pub fn Album.new(title: Str, music: Music) -> Album {
   Album { title, music, reel: Reel(music.beats()) }
@@ -58,8 +87,7 @@ pub fn Album.is_pinned(self, photo: PhotoId?) -> Bool {
 
 // Whether the person is on any slide.
 pub fn Album.shows(self, person: PersonId) -> Bool {
-  claim result
-    == any slide in @reel.slides { slide.photo is some(id) and @photos[id].people.has(person) }
+  claim result == has_person(@reel, @photos, person)
 
   @reel.slides.any(slide => @people_in(slide.photo).has(person))
 }
@@ -118,8 +146,14 @@ pub fn Album.take_out_of_show(edit self, photo: PhotoId) {
   @reel.remove(@reel.position_of(photo) else return)
 }
 
+// A caller has to prove that the slide can be spared, so there's no way around a swap's rules.
 pub fn Album.replace_slide(edit self, position: Size, photo: PhotoId) {
   proved require position < @reel.slides.size and @photos.has(photo) and not @reel.has(photo)
+  proved require not @is_pinned(@reel.slides[position].photo)
+  proved require every person in @people_in(@reel.slides[position].photo) {
+    @people_in(photo).has(person)
+      or any i, slide in @reel.slides { i != position and @people_in(slide.photo).has(person) }
+  }
 
   @reel.replace(position, photo)
 }
@@ -146,18 +180,35 @@ pub fn Album.put_household(edit self, id: HouseholdId, household: Household) {
 pub fn Album.put_person(edit self, id: PersonId, person: Person) { @family.put_person(id, person) }
 
 pub fn Album.remove_person(edit self, id: PersonId) {
+  claim every person: PersonId { @shows(person) == (old @shows(person) and person != id) }
+
   @family.remove_person(id)
   @photos = only_showing(@photos, @family)
 }
 
 pub fn Album.remove_household(edit self, id: HouseholdId) {
+  claim every person, relative in old @family.people {
+    @shows(person) == (old @shows(person) and relative.household != id)
+  }
+
   @family.remove_household(id)
+  prove every person, relative in old @family.people {
+    @family.people.has(person) == (relative.household != id)
+  }
+
   @photos = only_showing(@photos, @family)
 }
 
 // The same photos, without anyone who isn't in this family.
 fn only_showing(photos: Map<PhotoId, Photo>, family: Family) -> Map<PhotoId, Photo> {
   claim every id, _ in photos { result.has(id) }
+  claim every id, listed in photos { result[id].is_pinned == listed.is_pinned }
+  claim every id, listed in photos {
+    every person: PersonId {
+      result[id].people.has(person) == (listed.people.has(person) and family.people.has(person))
+    }
+  }
+
   claim every _, kept in result {
     every person in kept.people { family.people.has(person) }
   }

@@ -141,6 +141,13 @@ pub fn Album.put_in_show(edit self, photo: PhotoId) {
 // A pinned photo stays until it's unpinned.
 pub fn Album.take_out_of_show(edit self, photo: PhotoId) {
   claim @reel.has(photo) == (old @reel.has(photo) and @is_pinned(photo))
+  claim every id: PhotoId { id == photo or @reel.has(id) == old @reel.has(id) }
+  claim identical(self, Album { ..old self, reel: @reel })
+  claim if old @reel.position_of(photo) is some(position) and not @is_pinned(photo) {
+    reel.lacks_only(old @reel, @reel, position)
+  } else {
+    identical(self, old self)
+  }
 
   if @is_pinned(photo) { return }
   @reel.remove(@reel.position_of(photo) else return)
@@ -159,16 +166,42 @@ pub fn Album.replace_slide(edit self, position: Size, photo: PhotoId) {
 }
 
 pub fn Album.set_pinned(edit self, photo: PhotoId, is_pinned: Bool) {
+  claim @is_pinned(photo) == (is_pinned and @photos.has(photo))
+  claim every other: PhotoId { other == photo or @is_pinned(other) == old @is_pinned(other) }
+  claim @reel == old @reel
+
   if edit @photos.get(photo) is some(found) { found.is_pinned = is_pinned }
 }
 
 // Adds or replaces a photo, leaving out anyone who's no longer in the family.
 pub fn Album.put_photo(edit self, id: PhotoId, take photo: Photo) {
+  claim @photos.has(id) and @is_pinned(id) == old photo.is_pinned
+  claim every person: PersonId {
+    @people_in(id).has(person) == (old photo.people.has(person) and @family.people.has(person))
+  }
+
+  claim every other: PhotoId {
+    other == id or @photos.get(other) == (old @photos).get(other)
+  }
+
+  claim @reel == old @reel
+
   photo.people.retain(person => @family.people.has(person))
   @photos[id] = photo
 }
 
 pub fn Album.delete_photo(edit self, id: PhotoId) {
+  claim not @photos.has(id)
+  claim every other: PhotoId {
+    other == id or @photos.get(other) == (old @photos).get(other)
+  }
+
+  claim if old @reel.position_of(id) is some(position) {
+    reel.lacks_only(old @reel, @reel, position)
+  } else {
+    @reel == old @reel
+  }
+
   if @reel.position_of(id) is some(position) { @reel.remove(position) }
   @photos.retain((other, _) => other != id)
 }

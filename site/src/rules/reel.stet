@@ -144,10 +144,26 @@ fn Reel.donor_near(self, position: Size) -> Size {
   best
 }
 
+// The other slides are all there, in order, and as long as they were, but for the neighbor that has
+// gained this one's beats.
+pub spec fn lacks_only(before: Reel, after: Reel, position: Size) -> Bool {
+  if before.slides.size == 1 {
+    return after.slides == [Slide { photo: none, beats: before.beats }]
+  }
+
+  position < before.slides.size
+    and after.slides.size == before.slides.size - 1
+    and every i, slide in after.slides {
+      kept = before.slides[if i < position { i } else { i + 1 }]
+      gained = if i == max(position - 1, 0) { before.slides[position].beats } else { 0 }
+      slide.photo == kept.photo and slide.beats == kept.beats + gained
+    }
+}
+
 // Takes a slide out, and gives its beats to a neighbor. The only slide becomes the title card.
 pub fn Reel.remove(edit self, position: Size) {
   require position < @slides.size
-  claim @beats == old @beats
+  claim @beats == old @beats and lacks_only(old self, self, position)
   claim every id: PhotoId {
     @has(id) == (old @has(id) and old @slides[position].photo != id)
   }

@@ -4,7 +4,7 @@ import json { Json }
 import ./attachment { Attachment }
 import ./family { Family, Household, HouseholdId, Person, PersonId }
 import ./music { Music, Time, second }
-import ./photo { Photo }
+import ./photo { Photo, Taken, is_earlier }
 import ./reel { PhotoId, Reel }
 
 pub type Album {
@@ -110,8 +110,18 @@ pub fn Album.move_cut(edit self, photo: PhotoId?, distance: Int) {
 pub fn Album.even_out(edit self) { @reel.even_out() }
 
 pub fn Album.move_slide(edit self, photo: PhotoId?, to: Size) {
+  claim is_permutation(@reel.slides, old @reel.slides)
+  claim identical(self, Album { ..old self, reel: @reel })
+  claim if old @reel.position_of(photo) is some(from) and to < @reel.slides.size {
+    @reel.slides[to].photo == photo and @reel.slides.without(to) == (old @reel.slides).without(from)
+  }
+
   from = @reel.position_of(photo) else return
   if to < @reel.slides.size { @reel.move(from, to) }
+}
+
+spec fn Album.date_of(self, photo: PhotoId?) -> Taken? {
+  if photo is some(id) and @photos.has(id) { @photos[id].taken } else { none }
 }
 
 fn Album.date_order(self, photo: PhotoId?) -> Int {
@@ -119,8 +129,26 @@ fn Album.date_order(self, photo: PhotoId?) -> Int {
 }
 
 pub fn Album.sort_by_date(edit self) {
+  // Every slide is kept, with its length.
+  claim is_permutation(@reel.slides, old @reel.slides)
+  claim identical(self, Album { ..old self, reel: @reel })
+  claim every later, slide in @reel.slides {
+    every earlier in 0..later {
+      not is_earlier(@date_of(slide.photo), @date_of(@reel.slides[earlier].photo))
+    }
+  }
+
   in_order = @reel.slides.map(slide => slide.photo).sorted_by(photo => @date_order(photo))
-  for position, photo in in_order { @move_slide(photo, position) }
+  for position, photo in in_order {
+    invariant is_permutation(@reel.slides, old @reel.slides)
+    invariant identical(self, Album { ..old self, reel: @reel })
+    invariant every done in 0..position { @reel.slides[done].photo == in_order[done] }
+
+    prove every done in 0..position { in_order[done] != photo }
+    prove any slide in old @reel.slides { slide.photo == photo }
+    prove @reel.position_of(photo) is some(from) and from >= position
+    @move_slide(photo, position)
+  }
 }
 
 // Gives a photo a slide, before the first one that was taken later.

@@ -1,4 +1,4 @@
-import ./helpers { album_of, lengths, music_of, shown }
+import ./helpers { Birth, album_of, lengths, music_of, shown }
 import ./reel { TooFewBeats }
 
 test "the first photo takes the place of the title card" {
@@ -57,4 +57,23 @@ test "a saved album reads back, unless its slides no longer fill its music" {
   expect json.try_decode<Album>(text) == album
   expect json.try_decode<Album>(text.replace(`"beats":3`, `"beats":4`)) is none
   expect json.try_decode<Album>(text.replace(`"length":8000000`, `"length":9000000`)) is none
+}
+
+type Dates = List<Birth> where it.size <= 8
+
+test "sorting leaves photos of one date in the order that they were given" (dates: Dates) {
+  var album = album_of(0, dates.map(_ => List<Int>()), List.filled_by(dates.size, i => i + 1))
+  for id, date in dates {
+    album.put_photo(id, Photo {
+      caption: "Photo {id}",
+      taken: date.year.map(year => Taken { year }),
+    })
+
+    album.move_slide(id, 0)
+  }
+
+  given = shown(album)
+  album.sort_by_date()
+  expect shown(album)
+    == [Birth.early, :late, :unknown].flat_map(date => given.filter(id => dates[id] == date))
 }

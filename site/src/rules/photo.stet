@@ -55,6 +55,15 @@ pub fn Taken.in_words(self) -> Text {
 
 pub fn Photo.date_in_words(self) -> Text { @taken?.in_words() else "Undated" }
 
+// A date that's known only to the year or the month comes at its start, and no date comes last.
+pub spec fn is_earlier(first: Taken?, second: Taken?) -> Bool {
+  a = first else return false
+  b = second else return true
+  if a.year != b.year { return a.year < b.year }
+  if a.month != b.month { return (a.month else 0) < (b.month else 0) }
+  (a.day else 0) < (b.day else 0)
+}
+
 // Photos sort by this, with the undated ones last.
 pub fn Photo.date_order(self) -> Int {
   taken = @taken else return Int.max_value()

@@ -181,6 +181,8 @@ pub fn Reel.remove(edit self, position: Size) {
 pub fn Reel.move(edit self, from: Size, to: Size) {
   require from < @slides.size and to < @slides.size
   claim @beats == old @beats and @slides[to] == old @slides[from]
+  claim is_permutation(@slides, old @slides)
+  claim @slides.without(to) == (old @slides).without(from)
   claim every id: PhotoId { @has(id) == old @has(id) }
 
   slide = @slides.remove(from)

@@ -41,6 +41,7 @@ pub fn Reel.position_of(self, photo: PhotoId?) -> Size? {
 // The line of the grid that a slide starts on. The one after the last slide is the music's end.
 pub fn Reel.start_of(self, position: Size) -> Int {
   require position <= @slides.size
+  claim never panics
   claim if position == 0 { result == 0 }
   claim if position > 0 {
     result == @slides[..position - 1].sum(it => it.beats) + @slides[position - 1].beats
@@ -68,6 +69,7 @@ pub fn Reel.position_at(self, beat: Int) -> Size {
 // How long a slide is on screen, in microseconds.
 pub fn Reel.time_on_screen(self, position: Size, music: Music) -> Int {
   require position < @slides.size
+  claim never panics
 
   // It's as long as its beats, with any lead-in for the first slide and any tail for the last.
   claim if @beats == music.beats() {

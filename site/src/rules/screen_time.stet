@@ -22,11 +22,21 @@ pub proof fn crowds_count_for_less(time: Size, few: Size, many: Size) {
 // What each person on a slide gets from the part of it that comes before the line `until`.
 fn share_of_slide(album: Album, position: Size, until: Int) -> Int {
   require position < album.reel.slides.size
+  claim never panics
+  claim terminates
   claim if until >= album.reel.start_of(position + 1) {
     result == share(
       album.reel.time_on_screen(position, album.music),
       album.people_in(album.reel.slides[position].photo).size,
     )
+  }
+
+  // Part of the way through, it's the beats that have played, and any lead-in before the first.
+  spec played = until - album.reel.start_of(position)
+  claim if 0 < played < album.reel.slides[position].beats {
+    lead_in = if position == 0 { album.music.first_beat } else { 0 }
+    crowd = album.people_in(album.reel.slides[position].photo).size
+    result == (lead_in + played * album.music.beat_length) / max(crowd, 1)
   }
 
   start = album.music.time_of(album.reel.start_of(position))
@@ -46,6 +56,19 @@ spec fn total(album: Album, count: Int, person: PersonId, until: Int) -> Int {
   last = count - 1
   total(album, last, person, until)
     + if is_on(album, last, person, until) { share_of_slide(album, last, until) } else { 0 }
+}
+
+// A person's time over the whole show.
+pub spec fn time_in_all(album: Album, person: PersonId) -> Int {
+  total(album, album.reel.slides.size, person, album.reel.beats)
+}
+
+// As the playhead moves on, nobody's time goes down, so no window dims.
+pub proof fn time_only_grows(album: Album, count: Int, person: PersonId, earlier: Int, later: Int) {
+  require earlier <= later
+  claim 0 <= total(album, count, person, earlier) <= total(album, count, person, later)
+
+  if count > 0 { time_only_grows(album, count - 1, person, earlier, later) }
 }
 
 // The screen time of everyone who has appeared before the line `until`, in microseconds.
@@ -129,4 +152,15 @@ pub proof fn the_missing_are_told_apart(album: Album, census: Census, person: Pe
   spec is_photographed = any _, photo in album.photos { photo.people.has(person) }
   claim (census.standing_of(person) == :unphotographed) == not is_photographed
   claim (census.standing_of(person) == :left_out) == (is_photographed and not album.shows(person))
+}
+
+// Whoever is in the show has been seen if their time reaches a good look, and otherwise glimpsed.
+pub proof fn a_good_look_is_enough(album: Album, census: Census, person: PersonId) {
+  require identical(census, Census(album))
+
+  spec time = time_in_all(album, person)
+  claim census.time_of(person) == time
+  claim (census.standing_of(person) == :seen) == (album.shows(person) and time >= album.good_look)
+  claim (census.standing_of(person) == :glimpsed)
+    == (album.shows(person) and time < album.good_look)
 }

@@ -60,6 +60,10 @@ spec fn has_person(reel: Reel, photos: Map<PhotoId, Photo>, person: PersonId) ->
   }
 }
 
+pub spec fn same_but_for_slides(before: Album, after: Album) -> Bool {
+  identical(after, Album { ..before, reel: after.reel })
+}
+
 pub fn Album.new(title: Str, music: Music) -> Album {
   Album { title, music, reel: Reel(music.beats()) }
 }
@@ -111,7 +115,7 @@ pub fn Album.even_out(edit self) { @reel.even_out() }
 
 pub fn Album.move_slide(edit self, photo: PhotoId?, to: Size) {
   claim is_permutation(@reel.slides, old @reel.slides)
-  claim identical(self, Album { ..old self, reel: @reel })
+  claim same_but_for_slides(old self, self)
   claim if old @reel.position_of(photo) is some(from) and to < @reel.slides.size {
     @reel.slides[to].photo == photo and @reel.slides.without(to) == (old @reel.slides).without(from)
   }
@@ -131,7 +135,7 @@ fn Album.date_order(self, photo: PhotoId?) -> Int {
 pub fn Album.sort_by_date(edit self) {
   // Every slide is kept, with its length.
   claim is_permutation(@reel.slides, old @reel.slides)
-  claim identical(self, Album { ..old self, reel: @reel })
+  claim same_but_for_slides(old self, self)
   claim every later, slide in @reel.slides {
     every earlier in 0..later {
       not is_earlier(@date_of(slide.photo), @date_of(@reel.slides[earlier].photo))
@@ -141,7 +145,7 @@ pub fn Album.sort_by_date(edit self) {
   in_order = @reel.slides.map(slide => slide.photo).sorted_by(photo => @date_order(photo))
   for position, photo in in_order {
     invariant is_permutation(@reel.slides, old @reel.slides)
-    invariant identical(self, Album { ..old self, reel: @reel })
+    invariant same_but_for_slides(old self, self)
     invariant every done in 0..position { @reel.slides[done].photo == in_order[done] }
 
     prove every done in 0..position { in_order[done] != photo }
@@ -170,7 +174,7 @@ pub fn Album.put_in_show(edit self, photo: PhotoId) {
 pub fn Album.take_out_of_show(edit self, photo: PhotoId) {
   claim @reel.has(photo) == (old @reel.has(photo) and @is_pinned(photo))
   claim every id: PhotoId { id == photo or @reel.has(id) == old @reel.has(id) }
-  claim identical(self, Album { ..old self, reel: @reel })
+  claim same_but_for_slides(old self, self)
   claim if old @reel.position_of(photo) is some(position) and not @is_pinned(photo) {
     reel.lacks_only(old @reel, @reel, position)
   } else {

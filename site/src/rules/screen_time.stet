@@ -1,7 +1,8 @@
 // How much of the show each relative gets. A slide's time is shared equally among the people in
 // it, so four seconds alone count as four, and four seconds in a crowd of twenty as a fifth of one.
-import ./album { Album }
+import ./album { Album, same_but_for_slides }
 import ./family { PersonId }
+import ./reel { PhotoId }
 
 pub table Standing | label: Str {
   seen             | "Seen"
@@ -19,24 +20,36 @@ pub proof fn crowds_count_for_less(time: Size, few: Size, many: Size) {
   claim time - many < share(time, many) * many <= time
 }
 
+// How long a slide has been on screen by the line `until`: the beats of it that have played, with
+// any lead-in for the first slide, and any tail once the music is over.
+pub spec fn time_played(album: Album, position: Size, until: Int) -> Int {
+  (slides, song) = (album.reel.slides, album.music)
+  if position >= slides.size { return 0 }
+  played = min(until - slides[..position].sum(slide => slide.beats), slides[position].beats)
+  if played <= 0 { return 0 }
+  is_over = position + 1 == slides.size and played == slides[position].beats
+  lead_in = if position == 0 { song.first_beat } else { 0 }
+  tail = if is_over { (song.length - song.first_beat) % song.beat_length } else { 0 }
+  lead_in + played * song.beat_length + tail
+}
+
+// A person's equal share of this much time in front of a photo.
+pub spec fn share_in(album: Album, photo: PhotoId?, person: PersonId, time: Int) -> Int {
+  id = photo else return 0
+  listed = album.photos.get(id) else return 0
+  if listed.people.has(person) { time / listed.people.size } else { 0 }
+}
+
 // What each person on a slide gets from the part of it that comes before the line `until`.
 fn share_of_slide(album: Album, position: Size, until: Int) -> Int {
   require position < album.reel.slides.size
-  claim never panics
-  claim terminates
+  spec crowd = album.people_in(album.reel.slides[position].photo).size
   claim if until >= album.reel.start_of(position + 1) {
-    result == share(
-      album.reel.time_on_screen(position, album.music),
-      album.people_in(album.reel.slides[position].photo).size,
-    )
+    result == share(album.reel.time_on_screen(position, album.music), crowd)
   }
 
-  // Part of the way through, it's the beats that have played, and any lead-in before the first.
-  spec played = until - album.reel.start_of(position)
-  claim if 0 < played < album.reel.slides[position].beats {
-    lead_in = if position == 0 { album.music.first_beat } else { 0 }
-    crowd = album.people_in(album.reel.slides[position].photo).size
-    result == (lead_in + played * album.music.beat_length) / max(crowd, 1)
+  claim if until > album.reel.start_of(position) {
+    result == time_played(album, position, until) / max(crowd, 1)
   }
 
   start = album.music.time_of(album.reel.start_of(position))
@@ -52,10 +65,10 @@ spec fn is_on(album: Album, position: Int, person: PersonId, until: Int) -> Bool
 
 // A person's shares of the first `count` slides.
 spec fn total(album: Album, count: Int, person: PersonId, until: Int) -> Int {
-  if count <= 0 { return 0 }
+  if not 0 < count <= album.reel.slides.size { return 0 }
   last = count - 1
   total(album, last, person, until)
-    + if is_on(album, last, person, until) { share_of_slide(album, last, until) } else { 0 }
+    + share_in(album, album.reel.slides[last].photo, person, time_played(album, last, until))
 }
 
 // A person's time over the whole show.
@@ -69,6 +82,36 @@ pub proof fn time_only_grows(album: Album, count: Int, person: PersonId, earlier
   claim 0 <= total(album, count, person, earlier) <= total(album, count, person, later)
 
   if count > 0 { time_only_grows(album, count - 1, person, earlier, later) }
+}
+
+// Changing one slide's photo changes each person's time by just their share of that slide.
+pub proof fn one_share_changes(
+  before: Album,
+  after: Album,
+  position: Size,
+  count: Size,
+  person: PersonId,
+) {
+  require same_but_for_slides(before, after)
+  require after.reel.slides.size == before.reel.slides.size >= max(position + 1, count)
+  require every i, slide in before.reel.slides {
+    after.reel.slides[i].beats == slide.beats
+      and (i == position or after.reel.slides[i].photo == slide.photo)
+  }
+
+  spec end = before.reel.beats
+  spec time = time_played(before, position, end)
+  spec change = share_in(before, after.reel.slides[position].photo, person, time)
+    - share_in(before, before.reel.slides[position].photo, person, time)
+  claim total(after, count, person, end)
+    == total(before, count, person, end) + if position < count { change } else { 0 }
+
+  if count > 0 {
+    one_share_changes(before, after, position, count - 1, person)
+    prove after.reel.slides[..count - 1].sum(it => it.beats)
+      == before.reel.slides[..count - 1].sum(it => it.beats)
+    prove time_played(after, count - 1, end) == time_played(before, count - 1, end)
+  }
 }
 
 // The screen time of everyone who has appeared before the line `until`, in microseconds.

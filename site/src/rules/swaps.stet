@@ -1,7 +1,8 @@
 // What a swap may and may not do. Finding good ones is the job of suggestions.stet.
-import ./album { Album }
+import ./album { Album, same_but_for_slides }
 import ./family { PersonId }
 import ./reel { PhotoId }
+import ./screen_time { one_share_changes, share_in, time_in_all, time_played }
 
 // It names the photo that leaves, and not its position, so it still means the same if slides move.
 pub data Swap { leaving: PhotoId?, coming: PhotoId }
@@ -27,6 +28,15 @@ pub spec fn does_no_harm(before: Album, after: Album) -> Bool {
   keeps_people and keeps_pins and keeps_cuts
 }
 
+// The time that a person would have in all, once the swap was made.
+pub spec fn Swap.time_after(self, album: Album, person: PersonId) -> Int {
+  position = album.reel.position_of(@leaving) else return time_in_all(album, person)
+  time = time_played(album, position, album.reel.beats)
+  time_in_all(album, person)
+    - share_in(album, @leaving, person, time)
+    + share_in(album, @coming, person, time)
+}
+
 // Whether the person is on no slide but this photo's.
 pub fn depends_on(album: Album, person: PersonId, photo: PhotoId?) -> Bool {
   not album.reel.slides.any(
@@ -50,9 +60,23 @@ pub fn Swap.make(self, edit album: Album) -> ignorable Bool {
   claim does_no_harm(old album, album)
   claim result == @is_safe(old album)
   claim if result { album.reel.has(@coming) } else { identical(album, old album) }
+  claim same_but_for_slides(old album, album)
+  claim if result {
+    every person: PersonId {
+      album.shows(person) == (old album.shows(person) or album.people_in(@coming).has(person))
+    }
+  }
+
+  claim if result {
+    every person: PersonId { time_in_all(album, person) == @time_after(old album, person) }
+  }
 
   if not @is_safe(album) { return false }
   position = album.reel.position_of(@leaving) else panic("a safe swap has a slide")
   album.replace_slide(position, @coming)
+  prove every person: PersonId { time_in_all(album, person) == @time_after(old album, person) } by {
+    one_share_changes(old album, album, position, album.reel.slides.size, person)
+  }
+
   true
 }

@@ -23,6 +23,8 @@ pub proof fn crowds_count_for_less(time: Size, few: Size, many: Size) {
 // How long a slide has been on screen by the line `until`: the beats of it that have played, with
 // any lead-in for the first slide, and any tail once the music is over.
 pub spec fn time_played(album: Album, position: Size, until: Int) -> Int {
+  claim result >= 0
+
   (slides, song) = (album.reel.slides, album.music)
   if position >= slides.size { return 0 }
   played = min(until - slides[..position].sum(slide => slide.beats), slides[position].beats)
@@ -35,6 +37,8 @@ pub spec fn time_played(album: Album, position: Size, until: Int) -> Int {
 
 // A person's equal share of this much time in front of a photo.
 pub spec fn share_in(album: Album, photo: PhotoId?, person: PersonId, time: Int) -> Int {
+  claim if time >= 0 { result >= 0 }
+
   id = photo else return 0
   listed = album.photos.get(id) else return 0
   if listed.people.has(person) { time / listed.people.size } else { 0 }
@@ -137,7 +141,7 @@ pub fn measure(album: Album, until: Int) -> Map<PersonId, Int> {
   times
 }
 
-fn credit(edit times: Map<PersonId, Int>, people: Set<PersonId>, time: Int) {
+pub fn credit(edit times: Map<PersonId, Int>, people: Set<PersonId>, time: Int) {
   claim every person: PersonId {
     times.has(person) == (old times.has(person) or people.has(person))
   }

@@ -2,9 +2,11 @@
 // the last word on whether a swap is safe.
 import ./album { Album }
 import ./family { HouseholdId, PersonId }
-import ./reel { PhotoId }
-import ./screen_time { measure, share }
-import ./swaps { Swap, does_no_harm }
+import ./reel { PhotoId, Slide }
+import ./screen_time { credit, measure, share, time_in_all, time_played }
+import ./swaps { Swap, depends_on, does_no_harm }
+
+part proofs/suggestions
 
 pub data Suggestion {
   swap: Swap,
@@ -21,6 +23,16 @@ pub data Suggestion {
 
 pub fn Suggestion.helped(self) -> List<PersonId> { @brings_in + @lifts }
 
+// Whether it names just the people who would gain and lose.
+pub spec fn Suggestion.is_true_of(self, album: Album) -> Bool {
+  opaque
+  every person: PersonId {
+    @brings_in.has(person) == @swap.brings_in(album, person)
+      and @lifts.has(person) == @swap.lifts(album, person)
+      and @dims.has(person) == @swap.dims(album, person)
+  }
+}
+
 // Lower is better. A household that would see nobody of its own comes before all else, and of equal
 // swaps, the one that least disturbs the order of dates wins.
 fn Suggestion.rank(self) -> (Int, Int, Int, Int) {
@@ -29,6 +41,12 @@ fn Suggestion.rank(self) -> (Int, Int, Int, Int) {
 
 // One person's longer look is never bought with another's, so swaps can't go round in circles.
 fn Suggestion.helps(self, wanted: Set<PersonId>) -> Bool {
+  claim result
+    == ((any person in wanted { @brings_in.has(person) })
+      or ((any person in wanted { @lifts.has(person) })
+        and every person: PersonId { not @dims.has(person) }))
+
+  prove if not @dims.is_empty() { @dims.has(@dims[0]) }
   @brings_in.any(person => wanted.has(person))
     or (@dims.is_empty() and @lifts.any(person => wanted.has(person)))
 }
@@ -44,22 +62,51 @@ data Survey {
 }
 
 fn Survey.new(album: Album) -> Survey {
-  var slide_counts = Map<PersonId, Int>()
-  for slide in album.reel.slides {
-    for person in album.people_in(slide.photo) { slide_counts.get_or_insert(person, 0) += 1 }
-  }
+  claim result.is_of(album)
 
+  slide_counts = count_slides(album)
   var openings = List<Opening>()
   for position, slide in album.reel.slides {
+    invariant every opening in openings { opening.is_of(album) }
+    invariant every done in album.reel.slides[..position] {
+      album.is_pinned(done.photo) or any opening in openings { opening.photo == done.photo }
+    }
+
     if album.is_pinned(slide.photo) { continue }
     people = album.people_in(slide.photo)
     dependents = people.keys().filter(person => slide_counts.get(person) == 1)
     time = album.reel.time_on_screen(position, album.music)
-    openings.push(Opening { photo: slide.photo, time, people, dependents })
+    prove every person in people {
+      (slide_counts.get(person) == 1) == depends_on(album, person, slide.photo)
+    } by {
+      is_counted_once(album, position, person)
+    }
+
+    prove time == time_played(album, position, album.reel.beats)
+    opening = Opening { photo: slide.photo, time, people, dependents }
+    prove opening.is_of(album)
+    openings.push(opening)
   }
 
   times = measure(album, album.reel.beats)
   Survey { times, households_shown: Set.of(households_of(album, times.keys())), openings }
+}
+
+fn count_slides(album: Album) -> Map<PersonId, Int> {
+  claim every person: PersonId {
+    (result.get(person) else 0) == slides_with(album, album.reel.slides, person)
+  }
+
+  var counts = Map<PersonId, Int>()
+  for position, slide in album.reel.slides {
+    invariant every person: PersonId {
+      (counts.get(person) else 0) == slides_with(album, album.reel.slides[..position], person)
+    }
+
+    credit(edit counts, album.people_in(slide.photo), 1)
+  }
+
+  counts
 }
 
 fn households_of(album: Album, people: [PersonId]) -> List<HouseholdId> {
@@ -77,10 +124,33 @@ fn Survey.weigh(
   coming: PhotoId,
   arriving: Set<PersonId>,
 ) -> Suggestion {
+  proved require @has_times_of(album) and opening.is_of(album)
+  proved require identical(arriving, album.people_in(coming))
+  claim result.swap == Swap { leaving: opening.photo, coming } and result.is_true_of(album)
+
   lost = share(opening.time, opening.people.size)
   gained = share(opening.time, arriving.size)
   var brings_in = List<PersonId>(), lifts = List<PersonId>(), dims = List<PersonId>()
-  for person in arriving.union(opening.people) {
+  spec swap = Swap { leaving: opening.photo, coming }
+  prove every person: PersonId {
+    swap.time_after(album, person)
+      == time_in_all(album, person)
+        - (if opening.people.has(person) { lost } else { 0 })
+        + (if arriving.has(person) { gained } else { 0 })
+  }
+
+  affected = arriving.union(opening.people)
+  for person in affected {
+    invariant every it: PersonId {
+      brings_in.has(it) == (swap.brings_in(album, it) and not _rest.has(it))
+    }
+
+    invariant every it: PersonId {
+      lifts.has(it) == (swap.lifts(album, it) and not _rest.has(it))
+    }
+
+    invariant every it: PersonId { dims.has(it) == (swap.dims(album, it) and not _rest.has(it)) }
+
     before = @times.get(person) else {
       brings_in.push(person)
       continue
@@ -112,15 +182,44 @@ fn years_between(album: Album, leaving: PhotoId?, coming: PhotoId) -> Int {
 
 // The best slide to give to this photo, if there's one where it would help.
 fn Survey.best_for(self, album: Album, coming: PhotoId, wanted: Set<PersonId>) -> Suggestion? {
+  proved require @is_of(album)
+  spec is_unused = album.photos.has(coming) and not album.reel.has(coming)
+  claim if result is some(found) and is_unused {
+    found.swap.coming == coming and found.swap.would_help(album, wanted) and found.is_true_of(album)
+  }
+
+  claim if result is none {
+    every leaving: PhotoId? { not Swap { leaving, coming }.would_help(album, wanted) }
+  }
+
   arriving = album.people_in(coming)
   if not arriving.any(person => wanted.has(person) and @is_overlooked(album, person)) {
+    prove every leaving: PhotoId? {
+      every person in wanted { not Swap { leaving, coming }.lifts(album, person) }
+    }
+
     return none
   }
 
   var found = List<Suggestion>()
-  for opening in @openings {
+  for index, opening in @openings {
+    invariant every it in found {
+      it.swap.coming == coming
+        and it.is_true_of(album)
+        and (if is_unused { it.swap.would_help(album, wanted) })
+    }
+
+    invariant if found.is_empty() {
+      every tried in @openings[..index] {
+        not Swap { leaving: tried.photo, coming }.would_help(album, wanted)
+      }
+    }
+
+    spec swap = Swap { leaving: opening.photo, coming }
+    proof is_safe_just_when(album, opening, coming)
     if not opening.dependents.all(person => arriving.has(person)) { continue }
     suggestion = @weigh(album, opening, coming, arriving)
+    prove if is_unused { suggestion.helps(wanted) == swap.would_help(album, wanted) }
     if suggestion.helps(wanted) { found.push(suggestion) }
   }
 
@@ -130,13 +229,46 @@ fn Survey.best_for(self, album: Album, coming: PhotoId, wanted: Set<PersonId>) -
 // Swaps that help any of the wanted people, best first, with one at most for each unused photo.
 pub fn suggest(album: Album, wanted: Set<PersonId>) -> List<Suggestion> {
   claim every suggestion in result { suggestion.swap.is_safe(album) }
+  claim every suggestion in result {
+    suggestion.swap.would_help(album, wanted) and suggestion.is_true_of(album)
+  }
+
+  // No photo that could help is passed over.
+  claim every swap: Swap {
+    if swap.would_help(album, wanted) {
+      any suggestion in result { suggestion.swap.coming == swap.coming }
+    }
+  }
 
   survey = Survey(album)
   unused = album.photos.keys().filter(photo => not album.reel.has(photo))
-  found = unused.filter_map(photo => survey.best_for(album, photo, wanted))
-  found
-    .sorted_by(suggestion => suggestion.rank())
-    .filter(suggestion => suggestion.swap.is_safe(album))
+  var found = List<Suggestion>()
+  for index, photo in unused {
+    invariant every it in found { it.swap.would_help(album, wanted) and it.is_true_of(album) }
+    invariant every swap: Swap {
+      if swap.would_help(album, wanted) and unused[..index].has(swap.coming) {
+        any it in found { it.swap.coming == swap.coming }
+      }
+    }
+
+    if survey.best_for(album, photo, wanted) is some(best) { found.push(best) }
+  }
+
+  prove every swap: Swap {
+    if swap.would_help(album, wanted) { unused.has(swap.coming) }
+  }
+
+  spec unranked = found
+  ranked = found.sorted_by(suggestion => suggestion.rank())
+  proof permutation_has_same_items(ranked, unranked)
+  prove every it in ranked { it.swap.would_help(album, wanted) and it.is_true_of(album) }
+  prove every swap: Swap {
+    if swap.would_help(album, wanted) {
+      any it in ranked { it.swap.coming == swap.coming }
+    }
+  }
+
+  ranked.filter(suggestion => suggestion.swap.is_safe(album))
 }
 
 // Makes swaps until none would help any of the wanted people, and returns how many it made. Each

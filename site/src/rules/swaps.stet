@@ -37,6 +37,30 @@ pub spec fn Swap.time_after(self, album: Album, person: PersonId) -> Int {
     + share_in(album, @coming, person, time)
 }
 
+pub spec fn Swap.brings_in(self, album: Album, person: PersonId) -> Bool {
+  not album.shows(person) and album.people_in(@coming).has(person)
+}
+
+pub spec fn Swap.lifts(self, album: Album, person: PersonId) -> Bool {
+  album.shows(person) and time_in_all(album, person) < album.good_look <= @time_after(album, person)
+}
+
+pub spec fn Swap.dims(self, album: Album, person: PersonId) -> Bool {
+  album.shows(person) and @time_after(album, person) < album.good_look <= time_in_all(album, person)
+}
+
+// It brings in someone who's wanted, or gives them a good look without costing anyone theirs.
+pub spec fn Swap.would_help(self, album: Album, wanted: Set<PersonId>) -> Bool {
+  opaque
+
+  claim if result { @is_safe(album) }
+
+  brings_in = any person in wanted { @brings_in(album, person) }
+  lifts = any person in wanted { @lifts(album, person) }
+  dims = any person: PersonId { @dims(album, person) }
+  @is_safe(album) and (brings_in or (lifts and not dims))
+}
+
 // Whether the person is on no slide but this photo's.
 pub fn depends_on(album: Album, person: PersonId, photo: PhotoId?) -> Bool {
   not album.reel.slides.any(
@@ -46,6 +70,20 @@ pub fn depends_on(album: Album, person: PersonId, photo: PhotoId?) -> Bool {
 
 // Someone's only photo may go if they're also in the one that replaces it.
 pub fn Swap.is_safe(self, album: Album) -> Bool {
+  // No swap is refused without cause.
+  spec is_possible = album.photos.has(@coming)
+    and (every slide in album.reel.slides { slide.photo != @coming })
+    and (any slide in album.reel.slides { slide.photo == @leaving })
+  spec loses_someone = any person: PersonId {
+    album.shows(person)
+      and not album.people_in(@coming).has(person)
+      and every slide in album.reel.slides {
+        slide.photo == @leaving or not album.people_in(slide.photo).has(person)
+      }
+  }
+
+  claim result == (is_possible and not album.is_pinned(@leaving) and not loses_someone)
+
   album.reel.position_of(@leaving) is not none
     and not album.is_pinned(@leaving)
     and album.photos.has(@coming)

@@ -184,9 +184,8 @@ fn years_between(album: Album, leaving: PhotoId?, coming: PhotoId) -> Int {
 fn Survey.best_for(self, album: Album, coming: PhotoId, wanted: Set<PersonId>) -> Suggestion? {
   proved require @is_of(album)
   spec is_unused = album.photos.has(coming) and not album.reel.has(coming)
-  claim if result is some(found) and is_unused {
-    found.swap.coming == coming and found.swap.would_help(album, wanted) and found.is_true_of(album)
-  }
+  claim if result is some(found) { found.swap.coming == coming and found.is_true_of(album) }
+  claim if result is some(found) and is_unused { found.swap.would_help(album, wanted) }
 
   claim if result is none {
     every leaving: PhotoId? { not Swap { leaving, coming }.would_help(album, wanted) }
@@ -275,17 +274,30 @@ pub fn suggest(album: Album, wanted: Set<PersonId>) -> List<Suggestion> {
 // leaves fewer people out, or as many out and fewer glimpsed, so this comes to an end.
 pub fn make_all(edit album: Album, wanted: Set<PersonId>) -> Int {
   claim does_no_harm(old album, album)
+  claim every swap: Swap { not swap.would_help(album, wanted) }
+  claim terminates
 
   var count = 0
   loop {
+    invariant does_no_harm(old album, album)
+    decreases (count_missing(album, wanted), count_short(album, wanted))
+
     round = suggest(album, wanted)
     if round.is_empty() { return count }
 
     // A full search is slow in a large album, so each round goes through all that it found. Every
     // swap changes what the next is worth, so each is weighed again in its turn.
-    for stale in round {
+    spec start = album
+    for index, stale in round {
+      invariant does_no_harm(old album, album)
+      invariant if index == 0 { identical(album, start) } else { is_progress(start, album, wanted) }
+
       fresh = Survey(album).best_for(album, stale.swap.coming, wanted) else continue
-      if fresh.swap.make(edit album) { count += 1 }
+      spec before = album
+      if fresh.swap.make(edit album) {
+        proof helping_is_progress(before, album, fresh.swap, wanted)
+        count += 1
+      }
     }
   }
 }

@@ -62,3 +62,61 @@ proof fn is_safe_just_when(album: Album, opening: Opening, coming: PhotoId) {
 
   prove if swap.is_safe(album) { keeps_all }
 }
+
+spec fn count_missing(album: Album, wanted: Set<PersonId>) -> Int {
+  opaque
+
+  claim result >= 0
+
+  wanted.keys().count(person => not album.shows(person))
+}
+
+spec fn count_short(album: Album, wanted: Set<PersonId>) -> Int {
+  opaque
+
+  claim result >= 0
+
+  wanted.keys()
+    .count(person => album.shows(person) and time_in_all(album, person) < album.good_look)
+}
+
+// Fewer of the wanted people are left out, or as many are and fewer are only glimpsed.
+spec fn is_progress(before: Album, after: Album, wanted: Set<PersonId>) -> Bool {
+  (was, now) = (count_missing(before, wanted), count_missing(after, wanted))
+  now < was or (now == was and count_short(after, wanted) < count_short(before, wanted))
+}
+
+proof fn helping_is_progress(before: Album, after: Album, swap: Swap, wanted: Set<PersonId>) {
+  require swap.would_help(before, wanted) and after.good_look == before.good_look
+  require every person: PersonId {
+    after.shows(person) == (before.shows(person) or before.people_in(swap.coming).has(person))
+  }
+
+  require every person: PersonId {
+    time_in_all(after, person) == swap.time_after(before, person)
+  }
+
+  claim is_progress(before, after, wanted)
+
+  if any person in wanted { swap.brings_in(before, person) } {
+    fewer_pass(wanted.keys(), person => not after.shows(person), person => not before.shows(person))
+  } else {
+    prove every person in wanted.keys() { after.shows(person) == before.shows(person) }
+    prove every person: PersonId { not swap.dims(before, person) }
+    count_same(wanted.keys(), person => not after.shows(person), person => not before.shows(person))
+    fewer_pass(
+      wanted.keys(),
+      person => after.shows(person) and time_in_all(after, person) < after.good_look,
+      person => before.shows(person) and time_in_all(before, person) < before.good_look,
+    )
+  }
+}
+
+proof fn fewer_pass(people: [PersonId], narrow: fn(PersonId) -> Bool, wide: fn(PersonId) -> Bool) {
+  require every person in people {
+    if narrow(person) { wide(person) }
+  }
+
+  require any person in people { wide(person) and not narrow(person) }
+  claim people.count(narrow) < people.count(wide)
+}

@@ -23,14 +23,28 @@ pub data Suggestion {
 
 pub fn Suggestion.helped(self) -> List<PersonId> { @brings_in + @lifts }
 
-// Whether it names just the people who would gain and lose.
+// Whether anyone from the household is on screen.
+spec fn is_represented(album: Album, household: HouseholdId) -> Bool {
+  any id, person in album.family.people { person.household == household and album.shows(id) }
+}
+
+// Whether it names just the people who would gain and lose, and the households that would be new.
 pub spec fn Suggestion.is_true_of(self, album: Album) -> Bool {
   opaque
-  every person: PersonId {
+  names_people = every person: PersonId {
     @brings_in.has(person) == @swap.brings_in(album, person)
       and @lifts.has(person) == @swap.lifts(album, person)
       and @dims.has(person) == @swap.dims(album, person)
   }
+
+  names_households = every household: HouseholdId {
+    @new_households.has(household)
+      == (not is_represented(album, household) and any id, person in album.family.people {
+        person.household == household and @brings_in.has(id)
+      })
+  }
+
+  names_people and names_households
 }
 
 // Lower is better. A household that would see nobody of its own comes before all else, and of equal
@@ -89,7 +103,13 @@ fn Survey.new(album: Album) -> Survey {
   }
 
   times = measure(album, album.reel.beats)
-  Survey { times, households_shown: Set.of(households_of(album, times.keys())), openings }
+  prove every person: PersonId { times.keys().has(person) == album.shows(person) }
+  households_shown = Set.of(households_of(album, times.keys()))
+  prove every household: HouseholdId {
+    households_shown.has(household) == is_represented(album, household)
+  }
+
+  Survey { times, households_shown, openings }
 }
 
 fn count_slides(album: Album) -> Map<PersonId, Int> {
@@ -110,6 +130,11 @@ fn count_slides(album: Album) -> Map<PersonId, Int> {
 }
 
 fn households_of(album: Album, people: [PersonId]) -> List<HouseholdId> {
+  claim every household: HouseholdId {
+    result.has(household)
+      == any id, person in album.family.people { person.household == household and people.has(id) }
+  }
+
   Set.of(people.filter_map(person => album.family.people.get(person)?.household)).keys()
 }
 
@@ -124,7 +149,7 @@ fn Survey.weigh(
   coming: PhotoId,
   arriving: Set<PersonId>,
 ) -> Suggestion {
-  proved require @has_times_of(album) and opening.is_of(album)
+  proved require @knows_who_is_in(album) and opening.is_of(album)
   proved require identical(arriving, album.people_in(coming))
   claim result.swap == Swap { leaving: opening.photo, coming } and result.is_true_of(album)
 
@@ -239,6 +264,13 @@ pub fn suggest(album: Album, wanted: Set<PersonId>) -> List<Suggestion> {
     }
   }
 
+  // Those that bring in more households with nobody on screen come first.
+  claim every later, suggestion in result {
+    every earlier in 0..later {
+      result[earlier].new_households.size >= suggestion.new_households.size
+    }
+  }
+
   survey = Survey(album)
   unused = album.photos.keys().filter(photo => not album.reel.has(photo))
   var found = List<Suggestion>()
@@ -267,6 +299,13 @@ pub fn suggest(album: Album, wanted: Set<PersonId>) -> List<Suggestion> {
     }
   }
 
+  prove every later, it in ranked {
+    every earlier in 0..later {
+      ranked[earlier].new_households.size >= it.new_households.size
+    }
+  }
+
+  prove identical(ranked.filter(suggestion => suggestion.swap.is_safe(album)), ranked)
   ranked.filter(suggestion => suggestion.swap.is_safe(album))
 }
 

@@ -11,16 +11,19 @@ spec fn Opening.is_of(self, album: Album) -> Bool {
     }
 }
 
-spec fn Survey.has_times_of(self, album: Album) -> Bool {
-  every person: PersonId {
-    @times.has(person) == album.shows(person)
-      and (@times.get(person) else 0) == time_in_all(album, person)
-  }
+spec fn Survey.knows_who_is_in(self, album: Album) -> Bool {
+  (every household: HouseholdId {
+    @households_shown.has(household) == is_represented(album, household)
+  })
+    and every person: PersonId {
+      @times.has(person) == album.shows(person)
+        and (@times.get(person) else 0) == time_in_all(album, person)
+    }
 }
 
 // It has everyone's time, and an opening for each slide that isn't pinned.
 spec fn Survey.is_of(self, album: Album) -> Bool {
-  @has_times_of(album)
+  @knows_who_is_in(album)
     and (every opening in @openings { opening.is_of(album) })
     and every slide in album.reel.slides {
       album.is_pinned(slide.photo) or any opening in @openings { opening.photo == slide.photo }

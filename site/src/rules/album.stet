@@ -158,6 +158,11 @@ pub fn Album.sort_by_date(edit self) {
 // Gives a photo a slide, before the first one that was taken later.
 pub fn Album.put_in_show(edit self, photo: PhotoId) {
   claim if succeeds and @photos.has(photo) { @reel.has(photo) }
+  claim if fails {
+    @reel.slides.size == @reel.beats and identical(self, old self)
+  }
+
+  claim same_but_for_slides(old self, self)
   claim every id: PhotoId { id == photo or @reel.has(id) == old @reel.has(id) }
   claim every id: PhotoId {
     if old @reel.has(id) { @reel.has(id) }

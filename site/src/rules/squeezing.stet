@@ -1,6 +1,6 @@
 // When no swap is safe, the people who are left out can still be given slides of their own, at the
 // cost of beats from the longest. From a title card, this makes a whole first cut.
-import ./album { Album }
+import ./album { Album, same_but_for_slides }
 import ./family { PersonId }
 import ./reel { PhotoId }
 
@@ -12,8 +12,20 @@ pub fn squeeze_in(edit album: Album, wanted: Set<PersonId>) {
     if (old album).reel.has(photo) { album.reel.has(photo) }
   }
 
+  claim same_but_for_slides(old album, album)
+
+  // Unless every slide is down to a beat, each wanted person who's in a photo is then in the show.
+  claim album.reel.slides.size == album.reel.beats or every person in wanted {
+    album.shows(person) or every _, photo in album.photos { not photo.people.has(person) }
+  }
+
+  claim terminates
+
   var missing = wanted.filter(person => not album.shows(person))
   loop {
+    invariant every person in wanted { missing.has(person) or album.shows(person) }
+    decreases missing.size
+
     best = album.photos.keys().max_by(photo => gain(album, photo, missing)) else return
     if gain(album, best, missing) == 0 { return }
     album.put_in_show(best) catch _ { return }
@@ -22,5 +34,8 @@ pub fn squeeze_in(edit album: Album, wanted: Set<PersonId>) {
 }
 
 fn gain(album: Album, photo: PhotoId, missing: Set<PersonId>) -> Int {
+  claim result >= 0
+  claim (result > 0) == any person in missing { album.people_in(photo).has(person) }
+
   album.people_in(photo).count(person => missing.has(person))
 }

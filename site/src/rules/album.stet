@@ -213,12 +213,14 @@ pub fn Album.set_pinned(edit self, photo: PhotoId, is_pinned: Bool) {
 // Adds or replaces a photo, leaving out anyone who's no longer in the family.
 pub fn Album.put_photo(edit self, id: PhotoId, take photo: Photo) {
   claim @photos.has(id) and @is_pinned(id) == old photo.is_pinned
+  claim @photos[id].caption == old photo.caption and @photos[id].taken == old photo.taken
+  claim identical(@family, old @family)
   claim every person: PersonId {
     @people_in(id).has(person) == (old photo.people.has(person) and @family.people.has(person))
   }
 
   claim every other: PhotoId {
-    other == id or @photos.get(other) == (old @photos).get(other)
+    other == id or identical(@photos.get(other), (old @photos).get(other))
   }
 
   claim @reel == old @reel
@@ -230,7 +232,7 @@ pub fn Album.put_photo(edit self, id: PhotoId, take photo: Photo) {
 pub fn Album.delete_photo(edit self, id: PhotoId) {
   claim not @photos.has(id)
   claim every other: PhotoId {
-    other == id or @photos.get(other) == (old @photos).get(other)
+    other == id or identical(@photos.get(other), (old @photos).get(other))
   }
 
   claim if old @reel.position_of(id) is some(position) {

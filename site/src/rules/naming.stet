@@ -26,6 +26,8 @@ fn fit_of(family: Family, person: Person, key: Str) -> Fit? {
 pub fn is_same_name(a: Str, b: Str) -> Bool { unicode.name_key(a) == unicode.name_key(b) }
 
 pub fn people_called(family: Family, name: Str) -> List<PersonId> {
+  claim every id in result { family.people.has(id) }
+
   key = unicode.name_key(name)
   fits = family.people.map((id, person) => (id, fit_of(family, person, key)))
   best = Fit.all.first_where(way => fits.any(((_, fit)) => fit == way)) else return []

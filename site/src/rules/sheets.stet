@@ -40,10 +40,30 @@ pub fn add_sheet(edit album: Album, text: Str) {
   claim if fails { identical(album, old album) }
   claim keeps_known(old album.family, album.family)
   claim every id, listed in old album.photos { album.photos.get(id) == listed }
+  claim identical(album.reel, old album.reel)
+
+  // A sheet of photos is accepted if its rows are sound, and adds those photos and nothing else.
+  claim if read_rows(text) returns (headings, rows) and is_of_photos(headings) {
+    succeeds == (every row in rows { is_sound_photo(old album.family, row) })
+  }
+
+  claim if succeeds and read_rows(text) returns (headings, rows) and is_of_photos(headings) {
+    has_photos(album, rows)
+      and identical(album.family, old album.family)
+      and every id, listed in album.photos {
+        old album.photos.has(id) or is_from(listed, album.family, rows)
+      }
+  }
+
+  claim if read_rows(text) returns (headings, rows)
+      and is_of_photos(headings)
+      and has_photos(old album, rows) {
+    identical(album, old album)
+  }
 
   (headings, rows) = read_rows(text)
   var changed = album
-  if headings.has("name") and headings.has("household") {
+  if is_of_relatives(headings) {
     var relatives = List<Person>()
     for row in rows {
       invariant keeps_known(album.family, changed.family)
@@ -57,12 +77,8 @@ pub fn add_sheet(edit album: Album, text: Str) {
 
       link_household(edit changed, row)
     }
-  } else if headings.has("caption") and headings.has("people") {
-    for row in rows {
-      invariant every id, listed in album.photos { changed.photos.get(id) == listed }
-
-      add_photo(edit changed, row, album)
-    }
+  } else if is_of_photos(headings) {
+    add_photos(edit changed, rows, album)
   } else {
     fail SheetProblem {
       message: "The first row needs the headings Name and Household, or Caption and People.",
@@ -70,6 +86,12 @@ pub fn add_sheet(edit album: Album, text: Str) {
   }
 
   album = changed
+}
+
+fn is_of_relatives(headings: [Text]) -> Bool { headings.has("name") and headings.has("household") }
+
+fn is_of_photos(headings: [Text]) -> Bool {
+  headings.has("caption") and headings.has("people") and not is_of_relatives(headings)
 }
 
 fn read_rows(text: Str) -> (List<Text>, List<Row>) {
@@ -196,9 +218,89 @@ fn link_household(edit album: Album, row: Row) {
   album.put_household(id, Household { name: album.family.household_name(id), parent })
 }
 
+spec fn is_same_photo(a: Photo, b: Photo) -> Bool {
+  a.caption == b.caption and a.taken == b.taken and a.people == b.people
+}
+
+spec fn is_from(listed: Photo, family: Family, rows: [Row]) -> Bool {
+  any row in rows {
+    photo_in(family, row) returns photo and is_same_photo(listed, photo)
+  }
+}
+
+// Each row's photo is listed, with its caption, date and people.
+spec fn has_photos(album: Album, rows: [Row]) -> Bool {
+  every row in rows {
+    photo_in(album.family, row) returns photo
+      and any _, listed in album.photos { is_same_photo(listed, photo) }
+  }
+}
+
 // A photo that was listed before this sheet, with the same people and date, isn't added again.
-fn add_photo(edit album: Album, row: Row, before: Album) {
-  claim every id, listed in old album.photos { album.photos.get(id) == listed }
+fn add_photos(edit album: Album, rows: [Row], before: Album) {
+  proved require identical(album, before)
+  claim identical(album.family, before.family) and identical(album.reel, before.reel)
+  claim every id, listed in before.photos { album.photos.get(id) == listed }
+  claim succeeds == every row in rows { is_sound_photo(before.family, row) }
+  claim if succeeds { has_photos(album, rows) }
+  claim every id, listed in album.photos {
+    before.photos.has(id) or is_from(listed, before.family, rows)
+  }
+
+  claim if has_photos(before, rows) { succeeds and identical(album, before) }
+
+  for index, row in rows {
+    invariant identical(album.family, before.family) and identical(album.reel, before.reel)
+    invariant every id, listed in before.photos { identical(album.photos.get(id), some(listed)) }
+    invariant every id, listed in album.photos {
+      before.photos.has(id) or is_from(listed, before.family, rows)
+    }
+
+    invariant has_photos(album, rows[..index])
+    invariant if has_photos(before, rows) { identical(album, before) }
+
+    photo = photo_in(album.family, row)
+    is_listed = before.photos.any(
+      (_, other) => other.caption == photo.caption
+        and other.taken == photo.taken
+        and other.people == photo.people
+    )
+    if is_listed { continue }
+    id = unused_id(album.photos)
+    spec earlier = album
+    spec added = photo
+    album.put_photo(id, photo)
+    prove every other, listed in earlier.photos { identical(album.photos.get(other), some(listed)) }
+    prove is_same_photo(album.photos[id], added)
+  }
+}
+
+// It has a caption, any date can be read, and each name means just one relative.
+spec fn is_sound_photo(family: Family, row: Row) -> Bool {
+  not row.cell("caption").is_empty()
+    and (row.cell("date").is_empty() or Taken.read(row.cell("date")) is not none)
+    and every name in naming.names_in(family, row.cell("people")) {
+      naming.people_called(family, name).size == 1
+    }
+}
+
+fn photo_in(family: Family, row: Row) -> Photo {
+  claim succeeds == is_sound_photo(family, row)
+  claim if succeeds {
+    result.caption == row.cell("caption") and result.taken == Taken.read(row.cell("date"))
+  }
+
+  claim if succeeds {
+    every person in result.people { family.people.has(person) }
+  }
+
+  claim if succeeds {
+    every person: PersonId {
+      result.people.has(person) == any name in naming.names_in(family, row.cell("people")) {
+        naming.people_called(family, name) == [person]
+      }
+    }
+  }
 
   if row.cell("caption").is_empty() { fail row.problem("a photo needs a caption.") }
   var photo = Photo { caption: row.cell("caption"), taken: Taken.read(row.cell("date")) }
@@ -206,19 +308,23 @@ fn add_photo(edit album: Album, row: Row, before: Album) {
     fail row.problem("write the date as 1962, 1962-07 or 1962-07-04.")
   }
 
-  for name in naming.names_in(album.family, row.cell("people")) {
-    photo.people.add(person_named(album.family, name, row))
+  names = naming.names_in(family, row.cell("people"))
+  for index, name in names {
+    invariant every person: PersonId {
+      photo.people.has(person)
+        == any done in names[..index] { naming.people_called(family, done) == [person] }
+    }
+
+    photo.people.add(person_named(family, name, row))
   }
 
-  is_listed = before.photos.any(
-    (_, other) => other.caption == photo.caption
-      and other.taken == photo.taken
-      and other.people == photo.people
-  )
-  if not is_listed { album.put_photo(unused_id(album.photos), photo) }
+  photo
 }
 
 fn person_named(family: Family, name: Str, row: Row) -> PersonId {
+  claim succeeds == (naming.people_called(family, name).size == 1)
+  claim if succeeds { naming.people_called(family, name) == [result] }
+
   match naming.people_called(family, name) {
     [id] => id
     [] => fail row.problem("nobody in the family is called {name}.")

@@ -23,7 +23,17 @@ fn fit_of(family: Family, person: Person, key: Str) -> Fit? {
   if unicode.name_key(person.first_name()) == key { :first_name } else { none }
 }
 
-pub fn is_same_name(a: Str, b: Str) -> Bool { unicode.name_key(a) == unicode.name_key(b) }
+// A name's key, for proofs. It's none only if making the key would run out of memory.
+pub spec fn key_of(name: Str) -> Text? {
+  opaque
+  if unicode.name_key(name) returns _ { some(unicode.name_key(name)) } else { none }
+}
+
+pub fn is_same_name(a: Str, b: Str) -> Bool {
+  claim result == (key_of(a) == key_of(b))
+
+  unicode.name_key(a) == unicode.name_key(b)
+}
 
 pub fn people_called(family: Family, name: Str) -> List<PersonId> {
   claim every id in result { family.people.has(id) }

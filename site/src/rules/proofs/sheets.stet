@@ -69,6 +69,7 @@ spec fn are_matched(
   rows: [Person],
   remaining: [Person],
 ) -> Bool {
+  opaque
   is_subset = every id, person in unmatched { people.get(id) == person }
   taken_are_listed = every id, person in people {
     unmatched.has(id) or any row in rows { is_same_person(person, row) }

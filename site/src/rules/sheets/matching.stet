@@ -41,6 +41,8 @@ fn add_relatives(edit album: Album, rows: [Person]) {
   var unmatched = copy album.family.people
   remaining = take_exact_matches(edit unmatched, rows)
   spec spare = unmatched
+  prove every row in remaining { rows.has(row) }
+  prove every id, person in spare { before.get(id) == person }
   spec is_repeat = every row in rows { accounts_for(before, rows, row) }
   prove if is_repeat {
     every row in remaining {
@@ -74,14 +76,21 @@ fn add_relatives(edit album: Album, rows: [Person]) {
     spec earlier = album.family.people
     spec was_unmatched = unmatched
     if take_match(edit unmatched, row, :one_missing) is some(id) {
+      prove spare.has(id) and before.has(id)
       known = album.family.people[id]
       if row.born is not none { album.put_person(id, Person { ..known, born: row.born }) }
+      prove every other, person in album.family.people { before.has(other) or rows.has(person) }
       prove is_settled(album.family.people, unmatched, spare, row)
     } else {
       id = unused_id(album.family.people)
       album.put_person(id, row)
       prove album.family.people.get(id) == row and not unmatched.has(id)
       prove rows.has(row)
+      prove every other, person in album.family.people {
+        other == id or earlier.get(other) == person
+      }
+
+      prove every other, person in album.family.people { before.has(other) or rows.has(person) }
       prove is_settled(album.family.people, unmatched, spare, row)
     }
 

@@ -1,6 +1,6 @@
 import csv
 import test_tabs { css, open_tab, wait }
-import ./pages { captions, lengths, open_small, text_of }
+import ./pages { captions, lengths, open_album, open_small, text_of, with_lead_in }
 
 with test_tabs
 
@@ -68,6 +68,16 @@ test "the cut list gives each slide's start and end" {
     "2,4.000,6.000,2,Photo 1,1951,Ann Lee; Bob Lee; Cy Lee; Di Lee,",
     "3,6.000,12.000,6,Photo 2,1952,Ann Lee; Bob Lee,",
   ]
+}
+
+test "the cut list follows a lead-in, a tempo that isn't whole, and a cut that has been moved" {
+  tab = open_album(with_lead_in())
+  tab.press_in("Cut after Photo 1", "right")
+  tab.click("File")
+  tab.click("Download the cut list")
+  rows = csv.rows(tab.downloads()[0].body.utf8_lossy(), ',')
+  expect rows[1..].map(cells => cells[1..4].join(","))
+    == ["0.000,3.907,4", "3.907,5.853,3", "5.853,9.501,5"]
 }
 
 test "a show is made from nothing but two spreadsheets" {

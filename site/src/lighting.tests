@@ -1,5 +1,5 @@
 import test_tabs { BrowserTab, css, role, wait }
-import ./pages { column, open_small, text_of }
+import ./pages { column, open_album, open_small, text_of, with_lead_in }
 
 with test_tabs
 
@@ -29,6 +29,20 @@ test "a crowded picture lights a window only part of the way" {
   tab = open_small()
   light = css(`[aria-label^="Cy Lee"] .light`)
   for (beat, height) in [("3", "0"), ("4", "0.25"), ("12", "0.5")] {
+    tab.type("Playhead", beat)
+    expect tab.attribute(light, "style") == "scale: 1 {height};"
+  }
+}
+
+test "a lead-in counts toward the light of those on the first slide" {
+  var album = with_lead_in()
+  album.good_look = 5_000_000
+  tab = open_album(album)
+  light = css(`[aria-label^="Ann Lee"] .light`)
+
+  // That's 1.3125 seconds and one beat, then three more beats, and then a quarter of the next.
+  // A style keeps six digits.
+  for (beat, height) in [("0", "0.39223"), ("3", "0.781419"), ("4", "0.813852")] {
     tab.type("Playhead", beat)
     expect tab.attribute(light, "style") == "scale: 1 {height};"
   }

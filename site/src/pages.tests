@@ -4,6 +4,7 @@ import test_tabs { BrowserTab, css, open_tab }
 import ./rules/album { Album }
 import ./rules/family { Household, Person }
 import ./rules/helpers { album_of }
+import ./rules/music { Music }
 
 // Twelve beats of a second each. The Leeds and York households descend from the Elders.
 //
@@ -17,6 +18,17 @@ pub fn small_album() -> Album {
   made.put_household(2, Household { name: "York", parent: 0 })
   for id, name in ["Ann", "Bob", "Cy", "Di", "Eve", "Flo"] {
     made.put_person(id, Person { name: "{name} Lee", household: id / 2 })
+  }
+
+  made
+}
+
+// The same slides, to a recording at 92.5 beats a minute whose first beat comes after 1.3125
+// seconds. The cuts are at 3.907096 and 5.204394 seconds, and it ends at 9.5007.
+pub fn with_lead_in() -> Album {
+  var made = small_album()
+  made.set_music(Music { length: 9_500_700, beat_length: 648_649, first_beat: 1_312_500 }) catch _ {
+    panic("it has as many beats as before")
   }
 
   made

@@ -1,5 +1,5 @@
 import test_tabs { css, open_tab, wait }
-import ./pages { captions, lengths, open_small, text_of }
+import ./pages { captions, lengths, open_album, open_small, text_of, with_lead_in }
 
 with test_tabs
 
@@ -24,6 +24,24 @@ test "the slide changes on the beat, and the show stops when the music does" {
   tab.click("Pause")
   wait(5s)
   expect text_of(tab, ".clock") == "0:01 / 0:12"
+}
+
+test "after a lead-in the slides still change on the beat, and the last plays out the tail" {
+  tab = open_album(with_lead_in())
+  tab.click("Play")
+  for (pause, facts) in [
+    (3800ms, "Slide 1 of 3 · 3.9 s"),
+    (200ms, "Slide 2 of 3 · 1.2 s"),
+    (1100ms, "Slide 2 of 3 · 1.2 s"),
+    (200ms, "Slide 3 of 3 · 4.2 s"),
+    (4100ms, "Slide 3 of 3 · 4.2 s"),
+  ] {
+    wait(pause)
+    expect text_of(tab, ".facts span") == facts and tab.is_visible("Pause")
+  }
+
+  wait(200ms)
+  expect tab.is_visible("Play")
 }
 
 test "the playhead goes to a beat or a card, and plays on from there" {

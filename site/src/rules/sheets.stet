@@ -104,7 +104,9 @@ fn is_of_photos(headings: [Text]) -> Bool {
   headings.has("caption") and headings.has("people") and not is_of_relatives(headings)
 }
 
-fn read_rows(text: Str) -> (List<Text>, List<Row>) {
+fn read_rows(pasted: Str) -> (List<Text>, List<Row>) {
+  // Text that's copied out of a file may still start with its byte-order mark.
+  text = pasted.trim_prefix("\u{feff}")
   first_line = text.cut('\n').0
   separator: csv.Separator = if first_line.has('\t') {
     '\t'

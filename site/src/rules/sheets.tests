@@ -312,3 +312,67 @@ test "a sheet counts each relative once, and a second time changes nothing" (
   add_sheet(edit album, sheet)
   expect album == once
 }
+
+// The proofs begin once a sheet has been split into cells, so this is about the splitting.
+table Captioned | spelling: Str {
+  plain         | "Picnic"
+  separators    | "Tea, cake; a\tnap"
+  quoted        | `The "big" barn`
+  two_lines     | "Front\nand back"
+  accented      | "Zoë at Noël"
+}
+
+table Dated | spelling: Str {
+  undated   | ""
+  year      | "1962"
+  day       | "1962-07-04"
+}
+
+table Separated | mark: Str {
+  commas        | ","
+  semicolons    | ";"
+  tabs          | "\t"
+}
+
+data Pictured { caption: Captioned, date: Dated, has_ann: Bool, has_bob: Bool }
+data Style { separated: Separated, first_column: u8, is_from_windows: Bool, quotes_all: Bool }
+
+// As a spreadsheet would save them. On Windows, a file starts with a byte-order mark.
+fn saved_in(style: Style, rows: [List<Text>]) -> Text {
+  lines = rows.map(cells => {
+    first = Int(style.first_column) % cells.size
+    (cells[first..] + cells[..first])
+      .map(cell => {
+        needs_quotes = [style.separated.mark, `"`, "\n"].any(mark => cell.contains(mark))
+        if style.quotes_all or needs_quotes { "\"{cell.replace(`"`, `""`)}\"" } else { cell }
+      })
+      .join(style.separated.mark)
+  })
+
+  if style.is_from_windows { "\u{feff}{lines.join("\r\n")}\r\n" } else { lines.join("\n") }
+}
+
+test "a sheet's photos are the same however a spreadsheet has saved it" (
+  photos: List<Pictured>,
+  style: Style,
+) {
+  var rows: List<List<Text>> = [["Caption", "Date", "People"]]
+  var expected = List<Photo>()
+  for it in photos {
+    named = [(it.has_ann, 2, "Ann Lee (York)"), (it.has_bob, 3, "Bob")].filter(person => person.0)
+    rows.push([it.caption.spelling, it.date.spelling, named.map(person => person.2).join("; ")])
+    expected.push(Photo {
+      caption: it.caption.spelling,
+      taken: Taken.read(it.date.spelling),
+      people: Set.of(named.map(person => person.1)),
+    })
+  }
+
+  var album = with_relatives()
+  add_sheet(edit album, saved_in(style, rows))
+  expect album.photos.values() == expected
+}
+
+test "a byte-order mark before a quoted heading is ignored" {
+  expect refusal_of("\u{feff}\"Caption\"\t\"Date\"\t\"People\"\r\n") == "It was accepted."
+}

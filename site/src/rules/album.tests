@@ -59,6 +59,25 @@ test "a saved album reads back, unless its slides no longer fill its music" {
   expect json.try_decode<Album>(text.replace(`"length":8000000`, `"length":9000000`)) is none
 }
 
+// The proofs take these rules for granted in every album, including one that comes from a file.
+test "a saved album is refused if it breaks any of an album's rules" {
+  text = json.encode(album_of(2, [[0], [1]], [3, 5]))
+  for (sound, damaged) in [
+    (`"beats":3},{"photo":1,"beats":5`, `"beats":0},{"photo":1,"beats":8`),
+    (`{"photo":0,"beats":3},{"photo":1,"beats":5}`, ""),
+    (`"photo":1`, `"photo":0`),
+    (`"photo":1`, `"photo":7`),
+    (`"people":[1]`, `"people":[7]`),
+    (`"Person 1","household":0`, `"Person 1","household":7`),
+    (`"first_beat":0`, `"first_beat":1`),
+    (`"beat_length":1000000`, `"beat_length":0`),
+    (`"good_look":1000000`, `"good_look":-1`),
+  ] {
+    expect text.contains(sound)
+    expect json.try_decode<Album>(text.replace(sound, damaged)) is none
+  }
+}
+
 type Dates = List<Birth> where it.size <= 8
 
 test "sorting leaves photos of one date in the order that they were given" (dates: Dates) {

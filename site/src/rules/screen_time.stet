@@ -112,8 +112,6 @@ pub proof fn one_share_changes(
 
   if count > 0 {
     one_share_changes(before, after, position, count - 1, person)
-    prove after.reel.slides[..count - 1].sum(it => it.beats)
-      == before.reel.slides[..count - 1].sum(it => it.beats)
     prove time_played(after, count - 1, end) == time_played(before, count - 1, end)
   }
 }

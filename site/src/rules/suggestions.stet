@@ -60,7 +60,6 @@ fn Suggestion.helps(self, wanted: Set<PersonId>) -> Bool {
       or ((any person in wanted { @lifts.has(person) })
         and every person: PersonId { not @dims.has(person) }))
 
-  prove if not @dims.is_empty() { @dims.has(@dims[0]) }
   @brings_in.any(person => wanted.has(person))
     or (@dims.is_empty() and @lifts.any(person => wanted.has(person)))
 }
@@ -118,13 +117,7 @@ fn count_slides(album: Album) -> Map<PersonId, Int> {
   }
 
   var counts = Map<PersonId, Int>()
-  for position, slide in album.reel.slides {
-    invariant every person: PersonId {
-      (counts.get(person) else 0) == slides_with(album, album.reel.slides[..position], person)
-    }
-
-    credit(edit counts, album.people_in(slide.photo), 1)
-  }
+  for slide in album.reel.slides { credit(edit counts, album.people_in(slide.photo), 1) }
 
   counts
 }

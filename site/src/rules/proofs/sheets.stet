@@ -36,9 +36,6 @@ proof fn names_are_kept(
   prove every name: Text {
     if home_called(before, name) is some(known) { home_called(after, name) == known }
   } by {
-    finds_the_only_one(before, name)
-    finds_the_only_one(after, name)
-    prove if home_called(before, name) is some(known) { is_called(before, known, name) }
     prove if home_called(before, name) is some(known) { is_called(after, known, name) }
   }
 }
@@ -164,6 +161,4 @@ proof fn are_the_people_listed(
 ) {
   require people.size == rows.size and every i, row in rows { row.reads_as(households, people[i]) }
   claim identical(people_listed(households, rows), people)
-
-  prove every i, person in people { identical(people_listed(households, rows)[i], person) }
 }

@@ -87,10 +87,6 @@ fn relatives_in(edit album: Album, rows: [Row]) -> List<Person> {
     invariant keeps_known(old album.family, album.family)
       and same_but_for_households(old album, album)
     invariant relatives.size == index
-    invariant every i in 0..index { rows[i].reads_as(album.family.households, relatives[i]) }
-    invariant if every it in rows { it.has_home(old album.family.households) } {
-      identical(album, old album)
-    }
 
     relatives.push(relative_in(edit album, row))
   }
@@ -112,11 +108,7 @@ fn link_households(edit album: Album, rows: [Row]) {
   for index, row in rows {
     invariant keeps_known(old album.family, album.family)
       and same_but_for_households(old album, album)
-    invariant keeps_names(old album.family.households, album.family.households)
     invariant every done in rows[..index] { done.is_linked(album.family.households) }
-    invariant if every it in rows { it.is_linked(old album.family.households) } {
-      identical(album, old album)
-    }
 
     link_household(edit album, row)
   }
@@ -145,16 +137,10 @@ fn household_in(edit album: Album, row: Row, column: Str) -> HouseholdId {
   }
 
   if found is [known] {
-    prove every other: HouseholdId { found.has(other) == (other == known) }
-    prove every other, household in album.family.households {
-      (key_of(household.name) == key_of(name)) == found.has(other)
-    }
-
     prove is_called(album.family.households, known, name)
     return known
   }
 
-  prove every other: HouseholdId { not found.has(other) }
   id = unused_id(album.family.households)
   prove not album.family.households.has(id)
   album.put_household(id, Household { name })

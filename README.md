@@ -32,22 +32,49 @@ One bad row refuses a whole sheet. Capitals don't matter in names.
 
 ## The rules, and what's proved
 
-These are proved for every album that the page can make. A saved album is checked as it's read, and a damaged one is refused.
+These are proved for every album that the page can make.
+
+**The slides**
 
 - **Every cut falls on a beat, and the slides fill the music exactly.** Each slide lasts at least a beat, the first starts with the music and the last ends with it.
-- **A suggested swap never removes a pinned photo or anyone's only appearance,** and moves no cut. That's checked again as a swap is made, and holds for a whole run of them.
-- **People who are in none of the photos are told apart** from those who are in a photo that has no slide, and from those in the show.
-- **Crowded pictures count for less.** A person's time is the sum of their equal shares of the slides that they're on.
 - No photo is shown twice, no slide shows a deleted photo, and no photo lists someone who has left the family.
-- A refused sheet changes nothing. No sheet takes anyone out of a photo or a household, or changes a relative's name, a parent or a year of birth that was already given.
+- Moving a slide or sorting by date keeps every slide and its length, and a sort leaves them in order of date, with the undated last.
+- Taking out or deleting a photo keeps every other slide, in order. Only a neighbor's length changes.
+
+**Screen time**
+
+- **Crowded pictures count for less.** A person's time is the sum of their equal shares of the slides that they're on. Part of the way through a slide, it's their share of the beats so far, and it never goes down as the playhead moves on.
+- Someone in the show is "seen" if that time reaches a good look, and otherwise "only glimpsed".
+- **People who are in none of the photos are told apart** from those who are in a photo that has no slide, and from those in the show.
+
+**Swaps**
+
+- **A suggested swap never removes a pinned photo or anyone's only appearance,** and moves no cut. That holds for a whole run of them, and a swap that has gone stale is refused. Any code that replaces a slide's photo has to prove the same.
+- Every way of editing an album keeps its pinned slides and everyone's place, apart from a few by hand. Unpinning, editing or deleting a photo can cost a pin. Taking out, editing or deleting a photo, or removing a relative or a household, can cost a place. Undo and opening a show replace the whole album, so they aren't covered.
+- Every unused photo that could safely help is suggested, and no other. To help is to bring someone in, or to give them a good look without costing anyone theirs. A suggestion names just the people who gain and lose, and the households that would be new. Those with the most new households come first.
+- "Swap until none would help" comes to an end, and then none would. "Add slides for those left out" ends too, with all of them in the show, unless every slide is down to a beat.
+
+**Sheets,** from the point where the text has been split into cells
+
+- A refused sheet changes nothing. No sheet changes the slides, takes anyone out of a photo or a household, or changes a relative's name, a parent or a year of birth that was already given.
+- After a sheet is accepted, each row's relative is in their household, with any year and parent that it gave, or each row's photo is listed, with its date and people. No other relative or photo has been added.
+- Importing a sheet again straight away changes nothing.
+- A sheet of photos is accepted just when each row has a caption, any date can be read, and each name means one relative. Reading the date and finding whom a name means are only tested.
+
+The lookups that these claims rest on, such as who is in a photo, whether it's pinned and whether it has a slide, have claims of their own. The compiler also checks that a slide is only taken out by the code that says who has lost their place.
+
+These are checked as the page runs:
+
+- A saved album is checked against the first two rules above as it's read, and a damaged one is refused.
+- A spelling that a refusal suggests is looked up before it's offered.
 
 These are only tested:
 
-- That the suggestions are any good. On generated albums, they're compared with trying every swap: each photo that could help is offered, and each says truly who gains and loses. Their order, and that "Swap until none would help" comes to an end, aren't proved either.
-- The small lookups that the claims share with the code: who is in a photo, whether it's pinned and whether it has a slide.
-- Everything that's drawn: the lists, the table, the lights, the timeline and the cut list are read back and compared with answers worked out by hand. One test has 400 relatives and 500 photos.
-- The rest of what a sheet does. On generated families and sheets: which rows are refused for their households, which are someone already listed, and that a second import changes nothing.
-- That anyone who differs from every other relative in name, household name or a known year of birth can be named in a photo sheet. A refusal's suggested spelling is checked each time, by looking it up before it's offered.
+- Which of the helpful slides a photo is offered for, and the order of suggestions that have as many new households. Likewise which photos "Add slides" chooses, where a new slide goes, that "Even out" is even, and that a sort keeps photos of one date in order.
+- Everything that's drawn or downloaded, and that the page gives the rules the right album, people and playhead. The lists, the table, the lights, the timeline and the cut list are read back and compared with answers worked out by hand. The cut list's times are also read back at generated tempos and lead-ins. One test has 400 relatives and 500 photos.
+- Splitting a sheet into cells, with generated separators, quotes and orders of columns.
+- That a sound sheet of relatives is accepted, and which relative a row is taken to be. Both are compared with plain models, on generated families and sheets. That it adds no stray household is checked by hand-written cases.
+- That anyone who differs from every other relative in name, household name or a known year of birth can be named in a photo sheet.
 - Dragging, forms, Undo, two tabs at once, saving and the chart's layout.
 - Finding a recording's beat, which has been tried only on synthetic drumming.
 
@@ -60,11 +87,11 @@ The tests run the code that plays sound, but nothing has checked what it sounds 
 - Swaps that bring in a household with nobody on screen come first. A swapped-in photo takes its slide's place, so it may be out of date order until you sort.
 - The chart counts up to the end of the beat that's playing.
 - A recording has one steady tempo, from 40 to 240 beats a minute, and lasts an hour at most. Any time before its first beat goes to the first slide, and any after its last whole beat to the last.
-- A show with no photos is one title card. A pinned photo can't be taken out until it's unpinned. Taking out any other by hand is allowed, and the page says who has lost their place.
+- A show with no photos is one title card. A pinned photo can't be taken out until it's unpinned, though it can be deleted. Taking out any other by hand is allowed, and the page says who has lost their place.
 - A saved file names its pictures and recording, but doesn't hold them. On another computer, choose the same files again and they go back to their places. The browser keeps its copies, with pictures shrunk to 1920 pixels, until **File → Delete unused pictures and music**.
 
 ## The code
 
-In site/src, `rules/` has the album and all that's proved, with no page in it. `state/` has the vars, `views/` what's drawn, `sound/` the music and `example/` the made-up family. The page tests are at the top.
+In site/src, `rules/` has the album and all that's proved, with no page in it, and the longer lemmas are in `rules/proofs/`. `state/` has the vars, `views/` what's drawn, `sound/` the music and `example/` the made-up family. The page tests are at the top.
 
 The page uses Stet's look, data_table, sortable, zoomable, the panes' divider (for the cuts), undo, uploads, icons, dialog, toasts, tabs, menus, tooltips, shortcuts and combobox. It leaves out tree_view, which draws rows that scroll, where the chart has to show the whole family at once, and the panes themselves, since the timeline's widths are beats and not pixels.

@@ -54,7 +54,7 @@ These are proved for every album that the page can make.
 - Every unused photo that could safely help is suggested, and no other. To help is to bring someone in, or to give them a good look without costing anyone theirs. A suggestion names just the people who gain and lose, and the households that would be new. Those with the most new households come first.
 - "Swap until none would help" comes to an end, and then none would. "Add slides for those left out" ends too, with all of them in the show, unless every slide is down to a beat.
 
-**Sheets,** from the point where the text has been split into cells
+**Sheets,** from the point where the text has been split into cells and its headings have been recognized
 
 - A refused sheet changes nothing. No sheet changes the slides, takes anyone out of a photo or a household, or changes a relative's name, a parent or a year of birth that was already given.
 - After a sheet is accepted, each row's relative is in their household, with any year and parent that it gave, or each row's photo is listed, with its date and people. No other relative or photo has been added.
@@ -72,7 +72,7 @@ These are only tested:
 
 - Which of the helpful slides a photo is offered for, and the order of suggestions that have as many new households. Likewise which photos "Add slides" chooses, where a new slide goes, that "Even out" is even, and that a sort keeps photos of one date in order.
 - Everything that's drawn or downloaded, and that the page gives the rules the right album, people and playhead. The lists, the table, the lights, the timeline and the cut list are read back and compared with answers worked out by hand. The cut list's times are also read back at generated tempos and lead-ins. One test has 400 relatives and 500 photos.
-- Splitting a sheet into cells, with generated separators, quotes and orders of columns.
+- Splitting a sheet into cells and finding its columns, with generated separators, quotes and orders of columns.
 - That a sound sheet of relatives is accepted, and which relative a row is taken to be. Both are compared with plain models, on generated families and sheets. That it adds no stray household is checked by hand-written cases.
 - That anyone who differs from every other relative in name, household name or a known year of birth can be named in a photo sheet.
 - Dragging, forms, Undo, two tabs at once, saving and the chart's layout.

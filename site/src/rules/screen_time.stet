@@ -11,7 +11,11 @@ pub table Standing | label: Str {
   unphotographed   | "In no photo"
 }
 
-pub fn share(time: Int, crowd: Size) -> Int { time / max(crowd, 1) }
+pub fn share(time: Int, crowd: Size) -> Int {
+  claim if time >= 0 and crowd >= 1 { 0 <= time - result * crowd < crowd }
+
+  time / max(crowd, 1)
+}
 
 // A crowded picture never counts for more, and nobody is given time that the slide doesn't have.
 pub proof fn crowds_count_for_less(time: Size, few: Size, many: Size) {

@@ -63,6 +63,10 @@ pub spec fn Swap.would_help(self, album: Album, wanted: Set<PersonId>) -> Bool {
 
 // Whether the person is on no slide but this photo's.
 pub fn depends_on(album: Album, person: PersonId, photo: PhotoId?) -> Bool {
+  claim result == every slide in album.reel.slides {
+    if album.people_in(slide.photo).has(person) { slide.photo == photo }
+  }
+
   not album.reel.slides.any(
     slide => slide.photo != photo and album.people_in(slide.photo).has(person)
   )

@@ -97,6 +97,12 @@ fn Survey.new(album: Album) -> Survey {
 
     prove time == time_played(album, position, album.reel.beats)
     opening = Opening { photo: slide.photo, time, people, dependents }
+    prove album.reel.position_of(opening.photo) == position
+    prove every person: PersonId {
+      opening.dependents.has(person)
+        == (opening.people.has(person) and depends_on(album, person, opening.photo))
+    }
+
     prove opening.is_of(album)
     openings.push(opening)
   }

@@ -105,3 +105,12 @@ test "a show is made from nothing but two spreadsheets" {
   expect captions(tab) == ["Picnic"] and lengths(tab) == [96]
   expect text_of(tab, ".roll li") == "York: Cy"
 }
+
+test "an import names the columns that it didn't read" {
+  tab = open_small()
+  tab.click("Photos")
+  tab.click("Import photos")
+  tab.paste("Cells", "Caption,People,People 2,Date taken,Notes\nPicnic,Ann,Flo,1962,")
+  tab.click("Import")
+  expect tab.is_visible("Added 1 photo. Nothing under “people 2” and “date taken” was read.")
+}

@@ -376,3 +376,10 @@ test "a sheet's photos are the same however a spreadsheet has saved it" (
 test "a byte-order mark before a quoted heading is ignored" {
   expect refusal_of("\u{feff}\"Caption\"\t\"Date\"\t\"People\"\r\n") == "It was accepted."
 }
+
+test "a cell under a blank or a repeated heading isn't dropped" {
+  expect refusal_of("Caption,People,,\nPicnic,Bob,Ann Lee (York),")
+    == "Row 2: there are more cells than headings."
+  expect refusal_of("Caption,People,People\nPicnic,Bob,Ann Lee (York)")
+    == "Row 2: it has two cells under the heading “people”. Put them in one column."
+}

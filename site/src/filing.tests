@@ -1,6 +1,6 @@
 import csv
 import test_tabs { css, open_tab, wait }
-import ./pages { captions, lengths, open_album, open_small, text_of, with_lead_in }
+import ./pages { captions, column, lengths, open_album, open_small, text_of, with_lead_in }
 
 with test_tabs
 
@@ -113,4 +113,41 @@ test "an import names the columns that it didn't read" {
   tab.paste("Cells", "Caption,People,People 2,Date taken,Notes\nPicnic,Ann,Flo,1962,")
   tab.click("Import")
   expect tab.is_visible("Added 1 photo. Nothing under “people 2” and “date taken” was read.")
+}
+
+table Heading | spelling: Str {
+  blank       | ""
+  repeated    | "people"
+  unknown     | "guests"
+}
+
+data ExtraColumn { heading: Heading, is_filled: Bool }
+type ExtraColumns = List<ExtraColumn> where it.size <= 3
+
+test "whoever a row names is in its photo, or else the page says why not" (extras: ExtraColumns) {
+  set_time_limit(2m)
+  names: List<Text> = ["Bob", "Cy", "Di"]
+  var headings = "Caption,People", cells = "Picnic,Ann"
+  var written: List<(Text, Text)> = [("Ann", "people")]
+  for index, extra in extras {
+    headings.add(",{extra.heading.spelling}")
+    cells.add(if extra.is_filled { ",{names[index]}" } else { "," })
+    if extra.is_filled { written.push((names[index], extra.heading.spelling)) }
+  }
+
+  tab = open_small()
+  tab.click("Photos")
+  tab.click("Import photos")
+  tab.paste("Cells", "{headings}\n{cells}")
+  tab.click("Import")
+
+  used = Set.of(written.map(((_, heading)) => heading))
+  if used.has("") or used.size < written.size {
+    expect text_of(tab, "form .alert").starts_with("Row 2: ")
+    return
+  }
+
+  for (name, heading) in written {
+    expect column(tab, 3)[5].contains(name) != tab.has_text(css(".toast"), "“{heading}”")
+  }
 }

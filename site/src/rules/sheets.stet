@@ -11,6 +11,9 @@ part sheets/matching
 part sheets/photos
 part proofs/sheets
 
+const relative_columns: List<Text> = ["name", "household", "descends from", "born"]
+const photo_columns: List<Text> = ["caption", "date", "people"]
+
 pub data SheetProblem { message: Text }
 
 // `number` is the one that a spreadsheet shows beside the row.
@@ -98,6 +101,13 @@ pub fn add_sheet(edit album: Album, text: Str) {
   album = changed
 }
 
+// The headings that have something under them which `add_sheet` has no use for.
+pub fn unread_columns(text: Str) -> List<Text> {
+  (headings, rows) = read_rows(text)
+  known = if is_of_relatives(headings) { relative_columns } else { photo_columns }
+  Set.of(rows.flat_map(row => row.cells.keys())).keys().filter(heading => not known.has(heading))
+}
+
 fn is_of_relatives(headings: [Text]) -> Bool { headings.has("name") and headings.has("household") }
 
 fn is_of_photos(headings: [Text]) -> Bool {
@@ -125,7 +135,14 @@ fn read_rows(pasted: Str) -> (List<Text>, List<Row>) {
     var row = Row { number: index + 1, cells: Map() }
     for column, cell in line {
       if cell.is_blank() { continue }
-      heading = headings.get(column) else fail row.problem("there are more cells than headings.")
+
+      // A spreadsheet pads its headings with blanks, to the width of its longest row.
+      heading = headings.get(column) else ""
+      if heading.is_empty() { fail row.problem("there are more cells than headings.") }
+      if row.cells.has(heading) {
+        fail row.problem("it has two cells under the heading “{heading}”. Put them in one column.")
+      }
+
       row.cells[heading] = unicode.trim(cell)
     }
 

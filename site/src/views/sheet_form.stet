@@ -8,6 +8,7 @@ import ../rules/sheets
 import ../state/dialogs
 import ../state/project
 import ./form { Form }
+import ./wording
 
 // The sheet's own headings say which it is. This only chooses the advice.
 pub table Sheet | title: Str         | advice: Str {
@@ -35,12 +36,15 @@ pub view SheetForm(sheet: Sheet) {
   fn add() {
     before = copy project.settled
     typed = copy @text
-    project.change(album => sheets.add_sheet(edit album, typed)) catch refusal {
+    unread = {
+      project.change(album => sheets.add_sheet(edit album, typed))
+      sheets.unread_columns(typed)
+    } catch refusal {
       @problem = refusal.message
       return
     }
 
-    toasts.show(report(before, project.settled))
+    toasts.show(report(before, project.settled, unread))
     dialogs.close()
   }
 
@@ -65,7 +69,7 @@ pub view SheetForm(sheet: Sheet) {
   </Form>
 }
 
-fn report(before: Album, after: Album) -> Text {
+fn report(before: Album, after: Album, unread: [Text]) -> Text {
   people = after.family.people.size - before.family.people.size
   photos = after.photos.size - before.photos.size
   years = before.family.people.count((id, person) => after.family.people[id].born != person.born)
@@ -80,5 +84,10 @@ fn report(before: Album, after: Album) -> Text {
     news.push("Filled in {years.with_noun("year", "years")} of birth.")
   }
 
-  if news.is_empty() { "No new relatives or photos were in it." } else { news.join(" ") }
+  if news.is_empty() { news.push("No new relatives or photos were in it.") }
+  if not unread.is_empty() {
+    news.push("Nothing under {wording.listed(unread.map(heading => "“{heading}”"))} was read.")
+  }
+
+  news.join(" ")
 }

@@ -383,3 +383,17 @@ test "a cell under a blank or a repeated heading isn't dropped" {
   expect refusal_of("Caption,People,People\nPicnic,Bob,Ann Lee (York)")
     == "Row 2: it has two cells under the heading “people”. Put them in one column."
 }
+
+test "pasted cells may have quotes of their own, which a spreadsheet doesn't escape" {
+  var album = with_relatives()
+  add_sheet(edit album, "Name\tHousehold\nRobert \"Bud\" Lee\tYork")
+  captions: List<Text> = [`The "big" barn`, `A 12" trout`, `"Home" at last`]
+  rows = captions.map(caption => "\n{caption}\tRobert \"Bud\" Lee")
+  add_sheet(edit album, "Caption\tPeople{rows.join("")}")
+  expect album.photos.values() == captions.map(caption => Photo { caption, people: Set.of([4]) })
+}
+
+test "a stray quote doesn't run two pasted rows together" {
+  expect refusal_of("Caption\tPeople\n\"Home\tBob\nA 12\" trout\tBob")
+    .starts_with("That isn't a spreadsheet's text")
+}

@@ -124,7 +124,10 @@ fn read_rows(pasted: Str) -> (List<Text>, List<Row>) {
     csv.guess_separator(first_line)
   }
 
-  lines = csv.reader_with_blank_lines(csv.repair(text, separator), separator).read_all() catch e {
+  // Copied cells have tabs between them, and their quotes aren't escaped as a saved file's are.
+  leniency = csv.Leniency { quotes: if separator == '\t' { :allow_stray } else { :strict } }
+  repaired = csv.repair(text, separator, leniency)
+  lines = csv.reader_with_blank_lines(repaired, separator).read_all() catch e {
     fail SheetProblem { message: "That isn't a spreadsheet's text: {e}" }
   }
 

@@ -80,6 +80,13 @@ test "the cut list follows a lead-in, a tempo that isn't whole, and a cut that h
     == ["0.000,3.907,4", "3.907,5.853,3", "5.853,9.501,5"]
 }
 
+test "the cut list starts with the mark that tells a spreadsheet how to read its accents" {
+  tab = open_small()
+  tab.click("File")
+  tab.click("Download the cut list")
+  expect tab.downloads()[0].body.starts_with("\u{feff}Slide,")
+}
+
 test "a show is made from nothing but two spreadsheets" {
   tab = open_tab("/")
   tab.click("start your own")

@@ -51,7 +51,9 @@ fn replace_with(next: Album) {
 }
 
 pub fn save() { download(json.encode(project.settled), "json") }
-pub fn save_cut_list() { download(cut_list(project.settled), "csv") }
+
+// Without the byte-order mark, Excel garbles accented names.
+pub fn save_cut_list() { download("\u{feff}{cut_list(project.settled)}", "csv") }
 
 fn download(text: Str, extension: Str) {
   name = if project.settled.title.is_blank() { "Slideshow" } else { project.settled.title }

@@ -64,6 +64,14 @@ test "adding and deleting photos never changes the length of the show" {
   expect captions(tab) == ["Photo 0", "Photo 2", "Photo 4"] and lengths(tab) == [6, 3, 3]
 }
 
+test "deleting someone's only slide says who has lost their place" {
+  tab = open_small()
+  tab.click("Photos")
+  tab.click("Edit Photo 1")
+  tab.click("Delete photo")
+  expect tab.is_visible("That was the only slide with Cy and Di.")
+}
+
 test "a show with no beat to spare says so" {
   tab = open_album(album_of(0, [[], [], []], [1, 1]))
   tab.click("Photos")

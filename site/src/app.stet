@@ -1,7 +1,7 @@
 import widgets/dialog
 import widgets/toasts
 import widgets/tooltips
-import ./rules/album { Album }
+import ./rules/reel { Reel }
 import ./state/dialogs { Dialog }
 import ./state/project
 import ./state/slides
@@ -18,7 +18,7 @@ import ./views/stage { Stage }
 import ./views/timeline { Timeline }
 
 // No handler can take a slide out without saying who has lost their place.
-claim never uses Album.take_out_of_show except [slides.take_out]
+claim never uses Reel.remove except [slides.take_out]
 
 view Page() {
   <main class="editor dark" on.keydown={keys.press(event)}>

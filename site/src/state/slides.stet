@@ -24,9 +24,12 @@ pub fn put_in(photo: PhotoId) {
 }
 
 // Unlike a suggested swap, this may cost someone their only appearance.
-pub fn take_out(photo: PhotoId) {
+pub fn take_out(photo: PhotoId, deletes_photo: Bool = false) {
   shown = project.album.people_in(photo).keys().filter(person => project.album.shows(person))
-  project.change(album => album.take_out_of_show(photo))
+  project.change(album => {
+    if deletes_photo { album.delete_photo(photo) } else { album.take_out_of_show(photo) }
+  })
+
   lost = shown.filter(person => not project.album.shows(person))
   if lost.is_empty() { return }
   toasts.show(

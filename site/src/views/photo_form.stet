@@ -11,6 +11,7 @@ import ../state/dialogs
 import ../state/media
 import ../state/pictures
 import ../state/project
+import ../state/slides
 import ./form { Form }
 
 pub view PhotoForm(id: PhotoId?) {
@@ -48,7 +49,7 @@ pub view PhotoForm(id: PhotoId?) {
   }
 
   fn delete(listed: PhotoId) {
-    project.change(album => album.delete_photo(listed))
+    slides.take_out(listed, deletes_photo: true)
     dialogs.close()
   }
 

@@ -1,5 +1,6 @@
 import test_tabs { css, open_tab }
 import ./pages { captions, lengths, open_album, open_small, small_album, text_of }
+import ./rules/helpers { album_of }
 
 with test_tabs
 
@@ -71,4 +72,22 @@ test "the best nine suggestions are shown, and the rest on request" {
   expect tab.count(css(".suggestion")) == 9
   tab.click("Show 2 more")
   expect tab.count(css(".suggestion")) == 11
+}
+
+test "a run of swaps says whose portrait it has traded for a place in a crowd" {
+  tab = open_album(album_of(40, [[0], List.filled_by(40, person => person)], [4]))
+  tab.click("Swap until none would help")
+  expect tab.is_visible(
+    "Made 1 swap, and brought in 39 relatives. That leaves only a glimpse of Person 0."
+  )
+}
+
+test "good news about someone who's followed isn't given as news about everyone" {
+  tab = open_small()
+  tab.type("Find a household or a relative", "Ann")
+  tab.press("enter")
+  expect text_of(tab, ".no-swaps") == "Ann Lee gets a good look."
+  tab.type("Find a household or a relative", "Elders")
+  tab.press("enter")
+  expect text_of(tab, ".no-swaps") == "Everyone from Elders who's in a photo gets a good look."
 }

@@ -1,4 +1,4 @@
-import test_tabs { css, open_tab }
+import test_tabs { BrowserTab, css, open_tab }
 import ./pages { captions, lengths, open_album, open_small, small_album, text_of }
 import ./rules/helpers { album_of }
 
@@ -90,4 +90,37 @@ test "good news about someone who's followed isn't given as news about everyone"
   tab.type("Find a household or a relative", "Elders")
   tab.press("enter")
   expect text_of(tab, ".no-swaps") == "Everyone from Elders who's in a photo gets a good look."
+}
+
+type Someone = Int where 0 <= it < 4
+type Shots = List<List<Someone>> where 2 <= it.size <= 5
+
+// What the lists beside the swaps say of a person.
+fn standing_of(tab: BrowserTab, person: Int) -> Text {
+  rolls: List<Text> = ["left_out", "unphotographed", "glimpsed"]
+  rolls.first_where(roll => text_of(tab, ".roll.{roll}").contains("Person {person}")) else "seen"
+}
+
+test "what Swaps says agrees with its lists, whoever is followed" (
+  shots: Shots,
+  followed: Someone?,
+) {
+  set_time_limit(2m)
+  tab = open_album(album_of(4, shots.map(shot => shot.map(person => Int(person))), [2]))
+  if followed is some(person) {
+    tab.type("Find a household or a relative", "Person {person}")
+    tab.press("enter")
+  }
+
+  before = List.filled_by(4, person => standing_of(tab, person))
+  if tab.is_visible("Swap until none would help") { tab.click("Swap until none would help") }
+  after = List.filled_by(4, person => standing_of(tab, person))
+  for person in 0..4 {
+    expect text_of(tab, ".toast").contains("Person {person}")
+      == (before[person] == "seen" and after[person] != "seen")
+  }
+
+  verdict = text_of(tab, ".no-swaps")
+  if verdict.starts_with("Everyone who's in a photo") { expect not after.has("left_out") }
+  if verdict.starts_with("Everyone who's in a photo gets") { expect not after.has("glimpsed") }
 }

@@ -83,7 +83,7 @@ The tests run the code that plays sound, but nothing has checked what it sounds 
 
 ## What was decided where the brief is silent
 
-- A swap may replace someone's only photo with another that they're also in, since they still appear. If that turns a good look at them into a glimpse, the suggestion says so.
+- A swap may replace someone's only photo with another that they're also in, since they still appear. If that turns a good look at them into a glimpse, the suggestion says so, and so does a run of swaps.
 - Four seconds among four people count as one second each. Under a second in all is "only glimpsed", and that limit can be changed under **Screen time**.
 - Swaps that bring in a household with nobody on screen come first. A swapped-in photo takes its slide's place, so it may be out of date order until you sort.
 - The chart counts up to the end of the beat that's playing.

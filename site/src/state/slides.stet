@@ -2,10 +2,12 @@
 import widgets/toasts
 import ../rules/family { PersonId }
 import ../rules/reel { PhotoId }
+import ../rules/screen_time { Census, Standing }
 import ../rules/squeezing
 import ../rules/suggestions
 import ../rules/swaps { Swap }
 import ../views/wording
+import ./audience
 import ./player
 import ./project
 
@@ -49,10 +51,10 @@ pub fn make_swap(swap: Swap) {
 }
 
 pub fn make_all_swaps(wanted: Set<PersonId>) {
-  missing = project.album.family.people.keys().filter(person => not project.album.shows(person))
+  before = copy audience.census
   var count = 0
   project.change(album => count = suggestions.make_all(edit album, wanted))
-  gained = missing.count(person => project.album.shows(person))
+  gained = people_no_longer(:left_out, before).size
   made = "Made {count.with_noun("swap", "swaps")}"
   news = if gained == 0 {
     "{made}."
@@ -60,7 +62,15 @@ pub fn make_all_swaps(wanted: Set<PersonId>) {
     "{made}, and brought in {gained.with_noun("relative", "relatives")}."
   }
 
-  toasts.show(news, kind: :success)
+  dimmed = people_no_longer(:seen, before).map(person => project.label_of(person).whole)
+  if dimmed.is_empty() { return toasts.show(news, kind: :success) }
+  toasts.show("{news} That leaves only a glimpse of {wording.listed(dimmed)}.", kind: :warning)
+}
+
+fn people_no_longer(standing: Standing, before: Census) -> List<PersonId> {
+  project.album.family.people.keys().filter(
+    person => before.standing_of(person) == standing and audience.census.standing_of(person) != standing
+  )
 }
 
 pub fn squeeze_in(wanted: Set<PersonId>) {

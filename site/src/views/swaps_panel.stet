@@ -73,13 +73,20 @@ view NoSwaps() {
   </div>
 }
 
+// The standings are only those of the people who are being followed.
 fn why_none(standings: [Standing]) -> Text {
+  who = match spotlight.subject {
+    none => "Everyone who's in a photo"
+    some(:person(id)) => project.label_of(id).whole
+    some(:household(id)) => "Everyone from {project.settled.family.household_name(id)} who's in a photo"
+  }
+
   if standings.has(:left_out) {
     "No safe swap is left, since each slide is pinned or is someone's only appearance. More slides can fit in the same music, if the others get shorter."
   } else if standings.has(:glimpsed) {
-    "Everyone who's in a photo is in the show. To turn a glimpse into a good look, lengthen that slide or add another."
+    "{who} is in the show. To turn a glimpse into a good look, lengthen that slide or add another."
   } else if standings.has(:seen) {
-    "Everyone who's in a photo gets a good look."
+    "{who} gets a good look."
   } else if spotlight.subject is not none {
     "They're in none of the photos, so no swap can bring them in."
   } else {

@@ -1,5 +1,6 @@
 import test_tabs { css, role }
-import ./pages { open_small, text_of }
+import ./pages { open_album, open_small, small_album, text_of }
+import ./rules/family { Person }
 
 with test_tabs
 
@@ -46,4 +47,25 @@ test "pointing at a suggestion shows the slide that would go and the people who 
   expect tab.texts(css(".helped text")) == ["Cy", "Eve"]
   tab.hover("Play")
   expect tab.count(css(".helped")) == 0
+}
+
+test "the focus on a suggestion shows what pointing at it does" {
+  tab = open_small()
+  tab.focus("Swap in Photo 3")
+  expect text_of(tab, ".slide.leaving .caption") == "Photo 0"
+  expect tab.texts(css(".helped text")) == ["Cy", "Eve"]
+  tab.focus("Play")
+  expect tab.count(css(".helped")) == 0
+}
+
+test "someone whose name is part of many others can be found" {
+  var album = small_album()
+  for id in 10..22 {
+    album.put_person(id, Person { name: "Joanna {id}", household: 0 })
+  }
+
+  album.put_person(22, Person { name: "Jo", household: 1 })
+  tab = open_album(album)
+  tab.type("Find a household or a relative", "Jo")
+  expect tab.is_visible(role(:option, "Jo Leeds"))
 }

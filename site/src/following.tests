@@ -1,6 +1,7 @@
 import test_tabs { css, role }
 import ./pages { open_album, open_small, small_album, text_of }
 import ./rules/family { Person }
+import ./rules/helpers { album_of }
 
 with test_tabs
 
@@ -68,4 +69,20 @@ test "someone whose name is part of many others can be found" {
   tab = open_album(album)
   tab.type("Find a household or a relative", "Jo")
   expect tab.is_visible(role(:option, "Jo Leeds"))
+}
+
+type Many = Int where 0 <= it <= 30
+
+test "the keys reach a relative, however many namesakes come first" (namesakes: Many) {
+  set_time_limit(2m)
+  var album = album_of(namesakes + 1, [[namesakes]], [4])
+  for id in 0..=namesakes {
+    album.put_person(id, Person { name: "Jo", household: id / 2 })
+  }
+
+  tab = open_album(album)
+  tab.type("Find a household or a relative", "Jo")
+  for _ in 0..namesakes { tab.press("down") }
+  tab.press("enter")
+  expect text_of(tab, ".followed") == "Jo: slide 1"
 }

@@ -22,7 +22,7 @@ pub fn Subject.home_in(self, family: Family) -> HouseholdId? {
 
 var chosen: Subject? = none
 
-// The suggestion that's under the pointer, whose slide and people are pointed out.
+// The suggestion that's under the pointer or has the focus, whose slide and people are pointed out.
 pub var considered: Suggestion? = none
 
 pub live subject: Subject? = if @chosen?.home_in(project.settled.family) is none {

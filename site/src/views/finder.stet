@@ -7,8 +7,6 @@ import ../state/project
 import ../state/spotlight { Subject }
 import ./wording
 
-const most_matches = 12
-
 pub view Finder() {
   var typed = ""
   live family = project.settled.family
@@ -49,12 +47,11 @@ pub view Finder() {
   </div>
 }
 
+// Every match is offered, since the keys have no other way to follow someone.
 fn matching(family: Family, typed: Str) -> List<Subject> {
   all = family.households.map((id, _) => Subject.household(id))
     + family.people.map((id, _) => Subject.person(id))
-  var found = all.filter(subject => text_search.contains(subject.label(), typed))
-  found.truncate(most_matches)
-  found
+  all.filter(subject => text_search.contains(subject.label(), typed))
 }
 
 fn whereabouts() -> Text {

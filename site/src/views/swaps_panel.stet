@@ -110,6 +110,8 @@ view SwapCard(suggestion: Suggestion) {
     class="suggestion"
     on.pointerenter={spotlight.consider(copy suggestion)}
     on.pointerleave={spotlight.consider(none)}
+    on.focusin={spotlight.consider(copy suggestion)}
+    on.focusout={spotlight.consider(none)}
   >
     <div class="exchange">
       <span class="leaving"><Picture id={@swap.leaving}/></span>

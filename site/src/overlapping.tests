@@ -1,6 +1,6 @@
 // The album can change under a form, a drag or a whole tab.
 import json
-import test_tabs { css, open_tab, role, wait }
+import test_tabs { BrowserTab, css, open_tab, role, wait }
 import ./pages { lengths, open_small, small_album, text_of }
 
 with test_tabs
@@ -25,4 +25,62 @@ test "a tab that slept through another's work doesn't save over it" {
   tab.store(:unsent, "album", json.encode(newer), is_heard: false)
   tab.click("Even out")
   expect tab.value("Title of the show") == "Lee Day" and lengths(tab) == [4, 4, 4]
+}
+
+test "every way of saving starts from the newest album" {
+  tab = open_small()
+  for step in ["Pin", "Swap in Photo 3", "Undo"] { tab.click(step) }
+  var newer = small_album()
+  newer.title = "Lee Day"
+  tab.store(:unsent, "album", json.encode(newer), is_heard: false)
+  tab.click(each("Even out", "Undo", "Redo"))
+  tab.reload()
+  expect tab.value("Title of the show") == "Lee Day"
+}
+
+// An edit types its entry in its field, if it has one, and then presses its button.
+table Edit        | list: Str | opener: Str    | field: Str?     | entry: Str | button: Str {
+  caption         | "Photos"  | "Edit Photo 4" | "Caption"       | "Photo 4b" | "Save"
+  date            | "Photos"  | "Edit Photo 4" | "Date"          | "1999"     | "Save"
+  delete_photo    | "Photos"  | "Edit Photo 4" | none            | ""         | "Delete photo"
+  birth           | "Family"  | "Edit Di Lee"  | "Year of birth" | "1980"     | "Save"
+  move_to_york    | "Family"  | "Edit Di Lee"  | "Household"     | "York"     | "Save"
+  remove_person   | "Family"  | "Edit Di Lee"  | none            | ""         | "Remove from the family"
+  add_to_york     | "Family"  | "Edit York"    | "People to add" | "Gus"      | "Save"
+  york_from_leeds | "Family"  | "Edit York"    | "Descends from" | "Leeds"    | "Save"
+  leeds_from_york | "Family"  | "Edit Leeds"   | "Descends from" | "York"     | "Save"
+  remove_york     | "Family"  | "Edit York"    | none            | ""         | "Remove it and its people"
+}
+
+// Returns false if the page doesn't offer this edit.
+fn Edit.begin(self, tab: BrowserTab) -> Bool {
+  tab.click(@list)
+  opener = css("[aria-label^='{@opener}']")
+  if not tab.is_visible(opener) { return false }
+  tab.click(opener)
+  field = @field else return true
+  is_a_choice = field == "Household" or field == "Descends from"
+  if is_a_choice and tab.count(css("form option", text: @entry)) == 0 { return false }
+  tab.type(field, @entry)
+  true
+}
+
+test "of two edits that overlap, the later does what it would have done afterward, or is held back" {
+  set_time_limit(2m)
+  (slow, quick) = (Edit.all[each(0..Edit.all.size)], Edit.all[each(0..Edit.all.size)])
+  (first, second) = (open_small(), open_tab("/"))
+  expect slow.begin(first) and quick.begin(second)
+  second.click(quick.button)
+  wait(1s)
+  if first.has_text(css("dialog form"), "changed in another tab") {
+    expect slow.list == quick.list and first.is_disabled("Save")
+    return
+  }
+
+  in_turn = open_tab("/", browser: "another")
+  in_turn.store(:unsent, "album", second.stored(:unsent, "album"))
+  in_turn.reload()
+  expect slow.begin(in_turn)
+  for tab in [first, in_turn] { tab.click(slow.button) }
+  expect first.stored(:unsent, "album") == in_turn.stored(:unsent, "album")
 }

@@ -3,7 +3,6 @@ import widgets/toasts
 import widgets/tooltips
 import ./rules/reel { Reel }
 import ./state/dialogs { Dialog }
-import ./state/project
 import ./state/slides
 import ./views/chart { Chart }
 import ./views/desk { Desk }
@@ -38,9 +37,7 @@ view OpenDialog(which: Dialog) {
   match which {
     :photo(id) => <PhotoForm id={id}/>
     :household(id) => <HouseholdForm id={id}/>
-    :person(id) => if project.settled.family.people.get(id) is some(person) {
-      <PersonForm id={id} person={person}/>
-    }
+    :person(id) => <PersonForm id={id}/>
     :music => <MusicForm/>
     :relatives_sheet => <SheetForm sheet={:relatives}/>
     :photos_sheet => <SheetForm sheet={:photos}/>

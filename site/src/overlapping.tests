@@ -38,15 +38,33 @@ test "every way of saving starts from the newest album" {
   expect tab.value("Title of the show") == "Lee Day"
 }
 
+test "edits that couldn't be saved aren't taken for an older album" {
+  tab = open_small()
+  tab.set_storage_full(true)
+  for step in ["Even out", "Pin"] { tab.click(step) }
+  expect lengths(tab) == [4, 4, 4] and tab.is_visible("Pinned")
+  tab.click("Undo")
+  expect lengths(tab) == [4, 4, 4] and tab.is_visible("Pin")
+}
+
+test "the music's form is held back once another tab has changed the music" {
+  (first, second) = (open_small(), open_tab("/"))
+  for tab in [first, second] { tab.click("Change the music") }
+  second.type("Beats a minute", "80")
+  second.click("Save")
+  wait(1s)
+  expect first.is_disabled("Save")
+}
+
 // An edit types its entry in its field, if it has one, and then presses its button.
-table Edit        | list: Str | opener: Str    | field: Str?     | entry: Str | button: Str {
+table Edit        | list: Str | opener: Str    | field: Text?    | entry: Str | button: Str {
   caption         | "Photos"  | "Edit Photo 4" | "Caption"       | "Photo 4b" | "Save"
   date            | "Photos"  | "Edit Photo 4" | "Date"          | "1999"     | "Save"
   delete_photo    | "Photos"  | "Edit Photo 4" | none            | ""         | "Delete photo"
   birth           | "Family"  | "Edit Di Lee"  | "Year of birth" | "1980"     | "Save"
   move_to_york    | "Family"  | "Edit Di Lee"  | "Household"     | "York"     | "Save"
   remove_person   | "Family"  | "Edit Di Lee"  | none            | ""         | "Remove from the family"
-  add_to_york     | "Family"  | "Edit York"    | "People to add" | "Gus"      | "Save"
+  add_to_york     | "Family"  | "Edit York"    | css("textarea") | "Gus"      | "Save"
   york_from_leeds | "Family"  | "Edit York"    | "Descends from" | "Leeds"    | "Save"
   leeds_from_york | "Family"  | "Edit Leeds"   | "Descends from" | "York"     | "Save"
   remove_york     | "Family"  | "Edit York"    | none            | ""         | "Remove it and its people"
@@ -73,7 +91,9 @@ test "of two edits that overlap, the later does what it would have done afterwar
   second.click(quick.button)
   wait(1s)
   if first.has_text(css("dialog form"), "changed in another tab") {
-    expect slow.list == quick.list and first.is_disabled("Save")
+    // Di is in Photo 4, so removing her changes it.
+    expect slow.list == quick.list or quick == :remove_person
+    expect first.is_disabled("Save")
     return
   }
 

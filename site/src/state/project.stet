@@ -38,9 +38,17 @@ fn trimmed(take album: Album, trim: Trim) -> Album {
 // Otherwise Undo would wipe out what another tab has done.
 fn forget_history() { @history.clear() }
 
+// A tab that was frozen may not have heard what another has saved.
+fn newest() -> Album {
+  known = copy @settled
+  @saved.read_again()
+  if @settled != known { forget_history() }
+  @settled
+}
+
 // If `make_change` fails, nothing has changed.
 pub fn change<E>(make_change: fn(edit Album) fails E) fails E {
-  var changed = copy @settled
+  var changed = newest()
   make_change(edit changed)
   if changed == @settled { return }
   @history.record(@settled)
@@ -48,12 +56,12 @@ pub fn change<E>(make_change: fn(edit Album) fails E) fails E {
 }
 
 pub fn undo() {
-  var restored = copy @settled
+  var restored = newest()
   if @history.undo(edit restored) { @saved.set(restored) }
 }
 
 pub fn redo() {
-  var restored = copy @settled
+  var restored = newest()
   if @history.redo(edit restored) { @saved.set(restored) }
 }
 

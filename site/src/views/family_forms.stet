@@ -12,6 +12,10 @@ pub view HouseholdForm(id: HouseholdId?) {
   var problem: Text? = none
   live family = project.settled.family
   live saved_id = id else unused_id(@family.households)
+  live current: Household? = @family.households.get(@saved_id)
+  var opened = @current
+  live possible_parents =
+    @family.households.filter((other, _) => @family.can_descend_from(@saved_id, other))
 
   fn save() {
     household = Household { name: unicode.trim(@name), parent: @parent }
@@ -38,6 +42,7 @@ pub view HouseholdForm(id: HouseholdId?) {
   <Form
     title={if id is none { "Add a household" } else { "Edit the household" }}
     problem={@problem}
+    is_stale={@current != @opened or (@parent is some(chosen) and not @possible_parents.has(chosen))}
     on.save={save()}
   >
     <label>
@@ -47,9 +52,7 @@ pub view HouseholdForm(id: HouseholdId?) {
       "Descends from"
       <select value={edit @parent}>
         <option value="">"None of these"</option>
-        for other, household in @family.households
-            if @family.can_descend_from(@saved_id, other)
-            key other {
+        for other, household in @possible_parents key other {
           <option value={other}>{household.name}</option>
         }
       </select>
@@ -69,10 +72,12 @@ pub view HouseholdForm(id: HouseholdId?) {
   </Form>
 }
 
-pub view PersonForm(id: PersonId, person: Person) {
-  var name = person.name
-  var born: Year? = person.born
-  var household = person.household
+pub view PersonForm(id: PersonId) {
+  live family = project.settled.family
+  var opened = @family.people[id]
+  var name = @opened.name
+  var born: Year? = @opened.born
+  var household = @opened.household
   var problem: Text? = none
 
   fn save() {
@@ -91,13 +96,13 @@ pub view PersonForm(id: PersonId, person: Person) {
     dialogs.close()
   }
 
-  <Form title="Edit a relative" problem={@problem} on.save={save()}>
+  <Form title="Edit a relative" problem={@problem} is_stale={@family.people.get(id) != @opened or not @family.households.has(@household)} on.save={save()}>
     <label>"Name" <input autofocus value={edit @name}/></label>
     <label>"Year of birth" <input inputmode="numeric" value={edit @born}/></label>
     <label>
       "Household"
       <select value={edit @household}>
-        for other, home in project.settled.family.households key other {
+        for other, home in @family.households key other {
           <option value={other}>{home.name}</option>
         }
       </select>

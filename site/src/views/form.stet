@@ -2,10 +2,12 @@
 import widgets/dialog
 import ../state/dialogs
 
-// A click outside doesn't close it, so that a slip can't lose what has been typed.
+// A click outside doesn't close it, so that a slip can't lose what has been typed. It's stale
+// if what it edits has changed since it opened, and saving it would then undo that change.
 pub view Form(
   title: Str,
   problem: Str?,
+  is_stale: Bool,
   children: view(),
   extra_buttons: view(),
   on.save,
@@ -15,11 +17,17 @@ pub view Form(
     <form on.submit={on.save()}>
       <h2>{title}</h2>
       children()
-      if problem is some(message) { <p class="alert danger" role="alert">{message}</p> }
+      if is_stale {
+        <p class="alert danger" role="alert">
+          "This has been changed in another tab. Cancel, and open it again."
+        </p>
+      } else if problem is some(message) {
+        <p class="alert danger" role="alert">{message}</p>
+      }
       <footer>
-        <span class="extra">extra_buttons()</span>
+        <span class="extra">if not is_stale { extra_buttons() }</span>
         <button type="button" on.click={dialogs.close()}>"Cancel"</button>
-        <button class="primary">{save_label}</button>
+        <button class="primary" disabled={is_stale}>{save_label}</button>
       </footer>
     </form>
   </dialog.AlertDialog>

@@ -18,6 +18,8 @@ type Bars = Int where 1 <= it <= 9999, "Give a number of bars from 1 to 9999."
 data Recording { attachment: Attachment, length: Int, file: File? = none }
 
 pub view MusicForm() {
+  live current = (project.settled.music, project.settled.recording)
+  var opened = @current
   var recording = project.settled.recording.map(attachment => Recording {
     attachment,
     length: project.settled.music.length,
@@ -62,7 +64,7 @@ pub view MusicForm() {
     }
   }
 
-  <Form title="Music" problem={@problem} on.save={save()}>
+  <Form title="Music" problem={@problem} is_stale={@current != @opened} on.save={save()}>
     <div class="row">
       <strong class="source">
         if choose.running {

@@ -15,10 +15,11 @@ import ../state/slides
 import ./form { Form }
 
 pub view PhotoForm(id: PhotoId?) {
-  var caption = photo_or_blank(id).caption
-  var date = photo_or_blank(id).taken?.digits() else ""
-  var people = photo_or_blank(id).people.keys()
-  var picture = photo_or_blank(id).picture
+  var opened = photo_or_blank(id)
+  var caption = @opened.caption
+  var date = @opened.taken?.digits() else ""
+  var people = @opened.people.keys()
+  var picture = @opened.picture
   var problem: Text? = none
 
   action choose(file: File) {
@@ -56,6 +57,7 @@ pub view PhotoForm(id: PhotoId?) {
   <Form
     title={if id is none { "List a photo" } else { "Edit the photo" }}
     problem={@problem}
+    is_stale={Photo { ..photo_or_blank(id), is_pinned: @opened.is_pinned } != @opened}
     on.save={save()}
   >
     if media.file_of(@picture) is some(file) { <img file={file} alt="The chosen picture"/> }

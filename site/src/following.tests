@@ -41,6 +41,16 @@ test "someone who's removed is no longer followed" {
   expect tab.count(css(".followed")) == 0 and tab.count(css(".aside")) == 0
 }
 
+test "a newcomer isn't followed in place of someone who was removed" {
+  tab = open_small()
+  tab.type("Find a household or a relative", "Flo")
+  tab.press("enter")
+  for step in ["Family", "Edit Flo Lee", "Remove from the family", "Edit York"] { tab.click(step) }
+  tab.type(css("form textarea"), "Gus")
+  tab.click("Save")
+  expect tab.count(css(".followed")) == 0
+}
+
 test "pointing at a suggestion shows the slide that would go and the people who would gain" {
   tab = open_small()
   tab.hover("Swap in Photo 3")

@@ -1,7 +1,7 @@
 // The album can change under a form, a drag or a whole tab.
 import json
 import test_tabs { BrowserTab, css, open_tab, role, wait }
-import ./pages { lengths, open_small, small_album, text_of }
+import ./pages { captions, lengths, open_small, small_album, text_of }
 
 with test_tabs
 
@@ -103,4 +103,22 @@ test "of two edits that overlap, the later does what it would have done afterwar
   expect slow.begin(in_turn)
   for tab in [first, in_turn] { tab.click(slow.button) }
   expect first.stored(:unsent, "album") == in_turn.stored(:unsent, "album")
+}
+
+// Holds the first cut of the small album at the end of its second beat.
+fn hold_first_cut(tab: BrowserTab) {
+  width = tab.bounding_box(css(".strip")).width
+  tab.hover("Cut after {captions(tab)[0]}")
+  tab.pointer_down()
+  tab.point_at(css(".strip"), 2.0 * width / 12.0, 40.0)
+}
+
+test "a cut that's undone away in the middle of a drag isn't left held" {
+  tab = open_small()
+  tab.click("Swap in Photo 3")
+  hold_first_cut(tab)
+  tab.press("ctrl+z")
+  tab.pointer_up()
+  tab.click("Redo")
+  expect lengths(tab) == [4, 2, 6]
 }

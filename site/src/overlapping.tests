@@ -122,3 +122,16 @@ test "a cut that's undone away in the middle of a drag isn't left held" {
   tab.click("Redo")
   expect lengths(tab) == [4, 2, 6]
 }
+
+test "whatever is undone in the middle of a drag, the timeline shows what's saved" {
+  set_time_limit(2m)
+  tab = open_small()
+  tab.click(each("Pin", "Even out", "Take this slide out", "Swap in Photo 3"))
+  hold_first_cut(tab)
+  tab.press("ctrl+z")
+  tab.pointer_up()
+  if tab.is_enabled("Redo") { tab.click("Redo") }
+  shown = lengths(tab)
+  tab.reload()
+  expect lengths(tab) == shown
+}

@@ -67,6 +67,13 @@ pub fn redo() {
 
 pub fn hold_cut(photo: PhotoId?, distance: Int) { @trim = Trim { photo, distance } }
 
+// A cut that's removed in the middle of a drag never hears its release.
+task drop_stale_trim {
+  restart on @settled
+
+  @trim = none
+}
+
 pub fn release_cut() {
   held = @trim.take() else return
   change(album => album.move_cut(held.photo, held.distance))

@@ -46,6 +46,13 @@ pub fn toggle(subject: Subject) {
 
 pub fn consider(suggestion: Suggestion?) { @considered = suggestion }
 
+// The id of someone who was removed may be given to a newcomer.
+task forget_removed_subject {
+  restart on @subject
+
+  if @subject is none { @chosen = none }
+}
+
 // A card that's removed under the pointer never hears it leave.
 task forget_stale_suggestion {
   restart on project.settled

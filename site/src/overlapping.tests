@@ -1,7 +1,7 @@
 // The album can change under a form, a drag or a whole tab.
 import json
 import test_tabs { BrowserTab, css, open_tab, role, wait }
-import ./pages { captions, lengths, open_small, small_album, text_of }
+import ./pages { captions, lengths, open_album, open_small, small_album, text_of }
 
 with test_tabs
 
@@ -86,10 +86,10 @@ fn Edit.begin(self, tab: BrowserTab) -> Bool {
 test "of two edits that overlap, the later does what it would have done afterward, or is held back" {
   set_time_limit(2m)
   (slow, quick) = (Edit.all[each(0..Edit.all.size)], Edit.all[each(0..Edit.all.size)])
-  (first, second) = (open_small(), open_tab("/"))
-  expect slow.begin(first) and quick.begin(second)
-  second.click(quick.button)
-  wait(1s)
+  (first, in_turn) = (open_small(), open_album(small_album(), browser: "another"))
+  expect slow.begin(first) and quick.begin(in_turn)
+  in_turn.click(quick.button)
+  first.store(:unsent, "album", in_turn.stored(:unsent, "album"))
   if first.has_text(css("dialog form"), "changed in another tab") {
     // Di is in Photo 4, so removing her changes it.
     expect slow.list == quick.list or quick == :remove_person
@@ -97,9 +97,6 @@ test "of two edits that overlap, the later does what it would have done afterwar
     return
   }
 
-  in_turn = open_tab("/", browser: "another")
-  in_turn.store(:unsent, "album", second.stored(:unsent, "album"))
-  in_turn.reload()
   expect slow.begin(in_turn)
   for tab in [first, in_turn] { tab.click(slow.button) }
   expect first.stored(:unsent, "album") == in_turn.stored(:unsent, "album")

@@ -34,8 +34,8 @@ pub fn with_lead_in() -> Album {
   made
 }
 
-pub fn open_album(saved: Album) -> BrowserTab {
-  tab = open_tab("/")
+pub fn open_album(saved: Album, browser: Str = "tab") -> BrowserTab {
+  tab = open_tab("/", browser: browser)
   tab.store(:unsent, "album", json.encode(saved))
   tab.reload()
   tab

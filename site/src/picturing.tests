@@ -1,16 +1,22 @@
 import codec
-import test_tabs { BrowserTab, becomes_true, css, wait }
+import json
+import test_tabs { BrowserTab, becomes_true, css, open_tab, wait }
 import ./pages { column, open_small }
+import ./rules/album { Album }
 
 with test_tabs
 
+// A GIF of one pixel, which is the same size in any shade of red.
+fn gif_of(red: u8) -> List<u8> {
+  var gif = codec.from_base64("R0lGODlhAQABAIAAAP8AAAAAACH5BAAAAAAALAAAAAABAAEAAAICRAEAOw==")
+    else panic("that's base64")
+  gif[13] = red
+  gif
+}
+
 fn open_with_files() -> BrowserTab {
   tab = open_small()
-
-  // A GIF of one red pixel.
-  red = codec.from_base64("R0lGODlhAQABAIAAAP8AAAAAACH5BAAAAAAALAAAAAABAAEAAAICRAEAOw==")
-    else panic("that's base64")
-  tab.add_file("Barn dance.gif", "image/gif", red)
+  tab.add_file("Barn dance.gif", "image/gif", gif_of(255))
   tab.add_file("notes.jpg", "image/jpeg", "Bring a salad.")
   tab
 }
@@ -55,4 +61,41 @@ test "only the pictures that no photo uses are deleted" {
     expect becomes_true(5s, () => tab.is_visible(report))
     if tab.is_enabled("Undo") { tab.click("Undo") }
   }
+}
+
+// The browser's copy of each photo's picture, in the order that the photos were listed.
+fn kept_pictures(tab: BrowserTab) -> List<List<u8>> {
+  album = json.try_decode<Album>(tab.stored(:unsent, "album") else "") else panic("it was saved")
+  album.photos.values()
+    .filter_map(photo => tab.stored_file("media/{(try photo.picture).key()}")?.body)
+}
+
+fn drop_scan(tab: BrowserTab, red: u8) {
+  tab.add_file("scan.gif", "image/gif", gif_of(red))
+  tab.click("Photos")
+  tab.drop_files(css(".drop"), ["scan.gif"])
+}
+
+test "two pictures with the same name and size are both kept" {
+  tab = open_small()
+  drop_scan(tab, 255)
+  expect becomes_true(5s, () => kept_pictures(tab).size == 1)
+  first = kept_pictures(tab)[0]
+  drop_scan(tab, 0)
+  expect becomes_true(5s, () => kept_pictures(tab).size == 2)
+  expect kept_pictures(tab)[0] == first and kept_pictures(tab)[1] != first
+}
+
+test "a picture that's waiting in a form isn't deleted as unused" {
+  tab = open_with_files()
+  tab.click("Edit this photo")
+  tab.type(css("dialog input[type=file]"), "Barn dance.gif")
+  expect becomes_true(5s, () => tab.is_visible("Use a placeholder"))
+
+  other = open_tab("/")
+  wait(1s)
+  for step in ["File", "Delete unused pictures and music", "Delete"] { other.click(step) }
+  expect becomes_true(5s, () => other.count(css(".toast")) == 1)
+  tab.click("Save")
+  expect becomes_true(5s, () => kept_pictures(tab).size == 1)
 }

@@ -99,3 +99,24 @@ test "a picture that's waiting in a form isn't deleted as unused" {
   tab.click("Save")
   expect becomes_true(5s, () => kept_pictures(tab).size == 1)
 }
+
+test "however pictures of one name arrive, each is kept, and none changes another" {
+  set_time_limit(2m)
+  tab = open_small()
+  for index in 0..2 {
+    before = kept_pictures(tab)
+    red = u8(200 * index)
+    if each("drop", "form") == "drop" {
+      drop_scan(tab, red)
+    } else {
+      tab.add_file("scan.gif", "image/gif", gif_of(red))
+      for step in ["Photos", "List a photo"] { tab.click(step) }
+      tab.type(css("dialog input[type=file]"), "scan.gif")
+      expect becomes_true(5s, () => tab.count(css("form img")) == 1)
+      tab.click("Save")
+    }
+
+    expect becomes_true(5s, () => kept_pictures(tab).size == index + 1)
+    expect kept_pictures(tab)[..index] == before and not before.has(kept_pictures(tab)[index])
+  }
+}

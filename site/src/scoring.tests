@@ -89,3 +89,14 @@ test "a show whose recording isn't in this browser says so" {
   tab = open_album(album)
   expect becomes_true(10s, () => tab.count(css(".transport .warning")) == 1)
 }
+
+test "a recording of the same name and size as the last is listened to afresh" {
+  tab = open_small()
+  for tempo in [120, 100] {
+    tab.add_file("Mix.wav", "audio/wav", wav_of(drumming(F64(tempo), 0.3, 10)))
+    tab.click("Change the music")
+    tab.type(css("dialog input[type=file]"), "Mix.wav")
+    expect becomes_true(10s, () => tab.value("Beats a minute") == "{tempo}")
+    tab.click("Save")
+  }
+}

@@ -1,8 +1,10 @@
 import codec
 import json
 import test_tabs { BrowserTab, becomes_true, css, open_tab, wait }
-import ./pages { column, open_small }
+import ./pages { column, open_album, open_small, small_album }
 import ./rules/album { Album }
+import ./rules/attachment { Attachment }
+import ./rules/photo { Photo }
 
 with test_tabs
 
@@ -119,4 +121,20 @@ test "however pictures of one name arrive, each is kept, and none changes anothe
     expect becomes_true(5s, () => kept_pictures(tab).size == index + 1)
     expect kept_pictures(tab)[..index] == before and not before.has(kept_pictures(tab)[index])
   }
+}
+
+test "an older show's picture goes back to its place once, and a namesake doesn't replace it" {
+  var album = small_album()
+  picture = Attachment { name: "scan.gif", size: gif_of(0).size }
+  album.put_photo(0, Photo { ..album.photos[0], picture })
+  tab = open_album(album)
+  drop_scan(tab, 255)
+  expect becomes_true(5s, () => kept_pictures(tab).size == 1)
+  expect tab.count(css(".screen img")) == 1
+  first = kept_pictures(tab)[0]
+
+  drop_scan(tab, 255)
+  drop_scan(tab, 0)
+  expect becomes_true(5s, () => kept_pictures(tab).any(kept => kept != first))
+  expect kept_pictures(tab)[0] == first and column(tab, 1)[5..] == ["scan"]
 }

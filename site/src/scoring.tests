@@ -100,3 +100,19 @@ test "a recording of the same name and size as the last is listened to afresh" {
     tab.click("Save")
   }
 }
+
+test "a show's own recording keeps its grid when it's chosen again, even in an older show" {
+  sound = wav_of(drumming(120.0, 0.3, 12))
+  var album = small_album()
+  album.recording = Attachment { name: "Polka.wav", size: sound.size }
+  tab = open_album(album)
+  tab.add_file("Polka.wav", "audio/wav", sound)
+  for _ in 0..2 {
+    tab.click("Change the music")
+    tab.type("Beats a minute", "99")
+    tab.type(css("dialog input[type=file]"), "Polka.wav")
+    expect becomes_true(10s, () => tab.value("Beats a minute") == "60")
+    tab.click("Save")
+    expect lengths(tab) == [4, 2, 6] and tab.count(css(".transport .warning")) == 0
+  }
+}

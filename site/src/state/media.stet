@@ -1,9 +1,16 @@
 // The pictures and recordings that this browser keeps.
 import storage
 import widgets/toasts
+import xxh
 import ../rules/attachment { Attachment }
 
 const prefix = "media/"
+
+// A recording may be too large to read all at once.
+const piece_size = 1 << 22
+
+// A file that has been chosen, and isn't kept yet.
+pub data Upload { attachment: Attachment, file: File }
 
 var files = Map<Text, File>()
 var outside_changes = 0
@@ -19,14 +26,23 @@ task load {
   @is_loaded = true
 }
 
-pub fn attachment_for(file: File) -> Attachment {
-  Attachment { name: Files.name(file), size: Files.size(file) }
+// Returns none if the file can't be read.
+pub fn attachment_for(file: File) -> Attachment? {
+  size = Files.size(file)
+  var hash = xxh.Xxh64.new()
+  for start in 0..size by piece_size {
+    piece = try await Files.read_bytes(Files.slice(file, start, start + piece_size))
+    hash.add(piece)
+  }
+
+  Attachment { name: Files.name(file), size, checksum: hash.digest().hex(16) }
 }
 
 pub fn file_of(attachment: Attachment?) -> File? { try @files.get(prefix + (try attachment).key()) }
 
+// Call this once the album names the file, or it could be deleted as unused.
 pub action keep(attachment: Attachment, file: File) {
-  queue if running
+  overlap if running
 
   key = prefix + attachment.key()
   @files[key] = file

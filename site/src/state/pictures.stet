@@ -1,21 +1,19 @@
 // Real pictures, which take the place of placeholder cards.
 import browser
 import widgets/toasts
-import ../rules/attachment { Attachment }
 import ../rules/family { unused_id }
 import ../rules/photo { Photo }
 import ../views/wording
-import ./media
+import ./media { Upload }
 import ./project
 
 // That's enough for a projector, and keeps hundreds of pictures light.
 const longest_side = 1920.0
 
-// Keeps a copy of the picture. Returns none if the browser can't show this kind of file.
-pub fn take_in(file: File) -> Attachment? {
-  attachment = media.attachment_for(file)
-  media.keep(attachment, await shrunk(file) catch _ { return none })
-  attachment
+// Makes the copy that's to be kept. Returns none if the browser can't show this kind of file.
+pub fn take_in(file: File) -> Upload? {
+  smaller = await shrunk(file) catch _ { return none }
+  Upload { attachment: try await media.attachment_for(file), file: smaller }
 }
 
 fn shrunk(file: File) -> File {
@@ -33,26 +31,42 @@ fn shrunk(file: File) -> File {
   )
 }
 
+// Whether a photo names this picture without a checksum, and has no different copy of it.
+fn is_listed_without_checksum(upload: Upload) -> Bool {
+  older = upload.attachment.without_checksum()
+  if not project.settled.photos.any((_, photo) => photo.picture == older) { return false }
+  kept = media.file_of(older) else return true
+  await Files.read_bytes(kept) == await Files.read_bytes(upload.file)
+}
+
 // Lists a photo for each picture, unless one already names it.
 pub action add_all(files: List<File>) {
   queue if running
 
-  var taken = List<Attachment>(), refused = List<Text>()
+  var taken = List<Upload>(), refused = List<Text>()
   for file in files {
-    if await take_in(file) is some(picture) {
-      taken.push(picture)
-    } else {
+    var upload = await take_in(file) else {
       refused.push(Files.name(file))
+      continue
     }
+
+    older = upload.attachment.without_checksum()
+    if await is_listed_without_checksum(upload) and taken.all(other => other.attachment != older) {
+      upload.attachment = older
+    }
+
+    taken.push(upload)
   }
 
   listed_before = project.settled.photos.size
   project.change(album => {
-    for picture in taken {
+    for picture in taken.map(upload => upload.attachment) {
       if album.photos.any((_, photo) => photo.picture == picture) { continue }
       album.put_photo(unused_id(album.photos), Photo { caption: picture.title(), picture })
     }
   })
+
+  for upload in taken { media.keep(upload.attachment, upload.file) }
 
   added = project.settled.photos.size - listed_before
   if added > 0 {

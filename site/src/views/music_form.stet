@@ -36,9 +36,9 @@ pub view MusicForm() {
     restart if running
 
     @problem = none
-    attachment = media.attachment_for(file)
-    heard = await recordings.listen_to(file) else {
-      @problem = "This browser can't play {attachment.name}."
+    found = (await media.attachment_for(file), await recordings.listen_to(file))
+    (some(attachment), some(heard)) = found else {
+      @problem = "This browser can't play {Files.name(file)}."
       return
     }
 
@@ -111,7 +111,8 @@ fn to_hundredths(number: F64) -> F64 { (number * 100.0).round() / 100.0 }
 
 // The show's own recording may be chosen again on another computer, and keeps its grid.
 fn known_pulse(recording: Attachment) -> Pulse? {
-  if recording != project.settled.recording { return none }
+  known = try project.settled.recording
+  if known != recording and known != recording.without_checksum() { return none }
   song = project.settled.music
   Pulse { beat_length: song.beat_length, first_beat: song.first_beat }
 }

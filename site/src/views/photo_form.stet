@@ -8,7 +8,7 @@ import ../rules/family { PersonId, unused_id }
 import ../rules/photo { Photo, Taken }
 import ../rules/reel { PhotoId }
 import ../state/dialogs
-import ../state/media
+import ../state/media { Upload }
 import ../state/pictures
 import ../state/project
 import ../state/slides
@@ -20,6 +20,7 @@ pub view PhotoForm(id: PhotoId?) {
   var date = @opened.taken?.digits() else ""
   var people = @opened.people.keys()
   var picture = @opened.picture
+  var upload: Upload? = none
   var problem: Text? = none
 
   action choose(file: File) {
@@ -30,8 +31,8 @@ pub view PhotoForm(id: PhotoId?) {
       return
     }
 
-    (@picture, @problem) = (chosen, none)
-    if @caption.is_blank() { @caption = chosen.title() }
+    if @caption.is_blank() { @caption = chosen.attachment.title() }
+    (@picture, @upload, @problem) = (chosen.attachment, chosen, none)
   }
 
   fn save() {
@@ -45,6 +46,7 @@ pub view PhotoForm(id: PhotoId?) {
       @problem = "Write the date as 1962, 1962-07 or 1962-07-04, or leave it blank."
     } else {
       project.change(album => album.put_photo(id else unused_id(album.photos), photo))
+      if @upload is some(chosen) { media.keep(chosen.attachment, chosen.file) }
       dialogs.close()
     }
   }
@@ -60,7 +62,7 @@ pub view PhotoForm(id: PhotoId?) {
     is_stale={Photo { ..photo_or_blank(id), is_pinned: @opened.is_pinned } != @opened}
     on.save={save()}
   >
-    if media.file_of(@picture) is some(file) { <img file={file} alt="The chosen picture"/> }
+    if (@upload?.file else media.file_of(@picture)) is some(file) { <img file={file} alt="The chosen picture"/> }
     <label>"Caption" <input autofocus value={edit @caption}/></label>
     <label>"Date" <input placeholder="1962, 1962-07 or 1962-07-04" value={edit @date}/></label>
     <PeopleField people={edit @people}/>
@@ -76,7 +78,7 @@ pub view PhotoForm(id: PhotoId?) {
       if @picture is none {
         <small class="muted">"Until then, it has a placeholder."</small>
       } else {
-        <button type="button" class="ghost" on.click={@picture = none}>"Use a placeholder"</button>
+        <button type="button" class="ghost" on.click={(@picture, @upload) = (none, none)}>"Use a placeholder"</button>
       }
     </div>
     view extra_buttons() {

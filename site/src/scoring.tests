@@ -1,6 +1,7 @@
 import test_tabs { becomes_true, css, open_tab, wait }
 import ./pages { lengths, open_album, open_small, small_album, text_of }
 import ./rules/attachment { Attachment }
+import ./rules/music { Music, second }
 import ./sound/beat_finder { drumming, sample_rate }
 
 with test_tabs
@@ -115,4 +116,18 @@ test "a show's own recording keeps its grid when it's chosen again, even in an o
     tab.click("Save")
     expect lengths(tab) == [4, 2, 6] and tab.count(css(".transport .warning")) == 0
   }
+}
+
+fn expect_saved_unchanged(song: Music) {
+  var album = small_album()
+  album.set_music(song)
+  album.recording = Attachment { name: "Polka.wav", size: 1 }
+  tab = open_album(album)
+  tab.click("Change the music")
+  tab.click("Save")
+  expect tab.count(css("dialog form")) == 0 and tab.is_disabled("Undo")
+}
+
+test "saving the music's form again doesn't round a tempo of 92.504" {
+  expect_saved_unchanged(Music { length: 20 * second, beat_length: 648_621 })
 }

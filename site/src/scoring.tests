@@ -1,7 +1,7 @@
 import test_tabs { becomes_true, css, open_tab, wait }
 import ./pages { lengths, open_album, open_small, small_album, text_of }
 import ./rules/attachment { Attachment }
-import ./rules/music { Music, second }
+import ./rules/music { BeatLength, Music, second }
 import ./sound/beat_finder { drumming, sample_rate }
 
 with test_tabs
@@ -130,4 +130,14 @@ fn expect_saved_unchanged(song: Music) {
 
 test "saving the music's form again doesn't round a tempo of 92.504" {
   expect_saved_unchanged(Music { length: 20 * second, beat_length: 648_621 })
+}
+
+type LeadIn = Int where 0 <= it <= 5 * second
+
+test "any music is the same after its form is opened and saved" (
+  beat_length: BeatLength,
+  first_beat: LeadIn,
+) {
+  set_time_limit(2m)
+  expect_saved_unchanged(Music { length: 10 * second, beat_length, first_beat })
 }

@@ -3,7 +3,6 @@ import icons { Icon }
 import uploads
 import ../rules/attachment { Attachment }
 import ../rules/music { Music, beat_length_at, beats_per_bar, second }
-import ../sound/beat_finder { Pulse }
 import ../sound/recordings
 import ../state/dialogs
 import ../state/media
@@ -25,7 +24,7 @@ pub view MusicForm() {
     length: project.settled.music.length,
   })
 
-  var tempo: F64? = to_hundredths(project.settled.music.tempo())
+  var tempo: F64? = exact_tempo(project.settled.music)
   var first_beat: F64? = F64(project.settled.music.first_beat) / F64(second)
   var bars: Bars? = Bars.of(project.settled.reel.beats.ceil_div(beats_per_bar))
   var problem: Text? = none
@@ -44,12 +43,20 @@ pub view MusicForm() {
 
     @recording = Recording { attachment, length: heard.length, file }
 
-    pulse = known_pulse(attachment) else heard.pulse else {
+    // The show's own recording may be chosen again on another computer, and keeps its grid.
+    known = project.settled.recording
+    if known == attachment or known == attachment.without_checksum() {
+      @tempo = exact_tempo(project.settled.music)
+      @first_beat = F64(project.settled.music.first_beat) / F64(second)
+      return
+    }
+
+    pulse = heard.pulse else {
       @problem = "No beat could be found in it, so type in its tempo."
       return
     }
 
-    @tempo = to_hundredths(60.0 * F64(second) / F64(pulse.beat_length))
+    @tempo = rounded(60.0 * F64(second) / F64(pulse.beat_length), 2)
     @first_beat = F64(pulse.first_beat) / F64(second)
   }
 
@@ -107,14 +114,16 @@ pub view MusicForm() {
   </Form>
 }
 
-fn to_hundredths(number: F64) -> F64 { (number * 100.0).round() / 100.0 }
+fn rounded(number: F64, decimals: Int) -> F64 {
+  scale = F64(10.pow(decimals))
+  (number * scale).round() / scale
+}
 
-// The show's own recording may be chosen again on another computer, and keeps its grid.
-fn known_pulse(recording: Attachment) -> Pulse? {
-  known = try project.settled.recording
-  if known != recording and known != recording.without_checksum() { return none }
-  song = project.settled.music
-  Pulse { beat_length: song.beat_length, first_beat: song.first_beat }
+// The tempo with the fewest decimals that gives the same beat, so that saving it moves no cut.
+fn exact_tempo(song: Music) -> F64 {
+  List.filled_by(6, decimals => rounded(song.tempo(), decimals))
+    .first_where(tempo => beat_length_at(tempo) == song.beat_length)
+    else panic("five decimals are finer than a microsecond, even at the slowest tempo")
 }
 
 fn music_from(tempo: F64?, recording: Recording?, first_beat: F64?, bars: Bars?) -> Music? {

@@ -44,6 +44,18 @@ test "a show is replaced only once that's confirmed, and opens again from its fi
   expect lengths(tab) == [4, 2, 6] and text_of(tab, ".roll.left_out li") == "York: Eve"
 }
 
+test "the browser asks before a title that's still being typed is lost" {
+  tab = open_small()
+  tab.type("Title of the show", "Lee Day")
+  tab.reload()
+  expect tab.browser_messages() == ["Leave site?"]
+
+  tab.type("Title of the show", "Lee Day")
+  tab.press("enter")
+  tab.reload()
+  expect tab.browser_messages().size == 1 and tab.value("Title of the show") == "Lee Day"
+}
+
 test "a damaged file is refused, and a damaged save is reported" {
   tab = open_small()
   damaged = (tab.stored(:unsent, "album") else "").replace(`"beats":4`, `"beats":5`)

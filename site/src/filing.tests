@@ -56,6 +56,25 @@ test "the browser asks before a title that's still being typed is lost" {
   expect tab.browser_messages().size == 1 and tab.value("Title of the show") == "Lee Day"
 }
 
+test "the browser asks before any open form is lost, and not once it has been closed" {
+  (list, opener) = each(
+    ("Family", "Add a household"),
+    ("Family", "Edit Ann Lee"),
+    ("Family", "Import relatives"),
+    ("Photos", "List a photo"),
+    ("Photos", "Import photos"),
+    ("Swaps", "Change the music"),
+  )
+
+  tab = open_small()
+  for step in [list, opener, "Cancel"] { tab.click(step) }
+  tab.reload()
+  expect tab.browser_messages().is_empty()
+  for step in [list, opener] { tab.click(step) }
+  tab.reload()
+  expect tab.browser_messages() == ["Leave site?"]
+}
+
 test "a damaged file is refused, and a damaged save is reported" {
   tab = open_small()
   damaged = (tab.stored(:unsent, "album") else "").replace(`"beats":4`, `"beats":5`)

@@ -89,6 +89,7 @@ The tests run the code that plays sound, but nothing has checked what it sounds 
 - The chart counts up to the end of the beat that's playing.
 - A recording has one steady tempo, from 40 to 240 beats a minute, and lasts an hour at most. Any time before its first beat goes to the first slide, and any after its last whole beat to the last.
 - A show with no photos is one title card. A pinned photo can't be taken out until it's unpinned, though it can be deleted. Taking out any other by hand is allowed. Either way, the page says who has lost their place.
+- Each edit is saved at once, and the browser asks before you leave an open form or a half-typed title.
 - Tabs share one show. A form can't be saved once another tab has changed what it edits.
 - A saved file names its pictures and recording, but doesn't hold them. On another computer, choose the same files again and they go back to their places. A file is known by its name and its contents, so two of one name are both kept. The browser keeps its copies, with pictures shrunk to 1920 pixels, until **File → Delete unused pictures and music**.
 

@@ -1,4 +1,5 @@
 // The frame that the page's forms share.
+import router
 import widgets/dialog
 import ../state/dialogs
 
@@ -13,6 +14,10 @@ pub view Form(
   on.save,
   save_label: Str = "Save",
 ) {
+  task ask_before_leaving {
+    await router.ask_before_leaving("Leave without saving?")
+  }
+
   <dialog.AlertDialog aria-label={title} on.close={dialogs.close()}>
     <form on.submit={on.save()}>
       <h2>{title}</h2>

@@ -1,4 +1,5 @@
 import icons { Icon }
+import router
 import uploads
 import widgets/menus
 import ../state/dialogs
@@ -11,12 +12,7 @@ pub view Header() {
   <header>
     <hgroup>
       <h1>"Everyone in the Slideshow"</h1>
-      <input
-        aria-label="Title of the show"
-        placeholder="Name your reunion"
-        value={project.album.title}
-        on.change={project.change(album => album.title = value.trim())}
-      />
+      <TitleField/>
     </hgroup>
     <button class="ghost" disabled={not project.history.can_undo()} on.click={project.undo()}>
       <Icon name={icons.undo_2}/>"Undo"
@@ -51,6 +47,29 @@ pub view Header() {
       </p>
     }
   </header>
+}
+
+// The title is saved once it's entered, so that it's one step to undo.
+view TitleField() {
+  var typed: Text? = none
+
+  task ask_before_leaving {
+    run while @typed is not none and @typed != project.album.title
+
+    await router.ask_before_leaving("Leave without saving the title?")
+  }
+
+  <input
+    aria-label="Title of the show"
+    placeholder="Name your reunion"
+    value={@typed else project.album.title}
+    on.input={@typed = value}
+    on.change={
+      project.change(album => album.title = value.trim())
+      @typed = none
+    }
+    on.blur={@typed = none}
+  />
 }
 
 view FileMenu() {

@@ -1,7 +1,7 @@
 // The pictures and recordings that this browser keeps.
 import storage
-import widgets/toasts
 import xxh
+import widgets/toasts
 import ../rules/attachment { Attachment }
 
 const prefix = "media/"

@@ -42,7 +42,9 @@ pub view HouseholdForm(id: HouseholdId?) {
   <Form
     title={if id is none { "Add a household" } else { "Edit the household" }}
     problem={@problem}
-    is_stale={@current != @opened or (@parent is some(chosen) and not @possible_parents.has(chosen))}
+    is_stale={
+      @current != @opened or (@parent is some(chosen) and not @possible_parents.has(chosen))
+    }
     on.save={save()}
   >
     <label>
@@ -96,7 +98,12 @@ pub view PersonForm(id: PersonId) {
     dialogs.close()
   }
 
-  <Form title="Edit a relative" problem={@problem} is_stale={@family.people.get(id) != @opened or not @family.households.has(@household)} on.save={save()}>
+  <Form
+    title="Edit a relative"
+    problem={@problem}
+    is_stale={@family.people.get(id) != @opened or not @family.households.has(@household)}
+    on.save={save()}
+  >
     <label>"Name" <input autofocus value={edit @name}/></label>
     <label>"Year of birth" <input inputmode="numeric" value={edit @born}/></label>
     <label>

@@ -14,9 +14,7 @@ pub view Form(
   on.save,
   save_label: Str = "Save",
 ) {
-  task ask_before_leaving {
-    await router.ask_before_leaving("Leave without saving?")
-  }
+  task ask_before_leaving { await router.ask_before_leaving("Leave without saving?") }
 
   <dialog.AlertDialog aria-label={title} on.close={dialogs.close()}>
     <form on.submit={on.save()}>
@@ -30,7 +28,9 @@ pub view Form(
         <p class="alert danger" role="alert">{message}</p>
       }
       <footer>
-        <span class="extra">if not is_stale { extra_buttons() }</span>
+        <span class="extra">
+          if not is_stale { extra_buttons() }
+        </span>
         <button type="button" on.click={dialogs.close()}>"Cancel"</button>
         <button class="primary" disabled={is_stale}>{save_label}</button>
       </footer>

@@ -62,7 +62,9 @@ pub view PhotoForm(id: PhotoId?) {
     is_stale={Photo { ..photo_or_blank(id), is_pinned: @opened.is_pinned } != @opened}
     on.save={save()}
   >
-    if (@upload?.file else media.file_of(@picture)) is some(file) { <img file={file} alt="The chosen picture"/> }
+    if (@upload?.file else media.file_of(@picture)) is some(file) {
+      <img file={file} alt="The chosen picture"/>
+    }
     <label>"Caption" <input autofocus value={edit @caption}/></label>
     <label>"Date" <input placeholder="1962, 1962-07 or 1962-07-04" value={edit @date}/></label>
     <PeopleField people={edit @people}/>
@@ -78,7 +80,9 @@ pub view PhotoForm(id: PhotoId?) {
       if @picture is none {
         <small class="muted">"Until then, it has a placeholder."</small>
       } else {
-        <button type="button" class="ghost" on.click={(@picture, @upload) = (none, none)}>"Use a placeholder"</button>
+        <button type="button" class="ghost" on.click={(@picture, @upload) = (none, none)}>
+          "Use a placeholder"
+        </button>
       }
     </div>
     view extra_buttons() {

@@ -78,7 +78,8 @@ fn why_none(standings: [Standing]) -> Text {
   who = match spotlight.subject {
     none => "Everyone who's in a photo"
     some(:person(id)) => project.label_of(id).whole
-    some(:household(id)) => "Everyone from {project.settled.family.household_name(id)} who's in a photo"
+    some(:household(id)) =>
+      "Everyone from {project.settled.family.household_name(id)} who's in a photo"
   }
 
   if standings.has(:left_out) {

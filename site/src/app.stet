@@ -1,8 +1,12 @@
 import widgets/dialog
 import widgets/toasts
 import widgets/tooltips
+import ./example/example
+import ./rules/album { Album }
 import ./rules/reel { Reel }
+import ./rules/sheets
 import ./state/dialogs { Dialog }
+import ./state/pictures
 import ./state/slides
 import ./views/chart { Chart }
 import ./views/desk { Desk }
@@ -18,6 +22,11 @@ import ./views/timeline { Timeline }
 
 // No handler can take a slide out without saying who has lost their place.
 claim never uses Reel.remove except [slides.take_out]
+
+// No handler can clear the way for a swap, by unpinning a photo or taking someone out of it.
+claim never uses Album.set_pinned except [slides.toggle_pin, example.example_album]
+claim never uses slides.toggle_pin except [Stage, keys.press]
+claim never uses Album.put_photo except [PhotoForm, sheets.add_sheet, pictures.add_all]
 
 view Page() {
   <main class="editor dark" on.keydown={keys.press(event)}>

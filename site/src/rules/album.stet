@@ -100,6 +100,7 @@ pub fn Album.set_music(edit self, music: Music) {
   claim fails == (music.beats() < old @reel.slides.size)
   claim if fails { identical(self, old self) } else { @music == music }
   claim reel.has_same_photos(@reel, old @reel)
+  claim identical(@photos, old @photos) and identical(@family, old @family)
 
   @reel.fit(music.beats())
   @music = music
@@ -107,11 +108,30 @@ pub fn Album.set_music(edit self, music: Music) {
 
 // Moves the cut at the end of this photo's slide. The last slide has none.
 pub fn Album.move_cut(edit self, photo: PhotoId?, distance: Int) {
+  spec before = old @reel
+  claim same_but_for_slides(old self, self) and reel.has_same_photos(@reel, before)
+  claim every i, slide in before.slides {
+    @reel.slides[i] == slide
+      or slide.photo == photo
+      or (i > 0 and before.slides[i - 1].photo == photo)
+  }
+
+  claim every i in 0..before.slides.size - 1 {
+    if before.slides[i].photo == photo
+        and -before.slides[i].beats < distance < before.slides[i + 1].beats {
+      @reel.slides[i].beats == before.slides[i].beats + distance
+    }
+  }
+
   position = @reel.position_of(photo) else return
   if position + 1 < @reel.slides.size { @reel.move_cut(position, distance) }
 }
 
-pub fn Album.even_out(edit self) { @reel.even_out() }
+pub fn Album.even_out(edit self) {
+  claim same_but_for_slides(old self, self) and reel.has_same_photos(@reel, old @reel)
+
+  @reel.even_out()
+}
 
 pub fn Album.move_slide(edit self, photo: PhotoId?, to: Size) {
   claim is_permutation(@reel.slides, old @reel.slides)
@@ -168,6 +188,13 @@ pub fn Album.put_in_show(edit self, photo: PhotoId) {
     if old @reel.has(id) { @reel.has(id) }
   }
 
+  // The other slides stay in their order.
+  claim if @reel.slides.size > old @reel.slides.size and @reel.position_of(photo) is some(added) {
+    every i, slide in old @reel.slides {
+      @reel.slides[if i < added { i } else { i + 1 }].photo == slide.photo
+    }
+  }
+
   if @reel.has(photo) or not @photos.has(photo) { return }
   if @reel.position_of(none) is some(title_card) { return @reel.replace(title_card, photo) }
 
@@ -214,6 +241,7 @@ pub fn Album.set_pinned(edit self, photo: PhotoId, is_pinned: Bool) {
 pub fn Album.put_photo(edit self, id: PhotoId, take photo: Photo) {
   claim @photos.has(id) and @is_pinned(id) == old photo.is_pinned
   claim @photos[id].caption == old photo.caption and @photos[id].taken == old photo.taken
+  claim @photos[id].picture == old photo.picture
   claim identical(@family, old @family)
   claim every person: PersonId {
     @people_in(id).has(person) == (old photo.people.has(person) and @family.people.has(person))
@@ -253,6 +281,10 @@ pub fn Album.put_person(edit self, id: PersonId, person: Person) { @family.put_p
 
 pub fn Album.remove_person(edit self, id: PersonId) {
   claim every person: PersonId { @shows(person) == (old @shows(person) and person != id) }
+  claim @reel == old @reel and keeps_photos(old @photos, @photos, @family)
+  claim every other, relative in old @family.people {
+    other == id or @family.people.get(other) == relative
+  }
 
   @family.remove_person(id)
   @photos = only_showing(@photos, @family)
@@ -263,6 +295,11 @@ pub fn Album.remove_household(edit self, id: HouseholdId) {
     @shows(person) == (old @shows(person) and relative.household != id)
   }
 
+  claim @reel == old @reel and keeps_photos(old @photos, @photos, @family)
+  claim every person, relative in old @family.people {
+    relative.household == id or @family.people.get(person) == relative
+  }
+
   @family.remove_household(id)
   prove every person, relative in old @family.people {
     @family.people.has(person) == (relative.household != id)
@@ -271,10 +308,34 @@ pub fn Album.remove_household(edit self, id: HouseholdId) {
   @photos = only_showing(@photos, @family)
 }
 
+// Every photo is still there as it was, with all of its people who are in this family.
+spec fn keeps_photos(
+  before: Map<PhotoId, Photo>,
+  after: Map<PhotoId, Photo>,
+  family: Family,
+) -> Bool {
+  every id, listed in before {
+    after.has(id)
+      and after[id].caption == listed.caption
+      and after[id].taken == listed.taken
+      and after[id].picture == listed.picture
+      and after[id].is_pinned == listed.is_pinned
+      and every person: PersonId {
+        after[id].people.has(person) == (listed.people.has(person) and family.people.has(person))
+      }
+  }
+}
+
 // The same photos, without anyone who isn't in this family.
 fn only_showing(photos: Map<PhotoId, Photo>, family: Family) -> Map<PhotoId, Photo> {
   claim every id, _ in photos { result.has(id) }
   claim every id, listed in photos { result[id].is_pinned == listed.is_pinned }
+  claim every id, listed in photos {
+    result[id].caption == listed.caption
+      and result[id].taken == listed.taken
+      and result[id].picture == listed.picture
+  }
+
   claim every id, listed in photos {
     every person: PersonId {
       result[id].people.has(person) == (listed.people.has(person) and family.people.has(person))

@@ -69,7 +69,8 @@ pub fn make_all_swaps(wanted: Set<PersonId>) {
 
 fn people_no_longer(standing: Standing, before: Census) -> List<PersonId> {
   project.album.family.people.keys().filter(
-    person => before.standing_of(person) == standing and audience.census.standing_of(person) != standing
+    person => before.standing_of(person) == standing
+      and audience.census.standing_of(person) != standing
   )
 }
 

@@ -41,6 +41,8 @@ These are proved for every album that the page can make.
 - No photo is shown twice, no slide shows a deleted photo, and no photo lists someone who has left the family.
 - Moving a slide or sorting by date keeps every slide and its length, and a sort leaves them in order of date, with the undated last.
 - Taking out or deleting a photo keeps every other slide, in order. Only a neighbor's length changes.
+- Moving a cut changes only the two slides beside it, and by just the distance asked if both have room. That, "Even out", new music and adding a slide all keep the other slides in order.
+- Removing a relative or a household keeps the slides, every other relative, and every photo with its caption, date, picture, pin and other people.
 
 **Screen time**
 
@@ -62,7 +64,7 @@ These are proved for every album that the page can make.
 - Importing a sheet again straight away changes nothing.
 - A sheet of photos is accepted just when each row has a caption, any date can be read, and each name means one relative. Reading the date and finding whom a name means are only tested.
 
-The lookups that these claims rest on, such as who is in a photo, whether it's pinned and whether it has a slide, have claims of their own. The compiler also checks that a slide is only taken out by the code that says who has lost their place.
+The lookups that these claims rest on, such as who is in a photo, whether it's pinned and whether it has a slide, have claims of their own. The compiler also checks that a slide is only taken out or deleted by the code that says who has lost their place, and that only the current slide's controls, the keys, the photo's form, the imports and the example can pin, unpin or rewrite a photo. So a swap's button can't unpin a photo first.
 
 These are checked as the page runs:
 
@@ -76,7 +78,7 @@ These are only tested:
 - Splitting a sheet into cells and finding its columns, with generated separators, quotes and orders of columns.
 - That a sound sheet of relatives is accepted, and which relative a row is taken to be. Both are compared with plain models, on generated families and sheets. That it adds no stray household is checked by hand-written cases.
 - That anyone who differs from every other relative in name, household name or a known year of birth can be named in a photo sheet.
-- Dragging, forms, Undo, two tabs at once, saving and the chart's layout.
+- Dragging, forms, Undo, two tabs at once, saving, keeping pictures and recordings, the page's messages and the chart's layout. Pairs of overlapping edits are compared with the same two made in turn.
 - Finding a recording's beat, which has been tried only on synthetic drumming.
 
 The tests run the code that plays sound, but nothing has checked what it sounds like, or how closely a real speaker keeps time with the slides.
@@ -88,10 +90,19 @@ The tests run the code that plays sound, but nothing has checked what it sounds 
 - Swaps that bring in a household with nobody on screen come first. A swapped-in photo takes its slide's place, so it may be out of date order until you sort.
 - The chart counts up to the end of the beat that's playing.
 - A recording has one steady tempo, from 40 to 240 beats a minute, and lasts an hour at most. Any time before its first beat goes to the first slide, and any after its last whole beat to the last.
+- The guess at a tempo favors those near 110, so it may be half a fast song's, or twice a slow one's. It can be typed over.
 - A show with no photos is one title card. A pinned photo can't be taken out until it's unpinned, though it can be deleted. Taking out any other by hand is allowed. Either way, the page says who has lost their place.
 - Each edit is saved at once, and the browser asks before you leave an open form or a half-typed title.
 - Tabs share one show. A form can't be saved once another tab has changed what it edits.
 - A saved file names its pictures and recording, but doesn't hold them. On another computer, choose the same files again and they go back to their places. A file is known by its name and its contents, so two of one name are both kept. The browser keeps its copies, with pictures shrunk to 1920 pixels, until **File → Delete unused pictures and music**.
+
+## Questions for the owner
+
+- **May a swap trade someone's only portrait for a place in a crowd?** It may now, with a warning, so four seconds alone can become a tenth of a second among forty. Forbidding that would leave fewer swaps, and more people to add by shortening slides.
+- **Should a pin also stop a photo from being deleted?** It now stops only swaps and "Take out".
+- **Should a corrected sheet of photos update them?** A row whose date or people have changed is now listed as another photo, and "Add pictures" doesn't match files to a sheet's rows. Matching by caption would need captions to differ.
+- **Should Escape ask before it closes a form?** It now discards what was typed, as Cancel does.
+- **Should a saved show that can't be read be offered as a download?** The page now says so and opens the example. The text stays in the browser, out of the page's reach, and "Delete unused" counts its pictures as unused.
 
 ## The code
 

@@ -121,9 +121,8 @@ fn rounded(number: F64, decimals: Int) -> F64 {
 
 // The tempo with the fewest decimals that gives the same beat, so that saving it moves no cut.
 fn exact_tempo(song: Music) -> F64 {
-  List
-      .filled_by(6, decimals => rounded(song.tempo(), decimals))
-      .first_where(tempo => beat_length_at(tempo) == song.beat_length)
+  roundings = List.filled_by(6, decimals => rounded(song.tempo(), decimals))
+  roundings.first_where(tempo => beat_length_at(tempo) == song.beat_length)
     else panic("five decimals are finer than a microsecond, even at the slowest tempo")
 }
 

@@ -138,3 +138,16 @@ test "an older show's picture goes back to its place once, and a namesake doesn'
   expect becomes_true(5s, () => kept_pictures(tab).any(kept => kept != first))
   expect kept_pictures(tab)[0] == first and column(tab, 1)[5..] == ["scan"]
 }
+
+test "large files are told apart by their very last byte" {
+  set_time_limit(2m)
+  tab = open_small()
+  tab.click("Photos")
+  for count in 1..=2 {
+    var scan = gif_of(0) + List.filled(5_000_000, u8(0))
+    scan.push(u8(count))
+    tab.add_file("scan.gif", "image/gif", scan)
+    tab.drop_files(css(".drop"), ["scan.gif"])
+    expect becomes_true(20s, () => kept_pictures(tab).size == count)
+  }
+}

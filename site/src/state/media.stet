@@ -1,4 +1,5 @@
 // The pictures and recordings that this browser keeps.
+import router
 import storage
 import xxh
 import widgets/toasts
@@ -52,6 +53,12 @@ pub action keep(attachment: Attachment, file: File) {
       kind: :error,
     )
   }
+}
+
+task ask_before_leaving {
+  run while keep.running
+
+  await router.ask_before_leaving("Leave before the files have been stored?")
 }
 
 // Returns how many files it deleted.

@@ -85,24 +85,19 @@ The tests run the code that plays sound, but nothing has checked what it sounds 
 
 ## What was decided where the brief is silent
 
-- A swap may replace someone's only photo with another that they're also in, since they still appear. If that turns a good look at them into a glimpse, the suggestion says so, and so does a run of swaps.
+- A swap may replace someone's only slide just when they're in the new photo, and would then have either a good look, at the limit that's set, or at least as much time as before. Someone who is also on another slide may be cut to a glimpse. The suggestion then says so, and so does a run of swaps.
 - Four seconds among four people count as one second each. Under a second in all is "only glimpsed", and that limit can be changed under **Screen time**.
 - Swaps that bring in a household with nobody on screen come first. A swapped-in photo takes its slide's place, so it may be out of date order until you sort.
 - The chart counts up to the end of the beat that's playing.
 - A recording has one steady tempo, from 40 to 240 beats a minute, and lasts an hour at most. Any time before its first beat goes to the first slide, and any after its last whole beat to the last.
 - The guess at a tempo favors those near 110, so it may be half a fast song's, or twice a slow one's. It can be typed over.
-- A show with no photos is one title card. A pinned photo can't be taken out until it's unpinned, though it can be deleted. Taking out any other by hand is allowed. Either way, the page says who has lost their place.
+- A show with no photos is one title card. A pinned photo that has a slide can't be taken out or deleted until it's unpinned, and its form says so. It can still be edited. Any other can be taken out or deleted by hand, and the page says who has lost their place.
 - Each edit is saved at once, and the browser asks before you leave an open form or a half-typed title.
 - Tabs share one show. A form can't be saved once another tab has changed what it edits.
 - A saved file names its pictures and recording, but doesn't hold them. On another computer, choose the same files again and they go back to their places. A file is known by its name and its contents, so two of one name are both kept. The browser keeps its copies, with pictures shrunk to 1920 pixels, until **File → Delete unused pictures and music**.
-
-## Questions for the owner
-
-- **May a swap trade someone's only portrait for a place in a crowd?** It may now, with a warning, so four seconds alone can become a tenth of a second among forty. Forbidding that would leave fewer swaps, and more people to add by shortening slides.
-- **Should a pin also stop a photo from being deleted?** It now stops only swaps and "Take out".
-- **Should a corrected sheet of photos update them?** A row whose date or people have changed is now listed as another photo, and "Add pictures" doesn't match files to a sheet's rows. Matching by caption would need captions to differ.
-- **Should Escape ask before it closes a form?** It now discards what was typed, as Cancel does.
-- **Should a saved show that can't be read be offered as a download?** The page now says so and opens the example. The text stays in the browser, out of the page's reach, and "Delete unused" counts its pictures as unused.
+- A row of a photo sheet whose caption, date or people have changed is another photo, and "Add pictures" doesn't match files to a sheet's rows.
+- Escape closes a form as Cancel does, and discards what was typed.
+- A saved show that can't be read isn't offered for download. The page says so and opens the example. The text stays in the browser, out of the page's reach, and "Delete unused" counts its pictures as unused.
 
 ## The code
 

@@ -2,9 +2,10 @@
 import json
 import random
 import test_tabs { BrowserTab, css, open_tab, role }
-import ./pages { open_album, text_of }
+import ./pages { column, open_album, text_of }
 import ./rules/album { Album }
-import ./rules/helpers { Birth, Called, Housed, Namesake, album_with }
+import ./rules/family { Household, Person }
+import ./rules/helpers { Birth, Called, Housed, Namesake, album_of, album_with }
 
 with test_tabs
 
@@ -274,6 +275,50 @@ test "a row that matches exactly comes before an earlier one that would fill in 
   expect import_relatives(tab, both) is none
   expect relatives(tab) == ["John Lee / ", "John Lee / 1980"]
   expect_no_change(tab, both)
+}
+
+test "other spaces and curly apostrophes double nobody, and nothing else is forgiven" {
+  tab = open_new_show()
+  expect import_relatives(tab, ["Ann Lee / Leeds /  / 1950", "Bob O'Neil / Ann's /  / 1952"])
+    is none
+  expect_no_change(tab, [
+    "Ann\u{a0}Lee / Leeds /  / 1950",
+    "Ann  Lee / Leeds /  / 1950",
+    "Bob O’Neil / Ann’s /  / 1952",
+  ])
+  expect text_of(tab, ".headcount") == "2 relatives in 2 households"
+
+  expect import_photos(tab, ["Picnic / Ann\u{a0}Lee; Bob O’Neil (Ann’s)"]) is none
+  expect people_in(tab, "Picnic") == ["Ann Lee", "Bob O'Neil"]
+  for name in ["AnnLee", "Bob ONeil"] {
+    expect import_photos(tab, ["Barn / {name}"]) == "Row 2: nobody in the family is called {name}."
+  }
+}
+
+test "a first name ends at any space, and a nickname's quotes may be curly" {
+  tab = open_new_show()
+  expect import_relatives(tab, ["Cy\u{a0}Lee / Leeds", `Robert "Bud" Lee / Leeds`]) is none
+  tab.click("Swaps")
+  expect text_of(tab, ".roll.unphotographed li") == "Leeds: Cy, Robert"
+
+  expect import_photos(tab, ["Barn / Cy", "Lake / Cy Lee", "Fair / Robert “Bud” Lee"]) is none
+  expect column(tab, 3) == ["Cy", "Cy", "Robert"]
+}
+
+test "two saved names that look the same are namesakes, and neither is rewritten" {
+  var saved = album_of(2, [[0], [1]], [4])
+  saved.put_household(0, Household { name: "Leeds" })
+  saved.put_person(0, Person { name: "Ann Lee", household: 0, born: 1950 })
+  saved.put_person(1, Person { name: "Ann\u{a0}Lee", household: 0, born: 1980 })
+  tab = open_album(saved)
+  expect people_in(tab, "Photo 0") == ["Ann Lee (1950)"]
+  expect people_in(tab, "Photo 1").map(name => name.replace("\u{a0}", " ")) == ["Ann Lee (1980)"]
+
+  expect import_photos(tab, ["Barn / Ann Lee"])
+    == "Row 2: Ann Lee could be several people. Write it like “Ann Lee (1950)”."
+  expect import_photos(tab, ["Barn / Ann Lee (1950)", "Lake / Ann Lee (1980)"]) is none
+  expect years_in(tab, "Barn") == [some(1950)] and years_in(tab, "Lake") == [some(1980)]
+  expect json.decode<Album>(tab.stored(:unsent, "album") else "").family == saved.family
 }
 
 test "400 relatives who share 40 names are imported twice, and named in 500 photos" {

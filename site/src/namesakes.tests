@@ -4,8 +4,8 @@ import random
 import test_tabs { BrowserTab, css, open_tab, role }
 import ./pages { column, open_album, text_of }
 import ./rules/album { Album }
-import ./rules/family { Household, Person }
-import ./rules/helpers { Birth, Called, Housed, Namesake, album_of, album_with }
+import ./rules/family { Household, Person, Year }
+import ./rules/helpers { Birth, Called, Housed, Mark, Namesake, album_of, album_with }
 
 with test_tabs
 
@@ -319,6 +319,37 @@ test "two saved names that look the same are namesakes, and neither is rewritten
   expect import_photos(tab, ["Barn / Ann Lee (1950)", "Lake / Ann Lee (1980)"]) is none
   expect years_in(tab, "Barn") == [some(1950)] and years_in(tab, "Lake") == [some(1980)]
   expect json.decode<Album>(tab.stored(:unsent, "album") else "").family == saved.family
+}
+
+test "each search finds every spelling of a name, and gives those housemates their years" {
+  set_time_limit(2m)
+  meaning = each(" ", "'", `"`)
+  marks = Mark.all.filter(mark => mark.counts_as == meaning)
+  var saved = album_of(0, [], [])
+  saved.put_household(0, Household { name: "Leeds" })
+  for id, mark in marks {
+    saved.put_person(id, Person {
+      name: mark.between("Ann", "Lee"),
+      household: 0,
+      born: Year.of(1950 + id),
+    })
+  }
+
+  saved.put_person(marks.size, Person { name: "Anna Ray", household: 0 })
+  tab = open_album(saved)
+  years = List.filled_by(marks.size, id => "{1950 + id}) Leeds")
+  for search in ["Find a household or a relative", "Who's in it"] {
+    if search == "Who's in it" {
+      for step in ["Photos", "List a photo"] { tab.click(step) }
+    }
+
+    for typed in marks.flat_map(mark => [mark.between("Ann", "Lee"), mark.between("Ann", "")]) {
+      tab.type(search, typed)
+      expect tab.texts(css("[role=option]")).map(option => Text(option.cut('(').1 else "")) == years
+    }
+
+    tab.press("escape")
+  }
 }
 
 test "400 relatives who share 40 names are imported twice, and named in 500 photos" {

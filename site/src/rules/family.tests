@@ -1,3 +1,5 @@
+import ./helpers { Mark }
+
 // Three generations, with one person in each household.
 fn three_generations() -> Family {
   var family = Family()
@@ -74,4 +76,12 @@ test "each line is read as the one person who was typed on it" (lines: List<Type
   }
 
   expect Person.read_all(text, 1) == expected
+}
+
+test "a space of any kind ends a first name and comes before a year, and no other mark does" {
+  mark = Mark.all[each(0..Mark.all.size)]
+  is_space = mark.counts_as == " "
+  expect (Person { name: mark.between("Ann", "Lee"), household: 1 }.first_name() == "Ann")
+    == is_space
+  expect (Person.read_all(mark.between("Ann", "1950"), 1)[0].born == 1950) == is_space
 }

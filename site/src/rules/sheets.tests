@@ -1,4 +1,4 @@
-import ./helpers { Birth, Called, Namesake, Namesakes, album_with, music_of }
+import ./helpers { Birth, Called, Mark, Namesake, Namesakes, album_with, music_of }
 
 const relatives = """
   Name,Household,Descends from,Born
@@ -396,4 +396,50 @@ test "pasted cells may have quotes of their own, which a spreadsheet doesn't esc
 test "a stray quote doesn't run two pasted rows together" {
   expect refusal_of("Caption\tPeople\n\"Home\tBob\nA 12\" trout\tBob")
     .starts_with("That isn't a spreadsheet's text")
+}
+
+fn import_rows(edit album: Album, rows: [List<Text>]) {
+  style = Style { separated: :commas, first_column: 0, is_from_windows: false, quotes_all: true }
+  add_sheet(edit album, saved_in(style, rows))
+}
+
+test "every column of a sheet takes two spellings for one name just if they count as the same" {
+  (saved, written) = (Mark.all[each(0..Mark.all.size)], Mark.all[each(0..Mark.all.size)])
+  is_same = saved.counts_as == written.counts_as
+  (ann, lees) = (saved.between("Ann", "Lee"), saved.between("The", "Lees"))
+  (other_ann, other_lees) = (written.between("Ann", "Lee"), written.between("The", "Lees"))
+  headings: List<Text> = ["Name", "Household", "Descends from", "Born"]
+  first: List<Text> = [ann, lees, "", "1950"]
+  var start = Album("Test", music_of(8))
+  import_rows(edit start, [headings, first])
+
+  rows: List<List<Text>> = [
+    [other_ann, lees, "", "1950"],
+    [other_ann, lees, "", ""],
+    [ann, other_lees, "", "1950"],
+  ]
+  for row in rows {
+    var album = copy start
+    import_rows(edit album, [headings, row])
+    expect (album == start) == is_same
+  }
+
+  var at_once = Album("Test", music_of(8))
+  import_rows(edit at_once, [headings, first, rows[0], rows[2]])
+  expect (at_once == start) == is_same
+
+  var descended = copy start
+  import_rows(edit descended, [headings, ["Bob", "York", other_lees, ""]])
+  expect (descended.family.parent_of(2) == 1) == is_same
+
+  for name in [
+    other_ann,
+    "{other_ann} (1950)",
+    "{ann} ({other_lees})",
+    "{ann} ({other_lees}, 1950)",
+  ] {
+    var album = copy start
+    _ = import_rows(edit album, [["Caption", "People"], ["Picnic", name]]) catch _ {}
+    expect album.people_in(1).has(1) == is_same
+  }
 }

@@ -22,8 +22,10 @@ It opens on a made-up family. For your own, choose **File → Start a new show**
 
 ## Spreadsheets and repeated names
 
-One bad row refuses a whole sheet. Capitals don't matter in names.
+One bad row refuses a whole sheet.
 
+- **Names that look the same are the same,** for people and for households. Capitals don't matter, any run of spaces of any kind counts as one space, ‘ and ’ count as ', and “ and ” count as ". A first name ends at a space of any kind. Accents matter, though not whether one was typed as a separate character. **Nothing else is forgiven:** not a missing space or apostrophe, another kind of dash, or a character with no width inside a name. Only the search boxes also ignore accents.
+- **A saved name is never rewritten or merged.** Two that compare the same are namesakes, like any others.
 - **No cell is dropped without a word.** A row is refused if it has a cell with no heading, or two under the same one. The page names any other column that it didn't read.
 - **A sheet knows a household by its name,** so two households need different names. A row of relatives is refused if it names a household that the family has two of, or gives one a parent other than the one it has, from the family or from an earlier row. A blank cell conflicts with nothing. To move a household, edit it under **Family**.
 - **A sheet of relatives can be pasted again.** A row with someone's name, household and year is that person. Of the remaining rows, in order, one that differs only by a missing year (its own or theirs) is the first such relative who was there before the sheet and whom no other row has matched. A year is filled in, never erased, and the page says how many. **Two rows with the same name, household and year, or both with none, are one person,** so give such namesakes their years, or add the second by the form.
@@ -77,6 +79,7 @@ These are only tested:
 - Everything that's drawn or downloaded, and that the page gives the rules the right album, people and playhead. The lists, the table, the lights, the timeline and the cut list are read back and compared with answers worked out by hand. The cut list's times are also read back at generated tempos and lead-ins. One test has 400 relatives and 500 photos.
 - Splitting a sheet into cells and finding its columns, with generated separators, quotes and orders of columns.
 - That a sound sheet of relatives is accepted, and which relative a row is taken to be. Both are compared with plain models, on generated families and sheets. That it adds no stray household is checked by hand-written cases.
+- Which spellings are the same name. Each kind of space and quote is tried against each other, in every column of a sheet, in the chart's search and under "Who's in it".
 - That anyone who differs from every other relative in name, household name or a known year of birth can be named in a photo sheet.
 - Dragging, forms, Undo, two tabs at once, saving, keeping pictures and recordings, the page's messages and the chart's layout. Pairs of overlapping edits are compared with the same two made in turn.
 - Finding a recording's beat, which has been tried only on synthetic drumming.

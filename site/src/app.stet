@@ -1,8 +1,10 @@
+import unicode
 import widgets/dialog
 import widgets/toasts
 import widgets/tooltips
 import ./example/example
 import ./rules/album { Album }
+import ./rules/naming
 import ./rules/reel { Reel }
 import ./rules/sheets
 import ./state/dialogs { Dialog }
@@ -27,6 +29,9 @@ claim never uses Reel.remove except [slides.take_out]
 claim never uses Album.set_pinned except [slides.toggle_pin, example.example_album]
 claim never uses slides.toggle_pin except [Stage, keys.press]
 claim never uses Album.put_photo except [PhotoForm, sheets.add_sheet, pictures.add_all]
+
+// No code compares names by the library's key alone, which tells spaces and quotes apart.
+claim never uses unicode.name_key except [naming.name_key]
 
 view Page() {
   <main class="editor dark" on.keydown={keys.press(event)}>

@@ -1,5 +1,6 @@
 // The relatives, and the households that they'll each be looking for.
 import json { Json }
+import unicode
 
 const after_first_name = ascii_set(",;")
 const around_year = ascii_set(", ")
@@ -10,13 +11,18 @@ pub type Year = Int where 1000 <= it <= 9999, "Give a year with four digits."
 
 pub data Person { name: Text, household: HouseholdId, born: Year? = none }
 
-pub fn Person.first_name(self) -> Text { @name.cut(' ').0.trim_end_chars(after_first_name) }
+pub fn Person.first_name(self) -> Text { first_name_in(@name) }
+
+pub fn first_name_in(name: Str) -> Str {
+  (word, _) = unicode.split_prefix_where(name, letter => not letter.is_space())
+  word.trim_end_chars(after_first_name)
+}
 
 // Reads one person from each line. A year after their name is their birth.
 pub fn Person.read_all(text: Str, household: HouseholdId) -> List<Person> {
   var people = List<Person>()
   for line in text.lines() {
-    spaced = line.words().list().join(" ")
+    spaced = unicode.words(line).join(" ")
     typed = spaced.trim_chars(around_year)
     last = typed.split_in(around_year).last() else continue
     born = Year.of(last.parse_digits(10) else 0)

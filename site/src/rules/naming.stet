@@ -1,13 +1,38 @@
 // Whom a written name means, and what to call each relative, in a family full of repeated names.
+import text_search
 import unicode
-import ./family { Family, HouseholdId, Person, PersonId }
+import ./family { Family, HouseholdId, Person, PersonId, first_name_in }
+
+// The text with one plain space for each run of spaces, and with straight quotes for curly ones.
+fn plainly(text: Str) -> Text {
+  var plain = ""
+  for letter in text.chars {
+    match letter {
+      '‘' | '’' => plain.add("'")
+      '“' | '”' => plain.add(`"`)
+      _ if letter.is_space() => if not plain.ends_with(" ") { plain.add(" ") }
+      else => plain.push_char(letter)
+    }
+  }
+
+  plain
+}
+
+// Two names are the same just if they have the same key. It's never saved or shown.
+pub fn name_key(name: Str) -> Text { unicode.name_key(plainly(name)) }
+
+// Whether a search for what was typed finds this name. A search ignores accents too.
+pub fn is_found(name: Str, typed: Str) -> Bool {
+  text_search.contains(plainly(name), plainly(typed))
+}
 
 // The ways in which a written name can fit someone. The first that fits anyone decides.
 type Fit = whole_name | household | household_and_year | year | first_name
 
 // `key` is the written name's `name_key`.
 fn fit_of(family: Family, person: Person, key: Str) -> Fit? {
-  if key.strip_prefix(unicode.name_key(person.name)) is some(rest) {
+  own_key = name_key(person.name)
+  if key.strip_prefix(own_key) is some(rest) {
     if rest.is_empty() { return :whole_name }
     if rest.trim().strip_prefix("(")?.strip_suffix(")") is some(details) {
       home = family.household_name(person.household)
@@ -20,25 +45,26 @@ fn fit_of(family: Family, person: Person, key: Str) -> Fit? {
     }
   }
 
-  if unicode.name_key(person.first_name()) == key { :first_name } else { none }
+  // A sheet tries each of its names on every relative, so the quick test comes first.
+  if own_key.starts_with(key) and first_name_in(own_key) == key { :first_name } else { none }
 }
 
 // A name's key, for proofs. It's none only if making the key would run out of memory.
 pub spec fn key_of(name: Str) -> Text? {
   opaque
-  if unicode.name_key(name) returns _ { some(unicode.name_key(name)) } else { none }
+  if name_key(name) returns _ { some(name_key(name)) } else { none }
 }
 
 pub fn is_same_name(a: Str, b: Str) -> Bool {
   claim result == (key_of(a) == key_of(b))
 
-  unicode.name_key(a) == unicode.name_key(b)
+  name_key(a) == name_key(b)
 }
 
 pub fn people_called(family: Family, name: Str) -> List<PersonId> {
   claim every id in result { family.people.has(id) }
 
-  key = unicode.name_key(name)
+  key = name_key(name)
   fits = family.people.map((id, person) => (id, fit_of(family, person, key)))
   best = Fit.all.first_where(way => fits.any(((_, fit)) => fit == way)) else return []
   fits.filter(((_, fit)) => fit == best).map(((id, _)) => id)
@@ -131,7 +157,7 @@ pub fn labels(family: Family) -> Map<PersonId, Label> {
 fn shared_at_home(family: Family, reading: fn(Person) -> Text) -> Set<PersonId> {
   var first_seen = Map<(HouseholdId, Text), PersonId>(), shared = Set<PersonId>()
   for id, person in family.people {
-    first = first_seen.get_or_insert((person.household, unicode.name_key(reading(person))), id)
+    first = first_seen.get_or_insert((person.household, name_key(reading(person))), id)
     if first != id { shared.extend([first, id]) }
   }
 

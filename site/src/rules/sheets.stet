@@ -3,7 +3,7 @@ import csv
 import unicode
 import ./album { Album }
 import ./family { Family, Household, HouseholdId, Person, PersonId, Year, unused_id }
-import ./naming { is_same_name, key_of }
+import ./naming { is_same_name, key_of, name_key }
 import ./photo { Photo, Taken }
 
 part sheets/relatives

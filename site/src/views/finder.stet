@@ -1,8 +1,8 @@
 // Finds a household or a relative, as each guest will, and says where they are in the show.
 import icons { Icon }
-import text_search
 import widgets/combobox { Combobox }
 import ../rules/family { Family }
+import ../rules/naming
 import ../state/project
 import ../state/spotlight { Subject }
 import ./wording
@@ -51,7 +51,7 @@ pub view Finder() {
 fn matching(family: Family, typed: Str) -> List<Subject> {
   all = family.households.map((id, _) => Subject.household(id))
     + family.people.map((id, _) => Subject.person(id))
-  all.filter(subject => text_search.contains(subject.label(), typed))
+  all.filter(subject => naming.is_found(subject.label(), typed))
 }
 
 fn whereabouts() -> Text {

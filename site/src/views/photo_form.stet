@@ -1,10 +1,10 @@
 // Lists a photo, or changes one.
 import icons { Icon }
-import text_search
 import unicode
 import uploads
 import widgets/combobox { MultiSelect, Option }
 import ../rules/family { PersonId, unused_id }
+import ../rules/naming
 import ../rules/photo { Photo, Taken }
 import ../rules/reel { PhotoId }
 import ../state/dialogs
@@ -102,8 +102,8 @@ view PeopleField(edit people: List<PersonId>) {
   var typed = ""
   live family = project.settled.family
   live matches = @family.people.keys().filter(
-    person => text_search.contains("{@family.name_of(person)} {home_of(person)}", @typed)
-      or text_search.contains(project.label_of(person).whole, @typed)
+    person => naming.is_found("{@family.name_of(person)} {home_of(person)}", @typed)
+      or naming.is_found(project.label_of(person).whole, @typed)
   )
 
   <div class="field">

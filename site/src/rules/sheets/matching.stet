@@ -119,7 +119,7 @@ fn take_exact_matches(edit unmatched: Map<PersonId, Person>, rows: [Person]) -> 
 
     invariant are_matched(old unmatched, unmatched, rows[..index], remaining)
 
-    if not seen.add((unicode.name_key(row.name), row.household, row.born)) { continue }
+    if not seen.add((name_key(row.name), row.household, row.born)) { continue }
     prove every done in rows[..index] { not is_same_person(done, row) }
     if take_match(edit unmatched, row, :same) is none { remaining.push(row) }
   }

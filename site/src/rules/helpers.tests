@@ -85,30 +85,31 @@ pub fn album_with(people: [Namesake]) -> Album {
   made
 }
 
-// What may stand between two words of a name. Two marks are the same just if they count as the same.
-pub table Mark | spelling: Str | counts_as: Str {
-  space | " " | " "
-  two_spaces | "  " | " "
-  no_break | "\u{a0}" | " "
-  narrow | "\u{202f}" | " "
-  ideographic | "\u{3000}" | " "
-  mixed_run | "\u{2009}\t\u{a0} " | " "
-  apostrophe | "'" | "'"
-  left_single | "‘" | "'"
-  right_single | "’" | "'"
-  quote | `"` | `"`
-  left_double | "“" | `"`
-  right_double | "”" | `"`
-  accented | "é" | "é"
-  capital | "É" | "é"
-  combining | "e\u{301}" | "é"
-  unaccented | "e" | "e"
-  nothing | "" | ""
-  two_apostrophes | "''" | "''"
-  acute | "´" | "´"
-  low_double | "„" | "„"
-  hyphen | "-" | "-"
-  dash | "–" | "–"
+// What may stand between two words of a name. Two marks are the same just if they count as the
+// same.
+pub table Mark    | spelling: Str       | counts_as: Str {
+  space           | " "                 | " "
+  two_spaces      | "  "                | " "
+  no_break        | "\u{a0}"            | " "
+  narrow          | "\u{202f}"          | " "
+  ideographic     | "\u{3000}"          | " "
+  mixed_run       | "\u{2009}\t\u{a0} " | " "
+  apostrophe      | "'"                 | "'"
+  left_single     | "‘"                 | "'"
+  right_single    | "’"                 | "'"
+  quote           | `"`                 | `"`
+  left_double     | "“"                 | `"`
+  right_double    | "”"                 | `"`
+  accented        | "é"                 | "é"
+  capital         | "É"                 | "é"
+  combining       | "e\u{301}"          | "é"
+  unaccented      | "e"                 | "e"
+  nothing         | ""                  | ""
+  two_apostrophes | "''"                | "''"
+  acute           | "´"                 | "´"
+  low_double      | "„"                 | "„"
+  hyphen          | "-"                 | "-"
+  dash            | "–"                 | "–"
 }
 
 pub fn Mark.between(self, before: Str, after: Str) -> Text { "{before}{@spelling}{after}" }

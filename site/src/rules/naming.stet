@@ -5,14 +5,16 @@ import ./family { Family, HouseholdId, Person, PersonId, first_name_in }
 
 // The text with one plain space for each run of spaces, and with straight quotes for curly ones.
 fn plainly(text: Str) -> Text {
-  var plain = ""
+  var plain = "", is_after_space = false
   for letter in text.chars {
     match letter {
       '‘' | '’' => plain.add("'")
       '“' | '”' => plain.add(`"`)
-      _ if letter.is_space() => if not plain.ends_with(" ") { plain.add(" ") }
+      _ if letter.is_space() => if not is_after_space { plain.add(" ") }
       else => plain.push_char(letter)
     }
+
+    is_after_space = letter.is_space()
   }
 
   plain

@@ -1,7 +1,12 @@
 // The album can change under a form, a drag or a whole tab.
 import json
 import test_tabs { BrowserTab, css, open_tab, role, wait }
-import ./pages { captions, lengths, open_album, open_small, small_album, text_of }
+import ./pages {
+  captions, lengths, open_album, open_small, save_elsewhere, saved_album, small_album, text_of,
+}
+import ./rules/album { Album }
+import ./rules/family { Household, Person }
+import ./rules/photo { Photo }
 
 with test_tabs
 
@@ -54,6 +59,96 @@ test "the music's form is held back once another tab has changed the music" {
   second.click("Save")
   wait(1s)
   expect first.is_disabled("Save")
+}
+
+fn is_held_back(tab: BrowserTab) -> Bool {
+  text_of(tab, "dialog form .alert").starts_with("This has been changed in another tab")
+}
+
+// The small album, whose first photo is Picnic, of these people.
+fn with_picnic(people: [Int]) -> Album {
+  var album = small_album()
+  album.put_photo(0, Photo { caption: "Picnic", people: Set.of(people) })
+  album
+}
+
+// Opens the form for a Picnic of Ann, sleeps through the newer album, and saves the caption Lake.
+fn rename_picnic_after(newer: Album) -> BrowserTab {
+  tab = open_album(with_picnic([0]))
+  tab.click("Edit this photo")
+  save_elsewhere(tab, newer, is_heard: false)
+  tab.type("Caption", "Lake")
+  tab.click("Save")
+  tab
+}
+
+test "a sleeping tab's form doesn't drop someone from a photo, or bring back a deleted one" {
+  var newer = with_picnic([0, 2])
+  if each(false, true) { newer.delete_photo(0) }
+  tab = rename_picnic_after(newer)
+  expect saved_album(tab) == newer
+  expect is_held_back(tab) and tab.value("Caption") == "Lake"
+}
+
+test "a sleeping tab's form is saved beside a new title, and keeps a new pin" {
+  var newer = with_picnic([0])
+  newer.title = "Lee Day"
+  newer.set_pinned(0, true)
+  saved = saved_album(rename_picnic_after(newer))
+  expect saved.caption_of(0) == "Lake" and saved.title == "Lee Day" and saved.is_pinned(0)
+}
+
+test "a sleeping tab's form doesn't erase a year of birth" {
+  tab = open_small()
+  for step in ["Family", "Edit Ann Lee"] { tab.click(step) }
+  var newer = small_album()
+  newer.put_person(0, Person { name: "Ann Lee", household: 0, born: 1950 })
+  save_elsewhere(tab, newer, is_heard: false)
+  tab.type("Name", "Anne Lee")
+  tab.click("Save")
+  expect saved_album(tab) == newer
+  expect is_held_back(tab) and tab.value("Name") == "Anne Lee"
+}
+
+test "a household isn't removed with someone whom another tab has just added to it" {
+  tab = open_small()
+  for step in ["Family", "Edit York"] { tab.click(step) }
+  var newer = small_album()
+  newer.put_person(6, Person { name: "Gus Lee", household: 2 })
+  save_elsewhere(tab, newer, is_heard: each(false, true))
+  tab.click("Remove it and its people")
+  expect saved_album(tab) == newer and is_held_back(tab)
+}
+
+test "a sleeping tab's new household doesn't take the place of another tab's" {
+  tab = open_small()
+  for step in ["Family", "Add a household"] { tab.click(step) }
+  var newer = small_album()
+  newer.put_household(3, Household { name: "Hull" })
+  save_elsewhere(tab, newer, is_heard: false)
+  tab.type("Household's name", "Bath")
+  tab.click("Save")
+  expect tab.texts(css(".household h2")) == ["Elders", "Leeds", "York", "Hull", "Bath"]
+}
+
+test "a sleeping tab's import reports just what it added" {
+  tab = open_small()
+  for step in ["Family", "Import relatives"] { tab.click(step) }
+  var newer = small_album()
+  newer.remove_person(3)
+  save_elsewhere(tab, newer, is_heard: false)
+  tab.paste("Cells", "Name,Household\nGus Lee,York")
+  tab.click("Import")
+  expect tab.is_visible("Added 1 relative.")
+}
+
+test "a sleeping tab's Pin doesn't unpin what another tab has pinned" {
+  tab = open_small()
+  var newer = small_album()
+  newer.set_pinned(0, true)
+  save_elsewhere(tab, newer, is_heard: false)
+  tab.click("Pin")
+  expect saved_album(tab) == newer
 }
 
 // An edit types its entry in its field, if it has one, and then presses its button.

@@ -43,6 +43,15 @@ pub fn open_album(saved: Album, browser: Str = "tab") -> BrowserTab {
 
 pub fn open_small() -> BrowserTab { open_album(small_album()) }
 
+// Saves an album as another tab would. A tab that's frozen doesn't hear of it.
+pub fn save_elsewhere(tab: BrowserTab, newer: Album, is_heard: Bool) {
+  tab.store(:unsent, "album", json.encode(newer), is_heard: is_heard)
+}
+
+pub fn saved_album(tab: BrowserTab) -> Album {
+  json.try_decode<Album>(tab.stored(:unsent, "album") else "") else panic("no album is saved")
+}
+
 pub fn text_of(tab: BrowserTab, selector: Str) -> Text { tab.texts(css(selector)).join(" | ") }
 
 // The cells of one column of the table that's open, counted from 1.

@@ -152,49 +152,73 @@ test "a sleeping tab's Pin doesn't unpin what another tab has pinned" {
 }
 
 // An edit types its entry in its field, if it has one, and then presses its button.
-table Edit        | list: Str | opener: Str    | field: Text?    | entry: Str | button: Str {
-  caption         | "Photos"  | "Edit Photo 4" | "Caption"       | "Photo 4b" | "Save"
-  date            | "Photos"  | "Edit Photo 4" | "Date"          | "1999"     | "Save"
-  delete_photo    | "Photos"  | "Edit Photo 4" | none            | ""         | "Delete photo"
-  birth           | "Family"  | "Edit Di Lee"  | "Year of birth" | "1980"     | "Save"
-  move_to_york    | "Family"  | "Edit Di Lee"  | "Household"     | "York"     | "Save"
-  remove_person   | "Family"  | "Edit Di Lee"  | none            | ""         | "Remove from the family"
-  add_to_york     | "Family"  | "Edit York"    | css("textarea") | "Gus"      | "Save"
-  york_from_leeds | "Family"  | "Edit York"    | "Descends from" | "Leeds"    | "Save"
-  leeds_from_york | "Family"  | "Edit Leeds"   | "Descends from" | "York"     | "Save"
-  remove_york     | "Family"  | "Edit York"    | none            | ""         | "Remove it and its people"
+table Edit        | list: Str | opener: Str        | field: Text?       | entry: Str                 | button: Str {
+  caption         | "Photos"  | "Edit Photo 4"     | "Caption"          | "Photo 4b"                 | "Save"
+  date            | "Photos"  | "Edit Photo 4"     | "Date"             | "1999"                     | "Save"
+  delete_photo    | "Photos"  | "Edit Photo 4"     | none               | ""                         | "Delete photo"
+  new_photo       | "Photos"  | "List a photo"     | "Caption"          | "Lake"                     | "Save"
+  birth           | "Family"  | "Edit Di Lee"      | "Year of birth"    | "1980"                     | "Save"
+  move_to_york    | "Family"  | "Edit Di Lee"      | "Household"        | "York"                     | "Save"
+  remove_person   | "Family"  | "Edit Di Lee"      | none               | ""                         | "Remove from the family"
+  add_to_york     | "Family"  | "Edit York"        | css("textarea")    | "Gus"                      | "Save"
+  york_from_leeds | "Family"  | "Edit York"        | "Descends from"    | "Leeds"                    | "Save"
+  leeds_from_york | "Family"  | "Edit Leeds"       | "Descends from"    | "York"                     | "Save"
+  remove_york     | "Family"  | "Edit York"        | none               | ""                         | "Remove it and its people"
+  new_household   | "Family"  | "Add a household"  | "Household's name" | "Hull"                     | "Save"
+  sheet           | "Family"  | "Import relatives" | "Cells"            | "Name,Household\nHal,Bath" | "Import"
+  tempo           | "Family"  | "Change the music" | "Beats a minute"   | "80"                       | "Save"
 }
 
-// Returns false if the page doesn't offer this edit.
-fn Edit.begin(self, tab: BrowserTab) -> Bool {
-  tab.click(@list)
-  opener = css("[aria-label^='{@opener}']")
-  if not tab.is_visible(opener) { return false }
-  tab.click(opener)
-  field = @field else return true
-  is_a_choice = field == "Household" or field == "Descends from"
-  if is_a_choice and tab.count(css("form option", text: @entry)) == 0 { return false }
-  tab.type(field, @entry)
-  true
+// Whether the quick edit has changed something that the slow one edits, removes or has chosen.
+table holds_back(slow: Edit, quick: Edit) -> Bool {
+  :caption or :date or :delete_photo        | :caption or :date or :delete_photo        => true
+  // Di is in Photo 4, so removing her changes it.
+  :caption or :date or :delete_photo        | :remove_person                            => true
+  :birth or :move_to_york or :remove_person | :birth or :move_to_york or :remove_person => true
+  :add_to_york or :york_from_leeds or :remove_york | :york_from_leeds or :remove_york   => true
+  :remove_york                              | :add_to_york or :move_to_york             => true
+  :york_from_leeds or :leeds_from_york      | :york_from_leeds or :leeds_from_york      => true
+  :move_to_york or :leeds_from_york         | :remove_york                              => true
+  :tempo                                    | :tempo                                    => true
+  _                                         | _                                         => false
 }
 
-test "of two edits that overlap, the later does what it would have done afterward, or is held back" {
-  set_time_limit(2m)
-  (slow, quick) = (Edit.all[each(0..Edit.all.size)], Edit.all[each(0..Edit.all.size)])
-  (first, in_turn) = (open_small(), open_album(small_album(), browser: "another"))
-  expect slow.begin(first) and quick.begin(in_turn)
-  in_turn.click(quick.button)
-  first.store(:unsent, "album", in_turn.stored(:unsent, "album"))
-  if first.has_text(css("dialog form"), "changed in another tab") {
-    // Di is in Photo 4, so removing her changes it.
-    expect slow.list == quick.list or quick == :remove_person
-    expect first.is_disabled("Save")
-    return
+fn Edit.begin(self, tab: BrowserTab, from: Album) {
+  save_elsewhere(tab, from, is_heard: true)
+  for step in [@list, @opener] { tab.click(step) }
+  tab.type(@field else return, @entry)
+}
+
+fn Edit.made_to(self, tab: BrowserTab, album: Album) -> Album {
+  @begin(tab, album)
+  tab.click(@button)
+  saved_album(tab)
+}
+
+test "of two edits that overlap, heard or not, the later is held back just if they clash, or else both are kept" {
+  set_time_limit(4m)
+  quick = Edit.all[each(0..Edit.all.size)]
+  tab = open_small()
+  newer = quick.made_to(tab, small_album())
+  expect newer != small_album()
+  for slow in Edit.all {
+    expected = if holds_back(slow, quick) { copy newer } else { slow.made_to(tab, newer) }
+    for is_heard in [true, false] {
+      slow.begin(tab, small_album())
+      save_elsewhere(tab, newer, is_heard: is_heard)
+      if not is_held_back(tab) { tab.click(slow.button) }
+      expect saved_album(tab) == expected
+      expect is_held_back(tab) == holds_back(slow, quick)
+      if not is_held_back(tab) { continue }
+
+      expect tab.is_disabled("Save")
+      if slow.field is some(field) and field != "Household" and field != "Descends from" {
+        expect tab.value(field) == slow.entry
+      }
+
+      tab.click("Cancel")
+    }
   }
-
-  expect slow.begin(in_turn)
-  for tab in [first, in_turn] { tab.click(slow.button) }
-  expect first.stored(:unsent, "album") == in_turn.stored(:unsent, "album")
 }
 
 // Holds the first cut of the small album at the end of its second beat.

@@ -81,7 +81,7 @@ These are only tested:
 - That a sound sheet of relatives is accepted, and which relative a row is taken to be. Both are compared with plain models, on generated families and sheets. That it adds no stray household is checked by hand-written cases.
 - Which spellings are the same name. Each kind of space and quote is tried against each other, in every column of a sheet, in the chart's search and under "Who's in it".
 - That anyone who differs from every other relative in name, household name or a known year of birth can be named in a photo sheet.
-- Dragging, forms, Undo, two tabs at once, saving, keeping pictures and recordings, the page's messages and the chart's layout. Pairs of overlapping edits are compared with the same two made in turn.
+- Dragging, forms, Undo, two tabs at once, saving, keeping pictures and recordings, the page's messages and the chart's layout. Each form's edits are overlapped with every other's, heard and unheard. The later has to be held back if they clash, and otherwise do what it would have done afterward.
 - Finding a recording's beat, which has been tried only on synthetic drumming.
 
 The tests run the code that plays sound, but nothing has checked what it sounds like, or how closely a real speaker keeps time with the slides.
@@ -96,7 +96,7 @@ The tests run the code that plays sound, but nothing has checked what it sounds 
 - The guess at a tempo favors those near 110, so it may be half a fast song's, or twice a slow one's. It can be typed over.
 - A show with no photos is one title card. A pinned photo that has a slide can't be taken out or deleted until it's unpinned, and its form says so. It can still be edited. Any other can be taken out or deleted by hand, and the page says who has lost their place.
 - Each edit is saved at once, and the browser asks before you leave an open form or a half-typed title.
-- Tabs share one show. A form can't be saved once another tab has changed what it edits.
+- Tabs share one show. Once another tab has changed what a form edits, the form can't save, delete or remove, whether or not its own tab heard of the change, and what was typed stays on screen. "Remove it and its people" is also held back if someone has joined that household or been edited. A change to anything else, such as a photo's pin, holds nothing back and is kept. The show's title and the limit of a good look aren't in a form, so the last one entered stands.
 - A saved file names its pictures and recording, but doesn't hold them. On another computer, choose the same files again and they go back to their places. A file is known by its name and its contents, so two of one name are both kept. The browser keeps its copies, with pictures shrunk to 1920 pixels, until **File → Delete unused pictures and music**.
 - A row of a photo sheet whose caption, date or people have changed is another photo, and "Add pictures" doesn't match files to a sheet's rows.
 - Escape closes a form as Cancel does, and discards what was typed.

@@ -39,10 +39,14 @@ fn trimmed(take album: Album, trim: Trim) -> Album {
 fn forget_history() { @history.clear() }
 
 // A tab that was frozen may not have heard what another has saved.
-fn newest() -> Album {
+pub fn catch_up() {
   known = copy @settled
   @saved.read_again()
   if @settled != known { forget_history() }
+}
+
+fn newest() -> Album {
+  catch_up()
   @settled
 }
 

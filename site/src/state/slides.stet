@@ -13,8 +13,10 @@ import ./project
 
 const no_room = "Every slide is down to one beat. Take one out, or choose longer music."
 
+// It goes by the pin that this tab shows, in case another has already done the same.
 pub fn toggle_pin(photo: PhotoId) {
-  project.change(album => album.set_pinned(photo, not album.is_pinned(photo)))
+  is_wanted = not project.settled.is_pinned(photo)
+  project.change(album => album.set_pinned(photo, is_wanted))
 }
 
 pub fn put_in(photo: PhotoId) {

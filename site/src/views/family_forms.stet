@@ -14,6 +14,8 @@ pub view HouseholdForm(id: HouseholdId?) {
   live saved_id = id else unused_id(@family.households)
   live current: Household? = @family.households.get(@saved_id)
   var opened = @current
+  var people_at_opening = @family.people
+  var is_removal_stale = false
   live possible_parents =
     @family.households.filter((other, _) => @family.can_descend_from(@saved_id, other))
 
@@ -34,7 +36,13 @@ pub view HouseholdForm(id: HouseholdId?) {
     dialogs.close()
   }
 
+  // Unlike saving, this would also undo what another tab has done to the household's people.
   fn remove(known: HouseholdId) {
+    @is_removal_stale = @family.people.any(
+      (member, person) => person.household == known and @people_at_opening.get(member) != person
+    )
+    if @is_removal_stale { return }
+
     project.change(album => album.remove_household(known))
     dialogs.close()
   }
@@ -43,9 +51,13 @@ pub view HouseholdForm(id: HouseholdId?) {
     title={if id is none { "Add a household" } else { "Edit the household" }}
     problem={@problem}
     is_stale={
-      @current != @opened or (@parent is some(chosen) and not @possible_parents.has(chosen))
+      () => @current != @opened
+        or @is_removal_stale
+        or (@parent is some(chosen) and not @possible_parents.has(chosen))
     }
+    remove_label={if id is none { none } else { "Remove it and its people" }}
     on.save={save()}
+    on.remove={remove(id else return)}
   >
     <label>
       "Household's name" <input autofocus placeholder="The Okafors" value={edit @name}/>
@@ -64,13 +76,6 @@ pub view HouseholdForm(id: HouseholdId?) {
       <textarea rows="3" placeholder="Helen Okafor 1981" value={edit @newcomers}></textarea>
       <small>"One to a line, with the year of birth if you know it."</small>
     </label>
-    view extra_buttons() {
-      if id is some(known) {
-        <button type="button" class="ghost danger" on.click={remove(known)}>
-          "Remove it and its people"
-        </button>
-      }
-    }
   </Form>
 }
 
@@ -101,8 +106,10 @@ pub view PersonForm(id: PersonId) {
   <Form
     title="Edit a relative"
     problem={@problem}
-    is_stale={@family.people.get(id) != @opened or not @family.households.has(@household)}
+    is_stale={() => @family.people.get(id) != @opened or not @family.households.has(@household)}
+    remove_label="Remove from the family"
     on.save={save()}
+    on.remove={remove()}
   >
     <label>"Name" <input autofocus value={edit @name}/></label>
     <label>"Year of birth" <input inputmode="numeric" value={edit @born}/></label>
@@ -114,10 +121,5 @@ pub view PersonForm(id: PersonId) {
         }
       </select>
     </label>
-    view extra_buttons() {
-      <button type="button" class="ghost danger" on.click={remove()}>
-        "Remove from the family"
-      </button>
-    }
   </Form>
 }

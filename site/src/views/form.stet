@@ -2,25 +2,34 @@
 import router
 import widgets/dialog
 import ../state/dialogs
+import ../state/project
 
 // A click outside doesn't close it, so that a slip can't lose what has been typed. It's stale
-// if what it edits has changed since it opened, and saving it would then undo that change.
+// if what it edits has changed since it opened, and saving it would then undo that change. That's
+// asked again of the newest album just before `on.save` or `on.remove`.
 pub view Form(
   title: Str,
   problem: Str?,
-  is_stale: Bool,
+  is_stale: fn() -> Bool,
   children: view(),
   extra_buttons: view(),
   on.save,
+  on.remove,
   save_label: Str = "Save",
+  remove_label: Str? = none,
 ) {
+  fn is_held_back() -> Bool {
+    project.catch_up()
+    is_stale()
+  }
+
   task ask_before_leaving { await router.ask_before_leaving("Leave without saving?") }
 
   <dialog.AlertDialog aria-label={title} on.close={dialogs.close()}>
-    <form on.submit={on.save()}>
+    <form on.submit={if not is_held_back() { on.save() }}>
       <h2>{title}</h2>
       children()
-      if is_stale {
+      if is_stale() {
         <p class="alert danger" role="alert">
           "This has been changed in another tab. Cancel, and open it again."
         </p>
@@ -29,10 +38,21 @@ pub view Form(
       }
       <footer>
         <span class="extra">
-          if not is_stale { extra_buttons() }
+          if not is_stale() {
+            extra_buttons()
+            if remove_label is some(label) {
+              <button
+                type="button"
+                class="ghost danger"
+                on.click={if not is_held_back() { on.remove() }}
+              >
+                {label}
+              </button>
+            }
+          }
         </span>
         <button type="button" on.click={dialogs.close()}>"Cancel"</button>
-        <button class="primary" disabled={is_stale}>{save_label}</button>
+        <button class="primary" disabled={is_stale()}>{save_label}</button>
       </footer>
     </form>
   </dialog.AlertDialog>

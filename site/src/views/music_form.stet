@@ -71,7 +71,7 @@ pub view MusicForm() {
     }
   }
 
-  <Form title="Music" problem={@problem} is_stale={@current != @opened} on.save={save()}>
+  <Form title="Music" problem={@problem} is_stale={() => @current != @opened} on.save={save()}>
     <div class="row">
       <strong class="source">
         if choose.running {

@@ -59,8 +59,10 @@ pub view PhotoForm(id: PhotoId?) {
   <Form
     title={if id is none { "List a photo" } else { "Edit the photo" }}
     problem={@problem}
-    is_stale={Photo { ..photo_or_blank(id), is_pinned: @opened.is_pinned } != @opened}
+    is_stale={() => Photo { ..photo_or_blank(id), is_pinned: @opened.is_pinned } != @opened}
+    remove_label={if id is none { none } else { "Delete photo" }}
     on.save={save()}
+    on.remove={delete(id else return)}
   >
     if (@upload?.file else media.file_of(@picture)) is some(file) {
       <img file={file} alt="The chosen picture"/>
@@ -85,11 +87,6 @@ pub view PhotoForm(id: PhotoId?) {
         </button>
       }
     </div>
-    view extra_buttons() {
-      if id is some(listed) {
-        <button type="button" class="ghost danger" on.click={delete(listed)}>"Delete photo"</button>
-      }
-    }
   </Form>
 }
 

@@ -48,7 +48,13 @@ pub view SheetForm(sheet: Sheet) {
     dialogs.close()
   }
 
-  <Form title={sheet.title} problem={@problem} is_stale={false} save_label="Import" on.save={add()}>
+  <Form
+    title={sheet.title}
+    problem={@problem}
+    is_stale={() => false}
+    save_label="Import"
+    on.save={add()}
+  >
     <p class="muted">"Paste cells from a spreadsheet, with their headings. {sheet.advice}"</p>
     <textarea
       autofocus

@@ -151,6 +151,33 @@ test "a sleeping tab's Pin doesn't unpin what another tab has pinned" {
   expect saved_album(tab) == newer
 }
 
+test "a sleeping tab says what a button did to the newest album" {
+  // Flo has joined the first slide, and is on no other.
+  var joined = small_album()
+  joined.put_photo(0, Photo { ..joined.photos[0], people: Set.of([0, 5]) })
+  var swapped = small_album()
+  swapped.put_in_show(3)
+  var pinned = small_album()
+  for photo in 0..3 { pinned.set_pinned(photo, true) }
+  var emptier = small_album()
+  emptier.take_out_of_show(0)
+
+  (start, newer, button, news) = each(
+    (small_album(), joined, "Take this slide out", "That was the only slide with Flo."),
+    (small_album(), swapped, "Swap until none would help", "Made 1 swap."),
+    (
+      pinned,
+      emptier,
+      "Add slides for those left out",
+      "Added 1 slide, with beats from the longest.",
+    ),
+  )
+  tab = open_album(start)
+  save_elsewhere(tab, newer, is_heard: false)
+  tab.click(button)
+  expect tab.is_visible(news)
+}
+
 // An edit types its entry in its field, if it has one, and then presses its button.
 table Edit        | list: Str | opener: Str        | field: Text?       | entry: Str                 | button: Str {
   caption         | "Photos"  | "Edit Photo 4"     | "Caption"          | "Photo 4b"                 | "Save"

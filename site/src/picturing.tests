@@ -1,7 +1,7 @@
 import codec
 import json
 import test_tabs { BrowserTab, becomes_true, css, open_tab, wait }
-import ./pages { column, open_album, open_small, small_album }
+import ./pages { column, open_album, open_small, save_elsewhere, saved_album, small_album }
 import ./rules/album { Album }
 import ./rules/attachment { Attachment }
 import ./rules/photo { Photo }
@@ -63,6 +63,30 @@ test "only the pictures that no photo uses are deleted" {
     expect becomes_true(5s, () => tab.is_visible(report))
     if tab.is_enabled("Undo") { tab.click("Undo") }
   }
+}
+
+test "a sleeping tab doesn't delete a picture that another tab has put back" {
+  tab = open_with_files()
+  tab.click("Photos")
+  tab.drop_files(css(".drop"), ["Barn dance.gif"])
+  expect becomes_true(5s, () => kept_pictures(tab).size == 1)
+  pictured = saved_album(tab)
+  tab.click("Undo")
+  save_elsewhere(tab, pictured, is_heard: false)
+  for step in ["File", "Delete unused pictures and music", "Delete"] { tab.click(step) }
+  expect becomes_true(5s, () => tab.has_text(css("body"), "Deleted "))
+  expect kept_pictures(tab).size == 1
+}
+
+test "a sleeping tab doesn't count another's photos among the pictures that it lists" {
+  tab = open_with_files()
+  tab.click("Photos")
+  var newer = small_album()
+  newer.put_photo(5, Photo { caption: "Lake" })
+  save_elsewhere(tab, newer, is_heard: false)
+  tab.drop_files(css(".drop"), ["Barn dance.gif"])
+  expect becomes_true(5s, () => tab.count(css(".toast")) == 1)
+  expect tab.has_text(css(".toast"), "Listed 1 photo.")
 }
 
 // The browser's copy of each photo's picture, in the order that the photos were listed.

@@ -72,6 +72,7 @@ pub action delete_unused_media() {
   )
   if not is_wanted { return }
 
+  project.catch_up()
   pictures = project.settled.photos.values().map(photo => photo.picture)
   count = await media.delete_all_but((pictures + [project.settled.recording]).filter_map(it => it))
   toasts.show("Deleted {count.with_noun("file", "files")}.")

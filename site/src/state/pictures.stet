@@ -58,6 +58,7 @@ pub action add_all(files: List<File>) {
     taken.push(upload)
   }
 
+  project.catch_up()
   listed_before = project.settled.photos.size
   project.change(album => {
     for picture in taken.map(upload => upload.attachment) {

@@ -38,7 +38,8 @@ fn trimmed(take album: Album, trim: Trim) -> Album {
 // Otherwise Undo would wipe out what another tab has done.
 fn forget_history() { @history.clear() }
 
-// A tab that was frozen may not have heard what another has saved.
+// A tab that was frozen may not have heard what another has saved. `change` catches up by itself,
+// so this is for code that looks at the album first.
 pub fn catch_up() {
   known = copy @settled
   @saved.read_again()

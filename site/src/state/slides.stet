@@ -29,6 +29,7 @@ pub fn put_in(photo: PhotoId) {
 
 // Unlike a suggested swap, this may cost someone their only appearance.
 pub fn take_out(photo: PhotoId, deletes_photo: Bool = false) {
+  project.catch_up()
   shown = project.album.people_in(photo).keys().filter(person => project.album.shows(person))
   project.change(album => {
     if deletes_photo { album.delete_photo(photo) } else { album.take_out_of_show(photo) }
@@ -53,6 +54,7 @@ pub fn make_swap(swap: Swap) {
 }
 
 pub fn make_all_swaps(wanted: Set<PersonId>) {
+  project.catch_up()
   before = copy audience.census
   var count = 0
   project.change(album => count = suggestions.make_all(edit album, wanted))
@@ -77,6 +79,7 @@ fn people_no_longer(standing: Standing, before: Census) -> List<PersonId> {
 }
 
 pub fn squeeze_in(wanted: Set<PersonId>) {
+  project.catch_up()
   before = photos_shown()
   project.change(album => squeezing.squeeze_in(edit album, wanted))
   added = photos_shown() - before

@@ -55,7 +55,7 @@ These are proved for every album that the page can make.
 **Swaps**
 
 - **A suggested swap never removes a pinned photo or anyone's only appearance,** and moves no cut. That holds for a whole run of them, and a swap that has gone stale is refused. Any code that replaces a slide's photo has to prove the same.
-- Every way of editing an album keeps its pinned slides and everyone's place, apart from a few by hand. Unpinning, editing or deleting a photo can cost a pin. Taking out, editing or deleting a photo, or removing a relative or a household, can cost a place. Undo and opening a show replace the whole album, so they aren't covered.
+- **A pinned slide stays in the show until it's unpinned,** whichever way the album is edited. Any other photo can be deleted. Every edit also keeps everyone's place, apart from a few by hand: taking out, editing or deleting a photo, or removing a relative or a household. Undo, Redo, and opening or starting a show replace the whole album, so they aren't covered.
 - Every unused photo that could safely help is suggested, and no other. To help is to bring someone in, or to give them a good look without costing anyone theirs. A suggestion names just the people who gain and lose, and the households that would be new. Those with the most new households come first.
 - "Swap until none would help" comes to an end, and then none would. "Add slides for those left out" ends too, with all of them in the show, unless every slide is down to a beat.
 
@@ -66,7 +66,7 @@ These are proved for every album that the page can make.
 - Importing a sheet again straight away changes nothing.
 - A sheet of photos is accepted just when each row has a caption, any date can be read, and each name means one relative. Reading the date and finding whom a name means are only tested.
 
-The lookups that these claims rest on, such as who is in a photo, whether it's pinned and whether it has a slide, have claims of their own. The compiler also checks that a slide is only taken out or deleted by the code that says who has lost their place, and that only the current slide's controls, the keys, the photo's form, the imports and the example can pin, unpin or rewrite a photo. So a swap's button can't unpin a photo first.
+The lookups that these claims rest on, such as who is in a photo, whether it's pinned and whether it has a slide, have claims of their own. The compiler also checks that a slide is only taken out or deleted by the code that says who has lost their place, that only the current slide's controls, the keys and the example can pin or unpin a photo, and that only its form and the imports can rewrite one. So a swap's button can't unpin a photo first.
 
 These are checked as the page runs:
 

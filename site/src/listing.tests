@@ -54,6 +54,18 @@ test "editing a photo keeps its pin" {
   expect captions(tab)[0] == "Picnic" and tab.count(css(".slide .pin")) == 1
 }
 
+test "a pinned photo can't be deleted until it's unpinned, and its form says so" {
+  advice = "This photo is pinned. To delete it, unpin it first."
+  tab = open_small()
+  for step in ["Pin", "Edit this photo"] { tab.click(step) }
+  expect tab.is_disabled("Delete photo") and tab.is_visible(advice)
+
+  for step in ["Cancel", "Pinned", "Edit this photo"] { tab.click(step) }
+  expect not tab.is_visible(advice)
+  tab.click("Delete photo")
+  expect captions(tab) == ["Photo 1", "Photo 2"]
+}
+
 test "adding and deleting photos never changes the length of the show" {
   tab = open_small()
   tab.click("Photos")

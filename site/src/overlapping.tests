@@ -151,6 +151,22 @@ test "a sleeping tab's Pin doesn't unpin what another tab has pinned" {
   expect saved_album(tab) == newer
 }
 
+test "a photo that another tab pins isn't deleted by a form that was open, but can be edited" {
+  tab = open_small()
+  tab.click("Edit this photo")
+  tab.type("Caption", "Picnic")
+  var newer = small_album()
+  newer.set_pinned(0, true)
+  is_heard = each(false, true)
+  save_elsewhere(tab, newer, is_heard: is_heard)
+  if not is_heard { tab.click("Delete photo") }
+  expect saved_album(tab) == newer
+  expect tab.is_disabled("Delete photo") and tab.has_text(css("dialog form"), "unpin it first")
+
+  tab.click("Save")
+  expect captions(tab)[0] == "Picnic" and saved_album(tab).is_pinned(0)
+}
+
 test "a sleeping tab says what a button did to the newest album" {
   // Flo has joined the first slide, and is on no other.
   var joined = small_album()

@@ -28,14 +28,14 @@ pub type Album {
   claim every _, listed in @photos {
     every person in listed.people { @family.people.has(person) }
   }
-  // Only these edits, which the organizer makes by hand, can cost a pinned photo its pin or its
-  // slide, or a relative their place. Any other method has to keep both, even one that's added
-  // later.
-  claim every method except [set_pinned, put_photo, delete_photo] {
+  // A pinned slide stays in the show until it's unpinned. Every other method has to keep it, even
+  // one that's added later.
+  claim every method except [set_pinned] {
     every photo: PhotoId {
       if has_pinned(old @reel, old @photos, photo) { has_pinned(@reel, @photos, photo) }
     }
   }
+  // Likewise, only these edits, which the organizer makes by hand, can cost a relative their place.
   claim every method except [
     take_out_of_show,
     put_photo,
@@ -87,6 +87,13 @@ pub fn Album.is_pinned(self, photo: PhotoId?) -> Bool {
   claim result == any id, listed in @photos { id == photo and listed.is_pinned }
 
   @photos.get(photo else return false)?.is_pinned else false
+}
+
+// A photo that's pinned and has a slide can't be deleted.
+pub fn Album.must_stay(self, photo: PhotoId) -> Bool {
+  claim result == has_pinned(@reel, @photos, photo)
+
+  @is_pinned(photo) and @reel.has(photo)
 }
 
 // Whether the person is on any slide.
@@ -237,9 +244,10 @@ pub fn Album.set_pinned(edit self, photo: PhotoId, is_pinned: Bool) {
   if edit @photos.get(photo) is some(found) { found.is_pinned = is_pinned }
 }
 
-// Adds or replaces a photo, leaving out anyone who's no longer in the family.
+// Adds or replaces a photo, leaving out anyone who's no longer in the family. It never pins or
+// unpins.
 pub fn Album.put_photo(edit self, id: PhotoId, take photo: Photo) {
-  claim @photos.has(id) and @is_pinned(id) == old photo.is_pinned
+  claim @photos.has(id) and @is_pinned(id) == old @is_pinned(id)
   claim @photos[id].caption == old photo.caption and @photos[id].taken == old photo.taken
   claim @photos[id].picture == old photo.picture
   claim identical(@family, old @family)
@@ -254,21 +262,23 @@ pub fn Album.put_photo(edit self, id: PhotoId, take photo: Photo) {
   claim @reel == old @reel
 
   photo.people.retain(person => @family.people.has(person))
+  photo.is_pinned = @is_pinned(id)
   @photos[id] = photo
 }
 
 pub fn Album.delete_photo(edit self, id: PhotoId) {
-  claim not @photos.has(id)
+  claim if old @must_stay(id) { identical(self, old self) } else { not @photos.has(id) }
   claim every other: PhotoId {
     other == id or identical(@photos.get(other), (old @photos).get(other))
   }
 
-  claim if old @reel.position_of(id) is some(position) {
+  claim if old @reel.position_of(id) is some(position) and not old @is_pinned(id) {
     reel.lacks_only(old @reel, @reel, position)
   } else {
     @reel == old @reel
   }
 
+  if @must_stay(id) { return }
   if @reel.position_of(id) is some(position) { @reel.remove(position) }
   @photos.retain((other, _) => other != id)
 }

@@ -27,13 +27,22 @@ test "sorting by date keeps each slide's length" {
   expect shown(album) == [0, 1, 2] and lengths(album) == [2, 3, 4]
 }
 
-test "a pinned photo can't be taken out, but can be deleted" {
+test "a pinned photo can't be taken out or deleted until it's unpinned" {
   var album = album_of(0, [[], []], [2, 3])
   album.set_pinned(0, true)
   album.take_out_of_show(0)
+  album.delete_photo(0)
   expect shown(album) == [0, 1]
+  album.set_pinned(0, false)
   album.delete_photo(0)
   expect shown(album) == [1] and lengths(album) == [5] and album.photos.keys() == [1]
+}
+
+test "a pinned photo that has no slide can be deleted" {
+  var album = album_of(0, [[], []], [2])
+  album.set_pinned(1, true)
+  album.delete_photo(1)
+  expect album.photos.keys() == [0]
 }
 
 test "music with fewer beats than there are slides is refused" {

@@ -17,6 +17,7 @@ pub view Form(
   on.remove,
   save_label: Str = "Save",
   remove_label: Str? = none,
+  can_remove: Bool = true,
 ) {
   fn is_held_back() -> Bool {
     project.catch_up()
@@ -44,6 +45,7 @@ pub view Form(
               <button
                 type="button"
                 class="ghost danger"
+                disabled={not can_remove}
                 on.click={if not is_held_back() { on.remove() }}
               >
                 {label}

@@ -22,6 +22,7 @@ pub view PhotoForm(id: PhotoId?) {
   var picture = @opened.picture
   var upload: Upload? = none
   var problem: Text? = none
+  live must_stay = id is some(listed) and project.settled.must_stay(listed)
 
   action choose(file: File) {
     restart if running
@@ -37,9 +38,13 @@ pub view PhotoForm(id: PhotoId?) {
 
   fn save() {
     if choose.running { return }
-    var photo = Photo { ..photo_or_blank(id), picture: @picture }
-    (photo.caption, photo.taken, photo.people) =
-      (unicode.trim(@caption), Taken.read(@date), Set.of(@people))
+    photo = Photo {
+      caption: unicode.trim(@caption),
+      taken: Taken.read(@date),
+      people: Set.of(@people),
+      picture: @picture,
+    }
+
     if photo.caption.is_empty() {
       @problem = "Give the photo a caption."
     } else if photo.taken is none and not @date.is_blank() {
@@ -52,6 +57,8 @@ pub view PhotoForm(id: PhotoId?) {
   }
 
   fn delete(listed: PhotoId) {
+    // Another tab may have pinned it since the button was drawn.
+    if @must_stay { return }
     slides.take_out(listed, deletes_photo: true)
     dialogs.close()
   }
@@ -61,6 +68,7 @@ pub view PhotoForm(id: PhotoId?) {
     problem={@problem}
     is_stale={() => Photo { ..photo_or_blank(id), is_pinned: @opened.is_pinned } != @opened}
     remove_label={if id is none { none } else { "Delete photo" }}
+    can_remove={not @must_stay}
     on.save={save()}
     on.remove={delete(id else return)}
   >
@@ -87,6 +95,9 @@ pub view PhotoForm(id: PhotoId?) {
         </button>
       }
     </div>
+    if @must_stay {
+      <p class="muted" role="status">"This photo is pinned. To delete it, unpin it first."</p>
+    }
   </Form>
 }
 

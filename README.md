@@ -55,6 +55,7 @@ These are proved for every album that the page can make.
 **Swaps**
 
 - **A suggested swap never removes a pinned photo or anyone's only appearance,** and moves no cut. That holds for a whole run of them, and a swap that has gone stale is refused. Any code that replaces a slide's photo has to prove the same.
+- **No swap replaces someone's only slide and leaves them both short of a good look and with less time than before,** whether it's suggested, made in a run or has gone stale. That's proved of each swap against the show as it then stands. So a run may still give someone a second slide and then replace their first, and it warns if that leaves them a glimpse.
 - **A pinned slide stays in the show until it's unpinned,** whichever way the album is edited. Any other photo can be deleted. Every edit also keeps everyone's place, apart from a few by hand: taking out, editing or deleting a photo, or removing a relative or a household. Undo, Redo, and opening or starting a show replace the whole album, so they aren't covered.
 - Every unused photo that could safely help is suggested, and no other. To help is to bring someone in, or to give them a good look without costing anyone theirs. A suggestion names just the people who gain and lose, and the households that would be new. Those with the most new households come first.
 - "Swap until none would help" comes to an end, and then none would. "Add slides for those left out" ends too, with all of them in the show, unless every slide is down to a beat.

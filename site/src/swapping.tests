@@ -1,5 +1,8 @@
 import test_tabs { BrowserTab, css, open_tab }
-import ./pages { captions, lengths, open_album, open_small, small_album, text_of }
+import ./pages {
+  captions, lengths, open_album, open_small, save_elsewhere, saved_album, small_album, text_of,
+}
+import ./rules/album { Album }
 import ./rules/helpers { album_of }
 
 with test_tabs
@@ -74,11 +77,48 @@ test "the best nine suggestions are shown, and the rest on request" {
   expect tab.count(css(".suggestion")) == 11
 }
 
-test "a run of swaps says whose portrait it has traded for a place in a crowd" {
-  tab = open_album(album_of(40, [[0], List.filled_by(40, person => person)], [4]))
+// Four seconds of Person 0 alone, and an unused photo of them in a crowd of this size.
+fn portrait_and_crowd(size: Int) -> Album {
+  album_of(size, [[0], List.filled_by(size, person => person)], [4])
+}
+
+test "someone's only portrait is traded for a crowd only if they keep a good look" {
+  expect text_of(open_album(portrait_and_crowd(4)), ".suggestion small")
+    == "“Photo 1” replaces slide 1, “Photo 0”"
+
+  tab = open_album(portrait_and_crowd(5), browser: "another")
+  expect tab.count(css(".suggestion")) == 0
+  tab.click("Add slides for those left out")
+  expect captions(tab) == ["Photo 0", "Photo 1"] and text_of(tab, ".roll.left_out .count") == "0"
+
+  for step in ["Undo", "Screen time"] { tab.click(step) }
+  tab.type(css(".good-look select"), "0.5 s")
+  tab.click("Swaps")
+  expect text_of(tab, ".suggestion small") == "“Photo 1” replaces slide 1, “Photo 0”"
+}
+
+test "a swap is refused if another tab has made it unfair" {
+  tab = open_album(portrait_and_crowd(4))
+  save_elsewhere(tab, portrait_and_crowd(40), is_heard: false)
+  tab.click(each("Swap in Photo 1", "Swap until none would help"))
+  expect saved_album(tab) == portrait_and_crowd(40)
+}
+
+test "those who are only glimpsed may keep their time, but not lose any" {
+  var album = album_of(7, [[0, 1, 2, 3, 4], [1], [0, 1, 2, 3, 4, 5], [0, 2, 3, 4, 6]], [4, 4])
+  album.set_pinned(1, true)
+  expect text_of(open_album(album), ".suggestion small") == "“Photo 3” replaces slide 1, “Photo 0”"
+}
+
+test "someone who is on another slide may be cut to a glimpse, as a suggestion and a run both say" {
+  var album = album_of(9, [[0], [0, 1], [2, 3, 4, 5, 6, 7, 8]], [4, 1])
+  album.set_pinned(1, true)
+  tab = open_album(album)
+  expect text_of(tab, ".suggestion small") == "“Photo 2” replaces slide 1, “Photo 0”"
+  expect text_of(tab, ".effects .dims") == "Leaves only a glimpse of Person 0"
   tab.click("Swap until none would help")
   expect tab.is_visible(
-    "Made 1 swap, and brought in 39 relatives. That leaves only a glimpse of Person 0."
+    "Made 1 swap, and brought in 7 relatives. That leaves only a glimpse of Person 0."
   )
 }
 

@@ -224,14 +224,22 @@ pub fn Album.take_out_of_show(edit self, photo: PhotoId) {
   @reel.remove(@reel.position_of(photo) else return)
 }
 
+// Everyone on the slide is on another too, or would get from this photo a good look or no less
+// time.
+spec fn Album.can_spare(self, position: Size, photo: PhotoId) -> Bool {
+  slide = @reel.slides.get(position) else return false
+  (departing, arriving) = (@people_in(slide.photo), @people_in(photo))
+  time = @reel.time_on_screen(position, @music)
+  every person in departing {
+    (arriving.has(person) and time / arriving.size >= min(@good_look, time / departing.size))
+      or any i, other in @reel.slides { i != position and @people_in(other.photo).has(person) }
+  }
+}
+
 // A caller has to prove that the slide can be spared, so there's no way around a swap's rules.
 pub fn Album.replace_slide(edit self, position: Size, photo: PhotoId) {
   proved require position < @reel.slides.size and @photos.has(photo) and not @reel.has(photo)
-  proved require not @is_pinned(@reel.slides[position].photo)
-  proved require every person in @people_in(@reel.slides[position].photo) {
-    @people_in(photo).has(person)
-      or any i, slide in @reel.slides { i != position and @people_in(slide.photo).has(person) }
-  }
+  proved require not @is_pinned(@reel.slides[position].photo) and @can_spare(position, photo)
 
   @reel.replace(position, photo)
 }

@@ -4,7 +4,7 @@ import ./album { Album }
 import ./family { HouseholdId, PersonId }
 import ./reel { PhotoId, Slide }
 import ./screen_time { credit, measure, share, time_in_all, time_played }
-import ./swaps { Swap, depends_on, does_no_harm }
+import ./swaps { Swap, depends_on, does_no_harm, is_fair_trade }
 
 part proofs/suggestions
 
@@ -66,6 +66,12 @@ fn Suggestion.helps(self, wanted: Set<PersonId>) -> Bool {
 
 // A slide that isn't pinned, with the people who are on no other.
 data Opening { photo: PhotoId?, time: Int, people: Set<PersonId>, dependents: List<PersonId> }
+
+// Whether those who depend on the slide would get enough from a photo of these people.
+fn Opening.can_take(self, album: Album, arriving: Set<PersonId>) -> Bool {
+  @dependents.all(person => arriving.has(person))
+    and (@dependents.is_empty() or is_fair_trade(album, @time, @people.size, arriving.size))
+}
 
 // What the search needs to know about the show as it stands.
 data Survey {
@@ -240,7 +246,7 @@ fn Survey.best_for(self, album: Album, coming: PhotoId, wanted: Set<PersonId>) -
 
     spec swap = Swap { leaving: opening.photo, coming }
     proof is_safe_just_when(album, opening, coming)
-    if not opening.dependents.all(person => arriving.has(person)) { continue }
+    if not opening.can_take(album, arriving) { continue }
     suggestion = @weigh(album, opening, coming, arriving)
     prove if is_unused { suggestion.helps(wanted) == swap.would_help(album, wanted) }
     if suggestion.helps(wanted) { found.push(suggestion) }
@@ -254,6 +260,10 @@ pub fn suggest(album: Album, wanted: Set<PersonId>) -> List<Suggestion> {
   claim every suggestion in result { suggestion.swap.is_safe(album) }
   claim every suggestion in result {
     suggestion.swap.would_help(album, wanted) and suggestion.is_true_of(album)
+  }
+
+  claim every suggestion in result {
+    every person: PersonId { not suggestion.swap.shortchanges(album, person) }
   }
 
   // No photo that could help is passed over.

@@ -1,4 +1,5 @@
 import ./helpers { album_of, shown }
+import ./music { second }
 import ./screen_time { Census, Standing }
 
 fn everyone(album: Album) -> Set<PersonId> { Set.of(album.family.people.keys()) }
@@ -51,10 +52,22 @@ fn who_went(before: Album, after: Album, from: [Standing], to: [Standing]) -> Li
     .filter(it => from.has(was.standing_of(it)) and to.has(now.standing_of(it)))
 }
 
-// The slow way: make every safe swap, and measure the whole show again.
+// README.md's rule, by counting heads on a slide whose beats last a second each.
+fn is_allowed(album: Album, slide: Slide, coming: PhotoId) -> Bool {
+  if album.is_pinned(slide.photo) or shown(album).has(coming) { return false }
+  (before, after) = (album.people_in(slide.photo), album.people_in(coming))
+  has_good_look = slide.beats * second >= album.good_look * after.size
+  before.all(
+    person => shown(album).count(photo => album.people_in(photo).has(person)) > 1
+      or (after.has(person) and (has_good_look or after.size <= before.size))
+  )
+}
+
+// The slow way: make every swap that's allowed, and measure the whole show again.
 fn photos_that_could_help(album: Album) -> List<PhotoId> {
   album.photos.keys().filter(coming => album.reel.slides.any(slide => {
     var after = copy album
+    if not is_allowed(album, slide, coming) { return false }
     Swap { leaving: slide.photo, coming }.make(edit after)
     brings_in = who_went(album, after, [:left_out], [:glimpsed, :seen])
     lifts = who_went(album, after, [:glimpsed], [:seen])
@@ -74,6 +87,23 @@ test "every photo that could help is suggested, and does what its suggestion say
     expect suggestion.lifts.sorted() == who_went(album, after, [:glimpsed], [:seen])
     expect suggestion.dims.sorted() == who_went(album, after, [:seen], [:glimpsed])
   }
+}
+
+test "a swap is made just if it's allowed, at any limit of a good look" (
+  shots: Shots,
+  half_seconds: Length,
+) {
+  var album = album_from(shots)
+  album.good_look = half_seconds * second / 2
+  for slide in album.reel.slides {
+    for coming in album.photos.keys() {
+      var after = copy album
+      expect Swap { leaving: slide.photo, coming }.make(edit after)
+        == is_allowed(album, slide, coming)
+    }
+  }
+
+  expect swaps_for(album).map(it => it.coming).sorted() == photos_that_could_help(album)
 }
 
 test "making every swap leaves none that would help" (shots: Shots) {

@@ -2,7 +2,7 @@
 import ./album { Album, same_but_for_slides }
 import ./family { PersonId }
 import ./reel { PhotoId }
-import ./screen_time { one_share_changes, share_in, time_in_all, time_played }
+import ./screen_time { one_share_changes, share, share_in, time_in_all, time_played }
 
 // It names the photo that leaves, and not its position, so it still means the same if slides move.
 pub data Swap { leaving: PhotoId?, coming: PhotoId }
@@ -49,6 +49,14 @@ pub spec fn Swap.dims(self, album: Album, person: PersonId) -> Bool {
   album.shows(person) and @time_after(album, person) < album.good_look <= time_in_all(album, person)
 }
 
+// It replaces the person's only slide, and leaves them both short of a good look and with less time
+// than before.
+pub spec fn Swap.shortchanges(self, album: Album, person: PersonId) -> Bool {
+  depends_on(album, person, @leaving)
+    and @time_after(album, person) < album.good_look
+    and @time_after(album, person) < time_in_all(album, person)
+}
+
 // It brings in someone who's wanted, or gives them a good look without costing anyone theirs.
 pub spec fn Swap.would_help(self, album: Album, wanted: Set<PersonId>) -> Bool {
   opaque
@@ -72,7 +80,13 @@ pub fn depends_on(album: Album, person: PersonId, photo: PhotoId?) -> Bool {
   )
 }
 
-// Someone's only photo may go if they're also in the one that replaces it.
+// Whether someone whose only slide lasts this long can go from one crowd on it to another.
+pub fn is_fair_trade(album: Album, time: Int, from_crowd: Size, to_crowd: Size) -> Bool {
+  share(time, to_crowd) >= min(album.good_look, share(time, from_crowd))
+}
+
+// Someone's only photo may go if they're also in the one that replaces it, and would then have a
+// good look or as much time as before.
 pub fn Swap.is_safe(self, album: Album) -> Bool {
   // No swap is refused without cause.
   spec is_possible = album.photos.has(@coming)
@@ -86,14 +100,22 @@ pub fn Swap.is_safe(self, album: Album) -> Bool {
       }
   }
 
-  claim result == (is_possible and not album.is_pinned(@leaving) and not loses_someone)
+  spec shortchanges_someone = any person: PersonId { @shortchanges(album, person) }
+  claim result
+    == (is_possible
+      and not album.is_pinned(@leaving)
+      and not loses_someone
+      and not shortchanges_someone)
 
-  album.reel.position_of(@leaving) is not none
-    and not album.is_pinned(@leaving)
+  position = album.reel.position_of(@leaving) else return false
+  (departing, arriving) = (album.people_in(@leaving), album.people_in(@coming))
+  time = album.reel.time_on_screen(position, album.music)
+  is_fair = is_fair_trade(album, time, departing.size, arriving.size)
+  not album.is_pinned(@leaving)
     and album.photos.has(@coming)
     and not album.reel.has(@coming)
-    and album.people_in(@leaving).all(
-      person => album.people_in(@coming).has(person) or not depends_on(album, person, @leaving)
+    and departing.all(
+      person => (arriving.has(person) and is_fair) or not depends_on(album, person, @leaving)
     )
 }
 
@@ -111,6 +133,13 @@ pub fn Swap.make(self, edit album: Album) -> ignorable Bool {
 
   claim if result {
     every person: PersonId { time_in_all(album, person) == @time_after(old album, person) }
+  }
+
+  // Whoever had only that slide has a good look, or no less time than before.
+  claim every person: PersonId {
+    if depends_on(old album, person, @leaving) {
+      time_in_all(album, person) >= min(album.good_look, time_in_all(old album, person))
+    }
   }
 
   if not @is_safe(album) { return false }

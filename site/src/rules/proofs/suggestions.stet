@@ -54,7 +54,7 @@ proof fn is_safe_just_when(album: Album, opening: Opening, coming: PhotoId) {
   require opening.is_of(album)
 
   spec swap = Swap { leaving: opening.photo, coming }
-  spec keeps_all = every person in opening.dependents { album.people_in(coming).has(person) }
+  spec keeps_all = opening.can_take(album, album.people_in(coming))
   claim swap.is_safe(album)
     == (album.photos.has(coming) and not album.reel.has(coming) and keeps_all)
 

@@ -120,6 +120,25 @@ pub proof fn one_share_changes(
   }
 }
 
+// Someone who is on no other slide has just their share of this one.
+pub proof fn one_share_is_all(album: Album, position: Size, count: Size, person: PersonId) {
+  require album.reel.slides.size >= max(position + 1, count)
+  require every i, slide in album.reel.slides {
+    i == position or not album.people_in(slide.photo).has(person)
+  }
+
+  spec end = album.reel.beats
+  spec time = time_played(album, position, end)
+  claim total(album, count, person, end)
+    == if position < count {
+      share_in(album, album.reel.slides[position].photo, person, time)
+    } else {
+      0
+    }
+
+  if count > 0 { one_share_is_all(album, position, count - 1, person) }
+}
+
 // The screen time of everyone who has appeared before the line `until`, in microseconds.
 pub fn measure(album: Album, until: Int) -> Map<PersonId, Int> {
   claim every person: PersonId {

@@ -257,7 +257,7 @@ fn Survey.best_for(self, album: Album, coming: PhotoId, wanted: Set<PersonId>) -
 
 // Swaps that help any of the wanted people, best first, with one at most for each unused photo.
 pub fn suggest(album: Album, wanted: Set<PersonId>) -> List<Suggestion> {
-  claim every suggestion in result { suggestion.swap.is_safe(album) }
+  claim every suggestion in result { suggestion.swap.is_allowed(album) }
   claim every suggestion in result {
     suggestion.swap.would_help(album, wanted) and suggestion.is_true_of(album)
   }
@@ -314,8 +314,10 @@ pub fn suggest(album: Album, wanted: Set<PersonId>) -> List<Suggestion> {
     }
   }
 
-  prove identical(ranked.filter(suggestion => suggestion.swap.is_safe(album)), ranked)
-  ranked.filter(suggestion => suggestion.swap.is_safe(album))
+  prove every it in ranked { it.swap.is_allowed(album) }
+  safe = ranked.filter(suggestion => suggestion.swap.is_safe(album))
+  prove identical(safe, ranked)
+  safe
 }
 
 // Makes swaps until none would help any of the wanted people, and returns how many it made. Each

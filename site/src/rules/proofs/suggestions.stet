@@ -54,8 +54,11 @@ proof fn is_safe_just_when(album: Album, opening: Opening, coming: PhotoId) {
   require opening.is_of(album)
 
   spec swap = Swap { leaving: opening.photo, coming }
-  spec keeps_all = opening.can_take(album, album.people_in(coming))
-  claim swap.is_safe(album)
+  spec arriving = album.people_in(coming)
+  spec keeps_all = (every person in opening.dependents { arriving.has(person) })
+    and (opening.dependents.is_empty()
+      or is_fair_trade(album, opening.time, opening.people.size, arriving.size))
+  claim swap.is_allowed(album)
     == (album.photos.has(coming) and not album.reel.has(coming) and keeps_all)
 
   prove every person in opening.dependents { opening.dependents.has(person) }
@@ -63,7 +66,22 @@ proof fn is_safe_just_when(album: Album, opening: Opening, coming: PhotoId) {
     opening.people.has(person) and depends_on(album, person, opening.photo)
   }
 
-  prove if swap.is_safe(album) { keeps_all }
+  spec position = album.reel.position_of(opening.photo) else 0
+  spec is_fair = is_fair_trade(album, opening.time, opening.people.size, arriving.size)
+  prove every person: PersonId {
+    if swap.shortchanges(album, person) { opening.dependents.has(person) }
+  } by {
+    swaps.shortchanges_just_when(swap, album, position, person)
+  }
+
+  prove every person in opening.dependents {
+    if arriving.has(person) { swap.shortchanges(album, person) == not is_fair }
+  } by {
+    swaps.shortchanges_just_when(swap, album, position, person)
+  }
+
+  prove if not opening.dependents.is_empty() { opening.dependents.has(opening.dependents[0]) }
+  prove if swap.is_allowed(album) { keeps_all }
 }
 
 spec fn count_missing(album: Album, wanted: Set<PersonId>) -> Int {

@@ -121,6 +121,7 @@ fn take_exact_matches(edit unmatched: Map<PersonId, Person>, rows: [Person]) -> 
 
     if not seen.add((name_key(row.name), row.household, row.born)) { continue }
     prove every done in rows[..index] { not is_same_person(done, row) }
+    prove every id, person in old unmatched { unmatched.has(id) or not is_same_person(person, row) }
     if take_match(edit unmatched, row, :same) is none { remaining.push(row) }
   }
 

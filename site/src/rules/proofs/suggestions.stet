@@ -45,6 +45,8 @@ proof fn is_counted_once(album: Album, position: Size, person: PersonId) {
     == depends_on(album, person, album.reel.slides[position].photo)
 
   spec others = album.reel.slides.without(position)
+
+  // This slide counts once, so the count is one just if no other has them.
   prove slides_with(album, album.reel.slides, person) == 1 + slides_with(album, others, person)
   prove (slides_with(album, others, person) == 0)
     == every slide in others { not album.people_in(slide.photo).has(person) }

@@ -6,6 +6,7 @@ import ./family { Family, Household, HouseholdId, Person, PersonId }
 import ./music { Music, Time, second }
 import ./photo { Photo, Taken, is_earlier }
 import ./reel { PhotoId, Reel }
+import ./screen_time { time_played }
 
 pub type Album {
   pub title: Text,
@@ -229,7 +230,7 @@ pub fn Album.take_out_of_show(edit self, photo: PhotoId) {
 spec fn Album.can_spare(self, position: Size, photo: PhotoId) -> Bool {
   slide = @reel.slides.get(position) else return false
   (departing, arriving) = (@people_in(slide.photo), @people_in(photo))
-  time = @reel.time_on_screen(position, @music)
+  time = time_played(self, position, @reel.beats)
   every person in departing {
     (arriving.has(person) and time / arriving.size >= min(@good_look, time / departing.size))
       or any i, other in @reel.slides { i != position and @people_in(other.photo).has(person) }

@@ -80,7 +80,7 @@ These are only tested:
 - Everything that's drawn or downloaded, and that the page gives the rules the right album, people and playhead. The lists, the table, the lights, the timeline and the cut list are read back and compared with answers worked out by hand. The cut list's times are also read back at generated tempos and lead-ins. One test has 400 relatives and 500 photos.
 - Splitting a sheet into cells and finding its columns, with generated separators, quotes and orders of columns.
 - That a sound sheet of relatives is accepted, and which relative a row is taken to be. Both are compared with plain models, on generated families and sheets. That it adds no stray household is checked by hand-written cases.
-- Which spellings are the same name. Each kind of space and quote is tried against each other, in every column of a sheet, in the chart's search and under "Who's in it".
+- Which spellings are the same name. Curly and straight quotes, and several kinds of space, are tried against each other in every column of a sheet, in the chart's search and under "Who's in it".
 - That anyone who differs from every other relative in name, household name or a known year of birth can be named in a photo sheet.
 - Dragging, forms, Undo, two tabs at once, saving, keeping pictures and recordings, the page's messages and the chart's layout. Each form's edits are overlapped with every other's, heard and unheard. The later has to be held back if they clash, and otherwise do what it would have done afterward.
 - Finding a recording's beat, which has been tried only on synthetic drumming.

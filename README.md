@@ -14,11 +14,24 @@ It's written in Stet, whose pages are experimental, and it has only been tried i
 It opens on a made-up family. For your own, choose **File → Start a new show**.
 
 1. Add households under **Family**, and photos with their dates and people under **Photos**. Both can be pasted from a spreadsheet. A photo has a placeholder card until you give it a picture.
-2. Choose the music: the built-in tune at any tempo, or a recording, whose beat is guessed for you.
+2. Choose the music, which is one song or several. Each is the built-in tune at any tempo, or a recording, whose beat is guessed for you.
 3. Drag the cards into order, and drag the cuts between them. Pin the photos that have to stay.
-4. Play. Each household is a house and each relative a window, which lights as they're seen. Click a window or a roof to follow it through the show.
+4. Play. Each household is a house and each relative a window, which lights as they're seen. Click a window or a roof to follow it through the show. **Enlarge the chart** fills the window with it, and Escape goes back.
 5. Under **Swaps**, make the suggested swaps one by one or all at once. When none is safe, the page offers to add slides by shortening the longest.
 6. **Present** the show, or download its cut list for a video editor. `?` lists the keys.
+
+## Several songs
+
+The music is a list of songs, an hour at most in all. Its form adds, edits, moves and removes them, so long as one is left, and each Save is one step of Undo. A recording may come twice.
+
+- **Songs play back to back.** Each has the whole beats that it would have alone. Any time between one song's last whole beat and the next song's first lengthens that last beat. A slide may run across the join.
+- **Seconds count.** Screen time, the chart, the swaps and the cut list go by real time. A slide keeps its beats when it's moved or sorted, so its seconds may change. If that, or a change of songs, costs someone a good look, the page says who.
+- **Correcting a song's tempo, first beat, length or recording** leaves the cuts in other songs on their beats, and a cut on its own first beat stays there. Its other cuts are stretched over its new beats. That's refused if more slides start in it than it would have beats.
+- **Adding, removing or moving a song** stretches the whole show. Each cut goes to the beat nearest to the same fraction of the whole length. That's refused if there would be fewer beats than slides.
+- **With several songs, "Even out"** puts each cut on the beat nearest to its equal share of the whole length.
+- **"Nearest"** takes the earlier on a tie, and gives way so that every slide keeps a beat.
+- **A missing recording** is named, and is silent for its length. Choosing it again restores it with its beats.
+- A show that was saved before there were several songs opens as one song, with the same cuts.
 
 ## Spreadsheets and repeated names
 
@@ -32,6 +45,7 @@ One bad row refuses a whole sheet.
 - **A name may have a comma.** Each line under "People to add" is one person, and a year at its end, or alone on the next line, is their birth. In a photo sheet, what stands between semicolons is one person if it names one, and otherwise commas separate names. A name that has a semicolon of its own is read whole too, and a comma in brackets separates nothing.
 - **Namesakes are told apart in brackets.** A photo sheet takes "John Lee", "John Lee (Leeds)", "John Lee (Leeds, 1980)", "John Lee (1980)" or "John", and tries them in that order. The spaces before the bracket and the year may be left out, which helps if the usual spelling is another relative's very name. If that could be several people, the refusal suggests a spelling that works, or says to give them different names or years under **Family**. Someone with no year who shares both name and household with another needs a year before a sheet can name them.
 - **Housemates don't read the same** under "Who's in it", in the chart's search or under **Swaps**. Those who share a first name get their whole names, and those who share that get their years in brackets, where known. A list has semicolons if one of its names has a comma.
+- **A list of people doesn't repeat a name.** Those who would read the same get their whole names, and then their years or households if they still do.
 
 ## The rules, and what's proved
 

@@ -1,6 +1,7 @@
 import csv
 import test_tabs { css, open_tab, wait }
 import ./pages { captions, column, lengths, open_album, open_small, text_of, with_lead_in }
+import ./rules/helpers { older_album }
 
 with test_tabs
 
@@ -89,15 +90,32 @@ test "a damaged file is refused, and a damaged save is reported" {
     .starts_with("The show that was saved in this browser can't be read")
 }
 
+test "a show that was saved with one song opens, from the browser or from its file" {
+  tab = open_tab("/")
+  if each(false, true) {
+    tab.store(:unsent, "album", older_album)
+    tab.reload()
+  } else {
+    tab.add_file("Old.json", "application/json", older_album)
+    tab.type(css("header input[type=file]"), "Old.json")
+    wait(1s)
+  }
+
+  expect text_of(tab, ".song") == "Waltz · 60 bpm · 8 beats" and lengths(tab) == [4, 4]
+  tab.click("Pinned")
+  tab.reload()
+  expect text_of(tab, ".facts span") == "Slide 1 of 2 · 4.5 s" and tab.is_visible("Pin")
+}
+
 test "the cut list gives each slide's start and end" {
   tab = open_small()
   tab.click("File")
   tab.click("Download the cut list")
   rows = csv.rows(tab.downloads()[0].body.utf8_lossy(), ',')
   expect rows[1..].map(cells => cells.join(",")) == [
-    "1,0.000,4.000,4,Photo 0,1950,Ann Lee,",
-    "2,4.000,6.000,2,Photo 1,1951,Ann Lee; Bob Lee; Cy Lee; Di Lee,",
-    "3,6.000,12.000,6,Photo 2,1952,Ann Lee; Bob Lee,",
+    "1,0.000,4.000,4,Photo 0,1950,Ann Lee,,Music box",
+    "2,4.000,6.000,2,Photo 1,1951,Ann Lee; Bob Lee; Cy Lee; Di Lee,,Music box",
+    "3,6.000,12.000,6,Photo 2,1952,Ann Lee; Bob Lee,,Music box",
   ]
 }
 

@@ -4,7 +4,7 @@ import test_tabs { BrowserTab, css, open_tab }
 import ./rules/album { Album }
 import ./rules/family { Household, Person }
 import ./rules/helpers { album_of }
-import ./rules/music { Music }
+import ./rules/music { Music, Song }
 
 // Twelve beats of a second each. The Leeds and York households descend from the Elders.
 //
@@ -27,7 +27,11 @@ pub fn small_album() -> Album {
 // seconds. The cuts are at 3.907096 and 5.204394 seconds, and it ends at 9.5007.
 pub fn with_lead_in() -> Album {
   var made = small_album()
-  made.set_music(Music { length: 9_500_700, beat_length: 648_649, first_beat: 1_312_500 }) catch _ {
+  made.set_music(Music(Song {
+    length: 9_500_700,
+    beat_length: 648_649,
+    first_beat: 1_312_500,
+  })) catch _ {
     panic("it has as many beats as before")
   }
 

@@ -1,7 +1,8 @@
 import test_tabs { becomes_true, css, open_tab, wait }
 import ./pages { lengths, open_album, open_small, small_album, text_of }
+import ./rules/album { Album }
 import ./rules/attachment { Attachment }
-import ./rules/music { BeatLength, Music, second }
+import ./rules/music { BeatLength, Music, Song, second }
 import ./sound/beat_finder { drumming, sample_rate }
 
 with test_tabs
@@ -84,10 +85,24 @@ test "a file that isn't music is refused" {
   expect tab.is_visible("The built-in music box")
 }
 
-test "a show whose recording isn't in this browser says so" {
+// The small album, to a recording that it names without a checksum.
+fn to_polka(
+  size: Int = 1,
+  song: Song = Song { length: 12 * second, beat_length: second },
+) -> Album {
   var album = small_album()
-  album.recording = Attachment { name: "Polka.wav", size: 1 }
-  tab = open_album(album)
+  album.set_music(Music(Song {
+    ..song,
+    recording: Attachment { name: "Polka.wav", size },
+  })) catch _ {
+    panic("it has a beat for each slide")
+  }
+
+  album
+}
+
+test "a show whose recording isn't in this browser says so" {
+  tab = open_album(to_polka())
   expect becomes_true(10s, () => tab.count(css(".transport .warning")) == 1)
 }
 
@@ -104,9 +119,7 @@ test "a recording of the same name and size as the last is listened to afresh" {
 
 test "a show's own recording keeps its grid when it's chosen again, even in an older show" {
   sound = wav_of(drumming(120.0, 0.3, 12))
-  var album = small_album()
-  album.recording = Attachment { name: "Polka.wav", size: sound.size }
-  tab = open_album(album)
+  tab = open_album(to_polka(size: sound.size))
   tab.add_file("Polka.wav", "audio/wav", sound)
   for _ in 0..2 {
     tab.click("Change the music")
@@ -118,18 +131,15 @@ test "a show's own recording keeps its grid when it's chosen again, even in an o
   }
 }
 
-fn expect_saved_unchanged(song: Music) {
-  var album = small_album()
-  album.set_music(song)
-  album.recording = Attachment { name: "Polka.wav", size: 1 }
-  tab = open_album(album)
+fn expect_saved_unchanged(song: Song) {
+  tab = open_album(to_polka(song: song))
   tab.click("Change the music")
   tab.click("Save")
   expect tab.count(css("dialog form")) == 0 and tab.is_disabled("Undo")
 }
 
 test "saving the music's form again doesn't round a tempo of 92.504" {
-  expect_saved_unchanged(Music { length: 20 * second, beat_length: 648_621 })
+  expect_saved_unchanged(Song { length: 20 * second, beat_length: 648_621 })
 }
 
 type LeadIn = Int where 0 <= it <= 5 * second
@@ -139,5 +149,5 @@ test "any music is the same after its form is opened and saved" (
   first_beat: LeadIn,
 ) {
   set_time_limit(2m)
-  expect_saved_unchanged(Music { length: 10 * second, beat_length, first_beat })
+  expect_saved_unchanged(Song { length: 10 * second, beat_length, first_beat })
 }

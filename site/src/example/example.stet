@@ -1,7 +1,7 @@
 // A made-up family, so that a first visit has something to play with. Its first cut has the usual
 // fault: the organizer's own branch is everywhere, and the faraway households are missing.
 import ../rules/album { Album }
-import ../rules/music { Music, second }
+import ../rules/music { Music, Song, second }
 import ../rules/sheets
 
 pub const relatives_sheet: Str = embed "relatives.csv"
@@ -12,7 +12,7 @@ const slide_lengths: List<Int> = [8, 4, 8, 4, 8, 4, 4, 8, 4, 6, 6, 8, 8, 4, 4, 8
 const pinned_photos: List<Int> = [1, 3, 13, 16]
 
 // Twenty-four bars at 100 beats a minute.
-pub const starting_music = Music { length: 57_600_000, beat_length: 6 * second / 10 }
+pub const starting_song = Song { length: 57_600_000, beat_length: 6 * second / 10 }
 
 pub fn example_album() -> Album {
   build() catch _ {
@@ -21,7 +21,7 @@ pub fn example_album() -> Album {
 }
 
 fn build() -> Album {
-  var album = Album("The Calloway Family Reunion", starting_music)
+  var album = Album("The Calloway Family Reunion", Music(starting_song))
   sheets.add_sheet(edit album, relatives_sheet)
   sheets.add_sheet(edit album, photos_sheet)
   for photo in 1..=slide_lengths.size { album.put_in_show(photo) }

@@ -3,7 +3,7 @@
 import json { Json }
 import ./attachment { Attachment }
 import ./family { Family, Household, HouseholdId, Person, PersonId }
-import ./music { Music, Time, second }
+import ./music { Music, Song, Time, second }
 import ./photo { Photo, Taken, is_earlier }
 import ./reel { PhotoId, Reel }
 import ./screen_time { time_played }
@@ -12,8 +12,6 @@ pub type Album {
   pub title: Text,
   // Someone with less screen time than this has only been glimpsed.
   pub good_look: Time = second,
-  // With no recording, the built-in tune plays.
-  pub recording: Attachment? = none,
   pub readonly music: Music,
   pub readonly reel: Reel,
   pub readonly family: Family = Family(),
@@ -49,7 +47,42 @@ pub type Album {
     }
   }
 
-pub Album is Json
+pub Album is Json {
+  is_saved = true
+  version = 2
+  fn upgrade(take old: AlbumV1) -> Album {
+    claim never panics
+
+    Album {
+      title: old.title,
+      good_look: old.good_look,
+      music: Music(Song { ..old.music, recording: old.recording }),
+      reel: old.reel,
+      family: old.family,
+      photos: old.photos,
+    }
+  }
+}
+
+// An album as it was saved while the music was one song.
+type AlbumV1 {
+  title: Text,
+  good_look: Time = second,
+  recording: Attachment? = none,
+  music: Song,
+  reel: Reel,
+  family: Family = Family(),
+  photos: Map<PhotoId, Photo> = Map(),
+}
+  claim @reel.beats == @music.beats()
+  claim every slide in @reel.slides {
+    if slide.photo is some(id) { @photos.has(id) }
+  }
+  claim every _, listed in @photos {
+    every person in listed.people { @family.people.has(person) }
+  }
+
+pub AlbumV1 is Json
 
 spec fn has_pinned(reel: Reel, photos: Map<PhotoId, Photo>, photo: PhotoId) -> Bool {
   reel.has(photo) and photos.has(photo) and photos[photo].is_pinned

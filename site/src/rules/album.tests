@@ -1,4 +1,6 @@
-import ./helpers { Birth, album_of, lengths, music_of, shown }
+import ./helpers {
+  Birth, album_of, cuts, dance_album, lengths, music_of, older_album, shown, waltz,
+}
 import ./reel { TooFewBeats }
 
 test "the first photo takes the place of the title card" {
@@ -80,10 +82,37 @@ test "a saved album is refused if it breaks any of an album's rules" {
     (`"Person 1","household":0`, `"Person 1","household":7`),
     (`"first_beat":0`, `"first_beat":1`),
     (`"beat_length":1000000`, `"beat_length":0`),
+    (`{"length":8000000,"beat_length":1000000,"first_beat":0}`, ""),
     (`"good_look":1000000`, `"good_look":-1`),
   ] {
     expect text.contains(sound)
     expect json.try_decode<Album>(text.replace(sound, damaged)) is none
+  }
+}
+
+test "a saved album keeps all of its songs, unless they last over an hour" {
+  text = json.encode(dance_album())
+  expect json.try_decode<Album>(text) == dance_album()
+  for (delay, is_read) in [(3_586_300_000, true), (3_586_300_001, false)] {
+    delayed = text
+      .replace(`"length":4400000`, "\"length\":{4_400_000 + delay}")
+      .replace(`"first_beat":200000`, "\"first_beat\":{200_000 + delay}")
+    expect (json.try_decode<Album>(delayed) is not none) == is_read
+  }
+}
+
+test "an album that was saved with one song opens with the same cuts, unless it's damaged" {
+  album = json.try_decode<Album>(older_album) else panic("it should open")
+  expect album.music.songs == [waltz] and cuts(album) == [4500]
+  expect album.title == "Old" and album.good_look == 2 * second
+  expect album.is_pinned(1) and album.shows(1)
+  for (sound, damaged) in [
+    (`"length":9300000`, `"length":9500000`),
+    (`"photo":1`, `"photo":7`),
+    (`"people":[1]`, `"people":[7]`),
+  ] {
+    expect older_album.contains(sound)
+    expect json.try_decode<Album>(older_album.replace(sound, damaged)) is none
   }
 }
 

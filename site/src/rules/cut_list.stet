@@ -6,7 +6,9 @@ import ./photo { Photo }
 
 pub fn cut_list(album: Album) -> Text {
   var sheet = csv.Writer.for_people(',')
-  sheet.write_row(["Slide", "Starts", "Ends", "Beats", "Caption", "Date", "People", "Picture"])
+  sheet.write_row([
+    "Slide", "Starts", "Ends", "Beats", "Caption", "Date", "People", "Picture", "Song",
+  ])
   for position, slide in album.reel.slides {
     photo: read Photo? = if slide.photo is some(id) { album.photos.get(id) } else { none }
     sheet.write_row([
@@ -18,6 +20,7 @@ pub fn cut_list(album: Album) -> Text {
       photo?.taken?.in_words() else "",
       album.people_in(slide.photo).map(person => album.family.name_of(person)).join("; "),
       photo?.picture?.name else "",
+      album.music.songs[album.music.song_at(album.reel.start_of(position))].name(),
     ])
   }
 

@@ -1,6 +1,6 @@
 import ./attachment { Attachment }
-import ./helpers { album_of }
-import ./music { BeatLength, Music }
+import ./helpers { album_of, dance_album }
+import ./music { BeatLength, Music, Song }
 
 fn read_back(album: Album) -> List<List<Text>> { csv.rows(cut_list(album), ',') }
 
@@ -8,23 +8,33 @@ test "the cut list counts the lead-in and the tail, and rounds each cut to the m
   // At 92.5 beats a minute, the cuts are at 0.3125 + 4 × 0.648649 and 0.3125 + 6 × 0.648649
   // seconds.
   var album = album_of(2, [[0], [1, 0], []], [4, 2, 6])
-  album.set_music(Music { length: 8_500_700, beat_length: 648_649, first_beat: 312_500 })
+  album.set_music(Music(Song { length: 8_500_700, beat_length: 648_649, first_beat: 312_500 }))
   album.put_photo(2, Photo {
     caption: `The "big" barn, York`,
     picture: Attachment { name: "barn.jpg", size: 1 },
   })
 
   expect read_back(album) == [
-    ["Slide", "Starts", "Ends", "Beats", "Caption", "Date", "People", "Picture"],
-    ["1", "0.000", "2.907", "4", "Photo 0", "1950", "Person 0", ""],
-    ["2", "2.907", "4.204", "2", "Photo 1", "1951", "Person 1; Person 0", ""],
-    ["3", "4.204", "8.501", "6", `The "big" barn, York`, "", "", "barn.jpg"],
+    ["Slide", "Starts", "Ends", "Beats", "Caption", "Date", "People", "Picture", "Song"],
+    ["1", "0.000", "2.907", "4", "Photo 0", "1950", "Person 0", "", "Music box"],
+    ["2", "2.907", "4.204", "2", "Photo 1", "1951", "Person 1; Person 0", "", "Music box"],
+    ["3", "4.204", "8.501", "6", `The "big" barn, York`, "", "", "barn.jpg", "Music box"],
   ]
 }
 
 test "a show with no photos is one title card, as long as the music" {
-  album = Album("Test", Music { length: 3600 * second, beat_length: 700_000, first_beat: 1 })
-  expect read_back(album)[1..] == [["1", "0.000", "3600.000", "5142", "Title card", "", "", ""]]
+  album = Album("Test", Music(Song { length: 3600 * second, beat_length: 700_000, first_beat: 1 }))
+  expect read_back(album)[1..]
+    == [["1", "0.000", "3600.000", "5142", "Title card", "", "", "", "Music box"]]
+}
+
+test "the cut list goes by real time, and names the song in which each slide starts" {
+  var album = dance_album()
+  expect read_back(album)[1..].map(cells => "{cells[1]} {cells[2]} {cells[8]}")
+    == ["0.000 4.500 Waltz", "4.500 9.500 Waltz", "9.500 11.500 Polka", "11.500 13.700 Polka"]
+  album.move_cut(1, -1)
+  expect read_back(album)[2..4].map(cells => "{cells[1]} {cells[2]} {cells[8]}")
+    == ["4.500 7.500 Waltz", "7.500 11.500 Waltz"]
 }
 
 // The longest of these shows is a little under an hour.
@@ -48,7 +58,7 @@ test "at any tempo and lead-in, the listed cuts are on the beat and fill the mus
   beats = lengths.map(length => Int(length))
   length = first_beat + beats.sum() * beat_length + Int(spare) % beat_length
   var album = album_of(0, beats.map(_ => List<Int>()), beats)
-  album.set_music(Music { length, beat_length, first_beat })
+  album.set_music(Music(Song { length, beat_length, first_beat }))
 
   rows = read_back(album)[1..]
   expect rows.map(cells => cells[3]) == beats.map(count => "{count}")

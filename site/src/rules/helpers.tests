@@ -1,11 +1,12 @@
 // Small albums for the tests of the rules.
 import ./album { Album }
+import ./attachment { Attachment }
 import ./family { Household, Person, Year }
-import ./music { Music, second }
+import ./music { Music, Song, second }
 import ./photo { Photo, Taken }
 
 pub fn music_of(seconds: Int) -> Music {
-  Music.of(seconds * second, second) else panic("that isn't a length of music")
+  Music(Song.of(seconds * second, second) else panic("that isn't a length of music"))
 }
 
 // Each beat lasts a second. Photo n has the people in `photos[n]` and was taken in 1950 + n, and
@@ -32,6 +33,50 @@ pub fn album_of(people: Int, photos: [List<Int>], lengths: [Int]) -> Album {
   }
 
   made
+}
+
+// Each has 8 beats. Waltz's last beat lasts from 7.5 to 9.5 seconds.
+pub const waltz = Song {
+  length: 9_300_000,
+  beat_length: second,
+  first_beat: 500_000,
+  recording: Attachment { name: "Waltz.wav", size: 1 },
+}
+
+pub const polka = Song {
+  length: 4_400_000,
+  beat_length: 500_000,
+  first_beat: 200_000,
+  recording: Attachment { name: "Polka.wav", size: 1 },
+}
+
+pub fn medley(songs: [Song]) -> Music { Music.of(songs) else panic("that isn't a list of songs") }
+
+// Waltz and then Polka, with 16 beats shared among slides of Ann; Bob; Cy, Di and Eve; and Flo.
+// Photo 4 is of Ann, Gus, Hal and Ivy, and Photo 5 of Flo, Gus, Hal and Ivy.
+pub fn dance_album(beats: [Int] = [4, 4, 4, 4]) -> Album {
+  var made = album_of(9, [[0], [1], [2, 3, 4], [5], [0, 6, 7, 8], [5, 6, 7, 8]], beats)
+  for id, name in ["Ann", "Bob", "Cy", "Di", "Eve", "Flo", "Gus", "Hal", "Ivy"] {
+    made.put_person(id, Person { name, household: id / 2 })
+  }
+
+  made.set_music(medley([waltz, polka])) catch _ { panic("it has as many beats as before") }
+  made
+}
+
+// Waltz and two slides of 4 beats, as they were saved while the music was one song.
+pub const older_album = """
+  \{"title":"Old","good_look":2000000,"recording":\{"name":"Waltz.wav","size":1},
+  "music":\{"length":9300000,"beat_length":1000000,"first_beat":500000},
+  "reel":\{"slides":[\{"photo":1,"beats":4},\{"photo":2,"beats":4}],"beats":8},
+  "family":\{"households":[[1,\{"name":"Leeds"}]],"people":[[1,\{"name":"Ann","household":1}]]},
+  "photos":[[1,\{"caption":"Barn","people":[1],"is_pinned":true}],
+  [2,\{"caption":"Lake","people":[],"is_pinned":false}]]}
+  """
+
+// When each cut comes, in milliseconds.
+pub fn cuts(of: Album) -> List<Int> {
+  List.filled_by(of.reel.slides.size - 1, i => of.music.time_of(of.reel.start_of(i + 1)) / 1000)
 }
 
 pub fn lengths(of: Album) -> List<Int> { of.reel.slides.map(slide => slide.beats) }

@@ -1,6 +1,7 @@
-// The music, and the grid of beats that's laid over it. Times are whole microseconds, so that a
-// beat late in a long song is as exact as the first.
+// The songs, and the grid of beats that's laid over them. Times are whole microseconds, so that a
+// beat late in a long show is as exact as the first.
 import json { Json }
+import ./attachment { Attachment }
 
 pub const second = 1_000_000
 pub const beats_per_bar = 4
@@ -8,23 +9,32 @@ pub const beats_per_bar = 4
 pub const slowest_tempo = 40
 pub const fastest_tempo = 240
 pub const longest_minutes = 60
+const longest = longest_minutes * 60 * second
 
 pub type BeatLength = Int where 60 * second / fastest_tempo <= it <= 60 * second / slowest_tempo
-pub type Time = Int where 0 <= it <= longest_minutes * 60 * second
+pub type Time = Int where 0 <= it <= longest
 
-// A recording seldom starts or ends exactly on a beat. The time before `first_beat` goes to the
-// first slide, and the last slide lasts until the music ends.
-pub data Music { length: Time, beat_length: BeatLength, first_beat: Time = 0 }
-  where first_beat + beat_length <= length
+// A recording seldom starts or ends exactly on a beat. With no recording, the music box plays.
+pub data Song {
+  length: Time,
+  beat_length: BeatLength,
+  first_beat: Time = 0,
+  recording: Attachment? = none,
+} where first_beat + beat_length <= length
 
-Music is Json
+Song is Json
 
 // Returns none unless there's room for a whole beat.
-pub fn Music.of(length: Int, beat_length: Int, first_beat: Int = 0) -> Music? {
+pub fn Song.of(
+  length: Int,
+  beat_length: Int,
+  first_beat: Int = 0,
+  recording: Attachment? = none,
+) -> Song? {
   (whole, beat, first) =
     (try Time.of(length), try BeatLength.of(beat_length), try Time.of(first_beat))
   if first + beat > whole { return none }
-  Music { length: whole, beat_length: beat, first_beat: first }
+  Song { length: whole, beat_length: beat, first_beat: first, recording }
 }
 
 // The tempo is in beats a minute.
@@ -32,39 +42,132 @@ pub fn beat_length_at(tempo: F64) -> BeatLength? {
   BeatLength.of(try (60.0 * F64(second) / tempo).round().to_int())
 }
 
-pub fn Music.tempo(self) -> F64 { 60.0 * F64(second) / F64(@beat_length) }
+pub fn Song.tempo(self) -> F64 { 60.0 * F64(second) / F64(@beat_length) }
+
+pub fn Song.name(self) -> Text { @recording?.title() else "Music box" }
 
 // How many beats there are to share out. What's left at the end joins the last of them.
-pub fn Music.beats(self) -> Int {
+pub fn Song.beats(self) -> Int {
   claim result >= 1
   claim 0 <= @length - (@first_beat + result * @beat_length) < @beat_length
 
   (@length - @first_beat) / @beat_length
 }
 
+// The songs play back to back, and their beats are numbered straight through from 0. Line n of the
+// grid is where beat n starts.
+pub type Music { pub readonly songs: List<Song> }
+  claim @songs.size >= 1
+  claim @songs.sum(song => song.length) <= longest
+
+pub Music is Json
+
+pub fn Music.new(song: Song) -> Music {
+  claim result.songs == [song] and result.beats() == song.beats()
+
+  Music { songs: [song] }
+}
+
+pub fn Music.of(take songs: List<Song>) -> Music? {
+  claim (result is none) == (old songs.is_empty() or old songs.sum(song => song.length) > longest)
+  claim if result is some(music) { music.songs == old songs }
+
+  if songs.is_empty() or songs.sum(song => song.length) > longest { return none }
+  Music { songs }
+}
+
+pub fn Music.length(self) -> Int { @songs.sum(song => song.length) }
+
+pub fn Music.beats(self) -> Int { @songs.sum(song => song.beats()) }
+
+pub fn Music.recordings(self) -> List<Attachment> { @songs.filter_map(song => song.recording) }
+
+// When a song starts. The one after the last is the music's end.
+pub fn Music.start_of(self, position: Size) -> Int {
+  require position <= @songs.size
+
+  @songs[..position].sum(song => song.length)
+}
+
+// The line of a song's first beat. The one after the last song is the music's end.
+pub fn Music.first_line(self, position: Size) -> Int {
+  require position <= @songs.size
+
+  @songs[..position].sum(song => song.beats())
+}
+
+// The position of the song that this is a beat of.
+pub fn Music.song_at(self, beat: Int) -> Size {
+  claim result < @songs.size
+  claim if 0 <= beat < @beats() { @first_line(result) <= beat < @first_line(result + 1) }
+
+  var end = 0
+  for position, song in @songs {
+    end += song.beats()
+    if beat < end { return position }
+  }
+
+  @songs.size - 1
+}
+
+// How long a beat lasts. A song's last beat takes the rest of that song and any lead-in of the
+// next, and the very first beat takes its own lead-in.
+spec fn Music.length_of_beat(self, beat: Int) -> Int {
+  position = @song_at(beat)
+  song = @songs[position]
+  lead_in = if beat == 0 { song.first_beat } else { 0 }
+  tail = (song.length - song.first_beat) % song.beat_length
+  next_lead_in = if position + 1 < @songs.size { @songs[position + 1].first_beat } else { 0 }
+  is_last = beat + 1 == @first_line(position + 1)
+  lead_in + song.beat_length + if is_last { tail + next_lead_in } else { 0 }
+}
+
+// How long the beats before a line last together.
+pub spec fn Music.time_before(self, line: Int) -> Int {
+  if line <= 0 { return 0 }
+  @time_before(line - 1) + if line <= @beats() { @length_of_beat(line - 1) } else { 0 }
+}
+
 // When a line of the grid comes. Line 0 is the start of the music and line `beats()` is its end.
 pub fn Music.time_of(self, line: Int) -> Int {
   claim if line <= 0 { result == 0 }
-  claim if line >= @beats() { result == @length }
-  claim if 0 < line < @beats() { result == @first_beat + line * @beat_length }
-  claim 0 <= result <= @length
+  claim if line >= @beats() { result == @length() }
+  claim result == @time_before(line)
+  claim 0 <= result <= @length()
 
   if line <= 0 { return 0 }
-  if line >= @beats() { return @length }
-  @first_beat + line * @beat_length
+  if line >= @beats() { return @length() }
+  position = @song_at(line)
+  song = @songs[position]
+  @start_of(position) + song.first_beat + (line - @first_line(position)) * song.beat_length
 }
 
-// The beat that's playing at this time, counted from 0.
+// The beat that's playing at this time.
 pub fn Music.beat_at(self, time: Int) -> Int {
   claim 0 <= result < @beats()
-  claim if 0 <= time < @length { @time_of(result) <= time < @time_of(result + 1) }
+  claim if 0 <= time < @length() { @time_of(result) <= time < @time_of(result + 1) }
 
-  if time <= @first_beat { return 0 }
-  min((time - @first_beat) / @beat_length, @beats() - 1)
+  var beat = 0, end = @beats()
+  while beat + 1 < end {
+    middle = (beat + end) / 2
+    if @time_of(middle) <= time { beat = middle } else { end = middle }
+  }
+
+  beat
 }
 
-// No slide can flash by faster than a beat, wherever it is on the grid.
+// Whether a whole beat of the song that's playing starts at this time.
+pub spec fn Music.is_on_a_beat(self, time: Int) -> Bool {
+  any position, song in @songs {
+    since_first = time - @start_of(position) - song.first_beat
+    since_first >= 0
+      and since_first % song.beat_length == 0
+      and time + song.beat_length <= @start_of(position + 1)
+  }
+}
+
+// No slide can flash by faster than a beat of the song that it starts in.
 pub proof fn lines_are_a_beat_apart(music: Music, from: Int, to: Int) {
   require 0 <= from < to <= music.beats()
-  claim music.time_of(to) - music.time_of(from) >= music.beat_length
+  claim music.time_of(to) - music.time_of(from) >= music.songs[music.song_at(from)].beat_length
 }

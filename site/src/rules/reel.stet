@@ -71,17 +71,9 @@ pub fn Reel.time_on_screen(self, position: Size, music: Music) -> Int {
   require position < @slides.size
   claim never panics
 
-  // It's as long as its beats, with any lead-in for the first slide and any tail for the last.
-  claim if @beats == music.beats() {
-    result
-      == @slides[position].beats * music.beat_length
-        + (if position == 0 { music.first_beat } else { 0 })
-        + (if position + 1 == @slides.size {
-          (music.length - music.first_beat) % music.beat_length
-        } else {
-          0
-        })
-  }
+  // It's as long as its beats.
+  claim result
+    == music.time_before(@start_of(position + 1)) - music.time_before(@start_of(position))
 
   music.time_of(@start_of(position + 1)) - music.time_of(@start_of(position))
 }
@@ -231,16 +223,16 @@ fn Reel.recut(edit self, beats: Beats, wanted_ends: [Int]) {
   self = Reel { slides, beats }
 }
 
-// In real time, the slides run from the start of the music to its end, with every cut on a beat.
+// In real time, the slides run from the start of the music to its end, and every cut is on a beat
+// of the song that's playing.
 pub proof fn slides_fill_the_music(reel: Reel, music: Music) {
   require reel.beats == music.beats()
   claim music.time_of(reel.start_of(0)) == 0
-  claim music.time_of(reel.start_of(reel.slides.size)) == music.length
-  claim every cut in 1..reel.slides.size {
-    music.time_of(reel.start_of(cut)) == music.first_beat + reel.start_of(cut) * music.beat_length
-  }
+  claim music.time_of(reel.start_of(reel.slides.size)) == music.length()
+  claim every cut in 1..reel.slides.size { music.is_on_a_beat(music.time_of(reel.start_of(cut))) }
 
   claim every position in 0..reel.slides.size {
-    reel.time_on_screen(position, music) >= music.beat_length
+    reel.time_on_screen(position, music)
+      >= music.songs[music.song_at(reel.start_of(position))].beat_length
   }
 }

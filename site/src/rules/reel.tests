@@ -1,4 +1,4 @@
-import ./music { second }
+import ./music { Song, second }
 
 // The slides show photos 1, 2, 3 and so on.
 fn reel_of(lengths: [Beats]) -> Reel {
@@ -64,7 +64,7 @@ test "evened slides differ by a beat at most" (first: ShortLength, rest: List<Sh
 }
 
 test "the first slide covers the lead-in, and the last covers the tail" {
-  song = Music { length: 10 * second, beat_length: 500_000, first_beat: 300_000 }
+  song = Music(Song { length: 10 * second, beat_length: 500_000, first_beat: 300_000 })
   reel = reel_of([4, 5, 10])
   expect [0, 1, 2].map(i => reel.time_on_screen(i, song)) == [2_300_000, 2_500_000, 5_200_000]
   expect [0, 3, 4, 8, 9, 18].map(beat => reel.position_at(beat)) == [0, 0, 1, 1, 2, 2]

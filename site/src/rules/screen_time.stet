@@ -24,19 +24,17 @@ pub proof fn crowds_count_for_less(time: Size, few: Size, many: Size) {
   claim time - many < share(time, many) * many <= time
 }
 
-// How long a slide has been on screen by the line `until`: the beats of it that have played, with
-// any lead-in for the first slide, and any tail once the music is over.
+// How long a slide has been on screen by the line `until`: the length of the beats of it that have
+// played.
 pub spec fn time_played(album: Album, position: Size, until: Int) -> Int {
   claim result >= 0
 
-  (slides, song) = (album.reel.slides, album.music)
+  slides = album.reel.slides
   if position >= slides.size { return 0 }
-  played = min(until - slides[..position].sum(slide => slide.beats), slides[position].beats)
+  start = slides[..position].sum(slide => slide.beats)
+  played = min(until - start, slides[position].beats)
   if played <= 0 { return 0 }
-  is_over = position + 1 == slides.size and played == slides[position].beats
-  lead_in = if position == 0 { song.first_beat } else { 0 }
-  tail = if is_over { (song.length - song.first_beat) % song.beat_length } else { 0 }
-  lead_in + played * song.beat_length + tail
+  album.music.time_before(start + played) - album.music.time_before(start)
 }
 
 // A person's equal share of this much time in front of a photo.

@@ -1,4 +1,4 @@
-import ./helpers { album_of }
+import ./helpers { album_of, dance_album }
 
 // Person 4 is only in a photo that has no slide, and person 5 is in none.
 fn example() -> Album { album_of(6, [[0], [0, 1, 2, 3], [1], [4]], [4, 2, 3]) }
@@ -28,4 +28,12 @@ test "exactly a good look is enough" {
   expect Census(album).standing_of(2) == :seen
   album.good_look = 500_001
   expect Census(album).standing_of(2) == :glimpsed
+}
+
+test "screen time goes by seconds, whichever songs a slide is in" {
+  var album = dance_album()
+  expect measure(album, 16).values() == [4_500_000, 5_000_000, 666_666, 666_666, 666_666, 2_200_000]
+  album.move_cut(1, -1)
+  expect Census(album).time_of(2) == 1_333_333
+  expect [7, 8, 9].map(line => measure(album, line).get(2) else 0) == [0, 666_666, 833_333]
 }

@@ -1,4 +1,4 @@
-import ./helpers { album_of, shown }
+import ./helpers { album_of, dance_album, shown }
 import ./music { second }
 import ./screen_time { Census, Standing }
 
@@ -31,6 +31,14 @@ test "a suggestion says who would drop to a glimpse" {
 test "only swaps for the wanted people are suggested" {
   album = album_of(3, [[0], [0], [1], [2]], [2, 2])
   expect suggest(album, Set.of([2])).map(it => it.swap.coming) == [3]
+}
+
+test "a swap is judged by its slide's seconds, and not its beats" {
+  var album = dance_album()
+  expect swaps_for(album) == [Swap { leaving: 0, coming: 4 }]
+  expect not Swap { leaving: 3, coming: 5 }.make(edit album)
+  expect Swap { leaving: 0, coming: 4 }.make(edit album)
+  expect Census(album).time_of(0) == 1_125_000
 }
 
 type Someone = Int where 0 <= it < 8

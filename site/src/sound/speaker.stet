@@ -23,7 +23,7 @@ var decoded: AudioBuffer? = none
 var decodings = 0
 
 live song = project.settled.music
-live recording = project.settled.recording
+live recording = @song.songs[0].recording
 live file = media.file_of(@recording)
 
 // A show that was opened from a file names its recording, but this browser may not have it.
@@ -66,7 +66,7 @@ fn in_seconds(time: Int) -> F64 { F64(time) / F64(second) }
 
 // `origin` is when the music began, by the context's clock.
 fn play_tune(context: AudioContext, bus: GainNode, origin: F64, music: Music) {
-  beat_seconds = in_seconds(music.beat_length)
+  beat_seconds = in_seconds(music.songs[0].beat_length)
   for beat in player.beat..music.beats() {
     start = origin + in_seconds(music.time_of(beat))
     while start > context.current_time + lookahead { await sleep(200ms) }

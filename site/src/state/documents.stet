@@ -3,9 +3,10 @@ import browser
 import json
 import widgets/dialog
 import widgets/toasts
-import ../example/example { example_album, starting_music }
+import ../example/example { example_album, starting_song }
 import ../rules/album { Album }
 import ../rules/cut_list { cut_list }
+import ../rules/music { Music }
 import ./media
 import ./player
 import ./project
@@ -14,7 +15,7 @@ import ./spotlight
 pub action start_afresh() {
   skip if running
 
-  await replace_with(Album("Our Family Reunion", starting_music))
+  await replace_with(Album("Our Family Reunion", Music(starting_song)))
 }
 
 pub action open_example() {
@@ -73,7 +74,7 @@ pub action delete_unused_media() {
   if not is_wanted { return }
 
   project.catch_up()
-  pictures = project.settled.photos.values().map(photo => photo.picture)
-  count = await media.delete_all_but((pictures + [project.settled.recording]).filter_map(it => it))
+  pictures = project.settled.photos.values().filter_map(photo => photo.picture)
+  count = await media.delete_all_but(pictures + project.settled.music.recordings())
   toasts.show("Deleted {count.with_noun("file", "files")}.")
 }

@@ -4,17 +4,17 @@ import ./project
 pub var is_playing = false
 
 // The example opens part of the way through, where there are lit windows to see.
-var playhead = if project.is_example { project.album.music.length * 72 / 100 } else { 0 }
+var playhead = if project.is_example { project.album.music.length() * 72 / 100 } else { 0 }
 
 // Playback starts afresh whenever this changes.
 pub var jumps = 0
 
 // The music may have been shortened since the playhead was put where it is.
-pub live time = min(@playhead, project.album.music.length)
+pub live time = min(@playhead, project.album.music.length())
 pub live beat = project.album.music.beat_at(@time)
 pub live position = project.album.reel.position_at(@beat)
 pub live slide = project.album.reel.slides[@position]
-pub live is_at_end = @time == project.album.music.length
+pub live is_at_end = @time == project.album.music.length()
 
 pub fn seek(line: Int) {
   @playhead = project.album.music.time_of(line)

@@ -2,7 +2,7 @@
 import icons { Icon }
 import uploads
 import ../rules/attachment { Attachment }
-import ../rules/music { Music, beat_length_at, beats_per_bar, second }
+import ../rules/music { Music, Song, beat_length_at, beats_per_bar, second }
 import ../sound/recordings
 import ../state/dialogs
 import ../state/media
@@ -17,15 +17,13 @@ type Bars = Int where 1 <= it <= 9999, "Give a number of bars from 1 to 9999."
 data Recording { attachment: Attachment, length: Int, file: File? = none }
 
 pub view MusicForm() {
-  live current = (project.settled.music, project.settled.recording)
+  live current = project.settled.music.songs[0]
   var opened = @current
-  var recording = project.settled.recording.map(attachment => Recording {
-    attachment,
-    length: project.settled.music.length,
-  })
+  var recording =
+    @current.recording.map(attachment => Recording { attachment, length: @current.length })
 
-  var tempo: F64? = exact_tempo(project.settled.music)
-  var first_beat: F64? = F64(project.settled.music.first_beat) / F64(second)
+  var tempo: F64? = exact_tempo(@current)
+  var first_beat: F64? = F64(@current.first_beat) / F64(second)
   var bars: Bars? = Bars.of(project.settled.reel.beats.ceil_div(beats_per_bar))
   var problem: Text? = none
 
@@ -44,10 +42,10 @@ pub view MusicForm() {
     @recording = Recording { attachment, length: heard.length, file }
 
     // The show's own recording may be chosen again on another computer, and keeps its grid.
-    known = project.settled.recording
+    known = @current.recording
     if known == attachment or known == attachment.without_checksum() {
-      @tempo = exact_tempo(project.settled.music)
-      @first_beat = F64(project.settled.music.first_beat) / F64(second)
+      @tempo = exact_tempo(@current)
+      @first_beat = F64(@current.first_beat) / F64(second)
       return
     }
 
@@ -120,24 +118,24 @@ fn rounded(number: F64, decimals: Int) -> F64 {
 }
 
 // The tempo with the fewest decimals that gives the same beat, so that saving it moves no cut.
-fn exact_tempo(song: Music) -> F64 {
+fn exact_tempo(song: Song) -> F64 {
   roundings = List.filled_by(6, decimals => rounded(song.tempo(), decimals))
   roundings.first_where(tempo => beat_length_at(tempo) == song.beat_length)
     else panic("five decimals are finer than a microsecond, even at the slowest tempo")
 }
 
-fn music_from(tempo: F64?, recording: Recording?, first_beat: F64?, bars: Bars?) -> Music? {
+fn music_from(tempo: F64?, recording: Recording?, first_beat: F64?, bars: Bars?) -> Song? {
   beat = try beat_length_at(try tempo)
-  length = recording?.length else return Music.of((try bars) * beats_per_bar * beat, beat)
-  Music.of(length, beat, first_beat: try ((first_beat else 0.0) * F64(second)).round().to_int())
+  length = recording?.length else return Song.of((try bars) * beats_per_bar * beat, beat)
+  Song.of(length, beat, first_beat: try ((first_beat else 0.0) * F64(second)).round().to_int())
 }
 
 // Returns why the music can't be used, if it can't.
-fn use(song: Music, recording: Recording?) -> Text? {
-  project.change(album => {
-    album.set_music(song)
-    album.recording = recording?.attachment
-  }) catch _ {
+fn use(song: Song, recording: Recording?) -> Text? {
+  project.change(album => album.set_music(Music(Song {
+    ..song,
+    recording: recording?.attachment,
+  }))) catch _ {
     return "That's too short for {project.settled.reel.slides.size} slides, which need a beat each."
   }
 

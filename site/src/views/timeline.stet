@@ -79,7 +79,7 @@ view Transport() {
       <Icon name={icons.skip_forward}/>
     </button>
     <span class="clock">
-      "{wording.clock(player.time)} / {wording.clock(project.album.music.length)}"
+      "{wording.clock(player.time)} / {wording.clock(project.album.music.length())}"
     </span>
     <MusicButtons/>
     <span class="tools">
@@ -112,8 +112,7 @@ view Transport() {
 }
 
 view MusicButtons() {
-  live song = project.album.music
-  live name = project.album.recording?.title() else "Music box"
+  live song = project.album.music.songs[0]
   live mute_label = if speaker.is_muted { "Turn the sound on" } else { "Turn the sound off" }
 
   <button
@@ -124,7 +123,7 @@ view MusicButtons() {
   >
     <Icon name={icons.music}/>
     <span>
-      "{@name} · {@song.tempo().to_fixed(0)} bpm · {@song.beats().with_noun("beat", "beats")}"
+      "{@song.name()} · {@song.tempo().to_fixed(0)} bpm · {@song.beats().with_noun("beat", "beats")}"
     </span>
   </button>
   <button

@@ -27,7 +27,7 @@ pub fn small_album() -> Album {
 // seconds. The cuts are at 3.907096 and 5.204394 seconds, and it ends at 9.5007.
 pub fn with_lead_in() -> Album {
   var made = small_album()
-  made.set_music(Music(Song {
+  made.correct_songs(Music(Song {
     length: 9_500_700,
     beat_length: 648_649,
     first_beat: 1_312_500,

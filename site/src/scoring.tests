@@ -91,7 +91,7 @@ fn to_polka(
   song: Song = Song { length: 12 * second, beat_length: second },
 ) -> Album {
   var album = small_album()
-  album.set_music(Music(Song {
+  album.correct_songs(Music(Song {
     ..song,
     recording: Attachment { name: "Polka.wav", size },
   })) catch _ {

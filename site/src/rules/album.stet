@@ -98,6 +98,14 @@ pub spec fn same_but_for_slides(before: Album, after: Album) -> Bool {
   identical(after, Album { ..before, reel: after.reel })
 }
 
+// No slide has been dropped, added or moved, and no photo has changed or lost its pin.
+spec fn same_but_for_timing(before: Album, after: Album) -> Bool {
+  reel.has_same_photos(after.reel, before.reel)
+    and identical(after.photos, before.photos)
+    and identical(after.family, before.family)
+    and after.good_look == before.good_look
+}
+
 pub fn Album.new(title: Str, music: Music) -> Album {
   Album { title, music, reel: Reel(music.beats()) }
 }
@@ -137,13 +145,32 @@ pub fn Album.shows(self, person: PersonId) -> Bool {
   @reel.slides.any(slide => @people_in(slide.photo).has(person))
 }
 
-pub fn Album.set_music(edit self, music: Music) {
+// The same songs in the same order, with any changes of tempo, first beat, length or recording.
+pub fn Album.correct_songs(edit self, music: Music) {
+  require music.songs.size == @music.songs.size
+  claim fails == any song in 0..music.songs.size {
+    old @reel.slides_in(@music, song) > music.songs[song].beats()
+  }
+
+  claim if fails { identical(self, old self) } else { @music == music }
+  claim if succeeds {
+    reel.keeps_cuts_in_songs(old @reel, old @music, @reel, @music)
+  }
+
+  claim same_but_for_timing(old self, self)
+
+  @reel.correct(@music, music)
+  @music = music
+}
+
+// Songs have been added, removed or moved.
+pub fn Album.rearrange_songs(edit self, music: Music) {
   claim fails == (music.beats() < old @reel.slides.size)
   claim if fails { identical(self, old self) } else { @music == music }
-  claim reel.has_same_photos(@reel, old @reel)
-  claim identical(@photos, old @photos) and identical(@family, old @family)
+  claim if succeeds { reel.is_stretched(old @reel, old @music, @reel, @music) }
+  claim same_but_for_timing(old self, self)
 
-  @reel.fit(music.beats())
+  @reel.stretch(@music, music)
   @music = music
 }
 
@@ -170,8 +197,11 @@ pub fn Album.move_cut(edit self, photo: PhotoId?, distance: Int) {
 
 pub fn Album.even_out(edit self) {
   claim same_but_for_slides(old self, self) and reel.has_same_photos(@reel, old @reel)
+  claim if @music.songs.size > 1 {
+    every cut in 1..@reel.slides.size { @reel.is_cut_nearest(cut, @music, cut, @reel.slides.size) }
+  }
 
-  @reel.even_out()
+  @reel.even_out(@music)
 }
 
 pub fn Album.move_slide(edit self, photo: PhotoId?, to: Size) {

@@ -1,7 +1,7 @@
 import ./helpers {
   Birth, album_of, cuts, dance_album, lengths, music_of, older_album, shown, waltz,
 }
-import ./reel { TooFewBeats }
+import ./reel { CrowdedSong }
 
 test "the first photo takes the place of the title card" {
   var album = album_of(0, [[]], [])
@@ -49,8 +49,8 @@ test "a pinned photo that has no slide can be deleted" {
 
 test "music with fewer beats than there are slides is refused" {
   var album = album_of(0, [[], [], []], [2, 2, 2])
-  expect album.set_music(music_of(2)) fails TooFewBeats {}
-  album.set_music(music_of(9))
+  expect album.correct_songs(music_of(2)) fails CrowdedSong { position: 0, slides: 3 }
+  album.correct_songs(music_of(9))
   expect lengths(album) == [3, 3, 3]
 }
 

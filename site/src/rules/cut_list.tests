@@ -8,7 +8,7 @@ test "the cut list counts the lead-in and the tail, and rounds each cut to the m
   // At 92.5 beats a minute, the cuts are at 0.3125 + 4 × 0.648649 and 0.3125 + 6 × 0.648649
   // seconds.
   var album = album_of(2, [[0], [1, 0], []], [4, 2, 6])
-  album.set_music(Music(Song { length: 8_500_700, beat_length: 648_649, first_beat: 312_500 }))
+  album.correct_songs(Music(Song { length: 8_500_700, beat_length: 648_649, first_beat: 312_500 }))
   album.put_photo(2, Photo {
     caption: `The "big" barn, York`,
     picture: Attachment { name: "barn.jpg", size: 1 },
@@ -58,7 +58,7 @@ test "at any tempo and lead-in, the listed cuts are on the beat and fill the mus
   beats = lengths.map(length => Int(length))
   length = first_beat + beats.sum() * beat_length + Int(spare) % beat_length
   var album = album_of(0, beats.map(_ => List<Int>()), beats)
-  album.set_music(Music(Song { length, beat_length, first_beat }))
+  album.correct_songs(Music(Song { length, beat_length, first_beat }))
 
   rows = read_back(album)[1..]
   expect rows.map(cells => cells[3]) == beats.map(count => "{count}")

@@ -26,13 +26,16 @@ pub fn album_of(people: Int, photos: [List<Int>], lengths: [Int]) -> Album {
     }
   }
 
-  // Every spare beat is pushed to the last slide, and then each slide takes what it needs.
+  trim(edit made, lengths)
+  made
+}
+
+// Every spare beat is pushed to the last slide, and then each slide takes what it needs.
+pub fn trim(edit made: Album, lengths: [Int]) {
   for id in 0..lengths.size { made.move_cut(id, -made.reel.beats) }
   for id in reverse 0..lengths.size {
     made.move_cut(id, lengths[..id + 1].sum() - made.reel.start_of(id + 1))
   }
-
-  made
 }
 
 // Each has 8 beats. Waltz's last beat lasts from 7.5 to 9.5 seconds.
@@ -50,6 +53,10 @@ pub const polka = Song {
   recording: Attachment { name: "Polka.wav", size: 1 },
 }
 
+pub fn music_box(bars: Int, tempo: Int) -> Song {
+  Song.of(bars * 4 * (60 * second / tempo), 60 * second / tempo) else panic("that isn't a song")
+}
+
 pub fn medley(songs: [Song]) -> Music { Music.of(songs) else panic("that isn't a list of songs") }
 
 // Waltz and then Polka, with 16 beats shared among slides of Ann; Bob; Cy, Di and Eve; and Flo.
@@ -60,7 +67,8 @@ pub fn dance_album(beats: [Int] = [4, 4, 4, 4]) -> Album {
     made.put_person(id, Person { name, household: id / 2 })
   }
 
-  made.set_music(medley([waltz, polka])) catch _ { panic("it has as many beats as before") }
+  made.rearrange_songs(medley([waltz, polka])) catch _ { panic("it has as many beats as before") }
+  trim(edit made, beats)
   made
 }
 

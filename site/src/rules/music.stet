@@ -156,6 +156,30 @@ pub fn Music.beat_at(self, time: Int) -> Int {
   beat
 }
 
+// How far a line is from `part / whole` of the way through the music, times `whole`.
+spec fn Music.miss(self, line: Int, part: Int, whole: Int) -> Int {
+  (@time_before(line) * whole - @length() * part).abs()
+}
+
+// No line is nearer to that point than this one, and no earlier line is as near.
+pub spec fn Music.is_nearest(self, line: Int, part: Int, whole: Int) -> Bool {
+  opaque
+  0 <= line <= @beats()
+    and (every other in 0..line { @miss(line, part, whole) < @miss(other, part, whole) })
+    and (every other in line..=@beats() { @miss(line, part, whole) <= @miss(other, part, whole) })
+}
+
+// The line that's nearest to `part / whole` of the way through the music.
+pub fn Music.nearest_line(self, part: Int, whole: Int) -> Int {
+  require 0 <= part < whole
+  claim @is_nearest(result, part, whole)
+
+  // An hour in microseconds, times another, is too large for an Int.
+  wanted = i128(@length()) * part
+  beat = @beat_at(Int(wanted / whole))
+  if 2 * wanted <= i128(@time_of(beat) + @time_of(beat + 1)) * whole { beat } else { beat + 1 }
+}
+
 // Whether a whole beat of the song that's playing starts at this time.
 pub spec fn Music.is_on_a_beat(self, time: Int) -> Bool {
   any position, song in @songs {

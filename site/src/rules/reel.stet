@@ -23,6 +23,9 @@ pub Reel is Json
 // Every slide needs at least one beat.
 pub data TooFewBeats {}
 
+// More slides start in the song at this position than it has beats.
+pub data CrowdedSong { position: Size, slides: Int }
+
 pub fn Reel.new(beats: Beats) -> Reel { Reel { slides: [Slide { photo: none, beats }], beats } }
 
 pub fn Reel.has(self, photo: PhotoId) -> Bool {
@@ -64,6 +67,21 @@ pub fn Reel.position_at(self, beat: Int) -> Size {
   }
 
   @slides.size - 1
+}
+
+// How many slides start before this line.
+fn Reel.slides_before(self, line: Int) -> Size {
+  claim result <= @slides.size
+  claim every position in 0..@slides.size { (position < result) == (@start_of(position) < line) }
+
+  if line <= 0 { 0 } else { @position_at(line - 1) + 1 }
+}
+
+// How many slides start in the song at this position.
+pub fn Reel.slides_in(self, music: Music, song: Size) -> Int {
+  require song < music.songs.size
+
+  @slides_before(music.first_line(song + 1)) - @slides_before(music.first_line(song))
 }
 
 // How long a slide is on screen, in microseconds.
@@ -183,29 +201,112 @@ pub fn Reel.move(edit self, from: Size, to: Size) {
   @slides.insert(to, slide)
 }
 
-// Gives every slide the same length, to within a beat.
-pub fn Reel.even_out(edit self) {
+// The slide starts on the wanted line, or as near to it as leaves a beat for the slide before it
+// and for each from there on.
+spec fn Reel.starts_near(self, position: Size, wanted: Int) -> Bool {
+  0 < position < @slides.size
+    and @start_of(position)
+      == min(max(wanted, @start_of(position - 1) + 1), @beats - (@slides.size - position))
+}
+
+// The cut before this slide is on the beat nearest to `part / whole` of the way through the music,
+// unless it has had to give way.
+pub spec fn Reel.is_cut_nearest(self, position: Size, music: Music, part: Int, whole: Int) -> Bool {
+  any line in 0..=music.beats() {
+    music.is_nearest(line, part, whole) and @starts_near(position, line)
+  }
+}
+
+// Gives every slide the same length, to within a beat. With several songs, that goes by time.
+pub fn Reel.even_out(edit self, music: Music) {
+  require @beats == music.beats()
   claim @beats == old @beats and has_same_photos(self, old self)
+  claim if music.songs.size > 1 {
+    every cut in 1..@slides.size { @is_cut_nearest(cut, music, cut, @slides.size) }
+  }
 
   count = @slides.size
-  @recut(@beats, List.filled_by(count, i => (i + 1) * @beats / count))
+  @recut(@beats, List.filled_by(count, position => {
+    if music.songs.size == 1 {
+      position * @beats / count
+    } else {
+      music.nearest_line(position, count)
+    }
+  }))
 }
 
-// Stretches or squeezes the slides to fill other music, keeping their proportions where it can.
-pub fn Reel.fit(edit self, beats: Beats) {
-  claim fails == (beats < old @slides.size)
-  claim if fails { identical(self, old self) } else { @beats == beats }
+// Each cut is as far through the new music as it was through the old, to the nearest beat.
+pub spec fn is_stretched(before: Reel, from: Music, after: Reel, to: Music) -> Bool {
+  every cut in 1..before.slides.size {
+    after.is_cut_nearest(cut, to, from.time_before(before.start_of(cut)), from.length())
+  }
+}
+
+// Stretches or squeezes the whole show to fill other music.
+pub fn Reel.stretch(edit self, from: Music, to: Music) {
+  require @beats == from.beats()
+  claim fails == (to.beats() < old @slides.size)
+  claim if fails { identical(self, old self) } else { @beats == to.beats() }
+  claim if succeeds { is_stretched(old self, from, self, to) }
   claim has_same_photos(self, old self)
 
-  if beats < @slides.size { fail TooFewBeats {} }
-  ends = List.filled_by(@slides.size, i => (@start_of(i + 1) * beats + @beats / 2) / @beats)
-  @recut(beats, ends)
+  if to.beats() < @slides.size { fail TooFewBeats {} }
+  starts = List.filled_by(
+    @slides.size,
+    position => to.nearest_line(from.time_of(@start_of(position)), from.length()),
+  )
+  @recut(to.beats(), starts)
 }
 
-// Ends each slide as near to its wanted line as leaves a beat for every slide.
-fn Reel.recut(edit self, beats: Beats, wanted_ends: [Int]) {
-  require wanted_ends.size == @slides.size <= beats
+// Each slide starts in the same song as before. It's on the same beat of it too, if that was the
+// song's first beat, or if the song has as many beats as it had.
+pub spec fn keeps_cuts_in_songs(before: Reel, from: Music, after: Reel, to: Music) -> Bool {
+  every position in 0..before.slides.size {
+    every song in 0..from.songs.size {
+      was = before.start_of(position) - from.first_line(song)
+      now = after.start_of(position) - to.first_line(song)
+      if 0 <= was < from.songs[song].beats() {
+        0 <= now < to.songs[song].beats()
+          and (if was == 0 or to.songs[song].beats() == from.songs[song].beats() { now == was })
+      }
+    }
+  }
+}
+
+// Stretches or squeezes the cuts within each song over the beats of its corrected self.
+pub fn Reel.correct(edit self, from: Music, to: Music) {
+  require @beats == from.beats() and from.songs.size == to.songs.size
+  claim fails
+    == any song in 0..to.songs.size { (old self).slides_in(from, song) > to.songs[song].beats() }
+  claim if fails { identical(self, old self) } else { @beats == to.beats() }
+  claim if succeeds { keeps_cuts_in_songs(old self, from, self, to) }
+  claim has_same_photos(self, old self)
+
+  for position, song in to.songs {
+    slides = @slides_in(from, position)
+    if slides > song.beats() { fail CrowdedSong { position, slides } }
+  }
+
+  var starts = List<Int>()
+  for position in 0..@slides.size {
+    song = from.song_at(@start_of(position))
+    (had, has) = (from.songs[song].beats(), to.songs[song].beats())
+    beat = ((@start_of(position) - from.first_line(song)) * has + had / 2) / had
+
+    // This slide and the later ones that start in its song each need a beat of it.
+    latest = to.first_line(song + 1) - (@slides_before(from.first_line(song + 1)) - position)
+    earliest = (starts.last() else -1) + 1
+    starts.push((to.first_line(song) + beat).clamp(earliest, latest))
+  }
+
+  @recut(to.beats(), starts)
+}
+
+// Starts each slide as near to its wanted line as leaves a beat for every slide.
+fn Reel.recut(edit self, beats: Beats, wanted_starts: [Int]) {
+  require wanted_starts.size == @slides.size <= beats
   claim @beats == beats and has_same_photos(self, old self)
+  claim every cut in 1..@slides.size { @starts_near(cut, wanted_starts[cut]) }
 
   var slides = List<Slide>(), start = 0
   for i, slide in @slides {
@@ -214,7 +315,7 @@ fn Reel.recut(edit self, beats: Beats, wanted_ends: [Int]) {
     invariant every done in 0..i { slides[done].photo == @slides[done].photo }
 
     slides_after = @slides.size - 1 - i
-    wanted = if slides_after == 0 { beats } else { wanted_ends[i] }
+    wanted = if slides_after == 0 { beats } else { wanted_starts[i + 1] }
     end = wanted.clamp(start + 1, beats - slides_after)
     slides.push(Slide { photo: slide.photo, beats: end - start })
     start = end

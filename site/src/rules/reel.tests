@@ -1,3 +1,4 @@
+import ./helpers { music_of }
 import ./music { Song, second }
 
 // The slides show photos 1, 2, 3 and so on.
@@ -48,18 +49,18 @@ test "a slide takes its length with it" {
 
 test "slides keep their proportions in other music" {
   var reel = reel_of([2, 4, 10])
-  reel.fit(24)
+  reel.correct(music_of(16), music_of(24))
   expect reel.lengths() == [3, 6, 15]
-  reel.fit(3)
+  reel.correct(music_of(24), music_of(3))
   expect reel.lengths() == [1, 1, 1]
-  expect reel.fit(2) fails TooFewBeats {}
+  expect reel.correct(music_of(3), music_of(2)) fails CrowdedSong { .. }
 }
 
 type ShortLength = Int where 1 <= it <= 40
 
 test "evened slides differ by a beat at most" (first: ShortLength, rest: List<ShortLength>) {
   var reel = reel_of([first] + rest.map(length => Beats(length)))
-  reel.even_out()
+  reel.even_out(music_of(reel.beats))
   expect reel.lengths().all(a => reel.lengths().all(b => a - b <= 1))
 }
 

@@ -132,7 +132,7 @@ fn music_from(tempo: F64?, recording: Recording?, first_beat: F64?, bars: Bars?)
 
 // Returns why the music can't be used, if it can't.
 fn use(song: Song, recording: Recording?) -> Text? {
-  project.change(album => album.set_music(Music(Song {
+  project.change(album => album.correct_songs(Music(Song {
     ..song,
     recording: recording?.attachment,
   }))) catch _ {

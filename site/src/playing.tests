@@ -1,5 +1,7 @@
 import test_tabs { css, open_tab, wait }
 import ./pages { captions, lengths, open_album, open_small, text_of, with_lead_in }
+import ./rules/helpers { dance_album, medley, music_box, polka, waltz }
+import ./rules/music { Song }
 
 with test_tabs
 
@@ -42,6 +44,42 @@ test "after a lead-in the slides still change on the beat, and the last plays ou
 
   wait(200ms)
   expect tab.is_visible("Play")
+}
+
+test "the slides keep time across the join between two songs, in Play and in Present" {
+  tab = open_album(dance_album())
+  tab.click(each("Play", "Present"))
+  for (pause, facts) in [
+    (4400ms, "Slide 1 of 4 · 4.5 s"),
+    (5000ms, "Slide 2 of 4 · 5.0 s"),
+    (200ms, "Slide 3 of 4 · 2.0 s"),
+    (1800ms, "Slide 3 of 4 · 2.0 s"),
+    (200ms, "Slide 4 of 4 · 2.2 s"),
+  ] {
+    wait(pause)
+    expect text_of(tab, ".facts span") == facts
+  }
+
+  wait(3s)
+  expect text_of(tab, ".clock") == "0:13 / 0:13"
+}
+
+test "the timeline marks each song with its name and tempo, and counts its bars from 1" {
+  var album = dance_album()
+  album.rearrange_songs(medley([Song { ..waltz, length: 10_000_000 }, polka, music_box(1, 80)]))
+  tab = open_album(album)
+  expect text_of(tab, ".song") == "3 songs · 21 beats"
+  expect text_of(tab, ".song-mark strong")
+    == "Waltz · 60 bpm | Polka · 120 bpm | Music box · 80 bpm"
+  expect tab.texts(css(".bars span")) == ["1", "2", "3", "1", "2", "1"]
+
+  track = tab.bounding_box(css(".track"))
+  lines = tab.bounding_boxes(css(".bars span")).map(bar => (bar.x - track.x) / track.width * 21.0)
+  expect lines.map(line => line.to_fixed(1)) == ["0.0", "4.0", "8.0", "9.0", "13.0", "17.0"]
+  for (line, place) in [("8", "Waltz, bar 3, beat 1"), ("10", "Polka, bar 1, beat 2")] {
+    tab.type("Playhead", line)
+    expect tab.attribute("Playhead", "aria-valuetext") == place
+  }
 }
 
 test "the playhead goes to a beat or a card, and plays on from there" {

@@ -104,6 +104,8 @@ fn to_polka(
 test "a show whose recording isn't in this browser says so" {
   tab = open_album(to_polka())
   expect becomes_true(10s, () => tab.count(css(".transport .warning")) == 1)
+  expect text_of(tab, ".transport .warning")
+    == "This browser doesn't have Polka.wav. Choose it again to hear it."
 }
 
 test "a recording of the same name and size as the last is listened to afresh" {

@@ -1,9 +1,11 @@
 // Plays the music from wherever the playhead is.
 import browser
+import ../rules/attachment { Attachment }
 import ../rules/music { Music, second }
 import ../state/media
 import ../state/player
 import ../state/project
+import ./cues { Cue, cues_from }
 import ./recordings
 import ./tune { Note }
 
@@ -18,29 +20,37 @@ var audio: AudioContext? = none
 // Everything is played through this, so that disconnecting it stops what's already scheduled.
 var output: GainNode? = none
 
-// The organizer's own music, once it's ready to play.
-var decoded: AudioBuffer? = none
+// The organizer's own recordings, once they're ready to play.
+var decoded = Map<Attachment, AudioBuffer>()
 var decodings = 0
 
-live song = project.settled.music
-live recording = @song.songs[0].recording
-live file = media.file_of(@recording)
+live songs = project.settled.music
+live wanted = Set.of(@songs.recordings())
 
-// A show that was opened from a file names its recording, but this browser may not have it.
-pub live is_recording_missing = media.is_loaded and @recording is not none and @file is none
+// A show that was opened from a file names its recordings, but this browser may not have them.
+pub live missing =
+  @wanted.keys().filter(recording => media.is_loaded and media.file_of(recording) is none)
 
 pub fn toggle_mute() { @is_muted = not @is_muted }
 
-task decode_recording {
-  restart on @recording, @is_recording_missing, media.is_loaded
+// They're taken one at a time, beginning with the one that would be heard first.
+task decode_recordings {
+  restart on @wanted, @missing, media.is_loaded
 
-  @decoded = none
-  @decoded = await recordings.decode(@file else return, 44_100)
-  @decodings += 1
+  wanted_now = copy @wanted
+  @decoded.retain((recording, _) => wanted_now.has(recording))
+  coming = cues_from(@songs, player.time).filter_map(cue => cue.song.recording)
+  for recording in Set.of(coming + @songs.recordings()) {
+    if @decoded.has(recording) { continue }
+    file = media.file_of(recording) else continue
+    sound = await recordings.decode(file, 44_100) else continue
+    @decoded[recording] = sound
+    @decodings += 1
+  }
 }
 
 task follow_playhead {
-  restart on player.is_playing, player.jumps, @is_muted, @song, @recording, @decodings
+  restart on player.is_playing, player.jumps, @is_muted, @songs, @decodings
 
   if @output.take() is some(previous) { previous.disconnect() }
   if not player.is_playing or @is_muted or not window.supports("AudioContext") { return }
@@ -55,22 +65,34 @@ task follow_playhead {
   // A wireless speaker can lag by a good part of a beat, so the sound is sent that much early.
   lag = if context.supports("outputLatency") { context.output_latency } else { 0.0 }
   origin = context.current_time - in_seconds(player.time) - lag
-  if @recording is none { return await play_tune(context, bus, origin, copy @song) }
-
-  source = AudioBufferSourceNode(context, buffer: @decoded else return)
-  source.connect(bus)
-  source.start(0, context.current_time - origin)
+  coming = cues_from(@songs, player.time)
+  for cue in coming { play_recording(context, bus, origin, cue) }
+  for cue in coming {
+    if cue.song.recording is none { await play_tune(context, bus, origin, cue) }
+  }
 }
 
 fn in_seconds(time: Int) -> F64 { F64(time) / F64(second) }
 
-// `origin` is when the music began, by the context's clock.
-fn play_tune(context: AudioContext, bus: GainNode, origin: F64, music: Music) {
-  beat_seconds = in_seconds(music.songs[0].beat_length)
-  for beat in player.beat..music.beats() {
-    start = origin + in_seconds(music.time_of(beat))
+// `origin` is when the show began, by the context's clock. A recording that's missing is silent.
+fn play_recording(context: AudioContext, bus: GainNode, origin: F64, cue: Cue) {
+  sound = @decoded.get(cue.song.recording else return) else return
+  start = origin + in_seconds(cue.start)
+  from = max(start, context.current_time)
+  left = start + in_seconds(cue.song.length) - from
+  if left <= 0.0 { return }
+
+  source = AudioBufferSourceNode(context, buffer: sound)
+  source.connect(bus)
+  source.start(from, from - start, left)
+}
+
+fn play_tune(context: AudioContext, bus: GainNode, origin: F64, cue: Cue) {
+  beat_seconds = in_seconds(cue.song.beat_length)
+  for beat in cue.beat()..cue.song.beats() {
+    start = origin + in_seconds(cue.start + Music(cue.song).time_of(beat))
     while start > context.current_time + lookahead { await sleep(200ms) }
-    for note in tune.notes_on(beat, music.beats()) {
+    for note in tune.notes_on(beat, cue.song.beats()) {
       at = max(start + note.delay * beat_seconds, context.current_time)
       pluck(context, bus, note, at, at + note.length * beat_seconds)
     }

@@ -9,16 +9,39 @@
 
 #track { overflow-x: auto; overflow-y: hidden; padding: 0 12px 8px; scrollbar-width: thin; }
 
-.track {
-  position: relative;
-  padding-bottom: 8px;
+.track { position: relative; padding-bottom: 8px; }
+.song-marks { position: absolute; inset: 0; display: flex; }
+
+.song-mark {
+  flex: none;
+  overflow: clip;
   background:
-    linear-gradient(90deg, #6b6794 1px, transparent 0) 0 0 / var(--bar) 100%,
-    linear-gradient(90deg, #3b3959 1px, transparent 0) 0 16px / var(--beat) 100% repeat-x;
+    linear-gradient(90deg, var(--lamp) 2px, transparent 0),
+    linear-gradient(90deg, #6b6794 1px, transparent 0) 0 20px / var(--bar) 100% repeat-x,
+    linear-gradient(90deg, #3b3959 1px, transparent 0) 0 36px / var(--beat) 100% repeat-x;
 }
 
-.ruler { position: relative; display: flex; overflow: hidden; height: 28px; }
-.ruler span { flex: 0 0 var(--bar); padding-left: 5px; color: var(--muted-foreground); font-size: 11px; }
+/* A song's name stays in view for as long as any of the song does. */
+.song-mark strong {
+  position: sticky;
+  left: -12px;
+  display: block;
+  overflow: hidden;
+  width: fit-content;
+  max-width: 100%;
+  padding-inline: 7px;
+  color: var(--lamp);
+  font-size: 11.5px;
+  font-weight: 500;
+  line-height: 20px;
+  text-overflow: ellipsis;
+  white-space: nowrap;
+}
+
+.bars { display: flex; }
+.bars span { flex: 0 0 var(--bar); padding-left: 5px; color: var(--muted-foreground); font-size: 11px; }
+
+.ruler { position: relative; overflow: hidden; height: 48px; }
 .ruler:has(:focus-visible) { border-radius: 3px; outline: 1px solid var(--ring); outline-offset: -1px; }
 
 .ruler input {
@@ -33,7 +56,7 @@
   cursor: ew-resize;
 }
 
-.ruler input::-webkit-slider-thumb { width: 1px; height: 28px; appearance: none; }
+.ruler input::-webkit-slider-thumb { width: 1px; height: 48px; appearance: none; }
 .ruler input::-moz-range-thumb { width: 1px; border: 0; }
 
 .playhead {

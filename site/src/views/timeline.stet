@@ -45,6 +45,7 @@ pub view Timeline() {
         style.--beat="{@beat_width}px"
         style.--bar="{@beat_width * F64(beats_per_bar)}px"
       >
+        <SongMarks/>
         <Ruler/>
         <Cards beat_width={@beat_width}/>
         <div class="playhead" style.translate="{@playhead_x}px"></div>
@@ -112,7 +113,8 @@ view Transport() {
 }
 
 view MusicButtons() {
-  live song = project.album.music.songs[0]
+  live music = project.settled.music
+  live name = if @music.songs is [only] { wording.song(only) } else { "{@music.songs.size} songs" }
   live mute_label = if speaker.is_muted { "Turn the sound on" } else { "Turn the sound off" }
 
   <button
@@ -122,9 +124,7 @@ view MusicButtons() {
     on.click={dialogs.open(:music)}
   >
     <Icon name={icons.music}/>
-    <span>
-      "{@song.name()} · {@song.tempo().to_fixed(0)} bpm · {@song.beats().with_noun("beat", "beats")}"
-    </span>
+    <span>"{@name} · {@music.beats().with_noun("beat", "beats")}"</span>
   </button>
   <button
     class="ghost icon"
@@ -134,11 +134,35 @@ view MusicButtons() {
   >
     <Icon name={if speaker.is_muted { icons.volume_x } else { icons.volume_2 }}/>
   </button>
-  if speaker.is_recording_missing {
+  if not speaker.missing.is_empty() {
     <span class="warning" role="status">
-      "This browser doesn't have the recording. Choose it again to hear it."
+      "This browser doesn't have {wording.listed(speaker.missing.map(it => it.name), most: speaker.missing.size)}. "
+      if speaker.missing.size == 1 { "Choose it again to hear it." } else { "Choose them again to hear them." }
     </span>
   }
+}
+
+// Each song has its own stretch of the grid, whose bars count from 1.
+view SongMarks() {
+  <div class="song-marks">
+    for position, song in project.settled.music.songs key position {
+      <div class="song-mark" style.width="{F64(song.beats()) * @beat_width}px">
+        <strong>{wording.song(song)}</strong>
+        <div class="bars" aria-hidden="true">
+          for bar in 0..song.beats().ceil_div(beats_per_bar) { <span>{bar + 1}</span> }
+        </div>
+      </div>
+    }
+  </div>
+}
+
+// Where a line of the grid is, in words. The music's end counts on from its last song.
+fn place_of(line: Int) -> Text {
+  music = project.settled.music
+  position = music.song_at(line)
+  beat = line - music.first_line(position)
+  numbers = "{beat / beats_per_bar + 1}, beat {beat % beats_per_bar + 1}"
+  if music.songs.size == 1 { "Bar {numbers}" } else { "{music.songs[position].name()}, bar {numbers}" }
 }
 
 // The browser's own slider lies unseen over the bar numbers, and brings its keys and its dragging.
@@ -147,11 +171,10 @@ view Ruler() {
   live line = if player.is_at_end { @beats } else { player.beat }
 
   <div class="ruler">
-    for bar in 0..@beats.ceil_div(beats_per_bar) { <span aria-hidden="true">{bar + 1}</span> }
     <input
       type="range"
       aria-label="Playhead"
-      aria-valuetext="Bar {@line / beats_per_bar + 1}, beat {@line % beats_per_bar + 1}"
+      aria-valuetext={place_of(@line)}
       min="0"
       max={@beats}
       value={@line}

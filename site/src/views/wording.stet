@@ -1,7 +1,7 @@
 // How times and lists of people are written.
 import ../rules/album { Album }
 import ../rules/family { Family, PersonId }
-import ../rules/music { second }
+import ../rules/music { Song, second }
 import ../rules/screen_time { Census }
 
 // Semicolons take the place of commas if a name has a comma of its own.
@@ -46,6 +46,8 @@ pub fn seconds(time: Int) -> Text {
 }
 
 pub fn clock(time: Int) -> Text { "{time / second / 60}:{(time / second % 60).zero_pad(2)}" }
+
+pub fn song(played: Song) -> Text { "{played.name()} · {played.tempo().to_fixed(0)} bpm" }
 
 pub fn shortened(text: Str, most_letters: Int) -> Text {
   if text.char_count() <= most_letters { return text }

@@ -5,6 +5,7 @@ import ./rules/album { Album }
 import ./rules/family { Household, Person }
 import ./rules/helpers { album_of }
 import ./rules/music { Music, Song }
+import ./sound/beat_finder { sample_rate }
 
 // Twelve beats of a second each. The Leeds and York households descend from the Elders.
 //
@@ -67,4 +68,18 @@ pub fn captions(tab: BrowserTab) -> List<Text> { tab.texts(css(".slide .caption"
 
 pub fn lengths(tab: BrowserTab) -> List<Int> {
   tab.texts(css(".slide .beats")).filter_map(text => text.cut(' ').0.to_int())
+}
+
+// A WAV file of one channel, with a byte for each sample.
+pub fn wav_of(samples: [F32]) -> List<u8> {
+  var file = concat(["RIFF"])
+  file.put_le32(u32(36 + samples.size))
+  file.extend("WAVEfmt ")
+  for number in [16, 0x0001_0001, sample_rate, sample_rate, 0x0008_0001] {
+    file.put_le32(u32(number))
+  }
+
+  file.extend("data")
+  file.put_le32(u32(samples.size))
+  file + samples.map(sample => u8((128.0 + 127.0 * F64(sample)).to_int_clamped(0, 255)))
 }

@@ -1,9 +1,9 @@
 import test_tabs { becomes_true, css, open_tab, wait }
-import ./pages { lengths, open_album, open_small, small_album, text_of }
+import ./pages { lengths, open_album, open_small, small_album, text_of, wav_of }
 import ./rules/album { Album }
 import ./rules/attachment { Attachment }
 import ./rules/music { BeatLength, Music, Song, second }
-import ./sound/beat_finder { drumming, sample_rate }
+import ./sound/beat_finder { drumming }
 
 with test_tabs
 
@@ -42,25 +42,11 @@ test "music that can't be used is refused, with the reason" {
   expect tab.is_disabled("Undo")
 }
 
-// A WAV file of one channel, with a byte for each sample.
-fn wav_of(samples: [F32]) -> List<u8> {
-  var file = concat(["RIFF"])
-  file.put_le32(u32(36 + samples.size))
-  file.extend("WAVEfmt ")
-  for number in [16, 0x0001_0001, sample_rate, sample_rate, 0x0008_0001] {
-    file.put_le32(u32(number))
-  }
-
-  file.extend("data")
-  file.put_le32(u32(samples.size))
-  file + samples.map(sample => u8((128.0 + 127.0 * F64(sample)).to_int_clamped(0, 255)))
-}
-
 test "a recording's beat is found, and the slides fill the recording exactly" {
   tab = open_small()
   tab.add_file("Polka.wav", "audio/wav", wav_of(drumming(120.0, 0.3, 10)))
   tab.click("Change the music")
-  tab.type(css("dialog input[type=file]"), "Polka.wav")
+  tab.type(css(".fields input[type=file]"), "Polka.wav")
   expect becomes_true(10s, () => tab.is_visible("The slides will fill 19 beats, which take 0:10."))
   expect tab.value("Beats a minute") == "120"
     and tab.value("Seconds before the first beat") == "0.3"
@@ -80,7 +66,7 @@ test "a file that isn't music is refused" {
   tab = open_small()
   tab.add_file("notes.mp3", "audio/mpeg", "Bring a salad.")
   tab.click("Change the music")
-  tab.type(css("dialog input[type=file]"), "notes.mp3")
+  tab.type(css(".fields input[type=file]"), "notes.mp3")
   expect becomes_true(10s, () => tab.is_visible("This browser can't play notes.mp3."))
   expect tab.is_visible("The built-in music box")
 }
@@ -113,7 +99,7 @@ test "a recording of the same name and size as the last is listened to afresh" {
   for tempo in [120, 100] {
     tab.add_file("Mix.wav", "audio/wav", wav_of(drumming(F64(tempo), 0.3, 10)))
     tab.click("Change the music")
-    tab.type(css("dialog input[type=file]"), "Mix.wav")
+    tab.type(css(".fields input[type=file]"), "Mix.wav")
     expect becomes_true(10s, () => tab.value("Beats a minute") == "{tempo}")
     tab.click("Save")
   }
@@ -126,7 +112,7 @@ test "a show's own recording keeps its grid when it's chosen again, even in an o
   for _ in 0..2 {
     tab.click("Change the music")
     tab.type("Beats a minute", "99")
-    tab.type(css("dialog input[type=file]"), "Polka.wav")
+    tab.type(css(".fields input[type=file]"), "Polka.wav")
     expect becomes_true(10s, () => tab.value("Beats a minute") == "60")
     tab.click("Save")
     expect lengths(tab) == [4, 2, 6] and tab.count(css(".transport .warning")) == 0

@@ -12,5 +12,10 @@ pub fn Attachment.key(self) -> Text {
 // What an older show would call the same file.
 pub fn Attachment.without_checksum(self) -> Attachment { Attachment { ..self, checksum: none } }
 
+// Whether a show that names this other file means this one.
+pub fn Attachment.is_named_by(self, named: Attachment?) -> Bool {
+  named == self or named == @without_checksum()
+}
+
 // The name without its extension.
 pub fn Attachment.title(self) -> Text { @name.cut_last('.').0 }

@@ -44,7 +44,9 @@ pub fn beat_length_at(tempo: F64) -> BeatLength? {
 
 pub fn Song.tempo(self) -> F64 { 60.0 * F64(second) / F64(@beat_length) }
 
-pub fn Song.name(self) -> Text { @recording?.title() else "Music box" }
+pub fn name_of(recording: Attachment?) -> Text { recording?.title() else "Music box" }
+
+pub fn Song.name(self) -> Text { name_of(@recording) }
 
 // How many beats there are to share out. What's left at the end joins the last of them.
 pub fn Song.beats(self) -> Int {

@@ -1,145 +1,285 @@
-// Chooses the music. The slides stretch or squeeze to fill it.
+// Chooses the songs and their order. Nothing changes until it's saved.
 import icons { Icon }
 import uploads
+import extra/sortable { Sortable }
+import ../example/example { starting_song }
 import ../rules/attachment { Attachment }
-import ../rules/music { Music, Song, beat_length_at, beats_per_bar, second }
-import ../sound/recordings
+import ../rules/music { Music }
+import ../rules/reel { CrowdedSong }
+import ../sound/recordings { Heard }
+import ../sound/speaker
 import ../state/dialogs
-import ../state/media
+import ../state/media { Upload }
 import ../state/player
 import ../state/project
 import ./form { Form }
+import ./song_draft { Draft }
 import ./wording
 
-type Bars = Int where 1 <= it <= 9999, "Give a number of bars from 1 to 9999."
-
-// `file` is there if it has just been chosen, and isn't stored yet.
-data Recording { attachment: Attachment, length: Int, file: File? = none }
-
 pub view MusicForm() {
-  live current = project.settled.music.songs[0]
-  var opened = @current
-  var recording =
-    @current.recording.map(attachment => Recording { attachment, length: @current.length })
+  var opened = project.settled.music
+  var drafts = List.filled_by(@opened.songs.size, id => Draft(id, @opened.songs[id]))
+  var next_id: Int = @drafts.size
+  var selected: Int = song_to_begin_with()
 
-  var tempo: F64? = exact_tempo(@current)
-  var first_beat: F64? = F64(@current.first_beat) / F64(second)
-  var bars: Bars? = Bars.of(project.settled.reel.beats.ceil_div(beats_per_bar))
+  // They've just been chosen, and aren't stored yet.
+  var chosen_files = List<Upload>()
   var problem: Text? = none
 
-  live song = music_from(@tempo, @recording, @first_beat, @bars)
+  live songs = @drafts.filter_map(draft => draft.song())
+  live planned = if @songs.size == @drafts.size { Music.of(@songs) } else { none }
+  live is_rearranged =
+    @drafts.map(draft => draft.id) != List.filled_by(@opened.songs.size, id => id)
 
-  action choose(file: File) {
-    restart if running
+  fn is_missing(draft: Draft) -> Bool {
+    attachment = draft.recording?.attachment else return false
+    speaker.missing.has(attachment) and @chosen_files.all(it => it.attachment != attachment)
+  }
+
+  action choose(id: Int, file: File) {
+    restart if running for id
 
     @problem = none
-    found = (await media.attachment_for(file), await recordings.listen_to(file))
-    (some(attachment), some(heard)) = found else {
+    (attachment, heard) = await listen_to(file) else {
       @problem = "This browser can't play {Files.name(file)}."
       return
     }
 
-    @recording = Recording { attachment, length: heard.length, file }
-
-    // The show's own recording may be chosen again on another computer, and keeps its grid.
-    known = @current.recording
-    if known == attachment or known == attachment.without_checksum() {
-      @tempo = exact_tempo(@current)
-      @first_beat = F64(@current.first_beat) / F64(second)
-      return
-    }
-
-    pulse = heard.pulse else {
+    position = @drafts.find_where(draft => draft.id == id) else return
+    @chosen_files.push(Upload { attachment, file })
+    if not @drafts[position].use(attachment, heard, @opened.songs) {
       @problem = "No beat could be found in it, so type in its tempo."
-      return
+    }
+  }
+
+  fn add(song: Draft) {
+    @drafts.push(song)
+    (@selected, @next_id) = (song.id, song.id + 1)
+  }
+
+  // Returns false if no song is missing this recording.
+  fn restore(attachment: Attachment) -> Bool {
+    waiting = @drafts
+      .filter(draft => is_missing(draft) and attachment.is_named_by(draft.recording?.attachment))
+      .map(draft => draft.id)
+    for edit draft in @drafts {
+      if waiting.has(draft.id) and edit draft.recording is some(it) { it.attachment = attachment }
     }
 
-    @tempo = rounded(60.0 * F64(second) / F64(pulse.beat_length), 2)
-    @first_beat = F64(pulse.first_beat) / F64(second)
+    not waiting.is_empty()
+  }
+
+  action add_recordings(files: List<File>) {
+    queue if running
+
+    @problem = none
+    var problems = List<Text>()
+    for file in files {
+      (attachment, heard) = await listen_to(file) else {
+        problems.push("This browser can't play {Files.name(file)}.")
+        continue
+      }
+
+      if not restore(attachment) {
+        var draft = Draft { ..Draft(@next_id, starting_song), tempo: none }
+        if not draft.use(attachment, heard, @opened.songs) {
+          problems.push("No beat could be found in {draft.name()}, so type in its tempo.")
+        }
+
+        add(draft)
+      }
+
+      @chosen_files.push(Upload { attachment, file })
+    }
+
+    if not problems.is_empty() { @problem = problems.join(" ") }
+  }
+
+  fn remove(id: Int) {
+    if @drafts.size == 1 { return }
+    @drafts.retain(draft => draft.id != id)
+    if @selected == id { @selected = @drafts[0].id }
+    @problem = none
   }
 
   fn save() {
-    if choose.running { return }
-    if beat_length_at(@tempo else 0.0) is none {
-      @problem = "Give a tempo from {music.slowest_tempo} to {music.fastest_tempo}."
-    } else if @song is some(chosen) {
-      @problem = use(chosen, @recording)
+    if choose.running or add_recordings.running { return }
+    if @drafts.first_where(draft => draft.song() is none) is some(wrong) {
+      @selected = wrong.id
+      @problem = if @drafts.size == 1 {
+        fault_of(wrong)
+      } else {
+        "{wrong.name()}: {fault_of(wrong)}"
+      }
+    } else if @planned is some(chosen) {
+      @problem = use(chosen, @is_rearranged, @chosen_files)
     } else {
-      @problem = "The music has to last from one beat to {music.longest_minutes} minutes."
+      length = wording.clock(@songs.sum(song => song.length))
+      @problem =
+        "The songs would last {length} in all, which is over {music.longest_minutes} minutes."
     }
   }
 
-  <Form title="Music" problem={@problem} is_stale={() => @current != @opened} on.save={save()}>
+  <Form
+    title="Music"
+    problem={@problem}
+    is_stale={() => project.settled.music != @opened}
+    on.save={save()}
+  >
+    <uploads.DropZone class="listing" on.files={add_recordings(value)}>
+      <Sortable
+        class="songs"
+        label="Songs"
+        items={@drafts}
+        id={draft => draft.id}
+        name={draft => draft.name()}
+        on.move={value.apply(edit @drafts, draft => draft.id)}
+      >
+        view row(draft) {
+          <SongRow
+            draft={draft}
+            is_selected={draft.id == @selected}
+            is_missing={is_missing(draft)}
+            can_remove={@drafts.size > 1}
+            on.pick={@selected = draft.id}
+            on.remove={remove(draft.id)}
+          />
+        }
+      </Sortable>
+      <div class="row adding">
+        <uploads.FileButton
+          accept="audio/*"
+          aria-busy={add_recordings.running}
+          on.files={add_recordings(value)}
+        >
+          <Icon name={icons.plus}/>"Add recordings"
+        </uploads.FileButton>
+        <button type="button" on.click={add(Draft(@next_id, starting_song))}>
+          <Icon name={icons.plus}/>"Add the music box"
+        </button>
+      </div>
+    </uploads.DropZone>
+    for position, draft in @drafts if draft.id == @selected {
+      <SongFields
+        draft={edit @drafts[position]}
+        is_listening={choose.running_for(draft.id)}
+        on.choose={choose(draft.id, value)}
+      />
+    }
+    if add_recordings.running {
+      <p role="status">"Listening for the beat…"</p>
+    } else if @planned is some(chosen) {
+      <p role="status">
+        "The slides will fill {chosen.beats().with_noun("beat", "beats")}, which take {wording.clock(chosen.length())}."
+        if @is_rearranged { " The whole show will be stretched to fit." }
+      </p>
+    }
+  </Form>
+}
+
+view SongRow(
+  draft: Draft,
+  is_selected: Bool,
+  is_missing: Bool,
+  can_remove: Bool,
+  on.pick,
+  on.remove,
+) {
+  <button
+    type="button"
+    class="ghost pick"
+    aria-label="Edit {draft.name()}"
+    aria-pressed={is_selected}
+    on.click={on.pick()}
+  >
+    <span class="name">{draft.name()}</span>
+    if is_missing { <span class="badge warning">"Missing"</span> }
+    if draft.song() is some(song) {
+      <small class="muted">"{song.tempo().to_fixed(0)} bpm · {wording.clock(song.length)}"</small>
+    }
+  </button>
+  <button
+    type="button"
+    class="ghost icon"
+    aria-label="Remove {draft.name()}"
+    disabled={not can_remove}
+    on.click={on.remove()}
+  >
+    <Icon name={icons.x}/>
+  </button>
+}
+
+view SongFields(edit draft: Draft, is_listening: Bool, on.choose: File) {
+  <div class="fields">
     <div class="row">
       <strong class="source">
-        if choose.running {
+        if is_listening {
           "Listening for the beat…"
         } else {
-          {@recording?.attachment.name else "The built-in music box"}
+          {@draft.recording?.attachment.name else "The built-in music box"}
         }
       </strong>
       <uploads.FileButton
         accept="audio/*"
         multiple={false}
-        on.files={for file in value { choose(file) }}
+        on.files={for file in value { on.choose(file) }}
       >
         <Icon name={icons.file_music}/>"Choose a recording"
       </uploads.FileButton>
     </div>
-    <label>"Beats a minute" <input inputmode="decimal" value={edit @tempo}/></label>
-    if @recording is none {
-      <label>"Bars of four beats" <input inputmode="numeric" value={edit @bars}/></label>
+    <label>"Beats a minute" <input inputmode="decimal" value={edit @draft.tempo}/></label>
+    if @draft.recording is none {
+      <label>"Bars of four beats" <input inputmode="numeric" value={edit @draft.bars}/></label>
     } else {
       <label>
-        "Seconds before the first beat" <input inputmode="decimal" value={edit @first_beat}/>
+        "Seconds before the first beat" <input inputmode="decimal" value={edit @draft.first_beat}/>
       </label>
       <small class="muted">
         "These are guessed from the recording, for a steady beat. Correct them if the cuts feel off."
       </small>
+      <button type="button" class="link" on.click={@draft.recording = none}>
+        "Use the music box"
+      </button>
     }
-    if @song is some(chosen) {
-      <p role="status">
-        "The slides will fill {chosen.beats().with_noun("beat", "beats")}, which take {wording.clock(chosen.length)}."
-      </p>
-    }
-    view extra_buttons() {
-      if @recording is not none {
-        <button type="button" class="ghost" on.click={@recording = none}>
-          "Use the music box"
-        </button>
-      }
-    }
-  </Form>
+  </div>
 }
 
-fn rounded(number: F64, decimals: Int) -> F64 {
-  scale = F64(10.pow(decimals))
-  (number * scale).round() / scale
+// The first that's missing its recording, or else the one under the playhead.
+fn song_to_begin_with() -> Size {
+  songs = project.settled.music.songs
+  songs.find_where(song => song.recording is some(it) and speaker.missing.has(it))
+    else project.settled.music.song_at(player.beat)
 }
 
-// The tempo with the fewest decimals that gives the same beat, so that saving it moves no cut.
-fn exact_tempo(song: Song) -> F64 {
-  roundings = List.filled_by(6, decimals => rounded(song.tempo(), decimals))
-  roundings.first_where(tempo => beat_length_at(tempo) == song.beat_length)
-    else panic("five decimals are finer than a microsecond, even at the slowest tempo")
+fn listen_to(file: File) -> (Attachment, Heard)? {
+  (try await media.attachment_for(file), try await recordings.listen_to(file))
 }
 
-fn music_from(tempo: F64?, recording: Recording?, first_beat: F64?, bars: Bars?) -> Song? {
-  beat = try beat_length_at(try tempo)
-  length = recording?.length else return Song.of((try bars) * beats_per_bar * beat, beat)
-  Song.of(length, beat, first_beat: try ((first_beat else 0.0) * F64(second)).round().to_int())
+fn fault_of(draft: Draft) -> Text {
+  if draft.has_tempo() {
+    "The music has to last from one beat to {music.longest_minutes} minutes."
+  } else {
+    "Give a tempo from {music.slowest_tempo} to {music.fastest_tempo}."
+  }
 }
 
 // Returns why the music can't be used, if it can't.
-fn use(song: Song, recording: Recording?) -> Text? {
-  project.change(album => album.correct_songs(Music(Song {
-    ..song,
-    recording: recording?.attachment,
-  }))) catch _ {
+fn use(chosen: Music, is_rearranged: Bool, files: [Upload]) -> Text? {
+  project.change(album => {
+    if is_rearranged { album.rearrange_songs(chosen) } else { album.correct_songs(chosen) }
+  }) catch refusal {
+    if refusal is CrowdedSong(crowded) and chosen.songs.size > 1 {
+      song = chosen.songs[crowded.position]
+      return "{crowded.slides} slides start in {song.name()} and need a beat each, but it would have only {song.beats()}."
+    }
+
     return "That's too short for {project.settled.reel.slides.size} slides, which need a beat each."
   }
 
-  if recording is some(chosen) and chosen.file is some(file) { media.keep(chosen.attachment, file) }
+  for it in files {
+    if chosen.recordings().has(it.attachment) { media.keep(it.attachment, it.file) }
+  }
+
   player.seek(0)
   dialogs.close()
   none

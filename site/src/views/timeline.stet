@@ -137,7 +137,11 @@ view MusicButtons() {
   if not speaker.missing.is_empty() {
     <span class="warning" role="status">
       "This browser doesn't have {wording.listed(speaker.missing.map(it => it.name), most: speaker.missing.size)}. "
-      if speaker.missing.size == 1 { "Choose it again to hear it." } else { "Choose them again to hear them." }
+      if speaker.missing.size == 1 {
+        "Choose it again to hear it."
+      } else {
+        "Choose them again to hear them."
+      }
     </span>
   }
 }
@@ -162,7 +166,11 @@ fn place_of(line: Int) -> Text {
   position = music.song_at(line)
   beat = line - music.first_line(position)
   numbers = "{beat / beats_per_bar + 1}, beat {beat % beats_per_bar + 1}"
-  if music.songs.size == 1 { "Bar {numbers}" } else { "{music.songs[position].name()}, bar {numbers}" }
+  if music.songs.size == 1 {
+    "Bar {numbers}"
+  } else {
+    "{music.songs[position].name()}, bar {numbers}"
+  }
 }
 
 // The browser's own slider lies unseen over the bar numbers, and brings its keys and its dragging.

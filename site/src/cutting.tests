@@ -1,5 +1,6 @@
 import test_tabs { BrowserTab, css, open_tab, wait }
-import ./pages { captions, lengths, open_small, text_of }
+import ./pages { captions, lengths, open_album, open_small, save_elsewhere, text_of }
+import ./rules/helpers { dance_album }
 
 with test_tabs
 
@@ -61,6 +62,45 @@ test "slides can be reordered, sorted by date and evened out" {
   expect captions(tab) == ["Photo 0", "Photo 1", "Photo 2"] and lengths(tab) == [4, 2, 6]
   tab.click("Even out")
   expect lengths(tab) == [4, 4, 4]
+}
+
+const only_a_glimpse = "That leaves only a glimpse of Cy, Di and Eve."
+
+fn drag_card(tab: BrowserTab, caption: Str, onto: Str) {
+  tab.drag(css(".caption", text: caption), css(".caption", text: onto))
+  wait(1s)
+}
+
+test "a slide keeps its beats in another song, and the page says who loses a good look by that" {
+  tab = open_album(dance_album())
+  expect text_of(tab, ".roll.glimpsed li") == "House 1: Cy, Di | House 2: Eve"
+  drag_card(tab, "Photo 2", "Photo 0")
+  expect captions(tab)[0] == "Photo 2" and lengths(tab) == [4, 4, 4, 4]
+  expect text_of(tab, ".facts > *") == "Slide 1 of 4 · 4.5 s | 1.5 s each for 3 people"
+  expect not tab.has_text(css("body"), "That leaves")
+
+  if each(false, true) { tab.click("Sort by date") } else { drag_card(tab, "Photo 2", "Photo 1") }
+  expect captions(tab) == ["Photo 0", "Photo 1", "Photo 2", "Photo 3"]
+  expect tab.is_visible(only_a_glimpse)
+  tab.click("Even out")
+  expect lengths(tab) == [3, 3, 4, 6]
+}
+
+test "a sleeping tab says who loses a good look from the newest album" {
+  tab = open_album(dance_album())
+  var newer = dance_album()
+  newer.move_slide(2, 0)
+  save_elsewhere(tab, newer, is_heard: false)
+  tab.click("Sort by date")
+  expect tab.is_visible(only_a_glimpse)
+}
+
+test "a change of songs says who loses a good look" {
+  tab = open_album(dance_album(beats: [4, 3, 3, 6]))
+  tab.click("Change the music")
+  if each(false, true) { tab.click("Remove Polka") } else { tab.type("Beats a minute", "240") }
+  tab.click("Save")
+  expect tab.is_visible(only_a_glimpse)
 }
 
 test "taking out a slide says who has lost their place, and a pin prevents it" {

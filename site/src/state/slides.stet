@@ -1,5 +1,6 @@
 // What the organizer does to slides, with a word about any harm that it does.
 import widgets/toasts
+import ../rules/album { Album }
 import ../rules/family { PersonId }
 import ../rules/reel { PhotoId }
 import ../rules/screen_time { Census, Standing }
@@ -43,10 +44,20 @@ pub fn take_out(photo: PhotoId, deletes_photo: Bool = false) {
   )
 }
 
+// Makes a change that keeps every slide, but may give some of them fewer seconds.
+pub fn retime<E>(make_change: fn(edit Album) fails E) fails E {
+  project.catch_up()
+  before = copy audience.census
+  project.change(make_change)
+  toasts.show(glimpse_warning(before) else return, kind: :warning)
+}
+
 pub fn move(photo: PhotoId?, to: Size) {
-  project.change(album => album.move_slide(photo, to))
+  retime(album => album.move_slide(photo, to))
   player.go_to_slide(to)
 }
+
+pub fn sort_by_date() { retime(album => album.sort_by_date()) }
 
 pub fn make_swap(swap: Swap) {
   project.change(album => _ = swap.make(edit album))
@@ -66,9 +77,15 @@ pub fn make_all_swaps(wanted: Set<PersonId>) {
     "{made}, and brought in {gained.with_noun("relative", "relatives")}."
   }
 
+  warning = glimpse_warning(before) else return toasts.show(news, kind: :success)
+  toasts.show("{news} {warning}", kind: :warning)
+}
+
+// It's none if nobody has lost a good look.
+fn glimpse_warning(before: Census) -> Text? {
   dimmed = people_no_longer(:seen, before).map(person => project.label_of(person).whole)
-  if dimmed.is_empty() { return toasts.show(news, kind: :success) }
-  toasts.show("{news} That leaves only a glimpse of {wording.listed(dimmed)}.", kind: :warning)
+  if dimmed.is_empty() { return none }
+  "That leaves only a glimpse of {wording.listed(dimmed)}."
 }
 
 fn people_no_longer(standing: Standing, before: Census) -> List<PersonId> {

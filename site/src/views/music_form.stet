@@ -12,6 +12,7 @@ import ../state/dialogs
 import ../state/media { Upload }
 import ../state/player
 import ../state/project
+import ../state/slides
 import ./form { Form }
 import ./song_draft { Draft }
 import ./wording
@@ -265,7 +266,7 @@ fn fault_of(draft: Draft) -> Text {
 
 // Returns why the music can't be used, if it can't.
 fn use(chosen: Music, is_rearranged: Bool, files: [Upload]) -> Text? {
-  project.change(album => {
+  slides.retime(album => {
     if is_rearranged { album.rearrange_songs(chosen) } else { album.correct_songs(chosen) }
   }) catch refusal {
     if refusal is CrowdedSong(crowded) and chosen.songs.size > 1 {

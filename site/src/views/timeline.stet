@@ -5,6 +5,7 @@ import ../sound/speaker
 import ../state/dialogs
 import ../state/player
 import ../state/project
+import ../state/slides
 import ../state/viewport
 import ./cards { Cards }
 import ./wording
@@ -84,7 +85,7 @@ view Transport() {
     </span>
     <MusicButtons/>
     <span class="tools">
-      <button class="ghost" on.click={project.change(album => album.sort_by_date())}>
+      <button class="ghost" on.click={slides.sort_by_date()}>
         <Icon name={icons.calendar_arrow_up}/>"Sort by date"
       </button>
       <button class="ghost" on.click={project.change(album => album.even_out())}>

@@ -1,4 +1,5 @@
 // Repeated names, as the organizer meets them on the page.
+import csv
 import json
 import random
 import test_tabs { BrowserTab, css, open_tab, role }
@@ -186,6 +187,55 @@ test "namesakes have their years even when they're in different lists under Swap
   expect text_of(tab, ".roll.left_out li") == "Leeds: John Lee (1980)"
   expect text_of(tab, ".roll.unphotographed li") == "Leeds: John Lee (1950) | York: John"
   expect text_of(tab, ".effects strong") == "Brings in John Lee (1980)"
+}
+
+test "wherever a list would repeat a name, those people get their whole names" {
+  var album = album_of(5, [[0, 2, 4], [1], [0, 2, 3]], [3, 1])
+  for id, name in ["Di Lee", "Al Lee", "Di Ward", "Ed Ward", "Flo Lee"] {
+    album.put_person(id, Person { name, household: id / 2 })
+  }
+
+  tab = open_album(album)
+  expect text_of(tab, ".screen .names") == "Di Lee, Di Ward and Flo"
+  tab.click("Photos")
+  expect column(tab, 3) == ["Di Lee, Di Ward and Flo", "Al", "Di Lee, Di Ward and Ed"]
+  tab.click("Take this slide out")
+  expect tab.is_visible("That was the only slide with Di Lee, Di Ward and Flo.")
+}
+
+test "a list gives years or households to those whose whole names read the same" {
+  var album = album_of(5, [[0, 1, 2, 3, 4]], [8])
+  for id, (name, born) in [
+    ("Jo Lee", 1950),
+    ("Jo Lee", 1980),
+    ("Di Lee", 1960),
+    ("Di Ward", 1960),
+    ("Di Lee", 1960),
+  ] {
+    album.put_person(id, Person { name, household: id / 2, born: Year.of(born) })
+  }
+
+  names: List<Text> = [
+    "Jo Lee (1950)", "Jo Lee (1980)", "Di Lee (House 1)", "Di Ward", "Di Lee (House 2)",
+  ]
+  in_words = "{names[..4].join(", ")} and {names[4]}"
+  tab = open_album(album)
+  expect text_of(tab, ".screen .names") == in_words and people_in(tab, "Photo 0") == names
+  for step in ["File", "Download the cut list"] { tab.click(step) }
+  expect csv.rows(tab.downloads()[0].body.utf8_lossy(), ',')[1][6] == names.join("; ")
+
+  // These two say whose household each is in.
+  tab.click("Screen time")
+  expect column(tab, 1) == [names[0], names[1], "Di Lee", "Di Ward", "Di Lee"]
+  tab.click("Family")
+  expect tab.texts(css(".members button")) == [names[0], names[1], "Di Lee", "Di Ward", "Di Lee"]
+
+  tab.click("Change the music")
+  tab.type("Beats a minute", "120")
+  tab.click("Save")
+  expect tab.is_visible("That leaves only a glimpse of {in_words}.")
+  for step in ["Take this slide out", "Swaps"] { tab.click(step) }
+  expect text_of(tab, ".effects strong") == "Brings in {in_words}"
 }
 
 // The shortest of these that no housemate shares, or else the last.

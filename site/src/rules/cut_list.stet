@@ -2,6 +2,7 @@
 import csv
 import ./album { Album }
 import ./music { second }
+import ./naming
 import ./photo { Photo }
 
 pub fn cut_list(album: Album) -> Text {
@@ -18,7 +19,7 @@ pub fn cut_list(album: Album) -> Text {
       "{slide.beats}",
       album.caption_of(slide.photo),
       photo?.taken?.in_words() else "",
-      album.people_in(slide.photo).map(person => album.family.name_of(person)).join("; "),
+      naming.whole_names(album.family, album.people_in(slide.photo).keys()).join("; "),
       photo?.picture?.name else "",
       album.music.songs[album.music.song_at(album.reel.start_of(position))].name(),
     ])

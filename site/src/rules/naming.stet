@@ -130,29 +130,63 @@ fn split_at_commas(list: Str) -> List<Text> {
 
 fn are_brackets_closed(text: Str) -> Bool { text.count("(") <= text.count(")") }
 
-// What the page calls someone, where people of one household mustn't read the same. `whole` has
-// their year of birth if a housemate has their name, and `brief` is their first name if that's
-// enough.
-pub data Label { brief: Text, whole: Text }
+// How much is said of someone, beyond their first name.
+pub data Detail { is_whole: Bool = false, has_year: Bool = false, has_household: Bool = false }
 
-pub fn labels(family: Family) -> Map<PersonId, Label> {
+pub fn Detail.name_for(self, family: Family, id: PersonId) -> Text {
+  person = family.people.get(id) else return "Someone"
+  if not @is_whole { return person.first_name() }
+  var notes = List<Text>()
+  if @has_household { notes.push(family.household_name(person.household)) }
+  if @has_year and person.born is some(year) { notes.push("{year}") }
+  if notes.is_empty() { person.name } else { "{person.name} ({notes.join(", ")})" }
+}
+
+// What has to be said of each relative, so that people of one household don't read the same.
+pub fn details_at_home(family: Family) -> Map<PersonId, Detail> {
   first_is_shared = shared_at_home(family, person => person.first_name())
   whole_is_shared = shared_at_home(family, person => person.name)
-  var found = Map<PersonId, Label>()
-  for id, person in family.people {
-    whole = if whole_is_shared.has(id) and person.born is some(year) {
-      "{person.name} ({year})"
-    } else {
-      person.name
-    }
+  Map.of(
+    family.people.keys(),
+    id => (id, Detail { is_whole: first_is_shared.has(id), has_year: whole_is_shared.has(id) }),
+  )
+}
 
-    found[id] = Label {
-      brief: if first_is_shared.has(id) { whole } else { person.first_name() },
-      whole,
-    }
+// The people's names for one list. Those who share a first name get their whole names, and then
+// their years or households, where that tells any of them apart.
+pub fn told_apart(family: Family, people: [PersonId], usual: fn(PersonId) -> Detail) -> List<Text> {
+  var details = Map.of(people, id => (id, usual(id)))
+  for group in reading_alike(people, id => Detail {}.name_for(family, id)) {
+    for id in group { details[id].is_whole = true }
   }
 
-  found
+  // What's added could read as someone else's name does, so this goes on until nothing helps.
+  loop {
+    var has_added = false
+    for group in reading_alike(people, id => details[id].name_for(family, id)) {
+      dated = group.map(id => (id, Detail { ..details[id], has_year: true }))
+      housed = group.map(id => (id, Detail { ..details[id], has_household: true }))
+      fuller = [dated, housed].first_where(
+        way => Set.of(way.map(((id, detail)) => name_key(detail.name_for(family, id)))).size > 1
+      ) else continue
+      for (id, detail) in fuller { details[id] = detail }
+      has_added = true
+    }
+
+    if not has_added { return people.map(id => details[id].name_for(family, id)) }
+  }
+}
+
+// Each group has two or more people who would read the same.
+fn reading_alike(people: [PersonId], reading: fn(PersonId) -> Text) -> List<List<PersonId>> {
+  var groups = Map<Text, List<PersonId>>()
+  for id in people { groups.get_or_insert(name_key(reading(id)), []).push(id) }
+
+  groups.values().filter(group => group.size > 1)
+}
+
+pub fn whole_names(family: Family, people: [PersonId]) -> List<Text> {
+  told_apart(family, people, _ => Detail { is_whole: true })
 }
 
 // Those who would read the same as someone else in their household.

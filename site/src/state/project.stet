@@ -5,7 +5,7 @@ import extra/undo
 import ../example/example { example_album }
 import ../rules/album { Album }
 import ../rules/family { PersonId }
-import ../rules/naming { Label }
+import ../rules/naming { Detail }
 import ../rules/reel { PhotoId }
 import ../views/colors
 
@@ -24,10 +24,20 @@ pub live is_example = @settled == @example
 pub live has_example_family = @settled.family == @example.family
 pub live is_unreadable = @saved.is_unreadable
 pub live hues = colors.household_hues(@settled.family)
-live labels = naming.labels(@settled.family)
+live details = naming.details_at_home(@settled.family)
 
-pub fn label_of(person: PersonId) -> Label {
-  @labels.get(person) else Label { brief: "Someone", whole: "Someone" }
+fn brief(person: PersonId) -> Detail { @details.get(person) else Detail {} }
+fn whole(person: PersonId) -> Detail { Detail { ..brief(person), is_whole: true } }
+
+// These tell people from their housemates, and a list's from each other too.
+pub fn whole_name(person: PersonId) -> Text { whole(person).name_for(@settled.family, person) }
+
+pub fn whole_names(people: [PersonId]) -> List<Text> {
+  naming.told_apart(@settled.family, people, person => whole(person))
+}
+
+pub fn brief_names(people: [PersonId]) -> List<Text> {
+  naming.told_apart(@settled.family, people, person => brief(person))
 }
 
 fn trimmed(take album: Album, trim: Trim) -> Album {

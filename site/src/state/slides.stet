@@ -83,9 +83,9 @@ pub fn make_all_swaps(wanted: Set<PersonId>) {
 
 // It's none if nobody has lost a good look.
 fn glimpse_warning(before: Census) -> Text? {
-  dimmed = people_no_longer(:seen, before).map(person => project.label_of(person).whole)
+  dimmed = people_no_longer(:seen, before)
   if dimmed.is_empty() { return none }
-  "That leaves only a glimpse of {wording.listed(dimmed)}."
+  "That leaves only a glimpse of {wording.listed(project.whole_names(dimmed))}."
 }
 
 fn people_no_longer(standing: Standing, before: Census) -> List<PersonId> {

@@ -7,7 +7,7 @@ pub type Subject = person(PersonId) | household(HouseholdId)
 
 pub fn Subject.label(self) -> Text {
   match self {
-    :person(id) => project.label_of(id).whole
+    :person(id) => project.whole_name(id)
     :household(id) => project.settled.family.household_name(id)
   }
 }

@@ -140,7 +140,7 @@ view Pane(person: PersonId, x: Int, y: Int) {
   }
 
   relative = project.settled.family.people.get(person) else return
-  description = "{relative.name}: {wording.fortune(audience.census, person)}"
+  description = "{project.whole_name(person)}: {wording.fortune(audience.census, person)}"
 
   // allow(a11y): hundreds of tab stops would be in the way, and the finder does this by keys.
   <g

@@ -47,10 +47,10 @@ view HouseholdCard(id: HouseholdId, household: Household) {
       for person in @family.members(id) {
         <button
           class="small"
-          aria-label="Edit {@family.name_of(person)}"
+          aria-label="Edit {project.whole_name(person)}"
           on.click={dialogs.open(:person(person))}
         >
-          {@family.name_of(person)}
+          {project.whole_name(person)}
         </button>
       }
     </div>

@@ -111,7 +111,7 @@ view PeopleField(edit people: List<PersonId>) {
   live family = project.settled.family
   live matches = @family.people.keys().filter(
     person => naming.is_found("{@family.name_of(person)} {home_of(person)}", @typed)
-      or naming.is_found(project.label_of(person).whole, @typed)
+      or naming.is_found(project.whole_name(person), @typed)
   )
 
   <div class="field">
@@ -120,7 +120,7 @@ view PeopleField(edit people: List<PersonId>) {
       id="people"
       placeholder="Type a name or a household"
       no_options="Nobody else matches. Add relatives under Family."
-      chosen={@people.map(option_for)}
+      chosen={chips_for(@people)}
       options={@matches.map(option_for)}
       on.search={@typed = value}
       on.change={@people = value.filter_map(option => option.value.to_int())}
@@ -133,7 +133,13 @@ view PeopleField(edit people: List<PersonId>) {
 }
 
 fn option_for(person: PersonId) -> Option {
-  Option { value: "{person}", label: project.label_of(person).whole }
+  Option { value: "{person}", label: project.whole_name(person) }
+}
+
+// A chip has no household beside it, as an option does.
+fn chips_for(people: [PersonId]) -> List<Option> {
+  names = project.whole_names(people)
+  List.filled_by(people.size, i => Option { value: "{people[i]}", label: names[i] })
 }
 
 fn home_of(person: PersonId) -> Text {

@@ -26,7 +26,7 @@ figcaption {
 strong { color: #fff6e3; font: 400 5.6cqmin / 1.35 var(--font-heading); }
 time { color: var(--lamp); font-size: inherit; }
 .names { grid-column: 1 / -1; min-height: 1lh; }
-strong, .names { overflow: hidden; text-overflow: ellipsis; white-space: nowrap; }
+strong { overflow: hidden; text-overflow: ellipsis; white-space: nowrap; }
 
 .stage { display: grid; grid-area: stage; grid-template: 1fr auto / minmax(0, 1fr); }
 .stage .screen { width: 100%; min-height: 100%; }

@@ -1,6 +1,5 @@
 // The suggested swaps, beside the lists of who's missing.
 import icons { Icon }
-import ../rules/family { PersonId }
 import ../rules/screen_time { Standing }
 import ../rules/suggestions { Suggestion, suggest }
 import ../state/audience
@@ -77,7 +76,7 @@ view NoSwaps() {
 fn why_none(standings: [Standing]) -> Text {
   who = match spotlight.subject {
     none => "Everyone who's in a photo"
-    some(:person(id)) => project.label_of(id).whole
+    some(:person(id)) => project.whole_name(id)
     some(:household(id)) =>
       "Everyone from {project.settled.family.household_name(id)} who's in a photo"
   }
@@ -93,10 +92,6 @@ fn why_none(standings: [Standing]) -> Text {
   } else {
     "Swaps will be suggested once there are photos with people in them."
   }
-}
-
-fn brief_names(people: [PersonId]) -> List<Text> {
-  people.map(person => project.label_of(person).brief)
 }
 
 view SwapCard(suggestion: Suggestion) {
@@ -120,10 +115,12 @@ view SwapCard(suggestion: Suggestion) {
     </div>
     <div class="effects">
       if not suggestion.brings_in.is_empty() {
-        <strong>"Brings in {wording.listed(brief_names(suggestion.brings_in))}"</strong>
+        <strong>"Brings in {wording.listed(project.brief_names(suggestion.brings_in))}"</strong>
       }
       if not suggestion.lifts.is_empty() {
-        <span class="lifts">"A good look at {wording.listed(brief_names(suggestion.lifts))}"</span>
+        <span class="lifts">
+          "A good look at {wording.listed(project.brief_names(suggestion.lifts))}"
+        </span>
       }
       if not suggestion.new_households.is_empty() {
         <span class="first">
@@ -132,7 +129,7 @@ view SwapCard(suggestion: Suggestion) {
       }
       if not suggestion.dims.is_empty() {
         <span class="dims">
-          "Leaves only a glimpse of {wording.listed(brief_names(suggestion.dims))}"
+          "Leaves only a glimpse of {wording.listed(project.brief_names(suggestion.dims))}"
         </span>
       }
     </div>
@@ -158,7 +155,7 @@ view Roll(standing: Standing, advice: Str) {
           if members.is_empty() { continue }
           <li>
             <span class="household">"{household.name}: "</span>
-            {wording.joined(brief_names(members.keys()))}
+            {wording.joined(project.brief_names(members.keys()))}
           </li>
         }
       </ul>

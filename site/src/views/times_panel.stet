@@ -16,7 +16,7 @@ Row is fields.Fields
 pub view TimesPanel() {
   live rows = project.album.family.people.map((id, person) => Row {
     id,
-    name: person.name,
+    name: project.whole_name(id),
     household: project.album.family.household_name(person.household),
     standing: audience.census.standing_of(id),
     slides: wording.slide_numbers(project.album, Set.of([id])).join(", "),

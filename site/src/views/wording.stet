@@ -2,6 +2,7 @@
 import ../rules/album { Album }
 import ../rules/family { Family, PersonId }
 import ../rules/music { Song, second }
+import ../rules/naming { Detail }
 import ../rules/screen_time { Census }
 
 // Semicolons take the place of commas if a name has a comma of its own.
@@ -26,7 +27,7 @@ pub fn listed(names: [Text], most: Size = 6) -> Text {
 }
 
 pub fn first_names(family: Family, people: [PersonId], most: Size = 6) -> Text {
-  listed(people.filter_map(person => family.people.get(person)?.first_name()), most: most)
+  listed(naming.told_apart(family, people, _ => Detail {}), most: most)
 }
 
 // The slides that have any of these people, counted from 1.

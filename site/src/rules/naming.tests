@@ -1,0 +1,45 @@
+import ./helpers { Namesake, Namesakes, album_with }
+
+fn listed(people: [Namesake]) -> List<Text> {
+  told_apart(album_with(people).family, List.filled_by(people.size, id => id), _ => Detail {})
+}
+
+test "only what tells some of them apart is added to a whole name" {
+  john = Namesake { called: :plain, housed: :leeds, birth: :early }
+  (younger, undated) = (Namesake { ..john, birth: :late }, Namesake { ..john, birth: :unknown })
+  away = Namesake { ..john, housed: :punctuated }
+  expect listed([]).is_empty() and listed([john]) == ["John"]
+  expect listed([john, john]) == ["John Lee", "John Lee"]
+  expect listed([john, undated]) == ["John Lee (1950)", "John Lee"]
+  expect listed([john, away]) == ["John Lee (Leeds)", "John Lee (Tom; June (UK))"]
+  expect listed([john, younger, away])
+    == ["John Lee (Leeds, 1950)", "John Lee (1980)", "John Lee (Tom; June (UK), 1950)"]
+}
+
+test "a household that's called by a year isn't taken for someone's birth" {
+  dated = Namesake { called: :plain, housed: :leeds, birth: :late }
+  undated = Namesake { ..dated, birth: :unknown }
+  expect listed([dated, Namesake { ..undated, housed: :like_year }, undated])
+    == ["John Lee (Leeds, 1980)", "John Lee (1980)", "John Lee (Leeds)"]
+}
+
+fn in_full(person: Namesake) -> Text {
+  year = if person.birth.year is some(born) { ", {born}" } else { "" }
+  "{person.called.spelling} ({person.housed.spelling}{year})"
+}
+
+test "two people in a list read the same only if they would with everything said" (
+  people: Namesakes,
+) {
+  names = listed(people)
+  for i, a in people {
+    for j, b in people[..i] {
+      if not is_same_name(names[i], names[j]) { continue }
+      expect is_same_name(in_full(a), in_full(b))
+    }
+
+    first = first_name_in(a.called.spelling)
+    is_repeated = people.count(b => is_same_name(first_name_in(b.called.spelling), first)) > 1
+    expect if is_repeated { names[i].starts_with(a.called.spelling) } else { names[i] == first }
+  }
+}

@@ -1,6 +1,6 @@
 import test_tabs { BrowserTab, css, open_tab, wait }
 import ./pages { captions, lengths, open_album, open_small, save_elsewhere, text_of }
-import ./rules/helpers { dance_album }
+import ./rules/helpers { album_of, dance_album }
 
 with test_tabs
 
@@ -44,6 +44,24 @@ test "the cards and the cuts are drawn on the grid, and fill it" {
     .map(cut => (cut.x + cut.width / 2.0 - track.x) / track.width * 12.0)
   expect lines.map(line => line.to_fixed(2)) == ["4.00", "6.00", "12.00"]
   expect cuts.map(line => line.to_fixed(2)) == ["4.00", "6.00"]
+}
+
+test "a long slide's card shows its whole picture, wherever the timeline is scrolled to" {
+  tab = open_album(album_of(3, [[0, 1, 2]], [500]))
+  tab.resize(1440, 900)
+  for beat in ["0", "300"] {
+    tab.type("Playhead", beat)
+    wait(1s)
+    (frame, picture) = (tab.bounding_box(css("#track")), tab.bounding_box(css(".slide .picture")))
+    expect (picture.width / picture.height).to_fixed(1) == "1.6"
+    expect frame.x <= picture.x < frame.x + frame.width - picture.width
+    dolls = tab.bounding_boxes(css(".slide .doll"))
+    expect dolls.size == 3
+    for doll in dolls {
+      expect picture.x < doll.x < picture.x + picture.width - doll.width
+      expect picture.y < doll.y < picture.y + picture.height - doll.height
+    }
+  }
 }
 
 test "an arrow key moves a cut by one beat" {

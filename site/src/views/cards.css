@@ -27,7 +27,7 @@
   position: relative;
   display: grid;
   grid-template: minmax(0, 1fr) auto auto / minmax(0, 1fr);
-  overflow: hidden;
+  overflow: clip;
   height: 100%;
   border-radius: 5px;
   background: #2e2b48;
@@ -52,6 +52,18 @@
   color: var(--lamp);
   font-size: 11px;
 }
+
+/* A long card's picture and words stay in view for as long as the card does. */
+.long .face { --fit: contain; isolation: isolate; }
+.long .face > :global(:not(.pin)) {
+  position: sticky;
+  left: -12px;
+  z-index: -1;
+  justify-self: start;
+  max-width: 100%;
+}
+
+.long .face > :global(.picture) { width: auto; aspect-ratio: 8 / 5; }
 
 .slim .caption { color: transparent; }
 .slim .beats { padding-inline: 0; text-align: center; }

@@ -13,6 +13,9 @@ import ./picture { Picture }
 const widest_bare_number = 50.0
 const slimmest_caption = 34.0
 
+// A card that's wider than its picture shows all of it, where a narrower one crops it.
+const picture_width = 112.0
+
 pub view Cards(beat_width: F64) {
   live reel = project.album.reel
 
@@ -61,6 +64,7 @@ view Card(slide: Slide, width: F64) {
     }
     class.leaving={spotlight.considered is some(it) and it.swap.leaving == slide.photo}
     class.slim={width < slimmest_caption}
+    class.long={width > picture_width and slide.photo is not none}
     style.width="{width}px"
     on.click={player.go_to_slide(project.album.reel.position_of(slide.photo) else return)}
   >

@@ -10,14 +10,14 @@ import ./rules/photo { Photo, Taken }
 with test_tabs
 
 // Each household has four people. Each photo has three from one household, and one from anywhere.
-fn large_album() -> Album {
+fn large_album(households: Int = 100) -> Album {
   var made = Album("The Association", music_of(400)), dice = random.new(1)
-  for id in 0..100 {
+  for id in 0..households {
     parent = if id == 0 { none } else { some((id - 1) / 5) }
     made.put_household(id, Household { name: "House {id}", parent })
   }
 
-  for id in 0..400 {
+  for id in 0..households * 4 {
     made.put_person(id, Person { name: "No.{id}", household: id / 4 })
   }
 
@@ -67,4 +67,31 @@ test "a household that's found in a large chart is brought close enough to read"
   expect house.width > 80.0
   expect frame.x < house.x < frame.x + frame.width - house.width
   expect frame.y < house.y < frame.y + frame.height - house.height
+}
+
+test "the enlarged chart fills the window, lights up as the show plays, and has a way back" {
+  set_time_limit(4m)
+  tab = open_album(large_album(households: 95))
+  tab.resize(1440, 900)
+  tab.set_frame_rate(4)
+  small = tab.bounding_boxes(css(".house"))[0]
+  tab.click("Play")
+  tab.click("Enlarge the chart")
+  wait(1s)
+  chart = tab.bounding_box(css(".chart"))
+  expect (chart.x, chart.y, chart.width, chart.height) == (0.0, 0.0, 1440.0, 900.0)
+  houses = tab.bounding_boxes(css(".house"))
+  expect houses.size == 95 and houses[0].width > 1.8 * small.width
+  expect houses.all(it => 0.0 < it.x < 1440.0 - it.width and 0.0 < it.y < 900.0 - it.height)
+
+  lit = tab.count(css(".house.lit"))
+  wait(8s)
+  expect tab.count(css(".house.lit")) > lit
+  tab.press("k")
+  tab.click("Play the show")
+
+  if each(false, true) { tab.press("escape") } else { tab.click("Back to editing") }
+  wait(1s)
+  expect tab.bounding_box(css(".chart")).height < 450.0
+  expect tab.is_focused("Enlarge the chart") and tab.is_visible("Pause")
 }

@@ -1,11 +1,12 @@
-// The window's width, by which the timeline and the chart are laid out.
+// The window's size, by which the timeline and the chart are laid out.
 pub var width = F64(Window.size().0)
+pub var height = F64(Window.size().1)
 
 pub live is_narrow = @width < 860.0
 
 task follow {
   loop {
     await Window.wait_for(["resize"])
-    @width = F64(Window.size().0)
+    (@width, @height) = (F64(Window.size().0), F64(Window.size().1))
   }
 }

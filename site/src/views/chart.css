@@ -7,6 +7,19 @@
   background: radial-gradient(120% 110% at 50% 110%, #2f2a58, #15142a 70%);
 }
 
+.enlarged {
+  width: 100vw;
+  max-width: none;
+  height: 100dvh;
+  max-height: none;
+  margin: 0;
+  padding: 0;
+  border: 0;
+  border-radius: 0;
+}
+
+.enlarged .chart { grid-area: auto; grid-template-rows: auto minmax(0, 1fr) auto; height: 100dvh; border: 0; border-radius: 0; }
+
 header { display: flex; flex-wrap: wrap; align-items: center; gap: 4px 12px; padding: 8px 10px 0 14px; }
 .progress { flex: 1 1 auto; margin: 0; color: var(--muted-foreground); font-variant-numeric: tabular-nums; }
 .progress strong { color: var(--lamp); font: 400 19px var(--font-heading); }

@@ -1,12 +1,16 @@
 // The family chart, whose windows light up as the show plays.
+import icons { Icon }
 import page
 import extra/zoomable { Zoomable }
+import widgets/dialog
 import ../rules/family { PersonId }
 import ../state/audience
+import ../state/player
 import ../state/project
 import ../state/spotlight
 import ../state/viewport
 import ./finder { Finder }
+import ./keys
 import ./village { House, roof_height, wall, window_height, window_width }
 import ./wording
 
@@ -20,7 +24,51 @@ const margin = 12
 // With more households than this, the names are too small to read until the chart is zoomed in.
 const most_legible_households = 24
 
+// What the enlarged chart's header and legend take from the window's height, in pixels.
+const bars_height = 80.0
+
+// It isn't one of the page's dialogs, which pause the show.
+var is_enlarged = false
+
+action shrink() {
+  restart if running
+
+  @is_enlarged = false
+  await next_draw()
+  Window.focus("enlarge")
+}
+
 pub view Chart() {
+  if @is_enlarged {
+    <dialog.Dialog
+      class="enlarged"
+      aria-label="Enlarged chart"
+      on.close={shrink()}
+      on.keydown={keys.press(event)}
+    >
+      <Panel shape={viewport.width / max(viewport.height - bars_height, 1.0)}>
+        <button autofocus on.click={player.toggle()}>
+          if player.is_playing { "Pause the show" } else { "Play the show" }
+        </button>
+        <button on.click={shrink()}><Icon name={icons.minimize_2}/>"Back to editing"</button>
+      </Panel>
+    </dialog.Dialog>
+  } else {
+    <Panel shape={if viewport.is_narrow { 0.8 } else { 3.2 }}>
+      <button
+        id="enlarge"
+        class="ghost"
+        aria-label="Enlarge the chart"
+        on.click={@is_enlarged = true}
+      >
+        <Icon name={icons.maximize_2}/>"Enlarge"
+      </button>
+    </Panel>
+  }
+}
+
+// The houses are laid out for a frame whose width is `shape` times its height.
+view Panel(shape: F64, children: view()) {
   live family = project.settled.family
   live inhabited = Set.of(@family.people.values().map(person => person.household)).size
   var zoom = zoomable.Zoom.new()
@@ -42,6 +90,7 @@ pub view Chart() {
         " households so far"
       </p>
       <Finder/>
+      children()
     </header>
     if @family.households.is_empty() {
       <p class="vacant">
@@ -50,7 +99,7 @@ pub view Chart() {
     } else {
       <div class="frame">
         <Zoomable label="Households" fills={true} most={16.0} zoom={edit @zoom}>
-          <Village/>
+          <Village shape={shape}/>
         </Zoomable>
       </div>
     }
@@ -69,9 +118,9 @@ fn zoom_to_followed_house() -> zoomable.Zoom? {
   )
 }
 
-view Village() {
+view Village(shape: F64) {
   live family = project.settled.family
-  live plot = village.lay_out(@family, if viewport.is_narrow { 0.8 } else { 3.2 })
+  live plot = village.lay_out(@family, shape)
   live width = max(@plot.width, least_width) + 2 * margin
 
   <svg

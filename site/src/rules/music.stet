@@ -3,6 +3,8 @@
 import json { Json }
 import ./attachment { Attachment }
 
+part proofs/music
+
 pub const second = 1_000_000
 pub const beats_per_bar = 4
 
@@ -100,6 +102,7 @@ pub fn Music.first_line(self, position: Size) -> Int {
 
 // The position of the song that this is a beat of.
 pub fn Music.song_at(self, beat: Int) -> Size {
+  claim never panics
   claim result < @songs.size
   claim if 0 <= beat < @beats() { @first_line(result) <= beat < @first_line(result + 1) }
 
@@ -115,6 +118,8 @@ pub fn Music.song_at(self, beat: Int) -> Size {
 // How long a beat lasts. A song's last beat takes the rest of that song and any lead-in of the
 // next, and the very first beat takes its own lead-in.
 spec fn Music.length_of_beat(self, beat: Int) -> Int {
+  claim result > 0
+
   position = @song_at(beat)
   song = @songs[position]
   lead_in = if beat == 0 { song.first_beat } else { 0 }
@@ -126,26 +131,36 @@ spec fn Music.length_of_beat(self, beat: Int) -> Int {
 
 // How long the beats before a line last together.
 pub spec fn Music.time_before(self, line: Int) -> Int {
+  claim result >= 0
+
   if line <= 0 { return 0 }
   @time_before(line - 1) + if line <= @beats() { @length_of_beat(line - 1) } else { 0 }
 }
 
 // When a line of the grid comes. Line 0 is the start of the music and line `beats()` is its end.
 pub fn Music.time_of(self, line: Int) -> Int {
+  claim never panics
   claim if line <= 0 { result == 0 }
   claim if line >= @beats() { result == @length() }
   claim result == @time_before(line)
   claim 0 <= result <= @length()
 
   if line <= 0 { return 0 }
-  if line >= @beats() { return @length() }
+  if line >= @beats() {
+    proof beats_fill_the_songs(self, line)
+    return @length()
+  }
+
   position = @song_at(line)
+  proof beats_add_up(self, position, line)
   song = @songs[position]
   @start_of(position) + song.first_beat + (line - @first_line(position)) * song.beat_length
 }
 
 // The beat that's playing at this time.
 pub fn Music.beat_at(self, time: Int) -> Int {
+  claim never panics
+  claim terminates
   claim 0 <= result < @beats()
   claim if 0 <= time < @length() { @time_of(result) <= time < @time_of(result + 1) }
 
@@ -174,11 +189,23 @@ pub spec fn Music.is_nearest(self, line: Int, part: Int, whole: Int) -> Bool {
 // The line that's nearest to `part / whole` of the way through the music.
 pub fn Music.nearest_line(self, part: Int, whole: Int) -> Int {
   require 0 <= part < whole
-  claim @is_nearest(result, part, whole)
+  claim never panics
+  claim terminates
+  claim 0 <= result <= @beats() and @is_nearest(result, part, whole)
 
   // An hour in microseconds, times another, is too large for an Int.
   wanted = i128(@length()) * part
   beat = @beat_at(Int(wanted / whole))
+  prove @time_before(beat) * whole <= wanted < @time_before(beat + 1) * whole
+  prove every other in 0..=@beats() {
+    (if other < beat { @miss(beat, part, whole) < @miss(other, part, whole) })
+      and (if other > beat { @miss(beat + 1, part, whole) <= @miss(other, part, whole) })
+  } by {
+    ends_are_nearest(self, beat, other, part, whole)
+  }
+
+  prove (@miss(beat, part, whole) <= @miss(beat + 1, part, whole))
+    == (2 * wanted <= (@time_before(beat) + @time_before(beat + 1)) * whole)
   if 2 * wanted <= i128(@time_of(beat) + @time_of(beat + 1)) * whole { beat } else { beat + 1 }
 }
 

@@ -2,6 +2,8 @@
 import json { Json }
 import ./music { Music }
 
+part proofs/reel
+
 pub type PhotoId = Int
 pub type Beats = Int where it >= 1
 
@@ -69,19 +71,32 @@ pub fn Reel.position_at(self, beat: Int) -> Size {
   @slides.size - 1
 }
 
-// How many slides start before this line.
-fn Reel.slides_before(self, line: Int) -> Size {
-  claim result <= @slides.size
-  claim every position in 0..@slides.size { (position < result) == (@start_of(position) < line) }
+// The line that a slide starts on, for the specs below.
+pub spec fn Reel.line_of(self, position: Int) -> Int {
+  @slides[..position.clamp(0, @slides.size)].sum(slide => slide.beats)
+}
 
-  if line <= 0 { 0 } else { @position_at(line - 1) + 1 }
+// How many of the first `count` slides start before this line.
+spec fn Reel.count_before(self, line: Int, count: Int) -> Int {
+  if count <= 0 { return 0 }
+  @count_before(line, count - 1) + if @line_of(count - 1) < line { 1 } else { 0 }
 }
 
 // How many slides start in the song at this position.
-pub fn Reel.slides_in(self, music: Music, song: Size) -> Int {
-  require song < music.songs.size
+pub spec fn Reel.slides_in(self, music: Music, song: Size) -> Int {
+  if song >= music.songs.size { return 0 }
+  @count_before(music.first_line(song + 1), @slides.size)
+    - @count_before(music.first_line(song), @slides.size)
+}
 
-  @slides_before(music.first_line(song + 1)) - @slides_before(music.first_line(song))
+fn Reel.slides_before(self, line: Int) -> Size {
+  claim result == @count_before(line, @slides.size) and result <= @slides.size
+  claim every position in 0..@slides.size { (position < result) == (@line_of(position) < line) }
+
+  count = if line <= 0 { 0 } else { @position_at(line - 1) + 1 }
+  prove every position in 0..@slides.size { (position < count) == (@line_of(position) < line) }
+  proof first_few_are_counted(self, line, count, @slides.size)
+  count
 }
 
 // How long a slide is on screen, in microseconds.
@@ -205,8 +220,8 @@ pub fn Reel.move(edit self, from: Size, to: Size) {
 // and for each from there on.
 spec fn Reel.starts_near(self, position: Size, wanted: Int) -> Bool {
   0 < position < @slides.size
-    and @start_of(position)
-      == min(max(wanted, @start_of(position - 1) + 1), @beats - (@slides.size - position))
+    and @line_of(position)
+      == min(max(wanted, @line_of(position - 1) + 1), @beats - (@slides.size - position))
 }
 
 // The cut before this slide is on the beat nearest to `part / whole` of the way through the music,
@@ -226,19 +241,23 @@ pub fn Reel.even_out(edit self, music: Music) {
   }
 
   count = @slides.size
-  @recut(@beats, List.filled_by(count, position => {
-    if music.songs.size == 1 {
-      position * @beats / count
-    } else {
-      music.nearest_line(position, count)
-    }
-  }))
+  if music.songs.size == 1 {
+    return @recut(@beats, List.filled_by(count, i => i * @beats / count))
+  }
+
+  starts = List.filled_by(count, i => music.nearest_line(i, count))
+  @recut(@beats, starts)
+  prove every cut in 1..count { @is_cut_nearest(cut, music, cut, count) } by {
+    prove 0 <= starts[cut] <= music.beats()
+      and music.is_nearest(starts[cut], cut, count)
+      and @starts_near(cut, starts[cut])
+  }
 }
 
 // Each cut is as far through the new music as it was through the old, to the nearest beat.
 pub spec fn is_stretched(before: Reel, from: Music, after: Reel, to: Music) -> Bool {
   every cut in 1..before.slides.size {
-    after.is_cut_nearest(cut, to, from.time_before(before.start_of(cut)), from.length())
+    after.is_cut_nearest(cut, to, from.time_before(before.line_of(cut)), from.length())
   }
 }
 
@@ -251,11 +270,30 @@ pub fn Reel.stretch(edit self, from: Music, to: Music) {
   claim has_same_photos(self, old self)
 
   if to.beats() < @slides.size { fail TooFewBeats {} }
+  prove every position in 0..@slides.size {
+    from.time_before(@start_of(position)) < from.length()
+  } by {
+    music.lines_are_in_order(from, @start_of(position), from.beats())
+    prove from.time_of(from.beats()) == from.length()
+  }
+
   starts = List.filled_by(
     @slides.size,
     position => to.nearest_line(from.time_of(@start_of(position)), from.length()),
   )
+  prove every cut in 1..@slides.size {
+    0 <= starts[cut] <= to.beats()
+      and to.is_nearest(starts[cut], from.time_before(@start_of(cut)), from.length())
+  }
+
   @recut(to.beats(), starts)
+  prove every cut in 1..@slides.size { @starts_near(cut, starts[cut]) }
+  prove every cut in 1..@slides.size {
+    @is_cut_nearest(cut, to, from.time_before((old self).line_of(cut)), from.length())
+  } by {
+    prove to.is_nearest(starts[cut], from.time_before((old self).line_of(cut)), from.length())
+      and @starts_near(cut, starts[cut])
+  }
 }
 
 // Each slide starts in the same song as before. It's on the same beat of it too, if that was the
@@ -263,8 +301,8 @@ pub fn Reel.stretch(edit self, from: Music, to: Music) {
 pub spec fn keeps_cuts_in_songs(before: Reel, from: Music, after: Reel, to: Music) -> Bool {
   every position in 0..before.slides.size {
     every song in 0..from.songs.size {
-      was = before.start_of(position) - from.first_line(song)
-      now = after.start_of(position) - to.first_line(song)
+      was = before.line_of(position) - from.first_line(song)
+      now = after.line_of(position) - to.first_line(song)
       if 0 <= was < from.songs[song].beats() {
         0 <= now < to.songs[song].beats()
           and (if was == 0 or to.songs[song].beats() == from.songs[song].beats() { now == was })
@@ -283,23 +321,80 @@ pub fn Reel.correct(edit self, from: Music, to: Music) {
   claim has_same_photos(self, old self)
 
   for position, song in to.songs {
-    slides = @slides_in(from, position)
+    slides =
+      @slides_before(from.first_line(position + 1)) - @slides_before(from.first_line(position))
     if slides > song.beats() { fail CrowdedSong { position, slides } }
   }
 
   var starts = List<Int>()
   for position in 0..@slides.size {
-    song = from.song_at(@start_of(position))
-    (had, has) = (from.songs[song].beats(), to.songs[song].beats())
-    beat = ((@start_of(position) - from.first_line(song)) * has + had / 2) / had
+    invariant starts.size == position
+    invariant every done in 0..position { @may_start(done, from, to, starts[done]) }
+    invariant every done in 1..position { starts[done - 1] < starts[done] }
 
-    // This slide and the later ones that start in its song each need a beat of it.
-    latest = to.first_line(song + 1) - (@slides_before(from.first_line(song + 1)) - position)
-    earliest = (starts.last() else -1) + 1
-    starts.push((to.first_line(song) + beat).clamp(earliest, latest))
+    starts.push(@corrected_start(position, from, to, starts.last() else -1))
+  }
+
+  prove @may_start(0, from, to, starts[0])
+    and @may_start(starts.size - 1, from, to, starts[starts.size - 1])
+  prove starts[0] == 0
+  prove starts[starts.size - 1] < to.beats() by {
+    music.songs_are_in_order(to, from.song_at(@line_of(starts.size - 1)) + 1, to.songs.size)
   }
 
   @recut(to.beats(), starts)
+  prove every i in 1..starts.size { starts[i - 1] < starts[i] and @starts_near(i, starts[i]) }
+  prove every position in 0..@slides.size { @line_of(position) == starts[position] } by {
+    starts_as_wanted(self, starts, position)
+  }
+
+  proof cuts_are_kept(old self, from, self, to)
+}
+
+// The line that a slide moves to, where the slide before it has moved to `previous`.
+fn Reel.corrected_start(self, position: Size, from: Music, to: Music, previous: Int) -> Int {
+  proved require position < @slides.size and @beats == from.beats()
+  proved require from.songs.size == to.songs.size
+  proved require every song in 0..to.songs.size { @slides_in(from, song) <= to.songs[song].beats() }
+  proved require if position == 0 {
+    previous == -1
+  } else {
+    @may_start(position - 1, from, to, previous)
+  }
+
+  claim previous < result and @may_start(position, from, to, result)
+
+  song = from.song_at(@start_of(position))
+  (had, has) = (from.songs[song].beats(), to.songs[song].beats())
+  was = @start_of(position) - from.first_line(song)
+
+  // This slide and the later ones that start in its song each need a beat of it.
+  waiting = @slides_before(from.first_line(song + 1)) - position
+  prove @slides_in(from, song) <= has
+  prove from.first_line(song) <= @line_of(position) < from.first_line(song + 1)
+  proof later_are_not_counted(self, from.first_line(song), position, @slides.size)
+  prove 1 <= waiting <= has
+  proof starts_are_apart(self, position, position + waiting - 1)
+  prove @line_of(position + waiting - 1) < from.first_line(song + 1)
+  prove was + waiting <= had
+  spec last_song = from.song_at(@line_of(position - 1))
+  prove last_song <= song by {
+    if song < last_song { music.songs_are_in_order(from, song + 1, last_song) }
+  }
+
+  prove if position > 0 and last_song < song { previous < to.first_line(song) } by {
+    prove previous < to.first_line(last_song + 1)
+    music.songs_are_in_order(to, last_song + 1, song)
+  }
+
+  prove if position > 0 and last_song == song {
+    was > 0 and previous < to.first_line(song) + has - waiting
+  }
+
+  prove if was == 0 or has == had { previous < to.first_line(song) + was }
+  stretched = (was * has + had / 2) / had
+  prove if was == 0 or has == had { stretched == was }
+  (to.first_line(song) + stretched).clamp(previous + 1, to.first_line(song) + has - waiting)
 }
 
 // Starts each slide as near to its wanted line as leaves a beat for every slide.
@@ -313,6 +408,12 @@ fn Reel.recut(edit self, beats: Beats, wanted_starts: [Int]) {
     invariant slides.size == i and slides.sum(it => it.beats) == start
     invariant start <= beats - (@slides.size - i) and (i < @slides.size or start == beats)
     invariant every done in 0..i { slides[done].photo == @slides[done].photo }
+    invariant every cut in 1..min(i + 1, @slides.size) {
+      slides[..cut].sum(it => it.beats) == min(
+        max(wanted_starts[cut], slides[..cut - 1].sum(it => it.beats) + 1),
+        beats - (@slides.size - cut),
+      )
+    }
 
     slides_after = @slides.size - 1 - i
     wanted = if slides_after == 0 { beats } else { wanted_starts[i + 1] }

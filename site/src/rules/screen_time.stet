@@ -2,6 +2,7 @@
 // it, so four seconds alone count as four, and four seconds in a crowd of twenty as a fifth of one.
 import ./album { Album, same_but_for_slides }
 import ./family { PersonId }
+import ./music
 import ./reel { PhotoId }
 
 pub table Standing | label: Str {
@@ -27,13 +28,14 @@ pub proof fn crowds_count_for_less(time: Size, few: Size, many: Size) {
 // How long a slide has been on screen by the line `until`: the length of the beats of it that have
 // played.
 pub spec fn time_played(album: Album, position: Size, until: Int) -> Int {
-  claim result >= 0
+  claim 0 <= result <= album.music.length()
 
   slides = album.reel.slides
   if position >= slides.size { return 0 }
   start = slides[..position].sum(slide => slide.beats)
   played = min(until - start, slides[position].beats)
   if played <= 0 { return 0 }
+  proof music.lines_are_in_order(album.music, start, start + played)
   album.music.time_before(start + played) - album.music.time_before(start)
 }
 

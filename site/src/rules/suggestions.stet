@@ -225,6 +225,9 @@ fn Survey.best_for(self, album: Album, coming: PhotoId, wanted: Set<PersonId>) -
   if not arriving.any(person => wanted.has(person) and @is_overlooked(album, person)) {
     prove every leaving: PhotoId? {
       every person in wanted { not Swap { leaving, coming }.lifts(album, person) }
+    } by {
+      only_arrivals_gain(album, Swap { leaving, coming }, person)
+      prove if arriving.has(person) { not @is_overlooked(album, person) }
     }
 
     return none

@@ -86,6 +86,11 @@ proof fn is_safe_just_when(album: Album, opening: Opening, coming: PhotoId) {
   prove if swap.is_allowed(album) { keeps_all }
 }
 
+proof fn only_arrivals_gain(album: Album, swap: Swap, person: PersonId) {
+  claim album.people_in(swap.coming).has(person)
+    or swap.time_after(album, person) <= time_in_all(album, person)
+}
+
 spec fn count_missing(album: Album, wanted: Set<PersonId>) -> Int {
   opaque
 

@@ -196,7 +196,6 @@ pub fn Music.nearest_line(self, part: Int, whole: Int) -> Int {
   // An hour in microseconds, times another, is too large for an Int.
   wanted = i128(@length()) * part
   beat = @beat_at(Int(wanted / whole))
-  prove @time_before(beat) * whole <= wanted < @time_before(beat + 1) * whole
   prove every other in 0..=@beats() {
     (if other < beat { @miss(beat, part, whole) < @miss(other, part, whole) })
       and (if other > beat { @miss(beat + 1, part, whole) <= @miss(other, part, whole) })

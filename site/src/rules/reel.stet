@@ -94,7 +94,6 @@ fn Reel.slides_before(self, line: Int) -> Size {
   claim every position in 0..@slides.size { (position < result) == (@line_of(position) < line) }
 
   count = if line <= 0 { 0 } else { @position_at(line - 1) + 1 }
-  prove every position in 0..@slides.size { (position < count) == (@line_of(position) < line) }
   proof first_few_are_counted(self, line, count, @slides.size)
   count
 }
@@ -247,11 +246,6 @@ pub fn Reel.even_out(edit self, music: Music) {
 
   starts = List.filled_by(count, i => music.nearest_line(i, count))
   @recut(@beats, starts)
-  prove every cut in 1..count { @is_cut_nearest(cut, music, cut, count) } by {
-    prove 0 <= starts[cut] <= music.beats()
-      and music.is_nearest(starts[cut], cut, count)
-      and @starts_near(cut, starts[cut])
-  }
 }
 
 // Each cut is as far through the new music as it was through the old, to the nearest beat.
@@ -270,13 +264,6 @@ pub fn Reel.stretch(edit self, from: Music, to: Music) {
   claim has_same_photos(self, old self)
 
   if to.beats() < @slides.size { fail TooFewBeats {} }
-  prove every position in 0..@slides.size {
-    from.time_before(@start_of(position)) < from.length()
-  } by {
-    music.lines_are_in_order(from, @start_of(position), from.beats())
-    prove from.time_of(from.beats()) == from.length()
-  }
-
   starts = List.filled_by(
     @slides.size,
     position => to.nearest_line(from.time_of(@start_of(position)), from.length()),
@@ -287,13 +274,6 @@ pub fn Reel.stretch(edit self, from: Music, to: Music) {
   }
 
   @recut(to.beats(), starts)
-  prove every cut in 1..@slides.size { @starts_near(cut, starts[cut]) }
-  prove every cut in 1..@slides.size {
-    @is_cut_nearest(cut, to, from.time_before((old self).line_of(cut)), from.length())
-  } by {
-    prove to.is_nearest(starts[cut], from.time_before((old self).line_of(cut)), from.length())
-      and @starts_near(cut, starts[cut])
-  }
 }
 
 // Each slide starts in the same song as before. It's on the same beat of it too, if that was the
@@ -370,6 +350,8 @@ fn Reel.corrected_start(self, position: Size, from: Music, to: Music, previous: 
 
   // This slide and the later ones that start in its song each need a beat of it.
   waiting = @slides_before(from.first_line(song + 1)) - position
+
+  // They fit in its new beats, as they did in its old.
   prove @slides_in(from, song) <= has
   prove from.first_line(song) <= @line_of(position) < from.first_line(song + 1)
   proof later_are_not_counted(self, from.first_line(song), position, @slides.size)
@@ -377,6 +359,8 @@ fn Reel.corrected_start(self, position: Size, from: Music, to: Music, previous: 
   proof starts_are_apart(self, position, position + waiting - 1)
   prove @line_of(position + waiting - 1) < from.first_line(song + 1)
   prove was + waiting <= had
+
+  // The slide before this one has left room for it.
   spec last_song = from.song_at(@line_of(position - 1))
   prove last_song <= song by {
     if song < last_song { music.songs_are_in_order(from, song + 1, last_song) }
@@ -387,13 +371,8 @@ fn Reel.corrected_start(self, position: Size, from: Music, to: Music, previous: 
     music.songs_are_in_order(to, last_song + 1, song)
   }
 
-  prove if position > 0 and last_song == song {
-    was > 0 and previous < to.first_line(song) + has - waiting
-  }
-
   prove if was == 0 or has == had { previous < to.first_line(song) + was }
   stretched = (was * has + had / 2) / had
-  prove if was == 0 or has == had { stretched == was }
   (to.first_line(song) + stretched).clamp(previous + 1, to.first_line(song) + has - waiting)
 }
 

@@ -12,10 +12,6 @@ pub proof fn has_one_song(music: Music, position: Size, beat: Int) {
   require position < music.songs.size
   require music.first_line(position) <= beat < music.first_line(position + 1)
   claim music.song_at(beat) == position
-
-  spec found = music.song_at(beat)
-  if found < position { songs_are_in_order(music, found + 1, position) }
-  if found > position { songs_are_in_order(music, position + 1, found) }
 }
 
 proof fn beats_add_up(music: Music, position: Size, line: Int) {
@@ -48,22 +44,11 @@ proof fn beats_fill_the_songs(music: Music, line: Int) {
   }
 }
 
-proof fn time_only_passes(music: Music, from: Int, to: Int) {
-  require from <= to
-  claim music.time_before(from) <= music.time_before(to)
-  claim if 0 <= from < to <= music.beats() { music.time_before(from) < music.time_before(to) }
-  decreases to - from
-
-  if from < to { time_only_passes(music, from, to - 1) }
-}
-
 pub proof fn lines_are_in_order(music: Music, from: Int, to: Int) {
   require from <= to
   claim music.time_before(from) <= music.time_before(to) <= music.length()
   claim if 0 <= from < to <= music.beats() { music.time_before(from) < music.time_before(to) }
 
-  time_only_passes(music, from, to)
-  time_only_passes(music, to, max(to, music.beats()))
   beats_fill_the_songs(music, max(to, music.beats()))
 }
 
@@ -81,6 +66,7 @@ proof fn ends_are_nearest(music: Music, beat: Int, other: Int, part: Int, whole:
     music.miss(beat + 1, part, whole) <= music.miss(other, part, whole)
   }
 
+  // Lines come in order of time, so the distance only grows on either side.
   if other < beat { lines_are_in_order(music, other, beat) }
   if other > beat { lines_are_in_order(music, beat + 1, other) }
 }

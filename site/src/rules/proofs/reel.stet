@@ -22,7 +22,6 @@ proof fn later_are_not_counted(reel: Reel, line: Int, position: Size, count: Siz
   claim reel.count_before(line, count) <= min(position, count)
 
   if count > 0 { later_are_not_counted(reel, line, position, count - 1) }
-  if count > position { starts_are_apart(reel, position, count - 1) }
 }
 
 // Once the songs are corrected, a slide that starts on this line is in its own song, on its own
@@ -56,17 +55,7 @@ proof fn cuts_are_kept(before: Reel, from: Music, after: Reel, to: Music) {
   }
 }
 
-// Lines that are in order and within the music leave a beat for each of the later ones.
-proof fn lines_leave_room(lines: [Int], beats: Int, position: Size) {
-  require position < lines.size and lines[lines.size - 1] < beats
-  require every i in 1..lines.size { lines[i - 1] < lines[i] }
-  claim lines[position] <= beats - (lines.size - position)
-  decreases lines.size - position
-
-  if position + 1 < lines.size { lines_leave_room(lines, beats, position + 1) }
-}
-
-// So no cut has to give way.
+// If the wanted lines are in order and within the music, no cut has to give way.
 proof fn starts_as_wanted(reel: Reel, lines: [Int], position: Size) {
   require position < lines.size == reel.slides.size
   require lines[0] == 0 and lines[lines.size - 1] < reel.beats
@@ -74,6 +63,5 @@ proof fn starts_as_wanted(reel: Reel, lines: [Int], position: Size) {
   claim reel.line_of(position) == lines[position]
   decreases position
 
-  lines_leave_room(lines, reel.beats, position)
   if position > 0 { starts_as_wanted(reel, lines, position - 1) }
 }

@@ -53,17 +53,12 @@
   font-size: 11px;
 }
 
-/* A long card's picture and words stay in view for as long as the card does. */
-.long .face { --fit: contain; isolation: isolate; }
-.long .face > :global(:not(.pin)) {
-  position: sticky;
-  left: -12px;
-  z-index: -1;
-  justify-self: start;
-  max-width: 100%;
-}
+.long .face { --fit: contain; }
+.long .face > :global(.picture) { justify-self: start; width: auto; max-width: 100%; aspect-ratio: 8 / 5; }
 
-.long .face > :global(.picture) { width: auto; aspect-ratio: 8 / 5; }
+/* A vast card's picture and words stay in view as it scrolls. That's too slow to do for every card. */
+.vast .face { isolation: isolate; }
+.vast .face > :global(:not(.pin)) { position: sticky; left: -12px; z-index: -1; justify-self: start; max-width: 100%; }
 
 .slim .caption { color: transparent; }
 .slim .beats { padding-inline: 0; text-align: center; }

@@ -7,6 +7,7 @@ import ../state/player
 import ../state/project
 import ../state/slides
 import ../state/spotlight
+import ../state/viewport
 import ./picture { Picture }
 
 // In pixels. Narrow cards give up the word "beats", and then their captions.
@@ -65,6 +66,7 @@ view Card(slide: Slide, width: F64) {
     class.leaving={spotlight.considered is some(it) and it.swap.leaving == slide.photo}
     class.slim={width < slimmest_caption}
     class.long={width > picture_width and slide.photo is not none}
+    class.vast={width > viewport.width / 2.0 and slide.photo is not none}
     style.width="{width}px"
     on.click={player.go_to_slide(project.album.reel.position_of(slide.photo) else return)}
   >

@@ -33,15 +33,17 @@ pub live missing =
 
 pub fn toggle_mute() { @is_muted = not @is_muted }
 
-// They're taken one at a time, beginning with the one that would be heard first.
+// They're taken one at a time, and the next is the one that would be heard soonest.
 task decode_recordings {
   restart on @wanted, @missing, media.is_loaded
 
   wanted_now = copy @wanted
   @decoded.retain((recording, _) => wanted_now.has(recording))
-  coming = cues_from(@songs, player.time).filter_map(cue => cue.song.recording)
-  for recording in Set.of(coming + @songs.recordings()) {
-    if @decoded.has(recording) { continue }
+  var waiting = wanted_now.filter(recording => not @decoded.has(recording))
+  loop {
+    coming = cues_from(@songs, player.time).filter_map(cue => cue.song.recording)
+    recording = (coming + waiting.keys()).first_where(it => waiting.has(it)) else return
+    _ = waiting.swap_remove(recording)
     file = media.file_of(recording) else continue
     sound = await recordings.decode(file, 44_100) else continue
     @decoded[recording] = sound

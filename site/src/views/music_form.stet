@@ -191,6 +191,7 @@ view SongRow(
     class="ghost pick"
     aria-label="Edit {draft.name()}"
     aria-pressed={is_selected}
+    autofocus={is_selected}
     on.click={on.pick()}
   >
     <span class="name">{draft.name()}</span>

@@ -31,7 +31,8 @@ The music is a list of songs, an hour at most in all. Its form adds, edits, move
 - **With several songs, "Even out"** puts each cut on the beat nearest to its equal share of the whole length.
 - **"Nearest"** takes the earlier on a tie, and gives way so that every slide keeps a beat.
 - **A missing recording** is named, and is silent for its length. Choosing it again restores it with its beats.
-- A show that was saved before there were several songs opens as one song, with the same cuts.
+- The timeline marks each song with its name and tempo, and counts its bars from 1. The cut list names the song in which each slide starts.
+- A show that was saved before there were several songs opens as one song, with the same cuts. A page from before then can't read a show that this one has saved.
 
 ## Spreadsheets and repeated names
 
@@ -45,7 +46,7 @@ One bad row refuses a whole sheet.
 - **A name may have a comma.** Each line under "People to add" is one person, and a year at its end, or alone on the next line, is their birth. In a photo sheet, what stands between semicolons is one person if it names one, and otherwise commas separate names. A name that has a semicolon of its own is read whole too, and a comma in brackets separates nothing.
 - **Namesakes are told apart in brackets.** A photo sheet takes "John Lee", "John Lee (Leeds)", "John Lee (Leeds, 1980)", "John Lee (1980)" or "John", and tries them in that order. The spaces before the bracket and the year may be left out, which helps if the usual spelling is another relative's very name. If that could be several people, the refusal suggests a spelling that works, or says to give them different names or years under **Family**. Someone with no year who shares both name and household with another needs a year before a sheet can name them.
 - **Housemates don't read the same** under "Who's in it", in the chart's search or under **Swaps**. Those who share a first name get their whole names, and those who share that get their years in brackets, where known. A list has semicolons if one of its names has a comma.
-- **A list of people doesn't repeat a name.** Those who would read the same get their whole names, and then their years or households if they still do.
+- **A list of people doesn't repeat a name.** Those who share a first name get their whole names, and then their years or households, where that tells any of them apart. That goes for the names under a slide, **Photos**, the suggestions, the messages, those chosen under "Who's in it" and the cut list. A list that already shows each person's household adds only years. A window in the chart has room for just a first name, and its tip has the rest.
 
 ## The rules, and what's proved
 
@@ -53,16 +54,22 @@ These are proved for every album that the page can make.
 
 **The slides**
 
-- **Every cut falls on a beat, and the slides fill the music exactly.** Each slide lasts at least a beat, the first starts with the music and the last ends with it.
+- **Every cut falls on a beat of the song that's playing, and the slides fill all the songs exactly.** Each slide lasts at least a beat, the first starts with the first song and the last ends with the last. There's always a song, and an hour at most in all.
 - No photo is shown twice, no slide shows a deleted photo, and no photo lists someone who has left the family.
-- Moving a slide or sorting by date keeps every slide and its length, and a sort leaves them in order of date, with the undated last.
+- Moving a slide or sorting by date keeps every slide and its beats, and a sort leaves them in order of date, with the undated last.
 - Taking out or deleting a photo keeps every other slide, in order. Only a neighbor's length changes.
-- Moving a cut changes only the two slides beside it, and by just the distance asked if both have room. That, "Even out", new music and adding a slide all keep the other slides in order.
+- Moving a cut changes only the two slides beside it, and by just the distance asked if both have room. That, "Even out" and adding a slide all keep the other slides in order.
 - Removing a relative or a household keeps the slides, every other relative, and every photo with its caption, date, picture, pin and other people.
+
+**The songs**
+
+- **Correcting one song moves no cut off its beat in any other song.** Every cut stays in its own song, and one on a song's first beat stays there. A correction is refused just when more slides start in a song than it would have beats.
+- After songs are added, removed or moved, each cut is on the beat nearest to the same fraction of the whole length, the earlier on a tie, or has given way by just enough. That's refused just when there would be fewer beats than slides. With several songs, "Even out" does likewise with equal shares.
+- **No change to the songs drops, adds or reorders a slide, or unpins one.** One that's refused changes nothing.
 
 **Screen time**
 
-- **Crowded pictures count for less.** A person's time is the sum of their equal shares of the slides that they're on. Part of the way through a slide, it's their share of the beats so far, and it never goes down as the playhead moves on.
+- **Crowded pictures count for less.** A person's time is the sum of their equal shares of the slides that they're on, in real time. Part of the way through a slide, it's their share of the time that its beats so far have taken, and it never goes down as the playhead moves on.
 - Someone in the show is "seen" if that time reaches a good look, and otherwise "only glimpsed".
 - **People who are in none of the photos are told apart** from those who are in a photo that has no slide, and from those in the show.
 
@@ -90,16 +97,18 @@ These are checked as the page runs:
 
 These are only tested:
 
-- Which of the helpful slides a photo is offered for, and the order of suggestions that have as many new households. Likewise which photos "Add slides" chooses, where a new slide goes, that "Even out" is even, and that a sort keeps photos of one date in order.
+- Which of the helpful slides a photo is offered for, and the order of suggestions that have as many new households. Likewise which photos "Add slides" chooses, where a new slide goes, that "Even out" is even with one song, and that a sort keeps photos of one date in order.
+- Where a corrected song's own cuts land among its new beats, which is compared with a plain model. Likewise, that the form tells a correction from adding, removing or moving a song, who is said to have lost a good look, and that an older show opens as it was, are checked by hand-written cases.
 - Everything that's drawn or downloaded, and that the page gives the rules the right album, people and playhead. The lists, the table, the lights, the timeline and the cut list are read back and compared with answers worked out by hand. The cut list's times are also read back at generated tempos and lead-ins. One test has 400 relatives and 500 photos.
 - Splitting a sheet into cells and finding its columns, with generated separators, quotes and orders of columns.
 - That a sound sheet of relatives is accepted, and which relative a row is taken to be. Both are compared with plain models, on generated families and sheets. That it adds no stray household is checked by hand-written cases.
 - Which spellings are the same name. Curly and straight quotes, and several kinds of space, are tried against each other in every column of a sheet, in the chart's search and under "Who's in it".
 - That anyone who differs from every other relative in name, household name or a known year of birth can be named in a photo sheet.
+- That two people in a list read the same only if they would with their households and years too, on generated families.
 - Dragging, forms, Undo, two tabs at once, saving, keeping pictures and recordings, the page's messages and the chart's layout. Each form's edits are overlapped with every other's, heard and unheard. The later has to be held back if they clash, and otherwise do what it would have done afterward.
 - Finding a recording's beat, which has been tried only on synthetic drumming.
 
-The tests run the code that plays sound, but nothing has checked what it sounds like, or how closely a real speaker keeps time with the slides.
+The tests check which songs are cued from where, and run the code that plays them, but nothing has checked what it sounds like, or how closely a real speaker keeps time with the slides.
 
 ## What was decided where the brief is silent
 
@@ -107,12 +116,18 @@ The tests run the code that plays sound, but nothing has checked what it sounds 
 - Four seconds among four people count as one second each. Under a second in all is "only glimpsed", and that limit can be changed under **Screen time**.
 - Swaps that bring in a household with nobody on screen come first. A swapped-in photo takes its slide's place, so it may be out of date order until you sort.
 - The chart counts up to the end of the beat that's playing.
-- A recording has one steady tempo, from 40 to 240 beats a minute, and lasts an hour at most. Any time before its first beat goes to the first slide, and any after its last whole beat to the last.
+- A song has one steady tempo, from 40 to 240 beats a minute. Any time before the first song's first beat goes to the first slide, and any after the last song's last whole beat to the last.
+- One Save is one change. If it adds, removes or moves any song, the whole show is stretched, even if it corrects another too. So to keep your trimming through a correction, save that by itself.
+- A corrected song's own cuts go by beats and not by time, and a half rounds up, as it always has with one song. They stay within that song, and may be squeezed onto its first beat if no cut is there.
+- When two cuts want the same beat, the later one gives way, unless the music or the song would run out.
+- "Add recordings" restores a missing recording instead of adding it again, so all that are missing can be chosen at once. One that the show already has is added again, with the same tempo and first beat.
+- A message names up to six people who have lost a good look, or five and how many others. They're all under **Swaps**, as "Only glimpsed". Dragging a cut and "Even out" don't warn.
+- A card that's wider than its picture shows all of it, at its start. A narrower one crops it.
 - The guess at a tempo favors those near 110, so it may be half a fast song's, or twice a slow one's. It can be typed over.
 - A show with no photos is one title card. A pinned photo that has a slide can't be taken out or deleted until it's unpinned, and its form says so. It can still be edited. Any other can be taken out or deleted by hand, and the page says who has lost their place.
 - Each edit is saved at once, and the browser asks before you leave an open form or a half-typed title.
 - Tabs share one show. Once another tab has changed what a form edits, the form can't save, delete or remove, whether or not its own tab heard of the change, and what was typed stays on screen. "Remove it and its people" is also held back if someone has joined that household or been edited. A change to anything else, such as a photo's pin, holds nothing back and is kept. The show's title and the limit of a good look aren't in a form, so the last one entered stands.
-- A saved file names its pictures and recording, but doesn't hold them. On another computer, choose the same files again and they go back to their places. A file is known by its name and its contents, so two of one name are both kept. The browser keeps its copies, with pictures shrunk to 1920 pixels, until **File → Delete unused pictures and music**.
+- A saved file names its pictures and recordings, but doesn't hold them. On another computer, choose the same files again and they go back to their places. A file is known by its name and its contents, so two of one name are both kept. The browser keeps its copies, with pictures shrunk to 1920 pixels, until **File → Delete unused pictures and music**.
 - A row of a photo sheet whose caption, date or people have changed is another photo, and "Add pictures" doesn't match files to a sheet's rows.
 - Escape closes a form as Cancel does, and discards what was typed.
 - A saved show that can't be read isn't offered for download. The page says so and opens the example. The text stays in the browser, out of the page's reach, and "Delete unused" counts its pictures as unused.
@@ -121,4 +136,4 @@ The tests run the code that plays sound, but nothing has checked what it sounds 
 
 In site/src, `rules/` has the album and all that's proved, with no page in it, and the longer lemmas are in `rules/proofs/`. `state/` has the vars, `views/` what's drawn, `sound/` the music and `example/` the made-up family. The page tests are at the top.
 
-The page uses Stet's look, data_table, sortable, zoomable, the panes' divider (for the cuts), undo, uploads, icons, dialog, toasts, tabs, menus, tooltips, shortcuts and combobox. It leaves out tree_view, which draws rows that scroll, where the chart has to show the whole family at once, and the panes themselves, since the timeline's widths are beats and not pixels.
+The page uses Stet's look, data_table, sortable (for the slides and the songs), zoomable, the panes' divider (for the cuts), undo, uploads, icons, dialog, toasts, tabs, menus, tooltips, shortcuts and combobox. It leaves out tree_view, which draws rows that scroll, where the chart has to show the whole family at once, and the panes themselves, since the timeline's widths are beats and not pixels.

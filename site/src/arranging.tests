@@ -96,6 +96,15 @@ test "songs are added, moved and removed, and each save is one step to undo" {
   expect lengths(tab) == [2, 2, 4] and tab.is_disabled("Undo")
 }
 
+test "a song is dragged into place, and Enter saves the form" {
+  tab = open_form(dance_album())
+  tab.drag("Move Polka", "Move Waltz")
+  wait(1s)
+  tab.press_in("Beats a minute", "enter")
+  expect marks(tab) == ["Polka · 120 bpm", "Waltz · 60 bpm"]
+  expect cuts(saved_album(tab)) == [4900, 9900, 11_900]
+}
+
 test "a change that leaves too few beats, or passes an hour, is refused" {
   var album = album_of(0, List.filled(9, List<Int>()), List.filled(9, 1))
   album.rearrange_songs(medley([music_box(2, 60), music_box(4, 120)]))

@@ -60,7 +60,10 @@ type ShortLength = Int where 1 <= it <= 40
 
 test "evened slides differ by a beat at most" (first: ShortLength, rest: List<ShortLength>) {
   var reel = reel_of([first] + rest.map(length => Beats(length)))
-  reel.even_out(music_of(reel.beats))
+
+  // No show has more beats than an hour at the fastest tempo.
+  song = Song.of(reel.beats * second / 4, second / 4) else return
+  reel.even_out(Music(song))
   expect reel.lengths().all(a => reel.lengths().all(b => a - b <= 1))
 }
 

@@ -20,6 +20,16 @@ It opens on a made-up family. For your own, choose **File → Start a new show**
 5. Under **Swaps**, make the suggested swaps one by one or all at once. When none is safe, the page offers to add slides by shortening the longest.
 6. **Present** the show, or download its cut list for a video editor. `?` lists the keys.
 
+## Setting a photo aside
+
+Set a photo aside from its row under **Photos**, from the current slide's controls, or from a suggestion that offers it.
+
+- **Its slide is taken out,** as "Take out" does, and the page says who has lost their place. So a pinned slide has to be unpinned first.
+- **It's then off the table.** No suggestion offers it, "Swap until none would help" and "Add slides" pass it over, and it can't be added by hand, even from a tab that hasn't heard.
+- **It stays under Photos,** marked "Set aside", with its caption, date, people and picture. "Bring back" makes it an unused photo again, and changes no slide. It can be edited or deleted, and neither editing it nor pasting its row again brings it back.
+- Setting aside and bringing back are each one step of Undo. The mark is kept in the browser and in a saved file, and a show that was saved before has none.
+- **Someone whose photos are all set aside** is listed apart, as "Only in photos set aside", since no swap or added slide can bring them in.
+
 ## Several songs
 
 The music is a list of songs, an hour at most in all. Its form adds, edits, moves and removes them, so long as one is left, and each Save is one step of Undo. A recording may come twice.
@@ -46,7 +56,8 @@ One bad row refuses a whole sheet.
 - **A name may have a comma.** Each line under "People to add" is one person, and a year at its end, or alone on the next line, is their birth. In a photo sheet, what stands between semicolons is one person if it names one, and otherwise commas separate names. A name that has a semicolon of its own is read whole too, and a comma in brackets separates nothing.
 - **Namesakes are told apart in brackets.** A photo sheet takes "John Lee", "John Lee (Leeds)", "John Lee (Leeds, 1980)", "John Lee (1980)" or "John", and tries them in that order. The spaces before the bracket and the year may be left out, which helps if the usual spelling is another relative's very name. If that could be several people, the refusal suggests a spelling that works, or says to give them different names or years under **Family**. Someone with no year who shares both name and household with another needs a year before a sheet can name them.
 - **Housemates don't read the same** under "Who's in it", in the chart's search or under **Swaps**. Those who share a first name get their whole names, and those who share that get their years in brackets, where known. A list has semicolons if one of its names has a comma.
-- **A list of people doesn't repeat a name.** Those who share a first name get their whole names, and then their years or households, where that tells any of them apart. That goes for the names under a slide, **Photos**, the suggestions, the messages, those chosen under "Who's in it" and the cut list. A list that already shows each person's household adds only years. A window in the chart has room for just a first name, and its tip has the rest.
+- **A list of people doesn't repeat a name.** Those who share a first name get their whole names, and then their years or households, where that tells any of them apart. That goes for the names under a slide, **Photos**, the messages, those chosen under "Who's in it" and the cut list. A list that already shows each person's household adds only years. A window in the chart has room for just a first name, and its tip has the rest.
+- **A suggestion tells each person from the whole family.** Anyone who shares a first name with any other relative gets their whole name, and then their year or household if two relatives would still read the same.
 
 ## The rules, and what's proved
 

@@ -16,6 +16,8 @@ pub type Album {
   pub readonly reel: Reel,
   pub readonly family: Family = Family(),
   pub readonly photos: Map<PhotoId, Photo> = Map(),
+  // The photos that the organizer has set aside, which are still listed.
+  pub readonly photos_aside: Set<PhotoId> = Set(),
 }
   // The reel fills its beats exactly, and those are the beats of this music.
   claim @reel.beats == @music.beats()
@@ -27,6 +29,16 @@ pub type Album {
   claim every _, listed in @photos {
     every person in listed.people { @family.people.has(person) }
   }
+  // A photo that's set aside is never in the show.
+  claim every slide in @reel.slides {
+    if slide.photo is some(id) { not @photos_aside.has(id) }
+  }
+  // A deleted photo leaves no mark behind for the next one that's given its id.
+  claim every id in @photos_aside { @photos.has(id) }
+  // No other edit sets a photo aside, or brings one back.
+  claim every method except [set_aside, bring_back, delete_photo] {
+    identical(@photos_aside, old @photos_aside)
+  }
   // A pinned slide stays in the show until it's unpinned. Every other method has to keep it, even
   // one that's added later.
   claim every method except [set_pinned] {
@@ -37,6 +49,7 @@ pub type Album {
   // Likewise, only these edits, which the organizer makes by hand, can cost a relative their place.
   claim every method except [
     take_out_of_show,
+    set_aside,
     put_photo,
     delete_photo,
     remove_person,
@@ -131,7 +144,14 @@ pub fn Album.is_pinned(self, photo: PhotoId?) -> Bool {
   @photos.get(photo else return false)?.is_pinned else false
 }
 
-// A photo that's pinned and has a slide can't be deleted.
+// Whether the photo may have a slide.
+pub fn Album.is_available(self, photo: PhotoId) -> Bool {
+  claim result == (@photos.has(photo) and not @photos_aside.has(photo))
+
+  @photos.has(photo) and not @photos_aside.has(photo)
+}
+
+// A photo that's pinned and has a slide can't be deleted or set aside.
 pub fn Album.must_stay(self, photo: PhotoId) -> Bool {
   claim result == has_pinned(@reel, @photos, photo)
 
@@ -246,9 +266,10 @@ pub fn Album.sort_by_date(edit self) {
   }
 }
 
-// Gives a photo a slide, before the first one that was taken later.
+// Gives a photo a slide, before the first one that was taken later, unless it's set aside.
 pub fn Album.put_in_show(edit self, photo: PhotoId) {
-  claim if succeeds and @photos.has(photo) { @reel.has(photo) }
+  claim if succeeds and @is_available(photo) { @reel.has(photo) }
+  claim if not old @is_available(photo) { identical(self, old self) }
   claim if fails {
     @reel.slides.size == @reel.beats and identical(self, old self)
   }
@@ -266,7 +287,7 @@ pub fn Album.put_in_show(edit self, photo: PhotoId) {
     }
   }
 
-  if @reel.has(photo) or not @photos.has(photo) { return }
+  if @reel.has(photo) or not @is_available(photo) { return }
   if @reel.position_of(none) is some(title_card) { return @reel.replace(title_card, photo) }
 
   later = @reel.slides.find_where(slide => @date_order(slide.photo) > @date_order(photo))
@@ -288,6 +309,44 @@ pub fn Album.take_out_of_show(edit self, photo: PhotoId) {
   @reel.remove(@reel.position_of(photo) else return)
 }
 
+// Takes out the photo's slide, and keeps it from having another. A pinned slide stays.
+pub fn Album.set_aside(edit self, photo: PhotoId) {
+  claim if old @must_stay(photo) {
+    identical(self, old self)
+  } else {
+    @photos_aside.has(photo) == @photos.has(photo)
+  }
+
+  claim if old @reel.position_of(photo) is some(position) and not old @is_pinned(photo) {
+    reel.lacks_only(old @reel, @reel, position)
+  } else {
+    identical(@reel, old @reel)
+  }
+
+  claim identical(self, Album { ..old self, reel: @reel, photos_aside: @photos_aside })
+  claim same_marks_but_for(old self, self, photo)
+
+  if @must_stay(photo) or not @photos.has(photo) { return }
+  @take_out_of_show(photo)
+  @photos_aside.add(photo)
+}
+
+// The photo is unused again, and no slide changes.
+pub fn Album.bring_back(edit self, photo: PhotoId) {
+  claim @is_available(photo) == @photos.has(photo)
+  claim identical(self, Album { ..old self, photos_aside: @photos_aside })
+  claim same_marks_but_for(old self, self, photo)
+
+  @photos_aside.retain(other => other != photo)
+}
+
+// No other photo has been set aside or brought back.
+spec fn same_marks_but_for(before: Album, after: Album, photo: PhotoId) -> Bool {
+  every other: PhotoId {
+    other == photo or after.photos_aside.has(other) == before.photos_aside.has(other)
+  }
+}
+
 // Everyone on the slide is on another too, or would get from this photo a good look or no less
 // time.
 spec fn Album.can_spare(self, position: Size, photo: PhotoId) -> Bool {
@@ -302,7 +361,7 @@ spec fn Album.can_spare(self, position: Size, photo: PhotoId) -> Bool {
 
 // A caller has to prove that the slide can be spared, so there's no way around a swap's rules.
 pub fn Album.replace_slide(edit self, position: Size, photo: PhotoId) {
-  proved require position < @reel.slides.size and @photos.has(photo) and not @reel.has(photo)
+  proved require position < @reel.slides.size and @is_available(photo) and not @reel.has(photo)
   proved require not @is_pinned(@reel.slides[position].photo) and @can_spare(position, photo)
 
   @reel.replace(position, photo)
@@ -350,8 +409,11 @@ pub fn Album.delete_photo(edit self, id: PhotoId) {
     @reel == old @reel
   }
 
+  claim same_marks_but_for(old self, self, id)
+
   if @must_stay(id) { return }
   if @reel.position_of(id) is some(position) { @reel.remove(position) }
+  @photos_aside.retain(other => other != id)
   @photos.retain((other, _) => other != id)
 }
 

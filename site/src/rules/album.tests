@@ -47,6 +47,53 @@ test "a pinned photo that has no slide can be deleted" {
   expect album.photos.keys() == [0]
 }
 
+test "a photo that's set aside loses its slide, and can't have one until it's brought back" {
+  var album = album_of(2, [[0], [1], [0, 1]], [2, 3, 4])
+  photos = copy album.photos
+  album.set_aside(1)
+  album.put_in_show(1)
+  expect shown(album) == [0, 2] and lengths(album) == [5, 4] and not album.is_available(1)
+  album.bring_back(1)
+  expect shown(album) == [0, 2] and album.photos == photos
+  album.put_in_show(1)
+  expect shown(album) == [0, 1, 2]
+}
+
+test "setting aside the only slide leaves the title card" {
+  var album = album_of(0, [[]], [4])
+  album.set_aside(0)
+  album.put_in_show(0)
+  expect shown(album).is_empty() and lengths(album) == [4]
+}
+
+test "a pinned photo can be set aside only if it has no slide" {
+  var album = album_of(0, [[], []], [2])
+  for photo in 0..3 {
+    album.set_pinned(photo, true)
+    album.set_aside(photo)
+  }
+
+  expect shown(album) == [0] and album.photos_aside.keys() == [1]
+}
+
+test "a photo that takes a deleted one's id isn't set aside" {
+  var album = album_of(0, [[], [], []], [2])
+  for photo in [1, 2] { album.set_aside(photo) }
+  album.delete_photo(2)
+  album.put_photo(family.unused_id(album.photos), Photo { caption: "Lake" })
+  expect album.is_available(2) and album.photos_aside.keys() == [1]
+}
+
+test "a saved album keeps what's set aside, and an older one has nothing set aside" {
+  var album = album_of(2, [[0], [1], [1]], [3, 5])
+  before = copy album
+  album.set_aside(2)
+  text = json.encode(album)
+  expect json.try_decode<Album>(text) == album
+  expect json.try_decode<Album>(text.replace(`,"photos_aside":[2]`, "")) == before
+  expect json.decode<Album>(older_album).photos_aside.is_empty()
+}
+
 test "music with fewer beats than there are slides is refused" {
   var album = album_of(0, [[], [], []], [2, 2, 2])
   expect album.correct_songs(music_of(2)) fails CrowdedSong { position: 0, slides: 3 }
@@ -84,6 +131,8 @@ test "a saved album is refused if it breaks any of an album's rules" {
     (`"beat_length":1000000`, `"beat_length":0`),
     (`{"length":8000000,"beat_length":1000000,"first_beat":0}`, ""),
     (`"good_look":1000000`, `"good_look":-1`),
+    (`"photos_aside":[]`, `"photos_aside":[1]`),
+    (`"photos_aside":[]`, `"photos_aside":[7]`),
   ] {
     expect text.contains(sound)
     expect json.try_decode<Album>(text.replace(sound, damaged)) is none

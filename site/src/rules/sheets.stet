@@ -58,6 +58,7 @@ pub fn add_sheet(edit album: Album, text: Str) {
   claim keeps_known(old album.family, album.family)
   claim every id, listed in old album.photos { album.photos.get(id) == listed }
   claim identical(album.reel, old album.reel)
+  claim identical(album.photos_aside, old album.photos_aside)
 
   // Together, these two say that a second import changes nothing.
   claim if succeeds {

@@ -14,19 +14,23 @@ pub fn squeeze_in(edit album: Album, wanted: Set<PersonId>) {
 
   claim same_but_for_slides(old album, album)
 
-  // Unless every slide is down to a beat, each wanted person who's in a photo is then in the show.
+  // Unless every slide is down to a beat, each wanted person is then in the show, if they're in a
+  // photo that isn't set aside.
   claim album.reel.slides.size == album.reel.beats or every person in wanted {
-    album.shows(person) or every _, photo in album.photos { not photo.people.has(person) }
+    album.shows(person) or every id, photo in album.photos {
+      album.photos_aside.has(id) or not photo.people.has(person)
+    }
   }
 
   claim terminates
 
+  available = album.photos.keys().filter(photo => album.is_available(photo))
   var missing = wanted.filter(person => not album.shows(person))
   loop {
     invariant every person in wanted { missing.has(person) or album.shows(person) }
     decreases missing.size
 
-    best = album.photos.keys().max_by(photo => gain(album, photo, missing)) else return
+    best = available.max_by(photo => gain(album, photo, missing)) else return
     if gain(album, best, missing) == 0 { return }
     album.put_in_show(best) catch _ { return }
     missing.remove_all(album.people_in(best))

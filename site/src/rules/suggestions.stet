@@ -213,7 +213,7 @@ fn years_between(album: Album, leaving: PhotoId?, coming: PhotoId) -> Int {
 // The best slide to give to this photo, if there's one where it would help.
 fn Survey.best_for(self, album: Album, coming: PhotoId, wanted: Set<PersonId>) -> Suggestion? {
   proved require @is_of(album)
-  spec is_unused = album.photos.has(coming) and not album.reel.has(coming)
+  spec is_unused = album.is_available(coming) and not album.reel.has(coming)
   claim if result is some(found) { found.swap.coming == coming and found.is_true_of(album) }
   claim if result is some(found) and is_unused { found.swap.would_help(album, wanted) }
 
@@ -261,6 +261,7 @@ fn Survey.best_for(self, album: Album, coming: PhotoId, wanted: Set<PersonId>) -
 // Swaps that help any of the wanted people, best first, with one at most for each unused photo.
 pub fn suggest(album: Album, wanted: Set<PersonId>) -> List<Suggestion> {
   claim every suggestion in result { suggestion.swap.is_allowed(album) }
+  claim every suggestion in result { not album.photos_aside.has(suggestion.swap.coming) }
   claim every suggestion in result {
     suggestion.swap.would_help(album, wanted) and suggestion.is_true_of(album)
   }
@@ -284,7 +285,8 @@ pub fn suggest(album: Album, wanted: Set<PersonId>) -> List<Suggestion> {
   }
 
   survey = Survey(album)
-  unused = album.photos.keys().filter(photo => not album.reel.has(photo))
+  unused =
+    album.photos.keys().filter(photo => album.is_available(photo) and not album.reel.has(photo))
   var found = List<Suggestion>()
   for index, photo in unused {
     invariant every it in found { it.swap.would_help(album, wanted) and it.is_true_of(album) }

@@ -43,14 +43,18 @@ test "a swap is judged by its slide's seconds, and not its beats" {
 
 type Someone = Int where 0 <= it < 8
 type Length = Int where 1 <= it <= 4
-data Shot { people: List<Someone>, length: Length, is_pinned: Bool }
+data Shot { people: List<Someone>, length: Length, is_pinned: Bool, is_set_aside: Bool }
 type Shots = List<Shot> where it.size <= 12
 
-// About half of the shots are slides.
+// About half of the shots are slides, and some of the others are set aside.
 fn album_from(shots: [Shot]) -> Album {
   photos = shots.map(shot => shot.people.map(person => Int(person)))
   var album = album_of(8, photos, shots[..shots.size / 2].map(shot => Int(shot.length)))
-  for id, shot in shots { album.set_pinned(id, shot.is_pinned) }
+  for id, shot in shots {
+    album.set_pinned(id, shot.is_pinned)
+    if shot.is_set_aside and not shown(album).has(id) { album.set_aside(id) }
+  }
+
   album
 }
 
@@ -63,6 +67,7 @@ fn who_went(before: Album, after: Album, from: [Standing], to: [Standing]) -> Li
 // README.md's rule, by counting heads on a slide whose beats last a second each.
 fn is_allowed(album: Album, slide: Slide, coming: PhotoId) -> Bool {
   if album.is_pinned(slide.photo) or shown(album).has(coming) { return false }
+  if album.photos_aside.has(coming) { return false }
   (before, after) = (album.people_in(slide.photo), album.people_in(coming))
   has_good_look = slide.beats * second >= album.good_look * after.size
   before.all(

@@ -63,7 +63,7 @@ pub spec fn Swap.shortchanges(self, album: Album, person: PersonId) -> Bool {
 // It can be made, takes no pinned slide, and neither drops nor shortchanges anyone.
 pub spec fn Swap.is_allowed(self, album: Album) -> Bool {
   opaque
-  is_possible = album.photos.has(@coming)
+  is_possible = album.is_available(@coming)
     and (every slide in album.reel.slides { slide.photo != @coming })
     and (any slide in album.reel.slides { slide.photo == @leaving })
   loses_someone = any person: PersonId {
@@ -157,7 +157,7 @@ pub fn Swap.is_safe(self, album: Album) -> Bool {
   }
 
   not album.is_pinned(@leaving)
-    and album.photos.has(@coming)
+    and album.is_available(@coming)
     and not album.reel.has(@coming)
     and departing.all(
       person => (arriving.has(person) and is_fair) or not depends_on(album, person, @leaving)

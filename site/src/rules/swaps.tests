@@ -39,6 +39,12 @@ test "a pinned photo stays" {
   expect not Swap { leaving: 0, coming: 2 }.make(edit album)
 }
 
+test "a photo that's set aside isn't swapped in" {
+  var album = example()
+  album.set_aside(2)
+  expect not Swap { leaving: 0, coming: 2 }.make(edit album) and shown(album) == [0, 1]
+}
+
 test "a swap that was safe is refused once another has made it harmful" {
   var album = example()
   late = Swap { leaving: 1, coming: 3 }

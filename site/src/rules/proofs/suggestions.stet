@@ -61,7 +61,7 @@ proof fn is_safe_just_when(album: Album, opening: Opening, coming: PhotoId) {
     and (opening.dependents.is_empty()
       or is_fair_trade(album, opening.time, opening.people.size, arriving.size))
   claim swap.is_allowed(album)
-    == (album.photos.has(coming) and not album.reel.has(coming) and keeps_all)
+    == (album.is_available(coming) and not album.reel.has(coming) and keeps_all)
 
   prove every person in opening.dependents { opening.dependents.has(person) }
   prove every person in opening.dependents {

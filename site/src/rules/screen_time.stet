@@ -9,6 +9,7 @@ pub table Standing | label: Str {
   seen             | "Seen"
   glimpsed         | "Only glimpsed"
   left_out         | "Left out"
+  set_aside        | "Only in photos set aside"
   unphotographed   | "In no photo"
 }
 
@@ -187,10 +188,27 @@ pub fn unphotographed(album: Album) -> List<PersonId> {
     .filter(person => not album.photos.any((_, photo) => photo.people.has(person)))
 }
 
+// The relatives who are in a photo that's set aside, and in none that isn't.
+fn only_set_aside(album: Album) -> List<PersonId> {
+  claim every person: PersonId {
+    result.has(person)
+      == ((any _, photo in album.photos { photo.people.has(person) })
+        and every id, photo in album.photos {
+          album.photos_aside.has(id) or not photo.people.has(person)
+        })
+  }
+
+  album.family.people.keys().filter(
+    person => album.photos_aside.any(id => album.photos[id].people.has(person))
+      and not album.photos.any((id, photo) => photo.people.has(person) and album.is_available(id))
+  )
+}
+
 // How everyone fares over the whole show.
 pub type Census {
   times: Map<PersonId, Int>,
   good_look: Int,
+  pub readonly only_set_aside: List<PersonId>,
   pub readonly unphotographed: List<PersonId>,
 }
 
@@ -198,6 +216,7 @@ pub fn Census.new(album: Album) -> Census {
   Census {
     times: measure(album, album.reel.beats),
     good_look: album.good_look,
+    only_set_aside: only_set_aside(album),
     unphotographed: unphotographed(album),
   }
 }
@@ -209,17 +228,23 @@ pub fn Census.standing_of(self, person: PersonId) -> Standing {
     return if time < @good_look { :glimpsed } else { :seen }
   }
 
+  if @only_set_aside.has(person) { return :set_aside }
   if @unphotographed.has(person) { :unphotographed } else { :left_out }
 }
 
-// Nobody who's missing from the show is counted as in it, and the two ways to be missing are never
-// confused.
+// Nobody who's missing from the show is counted as in it, and the three ways to be missing are
+// never confused.
 pub proof fn the_missing_are_told_apart(album: Album, census: Census, person: PersonId) {
   require identical(census, Census(album)) and album.family.people.has(person)
 
   spec is_photographed = any _, photo in album.photos { photo.people.has(person) }
+  spec is_available = any id, photo in album.photos {
+    photo.people.has(person) and not album.photos_aside.has(id)
+  }
+
   claim (census.standing_of(person) == :unphotographed) == not is_photographed
-  claim (census.standing_of(person) == :left_out) == (is_photographed and not album.shows(person))
+  claim (census.standing_of(person) == :set_aside) == (is_photographed and not is_available)
+  claim (census.standing_of(person) == :left_out) == (is_available and not album.shows(person))
 }
 
 // Whoever is in the show has been seen if their time reaches a good look, and otherwise glimpsed.

@@ -22,6 +22,17 @@ test "people in no photo are told apart from those who are left out" {
   expect census.unphotographed == [5]
 }
 
+test "someone is left out only while a photo of them isn't set aside" {
+  var album = example()
+  album.set_aside(3)
+  album.set_aside(2)
+  expect [1, 4, 5].map(person => Census(album).standing_of(person))
+    == [:seen, :set_aside, :unphotographed]
+  album.set_aside(1)
+  album.bring_back(2)
+  expect [1, 2].map(person => Census(album).standing_of(person)) == [:left_out, :set_aside]
+}
+
 test "exactly a good look is enough" {
   var album = example()
   album.good_look = 500_000

@@ -100,7 +100,12 @@ pub fn squeeze_in(wanted: Set<PersonId>) {
   before = photos_shown()
   project.change(album => squeezing.squeeze_in(edit album, wanted))
   added = photos_shown() - before
-  if added == 0 { return toasts.show(no_room, kind: :error) }
+  if added == 0 {
+    // Another tab may have set aside the photos that this one had in mind.
+    is_full = project.album.reel.slides.size == project.album.reel.beats
+    return toasts.show(if is_full { no_room } else { "No photo is left that would bring anyone in." }, kind: :error)
+  }
+
   toasts.show(
     "Added {added.with_noun("slide", "slides")}, with beats from the longest.",
     kind: :success,

@@ -53,7 +53,7 @@ text { font-size: 11px; text-anchor: middle; }
 .on-screen text { fill: #fff; }
 .left_out .glass { stroke: var(--missing); stroke-width: 1.5; stroke-dasharray: 4 2.5; }
 .left_out text { fill: var(--missing); }
-.unphotographed .glass { fill: #35335a; }
+.unphotographed .glass, .set_aside .glass { fill: #35335a; }
 .helped .glass { fill: #1f6b4c; stroke: var(--gain); stroke-width: 3; stroke-dasharray: none; }
 .helped text { fill: var(--gain); }
 

@@ -209,7 +209,7 @@ view Pane(person: PersonId, x: Int, y: Int) {
   >
     <rect class="glass" width={pane_width} height={pane_height} rx="2"/>
     <rect class="light" width={pane_width} height={pane_height} rx="2" style.scale="1 {@light}"/>
-    if @standing == :unphotographed {
+    if @standing is :unphotographed | :set_aside {
       <path class="shutter" d="M3 5h21M3 9.5h21M3 14h21M3 18.5h21"/>
     } else {
       <path class="figure" d="M6 23q0-8 7.5-8t7.5 8Z M13.5 5a4.5 4.5 0 1 0 .01 0Z"/>
@@ -226,6 +226,10 @@ view Legend() {
     <li><i class="key-part"></i>"A glimpse, as crowds count for less"</li>
     <li><i></i>"Still to come"</li>
     <li><i class="key-missing"></i>"Left out"</li>
-    <li><i class="key-shut"></i>"In no photo"</li>
+    <li>
+      <i class="key-shut"></i>
+      "In no photo"
+      if not audience.census.only_set_aside.is_empty() { ", or only those set aside" }
+    </li>
   </ul>
 }

@@ -55,7 +55,7 @@ aside { display: grid; gap: 10px; }
 .household { color: var(--muted-foreground); }
 .left_out { --tone: var(--missing); }
 .glimpsed { --tone: #e3a44f; }
-.unphotographed { --tone: #a5a0cf; }
+.unphotographed, .set_aside { --tone: #a5a0cf; }
 
 @media (width < 860px) {
   .swaps-panel { grid-template-columns: minmax(0, 1fr); }

@@ -47,6 +47,12 @@ pub view SwapsPanel() {
     </section>
     <aside>
       <Roll standing={:left_out} advice="They're in photos that have no slide."/>
+      if not audience.census.only_set_aside.is_empty() {
+        <Roll
+          standing={:set_aside}
+          advice="No swap can bring them in, unless you bring a photo back under Photos."
+        />
+      }
       <Roll
         standing={:unphotographed}
         advice="No swap can bring them in. Ask their households for a photo."
@@ -74,11 +80,12 @@ view NoSwaps() {
 
 // The standings are only those of the people who are being followed.
 fn why_none(standings: [Standing]) -> Text {
+  in_a_photo = if standings.has(:set_aside) { "in a photo that isn't set aside" } else { "in a photo" }
   who = match spotlight.subject {
-    none => "Everyone who's in a photo"
+    none => "Everyone who's {in_a_photo}"
     some(:person(id)) => project.whole_name(id)
     some(:household(id)) =>
-      "Everyone from {project.settled.family.household_name(id)} who's in a photo"
+      "Everyone from {project.settled.family.household_name(id)} who's {in_a_photo}"
   }
 
   if standings.has(:left_out) {
@@ -87,6 +94,9 @@ fn why_none(standings: [Standing]) -> Text {
     "{who} is in the show. To turn a glimpse into a good look, lengthen that slide or add another."
   } else if standings.has(:seen) {
     "{who} gets a good look."
+  } else if standings.has(:set_aside) {
+    which = if spotlight.subject is none { "with people in it" } else { "of them" }
+    "Every photo {which} is set aside. You can bring one back under Photos."
   } else if spotlight.subject is not none {
     "They're in none of the photos, so no swap can bring them in."
   } else {

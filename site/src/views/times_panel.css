@@ -1,7 +1,7 @@
 .seen { color: var(--lamp); }
 .glimpsed { color: #e3a44f; }
 .left_out { color: var(--missing); }
-.unphotographed { color: #a5a0cf; }
+.unphotographed, .set_aside { color: #a5a0cf; }
 
 .measure { display: inline-flex; align-items: center; gap: 10px; }
 .bar { width: 22vw; height: 8px; border-radius: 4px; background: var(--muted); }

@@ -66,6 +66,7 @@ pub fn fortune(census: Census, person: PersonId) -> Text {
     :seen => "{seconds(census.time_of(person))} in all"
     :glimpsed => "only glimpsed, {seconds(census.time_of(person))} in all"
     :left_out => "left out"
+    :set_aside => "only in photos set aside"
     :unphotographed => "in no photo"
   }
 }

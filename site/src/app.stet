@@ -17,6 +17,7 @@ import ./views/header { Header }
 import ./views/keys
 import ./views/music_form { MusicForm }
 import ./views/photo_form { PhotoForm }
+import ./views/photos_panel
 import ./views/presentation { Presentation }
 import ./views/sheet_form { SheetForm }
 import ./views/stage { Stage }
@@ -29,6 +30,10 @@ claim never uses Reel.remove except [slides.take_out]
 claim never uses Album.set_pinned except [slides.toggle_pin, example.example_album]
 claim never uses slides.toggle_pin except [Stage, keys.press]
 claim never uses Album.put_photo except [PhotoForm, sheets.add_sheet, pictures.add_all]
+
+// Nor by bringing back a photo that's set aside, which only the button on its row does.
+claim never uses Album.bring_back except [slides.bring_back]
+claim never uses slides.bring_back except [photos_panel.PhotosPanel]
 
 // No code compares names by the library's key alone, which tells spaces and quotes apart.
 claim never uses unicode.name_key except [naming.name_key]

@@ -1,4 +1,5 @@
 // What the page tests share.
+import codec
 import json
 import test_tabs { BrowserTab, css, open_tab }
 import ./rules/album { Album }
@@ -68,6 +69,14 @@ pub fn captions(tab: BrowserTab) -> List<Text> { tab.texts(css(".slide .caption"
 
 pub fn lengths(tab: BrowserTab) -> List<Int> {
   tab.texts(css(".slide .beats")).filter_map(text => text.cut(' ').0.to_int())
+}
+
+// A GIF of one pixel, which is the same size in any shade of red.
+pub fn gif_of(red: u8) -> List<u8> {
+  var gif = codec.from_base64("R0lGODlhAQABAIAAAP8AAAAAACH5BAAAAAAALAAAAAABAAEAAAICRAEAOw==")
+    else panic("that's base64")
+  gif[13] = red
+  gif
 }
 
 // A WAV file of one channel, with a byte for each sample.

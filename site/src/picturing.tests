@@ -1,20 +1,11 @@
-import codec
 import json
 import test_tabs { BrowserTab, becomes_true, css, open_tab, wait }
-import ./pages { column, open_album, open_small, save_elsewhere, saved_album, small_album }
+import ./pages { column, gif_of, open_album, open_small, save_elsewhere, saved_album, small_album }
 import ./rules/album { Album }
 import ./rules/attachment { Attachment }
 import ./rules/photo { Photo }
 
 with test_tabs
-
-// A GIF of one pixel, which is the same size in any shade of red.
-fn gif_of(red: u8) -> List<u8> {
-  var gif = codec.from_base64("R0lGODlhAQABAIAAAP8AAAAAACH5BAAAAAAALAAAAAABAAEAAAICRAEAOw==")
-    else panic("that's base64")
-  gif[13] = red
-  gif
-}
 
 fn open_with_files() -> BrowserTab {
   tab = open_small()

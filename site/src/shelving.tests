@@ -1,6 +1,8 @@
 // Photos that are set aside, as the organizer meets them on the page.
-import test_tabs { css }
-import ./pages { column, open_album, save_elsewhere, saved_album, text_of }
+import test_tabs { BrowserTab, becomes_true, css, wait }
+import ./pages {
+  captions, column, gif_of, lengths, open_album, save_elsewhere, saved_album, text_of,
+}
 import ./rules/album { Album }
 import ./rules/family { Person }
 import ./rules/helpers { album_of }
@@ -12,6 +14,7 @@ const ann = 0
 const bob = 1
 const cy = 2
 const di = 3
+const eve = 4
 
 // The first few photos are the slides, with these lengths in beats of a second.
 fn show_of(photos: [(Text, List<Int>)], beats: [Int]) -> Album {
@@ -25,6 +28,166 @@ fn show_of(photos: [(Text, List<Int>)], beats: [Int]) -> Album {
   }
 
   made
+}
+
+fn reunion() -> Album {
+  show_of(
+    [
+      ("Porch", [ann]),
+      ("Lake", [ann, bob]),
+      ("Barn", [cy]),
+      ("Blurry", [ann, di]),
+      ("Garden", [di]),
+      ("Fair", [bob]),
+    ],
+    [4, 4, 4],
+  )
+}
+
+fn offers(tab: BrowserTab) -> List<Text> { tab.texts(css(".suggestion small")) }
+
+// What the table of photos says under Slide.
+fn place_of(tab: BrowserTab, caption: Str) -> Text {
+  column(tab, 4)[column(tab, 1).find(caption) else panic("it isn't listed")]
+}
+
+const blurry_offer = "“Blurry” replaces slide 1, “Porch”"
+const garden_offer = "“Garden” replaces slide 1, “Porch”"
+
+test "a photo that's set aside from its suggestion is no longer offered or swapped in" {
+  tab = open_album(reunion())
+  expect offers(tab) == [blurry_offer, garden_offer]
+  tab.click("Set Blurry aside")
+  expect captions(tab) == ["Porch", "Lake", "Barn"] and lengths(tab) == [4, 4, 4]
+  expect offers(tab) == [garden_offer]
+  tab.click("Swap until none would help")
+  expect captions(tab) == ["Garden", "Lake", "Barn"] and lengths(tab) == [4, 4, 4]
+}
+
+test "setting the current slide aside takes it out and says who is lost, as one step" {
+  tab = open_album(reunion())
+  tab.type("Playhead", "4")
+  tab.click("Set this photo aside")
+  expect captions(tab) == ["Porch", "Barn"] and lengths(tab) == [8, 4]
+  expect tab.is_visible("That was the only slide with Bob.")
+  expect text_of(tab, ".roll.left_out li") == "House 0: Bob | House 1: Di"
+  expect offers(tab) == [blurry_offer]
+  tab.click("Undo")
+  expect saved_album(tab) == reunion() and tab.is_disabled("Undo")
+}
+
+test "a photo that's set aside stays under Photos, and is unused once it's brought back" {
+  tab = open_album(reunion())
+  for step in ["Photos", "Set Lake aside"] { tab.click(step) }
+  expect column(tab, 4) == ["1", "Set aside", "2", "Unused", "Unused", "Unused"]
+  expect not tab.is_visible("Add Lake to the show")
+  expect tab.is_visible("That was the only slide with Bob.")
+
+  tab.click("Bring Lake back")
+  expect place_of(tab, "Lake") == "Unused" and tab.is_visible("Add Lake to the show")
+  expect captions(tab) == ["Porch", "Barn"] and lengths(tab) == [8, 4]
+  expect saved_album(tab).photos == reunion().photos
+  tab.click("Undo")
+  expect place_of(tab, "Lake") == "Set aside"
+  for step in ["Redo", "Swaps"] { tab.click(step) }
+  expect offers(tab).sorted() == [blurry_offer, "“Lake” replaces slide 1, “Porch”"]
+}
+
+test "Add slides passes over a photo that's set aside" {
+  tab = open_album(
+    show_of(
+      [("Porch", [ann]), ("Barn", [cy]), ("Party", [di, eve]), ("Garden", [di]), ("Pond", [eve])],
+      [8, 4],
+    )
+  )
+  tab.click("Add slides for those left out")
+  expect captions(tab) == ["Porch", "Barn", "Party"]
+  for step in ["Undo", "Photos", "Set Party aside", "Swaps", "Add slides for those left out"] {
+    tab.click(step)
+  }
+
+  expect captions(tab).sorted() == ["Barn", "Garden", "Pond", "Porch"] and lengths(tab).sum() == 12
+}
+
+test "a photo stays set aside, with its picture, through an edit, a sheet, a reload and a file" {
+  tab = open_album(reunion())
+  tab.add_file("blurry.gif", "image/gif", gif_of(255))
+  for step in ["Photos", "Edit Blurry"] { tab.click(step) }
+  tab.type(css("dialog input[type=file]"), "blurry.gif")
+  expect becomes_true(5s, () => tab.is_visible("Use a placeholder"))
+  for step in ["Save", "Set Blurry aside", "Edit Blurry"] { tab.click(step) }
+  tab.type("Caption", "Smudge")
+  for step in ["Save", "Import photos"] { tab.click(step) }
+  tab.paste("Cells", "Caption,People\nSmudge,Ann; Di")
+  tab.click("Import")
+  expect column(tab, 1).size == 6 and place_of(tab, "Smudge") == "Set aside"
+
+  wait(1s)
+  tab.reload()
+  tab.click("Photos")
+  expect place_of(tab, "Smudge") == "Set aside"
+
+  for step in ["File", "Save to a file", "File", "Open the example", "Replace"] { tab.click(step) }
+  expect not column(tab, 1).has("Smudge")
+  tab.add_file("Test.json", "application/json", tab.downloads()[0].body)
+  tab.type(css("header input[type=file]"), "Test.json")
+  expect becomes_true(5s, () => column(tab, 1).size == 6)
+  expect place_of(tab, "Smudge") == "Set aside"
+
+  for step in ["File", "Delete unused pictures and music", "Delete"] { tab.click(step) }
+  expect becomes_true(5s, () => tab.is_visible("Deleted 0 files."))
+  expect tab.count(css("tbody img")) == 1
+}
+
+fn without_blurry() -> Album {
+  var made = reunion()
+  made.set_aside(3)
+  made
+}
+
+test "a sleeping tab can't put in a photo that another has set aside" {
+  (list, button) = each(("Swaps", "Swap in Blurry"), ("Photos", "Add Blurry to the show"))
+  tab = open_album(reunion())
+  tab.click(list)
+  save_elsewhere(tab, without_blurry(), is_heard: false)
+  tab.click(button)
+  expect saved_album(tab) == without_blurry() and not tab.is_visible(button)
+  expect captions(tab) == ["Porch", "Lake", "Barn"]
+}
+
+test "an open form is saved after another tab sets its photo aside, and leaves it aside" {
+  tab = open_album(reunion())
+  for step in ["Photos", "Edit Blurry"] { tab.click(step) }
+  save_elsewhere(tab, without_blurry(), is_heard: each(false, true))
+  tab.type("Caption", "Smudge")
+  tab.click("Save")
+  expect place_of(tab, "Smudge") == "Set aside"
+}
+
+test "a photo that's set aside can be deleted, and Undo gives it back still set aside" {
+  tab = open_album(without_blurry())
+  for step in ["Photos", "Edit Blurry", "Delete photo"] { tab.click(step) }
+  expect column(tab, 1) == ["Porch", "Lake", "Barn", "Garden", "Fair"]
+  tab.click("Undo")
+  expect place_of(tab, "Blurry") == "Set aside"
+}
+
+test "a pinned slide can't be set aside, even by a tab that hasn't heard of the pin" {
+  var pinned = reunion()
+  pinned.set_pinned(0, true)
+  tab = open_album(reunion())
+  tab.click("Photos")
+  save_elsewhere(tab, pinned, is_heard: false)
+  tab.click(each("Set this photo aside", "Set Porch aside"))
+  expect saved_album(tab) == pinned
+  expect tab.is_disabled("Set this photo aside") and tab.is_disabled("Set Porch aside")
+}
+
+test "a double click sets one photo aside, and doesn't bring it back" {
+  tab = open_album(reunion())
+  tab.click(each("Swaps", "Photos"))
+  tab.double_click("Set Blurry aside")
+  expect saved_album(tab) == without_blurry()
 }
 
 // Di is only in the Garden, which is set aside.

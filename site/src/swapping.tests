@@ -52,7 +52,7 @@ test "pinning a slide steers the suggestions away from it, until none is left" {
 
 test "a double click makes one swap" {
   tab = open_tab("/")
-  tab.double_click(css(".suggestion:first-child button"))
+  tab.double_click(css(".suggestion:first-child button", text: "Swap"))
   tab.click("Undo")
   expect tab.is_disabled("Undo")
 }

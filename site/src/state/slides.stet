@@ -28,12 +28,19 @@ pub fn put_in(photo: PhotoId) {
   player.go_to_slide(project.album.reel.position_of(photo) else return)
 }
 
+// What becomes of a photo once any slide of it has been taken out.
+pub type Fate = unused | set_aside | deleted
+
 // Unlike a suggested swap, this may cost someone their only appearance.
-pub fn take_out(photo: PhotoId, deletes_photo: Bool = false) {
+pub fn take_out(photo: PhotoId, fate: Fate = :unused) {
   project.catch_up()
   shown = project.album.people_in(photo).keys().filter(person => project.album.shows(person))
   project.change(album => {
-    if deletes_photo { album.delete_photo(photo) } else { album.take_out_of_show(photo) }
+    match fate {
+      :unused => album.take_out_of_show(photo)
+      :set_aside => album.set_aside(photo)
+      :deleted => album.delete_photo(photo)
+    }
   })
 
   lost = shown.filter(person => not project.album.shows(person))
@@ -43,6 +50,9 @@ pub fn take_out(photo: PhotoId, deletes_photo: Bool = false) {
     kind: :warning,
   )
 }
+
+pub fn set_aside(photo: PhotoId) { take_out(photo, fate: :set_aside) }
+pub fn bring_back(photo: PhotoId) { project.change(album => album.bring_back(photo)) }
 
 // Makes a change that keeps every slide, but may give some of them fewer seconds.
 pub fn retime<E>(make_change: fn(edit Album) fails E) fails E {
@@ -103,7 +113,10 @@ pub fn squeeze_in(wanted: Set<PersonId>) {
   if added == 0 {
     // Another tab may have set aside the photos that this one had in mind.
     is_full = project.album.reel.slides.size == project.album.reel.beats
-    return toasts.show(if is_full { no_room } else { "No photo is left that would bring anyone in." }, kind: :error)
+    return toasts.show(
+      if is_full { no_room } else { "No photo is left that would bring anyone in." },
+      kind: :error,
+    )
   }
 
   toasts.show(

@@ -59,7 +59,7 @@ pub view PhotoForm(id: PhotoId?) {
   fn delete(listed: PhotoId) {
     // Another tab may have pinned it since the button was drawn.
     if @must_stay { return }
-    slides.take_out(listed, deletes_photo: true)
+    slides.take_out(listed, fate: :deleted)
     dialogs.close()
   }
 

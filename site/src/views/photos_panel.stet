@@ -31,7 +31,7 @@ pub view PhotosPanel() {
     data_table.column("date", "Date"),
     data_table.column("people", "People", sortable: false, cell_class: "wrap"),
     data_table.column("slide", "Slide", searchable: false),
-    data_table.actions_column("Actions", width: 190),
+    data_table.actions_column("Actions", width: 270),
   ]
   live rows = rows_of(project.settled)
   live table = data_table.table(@rows, row => "{row.id}", @columns, default_sort: "date")
@@ -64,6 +64,7 @@ pub view PhotosPanel() {
 
 view Cell(row: Row, field: Str) {
   photo = project.settled.photos.get(row.id) else return
+  is_set_aside = project.settled.photos_aside.has(row.id)
 
   match field {
     "caption" => <span class="titled">
@@ -75,10 +76,24 @@ view Cell(row: Row, field: Str) {
       if photo.is_pinned {
         <span role="img" aria-label="Pinned"><Icon name={icons.pin}/></span>
       }
-      if row.slide is some(number) { " {number}" } else { <span class="muted">"Unused"</span> }
+      if row.slide is some(number) {
+        " {number}"
+      } else if is_set_aside {
+        <span class="set-aside">"Set aside"</span>
+      } else {
+        <span class="muted">"Unused"</span>
+      }
     }
     else => <span class="actions">
-      if row.slide is none {
+      if is_set_aside {
+        <button
+          class="small"
+          aria-label="Bring {row.caption} back"
+          on.click={slides.bring_back(row.id)}
+        >
+          "Bring back"
+        </button>
+      } else if row.slide is none {
         <button
           class="small"
           aria-label="Add {row.caption} to the show"
@@ -94,6 +109,16 @@ view Cell(row: Row, field: Str) {
           on.click={slides.take_out(row.id)}
         >
           "Take out"
+        </button>
+      }
+      if not is_set_aside {
+        <button
+          class="small ghost"
+          aria-label="Set {row.caption} aside"
+          disabled={photo.is_pinned and row.slide is not none}
+          on.click={slides.set_aside(row.id)}
+        >
+          "Set aside"
         </button>
       }
       <button

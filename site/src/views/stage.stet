@@ -48,6 +48,15 @@ view SlideButtons(photo: PhotoId) {
   </button>
   <button
     class="ghost icon"
+    aria-label="Set this photo aside"
+    data-tip="Set this photo aside"
+    disabled={@is_pinned}
+    on.click={slides.set_aside(photo)}
+  >
+    <Icon name={icons.archive}/>
+  </button>
+  <button
+    class="ghost icon"
     aria-label="Take this slide out"
     data-tip="Take this slide out"
     disabled={@is_pinned}

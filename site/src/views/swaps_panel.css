@@ -32,7 +32,7 @@ ul { margin: 0; padding: 0; list-style: none; }
 
 .suggestion:hover { border-color: var(--gain); }
 .suggestion small { grid-column: 1 / 3; align-self: center; color: var(--muted-foreground); line-height: 1.3; }
-.suggestion button { align-self: end; }
+.choices { display: flex; align-self: end; gap: 4px; }
 
 /* The new photo lies on top of the one that it replaces. */
 .exchange { position: relative; height: 76px; }

@@ -80,7 +80,12 @@ view NoSwaps() {
 
 // The standings are only those of the people who are being followed.
 fn why_none(standings: [Standing]) -> Text {
-  in_a_photo = if standings.has(:set_aside) { "in a photo that isn't set aside" } else { "in a photo" }
+  in_a_photo = if standings.has(:set_aside) {
+    "in a photo that isn't set aside"
+  } else {
+    "in a photo"
+  }
+
   who = match spotlight.subject {
     none => "Everyone who's {in_a_photo}"
     some(:person(id)) => project.whole_name(id)
@@ -144,9 +149,19 @@ view SwapCard(suggestion: Suggestion) {
       }
     </div>
     <small>"“{@coming}” replaces slide {position + 1}, “{@leaving}”"</small>
-    <button class="small" aria-label="Swap in {@coming}" on.click={slides.make_swap(@swap)}>
-      "Swap"
-    </button>
+    <div class="choices">
+      <button
+        class="small ghost"
+        aria-label="Set {@coming} aside"
+        data-tip="Stop offering “{@coming}”"
+        on.click={slides.set_aside(@swap.coming)}
+      >
+        "Set aside"
+      </button>
+      <button class="small" aria-label="Swap in {@coming}" on.click={slides.make_swap(@swap)}>
+        "Swap"
+      </button>
+    </div>
   </li>
 }
 

@@ -3,7 +3,7 @@ import csv
 import json
 import random
 import test_tabs { BrowserTab, css, open_tab, role }
-import ./pages { column, open_album, text_of }
+import ./pages { column, open_album, small_album, text_of }
 import ./rules/album { Album }
 import ./rules/family { Household, Person, Year }
 import ./rules/helpers { Birth, Called, Housed, Mark, Namesake, album_of, album_with }
@@ -236,6 +236,32 @@ test "a list gives years or households to those whose whole names read the same"
   expect tab.is_visible("That leaves only a glimpse of {in_words}.")
   for step in ["Take this slide out", "Swaps"] { tab.click(step) }
   expect text_of(tab, ".effects strong") == "Brings in {in_words}"
+}
+
+test "a suggestion tells someone from a relative who isn't in it" {
+  (other, born, tom) = each(
+    ("Tim Ward", 1980, "Tom"),
+    ("Tom Ward", 1980, "Tom Lee"),
+    ("Tom Lee", 1980, "Tom Lee (1950)"),
+    ("Tom Lee", 1950, "Tom Lee (House 0)"),
+  )
+
+  var album = album_of(4, [[3], [3], [0, 1]], [4, 4])
+  album.put_person(0, Person { name: "Tom Lee", household: 0, born: 1950 })
+  album.put_person(1, Person { name: "Di Lee", household: 0 })
+  album.put_person(2, Person { name: other, household: 1, born: Year.of(born) })
+  expect text_of(open_album(album), ".effects strong") == "Brings in {tom} and Di"
+}
+
+test "a suggestion gives whole names to those who gain or lose a good look too" {
+  var album = small_album()
+  album.set_pinned(0, true)
+  album.put_person(6, Person { name: "Cy Ward", household: 2 })
+  album.put_person(7, Person { name: "bob Ward", household: 2 })
+  tab = open_album(album)
+  expect text_of(tab, ".effects .lifts") == "A good look at Cy Lee"
+  expect text_of(tab, ".effects .dims") == "Leaves only a glimpse of Bob Lee"
+  expect text_of(tab, ".roll.glimpsed li") == "Leeds: Cy, Di"
 }
 
 // The shortest of these that no housemate shares, or else the last.

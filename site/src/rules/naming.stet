@@ -189,6 +189,27 @@ pub fn whole_names(family: Family, people: [PersonId]) -> List<Text> {
   told_apart(family, people, _ => Detail { is_whole: true })
 }
 
+// Names that tell each relative from all the others, even where none of those is beside them.
+pub fn told_from_everyone(family: Family) -> Map<PersonId, Text> {
+  everyone = family.people.keys()
+  var details = Map<PersonId, Detail>()
+  for namesakes in reading_alike(everyone, id => family.name_of(id)) {
+    years = Set.of(namesakes.map(id => family.people[id].born))
+    homes = Set.of(namesakes.map(id => family.people[id].household))
+    for id in namesakes {
+      // A bare name would leave it open which of them is meant.
+      has_household = homes.size > 1 and family.people[id].born is none
+      details[id] = Detail { is_whole: true, has_year: years.size > 1, has_household }
+    }
+  }
+
+  names = told_apart(family, everyone, id => details.get(id) else Detail {})
+  var named = Map<PersonId, Text>()
+  for position, id in everyone { named[id] = names[position] }
+
+  named
+}
+
 // Those who would read the same as someone else in their household.
 fn shared_at_home(family: Family, reading: fn(Person) -> Text) -> Set<PersonId> {
   var first_seen = Map<(HouseholdId, Text), PersonId>(), shared = Set<PersonId>()

@@ -28,10 +28,7 @@ fn in_full(person: Namesake) -> Text {
   "{person.called.spelling} ({person.housed.spelling}{year})"
 }
 
-test "two people in a list read the same only if they would with everything said" (
-  people: Namesakes,
-) {
-  names = listed(people)
+fn expect_told_apart(people: [Namesake], names: [Text]) {
   for i, a in people {
     for j, b in people[..i] {
       if not is_same_name(names[i], names[j]) { continue }
@@ -42,4 +39,31 @@ test "two people in a list read the same only if they would with everything said
     is_repeated = people.count(b => is_same_name(first_name_in(b.called.spelling), first)) > 1
     expect if is_repeated { names[i].starts_with(a.called.spelling) } else { names[i] == first }
   }
+}
+
+test "two people in a list read the same only if they would with everything said" (
+  people: Namesakes,
+) {
+  expect_told_apart(people, listed(people))
+}
+
+fn among_all(people: [Namesake]) -> List<Text> {
+  told_from_everyone(album_with(people).family).values()
+}
+
+test "among the whole family, a namesake with no year gets their household" {
+  john = Namesake { called: :plain, housed: :leeds, birth: :early }
+  undated = Namesake { ..john, birth: :unknown }
+  expect among_all([]).is_empty() and among_all([john]) == ["John"]
+  expect among_all([john, Namesake { ..undated, housed: :like_both }])
+    == ["John Lee (1950)", "John Lee (Leeds, 1980)"]
+  expect among_all([john, undated]) == ["John Lee (1950)", "John Lee"]
+  expect among_all([john, Namesake { ..john, housed: :punctuated }])
+    == ["John Lee (Leeds)", "John Lee (Tom; June (UK))"]
+}
+
+test "two relatives read the same among the whole family only if they would with everything said" (
+  people: Namesakes,
+) {
+  expect_told_apart(people, among_all(people))
 }

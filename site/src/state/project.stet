@@ -25,6 +25,7 @@ pub live has_example_family = @settled.family == @example.family
 pub live is_unreadable = @saved.is_unreadable
 pub live hues = colors.household_hues(@settled.family)
 live details = naming.details_at_home(@settled.family)
+live family_wide = naming.told_from_everyone(@settled.family)
 
 fn brief(person: PersonId) -> Detail { @details.get(person) else Detail {} }
 fn whole(person: PersonId) -> Detail { Detail { ..brief(person), is_whole: true } }
@@ -38,6 +39,11 @@ pub fn whole_names(people: [PersonId]) -> List<Text> {
 
 pub fn brief_names(people: [PersonId]) -> List<Text> {
   naming.told_apart(@settled.family, people, person => brief(person))
+}
+
+// These tell people from every other relative.
+pub fn distinct_names(people: [PersonId]) -> List<Text> {
+  people.map(person => @family_wide.get(person) else "Someone")
 }
 
 fn trimmed(take album: Album, trim: Trim) -> Album {

@@ -130,11 +130,11 @@ view SwapCard(suggestion: Suggestion) {
     </div>
     <div class="effects">
       if not suggestion.brings_in.is_empty() {
-        <strong>"Brings in {wording.listed(project.brief_names(suggestion.brings_in))}"</strong>
+        <strong>"Brings in {wording.listed(project.distinct_names(suggestion.brings_in))}"</strong>
       }
       if not suggestion.lifts.is_empty() {
         <span class="lifts">
-          "A good look at {wording.listed(project.brief_names(suggestion.lifts))}"
+          "A good look at {wording.listed(project.distinct_names(suggestion.lifts))}"
         </span>
       }
       if not suggestion.new_households.is_empty() {
@@ -144,7 +144,7 @@ view SwapCard(suggestion: Suggestion) {
       }
       if not suggestion.dims.is_empty() {
         <span class="dims">
-          "Leaves only a glimpse of {wording.listed(project.brief_names(suggestion.dims))}"
+          "Leaves only a glimpse of {wording.listed(project.distinct_names(suggestion.dims))}"
         </span>
       }
     </div>

@@ -146,8 +146,6 @@ pub fn Album.is_pinned(self, photo: PhotoId?) -> Bool {
 
 // Whether the photo may have a slide.
 pub fn Album.is_available(self, photo: PhotoId) -> Bool {
-  claim result == (@photos.has(photo) and not @photos_aside.has(photo))
-
   @photos.has(photo) and not @photos_aside.has(photo)
 }
 

@@ -189,7 +189,7 @@ pub fn unphotographed(album: Album) -> List<PersonId> {
 }
 
 // The relatives who are in a photo that's set aside, and in none that isn't.
-fn only_set_aside(album: Album) -> List<PersonId> {
+fn only_set_aside(album: Album) -> Set<PersonId> {
   claim every person: PersonId {
     result.has(person)
       == ((any _, photo in album.photos { photo.people.has(person) })
@@ -198,9 +198,21 @@ fn only_set_aside(album: Album) -> List<PersonId> {
         })
   }
 
-  album.family.people.keys().filter(
-    person => album.photos_aside.any(id => album.photos[id].people.has(person))
-      and not album.photos.any((id, photo) => photo.people.has(person) and album.is_available(id))
+  var people = Set<PersonId>()
+  for id, photo in album.photos {
+    invariant every person: PersonId {
+      people.has(person) == any done, listed in album.photos {
+        not _rest.has(done) and album.photos_aside.has(done) and listed.people.has(person)
+      }
+    }
+
+    if album.photos_aside.has(id) { people.add_all(photo.people) }
+  }
+
+  people.filter(
+    person => not album.photos.any(
+      (id, photo) => photo.people.has(person) and album.is_available(id)
+    )
   )
 }
 
@@ -208,7 +220,7 @@ fn only_set_aside(album: Album) -> List<PersonId> {
 pub type Census {
   times: Map<PersonId, Int>,
   good_look: Int,
-  pub readonly only_set_aside: List<PersonId>,
+  pub readonly only_set_aside: Set<PersonId>,
   pub readonly unphotographed: List<PersonId>,
 }
 

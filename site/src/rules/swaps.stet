@@ -63,7 +63,8 @@ pub spec fn Swap.shortchanges(self, album: Album, person: PersonId) -> Bool {
 // It can be made, takes no pinned slide, and neither drops nor shortchanges anyone.
 pub spec fn Swap.is_allowed(self, album: Album) -> Bool {
   opaque
-  is_possible = album.is_available(@coming)
+  is_possible = album.photos.has(@coming)
+    and not album.photos_aside.has(@coming)
     and (every slide in album.reel.slides { slide.photo != @coming })
     and (any slide in album.reel.slides { slide.photo == @leaving })
   loses_someone = any person: PersonId {

@@ -1,7 +1,7 @@
 // A family association of the real size: 400 relatives, 500 photos and 100 slides.
 import random
 import test_tabs { css, wait }
-import ./pages { lengths, open_album, text_of }
+import ./pages { captions, lengths, open_album, text_of }
 import ./rules/album { Album }
 import ./rules/family { Household, Person }
 import ./rules/helpers { music_of }
@@ -54,6 +54,18 @@ test "hundreds of relatives can be played through, trimmed and swapped in" {
   after = text_of(tab, ".roll.left_out .count").to_int() else 400
   expect after < before / 2 and lengths(tab).sum() == 400
   tab.click("Add slides for those left out")
+  expect text_of(tab, ".roll.left_out .count") == "0" and lengths(tab).sum() == 400
+}
+
+test "none of hundreds of photos that are set aside comes back, by swaps or by added slides" {
+  set_time_limit(4m)
+  var album = large_album()
+  for id in 100..500 by 2 { album.set_aside(id) }
+  tab = open_album(album)
+  for _ in 0..10 { tab.click("Set this photo aside") }
+  for step in ["Swap until none would help", "Add slides for those left out"] { tab.click(step) }
+  shown = captions(tab).filter_map(caption => caption.cut(' ').1?.to_int())
+  expect shown.size > 90 and shown.all(id => 10 <= id < 100 or (id >= 100 and id % 2 == 1))
   expect text_of(tab, ".roll.left_out .count") == "0" and lengths(tab).sum() == 400
 }
 

@@ -17,7 +17,7 @@ It opens on a made-up family. For your own, choose **File → Start a new show**
 2. Choose the music, which is one song or several. Each is the built-in tune at any tempo, or a recording, whose beat is guessed for you.
 3. Drag the cards into order, and drag the cuts between them. Pin the photos that have to stay.
 4. Play. Each household is a house and each relative a window, which lights as they're seen. Click a window or a roof to follow it through the show. **Enlarge the chart** fills the window with it, and Escape goes back.
-5. Under **Swaps**, make the suggested swaps one by one or all at once. When none is safe, the page offers to add slides by shortening the longest.
+5. Under **Swaps**, make the suggested swaps one by one or all at once, and set aside any photo that you don't want. When none is safe, the page offers to add slides by shortening the longest.
 6. **Present** the show, or download its cut list for a video editor. `?` lists the keys.
 
 ## Setting a photo aside
@@ -27,7 +27,7 @@ Set a photo aside from its row under **Photos**, from the current slide's contro
 - **Its slide is taken out,** as "Take out" does, and the page says who has lost their place. So a pinned slide has to be unpinned first.
 - **It's then off the table.** No suggestion offers it, "Swap until none would help" and "Add slides" pass it over, and it can't be added by hand, even from a tab that hasn't heard.
 - **It stays under Photos,** marked "Set aside", with its caption, date, people and picture. "Bring back" makes it an unused photo again, and changes no slide. It can be edited or deleted, and neither editing it nor pasting its row again brings it back.
-- Setting aside and bringing back are each one step of Undo. The mark is kept in the browser and in a saved file, and a show that was saved before has none.
+- Setting aside and bringing back are each one step of Undo. The mark is kept in the browser and in a saved file, and a show that was saved before has none. A page from before then ignores the marks, and drops them if it saves.
 - **Someone whose photos are all set aside** is listed apart, as "Only in photos set aside", since no swap or added slide can bring them in.
 
 ## Several songs
@@ -55,9 +55,9 @@ One bad row refuses a whole sheet.
 - **A sheet of relatives can be pasted again.** A row with someone's name, household and year is that person. Of the remaining rows, in order, one that differs only by a missing year (its own or theirs) is the first such relative who was there before the sheet and whom no other row has matched. A year is filled in, never erased, and the page says how many. **Two rows with the same name, household and year, or both with none, are one person,** so give such namesakes their years, or add the second by the form.
 - **A name may have a comma.** Each line under "People to add" is one person, and a year at its end, or alone on the next line, is their birth. In a photo sheet, what stands between semicolons is one person if it names one, and otherwise commas separate names. A name that has a semicolon of its own is read whole too, and a comma in brackets separates nothing.
 - **Namesakes are told apart in brackets.** A photo sheet takes "John Lee", "John Lee (Leeds)", "John Lee (Leeds, 1980)", "John Lee (1980)" or "John", and tries them in that order. The spaces before the bracket and the year may be left out, which helps if the usual spelling is another relative's very name. If that could be several people, the refusal suggests a spelling that works, or says to give them different names or years under **Family**. Someone with no year who shares both name and household with another needs a year before a sheet can name them.
-- **Housemates don't read the same** under "Who's in it", in the chart's search or under **Swaps**. Those who share a first name get their whole names, and those who share that get their years in brackets, where known. A list has semicolons if one of its names has a comma.
+- **Housemates don't read the same** under "Who's in it", in the chart's search or in the lists under **Swaps**. Those who share a first name get their whole names, and those who share that get their years in brackets, where known. A list has semicolons if one of its names has a comma.
 - **A list of people doesn't repeat a name.** Those who share a first name get their whole names, and then their years or households, where that tells any of them apart. That goes for the names under a slide, **Photos**, the messages, those chosen under "Who's in it" and the cut list. A list that already shows each person's household adds only years. A window in the chart has room for just a first name, and its tip has the rest.
-- **A suggestion tells each person from the whole family.** Anyone who shares a first name with any other relative gets their whole name, and then their year or household if two relatives would still read the same.
+- **A suggestion tells each person from the whole family.** Anyone who shares a first name with any other relative gets their whole name, and then their year or household if two relatives would still read the same. A namesake with no year gets their household, unless they all share it.
 
 ## The rules, and what's proved
 
@@ -72,6 +72,12 @@ These are proved for every album that the page can make.
 - Moving a cut changes only the two slides beside it, and by just the distance asked if both have room. That, "Even out" and adding a slide all keep the other slides in order.
 - Removing a relative or a household keeps the slides, every other relative, and every photo with its caption, date, picture, pin and other people.
 
+**Photos that are set aside**
+
+- **A photo that's set aside is never in the show, and is never suggested.** Adding it by hand or by a stale swap changes nothing.
+- **Setting a photo aside or bringing it back changes no photo's caption, date, people, picture or pin,** and no other photo's mark. Setting it aside takes out any slide of it just as "Take out" does, and is refused just when that slide is pinned. Bringing it back changes no slide.
+- No other edit or sheet sets a photo aside or brings one back. A deleted photo's mark goes with it.
+
 **The songs**
 
 - **Correcting one song moves no cut off its beat in any other song.** Every cut stays in its own song, and one on a song's first beat stays there. A correction is refused just when more slides start in a song than it would have beats.
@@ -82,14 +88,14 @@ These are proved for every album that the page can make.
 
 - **Crowded pictures count for less.** A person's time is the sum of their equal shares of the slides that they're on, in real time. Part of the way through a slide, it's their share of the time that its beats so far have taken, and it never goes down as the playhead moves on.
 - Someone in the show is "seen" if that time reaches a good look, and otherwise "only glimpsed".
-- **People who are in none of the photos are told apart** from those who are in a photo that has no slide, and from those in the show.
+- **People who are in none of the photos are told apart** from those whose photos are all set aside, from those who are left out though they're in an unused photo, and from those in the show.
 
 **Swaps**
 
 - **A suggested swap never removes a pinned photo or anyone's only appearance,** and moves no cut. That holds for a whole run of them, and a swap that has gone stale is refused. Any code that replaces a slide's photo has to prove the same.
 - **No swap replaces someone's only slide and leaves them both short of a good look and with less time than before,** whether it's suggested, made in a run or has gone stale. That's proved of each swap against the show as it then stands. So a run may still give someone a second slide and then replace their first, and it warns if that leaves them a glimpse.
-- **A pinned slide stays in the show until it's unpinned,** whichever way the album is edited. Any other photo can be deleted. Every edit also keeps everyone's place, apart from a few by hand: taking out, editing or deleting a photo, or removing a relative or a household. Undo, Redo, and opening or starting a show replace the whole album, so they aren't covered.
-- Every unused photo that could safely help is suggested, and no other. To help is to bring someone in, or to give them a good look without costing anyone theirs. A suggestion names just the people who gain and lose, and the households that would be new. Those with the most new households come first.
+- **A pinned slide stays in the show until it's unpinned,** whichever way the album is edited. Any other photo can be deleted. Every edit also keeps everyone's place, apart from a few by hand: taking out, setting aside, editing or deleting a photo, or removing a relative or a household. Undo, Redo, and opening or starting a show replace the whole album, so they aren't covered.
+- Every unused photo that could safely help is suggested, and no other. One that's set aside doesn't count as unused. To help is to bring someone in, or to give them a good look without costing anyone theirs. A suggestion names just the people who gain and lose, and the households that would be new. Those with the most new households come first.
 - "Swap until none would help" comes to an end, and then none would. "Add slides for those left out" ends too, with all of them in the show, unless every slide is down to a beat.
 
 **Sheets,** from the point where the text has been split into cells and its headings have been recognized
@@ -99,11 +105,11 @@ These are proved for every album that the page can make.
 - Importing a sheet again straight away changes nothing.
 - A sheet of photos is accepted just when each row has a caption, any date can be read, and each name means one relative. Reading the date and finding whom a name means are only tested.
 
-The lookups that these claims rest on, such as who is in a photo, whether it's pinned and whether it has a slide, have claims of their own. The compiler also checks that a slide is only taken out or deleted by the code that says who has lost their place, that only the current slide's controls, the keys and the example can pin or unpin a photo, and that only its form and the imports can rewrite one. So a swap's button can't unpin a photo first.
+The lookups that these claims rest on, such as who is in a photo, whether it's pinned and whether it has a slide, have claims of their own. The compiler also checks that a slide is only taken out or deleted by the code that says who has lost their place, that only the current slide's controls, the keys and the example can pin or unpin a photo, that only the list under **Photos** can bring one back, and that only its form and the imports can rewrite one. So a swap's button can't unpin a photo first.
 
 These are checked as the page runs:
 
-- A saved album is checked against the first two rules above as it's read, and a damaged one is refused.
+- A saved album is checked against the first two rules above as it's read, and for a slide that's set aside. A damaged one is refused.
 - A spelling that a refusal suggests is looked up before it's offered.
 
 These are only tested:
@@ -115,7 +121,7 @@ These are only tested:
 - That a sound sheet of relatives is accepted, and which relative a row is taken to be. Both are compared with plain models, on generated families and sheets. That it adds no stray household is checked by hand-written cases.
 - Which spellings are the same name. Curly and straight quotes, and several kinds of space, are tried against each other in every column of a sheet, in the chart's search and under "Who's in it".
 - That anyone who differs from every other relative in name, household name or a known year of birth can be named in a photo sheet.
-- That two people in a list read the same only if they would with their households and years too, on generated families.
+- That two people in a list, or two relatives in any suggestions, read the same only if they would with their households and years too, on generated families.
 - Dragging, forms, Undo, two tabs at once, saving, keeping pictures and recordings, the page's messages and the chart's layout. Each form's edits are overlapped with every other's, heard and unheard. The later has to be held back if they clash, and otherwise do what it would have done afterward.
 - Finding a recording's beat, which has been tried only on synthetic drumming.
 
@@ -135,11 +141,11 @@ The tests check which songs are cued from where, and run the code that plays the
 - A message names up to six people who have lost a good look, or five and how many others. They're all under **Swaps**, as "Only glimpsed". Dragging a cut and "Even out" don't warn.
 - A card that's wider than its picture shows all of it, at its start. A narrower one crops it.
 - The guess at a tempo favors those near 110, so it may be half a fast song's, or twice a slow one's. It can be typed over.
-- A show with no photos is one title card. A pinned photo that has a slide can't be taken out or deleted until it's unpinned, and its form says so. It can still be edited. Any other can be taken out or deleted by hand, and the page says who has lost their place.
+- A show with no photos is one title card. A pinned photo that has a slide can't be taken out, set aside or deleted until it's unpinned, and its form says so of deleting. It can still be edited. Any other can be taken out, set aside or deleted by hand, and the page says who has lost their place.
 - Each edit is saved at once, and the browser asks before you leave an open form or a half-typed title.
-- Tabs share one show. Once another tab has changed what a form edits, the form can't save, delete or remove, whether or not its own tab heard of the change, and what was typed stays on screen. "Remove it and its people" is also held back if someone has joined that household or been edited. A change to anything else, such as a photo's pin, holds nothing back and is kept. The show's title and the limit of a good look aren't in a form, so the last one entered stands.
+- Tabs share one show. Once another tab has changed what a form edits, the form can't save, delete or remove, whether or not its own tab heard of the change, and what was typed stays on screen. "Remove it and its people" is also held back if someone has joined that household or been edited. A change to anything else, such as a photo's pin or its being set aside, holds nothing back and is kept. The show's title and the limit of a good look aren't in a form, so the last one entered stands.
 - A saved file names its pictures and recordings, but doesn't hold them. On another computer, choose the same files again and they go back to their places. A file is known by its name and its contents, so two of one name are both kept. The browser keeps its copies, with pictures shrunk to 1920 pixels, until **File → Delete unused pictures and music**.
-- A row of a photo sheet whose caption, date or people have changed is another photo, and "Add pictures" doesn't match files to a sheet's rows.
+- A row of a photo sheet whose caption, date or people have changed is another photo, which isn't set aside even if the first was, and "Add pictures" doesn't match files to a sheet's rows.
 - Escape closes a form as Cancel does, and discards what was typed.
 - A saved show that can't be read isn't offered for download. The page says so and opens the example. The text stays in the browser, out of the page's reach, and "Delete unused" counts its pictures as unused.
 

@@ -94,6 +94,10 @@ fn Survey.new(album: Album) -> Survey {
     if album.is_pinned(slide.photo) { continue }
     people = album.people_in(slide.photo)
     dependents = people.keys().filter(person => slide_counts.get(person) == 1)
+    prove every person: PersonId {
+      dependents.has(person) == (people.has(person) and slide_counts.get(person) == 1)
+    }
+
     time = album.reel.time_on_screen(position, album.music)
     prove every person in people {
       (slide_counts.get(person) == 1) == depends_on(album, person, slide.photo)

@@ -61,7 +61,7 @@ One bad row refuses a whole sheet.
 
 ## The rules, and what's proved
 
-These are proved for every album that the page can make.
+These are proved for every show that the page can make. Those about edits don't cover Undo, Redo, or opening or starting a show, which replace the whole of it.
 
 **The slides**
 
@@ -74,34 +74,37 @@ These are proved for every album that the page can make.
 
 **Photos that are set aside**
 
-- **A photo that's set aside is never in the show, and is never suggested.** Adding it by hand or by a stale swap changes nothing.
+- **A photo that's set aside is never in the show, and is never suggested.** Adding it by hand, or by a swap that was suggested earlier, changes nothing.
 - **Setting a photo aside or bringing it back changes no photo's caption, date, people, picture or pin,** and no other photo's mark. Setting it aside takes out any slide of it just as "Take out" does, and is refused just when that slide is pinned. Bringing it back changes no slide.
-- No other edit or sheet sets a photo aside or brings one back. A deleted photo's mark goes with it.
+- No other edit or sheet sets a photo aside or brings one back, and a deleted photo's mark goes with it. But if you edit the caption, date or people of a photo that's set aside, and then paste its old row, that lists a new photo, which can be suggested.
 
 **The songs**
 
 - **Correcting one song moves no cut off its beat in any other song.** Every cut stays in its own song, and one on a song's first beat stays there. A correction is refused just when more slides start in a song than it would have beats.
-- After songs are added, removed or moved, each cut is on the beat nearest to the same fraction of the whole length, the earlier on a tie, or has given way by just enough. That's refused just when there would be fewer beats than slides. With several songs, "Even out" does likewise with equal shares.
+- After songs are added, removed or moved, each cut is on the beat nearest to the same fraction of the whole length, the earlier on a tie, or as near to it as leaves every slide a beat. That's refused just when there would be fewer beats than slides. With several songs, "Even out" does likewise with equal shares.
 - **No change to the songs drops, adds or reorders a slide, or unpins one.** One that's refused changes nothing.
 
 **Screen time**
 
 - **Crowded pictures count for less.** A person's time is the sum of their equal shares of the slides that they're on, in real time. Part of the way through a slide, it's their share of the time that its beats so far have taken, and it never goes down as the playhead moves on.
-- Someone in the show is "seen" if that time reaches a good look, and otherwise "only glimpsed".
+- Someone in the show is "seen" if that time reaches a good look, and otherwise "only glimpsed". Beats and shares are rounded to millionths of a second, so someone with exactly a good look, such as three thirds of a second, may be counted as only glimpsed.
 - **People who are in none of the photos are told apart** from those whose photos are all set aside, from those who are left out though they're in an unused photo, and from those in the show.
 
 **Swaps**
 
-- **A suggested swap never removes a pinned photo or anyone's only appearance,** and moves no cut. That holds for a whole run of them, and a swap that has gone stale is refused. Any code that replaces a slide's photo has to prove the same.
-- **No swap replaces someone's only slide and leaves them both short of a good look and with less time than before,** whether it's suggested, made in a run or has gone stale. That's proved of each swap against the show as it then stands. So a run may still give someone a second slide and then replace their first, and it warns if that leaves them a glimpse.
-- **A pinned slide stays in the show until it's unpinned,** whichever way the album is edited. Any other photo can be deleted. Every edit also keeps everyone's place, apart from a few by hand: taking out, setting aside, editing or deleting a photo, or removing a relative or a household. Undo, Redo, and opening or starting a show replace the whole album, so they aren't covered.
-- Every unused photo that could safely help is suggested, and no other. One that's set aside doesn't count as unused. To help is to bring someone in, or to give them a good look without costing anyone theirs. A suggestion names just the people who gain and lose, and the households that would be new. Those with the most new households come first.
-- "Swap until none would help" comes to an end, and then none would. "Add slides for those left out" ends too, with all of them in the show, unless every slide is down to a beat.
+- **A suggested swap never removes a pinned photo or anyone's only appearance,** and moves no cut. That holds for a whole run of them too. Any code that replaces a slide's photo has to prove the same.
+- **A swap that replaces someone's only slide leaves them a good look, or at least as much time as before.** That's proved of one swap at a time. So a run may still give someone a second slide and then replace their first, and it warns if that leaves them a glimpse.
+- If another tab has changed the show since a swap was suggested, the swap is refused if it's no longer possible, or would now break either of those rules. Otherwise it's made, even if it no longer helps, or now cuts someone to a glimpse.
+- **A pinned slide stays in the show until it's unpinned,** whichever way the show is edited. Any other photo can be deleted.
+- Only a few edits by hand can drop someone from the show: taking out, setting aside, editing or deleting a photo, or removing a relative or a household. Other edits may still cut someone to a glimpse.
+- Every unused photo that could safely help is suggested, and no other. One that's set aside doesn't count as unused. To help is to bring someone in, or to give them a good look without costing anyone theirs. While you follow a relative or a household, only help for them counts.
+- A suggestion names just those whom it would bring in, give a good look or cut to a glimpse, and the households that would be new. It doesn't name others whose time would change. Those with the most new households come first.
+- "Swap until none would help" comes to an end, and then none would. "Add slides for those left out" ends too, with all of them in the show, unless every slide is down to a beat. It may cut others to a glimpse, and doesn't warn of that.
 
 **Sheets,** from the point where the text has been split into cells and its headings have been recognized
 
 - A refused sheet changes nothing. No sheet changes the slides, takes anyone out of a photo or a household, or changes a relative's name, a parent or a year of birth that was already given.
-- After a sheet is accepted, each row's relative is in their household, with any year and parent that it gave, or each row's photo is listed, with its date and people. No other relative or photo has been added.
+- After a sheet is accepted, each row's relative is in their household, with any year and parent that it gave, or each row's photo is listed, with its date and people. Two rows that read the same may count as one. No other relative or photo has been added.
 - Importing a sheet again straight away changes nothing.
 - A sheet of photos is accepted just when each row has a caption, any date can be read, and each name means one relative. Reading the date and finding whom a name means are only tested.
 

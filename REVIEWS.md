@@ -64,3 +64,65 @@ I saw each of these. README.md allows or names them, but they could hurt.
 5. **Should a sheet say when it takes two rows for one person?** Two rows of John Lee, in one household and with no year, add one relative. Only the count in the message shows it.
 6. **Should a show that can't be read be offered for download?** The page opens the example, and "Delete unused pictures and music" then deletes that show's pictures, with only its usual question.
 7. **Should more places tell the Toms apart?** With five Toms in the family, setting a slide aside says "That was the only slide with Ann, Tom and Sue." Also, a title counts as a first name, so Dr. Sue Ward is suggested as "Brings in Dr."
+
+## 2027-01-09, a second review, of cbf773f
+
+The code is the same as above, so those bugs and questions still stand.
+
+### What I tried
+
+What the first review left, on the release build in Chromium:
+
+- Pictures: see-through, turned on their side, and 200 of 12 megapixels at once (46 s). Reloading or opening another show while they're added, and restoring pictures and recordings in a fresh browser.
+- Made-up drumming at 24 tempos from 45 to 220, each in three ways, and a recording of 58 minutes. In a show of four songs, the cuts came when the cut list says, and about 0.1 s before the sound that was cued. I didn't listen either.
+- Presenting, the enlarged chart, and dragging cards and cuts, with cuts also zoomed, scrolled and while playing. With 454 relatives and 900 photos, it played at about 50 frames a second.
+- Replacing a show and getting it back, the search boxes, "People to add", and CSV files with other separators, line ends and encodings.
+
+### Bugs, worst first
+
+**1. A replaced show is lost for good, while the page's promise to bring it back still stands.**
+
+In the example, press "Even out", so that it's your own work. Choose **File → Start a new show**. The page says "Undo brings it back until you close this tab." Press "Replace", keep the tab open, and do any one of these:
+
+- Reload the page.
+- Change the title in a second tab.
+- Make 200 edits to the new show. I pinned and unpinned a slide.
+
+Then press Undo as often as it allows.
+
+- *Right:* the old show comes back, since the organizer agreed to replace it on that promise. Or else the question says what really ends it. README.md names none of these limits.
+- *Seen:* Undo is disabled, at once or after 200 steps, and the new show is still there. Nothing says that the old one has gone, with its family, photos and cuts.
+
+**2. A dark drawing on a see-through background becomes a black slide.**
+
+Under **Photos**, use "Add pictures" on a PNG of black lines on a transparent background, as a family tree or a crest is often saved. Add it to the show.
+
+- *Right:* the drawing can be seen, or the page says that it can't show the file.
+- *Seen:* "Listed", as for any picture. Its thumbnail, its card and its slide are solid black, with no trace of the lines.
+
+**3. Pictures that are still being added go into the wrong show, or vanish.**
+
+In a new show, use "Add pictures" on 60 JPEGs of 4000 by 3000. Nothing is listed until all are read, at about four a second. A second later, **Open** a saved show of 28 photos, and press "Replace".
+
+- *Right:* the show that was opened has its own 28 photos. The pictures were chosen for the other one.
+- *Seen:* some seconds later it has 88.
+
+Or reload five seconds in. The browser doesn't ask first, as it does for an open form, and none of the 60 is listed afterward.
+
+**4. Searching Photos for the date that a row shows finds nothing.**
+
+List a photo dated 1962-07-04. Its row reads "July 4, 1962". Type that, or just "July", in the search box under **Photos**.
+
+- *Right:* the row is found, as it is by "1962", its caption or its people.
+- *Seen:* no rows.
+
+### For the owner to decide
+
+I saw each of these. README.md allows them or is silent, but they could hurt.
+
+1. **Should the page say when pictures are missing?** Open a saved show in another browser. Missing recordings are named, but missing pictures silently become placeholder cards, and a photo's form doesn't name the file that it wants. On a borrowed laptop, one that was left behind could go unnoticed until the reunion.
+2. **May a guessed tempo be two thirds of the real one?** Three minutes of a drum at 170, with a hi-hat half as loud between beats, is guessed as 113.33. With a louder hi-hat, 132, 150 and 180 give 88, 100 and 120. Every other line of the grid is then between two beats. README.md warns only of half or twice, and the form just says to correct it "if the cuts feel off".
+3. **Should a long caption wrap?** Presented at 1920 by 1080 beside a full date, "Grandma Ruth and Grandpa Walter on the porch, the morning that Tom left for the Navy" stops at "porch, the …". The second line is empty, since this photo lists nobody.
+4. **Should an old sheet bring back someone who has moved?** Import Ann Lee and Bob Lee of Leeds, move Bob to another household under **Family**, and paste the sheet again. It says "Added 1 relative." The second Bob is listed as "In no photo", though Bob is in one.
+5. **Should "People to add" understand years of death?** `May Ward 1920 – 1999` adds someone called "May Ward 1920 –", born in 1999, and `Ed Ward d. 1987` adds "Ed Ward d.", born in 1987.
+6. **Should Save ask about a name that's typed but not picked?** Type "Orla" under "Who's in it" in the example, and click Save. The form closes, and she isn't in the photo.

@@ -6,6 +6,7 @@ import ./rules/album { Album }
 import ./rules/family { Household, Person }
 import ./rules/helpers { album_of }
 import ./rules/music { Music, Song }
+import ./rules/photo { Photo }
 import ./sound/beat_finder { sample_rate }
 
 // Twelve beats of a second each. The Leeds and York households descend from the Elders.
@@ -35,6 +36,23 @@ pub fn with_lead_in() -> Album {
     first_beat: 1_312_500,
   })) catch _ {
     panic("it has as many beats as before")
+  }
+
+  made
+}
+
+// Four slides of 4 beats, at a beat a second. Flo is the newest relative, and York the newest
+// household.
+pub fn mine() -> Album {
+  var made = album_of(6, [[0], [0, 1], [2], [3]], [4, 4, 4, 4])
+  made.title = "Mine"
+  for id, name in ["Elders", "Leeds", "York"] { made.put_household(id, Household { name }) }
+  for id, name in ["Ann", "Bob", "Cy", "Di", "Eve", "Flo"] {
+    made.put_person(id, Person { name, household: id / 2 })
+  }
+
+  for id, caption in ["Porch", "Lake", "Barn", "Fair"] {
+    made.put_photo(id, Photo { ..made.photos[id], caption })
   }
 
   made

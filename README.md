@@ -20,6 +20,16 @@ It opens on a made-up family. For your own, choose **File → Start a new show**
 5. Under **Swaps**, make the suggested swaps one by one or all at once, and set aside any photo that you don't want. When none is safe, the page offers to add slides by shortening the longest.
 6. **Present** the show, or download its cut list for a video editor. `?` lists the keys.
 
+## Replacing a show
+
+Starting a new show, opening the example and opening a file each replace the open show. **The show that was last replaced is kept in the browser,** and **File** brings it back by its title, through any edits, reloads and tabs.
+
+- Bringing it back replaces the open show, which is kept in its turn. The untouched example is never kept, and is replaced without a question.
+- **Only one show is kept,** so the question names the one that would be lost. It's asked again if another tab keeps a different one before you answer.
+- Undo takes a replacement back, along with the show that was kept before it, if any. That's refused if the browser has no room for both. A show stays on offer until another takes its place, even once it's open again.
+- If the browser has no room to keep a show, the question says so. You can still replace it, and the show that's already kept stays.
+- **Delete unused pictures and music** goes by the open show alone, so it deletes the kept show's files too.
+
 ## Setting a photo aside
 
 Set a photo aside from its row under **Photos**, from the current slide's controls, or from a suggestion that offers it.
@@ -61,7 +71,7 @@ One bad row refuses a whole sheet.
 
 ## The rules, and what's proved
 
-These are proved for every show that the page can make. Those about edits don't cover Undo, Redo, or opening or starting a show, which replace the whole of it.
+These are proved for every show that the page can make. Those about edits don't cover Undo, Redo, or opening, starting or bringing back a show, which replace the whole of it.
 
 **The slides**
 
@@ -126,6 +136,7 @@ These are only tested:
 - That anyone who differs from every other relative in name, household name or a known year of birth can be named in a photo sheet.
 - That two people in a list, or two relatives in any suggestions, read the same only if they would with their households and years too, on generated families.
 - Dragging, forms, Undo, two tabs at once, saving, keeping pictures and recordings, the page's messages and the chart's layout. Each form's edits are overlapped with every other's, heard and unheard. The later has to be held back if they clash, and otherwise do what it would have done afterward.
+- That a replaced show can be brought back, through random runs of replacing, editing in either tab, Undo, Redo and reloads, and by hand-written cases when the browser is full.
 - Finding a recording's beat, which has been tried only on synthetic drumming.
 
 The tests check which songs are cued from where, and run the code that plays them, but nothing has checked what it sounds like, or how closely a real speaker keeps time with the slides.

@@ -1,5 +1,6 @@
 // A show that has been replaced is kept, and File brings it back.
 import json
+import random
 import test_tabs { BrowserTab, css, open_tab, wait }
 import ./example/example { example_album }
 import ./pages { mine, open_album, save_elsewhere, saved_album, small_album, text_of }
@@ -53,6 +54,93 @@ test "a replaced show comes back whole after a reload, an edit in another tab or
   expect saved_album(tab) == show and offers(tab) == ["Bring back “{newer.title}”"]
 }
 
+test "the untouched example is never kept, and the question names a show that would be lost" {
+  tab = open_album(mine())
+  expect offers(tab).is_empty()
+  choose(tab, "Open the example")
+  expect tab.has_text(css("dialog"), "will be kept") and not tab.has_text(css("dialog"), "lost")
+  tab.click("Replace")
+  choose(tab, "Start a new show")
+  expect offers(tab) == ["Bring back “Mine”"]
+
+  retitle(tab, "Second")
+  choose(tab, "Open the example")
+  expect tab.has_text(css("dialog"), "The show that you replaced before, “Mine”, would be lost.")
+  tab.click("Cancel")
+  tab.reload()
+  expect saved_album(tab).title == "Second" and offers(tab) == ["Bring back “Mine”"]
+
+  retitle(tab, "")
+  replace_by(tab, "Open the example")
+  expect offers(tab) == ["Bring back the untitled show"]
+}
+
+test "undoing Bring back keeps the show that had come back, or is refused if there's no room" {
+  tab = open_album(mine())
+  replace_by(tab, "Start a new show")
+  retitle(tab, "Second")
+  replace_by(tab, "Bring back “Mine”")
+  tab.set_storage_full(true)
+  tab.click("Undo")
+  expect tab.has_text(css(".toast"), "no room for both shows")
+  expect tab.value("Title of the show") == "Mine" and offers(tab) == ["Bring back “Second”"]
+
+  tab.set_storage_full(false)
+  tab.click("Undo")
+  tab.reload()
+  expect saved_album(tab).title == "Second" and offers(tab) == ["Bring back “Mine”"]
+}
+
+test "with no room, the page doesn't say that a show is kept, and the one before stays" {
+  tab = open_album(mine())
+  replace_by(tab, "Start a new show")
+  retitle(tab, "Second")
+  fills_while_asking = each(false, true)
+  tab.set_storage_full(not fills_while_asking)
+  choose(tab, "Open the example")
+  if fills_while_asking {
+    tab.set_storage_full(true)
+    tab.click("Replace")
+    wait(1s)
+  }
+
+  expect tab.has_text(css("dialog"), "no room to keep it")
+    and not tab.has_text(css("dialog"), "kept")
+  expect tab.value("Title of the show") == "Second"
+  tab.click("Replace")
+  expect tab.value("Title of the show") == example_album().title
+  expect offers(tab) == ["Bring back “Mine”"]
+  tab.click("Undo")
+  expect tab.value("Title of the show") == "Second"
+
+  tab.set_storage_full(false)
+  replace_by(tab, "Bring back “Mine”")
+  tab.reload()
+  expect saved_album(tab) == mine() and offers(tab) == ["Bring back “Second”"]
+}
+
+test "the question is asked again if another tab has meanwhile replaced the show, heard or not" {
+  tab = open_album(mine())
+  choose(tab, "Open the example")
+  is_heard = each(false, true)
+  tab.store(:unsent, "kept album", json.encode(mine()), is_heard: is_heard)
+  save_elsewhere(tab, small_album(), is_heard: is_heard)
+  tab.click("Replace")
+  wait(1s)
+  expect saved_album(tab) == small_album()
+  expect tab.has_text(css("dialog"), "Replace “Test”?")
+    and tab.has_text(css("dialog"), "“Mine”, would be lost")
+}
+
+test "what another tab does while the question is open is kept with the show" {
+  (tab, other) = (open_album(mine()), open_tab("/"))
+  choose(tab, "Start a new show")
+  retitle(other, "Ours")
+  tab.click("Replace")
+  wait(1s)
+  expect offers(other) == ["Bring back “Ours”"]
+}
+
 type Step =
   | start_afresh
   | open_example
@@ -63,8 +151,6 @@ type Step =
   | undo
   | redo
   | reload
-
-type Steps = List<Step> where it.size <= 10
 
 // Takes a step that replaces the show, as far as its question. Returns false if it isn't offered.
 fn begin_replacing(tab: BrowserTab, step: Step) -> Bool {
@@ -80,15 +166,14 @@ fn begin_replacing(tab: BrowserTab, step: Step) -> Bool {
 }
 
 // The page's promise stands until a question has warned of its end, or the show is open again.
-test "whatever is done next, a replaced show is offered until it's back or its loss was agreed to" (
-  steps: Steps,
-) {
+test "whatever is done next, a replaced show is offered until it's back or its loss was agreed to" {
   set_time_limit(4m)
   tab = open_album(mine())
   tab.add_file("Test.json", "application/json", json.encode(small_album()))
   example = example_album()
-  var promised: Album? = none
-  for index, step in [Step.start_afresh] + steps {
+  var dice = random.new(each(1..=3)), promised: Album? = none
+  for index in 0..40 {
+    step = if index == 0 { Step.start_afresh } else { Step.all[dice.below(Step.all.size)] }
     before = saved_album(tab)
     match step {
       :edit_here => retitle(tab, "Edit {index}")
@@ -111,13 +196,15 @@ test "whatever is done next, a replaced show is offered until it's back or its l
       }
     }
 
+    offered = offers(tab)
+
     // Undo and Redo may take a replacement back, or make it again.
     if step is :undo | :redo and promised == saved_album(tab) {
-      promised = if offers(tab) == ["Bring back “{before.title}”"] { before } else { none }
+      promised = if offered == ["Bring back “{before.title}”"] { before } else { none }
     }
 
-    expect offers(tab) != ["Bring back “{example.title}”"]
-    if promised is some(last) { expect offers(tab) == ["Bring back “{last.title}”"] }
+    expect offered != ["Bring back “{example.title}”"]
+    if promised is some(last) { expect offered == ["Bring back “{last.title}”"] }
   }
 
   last = promised else return

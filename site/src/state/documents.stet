@@ -7,10 +7,14 @@ import ../example/example { example_album, starting_song }
 import ../rules/album { Album }
 import ../rules/cut_list { cut_list }
 import ../rules/music { Music }
+import ../views/wording
 import ./media
 import ./player
 import ./project
 import ./spotlight
+
+const no_room =
+  "This browser has no room to keep it, so File can't bring it back. Save it to a file first."
 
 pub action start_afresh() {
   skip if running
@@ -35,20 +39,55 @@ pub action open(file: File) {
   await replace_with(opened)
 }
 
-fn replace_with(next: Album) {
-  is_wanted = project.is_example
-    or await dialog.confirm(
-      "Replace “{project.settled.title}”?",
-      detail: "Undo brings it back until you close this tab. To keep it for good, save it to a file first.",
-      accept: "Replace",
-      is_destructive: true,
-    )
-  if not is_wanted { return }
+pub action bring_back() {
+  skip if running
 
+  kept = copy project.kept else return
+  await replace_with(kept.value)
+}
+
+fn replace_with(next: Album) {
+  if not await open_if_agreed(next) { return }
   player.pause()
   player.seek(0)
   spotlight.follow(none)
+}
+
+// It asks again if what it said is no longer true by the time of the answer.
+fn open_if_agreed(next: Album) -> Bool {
+  var has_room = true
+  loop {
+    project.catch_up()
+    if project.is_example { break }
+
+    has_room = has_room and project.has_room_to_keep(next)
+    kept = copy project.kept
+    is_wanted = await dialog.confirm(
+      "Replace {wording.title(project.settled)}?",
+      detail: if has_room { promise(next) } else { no_room },
+      accept: "Replace",
+      is_destructive: true,
+    )
+    if not is_wanted { return false }
+
+    project.catch_up()
+    if project.kept != kept { continue }
+    if project.is_example or not has_room { break }
+    if project.keep_and_open(next) { return true }
+    has_room = false
+  }
+
   project.change(album => album = next)
+  true
+}
+
+fn promise(next: Album) -> Text {
+  terms = "The open show will be kept in this browser, and File brings it back until you replace another show. Its pictures and music stay until you delete unused ones. To keep it for good, save it to a file first."
+  if project.kept is some(kept) and kept.value != project.settled and kept.value != next {
+    return "The show that you replaced before, {wording.title(kept.value)}, would be lost. {terms}"
+  }
+
+  terms
 }
 
 pub fn save() { download(json.encode(project.settled), "json") }

@@ -7,6 +7,7 @@ import ../state/documents
 import ../state/player
 import ../state/project
 import ./presentation { present }
+import ./wording
 
 pub view Header() {
   <header>
@@ -77,6 +78,11 @@ view FileMenu() {
     view label() { "File" <Icon name={icons.chevron_down}/> }
     <menus.MenuItem on.click={documents.start_afresh()}>"Start a new show"</menus.MenuItem>
     <menus.MenuItem on.click={documents.open_example()}>"Open the example"</menus.MenuItem>
+    if project.kept is some(kept) {
+      <menus.MenuItem on.click={documents.bring_back()}>
+        "Bring back {wording.title(kept.value)}"
+      </menus.MenuItem>
+    }
     <menus.MenuItem on.click={documents.save()}>"Save to a file"</menus.MenuItem>
     <menus.MenuItem on.click={documents.save_cut_list()}>"Download the cut list"</menus.MenuItem>
     <menus.MenuItem on.click={documents.delete_unused_media()}>

@@ -48,6 +48,10 @@ pub fn seconds(time: Int) -> Text {
 
 pub fn clock(time: Int) -> Text { "{time / second / 60}:{(time / second % 60).zero_pad(2)}" }
 
+pub fn title(show: Album) -> Text {
+  if show.title.is_blank() { "the untitled show" } else { "“{show.title}”" }
+}
+
 pub fn song(played: Song) -> Text { "{played.name()} · {played.tempo().to_fixed(0)} bpm" }
 
 pub fn shortened(text: Str, most_letters: Int) -> Text {

@@ -207,3 +207,28 @@ test "whoever a row names is in its photo, or else the page says why not" (extra
     expect column(tab, 3)[5].contains(name) != tab.has_text(css(".toast"), "“{heading}”")
   }
 }
+
+test "a sheet with ditto marks is refused at the first, and adds nobody" {
+  sheet = each(
+    "Name\tHousehold\nAnn Lee\tLeeds\nBob Lee\t\"\nCy Lee\t\"\nDi Ward\tYork",
+    "Name\tHousehold\nAnn Lee\tLeeds\nBob Lee\t”\nCy Lee\t”\nDi Ward\tYork",
+    "Name,Household\nAnn Lee,Leeds\nBob Lee,\"\"\"\"\nCy Lee,\"\"\"\"\nDi Ward,York",
+    "Name\tHousehold\tAddress\nAnn Lee\tLeeds\t1 Elm\nBob Lee\tLeeds\t\"\nCy Lee\tLeeds\t\"\nDi Ward\tYork\t2 Oak",
+  )
+
+  tab = open_tab("/")
+  for step in ["start your own", "Import relatives"] { tab.click(step) }
+  tab.paste("Cells", sheet)
+  tab.click("Import")
+  expect text_of(tab, ".headcount") == "0 relatives in 0 households"
+  expect text_of(tab, "form .alert")
+    == "Row 3: a cell has only a ditto mark. Write out what it stands for."
+
+  tab.type("Cells", "")
+  tab.paste(
+    "Cells",
+    "Name\tHousehold\nAnn Lee\tLeeds\nBob Lee\tLeeds\nCy Lee\tLeeds\nDi Ward\tYork",
+  )
+  tab.click("Import")
+  expect tab.is_visible("Added 4 relatives.")
+}

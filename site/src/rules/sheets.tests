@@ -443,3 +443,21 @@ test "every column of a sheet takes two spellings for one name just if they coun
     expect album.people_in(1).has(1) == is_same
   }
 }
+
+const joins_cells = "a quote mark would join its cell to those after it. Close the quote in that cell, or take it out."
+
+fn captions_from(text: Str) -> List<Text> {
+  var album = with_relatives()
+  add_sheet(edit album, text)
+  album.photos.values().map(photo => photo.caption)
+}
+
+test "quotes may hold several lines, but not several pasted cells" {
+  (headings, pike) = ("Caption\tDate\tPeople", "The pike, 30\"\t1963\tBob")
+  expect refusal_of("{headings}\n\"Say cheese\t1962\tBob\n{pike}") == "Row 2: {joins_cells}"
+  expect captions_from("{headings}\n\"Big Al\" at the lake\t1962\tBob\n{pike}")
+    == [`"Big Al" at the lake`, `The pike, 30"`]
+  for caption in ["Picnic\nby the lake", "Picnic\n", "\nPicnic"] {
+    expect captions_from("{headings}\n\"{caption}\"\t1962\tBob") == [caption.trim()]
+  }
+}

@@ -461,3 +461,65 @@ test "quotes may hold several lines, but not several pasted cells" {
     expect captions_from("{headings}\n\"{caption}\"\t1962\tBob") == [caption.trim()]
   }
 }
+
+// What may be typed in a cell. A spreadsheet copies each just as it is.
+table Typed    | spelling: Str     | is_ditto: Bool | is_harmless: Bool {
+  blank        | ""                | false          | true
+  plain        | "Picnic"          | false          | true
+  inches       | `The pike, 30"`   | false          | true
+  nickname     | `"Big Al" at sea` | false          | true
+  unclosed     | `"Say cheese`     | false          | false
+  ditto        | `"`               | true           | false
+  after_space  | ` "`              | true           | false
+  before_space | `" `              | true           | false
+  left_ditto   | "“"               | true           | false
+  right_ditto  | "”"               | true           | false
+}
+
+data TypedRow { first: Typed, middle: Typed, last: Typed }
+type TypedRows = List<TypedRow> where it.size <= 4
+
+// Each cell that's read, with the number of its row.
+fn cells_read(text: Str) -> List<(Int, Text)> {
+  read_rows(text).1.flat_map(row => row.cells.values().map(cell => (row.number, cell)))
+}
+
+test "pasted cells are each read in their own row, or else the first row at fault is named" (
+  rows: TypedRows,
+  is_from_windows: Bool,
+) {
+  var text = "A\tB\tC", expected = List<(Int, Text)>(), fault: Int? = none
+  for index, row in rows {
+    cells = [row.first, row.middle, row.last]
+    text.add(if is_from_windows { "\r\n" } else { "\n" })
+    text.add(cells.map(cell => cell.spelling).join("\t"))
+    for cell in cells {
+      if cell != :blank { expected.push((index + 2, cell.spelling)) }
+      if fault is none and not cell.is_harmless { fault = index + 2 }
+    }
+  }
+
+  number = fault else {
+    expect cells_read(text) == expected
+    return
+  }
+
+  expect refusal_of(text).starts_with("Row {number}: ")
+}
+
+test "a ditto mark refuses a sheet at its row, in any column and however the sheet is written" {
+  mark = each(`"`, `""""`, "“", "”", `"”"`)
+  separator = Separated.all[each(0..Separated.all.size)].mark
+  (column, count) = (each(0..3), each(1..=3))
+
+  // The first row has two lines, so the rows aren't numbered as the lines are.
+  var rows: List<List<Text>> = [["Name", "Household", "Address"], ["Al", "Hull", "\"1 Elm\nHull\""]]
+  for name in ["Bo", "Cy", "Di"][..count] {
+    var cells: List<Text> = [name, "Hull", "2 Oak"]
+    cells[column] = mark
+    rows.push(cells)
+  }
+
+  expect refusal_of(rows.map(cells => cells.join(separator)).join("\n"))
+    .starts_with("Row 3: a cell has only a ditto mark.")
+}

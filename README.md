@@ -61,6 +61,8 @@ One bad row refuses a whole sheet.
 - **Names that look the same are the same,** for people and for households. Capitals don't matter, any run of spaces of any kind counts as one space, ‘ and ’ count as ', and “ and ” count as ". A first name ends at a space of any kind. Accents matter, though not whether one was typed as a separate character. **Nothing else is forgiven:** not a missing space or apostrophe, another kind of dash, or a character with no width inside a name. Only the search boxes also ignore accents.
 - **A saved name is never rewritten or merged.** Two that compare the same are namesakes, like any others.
 - **No cell is dropped without a word.** A row is refused if it has a cell with no heading, or two under the same one. The page names any other column that it didn't read.
+- **No row is joined to another.** A row is refused if a cell in any column is only a ditto mark (`"`, `“` or `”`), or if quotes would join pasted cells that have a tab between them. So a pasted cell can't hold a tab. A quoted cell may have several lines, unless its pasted row is then wider than the headings.
+- **The limit is that some stray quotes read just like a cell of several lines.** `"Say cheese` alone on a line, with `The pike, 30"` starting the next, is one caption. Cells that are copied from a spreadsheet never read that way, since each row has all of its tabs. In a CSV file that's typed by hand, a stray quote can also hide commas, and so whole rows. The other way round, a quoted cell that starts with a separator or a line break is taken for a ditto if it also ends with one, or has both. Any other mark, such as `''` or "do.", is plain text.
 - **A sheet knows a household by its name,** so two households need different names. A row of relatives is refused if it names a household that the family has two of, or gives one a parent other than the one it has, from the family or from an earlier row. A blank cell conflicts with nothing. To move a household, edit it under **Family**.
 - **A sheet of relatives can be pasted again.** A row with someone's name, household and year is that person. Of the remaining rows, in order, one that differs only by a missing year (its own or theirs) is the first such relative who was there before the sheet and whom no other row has matched. A year is filled in, never erased, and the page says how many. **Two rows with the same name, household and year, or both with none, are one person,** so give such namesakes their years, or add the second by the form.
 - **A name may have a comma.** Each line under "People to add" is one person, and a year at its end, or alone on the next line, is their birth. In a photo sheet, what stands between semicolons is one person if it names one, and otherwise commas separate names. A name that has a semicolon of its own is read whole too, and a comma in brackets separates nothing.
@@ -130,7 +132,7 @@ These are only tested:
 - Which of the helpful slides a photo is offered for, and the order of suggestions that have as many new households. Likewise which photos "Add slides" chooses, where a new slide goes, that "Even out" is even with one song, and that a sort keeps photos of one date in order.
 - Where a corrected song's own cuts land among its new beats, which is compared with a plain model. Likewise, that the form tells a correction from adding, removing or moving a song, who is said to have lost a good look, and that an older show opens as it was, are checked by hand-written cases.
 - Everything that's drawn or downloaded, and that the page gives the rules the right album, people and playhead. The lists, the table, the lights, the timeline and the cut list are read back and compared with answers worked out by hand. The cut list's times are also read back at generated tempos and lead-ins. One test has 400 relatives and 500 photos.
-- Splitting a sheet into cells and finding its columns, with generated separators, quotes and orders of columns.
+- Splitting a sheet into cells and finding its columns, with generated separators, quotes and orders of columns. That includes refusing ditto marks, and that each pasted cell is read in its own row.
 - That a sound sheet of relatives is accepted, and which relative a row is taken to be. Both are compared with plain models, on generated families and sheets. That it adds no stray household is checked by hand-written cases.
 - Which spellings are the same name. Curly and straight quotes, and several kinds of space, are tried against each other in every column of a sheet, in the chart's search and under "Who's in it".
 - That anyone who differs from every other relative in name, household name or a known year of birth can be named in a photo sheet.

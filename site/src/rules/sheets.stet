@@ -6,6 +6,7 @@ import ./family { Family, Household, HouseholdId, Person, PersonId, Year, unused
 import ./naming { is_same_name, key_of, name_key }
 import ./photo { Photo, Taken }
 
+part sheets/cells
 part sheets/relatives
 part sheets/matching
 part sheets/photos
@@ -21,8 +22,10 @@ data Row { number: Int, cells: Map<Text, Text> }
 
 fn Row.cell(self, column: Str) -> Text { @cells.get(column) else "" }
 
-fn Row.problem(self, what: Str) -> SheetProblem {
-  SheetProblem { message: "Row {@number}: {what}" }
+fn Row.problem(self, what: Str) -> SheetProblem { problem_in(@number, what) }
+
+fn problem_in(number: Int, what: Str) -> SheetProblem {
+  SheetProblem { message: "Row {number}: {what}" }
 }
 
 // Everyone is still in their household, and no parent or year that was given has changed.
@@ -116,22 +119,7 @@ fn is_of_photos(headings: [Text]) -> Bool {
 }
 
 fn read_rows(pasted: Str) -> (List<Text>, List<Row>) {
-  // Text that's copied out of a file may still start with its byte-order mark.
-  text = pasted.trim_prefix("\u{feff}")
-  first_line = text.cut('\n').0
-  separator: csv.Separator = if first_line.has('\t') {
-    '\t'
-  } else {
-    csv.guess_separator(first_line)
-  }
-
-  // Copied cells have tabs between them, and their quotes aren't escaped as a saved file's are.
-  leniency = csv.Leniency { quotes: if separator == '\t' { :allow_stray } else { :strict } }
-  repaired = csv.repair(text, separator, leniency)
-  lines = csv.reader_with_blank_lines(repaired, separator).read_all() catch e {
-    fail SheetProblem { message: "That isn't a spreadsheet's text: {e}" }
-  }
-
+  lines = split_into_cells(pasted)
   headings = (lines.first() else []).map(heading => unicode.lower(unicode.trim(heading)))
   var rows = List<Row>()
   for index, line in lines {

@@ -316,7 +316,8 @@ test "a sheet counts each relative once, and a second time changes nothing" (
 // The proofs begin once a sheet has been split into cells, so this is about the splitting.
 table Captioned | spelling: Str {
   plain         | "Picnic"
-  separators    | "Tea, cake; a\tnap"
+  separators    | "Tea, cake; a nap"
+  tab           | "Tea, cake; a\tnap"
   quoted        | `The "big" barn`
   two_lines     | "Front\nand back"
   accented      | "Zoë at Noël"
@@ -368,6 +369,11 @@ test "a sheet's photos are the same however a spreadsheet has saved it" (
     })
   }
 
+  if style.separated == :tabs and photos.find_where(it => it.caption == :tab) is some(index) {
+    expect refusal_of(saved_in(style, rows)) == "Row {index + 2}: {joins_cells}"
+    return
+  }
+
   var album = with_relatives()
   add_sheet(edit album, saved_in(style, rows))
   expect album.photos.values() == expected
@@ -394,8 +400,10 @@ test "pasted cells may have quotes of their own, which a spreadsheet doesn't esc
 }
 
 test "a stray quote doesn't run two pasted rows together" {
-  expect refusal_of("Caption\tPeople\n\"Home\tBob\nA 12\" trout\tBob")
-    .starts_with("That isn't a spreadsheet's text")
+  expect refusal_of("Caption\tPeople\n\"Home\tBob\nA 12\" trout\tBob") == "Row 2: {joins_cells}"
+  expect refusal_of("Caption\tPeople\tNotes\nHome\tBob\t\"Hi\nThe pike, 30\"\t\t")
+    == "Row 2: {joins_cells}"
+  expect refusal_of("Caption\tPeople\nHome\t\"Bob\n \"\t \"") == "Row 2: {joins_cells}"
 }
 
 fn import_rows(edit album: Album, rows: [List<Text>]) {
@@ -522,4 +530,12 @@ test "a ditto mark refuses a sheet at its row, in any column and however the she
 
   expect refusal_of(rows.map(cells => cells.join(separator)).join("\n"))
     .starts_with("Row 3: a cell has only a ditto mark.")
+}
+
+test "ditto marks that pair up across a row's end, or within a row, are refused too" {
+  separator = Separated.all[each(0..Separated.all.size)].mark
+  rows = each("Bo|Hull|\"\n\"|Hull|", "Bo|\"|\"", "Bo|Hull|\"\nCy|Hull|Plot 30\"")
+  sheet = "Name|Household|Address\n{rows}".replace("|", separator)
+  expect refusal_of(sheet.replace("\n", each("\n", "\r\n", "\r")))
+    .starts_with("Row 2: a cell has only a ditto mark.")
 }

@@ -1,5 +1,8 @@
 import test_tabs { BrowserTab, css, role, wait }
 import ./pages { column, open_album, open_small, text_of, with_lead_in }
+import ./rules/album { Album }
+import ./rules/helpers { album_of }
+import ./rules/music { Music, Song, beat_length_at }
 
 with test_tabs
 
@@ -77,4 +80,46 @@ test "the table gives everyone's time, with the least first" {
 
   tab.type("A good look is at least", "5.0 s")
   expect column(tab, 3)[4..] == ["Only glimpsed", "Seen"]
+}
+
+// The album, with as many beats as it has, at this tempo.
+fn at_tempo(take album: Album, tempo: Int) -> BrowserTab {
+  beat = beat_length_at(F64(tempo)) else panic("that isn't a tempo")
+  album.correct_songs(Music(Song.of(album.reel.beats * beat, beat) else panic("it's too long")))
+  tab = open_album(album)
+  tab.click("Screen time")
+  tab
+}
+
+test "exactly a good look is seen, though the beats and the shares have to be rounded" {
+  six: List<Int> = [0, 1, 2, 3, 4, 5]
+  (album, tempo, facts) = each(
+    (
+      album_of(6, [six, six, six], [4, 4, 4]),
+      120,
+      "Slide 1 of 3 · 2.0 s | 0.3 s each for 6 people",
+    ),
+    (album_of(3, [[0, 1, 2], []], [7, 1]), 140, "Slide 1 of 2 · 3.0 s | 1.0 s each for 3 people"),
+  )
+
+  tab = at_tempo(album, tempo)
+  expect Set.of(column(tab, 3)).keys() == ["Seen"] and Set.of(column(tab, 5)).keys() == ["1.0 s"]
+  expect text_of(tab, ".facts > *") == facts
+  tab.click("Go to the end")
+  expect names(tab, "full").size == album.family.people.size
+}
+
+test "four people may share a slide of exactly four seconds, and not one that's any shorter" {
+  tab = at_tempo(album_of(4, [[0], [0, 1, 2, 3]], [12]), 180)
+  expect text_of(tab, ".facts span") == "Slide 1 of 1 · 4.0 s"
+  expect text_of(tab, ".clock") == "0:00 / 0:04"
+  for step in ["Swaps", "Swap in Photo 1", "Screen time"] { tab.click(step) }
+  expect column(tab, 3) == List.filled(4, Text("Seen")) and tab.count(css(".toast")) == 0
+
+  tab.click("Change the music")
+  tab.type("Beats a minute", "181")
+  tab.click("Save")
+  expect column(tab, 3) == List.filled(4, Text("Only glimpsed"))
+  expect column(tab, 5) == List.filled(4, Text("0.9 s"))
+  expect tab.has_text(css(".toast"), "That leaves only a glimpse of")
 }

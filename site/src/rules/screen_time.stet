@@ -269,3 +269,28 @@ pub proof fn a_good_look_is_enough(album: Album, census: Census, person: PersonI
   claim (census.standing_of(person) == :glimpsed)
     == (album.shows(person) and time < album.good_look)
 }
+
+// A person's shares of the first `count` slides, in parts of a microsecond. Nothing is rounded if
+// `parts` is a multiple of every crowd.
+spec fn exact_total(album: Album, count: Int, person: PersonId, parts: Int) -> Int {
+  if not 0 < count <= album.reel.slides.size { return 0 }
+  last = count - 1
+  crowd = album.people_in(album.reel.slides[last].photo)
+  time = time_played(album, last, album.reel.beats)
+  exact_total(album, last, person, parts)
+    + if crowd.has(person) { time * parts / crowd.size } else { 0 }
+}
+
+// Anyone whose exact time reaches a good look, to the nearest thousandth of a second, is seen,
+// however many slides they share and with however many others.
+pub proof fn rounding_costs_no_good_look(
+  album: Album,
+  census: Census,
+  person: PersonId,
+  parts: Int,
+) {
+  require identical(census, Census(album)) and album.shows(person) and parts >= 1
+  require exact_total(album, album.reel.slides.size, person, parts)
+    >= (album.good_look - 500) * parts
+  claim census.standing_of(person) == :seen
+}

@@ -1,5 +1,6 @@
-import ./helpers { album_of, dance_album, shown }
-import ./music { second }
+import ./helpers { album_of, dance_album, shown, trim }
+import ./music { Music, Song, second }
+import ./photo { Photo }
 import ./screen_time { Census, Standing }
 
 fn everyone(album: Album) -> Set<PersonId> { Set.of(album.family.people.keys()) }
@@ -130,4 +131,38 @@ test "two swaps that each look safe don't take both of someone's slides" {
   expect swaps_for(album).size == 2
   expect make_all(edit album, everyone(album)) == 1
   expect shown(album) == [0, 3]
+}
+
+type Tempo = Int where 40 <= it <= 240
+type Crowd = Int where 1 <= it <= 12
+type Slides = Int where 1 <= it <= 6
+
+test "a good look that's exact at the tempo as it was typed is seen, offered and not warned of" (
+  tempo: Tempo,
+  crowd: Crowd,
+  slides: Slides,
+) {
+  // The crowd's slides last a minute for each of them, so each has a minute in all.
+  total = tempo * crowd
+  lengths = List.filled_by(slides, i => total / slides + if i < total % slides { 1 } else { 0 })
+  people = List.filled_by(crowd, person => person)
+  var album = album_of(crowd, List.filled(slides + 1, people) + [[]], List.filled(slides, 1))
+  beat = music.beat_length_at(F64(tempo)) else panic("that's a tempo")
+  album.correct_songs(Music(Song.of(total * beat, beat) else panic("that's under an hour")))
+  trim(edit album, lengths)
+  album.good_look = 60 * second
+  expect people.all(person => Census(album).standing_of(person) == :seen)
+
+  // The first slide goes to a photo of nobody, and then back to one of them all.
+  var emptied = copy album
+  emptied.put_photo(0, emptied.photos[slides + 1])
+  found = suggest(emptied, everyone(album))
+  expect found.map(it => (it.swap, it.helped(), it.dims))
+    == [(Swap { leaving: 0, coming: slides }, people, [])]
+
+  // Someone who has that slide alone may give it up for a place in the crowd.
+  var alone = copy album
+  alone.put_photo(0, Photo { caption: "Alone", people: Set.of([0]) })
+  expect Swap { leaving: 0, coming: slides }.is_safe(alone)
+  expect suggest(alone, everyone(album)).all(it => it.dims.is_empty())
 }

@@ -99,7 +99,8 @@ These are proved for every show that the page can make. Those about edits don't 
 **Screen time**
 
 - **Crowded pictures count for less.** A person's time is the sum of their equal shares of the slides that they're on, in real time. Part of the way through a slide, it's their share of the time that its beats so far have taken, and it never goes down as the playhead moves on.
-- Someone in the show is "seen" if that time reaches a good look, and otherwise "only glimpsed". Beats and shares are rounded to millionths of a second, so someone with exactly a good look, such as three thirds of a second, may be counted as only glimpsed.
+- Someone in the show is "seen" if that time reaches a good look, and otherwise "only glimpsed". That's judged to the nearest thousandth of a second, here and in the swaps.
+- **Rounding a share never costs anyone a good look,** however many slides they share. Each share is rounded up, to a millionth of a second. A beat's length is rounded to a millionth too, and it's only tested that the nearest thousandth makes up for that.
 - **People who are in none of the photos are told apart** from those whose photos are all set aside, from those who are left out though they're in an unused photo, and from those in the show.
 
 **Swaps**

@@ -3,14 +3,14 @@
 import json { Json }
 import ./attachment { Attachment }
 import ./family { Family, Household, HouseholdId, Person, PersonId }
-import ./music { Music, Song, Time, second }
+import ./music { Music, Song, Time, leeway, second }
 import ./photo { Photo, Taken, is_earlier }
 import ./reel { PhotoId, Reel }
-import ./screen_time { time_played }
+import ./screen_time { equal_share, time_played }
 
 pub type Album {
   pub title: Text,
-  // Someone with less screen time than this has only been glimpsed.
+  // Someone with less screen time than this has only been glimpsed. Compare with `least_look`.
   pub good_look: Time = second,
   pub readonly music: Music,
   pub readonly reel: Reel,
@@ -122,6 +122,9 @@ spec fn same_but_for_timing(before: Album, after: Album) -> Bool {
 pub fn Album.new(title: Str, music: Music) -> Album {
   Album { title, music, reel: Reel(music.beats()) }
 }
+
+// The least time that counts as a good look.
+pub fn Album.least_look(self) -> Int { @good_look - leeway }
 
 // The title card, which has no photo, has nobody in it.
 pub fn Album.people_in(self, photo: PhotoId?) -> Set<PersonId> {
@@ -352,7 +355,9 @@ spec fn Album.can_spare(self, position: Size, photo: PhotoId) -> Bool {
   (departing, arriving) = (@people_in(slide.photo), @people_in(photo))
   time = time_played(self, position, @reel.beats)
   every person in departing {
-    (arriving.has(person) and time / arriving.size >= min(@good_look, time / departing.size))
+    (arriving.has(person)
+        and equal_share(time, arriving.size)
+          >= min(@least_look(), equal_share(time, departing.size)))
       or any i, other in @reel.slides { i != position and @people_in(other.photo).has(person) }
   }
 }

@@ -8,6 +8,10 @@ part proofs/music
 pub const second = 1_000_000
 pub const beats_per_bar = 4
 
+// A beat's length is rounded, so twelve at 180 a minute fall just short of four seconds. Times are
+// therefore judged and shown to the nearest thousandth of a second, by adding half of one.
+pub const leeway = second / 2000
+
 pub const slowest_tempo = 40
 pub const fastest_tempo = 240
 pub const longest_minutes = 60

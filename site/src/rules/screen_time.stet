@@ -13,17 +13,20 @@ pub table Standing | label: Str {
   unphotographed   | "In no photo"
 }
 
+// It's rounded up, so that a person's shares never add up to less than their exact time.
 pub fn share(time: Int, crowd: Size) -> Int {
-  claim if time >= 0 and crowd >= 1 { 0 <= time - result * crowd < crowd }
+  claim if time >= 0 and crowd >= 1 { 0 <= result * crowd - time < crowd }
 
-  time / max(crowd, 1)
+  time.ceil_div(max(crowd, 1))
 }
 
-// A crowded picture never counts for more, and nobody is given time that the slide doesn't have.
+pub spec fn equal_share(time: Int, crowd: Int) -> Int { (time + crowd - 1) / crowd }
+
+// A crowded picture never counts for more, and nobody is given a microsecond more than their due.
 pub proof fn crowds_count_for_less(time: Size, few: Size, many: Size) {
   require 1 <= few <= many
   claim share(time, many) <= share(time, few)
-  claim time - many < share(time, many) * many <= time
+  claim time <= share(time, many) * many < time + many
 }
 
 // How long a slide has been on screen by the line `until`: the length of the beats of it that have
@@ -46,7 +49,7 @@ pub spec fn share_in(album: Album, photo: PhotoId?, person: PersonId, time: Int)
 
   id = photo else return 0
   listed = album.photos.get(id) else return 0
-  if listed.people.has(person) { time / listed.people.size } else { 0 }
+  if listed.people.has(person) { equal_share(time, listed.people.size) } else { 0 }
 }
 
 // What each person on a slide gets from the part of it that comes before the line `until`.
@@ -58,7 +61,7 @@ fn share_of_slide(album: Album, position: Size, until: Int) -> Int {
   }
 
   claim if until > album.reel.start_of(position) {
-    result == time_played(album, position, until) / max(crowd, 1)
+    result == equal_share(time_played(album, position, until), max(crowd, 1))
   }
 
   start = album.music.time_of(album.reel.start_of(position))
@@ -219,7 +222,7 @@ fn only_set_aside(album: Album) -> Set<PersonId> {
 // How everyone fares over the whole show.
 pub type Census {
   times: Map<PersonId, Int>,
-  good_look: Int,
+  least_look: Int,
   pub readonly only_set_aside: Set<PersonId>,
   pub readonly unphotographed: List<PersonId>,
 }
@@ -227,7 +230,7 @@ pub type Census {
 pub fn Census.new(album: Album) -> Census {
   Census {
     times: measure(album, album.reel.beats),
-    good_look: album.good_look,
+    least_look: album.least_look(),
     only_set_aside: only_set_aside(album),
     unphotographed: unphotographed(album),
   }
@@ -237,7 +240,7 @@ pub fn Census.time_of(self, person: PersonId) -> Int { @times.get(person) else 0
 
 pub fn Census.standing_of(self, person: PersonId) -> Standing {
   if @times.get(person) is some(time) {
-    return if time < @good_look { :glimpsed } else { :seen }
+    return if time < @least_look { :glimpsed } else { :seen }
   }
 
   if @only_set_aside.has(person) { return :set_aside }
@@ -265,9 +268,10 @@ pub proof fn a_good_look_is_enough(album: Album, census: Census, person: PersonI
 
   spec time = time_in_all(album, person)
   claim census.time_of(person) == time
-  claim (census.standing_of(person) == :seen) == (album.shows(person) and time >= album.good_look)
+  claim (census.standing_of(person) == :seen)
+    == (album.shows(person) and time >= album.least_look())
   claim (census.standing_of(person) == :glimpsed)
-    == (album.shows(person) and time < album.good_look)
+    == (album.shows(person) and time < album.least_look())
 }
 
 // A person's shares of the first `count` slides, in parts of a microsecond. Nothing is rounded if
@@ -279,6 +283,33 @@ spec fn exact_total(album: Album, count: Int, person: PersonId, parts: Int) -> I
   time = time_played(album, last, album.reel.beats)
   exact_total(album, last, person, parts)
     + if crowd.has(person) { time * parts / crowd.size } else { 0 }
+}
+
+proof fn shares_round_up(album: Album, count: Int, person: PersonId, parts: Int) {
+  require parts >= 1
+  claim exact_total(album, count, person, parts)
+    <= total(album, count, person, album.reel.beats) * parts
+
+  if 0 < count <= album.reel.slides.size {
+    shares_round_up(album, count - 1, person, parts)
+    spec crowd = album.people_in(album.reel.slides[count - 1].photo)
+    if crowd.has(person) {
+      one_share_rounds_up(
+        total(album, count - 1, person, album.reel.beats),
+        time_played(album, count - 1, album.reel.beats),
+        crowd.size,
+        parts,
+      )
+    }
+  }
+}
+
+proof fn one_share_rounds_up(earlier: Int, time: Int, crowd: Int, parts: Int) {
+  require time >= 0 and crowd >= 1 and parts >= 1
+  claim earlier * parts + time * parts / crowd <= (earlier + equal_share(time, crowd)) * parts
+
+  prove time <= equal_share(time, crowd) * crowd
+  prove time * parts <= equal_share(time, crowd) * parts * crowd
 }
 
 // Anyone whose exact time reaches a good look, to the nearest thousandth of a second, is seen,
@@ -293,4 +324,6 @@ pub proof fn rounding_costs_no_good_look(
   require exact_total(album, album.reel.slides.size, person, parts)
     >= (album.good_look - 500) * parts
   claim census.standing_of(person) == :seen
+
+  shares_round_up(album, album.reel.slides.size, person, parts)
 }

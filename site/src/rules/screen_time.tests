@@ -33,18 +33,18 @@ test "someone is left out only while a photo of them isn't set aside" {
   expect [1, 2].map(person => Census(album).standing_of(person)) == [:left_out, :set_aside]
 }
 
-test "exactly a good look is enough" {
+test "exactly a good look is enough, to the nearest thousandth of a second" {
   var album = example()
-  album.good_look = 500_000
+  album.good_look = each(500_000, 500_500)
   expect Census(album).standing_of(2) == :seen
-  album.good_look = 500_001
+  album.good_look = 500_501
   expect Census(album).standing_of(2) == :glimpsed
 }
 
 test "screen time goes by seconds, whichever songs a slide is in" {
   var album = dance_album()
-  expect measure(album, 16).values() == [4_500_000, 5_000_000, 666_666, 666_666, 666_666, 2_200_000]
+  expect measure(album, 16).values() == [4_500_000, 5_000_000, 666_667, 666_667, 666_667, 2_200_000]
   album.move_cut(1, -1)
-  expect Census(album).time_of(2) == 1_333_333
-  expect [7, 8, 9].map(line => measure(album, line).get(2) else 0) == [0, 666_666, 833_333]
+  expect Census(album).time_of(2) == 1_333_334
+  expect [7, 8, 9].map(line => measure(album, line).get(2) else 0) == [0, 666_667, 833_334]
 }

@@ -148,7 +148,7 @@ fn households_of(album: Album, people: [PersonId]) -> List<HouseholdId> {
 }
 
 fn Survey.is_overlooked(self, album: Album, person: PersonId) -> Bool {
-  (@times.get(person) else return true) < album.good_look
+  (@times.get(person) else return true) < album.least_look()
 }
 
 fn Survey.weigh(
@@ -193,8 +193,8 @@ fn Survey.weigh(
     var after = before
     if opening.people.has(person) { after -= lost }
     if arriving.has(person) { after += gained }
-    if before < album.good_look <= after { lifts.push(person) }
-    if after < album.good_look <= before { dims.push(person) }
+    if before < album.least_look() <= after { lifts.push(person) }
+    if after < album.least_look() <= before { dims.push(person) }
   }
 
   Suggestion {

@@ -70,7 +70,7 @@ fn is_allowed(album: Album, slide: Slide, coming: PhotoId) -> Bool {
   if album.is_pinned(slide.photo) or shown(album).has(coming) { return false }
   if album.photos_aside.has(coming) { return false }
   (before, after) = (album.people_in(slide.photo), album.people_in(coming))
-  has_good_look = slide.beats * second >= album.good_look * after.size
+  has_good_look = slide.beats * second >= (album.good_look - 500) * after.size
   before.all(
     person => shown(album).count(photo => album.people_in(photo).has(person)) > 1
       or (after.has(person) and (has_good_look or after.size <= before.size))

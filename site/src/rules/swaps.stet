@@ -44,11 +44,13 @@ pub spec fn Swap.brings_in(self, album: Album, person: PersonId) -> Bool {
 }
 
 pub spec fn Swap.lifts(self, album: Album, person: PersonId) -> Bool {
-  album.shows(person) and time_in_all(album, person) < album.good_look <= @time_after(album, person)
+  album.shows(person)
+    and time_in_all(album, person) < album.least_look() <= @time_after(album, person)
 }
 
 pub spec fn Swap.dims(self, album: Album, person: PersonId) -> Bool {
-  album.shows(person) and @time_after(album, person) < album.good_look <= time_in_all(album, person)
+  album.shows(person)
+    and @time_after(album, person) < album.least_look() <= time_in_all(album, person)
 }
 
 // It replaces the person's only slide, and leaves them both short of a good look and with less time
@@ -56,7 +58,7 @@ pub spec fn Swap.dims(self, album: Album, person: PersonId) -> Bool {
 pub spec fn Swap.shortchanges(self, album: Album, person: PersonId) -> Bool {
   opaque
   depends_on(album, person, @leaving)
-    and @time_after(album, person) < album.good_look
+    and @time_after(album, person) < album.least_look()
     and @time_after(album, person) < time_in_all(album, person)
 }
 
@@ -104,7 +106,7 @@ pub fn depends_on(album: Album, person: PersonId, photo: PhotoId?) -> Bool {
 
 // Whether someone whose only slide lasts this long can go from one crowd on it to another.
 pub fn is_fair_trade(album: Album, time: Int, from_crowd: Size, to_crowd: Size) -> Bool {
-  share(time, to_crowd) >= min(album.good_look, share(time, from_crowd))
+  share(time, to_crowd) >= min(album.least_look(), share(time, from_crowd))
 }
 
 // So whether a swap shortchanges someone can be told from its two photos alone.
@@ -184,7 +186,7 @@ pub fn Swap.make(self, edit album: Album) -> ignorable Bool {
   // Whoever had only that slide has a good look, or no less time than before.
   claim every person: PersonId {
     if depends_on(old album, person, @leaving) {
-      time_in_all(album, person) >= min(album.good_look, time_in_all(old album, person))
+      time_in_all(album, person) >= min(album.least_look(), time_in_all(old album, person))
     }
   }
 

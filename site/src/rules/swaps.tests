@@ -20,7 +20,8 @@ test "someone's only slide may leave them a good look, or as much time as before
     (1, 4, second, true),
     (1, 5, second, false),
     (1, 5, second / 2, true),
-    (1, 4, second + 1, false),
+    (1, 4, second + 500, true),
+    (1, 4, second + 501, false),
     (5, 5, second, true),
     (6, 5, second, true),
     (5, 6, second, false),

@@ -183,7 +183,7 @@ view Home(house: House) {
 view Pane(person: PersonId, x: Int, y: Int) {
   live standing = audience.census.standing_of(person)
   live light = if audience.so_far.get(person) is some(time) {
-    min(F64(time) / F64(max(project.album.good_look, 1)), 1.0)
+    if time >= project.album.least_look() { 1.0 } else { F64(time) / F64(project.album.good_look) }
   } else {
     0.0
   }

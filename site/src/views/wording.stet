@@ -1,7 +1,7 @@
 // How times and lists of people are written.
 import ../rules/album { Album }
 import ../rules/family { Family, PersonId }
-import ../rules/music { Song, second }
+import ../rules/music { Song, leeway, second }
 import ../rules/naming { Detail }
 import ../rules/screen_time { Census }
 
@@ -40,13 +40,17 @@ pub fn slide_numbers(album: Album, people: Set<PersonId>) -> List<Text> {
   numbers
 }
 
-// Rounds down, so that someone just short of a good look isn't shown as having one.
+// Rounds down from the nearest thousandth, so that a good look shows just if it counts as one.
 pub fn seconds(time: Int) -> Text {
-  if 0 < time < second / 10 { return "under 0.1 s" }
-  "{time / second}.{time % second / (second / 10)} s"
+  tenths = (time + leeway) / (second / 10)
+  if time > 0 and tenths == 0 { return "under 0.1 s" }
+  "{tenths / 10}.{tenths % 10} s"
 }
 
-pub fn clock(time: Int) -> Text { "{time / second / 60}:{(time / second % 60).zero_pad(2)}" }
+pub fn clock(time: Int) -> Text {
+  whole = (time + leeway) / second
+  "{whole / 60}:{(whole % 60).zero_pad(2)}"
+}
 
 pub fn title(show: Album) -> Text {
   if show.title.is_blank() { "the untitled show" } else { "“{show.title}”" }
@@ -80,5 +84,6 @@ expect listed([]) == "" and listed(["A"]) == "A" and listed(["A", "B", "C"]) == 
 expect listed(["A", "B", "C", "D"], most: 3) == "A, B and 2 others"
 expect listed(["A", "B", "C, Jr."]) == "A; B and C, Jr."
 expect listed(["A, Jr.", "B", "C", "D"], most: 3) == "A, Jr.; B and 2 others"
-expect [0, 99_999, 999_999, 12_340_000].map(seconds) == ["0.0 s", "under 0.1 s", "0.9 s", "12.3 s"]
-expect clock(65_900_000) == "1:05"
+expect [0, 99_499, 999_499, 12_340_000].map(seconds) == ["0.0 s", "under 0.1 s", "0.9 s", "12.3 s"]
+expect [99_500, 999_500].map(seconds) == ["0.1 s", "1.0 s"]
+expect clock(65_900_000) == "1:05" and clock(59_999_500) == "1:00"

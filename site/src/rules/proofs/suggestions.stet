@@ -105,7 +105,7 @@ spec fn count_short(album: Album, wanted: Set<PersonId>) -> Int {
   claim result >= 0
 
   wanted.keys()
-    .count(person => album.shows(person) and time_in_all(album, person) < album.good_look)
+    .count(person => album.shows(person) and time_in_all(album, person) < album.least_look())
 }
 
 // Fewer of the wanted people are left out, or as many are and fewer are only glimpsed.
@@ -133,8 +133,8 @@ proof fn helping_is_progress(before: Album, after: Album, swap: Swap, wanted: Se
     prove every person: PersonId { not swap.dims(before, person) }
     fewer_pass(
       wanted.keys(),
-      person => after.shows(person) and time_in_all(after, person) < after.good_look,
-      person => before.shows(person) and time_in_all(before, person) < before.good_look,
+      person => after.shows(person) and time_in_all(after, person) < after.least_look(),
+      person => before.shows(person) and time_in_all(before, person) < before.least_look(),
     )
   }
 }

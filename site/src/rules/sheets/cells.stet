@@ -7,6 +7,9 @@ const ditto_advice = "a cell has only a ditto mark. Write out what it stands for
 const quote_advice = "a quote mark would join its cell to those after it. Close the quote in that cell, or take it out."
 
 fn split_into_cells(pasted: Str) -> List<List<Text>> {
+  claim terminates
+  claim never panics
+
   // Text that's copied out of a file may still start with its byte-order mark.
   text = pasted.trim_prefix("\u{feff}")
   first_line = text.cut('\n').0
@@ -23,8 +26,11 @@ fn split_into_cells(pasted: Str) -> List<List<Text>> {
   loop {
     number = lines.size + 1
     has_row = reader.next() catch e {
-      typed = repaired.lines()[reader.line - 1]
-      if typed.split(separator).list().any(is_ditto) { fail problem_in(number, ditto_advice) }
+      if repaired.lines().get(reader.line - 1) is some(typed)
+          and typed.split(separator).list().any(is_ditto) {
+        fail problem_in(number, ditto_advice)
+      }
+
       runs_on = e.line > reader.line or e.kind is :unclosed_quote | :text_after_quote
       if separator == '\t' and runs_on { fail problem_in(number, quote_advice) }
 

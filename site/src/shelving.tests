@@ -1,7 +1,7 @@
 // Photos that are set aside, as the organizer meets them on the page.
 import test_tabs { BrowserTab, becomes_true, css, wait }
 import ./pages {
-  captions, column, gif_of, lengths, open_album, save_elsewhere, saved_album, text_of,
+  captions, column, gif_of, lengths, mine, open_album, save_elsewhere, saved_album, text_of,
 }
 import ./rules/album { Album }
 import ./rules/family { Person }
@@ -188,6 +188,22 @@ test "a double click sets one photo aside, and doesn't bring it back" {
   tab.click(each("Swaps", "Photos"))
   tab.double_click("Set Blurry aside")
   expect saved_album(tab) == without_blurry()
+}
+
+test "a double click under the current slide takes out just that one, and two clicks take two" {
+  (button, set_aside) = each(("Set this photo aside", 1), ("Take this slide out", 0))
+  tab = open_album(mine())
+  tab.type("Playhead", "8")
+  tab.double_click(button)
+  expect captions(tab) == ["Porch", "Lake", "Fair"]
+  expect saved_album(tab).photos_aside.size == set_aside
+  tab.click("Undo")
+  expect saved_album(tab) == mine()
+
+  for _ in 0..2 { tab.click(button) }
+  expect captions(tab).size == 2
+  for _ in 0..2 { tab.press("enter") }
+  expect captions(tab) == ["Title card"]
 }
 
 // Di is only in the Garden, which is set aside.

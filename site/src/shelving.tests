@@ -206,6 +206,37 @@ test "a double click under the current slide takes out just that one, and two cl
   expect captions(tab) == ["Title card"]
 }
 
+// Pin is left out, since its second click only takes back its first.
+test "a double click on any button for a slide or a photo does just what one click does" {
+  set_time_limit(2m)
+  (list, place) = each(
+    ("Swaps", ".details"),
+    ("Swaps", ".suggestion:first-child .choices"),
+    ("Photos", "tbody tr:nth-child(2) .actions"),
+    ("Photos", "tbody tr:nth-child(4) .actions"),
+  )
+
+  tab = open_album(reunion())
+  tab.click(list)
+  count = tab.count(css("{place} > button"))
+  expect count >= 2
+  for number in 1..=count {
+    button = css("{place} > button:nth-of-type({number})")
+    var outcomes = List<Album>()
+    for is_double in [false, true] {
+      save_elsewhere(tab, reunion(), is_heard: true)
+      tab.type("Playhead", "4")
+      if tab.attribute(button, "aria-pressed") is not none { continue }
+      if is_double { tab.double_click(button) } else { tab.click(button) }
+      wait(1s)
+      outcomes.push(saved_album(tab))
+      if tab.is_visible("Cancel") { tab.click("Cancel") }
+    }
+
+    expect outcomes.first() == outcomes.last()
+  }
+}
+
 // Di is only in the Garden, which is set aside.
 fn without_garden() -> Album {
   var made = show_of([("Porch", [ann, bob]), ("Barn", [cy]), ("Garden", [di])], [8, 4])

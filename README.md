@@ -35,6 +35,7 @@ Starting a new show, opening the example and opening a file each replace the ope
 Set a photo aside from its row under **Photos**, from the current slide's controls, or from a suggestion that offers it.
 
 - **Its slide is taken out,** as "Take out" does, and the page says who has lost their place. So a pinned slide has to be unpinned first.
+- **A double click acts once,** here and on "Take this slide out". Two separate clicks act twice.
 - **It's then off the table.** No suggestion offers it, "Swap until none would help" and "Add slides" pass it over, and it can't be added by hand, even from a tab that hasn't heard.
 - **It stays under Photos,** marked "Set aside", with its caption, date, people and picture. "Bring back" makes it an unused photo again, and changes no slide. It can be edited or deleted, and neither editing it nor pasting its row again brings it back.
 - Setting aside and bringing back are each one step of Undo. The mark is kept in the browser and in a saved file, and a show that was saved before has none. A page from before then ignores the marks, and drops them if it saves.

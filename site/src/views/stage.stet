@@ -51,7 +51,7 @@ view SlideButtons(photo: PhotoId) {
     aria-label="Set this photo aside"
     data-tip="Set this photo aside"
     disabled={@is_pinned}
-    on.click={slides.set_aside(photo)}
+    on.click={if is_first_click(event) { slides.set_aside(photo) }}
   >
     <Icon name={icons.archive}/>
   </button>
@@ -60,11 +60,14 @@ view SlideButtons(photo: PhotoId) {
     aria-label="Take this slide out"
     data-tip="Take this slide out"
     disabled={@is_pinned}
-    on.click={slides.take_out(photo)}
+    on.click={if is_first_click(event) { slides.take_out(photo) }}
   >
     <Icon name={icons.x}/>
   </button>
 }
+
+// The rest of a double click would be for the neighbor that has become the current slide.
+fn is_first_click(event: PointerEvent) -> Bool { event.click_count <= 1 }
 
 fn describe_shares(time: Int, crowd: Size) -> Text {
   match crowd {

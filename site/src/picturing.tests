@@ -1,3 +1,4 @@
+import crc
 import json
 import test_tabs { BrowserTab, becomes_true, css, open_tab, wait }
 import ./pages { column, gif_of, open_album, open_small, save_elsewhere, saved_album, small_album }
@@ -165,4 +166,51 @@ test "large files are told apart by their very last byte" {
     tab.drop_files(css(".drop"), ["scan.gif"])
     expect becomes_true(20s, () => kept_pictures(tab).size == count)
   }
+}
+
+// A PNG of 8 by 8 pixels, with two black lines on a gray background of this opacity.
+fn drawing(gray: u8, opacity: u8) -> List<u8> {
+  var rows = List<u8>()
+  for y in 0..8 {
+    rows.push(0)
+    for x in 0..8 {
+      rows.extend(if x == 3 or y == 3 { [0, 0, 0, 255] } else { [gray, gray, gray, opacity] })
+    }
+  }
+
+  // The rows are stored without compression, and followed by their Adler checksum.
+  var packed: List<u8> = [0x78, 1, 1], low = 1, high = 0
+  packed.put_le16(u16(rows.size))
+  packed.put_le16(~u16(rows.size))
+  packed.extend(rows)
+  for byte in rows {
+    low = (low + byte) % 65_521
+    high = (high + low) % 65_521
+  }
+
+  packed.put_be32(u32(high * 65_536 + low))
+  header: List<u8> = [0, 0, 0, 8, 0, 0, 0, 8, 8, 6, 0, 0, 0]
+  var file: List<u8> = [0x89, 'P', 'N', 'G', '\r', '\n', 0x1a, '\n']
+  for chunk in [concat(["IHDR", header]), concat(["IDAT", packed]), concat(["IEND"])] {
+    file.put_be32(u32(chunk.size - 4))
+    file.extend(chunk)
+    file.put_be32(crc.crc32(0, chunk))
+  }
+
+  file
+}
+
+// Adds the picture as a new photo, and returns the browser's copy of it.
+fn copy_kept_of(tab: BrowserTab, png: [u8]) -> List<u8> {
+  count = kept_pictures(tab).size
+  tab.add_file("Tree.png", "image/png", png)
+  tab.click("Photos")
+  tab.drop_files(css(".drop"), ["Tree.png"])
+  expect becomes_true(5s, () => kept_pictures(tab).size == count + 1)
+  kept_pictures(tab)[count]
+}
+
+test "black lines on a see-through background are kept as black lines on white" {
+  tab = open_small()
+  expect copy_kept_of(tab, drawing(0, 0)) == copy_kept_of(tab, drawing(255, 255))
 }

@@ -214,3 +214,45 @@ test "black lines on a see-through background are kept as black lines on white" 
   tab = open_small()
   expect copy_kept_of(tab, drawing(0, 0)) == copy_kept_of(tab, drawing(255, 255))
 }
+
+// Chooses the file in the first photo's form, or drops it on the list.
+fn choose_again(tab: BrowserTab, png: [u8], way: Str) {
+  tab.add_file("Tree.png", "image/png", png)
+  tab.click("Photos")
+  if way == "drop" { return tab.drop_files(css(".drop"), ["Tree.png"]) }
+  tab.click("Edit Photo 0")
+  tab.type(css("dialog input[type=file]"), "Tree.png")
+  expect becomes_true(5s, () => tab.count(css("dialog [aria-busy=true]")) == 0)
+  tab.click("Save")
+}
+
+test "however see-through a picture is, choosing it gives it as on paper, in place of a black copy" {
+  set_time_limit(2m)
+  (opacity, way, has_checksum) = each(
+    (0, "drop", true),
+    (0, "drop", false),
+    (0, "form", true),
+    (85, "form", false),
+    (170, "drop", true),
+  )
+  png = drawing(0, u8(opacity))
+  tab = open_small()
+  on_black = copy_kept_of(tab, drawing(0, 255))
+  on_paper = copy_kept_of(tab, drawing(u8(255 - opacity), 255))
+  _ = copy_kept_of(tab, png)
+  expect on_black != on_paper
+
+  // This is how an earlier page kept it.
+  named = saved_album(tab).photos.values().last()?.picture else panic("it was just listed")
+  picture = if has_checksum { named } else { named.without_checksum() }
+  var album = small_album()
+  album.put_photo(0, Photo { ..album.photos[0], picture })
+  save_elsewhere(tab, album, is_heard: true)
+  tab.store_file("media/{picture.key()}", on_black)
+  tab.reload()
+  expect becomes_true(5s, () => tab.count(css(".screen img")) == 1)
+
+  choose_again(tab, png, way)
+  expect becomes_true(5s, () => kept_pictures(tab) == [on_paper])
+  expect saved_album(tab).photos.size == album.photos.size
+}

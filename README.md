@@ -163,6 +163,7 @@ The tests check which songs are cued from where, and run the code that plays the
 - Each edit is saved at once, and the browser asks before you leave an open form or a half-typed title.
 - Tabs share one show. Once another tab has changed what a form edits, the form can't save, delete or remove, whether or not its own tab heard of the change, and what was typed stays on screen. "Remove it and its people" is also held back if someone has joined that household or been edited. A change to anything else, such as a photo's pin or its being set aside, holds nothing back and is kept. The show's title and the limit of a good look aren't in a form, so the last one entered stands.
 - A saved file names its pictures and recordings, but doesn't hold them. On another computer, choose the same files again and they go back to their places. A file is known by its name and its contents, so two of one name are both kept. The browser keeps its copies, with pictures shrunk to 1920 pixels, until **File → Delete unused pictures and music**.
+- Whatever is see-through in a picture is shown as white, as on paper. If an earlier page kept it as black, choose the same file again to mend it.
 - A row of a photo sheet whose caption, date or people have changed is another photo, which isn't set aside even if the first was, and "Add pictures" doesn't match files to a sheet's rows.
 - Escape closes a form as Cancel does, and discards what was typed.
 - A saved show that can't be read isn't offered for download. The page says so and opens the example. The text stays in the browser, out of the page's reach, and "Delete unused" counts its pictures as unused.

@@ -12,16 +12,19 @@ const longest_side = 1920.0
 
 // Makes the copy that's to be kept. Returns none if the browser can't show this kind of file.
 pub fn take_in(file: File) -> Upload? {
-  smaller = await shrunk(file) catch _ { return none }
+  smaller = await shrunk(file, "white") catch _ { return none }
   Upload { attachment: try await media.attachment_for(file), file: smaller }
 }
 
-fn shrunk(file: File) -> File {
+// A JPEG has nothing see-through, so the picture is laid on paper of this color.
+fn shrunk(file: File, paper: Str) -> File {
   bitmap = await window.create_image_bitmap(file)
   scale = min(longest_side / F64(max(bitmap.width, bitmap.height)), 1.0)
   (width, height) = ((F64(bitmap.width) * scale).ceil(), (F64(bitmap.height) * scale).ceil())
   canvas = OffscreenCanvas(width, height)
   pen = canvas.get_context("2d") else panic("a new canvas has a 2D context")
+  pen.fill_style = paper
+  pen.fill_rect(0, 0, width, height)
   pen.draw_image(bitmap, 0, 0, width, height)
   bitmap.close()
   File(
@@ -32,11 +35,16 @@ fn shrunk(file: File) -> File {
 }
 
 // Whether a photo names this picture without a checksum, and has no different copy of it.
-fn is_listed_without_checksum(upload: Upload) -> Bool {
+fn is_listed_without_checksum(upload: Upload, original: File) -> Bool {
   older = upload.attachment.without_checksum()
   if not project.settled.photos.any((_, photo) => photo.picture == older) { return false }
   kept = media.file_of(older) else return true
-  await Files.read_bytes(kept) == await Files.read_bytes(upload.file)
+  contents = await Files.read_bytes(kept)
+  if contents == await Files.read_bytes(upload.file) { return true }
+
+  // An older show's copy is black wherever the picture is see-through.
+  on_black = await shrunk(original, "black") catch _ { return false }
+  contents == await Files.read_bytes(on_black)
 }
 
 // Lists a photo for each picture, unless one already names it.
@@ -51,7 +59,7 @@ pub action add_all(files: List<File>) {
     }
 
     older = upload.attachment.without_checksum()
-    if await is_listed_without_checksum(upload) and taken.all(other => other.attachment != older) {
+    if await is_listed_without_checksum(upload, file) and taken.all(other => other.attachment != older) {
       upload.attachment = older
     }
 

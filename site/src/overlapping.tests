@@ -2,7 +2,8 @@
 import json
 import test_tabs { BrowserTab, css, open_tab, role, wait }
 import ./pages {
-  captions, lengths, open_album, open_small, save_elsewhere, saved_album, small_album, text_of,
+  captions, lengths, mine, open_album, open_small, save_elsewhere, saved_album, small_album,
+  text_of,
 }
 import ./rules/album { Album }
 import ./rules/family { Household, Person }
@@ -192,6 +193,21 @@ test "a sleeping tab says what a button did to the newest album" {
   save_elsewhere(tab, newer, is_heard: false)
   tab.click(button)
   expect tab.is_visible(news)
+}
+
+test "a form doesn't save Gus when Flo was picked, and another tab has removed her and added him" {
+  (tab, other) = (open_album(mine()), open_tab("/"))
+  tab.click("Edit this photo")
+  tab.type("Caption", "Picnic")
+  tab.type("Who's in it", "flo")
+  tab.click(role(:option, "Flo York"))
+  for step in ["Family", "Edit Flo", "Remove from the family", "Edit York"] { other.click(step) }
+  other.type(css("textarea"), "Gus")
+  other.click("Save")
+  wait(1s)
+  tab.press_in("Caption", "enter")
+  expect saved_album(tab).photos == mine().photos
+  expect is_held_back(tab) and tab.value("Caption") == "Picnic"
 }
 
 // An edit types its entry in its field, if it has one, and then presses its button.

@@ -6,7 +6,7 @@ import ./pages {
   text_of,
 }
 import ./rules/album { Album }
-import ./rules/family { Household, Person }
+import ./rules/family { Household, Person, unused_id }
 import ./rules/photo { Photo }
 
 with test_tabs
@@ -208,6 +208,76 @@ test "a form doesn't save Gus when Flo was picked, and another tab has removed h
   tab.press_in("Caption", "enter")
   expect saved_album(tab).photos == mine().photos
   expect is_held_back(tab) and tab.value("Caption") == "Picnic"
+}
+
+// Every field that chooses a relative or a household. Each is given Flo or York.
+table Chooser   | list: Str | opener: Str       | typed_in: Str      | field: Str {
+  old_photo     | "Photos"  | "Edit Porch"      | "Caption"          | "Who's in it"
+  new_photo     | "Photos"  | "List a photo"    | "Caption"          | "Who's in it"
+  person        | "Family"  | "Edit Ann"        | "Name"             | "Household"
+  old_household | "Family"  | "Edit Leeds"      | "Household's name" | "Descends from"
+  new_household | "Family"  | "Add a household" | "Household's name" | "Descends from"
+}
+
+fn Chooser.is_of_people(self) -> Bool { @list == "Photos" }
+
+fn Chooser.choose(self, tab: BrowserTab, name: Str) {
+  tab.type(@field, name)
+  if @is_of_people() { tab.click(css("[role=option]", showing: name)) }
+}
+
+// Whether what's called Typed has Flo, or York.
+fn Chooser.is_saved_in(self, album: Album) -> Bool {
+  match self {
+    :old_photo | :new_photo =>
+      album.photos.any((_, it) => it.caption == "Typed" and it.people.has(5))
+    :person => album.family.people[0] == Person { name: "Typed", household: 2 }
+    else => album.family.households.values().has(Household { name: "Typed", parent: 2 })
+  }
+}
+
+fn with_newcomers(take album: Album, household: Str, name: Str) -> Album {
+  home = unused_id(album.family.households)
+  album.put_household(home, Household { name: household })
+  album.put_person(unused_id(album.family.people), Person { name, household: home })
+  album
+}
+
+test "whatever a form has chosen, it's held back once that has gone, whoever has come since" {
+  set_time_limit(4m)
+  chooser = Chooser.all[each(0..Chooser.all.size)]
+  var without_york = mine()
+  without_york.remove_household(2)
+  paris = with_newcomers(without_york, "Paris", "Hal")
+  var gus = copy paris, namesake = copy paris
+  gus.put_person(unused_id(gus.family.people), Person { name: "Gus", household: 2 })
+  namesake.put_person(unused_id(namesake.family.people), Person { name: "Flo", household: 0 })
+
+  tab = open_album(mine())
+  for (newer, is_lost) in [
+    (without_york, true),
+    (gus, true),
+    (namesake, true),
+    (with_newcomers(mine(), "Paris", "Gus"), false),
+  ] {
+    for is_heard in [true, false] {
+      save_elsewhere(tab, mine(), is_heard: true)
+      for step in [chooser.list, chooser.opener] { tab.click(step) }
+      chooser.choose(tab, if chooser.is_of_people() { "Flo" } else { "York" })
+      tab.type(chooser.typed_in, "Typed")
+      save_elsewhere(tab, newer, is_heard: is_heard)
+      if not is_held_back(tab) { tab.click("Save") }
+      expect is_held_back(tab) == is_lost
+      if not is_lost {
+        expect chooser.is_saved_in(saved_album(tab))
+        continue
+      }
+
+      expect saved_album(tab) == newer and tab.value(chooser.typed_in) == "Typed"
+      expect tab.has_text(css("dialog form"), if chooser.is_of_people() { "Flo" } else { "York" })
+      tab.click("Cancel")
+    }
+  }
 }
 
 // An edit types its entry in its field, if it has one, and then presses its button.

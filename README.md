@@ -161,7 +161,7 @@ The tests check which songs are cued from where, and run the code that plays the
 - The guess at a tempo favors those near 110, so it may be half a fast song's, or twice a slow one's. It can be typed over.
 - A show with no photos is one title card. A pinned photo that has a slide can't be taken out, set aside or deleted until it's unpinned, and its form says so of deleting. It can still be edited. Any other can be taken out, set aside or deleted by hand, and the page says who has lost their place.
 - Each edit is saved at once, and the browser asks before you leave an open form or a half-typed title.
-- Tabs share one show. Once another tab has changed what a form edits, the form can't save, delete or remove, whether or not its own tab heard of the change, and what was typed stays on screen. "Remove it and its people" is also held back if someone has joined that household or been edited. A change to anything else, such as a photo's pin or its being set aside, holds nothing back and is kept. The show's title and the limit of a good look aren't in a form, so the last one entered stands.
+- Tabs share one show. Once another tab has changed what a form edits, the form can't save, delete or remove, whether or not its own tab heard of the change, and what was typed stays on screen. "Remove it and its people" is also held back if someone has joined that household or been edited. So is a form in which you've picked a relative who has since been removed or edited, or chosen a household that has been removed or renamed. A form can't tell an edit from a removal and a newcomer, so it does take a newcomer with the very same name, household and year, or a new household of the same name, for the one that you chose. A change to anything else, such as a photo's pin or its being set aside, holds nothing back and is kept. The show's title and the limit of a good look aren't in a form, so the last one entered stands.
 - A saved file names its pictures and recordings, but doesn't hold them. On another computer, choose the same files again and they go back to their places. A file is known by its name and its contents, so two of one name are both kept. The browser keeps its copies, with pictures shrunk to 1920 pixels, until **File → Delete unused pictures and music**.
 - Whatever is see-through in a picture is shown as white, as on paper. If an earlier page kept it as black, choose the same file again to mend it.
 - A row of a photo sheet whose caption, date or people have changed is another photo, which isn't set aside even if the first was, and "Add pictures" doesn't match files to a sheet's rows.

@@ -5,9 +5,29 @@ import ../state/dialogs
 import ../state/project
 import ./form { Form }
 
+// A household's id goes to the next one once it's removed, so a form also remembers its name.
+data Choice { id: HouseholdId, name: Text }
+
+fn Choice.new(id: HouseholdId) -> Choice {
+  Choice { id, name: project.settled.family.household_name(id) }
+}
+
+fn is_lost(choice: Choice?) -> Bool {
+  choice is some(made) and project.settled.family.households.get(made.id)?.name != made.name
+}
+
+// The choice is listed as it was made, even if it has been lost since.
+fn names_of(households: Map<HouseholdId, Household>, choice: Choice?) -> Map<HouseholdId, Text> {
+  var names = Map<HouseholdId, Text>()
+  for id, household in households { names[id] = household.name }
+  if choice is some(made) { names[made.id] = made.name }
+  names
+}
+
 pub view HouseholdForm(id: HouseholdId?) {
   var name = if id is some(known) { project.settled.family.household_name(known) } else { "" }
   var parent = if id is some(known) { project.settled.family.parent_of(known) } else { none }
+  var choice: Choice? = none
   var newcomers = ""
   var problem: Text? = none
   live family = project.settled.family
@@ -53,6 +73,7 @@ pub view HouseholdForm(id: HouseholdId?) {
     is_stale={
       () => @current != @opened
         or @is_removal_stale
+        or is_lost(@choice)
         or (@parent is some(chosen) and not @possible_parents.has(chosen))
     }
     remove_label={if id is none { none } else { "Remove it and its people" }}
@@ -64,10 +85,10 @@ pub view HouseholdForm(id: HouseholdId?) {
     </label>
     <label>
       "Descends from"
-      <select value={edit @parent}>
+      <select value={@parent} on.change={(@parent, @choice) = (value, value.map(Choice.new))}>
         <option value="">"None of these"</option>
-        for other, household in @possible_parents key other {
-          <option value={other}>{household.name}</option>
+        for other, label in names_of(@possible_parents, @choice) key other {
+          <option value={other}>{label}</option>
         }
       </select>
     </label>
@@ -85,6 +106,7 @@ pub view PersonForm(id: PersonId) {
   var name = @opened.name
   var born: Year? = @opened.born
   var household = @opened.household
+  var choice: Choice? = none
   var problem: Text? = none
 
   fn save() {
@@ -106,7 +128,7 @@ pub view PersonForm(id: PersonId) {
   <Form
     title="Edit a relative"
     problem={@problem}
-    is_stale={() => @family.people.get(id) != @opened or not @family.households.has(@household)}
+    is_stale={() => @family.people.get(id) != @opened or is_lost(@choice)}
     remove_label="Remove from the family"
     on.save={save()}
     on.remove={remove()}
@@ -115,9 +137,9 @@ pub view PersonForm(id: PersonId) {
     <label>"Year of birth" <input inputmode="numeric" value={edit @born}/></label>
     <label>
       "Household"
-      <select value={edit @household}>
-        for other, home in @family.households key other {
-          <option value={other}>{home.name}</option>
+      <select value={@household} on.change={(@household, @choice) = (value, Choice(value))}>
+        for other, label in names_of(@family.households, @choice) key other {
+          <option value={other}>{label}</option>
         }
       </select>
     </label>

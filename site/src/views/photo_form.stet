@@ -3,7 +3,7 @@ import icons { Icon }
 import unicode
 import uploads
 import widgets/combobox { MultiSelect, Option }
-import ../rules/family { PersonId, unused_id }
+import ../rules/family { Person, PersonId, unused_id }
 import ../rules/naming
 import ../rules/photo { Photo, Taken }
 import ../rules/reel { PhotoId }
@@ -20,6 +20,9 @@ pub view PhotoForm(id: PhotoId?) {
   var date = @opened.taken?.digits() else ""
   var people = @opened.people.keys()
   var picture = @opened.picture
+
+  // Those who were added in this form, as they were then. A removed relative's id goes to the next.
+  var picked = Map<PersonId, Person>()
   var upload: Upload? = none
   var problem: Text? = none
   live must_stay = id is some(listed) and project.settled.must_stay(listed)
@@ -66,7 +69,7 @@ pub view PhotoForm(id: PhotoId?) {
   <Form
     title={if id is none { "List a photo" } else { "Edit the photo" }}
     problem={@problem}
-    is_stale={() => Photo { ..photo_or_blank(id), is_pinned: @opened.is_pinned } != @opened}
+    is_stale={() => Photo { ..photo_or_blank(id), is_pinned: @opened.is_pinned } != @opened or not lost_among(@picked).is_empty()}
     remove_label={if id is none { none } else { "Delete photo" }}
     can_remove={not @must_stay}
     on.save={save()}
@@ -77,7 +80,7 @@ pub view PhotoForm(id: PhotoId?) {
     }
     <label>"Caption" <input autofocus value={edit @caption}/></label>
     <label>"Date" <input placeholder="1962, 1962-07 or 1962-07-04" value={edit @date}/></label>
-    <PeopleField people={edit @people}/>
+    <PeopleField people={edit @people} picked={edit @picked}/>
     <div class="row">
       <uploads.FileButton
         accept="image/*"
@@ -106,7 +109,11 @@ fn photo_or_blank(id: PhotoId?) -> Photo {
   Photo { caption: "" }
 }
 
-view PeopleField(edit people: List<PersonId>) {
+fn lost_among(picked: Map<PersonId, Person>) -> Map<PersonId, Person> {
+  picked.filter((id, person) => project.settled.family.people.get(id) != person)
+}
+
+view PeopleField(edit people: List<PersonId>, edit picked: Map<PersonId, Person>) {
   var typed = ""
   live family = project.settled.family
   live matches = @family.people.keys().filter(
@@ -114,16 +121,25 @@ view PeopleField(edit people: List<PersonId>) {
       or naming.is_found(project.whole_name(person), @typed)
   )
 
+  fn choose(chosen: List<PersonId>) {
+    @picked.retain((id, _) => chosen.has(id))
+    for id in chosen {
+      if not @people.has(id) and @family.people.get(id) is some(person) { @picked[id] = person }
+    }
+
+    @people = chosen
+  }
+
   <div class="field">
     <label for="people">"Who's in it"</label>
     <MultiSelect
       id="people"
       placeholder="Type a name or a household"
       no_options="Nobody else matches. Add relatives under Family."
-      chosen={chips_for(@people)}
+      chosen={chips_for(@people, lost_among(@picked))}
       options={@matches.map(option_for)}
       on.search={@typed = value}
-      on.change={@people = value.filter_map(option => option.value.to_int())}
+      on.change={choose(value.filter_map(option => option.value.to_int()))}
     >
       view row(option) {
         "{option.label} " <small class="muted">{home_of(option.value.to_int() else 0)}</small>
@@ -137,9 +153,9 @@ fn option_for(person: PersonId) -> Option {
 }
 
 // A chip has no household beside it, as an option does.
-fn chips_for(people: [PersonId]) -> List<Option> {
+fn chips_for(people: [PersonId], lost: Map<PersonId, Person>) -> List<Option> {
   names = project.whole_names(people)
-  List.filled_by(people.size, i => Option { value: "{people[i]}", label: names[i] })
+  List.filled_by(people.size, i => Option { value: "{people[i]}", label: lost.get(people[i])?.name else names[i] })
 }
 
 fn home_of(person: PersonId) -> Text {

@@ -168,6 +168,22 @@ The tests check which songs are cued from where, and run the code that plays the
 - Escape closes a form as Cancel does, and discards what was typed.
 - A saved show that can't be read isn't offered for download. The page says so and opens the example. The text stays in the browser, out of the page's reach, and "Delete unused" counts its pictures as unused.
 
+## Known limits
+
+REVIEWS.md has an example of most of these.
+
+- **Pictures that are still being added** go into whichever show is open once they've all been read, and a reload before then drops them without asking.
+- **Missing pictures aren't named,** as missing recordings are. On another computer they silently become placeholder cards, and a photo's form doesn't say which file it wants.
+- A guessed tempo may be two thirds of the real one, which puts every other line of the grid between two beats.
+- Searching **Photos** finds a date only as digits, such as 1962-07, and not as its row shows it.
+- A long caption is cut short on screen, and doesn't wrap.
+- "Add to show" takes its beats from another slide, and doesn't say if that cuts someone to a glimpse.
+- When a sheet takes two rows for one person, only the count in its message shows it. Pasting an old sheet adds a second copy of anyone who has since moved to another household.
+- "People to add" doesn't understand years of death. `May Ward 1920 – 1999` adds "May Ward 1920 –", born in 1999.
+- A name that's typed under "Who's in it" but not picked is dropped by Save, without a word.
+- A message such as "That was the only slide with Tom" tells its people only from each other, and not from every Tom in the family. A title such as "Dr." counts as a first name.
+- If another tab has deleted the newest photo and listed another, a button for the deleted one acts on the new one, in a tab that hasn't heard. A form is held back.
+
 ## The code
 
 In site/src, `rules/` has the album and all that's proved, with no page in it, and the longer lemmas are in `rules/proofs/`. `state/` has the vars, `views/` what's drawn, `sound/` the music and `example/` the made-up family. The page tests are at the top.

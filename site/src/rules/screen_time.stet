@@ -20,6 +20,7 @@ pub fn share(time: Int, crowd: Size) -> Int {
   time.ceil_div(max(crowd, 1))
 }
 
+// What `share` has to give.
 pub spec fn equal_share(time: Int, crowd: Int) -> Int { (time + crowd - 1) / crowd }
 
 // A crowded picture never counts for more, and nobody is given a microsecond more than their due.
@@ -262,16 +263,17 @@ pub proof fn the_missing_are_told_apart(album: Album, census: Census, person: Pe
   claim (census.standing_of(person) == :left_out) == (is_available and not album.shows(person))
 }
 
-// Whoever is in the show has been seen if their time reaches a good look, and otherwise glimpsed.
+// Whoever is in the show has been seen if their time reaches a good look, to the nearest thousandth
+// of a second, and otherwise glimpsed.
 pub proof fn a_good_look_is_enough(album: Album, census: Census, person: PersonId) {
   require identical(census, Census(album))
 
   spec time = time_in_all(album, person)
   claim census.time_of(person) == time
   claim (census.standing_of(person) == :seen)
-    == (album.shows(person) and time >= album.least_look())
+    == (album.shows(person) and time + 500 >= album.good_look)
   claim (census.standing_of(person) == :glimpsed)
-    == (album.shows(person) and time < album.least_look())
+    == (album.shows(person) and time + 500 < album.good_look)
 }
 
 // A person's shares of the first `count` slides, in parts of a microsecond. Nothing is rounded if
@@ -304,12 +306,10 @@ proof fn shares_round_up(album: Album, count: Int, person: PersonId, parts: Int)
   }
 }
 
+// The arithmetic of one slide, which the prover only manages by itself.
 proof fn one_share_rounds_up(earlier: Int, time: Int, crowd: Int, parts: Int) {
   require time >= 0 and crowd >= 1 and parts >= 1
   claim earlier * parts + time * parts / crowd <= (earlier + equal_share(time, crowd)) * parts
-
-  prove time <= equal_share(time, crowd) * crowd
-  prove time * parts <= equal_share(time, crowd) * parts * crowd
 }
 
 // Anyone whose exact time reaches a good look, to the nearest thousandth of a second, is seen,

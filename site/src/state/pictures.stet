@@ -59,7 +59,8 @@ pub action add_all(files: List<File>) {
     }
 
     older = upload.attachment.without_checksum()
-    if await is_listed_without_checksum(upload, file) and taken.all(other => other.attachment != older) {
+    if await is_listed_without_checksum(upload, file)
+        and taken.all(other => other.attachment != older) {
       upload.attachment = older
     }
 

@@ -69,7 +69,10 @@ pub view PhotoForm(id: PhotoId?) {
   <Form
     title={if id is none { "List a photo" } else { "Edit the photo" }}
     problem={@problem}
-    is_stale={() => Photo { ..photo_or_blank(id), is_pinned: @opened.is_pinned } != @opened or not lost_among(@picked).is_empty()}
+    is_stale={
+      () => Photo { ..photo_or_blank(id), is_pinned: @opened.is_pinned } != @opened
+        or not lost_among(@picked).is_empty()
+    }
     remove_label={if id is none { none } else { "Delete photo" }}
     can_remove={not @must_stay}
     on.save={save()}
@@ -155,7 +158,10 @@ fn option_for(person: PersonId) -> Option {
 // A chip has no household beside it, as an option does.
 fn chips_for(people: [PersonId], lost: Map<PersonId, Person>) -> List<Option> {
   names = project.whole_names(people)
-  List.filled_by(people.size, i => Option { value: "{people[i]}", label: lost.get(people[i])?.name else names[i] })
+  List.filled_by(people.size, i => Option {
+    value: "{people[i]}",
+    label: lost.get(people[i])?.name else names[i],
+  })
 }
 
 fn home_of(person: PersonId) -> Text {

@@ -4,17 +4,17 @@ import ./rules/helpers { album_of, dance_album }
 
 with test_tabs
 
-// Presses on the first cut of the small album, and drags it this many beats.
-fn drag_first_cut(tab: BrowserTab, beats: F64) {
+// Presses on the first cut of the small album, and holds it on this line of the grid.
+fn drag_first_cut(tab: BrowserTab, to: F64) {
   track = tab.bounding_box(css(".strip"))
-  tab.hover("Cut after Photo 0")
+  tab.hover("Cut after {captions(tab)[0]}")
   tab.pointer_down()
-  tab.point_at(css(".strip"), (4.0 + beats) * track.width / 12.0, 40.0)
+  tab.point_at(css(".strip"), to * track.width / 12.0, 40.0)
 }
 
 test "a dragged cut snaps to the nearest beat, and is one step to undo" {
   tab = open_small()
-  drag_first_cut(tab, -0.7)
+  drag_first_cut(tab, to: 3.3)
   expect lengths(tab) == [3, 3, 6]
   tab.point_at(css(".strip"), 1.0, 40.0)
   tab.pointer_up()
@@ -28,11 +28,34 @@ test "a dragged cut snaps to the nearest beat, and is one step to undo" {
 
 test "Escape calls off a drag, which leaves nothing to undo" {
   tab = open_small()
-  drag_first_cut(tab, 5.0)
+  drag_first_cut(tab, to: 9.0)
   expect lengths(tab) == [5, 1, 6]
   tab.press("escape")
   tab.pointer_up()
   expect lengths(tab) == [4, 2, 6] and tab.is_disabled("Undo")
+}
+
+test "a cut that's undone away in the middle of a drag isn't left held" {
+  tab = open_small()
+  tab.click("Swap in Photo 3")
+  drag_first_cut(tab, to: 2.0)
+  tab.press("ctrl+z")
+  tab.pointer_up()
+  tab.click("Redo")
+  expect lengths(tab) == [4, 2, 6]
+}
+
+test "whatever is undone in the middle of a drag, the timeline shows what's saved" {
+  set_time_limit(2m)
+  tab = open_small()
+  tab.click(each("Pin", "Even out", "Take this slide out", "Swap in Photo 3"))
+  drag_first_cut(tab, to: 2.0)
+  tab.press("ctrl+z")
+  tab.pointer_up()
+  if tab.is_enabled("Redo") { tab.click("Redo") }
+  shown = lengths(tab)
+  tab.reload()
+  expect lengths(tab) == shown
 }
 
 test "the cards and the cuts are drawn on the grid, and fill it" {

@@ -1,7 +1,7 @@
 import test_tabs { css, role }
 import ./pages { open_album, open_small, small_album, text_of }
 import ./rules/family { Person }
-import ./rules/helpers { album_of }
+import ./rules/helpers { album_among }
 
 with test_tabs
 
@@ -85,12 +85,7 @@ type Many = Int where 0 <= it <= 30
 
 test "the keys reach a relative, however many namesakes come first" (namesakes: Many) {
   set_time_limit(2m)
-  var album = album_of(namesakes + 1, [[namesakes]], [4])
-  for id in 0..=namesakes {
-    album.put_person(id, Person { name: "Jo", household: id / 2 })
-  }
-
-  tab = open_album(album)
+  tab = open_album(album_among(List.filled(namesakes + 1, Text("Jo")), [[namesakes]], [4]))
   tab.type("Find a household or a relative", "Jo")
   for _ in 0..namesakes { tab.press("down") }
   tab.press("enter")

@@ -1,12 +1,10 @@
 // Repeated names, as the organizer meets them on the page.
 import csv
-import json
 import random
 import test_tabs { BrowserTab, css, open_tab, role }
-import ./pages { column, open_album, small_album, text_of }
-import ./rules/album { Album }
+import ./pages { column, open_album, saved_album, small_album, text_of }
 import ./rules/family { Household, Person, Year }
-import ./rules/helpers { Birth, Called, Housed, Mark, Namesake, album_of, album_with }
+import ./rules/helpers { Birth, Called, Housed, Mark, Namesake, album_among, album_of, album_with }
 
 with test_tabs
 
@@ -117,7 +115,7 @@ const johns: List<Text> = ["John Lee / Leeds /  / 1950", "John Lee / Leeds /  / 
 
 // The years of birth of those in the photo, as the saved album has them.
 fn years_in(tab: BrowserTab, caption: Str) -> List<Int?> {
-  album = json.decode<Album>(tab.stored(:unsent, "album") else "")
+  album = saved_album(tab)
   photo = album.photos.values().first_where(it => it.caption == caption) else return []
   photo.people.map(id => album.family.people[id].born)
 }
@@ -190,12 +188,8 @@ test "namesakes have their years even when they're in different lists under Swap
 }
 
 test "wherever a list would repeat a name, those people get their whole names" {
-  var album = album_of(5, [[0, 2, 4], [1], [0, 2, 3]], [3, 1])
-  for id, name in ["Di Lee", "Al Lee", "Di Ward", "Ed Ward", "Flo Lee"] {
-    album.put_person(id, Person { name, household: id / 2 })
-  }
-
-  tab = open_album(album)
+  names: List<Text> = ["Di Lee", "Al Lee", "Di Ward", "Ed Ward", "Flo Lee"]
+  tab = open_album(album_among(names, [[0, 2, 4], [1], [0, 2, 3]], [3, 1]))
   expect text_of(tab, ".screen .names") == "Di Lee, Di Ward and Flo"
   tab.click("Photos")
   expect column(tab, 3) == ["Di Lee, Di Ward and Flo", "Al", "Di Lee, Di Ward and Ed"]
@@ -394,7 +388,7 @@ test "two saved names that look the same are namesakes, and neither is rewritten
     == "Row 2: Ann Lee could be several people. Write it like “Ann Lee (1950)”."
   expect import_photos(tab, ["Barn / Ann Lee (1950)", "Lake / Ann Lee (1980)"]) is none
   expect years_in(tab, "Barn") == [some(1950)] and years_in(tab, "Lake") == [some(1980)]
-  expect json.decode<Album>(tab.stored(:unsent, "album") else "").family == saved.family
+  expect saved_album(tab).family == saved.family
 }
 
 test "each search finds every spelling of a name, and gives those housemates their years" {

@@ -1,5 +1,4 @@
-// The album can change under a form, a drag or a whole tab.
-import json
+// The album can change under a form or a whole tab.
 import test_tabs { BrowserTab, css, open_tab, role, wait }
 import ./pages {
   captions, lengths, mine, open_album, open_small, save_elsewhere, saved_album, small_album,
@@ -28,7 +27,7 @@ test "a tab that slept through another's work doesn't save over it" {
   tab = open_small()
   var newer = small_album()
   newer.title = "Lee Day"
-  tab.store(:unsent, "album", json.encode(newer), is_heard: false)
+  save_elsewhere(tab, newer, is_heard: false)
   tab.click("Even out")
   expect tab.value("Title of the show") == "Lee Day" and lengths(tab) == [4, 4, 4]
 }
@@ -38,7 +37,7 @@ test "every way of saving starts from the newest album" {
   for step in ["Pin", "Swap in Photo 3", "Undo"] { tab.click(step) }
   var newer = small_album()
   newer.title = "Lee Day"
-  tab.store(:unsent, "album", json.encode(newer), is_heard: false)
+  save_elsewhere(tab, newer, is_heard: false)
   tab.click(each("Even out", "Undo", "Redo"))
   tab.reload()
   expect tab.value("Title of the show") == "Lee Day"
@@ -348,35 +347,4 @@ test "of two edits that overlap, heard or not, the later is held back just if th
       tab.click("Cancel")
     }
   }
-}
-
-// Holds the first cut of the small album at the end of its second beat.
-fn hold_first_cut(tab: BrowserTab) {
-  width = tab.bounding_box(css(".strip")).width
-  tab.hover("Cut after {captions(tab)[0]}")
-  tab.pointer_down()
-  tab.point_at(css(".strip"), 2.0 * width / 12.0, 40.0)
-}
-
-test "a cut that's undone away in the middle of a drag isn't left held" {
-  tab = open_small()
-  tab.click("Swap in Photo 3")
-  hold_first_cut(tab)
-  tab.press("ctrl+z")
-  tab.pointer_up()
-  tab.click("Redo")
-  expect lengths(tab) == [4, 2, 6]
-}
-
-test "whatever is undone in the middle of a drag, the timeline shows what's saved" {
-  set_time_limit(2m)
-  tab = open_small()
-  tab.click(each("Pin", "Even out", "Take this slide out", "Swap in Photo 3"))
-  hold_first_cut(tab)
-  tab.press("ctrl+z")
-  tab.pointer_up()
-  if tab.is_enabled("Redo") { tab.click("Redo") }
-  shown = lengths(tab)
-  tab.reload()
-  expect lengths(tab) == shown
 }

@@ -3,8 +3,8 @@ import codec
 import json
 import test_tabs { BrowserTab, css, open_tab }
 import ./rules/album { Album }
-import ./rules/family { Household, Person }
-import ./rules/helpers { album_of }
+import ./rules/family { Household }
+import ./rules/helpers { album_among, first_names }
 import ./rules/music { Music, Song }
 import ./rules/photo { Photo }
 import ./sound/beat_finder { sample_rate }
@@ -15,14 +15,11 @@ import ./sound/beat_finder { sample_rate }
 //   Slide 2, Photo 1, 2 beats: Ann, Bob, Cy, Di       Unused, Photo 4: Di
 //   Slide 3, Photo 2, 6 beats: Ann, Bob               In no photo: Flo
 pub fn small_album() -> Album {
-  var made = album_of(6, [[0], [0, 1, 2, 3], [0, 1], [4, 2], [3]], [4, 2, 6])
+  lees = first_names[..6].map(name => "{name} Lee")
+  var made = album_among(lees, [[0], [0, 1, 2, 3], [0, 1], [4, 2], [3]], [4, 2, 6])
   made.put_household(0, Household { name: "Elders" })
   made.put_household(1, Household { name: "Leeds", parent: 0 })
   made.put_household(2, Household { name: "York", parent: 0 })
-  for id, name in ["Ann", "Bob", "Cy", "Di", "Eve", "Flo"] {
-    made.put_person(id, Person { name: "{name} Lee", household: id / 2 })
-  }
-
   made
 }
 
@@ -44,13 +41,9 @@ pub fn with_lead_in() -> Album {
 // Four slides of 4 beats, at a beat a second. Flo is the newest relative, and York the newest
 // household.
 pub fn mine() -> Album {
-  var made = album_of(6, [[0], [0, 1], [2], [3]], [4, 4, 4, 4])
+  var made = album_among(first_names[..6], [[0], [0, 1], [2], [3]], [4, 4, 4, 4])
   made.title = "Mine"
   for id, name in ["Elders", "Leeds", "York"] { made.put_household(id, Household { name }) }
-  for id, name in ["Ann", "Bob", "Cy", "Di", "Eve", "Flo"] {
-    made.put_person(id, Person { name, household: id / 2 })
-  }
-
   for id, caption in ["Porch", "Lake", "Barn", "Fair"] {
     made.put_photo(id, Photo { ..made.photos[id], caption })
   }

@@ -1,8 +1,6 @@
 import crc
-import json
 import test_tabs { BrowserTab, becomes_true, css, open_tab, wait }
 import ./pages { column, gif_of, open_album, open_small, save_elsewhere, saved_album, small_album }
-import ./rules/album { Album }
 import ./rules/attachment { Attachment }
 import ./rules/photo { Photo }
 
@@ -83,8 +81,8 @@ test "a sleeping tab doesn't count another's photos among the pictures that it l
 
 // The browser's copy of each photo's picture, in the order that the photos were listed.
 fn kept_pictures(tab: BrowserTab) -> List<List<u8>> {
-  album = json.try_decode<Album>(tab.stored(:unsent, "album") else "") else panic("it was saved")
-  album.photos.values()
+  saved_album(tab).photos
+    .values()
     .filter_map(photo => tab.stored_file("media/{(try photo.picture).key()}")?.body)
 }
 

@@ -4,8 +4,7 @@ import ./pages {
   captions, column, gif_of, lengths, mine, open_album, save_elsewhere, saved_album, text_of,
 }
 import ./rules/album { Album }
-import ./rules/family { Person }
-import ./rules/helpers { album_of }
+import ./rules/helpers { album_among, first_names }
 import ./rules/photo { Photo }
 
 with test_tabs
@@ -18,11 +17,7 @@ const eve = 4
 
 // The first few photos are the slides, with these lengths in beats of a second.
 fn show_of(photos: [(Text, List<Int>)], beats: [Int]) -> Album {
-  var made = album_of(5, photos.map(photo => photo.1), beats)
-  for id, name in ["Ann", "Bob", "Cy", "Di", "Eve"] {
-    made.put_person(id, Person { name, household: id / 2 })
-  }
-
+  var made = album_among(first_names[..5], photos.map(photo => photo.1), beats)
   for id, (caption, people) in photos {
     made.put_photo(id, Photo { caption, people: Set.of(people) })
   }

@@ -5,17 +5,19 @@ import ./family { Household, Person, Year }
 import ./music { Music, Song, second }
 import ./photo { Photo, Taken }
 
+pub const first_names: List<Text> = ["Ann", "Bob", "Cy", "Di", "Eve", "Flo", "Gus", "Hal", "Ivy"]
+
 pub fn music_of(seconds: Int) -> Music {
   Music(Song.of(seconds * second, second) else panic("that isn't a length of music"))
 }
 
 // Each beat lasts a second. Photo n has the people in `photos[n]` and was taken in 1950 + n, and
 // the first few photos are the slides, with these lengths. Person n lives in household n / 2.
-pub fn album_of(people: Int, photos: [List<Int>], lengths: [Int]) -> Album {
+pub fn album_among(names: [Text], photos: [List<Int>], lengths: [Int]) -> Album {
   var made = Album("Test", music_of(max(lengths.sum(), 1)))
-  for id in 0..people {
+  for id, name in names {
     made.put_household(id / 2, Household { name: "House {id / 2}" })
-    made.put_person(id, Person { name: "Person {id}", household: id / 2 })
+    made.put_person(id, Person { name, household: id / 2 })
   }
 
   for id, tagged in photos {
@@ -28,6 +30,11 @@ pub fn album_of(people: Int, photos: [List<Int>], lengths: [Int]) -> Album {
 
   trim(edit made, lengths)
   made
+}
+
+// The same, for people who are called Person 0, Person 1 and so on.
+pub fn album_of(people: Int, photos: [List<Int>], lengths: [Int]) -> Album {
+  album_among(List.filled_by(people, id => "Person {id}"), photos, lengths)
 }
 
 // Every spare beat is pushed to the last slide, and then each slide takes what it needs.
@@ -62,11 +69,7 @@ pub fn medley(songs: [Song]) -> Music { Music.of(songs) else panic("that isn't a
 // Waltz and then Polka, with 16 beats shared among slides of Ann; Bob; Cy, Di and Eve; and Flo.
 // Photo 4 is of Ann, Gus, Hal and Ivy, and Photo 5 of Flo, Gus, Hal and Ivy.
 pub fn dance_album(beats: [Int] = [4, 4, 4, 4]) -> Album {
-  var made = album_of(9, [[0], [1], [2, 3, 4], [5], [0, 6, 7, 8], [5, 6, 7, 8]], beats)
-  for id, name in ["Ann", "Bob", "Cy", "Di", "Eve", "Flo", "Gus", "Hal", "Ivy"] {
-    made.put_person(id, Person { name, household: id / 2 })
-  }
-
+  var made = album_among(first_names, [[0], [1], [2, 3, 4], [5], [0, 6, 7, 8], [5, 6, 7, 8]], beats)
   made.rearrange_songs(medley([waltz, polka])) catch _ { panic("it has as many beats as before") }
   trim(edit made, beats)
   made

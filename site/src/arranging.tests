@@ -2,7 +2,10 @@
 import json
 import test_tabs { BrowserTab, becomes_true, css, open_tab, wait }
 import xxh
-import ./pages { captions, lengths, open_album, save_elsewhere, saved_album, text_of, wav_of }
+import ./pages {
+  captions, delete_unused_files, lengths, open_album, open_file, save_elsewhere, saved_album,
+  text_of, wav_of,
+}
 import ./rules/album { Album }
 import ./rules/attachment { Attachment }
 import ./rules/helpers { album_of, cuts, dance_album, medley, music_box, polka, waltz }
@@ -169,7 +172,7 @@ test "several recordings are added at once, each with its own beat, and one may 
 }
 
 fn is_every_file_in_use(tab: BrowserTab) -> Bool {
-  for step in ["File", "Delete unused pictures and music", "Delete"] { tab.click(step) }
+  delete_unused_files(tab)
   expect becomes_true(5s, () => tab.has_text(css("body"), "Deleted "))
   tab.is_visible("Deleted 0 files.")
 }
@@ -186,8 +189,7 @@ test "a missing recording is named, and choosing it again by either button moves
   album.correct_songs(medley([recorded(waltz, waltz_sound()), recorded(polka, polka_sound())]))
   tab = open_tab("/")
   tab.store_file("media/{album.music.recordings()[0].key()}", waltz_sound())
-  tab.add_file("Show.json", "application/json", json.encode(album))
-  tab.type(css("header input[type=file]"), "Show.json")
+  open_file(tab, "Show.json", json.encode(album))
   warning = "This browser doesn't have Polka.wav. Choose it again to hear it."
   expect becomes_true(10s, () => text_of(tab, ".transport .warning") == warning)
   tab.click("Play")

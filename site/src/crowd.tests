@@ -1,7 +1,7 @@
 // A family association of the real size: 400 relatives, 500 photos and 100 slides.
 import random
 import test_tabs { css, wait }
-import ./pages { captions, lengths, open_album, text_of }
+import ./pages { captions, follow, lengths, open_album, text_of }
 import ./rules/album { Album }
 import ./rules/family { Household, Person }
 import ./rules/helpers { music_of }
@@ -72,8 +72,7 @@ test "none of hundreds of photos that are set aside comes back, by swaps or by a
 test "a household that's found in a large chart is brought close enough to read" {
   set_time_limit(4m)
   tab = open_album(large_album())
-  tab.type("Find a household or a relative", "House 77")
-  tab.press("enter")
+  follow(tab, "House 77")
   wait(1s)
   (frame, house) = (tab.bounding_box(css(".frame")), tab.bounding_box(css(".house:not(.aside)")))
   expect house.width > 80.0

@@ -1,13 +1,14 @@
-import csv
 import test_tabs { css, open_tab, wait }
-import ./pages { captions, column, lengths, open_album, open_small, text_of, with_lead_in }
+import ./pages {
+  captions, choose_from_file, choose_in_form, column, download_cut_list, import_sheet, lengths,
+  open_album, open_file, open_new_show, open_small, paste_sheet, retitle, text_of, with_lead_in,
+}
 import ./rules/helpers { older_album }
 
 with test_tabs
 
 test "a new show is empty but still fills its music, and every list says what to do" {
-  tab = open_tab("/")
-  tab.click("start your own")
+  tab = open_new_show()
   expect captions(tab) == ["Title card"] and lengths(tab) == [96]
   expect text_of(tab, ".progress") == "0 of 0 relatives and 0 of 0 households so far"
   for (list, advice) in [
@@ -20,28 +21,23 @@ test "a new show is empty but still fills its music, and every list says what to
     expect tab.has_text(css(".drawer"), advice)
   }
 
-  tab.type("Title of the show", "Lee Day")
-  tab.press("enter")
+  retitle(tab, "Lee Day")
   expect text_of(tab, ".screen") == "Lee Day"
 }
 
 test "a show is replaced only once that's confirmed, and opens again from its file" {
   tab = open_small()
-  tab.click("File")
-  tab.click("Save to a file")
+  choose_from_file(tab, "Save to a file")
   saved = tab.downloads()[0]
   expect saved.name == "Test.json"
 
   for (answer, slides) in [("Cancel", 3), ("Replace", 16)] {
-    tab.click("File")
-    tab.click("Open the example")
+    choose_from_file(tab, "Open the example")
     tab.click(answer)
     expect captions(tab).size == slides
   }
 
-  tab.add_file(saved.name, "application/json", saved.body)
-  tab.type(css("header input[type=file]"), saved.name)
-  wait(1s)
+  open_file(tab, saved.name, saved.body)
   expect lengths(tab) == [4, 2, 6] and text_of(tab, ".roll.left_out li") == "York: Eve"
 }
 
@@ -51,8 +47,7 @@ test "the browser asks before a title that's still being typed is lost" {
   tab.reload()
   expect tab.browser_messages() == ["Leave site?"]
 
-  tab.type("Title of the show", "Lee Day")
-  tab.press("enter")
+  retitle(tab, "Lee Day")
   tab.reload()
   expect tab.browser_messages().size == 1 and tab.value("Title of the show") == "Lee Day"
 }
@@ -79,9 +74,7 @@ test "the browser asks before any open form is lost, and not once it has been cl
 test "a damaged file is refused, and a damaged save is reported" {
   tab = open_small()
   damaged = (tab.stored(:unsent, "album") else "").replace(`"beats":4`, `"beats":5`)
-  tab.add_file("old.json", "application/json", damaged)
-  tab.type(css("header input[type=file]"), "old.json")
-  wait(1s)
+  open_file(tab, "old.json", damaged)
   expect tab.has_text(css(".toast"), "old.json isn't a show") and lengths(tab) == [4, 2, 6]
 
   tab.store(:unsent, "album", damaged)
@@ -96,9 +89,7 @@ test "a show that was saved with one song opens, from the browser or from its fi
     tab.store(:unsent, "album", older_album)
     tab.reload()
   } else {
-    tab.add_file("Old.json", "application/json", older_album)
-    tab.type(css("header input[type=file]"), "Old.json")
-    wait(1s)
+    open_file(tab, "Old.json", older_album)
   }
 
   expect text_of(tab, ".song") == "Waltz · 60 bpm · 8 beats" and lengths(tab) == [4, 4]
@@ -109,10 +100,7 @@ test "a show that was saved with one song opens, from the browser or from its fi
 
 test "the cut list gives each slide's start and end" {
   tab = open_small()
-  tab.click("File")
-  tab.click("Download the cut list")
-  rows = csv.rows(tab.downloads()[0].body.utf8_lossy(), ',')
-  expect rows[1..].map(cells => cells.join(",")) == [
+  expect download_cut_list(tab).map(cells => cells.join(",")) == [
     "1,0.000,4.000,4,Photo 0,1950,Ann Lee,,Music box",
     "2,4.000,6.000,2,Photo 1,1951,Ann Lee; Bob Lee; Cy Lee; Di Lee,,Music box",
     "3,6.000,12.000,6,Photo 2,1952,Ann Lee; Bob Lee,,Music box",
@@ -122,36 +110,27 @@ test "the cut list gives each slide's start and end" {
 test "the cut list follows a lead-in, a tempo that isn't whole, and a cut that has been moved" {
   tab = open_album(with_lead_in())
   tab.press_in("Cut after Photo 1", "right")
-  tab.click("File")
-  tab.click("Download the cut list")
-  rows = csv.rows(tab.downloads()[0].body.utf8_lossy(), ',')
-  expect rows[1..].map(cells => cells[1..4].join(","))
+  expect download_cut_list(tab).map(cells => cells[1..4].join(","))
     == ["0.000,3.907,4", "3.907,5.853,3", "5.853,9.501,5"]
 }
 
 test "the cut list starts with the mark that tells a spreadsheet how to read its accents" {
   tab = open_small()
-  tab.click("File")
-  tab.click("Download the cut list")
+  choose_from_file(tab, "Download the cut list")
   expect tab.downloads()[0].body.starts_with("\u{feff}Slide,")
 }
 
 test "a show is made from nothing but two spreadsheets" {
-  tab = open_tab("/")
-  tab.click("start your own")
+  tab = open_new_show()
   tab.click("Import relatives")
-  tab.paste("Cells", "Name\tHousehold\nAnn Lee\tLeeds\nBob Lee\tLeeds\nCy Lee\tYork")
-  tab.click("Import")
+  paste_sheet(tab, "Name\tHousehold\nAnn Lee\tLeeds\nBob Lee\tLeeds\nCy Lee\tYork")
   expect tab.is_visible("Added 3 relatives.")
     and text_of(tab, ".headcount") == "3 relatives in 2 households"
 
-  tab.click("Photos")
-  tab.click("Import photos")
-  tab.paste("Cells", "Caption,People\nPicnic,Ann\nBarn,Zed")
-  tab.click("Import")
+  import_sheet(tab, :photos, "Caption,People\nPicnic,Ann\nBarn,Zed")
   expect text_of(tab, "form .alert") == "Row 3: nobody in the family is called Zed."
   tab.add_file("photos.csv", "text/csv", "Caption,People\nPicnic,Ann; Bob")
-  tab.type(css("dialog input[type=file]"), "photos.csv")
+  choose_in_form(tab, "photos.csv")
   wait(1s)
   tab.click("Import")
   expect tab.is_visible("Added 1 photo.")
@@ -164,10 +143,7 @@ test "a show is made from nothing but two spreadsheets" {
 
 test "an import names the columns that it didn't read" {
   tab = open_small()
-  tab.click("Photos")
-  tab.click("Import photos")
-  tab.paste("Cells", "Caption,People,People 2,Date taken,Notes\nPicnic,Ann,Flo,1962,")
-  tab.click("Import")
+  import_sheet(tab, :photos, "Caption,People,People 2,Date taken,Notes\nPicnic,Ann,Flo,1962,")
   expect tab.is_visible("Added 1 photo. Nothing under “people 2” and “date taken” was read.")
 }
 
@@ -192,10 +168,7 @@ test "whoever a row names is in its photo, or else the page says why not" (extra
   }
 
   tab = open_small()
-  tab.click("Photos")
-  tab.click("Import photos")
-  tab.paste("Cells", "{headings}\n{cells}")
-  tab.click("Import")
+  import_sheet(tab, :photos, "{headings}\n{cells}")
 
   used = Set.of(written.map(((_, heading)) => heading))
   if used.has("") or used.size < written.size {
@@ -216,19 +189,13 @@ test "a sheet with ditto marks is refused at the first, and adds nobody" {
     "Name\tHousehold\tAddress\nAnn Lee\tLeeds\t1 Elm\nBob Lee\tLeeds\t\"\nCy Lee\tLeeds\t\"\nDi Ward\tYork\t2 Oak",
   )
 
-  tab = open_tab("/")
-  for step in ["start your own", "Import relatives"] { tab.click(step) }
-  tab.paste("Cells", sheet)
-  tab.click("Import")
+  tab = open_new_show()
+  import_sheet(tab, :relatives, sheet)
   expect text_of(tab, ".headcount") == "0 relatives in 0 households"
   expect text_of(tab, "form .alert")
     == "Row 3: a cell has only a ditto mark. Write out what it stands for."
 
   tab.type("Cells", "")
-  tab.paste(
-    "Cells",
-    "Name\tHousehold\nAnn Lee\tLeeds\nBob Lee\tLeeds\nCy Lee\tLeeds\nDi Ward\tYork",
-  )
-  tab.click("Import")
+  paste_sheet(tab, "Name\tHousehold\nAnn Lee\tLeeds\nBob Lee\tLeeds\nCy Lee\tLeeds\nDi Ward\tYork")
   expect tab.is_visible("Added 4 relatives.")
 }

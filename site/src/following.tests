@@ -1,5 +1,5 @@
 import test_tabs { css, role }
-import ./pages { open_album, open_small, small_album, text_of }
+import ./pages { follow, open_album, open_small, small_album, text_of }
 import ./rules/family { Person }
 import ./rules/helpers { album_among }
 
@@ -7,8 +7,7 @@ with test_tabs
 
 test "following a household picks out its slides, its windows and its swaps" {
   tab = open_small()
-  tab.type("Find a household or a relative", "york")
-  tab.press("enter")
+  follow(tab, "york")
   expect text_of(tab, ".followed") == "York: not on any slide"
   expect tab.texts(css(".window:not(.aside) text")) == ["Eve", "Flo"]
   expect tab.count(css(".suggestion")) == 1
@@ -43,8 +42,7 @@ test "someone who's removed is no longer followed" {
 
 test "a newcomer isn't followed in place of someone who was removed" {
   tab = open_small()
-  tab.type("Find a household or a relative", "Flo")
-  tab.press("enter")
+  follow(tab, "Flo")
   for step in ["Family", "Edit Flo Lee", "Remove from the family", "Edit York"] { tab.click(step) }
   tab.type(css("form textarea"), "Gus")
   tab.click("Save")

@@ -1,38 +1,29 @@
 // Repeated names, as the organizer meets them on the page.
-import csv
 import random
 import test_tabs { BrowserTab, css, open_tab, role }
-import ./pages { column, open_album, saved_album, small_album, text_of }
+import ./pages {
+  Sheet, column, download_cut_list, follow, import_sheet, open_album, open_new_show, saved_album,
+  small_album, text_of,
+}
 import ./rules/family { Household, Person, Year }
 import ./rules/helpers { Birth, Called, Housed, Mark, Namesake, album_among, album_of, album_with }
 
 with test_tabs
 
-fn open_new_show() -> BrowserTab {
-  tab = open_tab("/")
-  tab.click("start your own")
-  tab
-}
-
 // Returns the refusal, if there is one. The rows have " / " between their cells.
-fn paste_sheet(tab: BrowserTab, rows: [Text]) -> Text? {
-  tab.paste("Cells", rows.join("\n").replace(" / ", "\t"))
-  tab.click("Import")
+fn import_rows(tab: BrowserTab, sheet: Sheet, rows: [Text]) -> Text? {
+  import_sheet(tab, sheet, rows.join("\n").replace(" / ", "\t"))
   refusal = try tab.texts(css("form .alert")).first()
   tab.click("Cancel")
   refusal
 }
 
 fn import_relatives(tab: BrowserTab, rows: [Text]) -> Text? {
-  tab.click("Family")
-  tab.click("Import relatives")
-  paste_sheet(tab, ["Name / Household / Descends from / Born"] + rows)
+  import_rows(tab, :relatives, ["Name / Household / Descends from / Born"] + rows)
 }
 
 fn import_photos(tab: BrowserTab, rows: [Text]) -> Text? {
-  tab.click("Photos")
-  tab.click("Import photos")
-  paste_sheet(tab, ["Caption / People"] + rows)
+  import_rows(tab, :photos, ["Caption / People"] + rows)
 }
 
 // The name and year of birth of each member of the only household, as their forms give them.
@@ -143,8 +134,7 @@ test "Who's in it and the search give namesakes their years" {
   offered: List<Text> = ["John Lee (1950) Leeds", "John Lee (1980) Leeds", "John Lee York"]
   tab.type("Find a household or a relative", "john")
   expect tab.texts(css("[role=option]")) == offered
-  tab.type("Find a household or a relative", "John Lee (1980)")
-  tab.press("enter")
+  follow(tab, "John Lee (1980)")
   expect text_of(tab, ".followed") == "John Lee (1980): not on any slide"
 
   tab.click("Photos")
@@ -215,8 +205,7 @@ test "a list gives years or households to those whose whole names read the same"
   in_words = "{names[..4].join(", ")} and {names[4]}"
   tab = open_album(album)
   expect text_of(tab, ".screen .names") == in_words and people_in(tab, "Photo 0") == names
-  for step in ["File", "Download the cut list"] { tab.click(step) }
-  expect csv.rows(tab.downloads()[0].body.utf8_lossy(), ',')[1][6] == names.join("; ")
+  expect download_cut_list(tab)[0][6] == names.join("; ")
 
   // These two say whose household each is in.
   tab.click("Screen time")

@@ -1,8 +1,8 @@
 // The album can change under a form or a whole tab.
 import test_tabs { BrowserTab, css, open_tab, role, wait }
 import ./pages {
-  captions, lengths, mine, open_album, open_small, save_elsewhere, saved_album, small_album,
-  text_of,
+  captions, lengths, mine, open_album, open_small, paste_sheet, save_elsewhere, saved_album,
+  small_album, text_of,
 }
 import ./rules/album { Album }
 import ./rules/family { Household, Person, unused_id }
@@ -137,8 +137,7 @@ test "a sleeping tab's import reports just what it added" {
   var newer = small_album()
   newer.remove_person(3)
   save_elsewhere(tab, newer, is_heard: false)
-  tab.paste("Cells", "Name,Household\nGus Lee,York")
-  tab.click("Import")
+  paste_sheet(tab, "Name,Household\nGus Lee,York")
   expect tab.is_visible("Added 1 relative.")
 }
 

@@ -1,7 +1,8 @@
 // What the page tests share.
 import codec
+import csv
 import json
-import test_tabs { BrowserTab, css, open_tab }
+import test_tabs { BrowserTab, css, open_tab, wait }
 import ./rules/album { Album }
 import ./rules/family { Household }
 import ./rules/helpers { album_among, first_names }
@@ -60,6 +61,12 @@ pub fn open_album(saved: Album, browser: Str = "tab") -> BrowserTab {
 
 pub fn open_small() -> BrowserTab { open_album(small_album()) }
 
+pub fn open_new_show() -> BrowserTab {
+  tab = open_tab("/")
+  tab.click("start your own")
+  tab
+}
+
 // Saves an album as another tab would. A tab that's frozen doesn't hear of it.
 pub fn save_elsewhere(tab: BrowserTab, newer: Album, is_heard: Bool) {
   tab.store(:unsent, "album", json.encode(newer), is_heard: is_heard)
@@ -67,6 +74,65 @@ pub fn save_elsewhere(tab: BrowserTab, newer: Album, is_heard: Bool) {
 
 pub fn saved_album(tab: BrowserTab) -> Album {
   json.try_decode<Album>(tab.stored(:unsent, "album") else "") else panic("no album is saved")
+}
+
+pub fn retitle(tab: BrowserTab, title: Str) {
+  tab.type("Title of the show", title)
+  tab.press("enter")
+}
+
+// Follows the first household or relative that the chart's search finds.
+pub fn follow(tab: BrowserTab, name: Str) {
+  tab.type("Find a household or a relative", name)
+  tab.press("enter")
+}
+
+pub fn choose_from_file(tab: BrowserTab, item: Str) {
+  for step in ["File", item] { tab.click(step) }
+}
+
+// Chooses an item that replaces the show, and agrees to that.
+pub fn replace_by(tab: BrowserTab, item: Str) {
+  choose_from_file(tab, item)
+  tab.click("Replace")
+}
+
+pub fn delete_unused_files(tab: BrowserTab) {
+  choose_from_file(tab, "Delete unused pictures and music")
+  tab.click("Delete")
+}
+
+// The rows of the cut list, below its headings.
+pub fn download_cut_list(tab: BrowserTab) -> List<List<Text>> {
+  choose_from_file(tab, "Download the cut list")
+  downloaded = tab.downloads().last() else panic("nothing was downloaded")
+  csv.rows(downloaded.body.utf8_lossy(), ',')[1..]
+}
+
+// Gives a saved show to Open, and leaves any question unanswered.
+pub fn open_file(tab: BrowserTab, name: Str, contents: [u8]) {
+  tab.add_file(name, "application/json", contents)
+  tab.type(css("header input[type=file]"), name)
+  wait(1s)
+}
+
+// Gives the form that's open a file which the test has already added.
+pub fn choose_in_form(tab: BrowserTab, name: Str) { tab.type(css("dialog input[type=file]"), name) }
+
+pub table Sheet | list: Str | opener: Str {
+  relatives     | "Family"  | "Import relatives"
+  photos        | "Photos"  | "Import photos"
+}
+
+pub fn import_sheet(tab: BrowserTab, sheet: Sheet, cells: Str) {
+  for step in [sheet.list, sheet.opener] { tab.click(step) }
+  paste_sheet(tab, cells)
+}
+
+// The same, in a form that's already open.
+pub fn paste_sheet(tab: BrowserTab, cells: Str) {
+  tab.paste("Cells", cells)
+  tab.click("Import")
 }
 
 pub fn text_of(tab: BrowserTab, selector: Str) -> Text { tab.texts(css(selector)).join(" | ") }

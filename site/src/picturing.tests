@@ -1,6 +1,9 @@
 import crc
 import test_tabs { BrowserTab, becomes_true, css, open_tab, wait }
-import ./pages { column, gif_of, open_album, open_small, save_elsewhere, saved_album, small_album }
+import ./pages {
+  choose_in_form, column, delete_unused_files, gif_of, open_album, open_small, save_elsewhere,
+  saved_album, small_album,
+}
 import ./rules/attachment { Attachment }
 import ./rules/photo { Photo }
 
@@ -16,7 +19,7 @@ fn open_with_files() -> BrowserTab {
 test "a picture replaces its placeholder, and is still there after a reload" {
   tab = open_with_files()
   tab.click("Edit this photo")
-  tab.type(css("dialog input[type=file]"), "Barn dance.gif")
+  choose_in_form(tab, "Barn dance.gif")
   expect becomes_true(5s, () => tab.is_visible("Use a placeholder"))
   tab.click("Save")
   wait(1s)
@@ -47,9 +50,7 @@ test "only the pictures that no photo uses are deleted" {
   tab.drop_files(css(".drop"), ["Barn dance.gif"])
   expect becomes_true(5s, () => tab.count(css("tbody img")) == 1)
   for report in ["Deleted 0 files.", "Deleted 1 file."] {
-    tab.click("File")
-    tab.click("Delete unused pictures and music")
-    tab.click("Delete")
+    delete_unused_files(tab)
     expect becomes_true(5s, () => tab.is_visible(report))
     if tab.is_enabled("Undo") { tab.click("Undo") }
   }
@@ -63,7 +64,7 @@ test "a sleeping tab doesn't delete a picture that another tab has put back" {
   pictured = saved_album(tab)
   tab.click("Undo")
   save_elsewhere(tab, pictured, is_heard: false)
-  for step in ["File", "Delete unused pictures and music", "Delete"] { tab.click(step) }
+  delete_unused_files(tab)
   expect becomes_true(5s, () => tab.has_text(css("body"), "Deleted "))
   expect kept_pictures(tab).size == 1
 }
@@ -105,12 +106,12 @@ test "two pictures with the same name and size are both kept" {
 test "a picture that's waiting in a form isn't deleted as unused" {
   tab = open_with_files()
   tab.click("Edit this photo")
-  tab.type(css("dialog input[type=file]"), "Barn dance.gif")
+  choose_in_form(tab, "Barn dance.gif")
   expect becomes_true(5s, () => tab.is_visible("Use a placeholder"))
 
   other = open_tab("/")
   wait(1s)
-  for step in ["File", "Delete unused pictures and music", "Delete"] { other.click(step) }
+  delete_unused_files(other)
   expect becomes_true(5s, () => other.count(css(".toast")) == 1)
   tab.click("Save")
   expect becomes_true(5s, () => kept_pictures(tab).size == 1)
@@ -127,7 +128,7 @@ test "however pictures of one name arrive, each is kept, and none changes anothe
     } else {
       tab.add_file("scan.gif", "image/gif", gif_of(red))
       for step in ["Photos", "List a photo"] { tab.click(step) }
-      tab.type(css("dialog input[type=file]"), "scan.gif")
+      choose_in_form(tab, "scan.gif")
       expect becomes_true(5s, () => tab.count(css("form img")) == 1)
       tab.click("Save")
     }
@@ -219,7 +220,7 @@ fn choose_again(tab: BrowserTab, png: [u8], way: Str) {
   tab.click("Photos")
   if way == "drop" { return tab.drop_files(css(".drop"), ["Tree.png"]) }
   tab.click("Edit Photo 0")
-  tab.type(css("dialog input[type=file]"), "Tree.png")
+  choose_in_form(tab, "Tree.png")
   expect becomes_true(5s, () => tab.count(css("dialog [aria-busy=true]")) == 0)
   tab.click("Save")
 }

@@ -3,24 +3,13 @@ import json
 import random
 import test_tabs { BrowserTab, css, open_tab, wait }
 import ./example/example { example_album }
-import ./pages { mine, open_album, save_elsewhere, saved_album, small_album, text_of }
+import ./pages {
+  choose_from_file, mine, open_album, open_file, replace_by, retitle, save_elsewhere, saved_album,
+  small_album, text_of,
+}
 import ./rules/album { Album }
 
 with test_tabs
-
-fn choose(tab: BrowserTab, item: Str) {
-  for step in ["File", item] { tab.click(step) }
-}
-
-fn replace_by(tab: BrowserTab, item: Str) {
-  choose(tab, item)
-  tab.click("Replace")
-}
-
-fn retitle(tab: BrowserTab, title: Str) {
-  tab.type("Title of the show", title)
-  tab.press("enter")
-}
 
 // What File offers to bring back.
 fn offers(tab: BrowserTab) -> List<Text> {
@@ -57,14 +46,14 @@ test "a replaced show comes back whole after a reload, an edit in another tab or
 test "the untouched example is never kept, and the question names a show that would be lost" {
   tab = open_album(mine())
   expect offers(tab).is_empty()
-  choose(tab, "Open the example")
+  choose_from_file(tab, "Open the example")
   expect tab.has_text(css("dialog"), "will be kept") and not tab.has_text(css("dialog"), "lost")
   tab.click("Replace")
-  choose(tab, "Start a new show")
+  choose_from_file(tab, "Start a new show")
   expect offers(tab) == ["Bring back “Mine”"]
 
   retitle(tab, "Second")
-  choose(tab, "Open the example")
+  choose_from_file(tab, "Open the example")
   expect tab.has_text(css("dialog"), "The show that you replaced before, “Mine”, would be lost.")
   tab.click("Cancel")
   tab.reload()
@@ -97,7 +86,7 @@ test "with no room, the page doesn't say that a show is kept, and the one before
   retitle(tab, "Second")
   fills_while_asking = each(false, true)
   tab.set_storage_full(not fills_while_asking)
-  choose(tab, "Open the example")
+  choose_from_file(tab, "Open the example")
   if fills_while_asking {
     tab.set_storage_full(true)
     tab.click("Replace")
@@ -121,7 +110,7 @@ test "with no room, the page doesn't say that a show is kept, and the one before
 
 test "the question is asked again if another tab has meanwhile replaced the show, heard or not" {
   tab = open_album(mine())
-  choose(tab, "Open the example")
+  choose_from_file(tab, "Open the example")
   is_heard = each(false, true)
   tab.store(:unsent, "kept album", json.encode(mine()), is_heard: is_heard)
   save_elsewhere(tab, small_album(), is_heard: is_heard)
@@ -134,7 +123,7 @@ test "the question is asked again if another tab has meanwhile replaced the show
 
 test "what another tab does while the question is open is kept with the show" {
   (tab, other) = (open_album(mine()), open_tab("/"))
-  choose(tab, "Start a new show")
+  choose_from_file(tab, "Start a new show")
   retitle(other, "Ours")
   tab.click("Replace")
   wait(1s)
@@ -155,10 +144,10 @@ type Step =
 // Takes a step that replaces the show, as far as its question. Returns false if it isn't offered.
 fn begin_replacing(tab: BrowserTab, step: Step) -> Bool {
   match step {
-    :start_afresh => choose(tab, "Start a new show")
-    :open_example => choose(tab, "Open the example")
-    :bring_back => choose(tab, offers(tab).first() else return false)
-    else => tab.type(css("header input[type=file]"), "Test.json")
+    :start_afresh => choose_from_file(tab, "Start a new show")
+    :open_example => choose_from_file(tab, "Open the example")
+    :bring_back => choose_from_file(tab, offers(tab).first() else return false)
+    else => open_file(tab, "Test.json", json.encode(small_album()))
   }
 
   wait(1s)
@@ -169,7 +158,6 @@ fn begin_replacing(tab: BrowserTab, step: Step) -> Bool {
 test "whatever is done next, a replaced show is offered until it's back or its loss was agreed to" {
   set_time_limit(4m)
   tab = open_album(mine())
-  tab.add_file("Test.json", "application/json", json.encode(small_album()))
   example = example_album()
   var dice = random.new(each(1..=3)), promised: Album? = none
   for index in 0..40 {

@@ -1,7 +1,9 @@
 // Photos that are set aside, as the organizer meets them on the page.
 import test_tabs { BrowserTab, becomes_true, css, wait }
 import ./pages {
-  captions, column, gif_of, lengths, mine, open_album, save_elsewhere, saved_album, text_of,
+  captions, choose_from_file, choose_in_form, column, delete_unused_files, follow, gif_of,
+  import_sheet, lengths, mine, open_album, open_file, replace_by, save_elsewhere, saved_album,
+  text_of,
 }
 import ./rules/album { Album }
 import ./rules/helpers { album_among, first_names }
@@ -108,13 +110,12 @@ test "a photo stays set aside, with its picture, through an edit, a sheet, a rel
   tab = open_album(reunion())
   tab.add_file("blurry.gif", "image/gif", gif_of(255))
   for step in ["Photos", "Edit Blurry"] { tab.click(step) }
-  tab.type(css("dialog input[type=file]"), "blurry.gif")
+  choose_in_form(tab, "blurry.gif")
   expect becomes_true(5s, () => tab.is_visible("Use a placeholder"))
   for step in ["Save", "Set Blurry aside", "Edit Blurry"] { tab.click(step) }
   tab.type("Caption", "Smudge")
-  for step in ["Save", "Import photos"] { tab.click(step) }
-  tab.paste("Cells", "Caption,People\nSmudge,Ann; Di")
-  tab.click("Import")
+  tab.click("Save")
+  import_sheet(tab, :photos, "Caption,People\nSmudge,Ann; Di")
   expect column(tab, 1).size == 6 and place_of(tab, "Smudge") == "Set aside"
 
   wait(1s)
@@ -122,14 +123,14 @@ test "a photo stays set aside, with its picture, through an edit, a sheet, a rel
   tab.click("Photos")
   expect place_of(tab, "Smudge") == "Set aside"
 
-  for step in ["File", "Save to a file", "File", "Open the example", "Replace"] { tab.click(step) }
+  choose_from_file(tab, "Save to a file")
+  replace_by(tab, "Open the example")
   expect not column(tab, 1).has("Smudge")
-  tab.add_file("Test.json", "application/json", tab.downloads()[0].body)
-  tab.type(css("header input[type=file]"), "Test.json")
+  open_file(tab, "Test.json", tab.downloads()[0].body)
   expect becomes_true(5s, () => column(tab, 1).size == 6)
   expect place_of(tab, "Smudge") == "Set aside"
 
-  for step in ["File", "Delete unused pictures and music", "Delete"] { tab.click(step) }
+  delete_unused_files(tab)
   expect becomes_true(5s, () => tab.is_visible("Deleted 0 files."))
   expect tab.count(css("tbody img")) == 1
 }
@@ -254,8 +255,7 @@ test "someone whose photos are all set aside is listed apart, and no slide is of
     ("House 1", "Everyone from House 1 who's in a photo that isn't set aside gets a good look."),
     ("House 0", "Everyone from House 0 who's in a photo gets a good look."),
   ] {
-    tab.type("Find a household or a relative", followed)
-    tab.press("enter")
+    follow(tab, followed)
     expect text_of(tab, ".no-swaps") == verdict
   }
 

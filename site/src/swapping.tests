@@ -1,6 +1,7 @@
 import test_tabs { BrowserTab, css, open_tab }
 import ./pages {
-  captions, lengths, open_album, open_small, save_elsewhere, saved_album, small_album, text_of,
+  captions, follow, lengths, open_album, open_small, save_elsewhere, saved_album, small_album,
+  text_of,
 }
 import ./rules/album { Album }
 import ./rules/helpers { album_of }
@@ -124,11 +125,9 @@ test "someone who is on another slide may be cut to a glimpse, as a suggestion a
 
 test "good news about someone who's followed isn't given as news about everyone" {
   tab = open_small()
-  tab.type("Find a household or a relative", "Ann")
-  tab.press("enter")
+  follow(tab, "Ann")
   expect text_of(tab, ".no-swaps") == "Ann Lee gets a good look."
-  tab.type("Find a household or a relative", "Elders")
-  tab.press("enter")
+  follow(tab, "Elders")
   expect text_of(tab, ".no-swaps") == "Everyone from Elders who's in a photo gets a good look."
 }
 
@@ -147,10 +146,7 @@ test "what Swaps says agrees with its lists, whoever is followed" (
 ) {
   set_time_limit(2m)
   tab = open_album(album_of(4, shots.map(shot => shot.map(person => Int(person))), [2]))
-  if followed is some(person) {
-    tab.type("Find a household or a relative", "Person {person}")
-    tab.press("enter")
-  }
+  if followed is some(person) { follow(tab, "Person {person}") }
 
   before = List.filled_by(4, person => standing_of(tab, person))
   if tab.is_visible("Swap until none would help") { tab.click("Swap until none would help") }

@@ -1,5 +1,6 @@
+// The page as a whole.
 import test_tabs { css, open_tab }
-import ./pages { lengths, open_small, text_of }
+import ./page_helpers { captions, lengths, open_new_show, open_small, retitle, text_of }
 
 test "a first visit shows the example, with a figure for each person" with test_tabs {
   tab = open_tab("/")
@@ -7,6 +8,25 @@ test "a first visit shows the example, with a figure for each person" with test_
   expect tab.count(css(".screen .doll")) == 4
   tab.click("Watch it from the start")
   expect text_of(tab, ".screen strong") == "The house on Alder Street" and tab.is_visible("Pause")
+}
+
+test "a new show is empty but still fills its music, and every list says what to do"
+    with test_tabs {
+  tab = open_new_show()
+  expect captions(tab) == ["Title card"] and lengths(tab) == [96]
+  expect text_of(tab, ".progress") == "0 of 0 relatives and 0 of 0 households so far"
+  for (list, advice) in [
+    ("Swaps", "Swaps will be suggested"),
+    ("Screen time", "Add relatives under Family"),
+    ("Photos", "List a photo, with its date"),
+    ("Family", "Begin with the oldest household"),
+  ] {
+    tab.click(list)
+    expect tab.has_text(css(".drawer"), advice)
+  }
+
+  retitle(tab, "Lee Day")
+  expect text_of(tab, ".screen") == "Lee Day"
 }
 
 test "every list fits a phone" with test_tabs {

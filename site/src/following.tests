@@ -1,5 +1,6 @@
+// Following a relative or a household, and pointing at a suggestion.
 import test_tabs { css, role }
-import ./pages { follow, open_album, open_small, small_album, text_of }
+import ./page_helpers { follow, open_album, open_small, small_album, text_of }
 import ./rules/family { Person }
 import ./rules/helpers { album_among }
 

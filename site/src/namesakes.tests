@@ -1,7 +1,7 @@
 // Repeated names, as the organizer meets them on the page.
 import random
 import test_tabs { BrowserTab, css, open_tab, role }
-import ./pages {
+import ./page_helpers {
   Sheet, column, download_cut_list, follow, import_sheet, open_album, open_new_show, saved_album,
   small_album, text_of,
 }

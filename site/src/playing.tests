@@ -1,5 +1,6 @@
+// The playhead, the keys and the presentation.
 import test_tabs { css, open_tab, wait }
-import ./pages { captions, lengths, open_album, open_small, text_of, with_lead_in }
+import ./page_helpers { captions, lengths, open_album, open_small, text_of, with_lead_in }
 import ./rules/helpers { dance_album, medley, music_box, polka, waltz }
 import ./rules/music { Song }
 

@@ -3,7 +3,7 @@ import json
 import random
 import test_tabs { BrowserTab, css, open_tab, wait }
 import ./example/example { example_album }
-import ./pages {
+import ./page_helpers {
   choose_from_file, mine, open_album, open_file, replace_by, retitle, save_elsewhere, saved_album,
   small_album, text_of,
 }

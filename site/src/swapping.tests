@@ -1,5 +1,6 @@
+// The suggestions under Swaps, and the lists beside them.
 import test_tabs { BrowserTab, css, open_tab }
-import ./pages {
+import ./page_helpers {
   captions, follow, lengths, open_album, open_small, save_elsewhere, saved_album, small_album,
   text_of,
 }

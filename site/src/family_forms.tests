@@ -1,5 +1,6 @@
+// Adding, editing and removing households and relatives.
 import test_tabs { css, role }
-import ./pages { open_small, text_of }
+import ./page_helpers { open_small, text_of }
 
 with test_tabs
 

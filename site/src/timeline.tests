@@ -1,5 +1,6 @@
+// Dragging cuts and cards, sorting, evening out and taking a slide out.
 import test_tabs { BrowserTab, css, open_tab, wait }
-import ./pages { captions, lengths, open_album, open_small, save_elsewhere, text_of }
+import ./page_helpers { captions, lengths, open_album, open_small, save_elsewhere, text_of }
 import ./rules/helpers { album_of, dance_album }
 
 with test_tabs

@@ -1,5 +1,6 @@
+// The table under Photos, and a photo's form.
 import test_tabs { css, role }
-import ./pages { captions, column, lengths, open_album, open_small, text_of }
+import ./page_helpers { captions, column, lengths, open_album, open_small, text_of }
 import ./rules/helpers { album_of }
 
 with test_tabs

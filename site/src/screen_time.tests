@@ -1,5 +1,6 @@
+// The chart's lights, and the table under Screen time.
 import test_tabs { BrowserTab, css, role, wait }
-import ./pages { column, open_album, open_small, text_of, with_lead_in }
+import ./page_helpers { column, open_album, open_small, text_of, with_lead_in }
 import ./rules/album { Album }
 import ./rules/helpers { album_of }
 import ./rules/music { Music, Song, beat_length_at }

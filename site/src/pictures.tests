@@ -1,6 +1,7 @@
+// Real pictures, and the copies of them that the browser keeps.
 import crc
 import test_tabs { BrowserTab, becomes_true, css, open_tab, wait }
-import ./pages {
+import ./page_helpers {
   choose_in_form, column, delete_unused_files, gif_of, open_album, open_small, save_elsewhere,
   saved_album, small_album,
 }

@@ -1,6 +1,6 @@
 // The album can change under a form or a whole tab.
 import test_tabs { BrowserTab, css, open_tab, role, wait }
-import ./pages {
+import ./page_helpers {
   captions, lengths, mine, open_album, open_small, paste_sheet, save_elsewhere, saved_album,
   small_album, text_of,
 }

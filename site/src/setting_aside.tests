@@ -1,6 +1,6 @@
 // Photos that are set aside, as the organizer meets them on the page.
 import test_tabs { BrowserTab, becomes_true, css, wait }
-import ./pages {
+import ./page_helpers {
   captions, choose_from_file, choose_in_form, column, delete_unused_files, follow, gif_of,
   import_sheet, lengths, mine, open_album, open_file, replace_by, save_elsewhere, saved_album,
   text_of,

@@ -1,7 +1,7 @@
 // A family association of the real size: 400 relatives, 500 photos and 100 slides.
 import random
 import test_tabs { css, wait }
-import ./pages { captions, follow, lengths, open_album, text_of }
+import ./page_helpers { captions, follow, lengths, open_album, text_of }
 import ./rules/album { Album }
 import ./rules/family { Household, Person }
 import ./rules/helpers { music_of }

@@ -1,8 +1,8 @@
 // Pasting a sheet, or choosing its file. namesakes.tests has the sheets with repeated names.
 import test_tabs { css, wait }
 import ./page_helpers {
-  captions, choose_in_form, column, import_sheet, lengths, open_new_show, open_small, paste_sheet,
-  text_of,
+  captions, choose_in_form, column, import_sheet, lengths, mine, open_album, open_new_show,
+  open_small, paste_sheet, text_of,
 }
 
 with test_tabs
@@ -26,6 +26,25 @@ test "a show is made from nothing but two spreadsheets" {
   tab.click("Swap in Picnic")
   expect captions(tab) == ["Picnic"] and lengths(tab) == [96]
   expect text_of(tab, ".roll li") == "York: Cy"
+}
+
+test "a sheet's headings decide what it lists, whichever form it's pasted in" {
+  tab = open_album(mine())
+  import_sheet(tab, :relatives, "Caption\tPeople\nPicnic\tAnn")
+  expect tab.is_visible("Added 1 photo.")
+}
+
+test "a quote that's never closed, or a file that isn't UTF-8, is refused with the reason" {
+  tab = open_album(mine())
+  import_sheet(tab, :relatives, "Caption,People\n\"Say cheese,Ann\nPike,Bob")
+  expect text_of(tab, "form .alert")
+    == "That isn't a spreadsheet's text: a quote isn't closed, on line 2"
+
+  // In Latin-1, that byte is the ë of Zoë.
+  tab.add_file("family.csv", "text/csv", concat(["Name,Household\nZo", [0xeb], ",York"]))
+  choose_in_form(tab, "family.csv")
+  wait(1s)
+  expect text_of(tab, "form .alert") == "Save the sheet as “CSV UTF-8”, or paste its cells here."
 }
 
 test "an import names the columns that it didn't read" {

@@ -3,12 +3,12 @@ import json
 import test_tabs { BrowserTab, becomes_true, css, open_tab, wait }
 import xxh
 import ./page_helpers {
-  captions, delete_unused_files, lengths, open_album, open_file, open_small, save_elsewhere,
+  captions, delete_unused_files, lengths, mine, open_album, open_file, open_small, save_elsewhere,
   saved_album, small_album, text_of, wav_of,
 }
 import ./rules/album { Album }
 import ./rules/attachment { Attachment }
-import ./rules/helpers { album_of, cuts, dance_album, medley, music_box, polka, waltz }
+import ./rules/helpers { album_of, cuts, dance_album, medley, music_box, polka, trim, waltz }
 import ./rules/music { BeatLength, Music, Song, second }
 import ./sound/beat_finder { drumming, sample_rate }
 
@@ -193,6 +193,26 @@ test "one song is corrected or replaced, and the cuts in the other stay on their
   expect marks(tab) == ["Music box · 60 bpm", "Polka · 120 bpm"]
   expect lengths(tab) == [4, 4, 4, 4] and cuts(saved_album(tab)) == [4000, 8200, 10_200]
   expect saved_album(tab).music.length() == 12_400_000
+}
+
+test "the form opens on the song that's playing, which keeps its tempo if no beat is found" {
+  var album = mine()
+  album.rearrange_songs(medley([music_box(2, 60), music_box(2, 120)]))
+  trim(edit album, [4, 4, 4, 4])
+  tab = open_album(album)
+  tab.add_file("Hush.wav", "audio/wav", wav_of(List.filled(4 * sample_rate, F32(0.0))))
+  tab.type("Playhead", "10")
+  tab.click("Change the music")
+  expect tab.value("Beats a minute") == "120"
+
+  tab.type(css(".fields input[type=file]"), "Hush.wav")
+  expect becomes_true(
+    10s,
+    () => tab.is_visible("No beat could be found in it, so type in its tempo."),
+  )
+  expect tab.value("Beats a minute") == "120"
+  tab.click("Save")
+  expect marks(tab) == ["Music box · 60 bpm", "Hush · 120 bpm"] and lengths(tab) == [4, 4, 4, 4]
 }
 
 test "a song that can't be used is named, with the reason" {

@@ -2,8 +2,8 @@
 import random
 import test_tabs { BrowserTab, css, open_tab, role }
 import ./page_helpers {
-  Sheet, column, download_cut_list, follow, import_sheet, open_album, open_new_show, saved_album,
-  small_album, text_of,
+  Sheet, change_tempo, column, download_cut_list, follow, import_sheet, open_album, open_new_show,
+  saved_album, small_album, text_of,
 }
 import ./rules/family { Household, Person, Year }
 import ./rules/helpers { Birth, Called, Housed, Mark, Namesake, album_among, album_of, album_with }
@@ -213,12 +213,29 @@ test "a list gives years or households to those whose whole names read the same"
   tab.click("Family")
   expect tab.texts(css(".members button")) == [names[0], names[1], "Di Lee", "Di Ward", "Di Lee"]
 
-  tab.click("Change the music")
-  tab.type("Beats a minute", "120")
-  tab.click("Save")
+  change_tempo(tab, 120)
   expect tab.is_visible("That leaves only a glimpse of {in_words}.")
   for step in ["Take this slide out", "Swaps"] { tab.click(step) }
   expect text_of(tab, ".effects strong") == "Brings in {in_words}"
+}
+
+test "each place has its own wording for the same two people" {
+  var album = album_of(4, [[0, 3], [2]], [4, 4])
+  for id, name in ["Leeds", "York"] { album.put_household(id, Household { name }) }
+  album.put_person(0, Person { name: "Tom Lee", household: 0, born: 1950 })
+  album.put_person(1, Person { name: "Tom Lee", household: 0, born: 1980 })
+  album.put_person(2, Person { name: "Sue Lee", household: 0 })
+  album.put_person(3, Person { name: "Sue Ward", household: 1 })
+  tab = open_album(album)
+  expect text_of(tab, ".screen .names") == "Tom and Sue"
+  expect download_cut_list(tab)[0][6] == "Tom Lee; Sue Ward"
+  expect people_in(tab, "Photo 0") == ["Tom Lee (1950)", "Sue Ward"]
+  change_tempo(tab, 240)
+  expect tab.is_visible("That leaves only a glimpse of Tom Lee (1950) and Sue Ward.")
+
+  for step in ["Undo", "Take this slide out", "Swaps"] { tab.click(step) }
+  expect tab.is_visible("That was the only slide with Tom and Sue.")
+  expect text_of(tab, ".roll.left_out li") == "Leeds: Tom Lee (1950) | York: Sue"
 }
 
 test "a suggestion tells someone from a relative who isn't in it" {

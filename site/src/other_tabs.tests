@@ -118,6 +118,10 @@ test "a household isn't removed with someone whom another tab has just added to 
   save_elsewhere(tab, newer, is_heard: each(false, true))
   tab.click("Remove it and its people")
   expect saved_album(tab) == newer and is_held_back(tab)
+
+  // It stays held back, even once they've gone again.
+  save_elsewhere(tab, small_album(), is_heard: true)
+  expect is_held_back(tab) and tab.is_disabled("Save")
 }
 
 test "a sleeping tab's new household doesn't take the place of another tab's" {
@@ -193,12 +197,18 @@ test "a sleeping tab says what a button did to the newest album" {
   expect tab.is_visible(news)
 }
 
-test "a form doesn't save Gus when Flo was picked, and another tab has removed her and added him" {
-  (tab, other) = (open_album(mine()), open_tab("/"))
+// Opens Porch's form, which already has Ann, and picks Flo.
+fn pick_flo() -> BrowserTab {
+  tab = open_album(mine())
   tab.click("Edit this photo")
-  tab.type("Caption", "Picnic")
   tab.type("Who's in it", "flo")
   tab.click(role(:option, "Flo York"))
+  tab
+}
+
+test "a form doesn't save Gus when Flo was picked, and another tab has removed her and added him" {
+  (tab, other) = (pick_flo(), open_tab("/"))
+  tab.type("Caption", "Picnic")
   for step in ["Family", "Edit Flo", "Remove from the family", "Edit York"] { other.click(step) }
   other.type(css("textarea"), "Gus")
   other.click("Save")
@@ -206,6 +216,40 @@ test "a form doesn't save Gus when Flo was picked, and another tab has removed h
   tab.press_in("Caption", "enter")
   expect saved_album(tab).photos == mine().photos
   expect is_held_back(tab) and tab.value("Caption") == "Picnic"
+}
+
+fn with_year_for(person: Int) -> Album {
+  var album = mine()
+  album.put_person(person, Person { ..album.family.people[person], born: 1950 })
+  album
+}
+
+test "a form is held back by an edit to someone who was picked, until they're taken out again" {
+  tab = pick_flo()
+  tab.type("Caption", "Picnic")
+  save_elsewhere(tab, with_year_for(5), is_heard: true)
+  expect is_held_back(tab) and tab.is_disabled("Save")
+  tab.press_in("Who's in it", "backspace")
+  tab.click("Save")
+  expect captions(tab)[0] == "Picnic" and saved_album(tab).people_in(0).keys() == [0]
+}
+
+test "a form isn't held back by an edit to someone who was already in its photo" {
+  tab = pick_flo()
+  save_elsewhere(tab, with_year_for(0), is_heard: each(false, true))
+  tab.click("Save")
+  expect saved_album(tab).people_in(0).keys() == [0, 5]
+}
+
+test "renaming a household holds back a form that chose it, but not one that already had it" {
+  (household, is_lost) = each((2, true), (0, false))
+  tab = open_album(mine())
+  for step in ["Family", "Edit Ann"] { tab.click(step) }
+  if is_lost { tab.type("Household", "York") }
+  var newer = mine()
+  newer.put_household(household, Household { name: "Hull" })
+  save_elsewhere(tab, newer, is_heard: true)
+  expect is_held_back(tab) == is_lost and tab.is_disabled("Save") == is_lost
 }
 
 // Every field that chooses a relative or a household. Each is given Flo or York.

@@ -87,6 +87,12 @@ pub fn follow(tab: BrowserTab, name: Str) {
   tab.press("enter")
 }
 
+pub fn change_tempo(tab: BrowserTab, tempo: Int) {
+  tab.click("Change the music")
+  tab.type("Beats a minute", "{tempo}")
+  tab.click("Save")
+}
+
 pub fn choose_from_file(tab: BrowserTab, item: Str) {
   for step in ["File", item] { tab.click(step) }
 }

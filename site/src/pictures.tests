@@ -2,8 +2,8 @@
 import crc
 import test_tabs { BrowserTab, becomes_true, css, open_tab, wait }
 import ./page_helpers {
-  choose_in_form, column, delete_unused_files, gif_of, open_album, open_small, save_elsewhere,
-  saved_album, small_album,
+  choose_from_file, choose_in_form, column, delete_unused_files, gif_of, mine, open_album,
+  open_small, replace_by, save_elsewhere, saved_album, small_album, text_of,
 }
 import ./rules/attachment { Attachment }
 import ./rules/photo { Photo }
@@ -55,6 +55,31 @@ test "only the pictures that no photo uses are deleted" {
     expect becomes_true(5s, () => tab.is_visible(report))
     if tab.is_enabled("Undo") { tab.click("Undo") }
   }
+}
+
+test "a kept show has its picture until unused ones are deleted, and its file then restores it" {
+  tab = open_album(mine())
+  tab.add_file("porch.gif", "image/gif", gif_of(255))
+  tab.click("Edit this photo")
+  choose_in_form(tab, "porch.gif")
+  expect becomes_true(5s, () => tab.is_visible("Use a placeholder"))
+  tab.click("Save")
+  wait(1s)
+  replace_by(tab, "Open the example")
+  tab.reload()
+  choose_from_file(tab, "Bring back “Mine”")
+  expect becomes_true(5s, () => tab.count(css(".screen img")) == 1)
+
+  replace_by(tab, "Open the example")
+  delete_unused_files(tab)
+  expect becomes_true(5s, () => tab.is_visible("Deleted 1 file."))
+  choose_from_file(tab, "Bring back “Mine”")
+  expect text_of(tab, ".screen strong") == "Porch" and tab.count(css(".screen .doll")) == 1
+
+  tab.click("Photos")
+  tab.drop_files(css(".drop"), ["porch.gif"])
+  expect becomes_true(5s, () => tab.count(css(".screen img")) == 1)
+  expect column(tab, 1) == ["Porch", "Lake", "Barn", "Fair"]
 }
 
 test "a sleeping tab doesn't delete a picture that another tab has put back" {

@@ -64,6 +64,22 @@ test "the untouched example is never kept, and the question names a show that wo
   expect offers(tab) == ["Bring back the untitled show"]
 }
 
+test "Undo and Redo of a replacement each leave the right show open, and the right one offered" {
+  tab = open_album(mine())
+  replace_by(tab, "Start a new show")
+  tab.click("Undo")
+  expect saved_album(tab) == mine() and offers(tab) == ["Bring back “Mine”"]
+
+  tab.click("Redo")
+  retitle(tab, "Second")
+  replace_by(tab, "Open the example")
+  expect offers(tab) == ["Bring back “Second”"]
+  tab.click("Undo")
+  expect saved_album(tab).title == "Second" and offers(tab) == ["Bring back “Mine”"]
+  tab.click("Redo")
+  expect saved_album(tab) == example_album() and offers(tab) == ["Bring back “Second”"]
+}
+
 test "undoing Bring back keeps the show that had come back, or is refused if there's no room" {
   tab = open_album(mine())
   replace_by(tab, "Start a new show")

@@ -1,7 +1,7 @@
 // A show's file, its copy in the browser, and leaving with something unsaved.
 import test_tabs { css, open_tab, wait }
 import ./page_helpers {
-  captions, choose_from_file, lengths, open_file, open_small, retitle, text_of,
+  captions, choose_from_file, lengths, mine, open_album, open_file, open_small, retitle, text_of,
 }
 import ./rules/helpers { older_album }
 
@@ -21,6 +21,17 @@ test "a show is replaced only once that's confirmed, and opens again from its fi
 
   open_file(tab, saved.name, saved.body)
   expect lengths(tab) == [4, 2, 6] and text_of(tab, ".roll.left_out li") == "York: Eve"
+}
+
+test "a show with no title is saved as Slideshow, and asked about as the untitled show" {
+  tab = open_album(mine())
+  retitle(tab, "")
+  for item in ["Save to a file", "Download the cut list", "Start a new show"] {
+    choose_from_file(tab, item)
+  }
+
+  expect tab.downloads().map(file => file.name) == ["Slideshow.json", "Slideshow.csv"]
+  expect tab.is_visible("Replace the untitled show?")
 }
 
 test "the browser asks before a title that's still being typed is lost" {

@@ -1,6 +1,6 @@
 // The chart's lights, and the table under Screen time.
 import test_tabs { BrowserTab, css, role, wait }
-import ./page_helpers { column, open_album, open_small, text_of, with_lead_in }
+import ./page_helpers { change_tempo, column, open_album, open_small, text_of, with_lead_in }
 import ./rules/album { Album }
 import ./rules/helpers { album_of }
 import ./rules/music { Music, Song, beat_length_at }
@@ -117,9 +117,7 @@ test "four people may share a slide of exactly four seconds, and not one that's 
   for step in ["Swaps", "Swap in Photo 1", "Screen time"] { tab.click(step) }
   expect column(tab, 3) == List.filled(4, Text("Seen")) and tab.count(css(".toast")) == 0
 
-  tab.click("Change the music")
-  tab.type("Beats a minute", "181")
-  tab.click("Save")
+  change_tempo(tab, 181)
   expect column(tab, 3) == List.filled(4, Text("Only glimpsed"))
   expect column(tab, 5) == List.filled(4, Text("0.9 s"))
   expect tab.has_text(css(".toast"), "That leaves only a glimpse of")

@@ -1,7 +1,9 @@
 // Dragging cuts and cards, sorting, evening out and taking a slide out.
 import test_tabs { BrowserTab, css, open_tab, wait }
-import ./page_helpers { captions, lengths, open_album, open_small, save_elsewhere, text_of }
-import ./rules/helpers { album_of, dance_album }
+import ./page_helpers {
+  captions, change_tempo, lengths, open_album, open_small, save_elsewhere, text_of,
+}
+import ./rules/helpers { album_among, album_of, dance_album, first_names }
 
 with test_tabs
 
@@ -143,6 +145,15 @@ test "a change of songs says who loses a good look" {
   if each(false, true) { tab.click("Remove Polka") } else { tab.type("Beats a minute", "240") }
   tab.click("Save")
   expect tab.is_visible(only_a_glimpse)
+}
+
+test "a message names five of the eight who lose a good look, and counts the others" {
+  lees = first_names[..8].map(name => "{name} Lee")
+  tab = open_album(album_among(lees, [List.filled_by(8, person => person)], [8]))
+  change_tempo(tab, 120)
+  expect tab.is_visible(
+    "That leaves only a glimpse of Ann Lee, Bob Lee, Cy Lee, Di Lee, Eve Lee and 3 others."
+  )
 }
 
 test "taking out a slide says who has lost their place, and a pin prevents it" {

@@ -4,7 +4,7 @@ import widgets/toasts
 import widgets/tooltips
 import ./example/example
 import ./rules/album { Album }
-import ./rules/naming
+import ./rules/name_keys
 import ./rules/reel { Reel }
 import ./rules/sheets
 import ./state/dialogs { Dialog }
@@ -36,7 +36,7 @@ claim never uses Album.bring_back except [slides.bring_back]
 claim never uses slides.bring_back except [photos_panel.PhotosPanel]
 
 // No code compares names by the library's key alone, which tells spaces and quotes apart.
-claim never uses unicode.name_key except [naming.name_key]
+claim never uses unicode.name_key except [name_keys.name_key]
 
 view Page() {
   <main class="editor dark" on.keydown={keys.press(event)}>

@@ -1,4 +1,6 @@
+import ./family { first_name_in }
 import ./helpers { Namesake, Namesakes, album_with }
+import ./name_keys { is_same_name }
 
 fn listed(people: [Namesake]) -> List<Text> {
   told_apart(album_with(people).family, List.filled_by(people.size, id => id), _ => Detail {})

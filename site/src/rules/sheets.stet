@@ -2,14 +2,15 @@
 import csv
 import unicode
 import ./album { Album }
-import ./family { Family, Household, HouseholdId, Person, PersonId, Year, unused_id }
-import ./naming { is_same_name, key_of, name_key }
+import ./family { Family, Household, HouseholdId, Person, PersonId, Year, first_name_in, unused_id }
+import ./name_keys { is_same_name, key_of, name_key }
 import ./photo { Photo, Taken }
 
 part sheets/cells
 part sheets/relatives
 part sheets/matching
 part sheets/photos
+part sheets/people
 part proofs/sheets
 
 const relative_columns: List<Text> = ["name", "household", "descends from", "born"]

@@ -235,7 +235,7 @@ test "a refusal says what to write, or what to change if nothing would work" {
 test "commas separate names, except inside brackets" {
   album = album_with([in_leeds(:plain, :early), in_leeds(:plain, :late), in_leeds(:other, :late)])
   expect pictured_by(album, "Ann, john lee (leeds, 1980), John Lee (1950)") == [2, 1, 0]
-  expect naming.names_in(album.family, "Bo :(, Ann,;") == ["Bo :(", "Ann"]
+  expect names_in(album.family, "Bo :(, Ann,;") == ["Bo :(", "Ann"]
   expect pictured_by(album, "John Lee (1980, 1980)") fails SheetProblem {
     message: "Row 2: nobody in the family is called John Lee (1980, 1980).",
   }

@@ -2,7 +2,7 @@
 import icons { Icon }
 import widgets/combobox { Combobox }
 import ../rules/family { Family }
-import ../rules/naming
+import ../rules/name_keys
 import ../state/project
 import ../state/spotlight { Subject }
 import ./wording
@@ -51,7 +51,7 @@ pub view Finder() {
 fn matching(family: Family, typed: Str) -> List<Subject> {
   all = family.households.map((id, _) => Subject.household(id))
     + family.people.map((id, _) => Subject.person(id))
-  all.filter(subject => naming.is_found(subject.label(), typed))
+  all.filter(subject => name_keys.is_found(subject.label(), typed))
 }
 
 fn whereabouts() -> Text {

@@ -4,7 +4,7 @@ import unicode
 import uploads
 import widgets/combobox { MultiSelect, Option }
 import ../rules/family { Person, PersonId, unused_id }
-import ../rules/naming
+import ../rules/name_keys
 import ../rules/photo { Photo, Taken }
 import ../rules/reel { PhotoId }
 import ../state/dialogs
@@ -120,8 +120,8 @@ view PeopleField(edit people: List<PersonId>, edit picked: Map<PersonId, Person>
   var typed = ""
   live family = project.settled.family
   live matches = @family.people.keys().filter(
-    person => naming.is_found("{@family.name_of(person)} {home_of(person)}", @typed)
-      or naming.is_found(project.whole_name(person), @typed)
+    person => name_keys.is_found("{@family.name_of(person)} {home_of(person)}", @typed)
+      or name_keys.is_found(project.whole_name(person), @typed)
   )
 
   fn choose(chosen: List<PersonId>) {

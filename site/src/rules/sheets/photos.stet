@@ -62,9 +62,7 @@ fn add_photos(edit album: Album, rows: [Row], before: Album) {
 spec fn is_sound_photo(family: Family, row: Row) -> Bool {
   not row.cell("caption").is_empty()
     and (row.cell("date").is_empty() or Taken.read(row.cell("date")) is not none)
-    and every name in naming.names_in(family, row.cell("people")) {
-      naming.people_called(family, name).size == 1
-    }
+    and every name in names_in(family, row.cell("people")) { people_called(family, name).size == 1 }
 }
 
 fn photo_in(family: Family, row: Row) -> Photo {
@@ -79,8 +77,8 @@ fn photo_in(family: Family, row: Row) -> Photo {
 
   claim if succeeds {
     every person: PersonId {
-      result.people.has(person) == any name in naming.names_in(family, row.cell("people")) {
-        naming.people_called(family, name) == [person]
+      result.people.has(person) == any name in names_in(family, row.cell("people")) {
+        people_called(family, name) == [person]
       }
     }
   }
@@ -91,11 +89,11 @@ fn photo_in(family: Family, row: Row) -> Photo {
     fail row.problem("write the date as 1962, 1962-07 or 1962-07-04.")
   }
 
-  names = naming.names_in(family, row.cell("people"))
+  names = names_in(family, row.cell("people"))
   for index, name in names {
     invariant every person: PersonId {
       photo.people.has(person)
-        == any done in names[..index] { naming.people_called(family, done) == [person] }
+        == any done in names[..index] { people_called(family, done) == [person] }
     }
 
     photo.people.add(person_named(family, name, row))
@@ -105,10 +103,10 @@ fn photo_in(family: Family, row: Row) -> Photo {
 }
 
 fn person_named(family: Family, name: Str, row: Row) -> PersonId {
-  claim succeeds == (naming.people_called(family, name).size == 1)
-  claim if succeeds { naming.people_called(family, name) == [result] }
+  claim succeeds == (people_called(family, name).size == 1)
+  claim if succeeds { people_called(family, name) == [result] }
 
-  match naming.people_called(family, name) {
+  match people_called(family, name) {
     [id] => id
     [] => fail row.problem("nobody in the family is called {name}.")
     several => fail row.problem("{name} could be several people. {advice_for(family, several)}")
@@ -117,7 +115,7 @@ fn person_named(family: Family, name: Str, row: Row) -> PersonId {
 
 fn advice_for(family: Family, namesakes: [PersonId]) -> Text {
   remedy = "different names or years under Family."
-  spellings = namesakes.filter_map(id => naming.spelling_of(family, id))
+  spellings = namesakes.filter_map(id => spelling_of(family, id))
   example = spellings.first() else return "Give them {remedy}"
   separators = if example.has(',') or example.has(';') {
     ", with semicolons between names"

@@ -2,10 +2,11 @@
 import csv
 import ./album { Album }
 import ./music { second }
-import ./naming
+import ./naming { Names }
 import ./photo { Photo }
 
 pub fn cut_list(album: Album) -> Text {
+  names = Names(album.family, :cut_list)
   var sheet = csv.Writer.for_people(',')
   sheet.write_row([
     "Slide", "Starts", "Ends", "Beats", "Caption", "Date", "People", "Picture", "Song",
@@ -19,7 +20,7 @@ pub fn cut_list(album: Album) -> Text {
       "{slide.beats}",
       album.caption_of(slide.photo),
       photo?.taken?.in_words() else "",
-      naming.whole_names(album.family, album.people_in(slide.photo).keys()).join("; "),
+      names.of_list(album.family, album.people_in(slide.photo).keys()).join("; "),
       photo?.picture?.name else "",
       album.music.songs[album.music.song_at(album.reel.start_of(position))].name(),
     ])

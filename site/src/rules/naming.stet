@@ -1,11 +1,60 @@
-// What to call each relative, in a family full of repeated names.
-import ./family { Family, HouseholdId, Person, PersonId }
+// What each relative is called, wherever the page or the cut list names them. A window in the
+// chart needs none of this, since it has room for just a first name.
+import ./family { Family, PersonId }
 import ./name_keys { name_key }
 
-// How much is said of someone, beyond their first name.
-pub data Detail { is_whole: Bool = false, has_year: Bool = false, has_household: Bool = false }
+// Whom a person has to be told from, besides the others in the same list.
+type Others = nobody | housemates | everyone
 
-pub fn Detail.name_for(self, family: Family, id: PersonId) -> Text {
+// A wording starts from a first name or a whole one, and adds only what tells people apart. Each
+// example lists Tom Lee, Sue Ward and Ann Ward. Tom lives with another Tom Lee, and with a Sue Lee.
+pub table Wording | starts_whole: Bool | told_from: Others {
+  // Under a slide, under Photos, and in "That was the only slide with": Tom, Sue, Ann.
+  caption         | false              | :nobody
+  // In the cut list: Tom Lee, Sue Ward, Ann Ward.
+  cut_list        | true               | :nobody
+  // In the lists of who's missing, under Swaps: Tom Lee (1950), Sue, Ann.
+  roll            | false              | :housemates
+  // In the chart's tips and its search, for whoever is followed, under Family, Screen time and
+  // "Who's in it", and in "That leaves only a glimpse of": Tom Lee (1950), Sue Ward, Ann Ward.
+  label           | true               | :housemates
+  // In a suggested swap: Tom Lee (1950), Sue Ward, Ann.
+  suggestion      | false              | :everyone
+}
+
+// How much is said of someone, beyond their first name.
+data Detail { is_whole: Bool = false, has_year: Bool = false, has_household: Bool = false }
+
+// One family's names in one wording. `details` has those who need more than it starts from.
+pub type Names { wording: Wording, details: Map<PersonId, Detail> }
+
+pub fn Names.new(family: Family, wording: Wording) -> Names {
+  details = match wording.told_from {
+    :nobody => Map<PersonId, Detail>()
+    :housemates => among_housemates(family, wording.starts_whole)
+    :everyone => among_everyone(family)
+  }
+
+  Names { wording, details }
+}
+
+pub fn Names.of_person(self, family: Family, id: PersonId) -> Text {
+  @detail_of(id).name_for(family, id)
+}
+
+pub fn Names.of_list(self, family: Family, people: [PersonId]) -> List<Text> {
+  // A list has nothing to add for those who are already told from everyone.
+  if @wording.told_from == :everyone { return people.map(id => @of_person(family, id)) }
+  details = told_apart(family, people, id => @detail_of(id))
+  people.map(id => details[id].name_for(family, id))
+}
+
+fn Names.detail_of(self, id: PersonId) -> Detail {
+  detail = @details.get(id) else Detail {}
+  Detail { ..detail, is_whole: detail.is_whole or @wording.starts_whole }
+}
+
+fn Detail.name_for(self, family: Family, id: PersonId) -> Text {
   person = family.people.get(id) else return "Someone"
   if not @is_whole { return person.first_name() }
   var notes = List<Text>()
@@ -14,19 +63,47 @@ pub fn Detail.name_for(self, family: Family, id: PersonId) -> Text {
   if notes.is_empty() { person.name } else { "{person.name} ({notes.join(", ")})" }
 }
 
-// What has to be said of each relative, so that people of one household don't read the same.
-pub fn details_at_home(family: Family) -> Map<PersonId, Detail> {
-  first_is_shared = shared_at_home(family, person => person.first_name())
-  whole_is_shared = shared_at_home(family, person => person.name)
-  Map.of(
-    family.people.keys(),
-    id => (id, Detail { is_whole: first_is_shared.has(id), has_year: whole_is_shared.has(id) }),
-  )
+// Housemates who share a first name get their whole names, and those who share that their years.
+fn among_housemates(family: Family, starts_whole: Bool) -> Map<PersonId, Detail> {
+  var details = Map<PersonId, Detail>()
+  for housemates in sharing(family.people.keys(), id => family.people[id].household) {
+    for group in reading_alike(housemates, id => family.name_of(id)) {
+      for id in group { details[id] = Detail { has_year: true } }
+    }
+
+    if starts_whole { continue }
+    for group in reading_alike(housemates, id => Detail {}.name_for(family, id)) {
+      for id in group { details.get_or_insert(id, Detail {}).is_whole = true }
+    }
+  }
+
+  details
 }
 
-// The people's names for one list. Those who share a first name get their whole names, and then
-// their years or households, where that tells any of them apart.
-pub fn told_apart(family: Family, people: [PersonId], usual: fn(PersonId) -> Detail) -> List<Text> {
+// What tells each relative from all the others, even where none of those is beside them.
+fn among_everyone(family: Family) -> Map<PersonId, Detail> {
+  everyone = family.people.keys()
+  var details = Map<PersonId, Detail>()
+  for namesakes in reading_alike(everyone, id => family.name_of(id)) {
+    years = Set.of(namesakes.map(id => family.people[id].born))
+    homes = Set.of(namesakes.map(id => family.people[id].household))
+    for id in namesakes {
+      // A bare name would leave it open which of them is meant.
+      has_household = homes.size > 1 and family.people[id].born is none
+      details[id] = Detail { is_whole: true, has_year: years.size > 1, has_household }
+    }
+  }
+
+  told_apart(family, everyone, id => details.get(id) else Detail {})
+}
+
+// What has to be said of the people in one list. Those who share a first name get their whole
+// names, and then their years or households, where that tells any of them apart.
+fn told_apart(
+  family: Family,
+  people: [PersonId],
+  usual: fn(PersonId) -> Detail,
+) -> Map<PersonId, Detail> {
   var details = Map.of(people, id => (id, usual(id)))
   for group in reading_alike(people, id => Detail {}.name_for(family, id)) {
     for id in group { details[id].is_whole = true }
@@ -45,50 +122,18 @@ pub fn told_apart(family: Family, people: [PersonId], usual: fn(PersonId) -> Det
       has_added = true
     }
 
-    if not has_added { return people.map(id => details[id].name_for(family, id)) }
+    if not has_added { return details }
   }
 }
 
-// Each group has two or more people who would read the same.
 fn reading_alike(people: [PersonId], reading: fn(PersonId) -> Text) -> List<List<PersonId>> {
-  var groups = Map<Text, List<PersonId>>()
-  for id in people { groups.get_or_insert(name_key(reading(id)), []).push(id) }
+  sharing(people, id => name_key(reading(id)))
+}
+
+// Each group has two or more people with the same key.
+fn sharing<K: Key + Copy>(people: [PersonId], key_of: fn(PersonId) -> K) -> List<List<PersonId>> {
+  var groups = Map<K, List<PersonId>>()
+  for id in people { groups.get_or_insert(key_of(id), []).push(id) }
 
   groups.values().filter(group => group.size > 1)
-}
-
-pub fn whole_names(family: Family, people: [PersonId]) -> List<Text> {
-  told_apart(family, people, _ => Detail { is_whole: true })
-}
-
-// Names that tell each relative from all the others, even where none of those is beside them.
-pub fn told_from_everyone(family: Family) -> Map<PersonId, Text> {
-  everyone = family.people.keys()
-  var details = Map<PersonId, Detail>()
-  for namesakes in reading_alike(everyone, id => family.name_of(id)) {
-    years = Set.of(namesakes.map(id => family.people[id].born))
-    homes = Set.of(namesakes.map(id => family.people[id].household))
-    for id in namesakes {
-      // A bare name would leave it open which of them is meant.
-      has_household = homes.size > 1 and family.people[id].born is none
-      details[id] = Detail { is_whole: true, has_year: years.size > 1, has_household }
-    }
-  }
-
-  names = told_apart(family, everyone, id => details.get(id) else Detail {})
-  var named = Map<PersonId, Text>()
-  for position, id in everyone { named[id] = names[position] }
-
-  named
-}
-
-// Those who would read the same as someone else in their household.
-fn shared_at_home(family: Family, reading: fn(Person) -> Text) -> Set<PersonId> {
-  var first_seen = Map<(HouseholdId, Text), PersonId>(), shared = Set<PersonId>()
-  for id, person in family.people {
-    first = first_seen.get_or_insert((person.household, name_key(reading(person))), id)
-    if first != id { shared.extend([first, id]) }
-  }
-
-  shared
 }

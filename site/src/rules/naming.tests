@@ -1,9 +1,29 @@
-import ./family { first_name_in }
+import ./family { Person, first_name_in }
 import ./helpers { Namesake, Namesakes, album_with }
 import ./name_keys { is_same_name }
 
-fn listed(people: [Namesake]) -> List<Text> {
-  told_apart(album_with(people).family, List.filled_by(people.size, id => id), _ => Detail {})
+fn worded(people: [Namesake], wording: Wording) -> List<Text> {
+  family = album_with(people).family
+  Names(family, wording).of_list(family, family.people.keys())
+}
+
+fn listed(people: [Namesake]) -> List<Text> { worded(people, :caption) }
+
+test "each wording gives what its row of the table says" {
+  var family = album_with([]).family
+  family.put_person(0, Person { name: "Tom Lee", household: 0, born: 1950 })
+  family.put_person(1, Person { name: "Tom Lee", household: 0, born: 1980 })
+  family.put_person(2, Person { name: "Sue Lee", household: 0 })
+  family.put_person(3, Person { name: "Sue Ward", household: 1 })
+  family.put_person(4, Person { name: "Ann Ward", household: 1 })
+  expect Wording.all.map(wording => Names(family, wording).of_list(family, [0, 3, 4]).join(", "))
+    == [
+      "Tom, Sue, Ann",
+      "Tom Lee, Sue Ward, Ann Ward",
+      "Tom Lee (1950), Sue, Ann",
+      "Tom Lee (1950), Sue Ward, Ann Ward",
+      "Tom Lee (1950), Sue Ward, Ann",
+    ]
 }
 
 test "only what tells some of them apart is added to a whole name" {
@@ -49,9 +69,7 @@ test "two people in a list read the same only if they would with everything said
   expect_told_apart(people, listed(people))
 }
 
-fn among_all(people: [Namesake]) -> List<Text> {
-  told_from_everyone(album_with(people).family).values()
-}
+fn among_all(people: [Namesake]) -> List<Text> { worded(people, :suggestion) }
 
 test "among the whole family, a namesake with no year gets their household" {
   john = Namesake { called: :plain, housed: :leeds, birth: :early }

@@ -6,8 +6,6 @@ import extra/undo
 import widgets/toasts
 import ../example/example { example_album }
 import ../rules/album { Album }
-import ../rules/family { PersonId }
-import ../rules/naming { Detail }
 import ../rules/reel { PhotoId }
 import ../views/colors
 
@@ -38,27 +36,6 @@ pub live is_example = @settled == @example
 pub live has_example_family = @settled.family == @example.family
 pub live is_unreadable = @saved.is_unreadable
 pub live hues = colors.household_hues(@settled.family)
-live details = naming.details_at_home(@settled.family)
-live family_wide = naming.told_from_everyone(@settled.family)
-
-fn brief(person: PersonId) -> Detail { @details.get(person) else Detail {} }
-fn whole(person: PersonId) -> Detail { Detail { ..brief(person), is_whole: true } }
-
-// These tell people from their housemates, and a list's from each other too.
-pub fn whole_name(person: PersonId) -> Text { whole(person).name_for(@settled.family, person) }
-
-pub fn whole_names(people: [PersonId]) -> List<Text> {
-  naming.told_apart(@settled.family, people, person => whole(person))
-}
-
-pub fn brief_names(people: [PersonId]) -> List<Text> {
-  naming.told_apart(@settled.family, people, person => brief(person))
-}
-
-// These tell people from every other relative.
-pub fn distinct_names(people: [PersonId]) -> List<Text> {
-  people.map(person => @family_wide.get(person) else "Someone")
-}
 
 fn trimmed(take album: Album, trim: Trim) -> Album {
   album.move_cut(trim.photo, trim.distance)

@@ -9,6 +9,7 @@ import ../rules/suggestions
 import ../rules/swaps { Swap }
 import ../views/wording
 import ./audience
+import ./names
 import ./player
 import ./project
 
@@ -46,7 +47,7 @@ pub fn take_out(photo: PhotoId, fate: Fate = :unused) {
   lost = shown.filter(person => not project.album.shows(person))
   if lost.is_empty() { return }
   toasts.show(
-    "That was the only slide with {wording.first_names(project.album.family, lost)}.",
+    "That was the only slide with {wording.listed(names.list(lost, :caption))}.",
     kind: :warning,
   )
 }
@@ -95,7 +96,7 @@ pub fn make_all_swaps(wanted: Set<PersonId>) {
 fn glimpse_warning(before: Census) -> Text? {
   dimmed = people_no_longer(:seen, before)
   if dimmed.is_empty() { return none }
-  "That leaves only a glimpse of {wording.listed(project.whole_names(dimmed))}."
+  "That leaves only a glimpse of {wording.listed(names.list(dimmed, :label))}."
 }
 
 fn people_no_longer(standing: Standing, before: Census) -> List<PersonId> {

@@ -1,13 +1,14 @@
 // The relative or household that the organizer is following through the show.
 import ../rules/family { Family, HouseholdId, PersonId }
 import ../rules/suggestions { Suggestion }
+import ./names
 import ./project
 
 pub type Subject = person(PersonId) | household(HouseholdId)
 
 pub fn Subject.label(self) -> Text {
   match self {
-    :person(id) => project.whole_name(id)
+    :person(id) => names.label(id)
     :household(id) => project.settled.family.household_name(id)
   }
 }

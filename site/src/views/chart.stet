@@ -5,6 +5,7 @@ import extra/zoomable { Zoomable }
 import widgets/dialog
 import ../rules/family { PersonId }
 import ../state/audience
+import ../state/names
 import ../state/player
 import ../state/project
 import ../state/spotlight
@@ -189,7 +190,7 @@ view Pane(person: PersonId, x: Int, y: Int) {
   }
 
   relative = project.settled.family.people.get(person) else return
-  description = "{project.whole_name(person)}: {wording.fortune(audience.census, person)}"
+  description = "{names.label(person)}: {wording.fortune(audience.census, person)}"
 
   // allow(a11y): hundreds of tab stops would be in the way, and the finder does this by keys.
   <g

@@ -2,6 +2,7 @@
 import icons { Icon }
 import ../rules/family { Household, HouseholdId }
 import ../state/dialogs
+import ../state/names
 import ../state/project
 
 pub view FamilyPanel() {
@@ -47,10 +48,10 @@ view HouseholdCard(id: HouseholdId, household: Household) {
       for person in @family.members(id) {
         <button
           class="small"
-          aria-label="Edit {project.whole_name(person)}"
+          aria-label="Edit {names.label(person)}"
           on.click={dialogs.open(:person(person))}
         >
-          {project.whole_name(person)}
+          {names.label(person)}
         </button>
       }
     </div>

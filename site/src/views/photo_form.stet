@@ -9,6 +9,7 @@ import ../rules/photo { Photo, Taken }
 import ../rules/reel { PhotoId }
 import ../state/dialogs
 import ../state/media { Upload }
+import ../state/names
 import ../state/pictures
 import ../state/project
 import ../state/slides
@@ -121,7 +122,7 @@ view PeopleField(edit people: List<PersonId>, edit picked: Map<PersonId, Person>
   live family = project.settled.family
   live matches = @family.people.keys().filter(
     person => name_keys.is_found("{@family.name_of(person)} {home_of(person)}", @typed)
-      or name_keys.is_found(project.whole_name(person), @typed)
+      or name_keys.is_found(names.label(person), @typed)
   )
 
   fn choose(chosen: List<PersonId>) {
@@ -152,15 +153,15 @@ view PeopleField(edit people: List<PersonId>, edit picked: Map<PersonId, Person>
 }
 
 fn option_for(person: PersonId) -> Option {
-  Option { value: "{person}", label: project.whole_name(person) }
+  Option { value: "{person}", label: names.label(person) }
 }
 
 // A chip has no household beside it, as an option does.
 fn chips_for(people: [PersonId], lost: Map<PersonId, Person>) -> List<Option> {
-  names = project.whole_names(people)
+  labels = names.list(people, :label)
   List.filled_by(people.size, i => Option {
     value: "{people[i]}",
-    label: lost.get(people[i])?.name else names[i],
+    label: lost.get(people[i])?.name else labels[i],
   })
 }
 

@@ -6,6 +6,7 @@ import extra/data_table { DataTable }
 import ../rules/album { Album }
 import ../rules/reel { PhotoId }
 import ../state/dialogs
+import ../state/names
 import ../state/pictures
 import ../state/project
 import ../state/slides
@@ -71,7 +72,7 @@ view Cell(row: Row, field: Str) {
       <span class="thumbnail"><Picture id={row.id}/></span><span>{row.caption}</span>
     </span>
     "date" => "{photo.date_in_words()}"
-    "people" => "{wording.first_names(project.settled.family, photo.people.keys(), most: 10)}"
+    "people" => "{wording.listed(names.list(photo.people.keys(), :caption), most: 10)}"
     "slide" => {
       if photo.is_pinned {
         <span role="img" aria-label="Pinned"><Icon name={icons.pin}/></span>

@@ -3,6 +3,7 @@ import icons { Icon }
 import ../rules/reel { PhotoId }
 import ../rules/screen_time { share }
 import ../state/dialogs
+import ../state/names
 import ../state/player
 import ../state/project
 import ../state/slides
@@ -85,7 +86,7 @@ pub view Screen(photo: PhotoId?) {
         <strong>{shown.caption}</strong>
         if shown.taken is some(taken) { <time>{taken.in_words()}</time> }
         <span class="names">
-          {wording.first_names(project.album.family, shown.people.keys(), most: 8)}
+          {wording.listed(names.list(shown.people.keys(), :caption), most: 8)}
         </span>
       </figcaption>
     }

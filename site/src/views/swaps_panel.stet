@@ -3,6 +3,7 @@ import icons { Icon }
 import ../rules/screen_time { Standing }
 import ../rules/suggestions { Suggestion, suggest }
 import ../state/audience
+import ../state/names
 import ../state/project
 import ../state/slides
 import ../state/spotlight
@@ -88,7 +89,7 @@ fn why_none(standings: [Standing]) -> Text {
 
   who = match spotlight.subject {
     none => "Everyone who's {in_a_photo}"
-    some(:person(id)) => project.whole_name(id)
+    some(:person(id)) => names.label(id)
     some(:household(id)) =>
       "Everyone from {project.settled.family.household_name(id)} who's {in_a_photo}"
   }
@@ -130,11 +131,11 @@ view SwapCard(suggestion: Suggestion) {
     </div>
     <div class="effects">
       if not suggestion.brings_in.is_empty() {
-        <strong>"Brings in {wording.listed(project.distinct_names(suggestion.brings_in))}"</strong>
+        <strong>"Brings in {wording.listed(names.list(suggestion.brings_in, :suggestion))}"</strong>
       }
       if not suggestion.lifts.is_empty() {
         <span class="lifts">
-          "A good look at {wording.listed(project.distinct_names(suggestion.lifts))}"
+          "A good look at {wording.listed(names.list(suggestion.lifts, :suggestion))}"
         </span>
       }
       if not suggestion.new_households.is_empty() {
@@ -144,7 +145,7 @@ view SwapCard(suggestion: Suggestion) {
       }
       if not suggestion.dims.is_empty() {
         <span class="dims">
-          "Leaves only a glimpse of {wording.listed(project.distinct_names(suggestion.dims))}"
+          "Leaves only a glimpse of {wording.listed(names.list(suggestion.dims, :suggestion))}"
         </span>
       }
     </div>
@@ -180,7 +181,7 @@ view Roll(standing: Standing, advice: Str) {
           if members.is_empty() { continue }
           <li>
             <span class="household">"{household.name}: "</span>
-            {wording.joined(project.brief_names(members.keys()))}
+            {wording.joined(names.list(members.keys(), :roll))}
           </li>
         }
       </ul>

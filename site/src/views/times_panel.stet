@@ -5,6 +5,7 @@ import ../rules/family { PersonId }
 import ../rules/music { Time }
 import ../rules/screen_time { Standing }
 import ../state/audience
+import ../state/names
 import ../state/project
 import ./wording
 
@@ -16,7 +17,7 @@ Row is fields.Fields
 pub view TimesPanel() {
   live rows = project.album.family.people.map((id, person) => Row {
     id,
-    name: project.whole_name(id),
+    name: names.label(id),
     household: project.album.family.household_name(person.household),
     standing: audience.census.standing_of(id),
     slides: wording.slide_numbers(project.album, Set.of([id])).join(", "),

@@ -1,8 +1,7 @@
-// How times and lists of people are written.
+// How times, lists and titles are written. What a person is called is up to rules/naming.stet.
 import ../rules/album { Album }
-import ../rules/family { Family, PersonId }
+import ../rules/family { PersonId }
 import ../rules/music { Song, leeway, second }
-import ../rules/naming { Detail }
 import ../rules/screen_time { Census }
 
 // Semicolons take the place of commas if a name has a comma of its own.
@@ -24,10 +23,6 @@ pub fn listed(names: [Text], most: Size = 6) -> Text {
   } else {
     "{names[..names.size - 1].join(separator_for(names))} and {last}"
   }
-}
-
-pub fn first_names(family: Family, people: [PersonId], most: Size = 6) -> Text {
-  listed(naming.told_apart(family, people, _ => Detail {}), most: most)
 }
 
 // The slides that have any of these people, counted from 1.

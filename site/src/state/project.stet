@@ -6,17 +6,12 @@ import extra/undo
 import widgets/toasts
 import ../example/example { example_album }
 import ../rules/album { Album }
-import ../rules/reel { PhotoId }
-import ../views/colors
-
-// A cut that's being dragged. It isn't saved until it's let go.
-data Trim { photo: PhotoId?, distance: Int = 0 }
+import ./dragging
 
 // A step of Undo has both, or undoing "Bring back" would lose the show that had come back.
 data Shows { open: Album, kept: Frozen<Album>? }
 
 pub var history = undo.History<Shows>.new(max_steps: 200)
-var trim: Trim? = none
 
 live example = example_album()
 live saved = storage.slot("album", @example, area: :unsent, on.outside_change: forget_history())
@@ -31,16 +26,13 @@ live shelf = storage.slot<Frozen<Album>?>(
 
 pub live settled: Album = @saved.value
 pub live kept: Frozen<Album>? = @shelf.value
-pub live album: Album = if @trim is some(held) { trimmed(@settled, held) } else { @settled }
+
+// The same, as it would be if the cut that's being dragged were let go.
+pub live album: Album = if dragging.held is some(cut) { cut.moved_in(@settled) } else { @settled }
+
 pub live is_example = @settled == @example
 pub live has_example_family = @settled.family == @example.family
 pub live is_unreadable = @saved.is_unreadable
-pub live hues = colors.household_hues(@settled.family)
-
-fn trimmed(take album: Album, trim: Trim) -> Album {
-  album.move_cut(trim.photo, trim.distance)
-  album
-}
 
 // Otherwise Undo would wipe out what another tab has done.
 fn forget_history() { @history.clear() }
@@ -121,18 +113,4 @@ pub fn undo() {
 pub fn redo() {
   var step = newest()
   if @history.redo(edit step) and not restore(step) { @history.undo(edit step) }
-}
-
-pub fn hold_cut(photo: PhotoId?, distance: Int) { @trim = Trim { photo, distance } }
-
-// A cut that's removed in the middle of a drag never hears its release.
-task drop_stale_trim {
-  restart on @settled
-
-  @trim = none
-}
-
-pub fn release_cut() {
-  held = @trim.take() else return
-  change(album => album.move_cut(held.photo, held.distance))
 }

@@ -3,6 +3,7 @@ import icons { Icon }
 import extra/panes/divider { Divider }
 import extra/sortable { Sortable }
 import ../rules/reel { Slide }
+import ../state/dragging
 import ../state/player
 import ../state/project
 import ../state/slides
@@ -44,9 +45,9 @@ pub view Cards(beat_width: F64) {
         least={1}
         most={slide.beats + next.beats - 1}
         step={whole(beat_width)}
-        on.grab={project.hold_cut(slide.photo, 0)}
-        on.move={project.hold_cut(slide.photo, whole(F64(value) / beat_width))}
-        on.release={project.release_cut()}
+        on.grab={dragging.hold_cut(slide.photo, 0)}
+        on.move={dragging.hold_cut(slide.photo, whole(F64(value) / beat_width))}
+        on.release={dragging.release_cut()}
       />
     }
   </div>

@@ -10,6 +10,7 @@ import ../state/player
 import ../state/project
 import ../state/spotlight
 import ../state/viewport
+import ./colors
 import ./finder { Finder }
 import ./keys
 import ./village { House, roof_height, wall, window_height, window_width }
@@ -155,7 +156,7 @@ view Home(house: House) {
         and subject.home_in(project.settled.family) != house.household
     }
     on.click={spotlight.toggle(:household(house.household))}
-    style.--hue={project.hues.get(house.household) else 0}
+    style.--hue={colors.hues.get(house.household) else 0}
     transform="translate({house.x} {house.y})"
   >
     <rect

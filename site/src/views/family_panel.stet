@@ -4,6 +4,7 @@ import ../rules/family { Household, HouseholdId }
 import ../state/dialogs
 import ../state/names
 import ../state/project
+import ./colors
 
 pub view FamilyPanel() {
   live family = project.settled.family
@@ -32,7 +33,7 @@ pub view FamilyPanel() {
 view HouseholdCard(id: HouseholdId, household: Household) {
   live family = project.settled.family
 
-  <li class="household" style.--hue={project.hues.get(id) else 0}>
+  <li class="household" style.--hue={colors.hues.get(id) else 0}>
     <hgroup>
       <h2>{household.name}</h2>
       if @family.parent_of(id) is some(parent) { <p>"From {@family.household_name(parent)}"</p> }

@@ -3,6 +3,7 @@ import ../rules/photo { Photo }
 import ../rules/reel { PhotoId }
 import ../state/media
 import ../state/project
+import ./colors
 import ./posing { Figure, Setting }
 
 pub view Picture(id: PhotoId?) {
@@ -41,7 +42,7 @@ view Placeholder(photo: Photo) {
 // People are peg dolls in the color of their branch, since we don't know what they look like.
 view Doll(figure: Figure) {
   household = project.album.family.people.get(figure.person)?.household else return
-  hue = project.hues.get(household) else return
+  hue = colors.hues.get(household) else return
   shade = 40 + figure.person.floor_mod(3) * 8
   head = if figure.is_child { 7.6 } else { 6.4 }
 

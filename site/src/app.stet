@@ -8,7 +8,11 @@ import ./rules/name_keys
 import ./rules/reel { Reel }
 import ./rules/sheets
 import ./state/dialogs { Dialog }
+import ./state/history
+import ./state/kept_show
 import ./state/pictures
+import ./state/project
+import ./state/replacing
 import ./state/slides
 import ./views/chart { Chart }
 import ./views/desk { Desk }
@@ -34,6 +38,10 @@ claim never uses Album.put_photo except [PhotoForm, sheets.add_sheet, pictures.a
 // Nor by bringing back a photo that's set aside, which only the button on its row does.
 claim never uses Album.bring_back except [slides.bring_back]
 claim never uses slides.bring_back except [photos_panel.PhotosPanel]
+
+// A show is saved only by an edit, a replacement, Undo or Redo, so none goes around the history.
+claim never uses project.save except [project.change, history.restore, kept_show.save_both]
+claim never uses kept_show.save_both except [history.restore, replacing.replace_with]
 
 // No code compares names by the library's key alone, which tells spaces and quotes apart.
 claim never uses unicode.name_key except [name_keys.name_key]

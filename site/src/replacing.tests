@@ -150,7 +150,7 @@ type Step =
   | start_afresh
   | open_example
   | open_file
-  | bring_back
+  | reopen_kept
   | edit_here
   | edit_elsewhere
   | undo
@@ -162,7 +162,7 @@ fn begin_replacing(tab: BrowserTab, step: Step) -> Bool {
   match step {
     :start_afresh => choose_from_file(tab, "Start a new show")
     :open_example => choose_from_file(tab, "Open the example")
-    :bring_back => choose_from_file(tab, offers(tab).first() else return false)
+    :reopen_kept => choose_from_file(tab, offers(tab).first() else return false)
     else => open_file(tab, "Test.json", json.encode(small_album()))
   }
 
@@ -213,7 +213,7 @@ test "whatever is done next, a replaced show is offered until it's back or its l
 
   last = promised else return
   tab.reload()
-  _ = begin_replacing(tab, :bring_back)
+  _ = begin_replacing(tab, :reopen_kept)
   if saved_album(tab) != example and tab.is_visible("Replace") { tab.click("Replace") }
   expect saved_album(tab) == last
 }

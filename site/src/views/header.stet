@@ -4,8 +4,11 @@ import uploads
 import widgets/menus
 import ../state/dialogs
 import ../state/documents
+import ../state/history
+import ../state/kept_show
 import ../state/player
 import ../state/project
+import ../state/replacing
 import ./presentation { present }
 import ./wording
 
@@ -15,17 +18,17 @@ pub view Header() {
       <h1>"Everyone in the Slideshow"</h1>
       <TitleField/>
     </hgroup>
-    <button class="ghost" disabled={not project.history.can_undo()} on.click={project.undo()}>
+    <button class="ghost" disabled={not history.can_undo} on.click={history.undo()}>
       <Icon name={icons.undo_2}/>"Undo"
     </button>
-    <button class="ghost" disabled={not project.history.can_redo()} on.click={project.redo()}>
+    <button class="ghost" disabled={not history.can_redo} on.click={history.redo()}>
       <Icon name={icons.redo_2}/>"Redo"
     </button>
     <uploads.FileButton
       class="ghost"
       accept=".json"
       multiple={false}
-      on.files={for file in value { documents.open(file) }}
+      on.files={for file in value { replacing.open_file(file) }}
     >
       <Icon name={icons.folder_open}/>"Open"
     </uploads.FileButton>
@@ -43,7 +46,7 @@ pub view Header() {
         "This family is made up. "
         <button class="link" on.click={player.play_from_start()}>"Watch it from the start"</button>
         ", drag its cuts and try a swap, or "
-        <button class="link" on.click={documents.start_afresh()}>"start your own"</button>
+        <button class="link" on.click={replacing.start_afresh()}>"start your own"</button>
         "."
       </p>
     }
@@ -76,10 +79,10 @@ view TitleField() {
 view FileMenu() {
   <menus.Menu class="ghost">
     view label() { "File" <Icon name={icons.chevron_down}/> }
-    <menus.MenuItem on.click={documents.start_afresh()}>"Start a new show"</menus.MenuItem>
-    <menus.MenuItem on.click={documents.open_example()}>"Open the example"</menus.MenuItem>
-    if project.kept is some(kept) {
-      <menus.MenuItem on.click={documents.bring_back()}>
+    <menus.MenuItem on.click={replacing.start_afresh()}>"Start a new show"</menus.MenuItem>
+    <menus.MenuItem on.click={replacing.open_example()}>"Open the example"</menus.MenuItem>
+    if kept_show.album is some(kept) {
+      <menus.MenuItem on.click={replacing.reopen_kept()}>
         "Bring back {wording.title(kept.value)}"
       </menus.MenuItem>
     }

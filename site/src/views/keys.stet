@@ -2,8 +2,8 @@
 import widgets/dialog
 import widgets/shortcuts { Command }
 import ../state/dialogs
+import ../state/history
 import ../state/player
-import ../state/project
 import ../state/slides
 import ./presentation { present }
 
@@ -36,8 +36,8 @@ pub fn press(event: KeyEvent) {
     :next => player.go_to_slide(player.position + 1)
     :pin => slides.toggle_pin(player.slide.photo else return)
     :present => present()
-    :undo => project.undo()
-    :redo => project.redo()
+    :undo => history.undo()
+    :redo => history.redo()
     :help => dialogs.open(:help)
   }
 }

@@ -10,14 +10,14 @@ test "following a household picks out its slides, its windows and its swaps" {
   tab = open_small()
   follow(tab, "york")
   expect text_of(tab, ".followed") == "York: not on any slide"
-  expect tab.texts(css(".window:not(.aside) text")) == ["Eve", "Flo"]
+  expect tab.texts(css(".window:not(.unfollowed) text")) == ["Eve", "Flo"]
   expect tab.count(css(".suggestion")) == 1
 
   tab.click("Swap in Photo 3")
   expect text_of(tab, ".followed") == "York: slide 1"
-  expect tab.texts(css(".slide:not(.aside) .caption")) == ["Photo 3"]
+  expect tab.texts(css(".slide:not(.unfollowed) .caption")) == ["Photo 3"]
   tab.click("Show everyone")
-  expect tab.count(css(".aside")) == 0
+  expect tab.count(css(".unfollowed")) == 0
 }
 
 test "a click on a window or a roof follows it, and a second lets go" {
@@ -38,7 +38,7 @@ test "someone who's removed is no longer followed" {
   tab.click("Family")
   tab.click("Edit Eve Lee")
   tab.click("Remove from the family")
-  expect tab.count(css(".followed")) == 0 and tab.count(css(".aside")) == 0
+  expect tab.count(css(".followed")) == 0 and tab.count(css(".unfollowed")) == 0
 }
 
 test "a newcomer isn't followed in place of someone who was removed" {

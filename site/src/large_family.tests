@@ -74,7 +74,8 @@ test "a household that's found in a large chart is brought close enough to read"
   tab = open_album(large_album())
   follow(tab, "House 77")
   wait(1s)
-  (frame, house) = (tab.bounding_box(css(".frame")), tab.bounding_box(css(".house:not(.aside)")))
+  (frame, house) =
+    (tab.bounding_box(css(".frame")), tab.bounding_box(css(".house:not(.unfollowed)")))
   expect house.width > 80.0
   expect frame.x < house.x < frame.x + frame.width - house.width
   expect frame.y < house.y < frame.y + frame.height - house.height

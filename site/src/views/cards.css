@@ -36,7 +36,7 @@
 
 .current .face { outline: 2px solid var(--lamp); outline-offset: -1px; background: #4a3f3a; }
 .leaving .face { outline: 3px dashed var(--gain); outline-offset: -1px; }
-.aside:not(.leaving) .face > :global(*) { opacity: 0.25; }
+.unfollowed:not(.leaving) .face > :global(*) { opacity: 0.25; }
 .caption, .beats { overflow: hidden; padding: 0 5px; text-overflow: ellipsis; white-space: nowrap; }
 .caption { padding-top: 3px; font-size: 11.5px; }
 .beats { padding-bottom: 3px; color: #bdb8d4; font-size: 10.5px; }

@@ -60,7 +60,7 @@ view Card(slide: Slide, width: F64) {
     class="slide"
     role="presentation"
     class.current={slide.photo == player.slide.photo}
-    class.aside={
+    class.unfollowed={
       spotlight.subject is not none
         and not project.album.people_in(slide.photo).has_any(spotlight.people)
     }

@@ -58,7 +58,7 @@ text { font-size: 11px; text-anchor: middle; }
 .helped text { fill: var(--gain); }
 
 .house { cursor: pointer; }
-.house.aside, .house:not(.aside) .window.aside { opacity: 0.35; }
+.house.unfollowed, .house:not(.unfollowed) .window.unfollowed { opacity: 0.35; }
 
 .legend {
   display: flex;

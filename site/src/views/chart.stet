@@ -112,7 +112,7 @@ view Panel(shape: F64, children: view()) {
 // The drawing is letterboxed in its frame, so where a house ends up has to be measured.
 fn zoom_to_followed_house() -> zoomable.Zoom? {
   if spotlight.subject is none { return none }
-  (whole, house) = (try page.rect(".village"), try page.rect(".house:not(.aside)"))
+  (whole, house) = (try page.rect(".village"), try page.rect(".house:not(.unfollowed)"))
   zoomable.Zoom.new(
     scale: min(whole.height / house.height / 2.5, 8.0),
     x: (house.x + house.width / 2.0 - whole.x) / whole.width,
@@ -151,7 +151,7 @@ view Home(house: House) {
     class="house"
     role="presentation"
     class.lit={audience.households_so_far.has(house.household)}
-    class.aside={
+    class.unfollowed={
       spotlight.subject is some(subject)
         and subject.home_in(project.settled.family) != house.household
     }
@@ -197,7 +197,7 @@ view Pane(person: PersonId, x: Int, y: Int) {
   <g
     class="window {@standing.name}"
     class.full={@light == 1.0}
-    class.aside={not spotlight.people.has(person)}
+    class.unfollowed={not spotlight.people.has(person)}
     class.helped={spotlight.considered?.helped().has(person) else false}
     class.on-screen={audience.on_screen.has(person)}
     transform="translate({x - pane_width / 2} {y})"

@@ -3,31 +3,17 @@ import unicode
 import ../rules/family { Household, HouseholdId, Person, PersonId, Year, unused_id }
 import ../state/dialogs
 import ../state/project
+import ./choice { Choice }
 import ./form { Form }
-
-// A household's id goes to the next one once it's removed, so a form also remembers its name.
-data Choice { id: HouseholdId, name: Text }
-
-fn Choice.new(id: HouseholdId) -> Choice {
-  Choice { id, name: project.settled.family.household_name(id) }
-}
-
-fn is_lost(choice: Choice?) -> Bool {
-  choice is some(made) and project.settled.family.households.get(made.id)?.name != made.name
-}
-
-// The choice is listed as it was made, even if it has been lost since.
-fn names_of(households: Map<HouseholdId, Household>, choice: Choice?) -> Map<HouseholdId, Text> {
-  var names = Map<HouseholdId, Text>()
-  for id, household in households { names[id] = household.name }
-  if choice is some(made) { names[made.id] = made.name }
-  names
-}
 
 pub view HouseholdForm(id: HouseholdId?) {
   var name = if id is some(known) { project.settled.family.household_name(known) } else { "" }
-  var parent = if id is some(known) { project.settled.family.parent_of(known) } else { none }
-  var choice: Choice? = none
+  var parent = if id is some(known) {
+    project.settled.family.parent_of(known).map(Choice.as_opened)
+  } else {
+    none
+  }
+
   var newcomers = ""
   var problem: Text? = none
   live family = project.settled.family
@@ -35,12 +21,22 @@ pub view HouseholdForm(id: HouseholdId?) {
   live current: Household? = @family.households.get(@saved_id)
   var opened = @current
   var people_at_opening = @family.people
-  var is_removal_stale = false
   live possible_parents =
     @family.households.filter((other, _) => @family.can_descend_from(@saved_id, other))
 
+  live has_changed = @current != @opened
+  live is_parent_lost = @parent is some(chosen) and chosen.is_lost(@family)
+
+  // It has been removed, or has come to descend from this household.
+  live is_parent_impossible = @parent is some(chosen) and not @possible_parents.has(chosen.id)
+
+  // Someone has joined the household or been edited.
+  live have_people_changed = @family.people.any(
+    (member, person) => person.household == id and @people_at_opening.get(member) != person
+  )
+
   fn save() {
-    household = Household { name: unicode.trim(@name), parent: @parent }
+    household = Household { name: unicode.trim(@name), parent: @parent?.id }
     if household.name.is_empty() {
       @problem = "Give the household a name."
       return
@@ -56,13 +52,7 @@ pub view HouseholdForm(id: HouseholdId?) {
     dialogs.close()
   }
 
-  // Unlike saving, this would also undo what another tab has done to the household's people.
   fn remove(known: HouseholdId) {
-    @is_removal_stale = @family.people.any(
-      (member, person) => person.household == known and @people_at_opening.get(member) != person
-    )
-    if @is_removal_stale { return }
-
     project.change(album => album.remove_household(known))
     dialogs.close()
   }
@@ -71,10 +61,10 @@ pub view HouseholdForm(id: HouseholdId?) {
     title={if id is none { "Add a household" } else { "Edit the household" }}
     problem={@problem}
     is_stale={
-      () => @current != @opened
-        or @is_removal_stale
-        or is_lost(@choice)
-        or (@parent is some(chosen) and not @possible_parents.has(chosen))
+      intent => @has_changed
+        or @is_parent_lost
+        or @is_parent_impossible
+        or (intent == :to_remove and @have_people_changed)
     }
     remove_label={if id is none { none } else { "Remove it and its people" }}
     on.save={save()}
@@ -85,9 +75,12 @@ pub view HouseholdForm(id: HouseholdId?) {
     </label>
     <label>
       "Descends from"
-      <select value={@parent} on.change={(@parent, @choice) = (value, value.map(Choice.new))}>
+      <select
+        value={@parent?.id}
+        on.change={@parent = value.map(other => Choice.of_household(@family, other))}
+      >
         <option value="">"None of these"</option>
-        for other, label in names_of(@possible_parents, @choice) key other {
+        for other, label in names_of(@possible_parents, @parent) key other {
           <option value={other}>{label}</option>
         }
       </select>
@@ -105,12 +98,11 @@ pub view PersonForm(id: PersonId) {
   var opened = @family.people[id]
   var name = @opened.name
   var born: Year? = @opened.born
-  var household = @opened.household
-  var choice: Choice? = none
+  var household = Choice.as_opened(@opened.household)
   var problem: Text? = none
 
   fn save() {
-    changed = Person { name: unicode.trim(@name), household: @household, born: @born }
+    changed = Person { name: unicode.trim(@name), household: @household.id, born: @born }
     if changed.name.is_empty() {
       @problem = "Give them a name."
       return
@@ -128,7 +120,7 @@ pub view PersonForm(id: PersonId) {
   <Form
     title="Edit a relative"
     problem={@problem}
-    is_stale={() => @family.people.get(id) != @opened or is_lost(@choice)}
+    is_stale={_ => @family.people.get(id) != @opened or @household.is_lost(@family)}
     remove_label="Remove from the family"
     on.save={save()}
     on.remove={remove()}
@@ -137,11 +129,19 @@ pub view PersonForm(id: PersonId) {
     <label>"Year of birth" <input inputmode="numeric" value={edit @born}/></label>
     <label>
       "Household"
-      <select value={@household} on.change={(@household, @choice) = (value, Choice(value))}>
-        for other, label in names_of(@family.households, @choice) key other {
+      <select value={@household.id} on.change={@household = Choice.of_household(@family, value)}>
+        for other, label in names_of(@family.households, @household) key other {
           <option value={other}>{label}</option>
         }
       </select>
     </label>
   </Form>
+}
+
+// The choice is listed as it was made, even if it has been lost since.
+fn names_of(households: Map<HouseholdId, Household>, chosen: Choice?) -> Map<HouseholdId, Text> {
+  var names = Map<HouseholdId, Text>()
+  for id, household in households { names[id] = household.name }
+  if chosen is some(made) and made.name_as_picked() is some(name) { names[made.id] = name }
+  names
 }

@@ -124,7 +124,7 @@ pub view MusicForm() {
   <Form
     title="Music"
     problem={@problem}
-    is_stale={() => project.settled.music != @opened}
+    is_stale={_ => project.settled.music != @opened}
     on.save={save()}
   >
     <uploads.DropZone class="listing" on.files={add_recordings(value)}>

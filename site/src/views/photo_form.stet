@@ -3,7 +3,7 @@ import icons { Icon }
 import unicode
 import uploads
 import widgets/combobox { MultiSelect, Option }
-import ../rules/family { Person, PersonId, unused_id }
+import ../rules/family { Family, PersonId, unused_id }
 import ../rules/name_keys
 import ../rules/photo { Photo, Taken }
 import ../rules/reel { PhotoId }
@@ -13,20 +13,20 @@ import ../state/names
 import ../state/pictures
 import ../state/project
 import ../state/slides
+import ./choice { Choice }
 import ./form { Form }
 
 pub view PhotoForm(id: PhotoId?) {
   var opened = photo_or_blank(id)
   var caption = @opened.caption
   var date = @opened.taken?.digits() else ""
-  var people = @opened.people.keys()
+  var people = @opened.people.map(Choice.as_opened)
   var picture = @opened.picture
-
-  // Those who were added in this form, as they were then. A removed relative's id goes to the next.
-  var picked = Map<PersonId, Person>()
   var upload: Upload? = none
   var problem: Text? = none
   live must_stay = id is some(listed) and project.settled.must_stay(listed)
+  live has_changed = Photo { ..photo_or_blank(id), is_pinned: @opened.is_pinned } != @opened
+  live is_anyone_lost = @people.any(person => person.is_lost(project.settled.family))
 
   action choose(file: File) {
     restart if running
@@ -45,7 +45,7 @@ pub view PhotoForm(id: PhotoId?) {
     photo = Photo {
       caption: unicode.trim(@caption),
       taken: Taken.read(@date),
-      people: Set.of(@people),
+      people: Set.of(@people.map(person => person.id)),
       picture: @picture,
     }
 
@@ -70,10 +70,7 @@ pub view PhotoForm(id: PhotoId?) {
   <Form
     title={if id is none { "List a photo" } else { "Edit the photo" }}
     problem={@problem}
-    is_stale={
-      () => Photo { ..photo_or_blank(id), is_pinned: @opened.is_pinned } != @opened
-        or not lost_among(@picked).is_empty()
-    }
+    is_stale={_ => @has_changed or @is_anyone_lost}
     remove_label={if id is none { none } else { "Delete photo" }}
     can_remove={not @must_stay}
     on.save={save()}
@@ -84,7 +81,7 @@ pub view PhotoForm(id: PhotoId?) {
     }
     <label>"Caption" <input autofocus value={edit @caption}/></label>
     <label>"Date" <input placeholder="1962, 1962-07 or 1962-07-04" value={edit @date}/></label>
-    <PeopleField people={edit @people} picked={edit @picked}/>
+    <PeopleField people={edit @people}/>
     <div class="row">
       <uploads.FileButton
         accept="image/*"
@@ -113,11 +110,7 @@ fn photo_or_blank(id: PhotoId?) -> Photo {
   Photo { caption: "" }
 }
 
-fn lost_among(picked: Map<PersonId, Person>) -> Map<PersonId, Person> {
-  picked.filter((id, person) => project.settled.family.people.get(id) != person)
-}
-
-view PeopleField(edit people: List<PersonId>, edit picked: Map<PersonId, Person>) {
+view PeopleField(edit people: List<Choice>) {
   var typed = ""
   live family = project.settled.family
   live matches = @family.people.keys().filter(
@@ -125,13 +118,11 @@ view PeopleField(edit people: List<PersonId>, edit picked: Map<PersonId, Person>
       or name_keys.is_found(names.label(person), @typed)
   )
 
+  // Those who stay in the field are remembered as they were first picked.
   fn choose(chosen: List<PersonId>) {
-    @picked.retain((id, _) => chosen.has(id))
-    for id in chosen {
-      if not @people.has(id) and @family.people.get(id) is some(person) { @picked[id] = person }
-    }
-
-    @people = chosen
+    @people = chosen.map(
+      id => @people.first_where(person => person.id == id) else Choice.of_relative(@family, id)
+    )
   }
 
   <div class="field">
@@ -140,7 +131,7 @@ view PeopleField(edit people: List<PersonId>, edit picked: Map<PersonId, Person>
       id="people"
       placeholder="Type a name or a household"
       no_options="Nobody else matches. Add relatives under Family."
-      chosen={chips_for(@people, lost_among(@picked))}
+      chosen={chips_for(@people, @family)}
       options={@matches.map(option_for)}
       on.search={@typed = value}
       on.change={choose(value.filter_map(option => option.value.to_int()))}
@@ -157,11 +148,11 @@ fn option_for(person: PersonId) -> Option {
 }
 
 // A chip has no household beside it, as an option does.
-fn chips_for(people: [PersonId], lost: Map<PersonId, Person>) -> List<Option> {
-  labels = names.list(people, :label)
-  List.filled_by(people.size, i => Option {
-    value: "{people[i]}",
-    label: lost.get(people[i])?.name else labels[i],
+fn chips_for(people: [Choice], family: Family) -> List<Option> {
+  labels = names.list(people.map(person => person.id), :label)
+  List.filled_by(people.size, i => {
+    lost_name = if people[i].is_lost(family) { people[i].name_as_picked() } else { none }
+    Option { value: "{people[i].id}", label: lost_name else labels[i] }
   })
 }
 

@@ -51,7 +51,7 @@ pub view SheetForm(sheet: Sheet) {
   <Form
     title={sheet.title}
     problem={@problem}
-    is_stale={() => false}
+    is_stale={_ => false}
     save_label="Import"
     on.save={add()}
   >

@@ -2,9 +2,7 @@
 import icons { Icon }
 import uploads
 import extra/sortable { Sortable }
-import ../example/example { starting_song }
-import ../rules/attachment { Attachment }
-import ../rules/music { Music }
+import ../rules/music
 import ../rules/reel { CrowdedSong }
 import ../sound/recordings { Heard }
 import ../sound/speaker
@@ -14,168 +12,126 @@ import ../state/player
 import ../state/project
 import ../state/slides
 import ./form { Form }
+import ./playlist { Playlist }
 import ./song_draft { Draft }
 import ./wording
 
 pub view MusicForm() {
-  var opened = project.settled.music
-  var drafts = List.filled_by(@opened.songs.size, id => Draft(id, @opened.songs[id]))
-  var next_id: Int = @drafts.size
-  var selected: Int = song_to_begin_with()
-
-  // They've just been chosen, and aren't stored yet.
-  var chosen_files = List<Upload>()
+  var playlist = Playlist(project.settled.music, song_to_begin_with())
   var problem: Text? = none
 
-  live songs = @drafts.filter_map(draft => draft.song())
-  live planned = if @songs.size == @drafts.size { Music.of(@songs) } else { none }
-  live is_rearranged =
-    @drafts.map(draft => draft.id) != List.filled_by(@opened.songs.size, id => id)
+  // Gives the file to one song, or else adds it to the list. Returns what went wrong, if anything.
+  fn take_in(file: File, song: Int?) -> Text? {
+    (upload, heard) =
+      await listen_to(file) else return "This browser can't play {Files.name(file)}."
+    has_tempo = if song is some(id) {
+      @playlist.give_recording(id, upload, heard)
+    } else {
+      @playlist.add_recording(upload, heard, speaker.missing)
+    }
 
-  fn is_missing(draft: Draft) -> Bool {
-    attachment = draft.recording?.attachment else return false
-    speaker.missing.has(attachment) and @chosen_files.all(it => it.attachment != attachment)
+    if has_tempo { return none }
+    which = if song is none { upload.attachment.title() } else { "it" }
+    "No beat could be found in {which}, so type in its tempo."
   }
 
   action choose(id: Int, file: File) {
     restart if running for id
 
     @problem = none
-    (attachment, heard) = await listen_to(file) else {
-      @problem = "This browser can't play {Files.name(file)}."
-      return
-    }
-
-    position = @drafts.find_where(draft => draft.id == id) else return
-    @chosen_files.push(Upload { attachment, file })
-    if not @drafts[position].use(attachment, heard, @opened.songs) {
-      @problem = "No beat could be found in it, so type in its tempo."
-    }
-  }
-
-  fn add(song: Draft) {
-    @drafts.push(song)
-    (@selected, @next_id) = (song.id, song.id + 1)
-  }
-
-  // Returns false if no song is missing this recording.
-  fn restore(attachment: Attachment) -> Bool {
-    waiting = @drafts
-      .filter(draft => is_missing(draft) and attachment.is_named_by(draft.recording?.attachment))
-      .map(draft => draft.id)
-    for edit draft in @drafts {
-      if waiting.has(draft.id) and edit draft.recording is some(it) { it.attachment = attachment }
-    }
-
-    not waiting.is_empty()
+    if await take_in(file, song: id) is some(trouble) { @problem = trouble }
   }
 
   action add_recordings(files: List<File>) {
     queue if running
 
     @problem = none
-    var problems = List<Text>()
+    var troubles = List<Text>()
     for file in files {
-      (attachment, heard) = await listen_to(file) else {
-        problems.push("This browser can't play {Files.name(file)}.")
-        continue
-      }
-
-      if not restore(attachment) {
-        var draft = Draft { ..Draft(@next_id, starting_song), tempo: none }
-        if not draft.use(attachment, heard, @opened.songs) {
-          problems.push("No beat could be found in {draft.name()}, so type in its tempo.")
-        }
-
-        add(draft)
-      }
-
-      @chosen_files.push(Upload { attachment, file })
+      if await take_in(file, song: none) is some(trouble) { troubles.push(trouble) }
     }
 
-    if not problems.is_empty() { @problem = problems.join(" ") }
-  }
-
-  fn remove(id: Int) {
-    if @drafts.size == 1 { return }
-    @drafts.retain(draft => draft.id != id)
-    if @selected == id { @selected = @drafts[0].id }
-    @problem = none
+    if not troubles.is_empty() { @problem = troubles.join(" ") }
   }
 
   fn save() {
     if choose.running or add_recordings.running { return }
-    if @drafts.first_where(draft => draft.song() is none) is some(wrong) {
-      @selected = wrong.id
-      @problem = if @drafts.size == 1 {
+    if @playlist.drafts.first_where(draft => draft.song() is none) is some(wrong) {
+      @playlist.selected = wrong.id
+      @problem = if @playlist.drafts.size == 1 {
         fault_of(wrong)
       } else {
         "{wrong.name()}: {fault_of(wrong)}"
       }
-    } else if @planned is some(chosen) {
-      @problem = use(chosen, @is_rearranged, @chosen_files)
     } else {
-      length = wording.clock(@songs.sum(song => song.length))
-      @problem =
-        "The songs would last {length} in all, which is over {music.longest_minutes} minutes."
+      @problem = save_to_show(@playlist)
     }
   }
 
   <Form
     title="Music"
     problem={@problem}
-    is_stale={_ => project.settled.music != @opened}
+    is_stale={_ => project.settled.music != @playlist.opened}
     on.save={save()}
   >
-    <uploads.DropZone class="listing" on.files={add_recordings(value)}>
-      <Sortable
-        class="songs"
-        label="Songs"
-        items={@drafts}
-        id={draft => draft.id}
-        name={draft => draft.name()}
-        on.move={value.apply(edit @drafts, draft => draft.id)}
-      >
-        view row(draft) {
-          <SongRow
-            draft={draft}
-            is_selected={draft.id == @selected}
-            is_missing={is_missing(draft)}
-            can_remove={@drafts.size > 1}
-            on.pick={@selected = draft.id}
-            on.remove={remove(draft.id)}
-          />
-        }
-      </Sortable>
-      <div class="row adding">
-        <uploads.FileButton
-          accept="audio/*"
-          aria-busy={add_recordings.running}
-          on.files={add_recordings(value)}
-        >
-          <Icon name={icons.plus}/>"Add recordings"
-        </uploads.FileButton>
-        <button type="button" on.click={add(Draft(@next_id, starting_song))}>
-          <Icon name={icons.plus}/>"Add the music box"
-        </button>
-      </div>
-    </uploads.DropZone>
-    for position, draft in @drafts if draft.id == @selected {
+    <SongList
+      playlist={edit @playlist}
+      is_adding={add_recordings.running}
+      on.add={add_recordings(value)}
+      on.remove={@problem = none}
+    />
+    for position, draft in @playlist.drafts if draft.id == @playlist.selected {
       <SongFields
-        draft={edit @drafts[position]}
+        draft={edit @playlist.drafts[position]}
         is_listening={choose.running_for(draft.id)}
         on.choose={choose(draft.id, value)}
       />
     }
     if add_recordings.running {
       <p role="status">"Listening for the beat…"</p>
-    } else if @planned is some(chosen) {
+    } else if @playlist.music() is some(chosen) {
       <p role="status">
         "The slides will fill {chosen.beats().with_noun("beat", "beats")}, which take {wording.clock(chosen.length())}."
-        if @is_rearranged { " The whole show will be stretched to fit." }
+        if @playlist.is_rearranged() { " The whole show will be stretched to fit." }
       </p>
     }
   </Form>
+}
+
+// `on.remove` hears that a song has been removed.
+view SongList(edit playlist: Playlist, is_adding: Bool, on.add: List<File>, on.remove) {
+  <uploads.DropZone class="listing" on.files={on.add(value)}>
+    <Sortable
+      class="songs"
+      label="Songs"
+      items={@playlist.drafts}
+      id={draft => draft.id}
+      name={draft => draft.name()}
+      on.move={value.apply(edit @playlist.drafts, draft => draft.id)}
+    >
+      view row(draft) {
+        <SongRow
+          draft={draft}
+          is_selected={draft.id == @playlist.selected}
+          is_missing={@playlist.is_missing(draft, speaker.missing)}
+          can_remove={@playlist.drafts.size > 1}
+          on.pick={@playlist.selected = draft.id}
+          on.remove={
+            @playlist.remove(draft.id)
+            on.remove()
+          }
+        />
+      }
+    </Sortable>
+    <div class="row adding">
+      <uploads.FileButton accept="audio/*" aria-busy={is_adding} on.files={on.add(value)}>
+        <Icon name={icons.plus}/>"Add recordings"
+      </uploads.FileButton>
+      <button type="button" on.click={@playlist.add_music_box()}>
+        <Icon name={icons.plus}/>"Add the music box"
+      </button>
+    </div>
+  </uploads.DropZone>
 }
 
 view SongRow(
@@ -253,8 +209,11 @@ fn song_to_begin_with() -> Size {
     else project.settled.music.song_at(player.beat)
 }
 
-fn listen_to(file: File) -> (Attachment, Heard)? {
-  (try await media.attachment_for(file), try await recordings.listen_to(file))
+fn listen_to(file: File) -> (Upload, Heard)? {
+  (
+    Upload { attachment: try await media.attachment_for(file), file },
+    try await recordings.listen_to(file),
+  )
 }
 
 fn fault_of(draft: Draft) -> Text {
@@ -265,10 +224,19 @@ fn fault_of(draft: Draft) -> Text {
   }
 }
 
-// Returns why the music can't be used, if it can't.
-fn use(chosen: Music, is_rearranged: Bool, files: [Upload]) -> Text? {
+// Saves a list whose songs are each sound, and closes the form. Returns why it can't, if it can't.
+fn save_to_show(playlist: Playlist) -> Text? {
+  chosen = playlist.music() else {
+    length = wording.clock(playlist.songs().sum(song => song.length))
+    return "The songs would last {length} in all, which is over {music.longest_minutes} minutes."
+  }
+
   slides.retime(album => {
-    if is_rearranged { album.rearrange_songs(chosen) } else { album.correct_songs(chosen) }
+    if playlist.is_rearranged() {
+      album.rearrange_songs(chosen)
+    } else {
+      album.correct_songs(chosen)
+    }
   }) catch refusal {
     if refusal is CrowdedSong(crowded) and chosen.songs.size > 1 {
       song = chosen.songs[crowded.position]
@@ -278,7 +246,7 @@ fn use(chosen: Music, is_rearranged: Bool, files: [Upload]) -> Text? {
     return "That's too short for {project.settled.reel.slides.size} slides, which need a beat each."
   }
 
-  for it in files {
+  for it in playlist.uploads {
     if chosen.recordings().has(it.attachment) { media.keep(it.attachment, it.file) }
   }
 

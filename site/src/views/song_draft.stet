@@ -33,7 +33,7 @@ pub fn Draft.song(self) -> Song? {
 
 // A recording that the show already has may be chosen again, as on another computer, and keeps its
 // beats. Returns false if it's a new one in which no beat was found.
-pub fn Draft.use(edit self, attachment: Attachment, heard: Heard, saved: [Song]) -> Bool {
+pub fn Draft.set_recording(edit self, attachment: Attachment, heard: Heard, saved: [Song]) -> Bool {
   own_first = saved.get(@id).map(song => List.filled(1, song)) else List<Song>()
   if (own_first + saved).first_where(song => attachment.is_named_by(song.recording))
       is some(known) {

@@ -7,6 +7,7 @@ import ./name_keys { is_same_name, key_of, name_key }
 import ./photo { Photo, Taken }
 
 part sheets/cells
+part sheets/stray_quotes
 part sheets/relatives
 part sheets/matching
 part sheets/photos

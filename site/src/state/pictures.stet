@@ -34,37 +34,18 @@ fn shrunk(file: File, paper: Str) -> File {
   )
 }
 
-// Whether a photo names this picture without a checksum, and has no different copy of it.
-fn is_listed_without_checksum(upload: Upload, original: File) -> Bool {
-  older = upload.attachment.without_checksum()
-  if not project.settled.photos.any((_, photo) => photo.picture == older) { return false }
-  kept = media.file_of(older) else return true
-  contents = await Files.read_bytes(kept)
-  if contents == await Files.read_bytes(upload.file) { return true }
-
-  // An older show's copy is black wherever the picture is see-through.
-  on_black = await shrunk(original, "black") catch _ { return false }
-  contents == await Files.read_bytes(on_black)
-}
-
 // Lists a photo for each picture, unless one already names it.
 pub action add_all(files: List<File>) {
   queue if running
 
   var taken = List<Upload>(), refused = List<Text>()
   for file in files {
-    var upload = await take_in(file) else {
+    upload = await take_in(file) else {
       refused.push(Files.name(file))
       continue
     }
 
-    older = upload.attachment.without_checksum()
-    if await is_listed_without_checksum(upload, file)
-        and taken.all(other => other.attachment != older) {
-      upload.attachment = older
-    }
-
-    taken.push(upload)
+    taken.push(await matched_to_older_show(upload, file, taken))
   }
 
   project.catch_up()
@@ -89,4 +70,28 @@ pub action add_all(files: List<File>) {
   if not refused.is_empty() {
     toasts.show("This browser can't show {wording.listed(refused, most: 3)}.", kind: :error)
   }
+}
+
+// An older show names its pictures without checksums. An upload takes such a name, and so goes back
+// to its place, unless an earlier one has taken it or the browser has a different picture under it.
+fn matched_to_older_show(upload: Upload, original: File, earlier: [Upload]) -> Upload {
+  older = upload.attachment.without_checksum()
+  is_wanted = project.settled.photos.any((_, photo) => photo.picture == older)
+    and earlier.all(other => other.attachment != older)
+  if not is_wanted { return upload }
+  if media.file_of(older) is some(kept)
+      and not await is_copy_on_white_or_black(kept, upload, original) {
+    return upload
+  }
+
+  Upload { ..upload, attachment: older }
+}
+
+// An older page laid see-through pictures on black, so a copy that isn't the upload's is compared
+// with the original shrunk again in that way.
+fn is_copy_on_white_or_black(kept: File, upload: Upload, original: File) -> Bool {
+  contents = await Files.read_bytes(kept)
+  if contents == await Files.read_bytes(upload.file) { return true }
+  on_black = await shrunk(original, "black") catch _ { return false }
+  contents == await Files.read_bytes(on_black)
 }

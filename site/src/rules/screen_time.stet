@@ -1,9 +1,12 @@
 // How much of the show each relative gets. A slide's time is shared equally among the people in
 // it, so four seconds alone count as four, and four seconds in a crowd of twenty as a fifth of one.
+// The code comes first, then the rules that are proved of it, and last the terms that those use.
 import ./album { Album, same_but_for_slides }
 import ./family { PersonId }
 import ./music
 import ./reel { PhotoId }
+
+part proofs/screen_time
 
 pub table Standing | label: Str {
   seen             | "Seen"
@@ -13,44 +16,12 @@ pub table Standing | label: Str {
   unphotographed   | "In no photo"
 }
 
-// It's rounded up, so that a person's shares never add up to less than their exact time.
+// It's rounded up, so that a person's shares never add up to less than their exact time, but nobody
+// is given a whole microsecond more than their due.
 pub fn share(time: Int, crowd: Size) -> Int {
   claim if time >= 0 and crowd >= 1 { 0 <= result * crowd - time < crowd }
 
   time.ceil_div(max(crowd, 1))
-}
-
-// What `share` has to give.
-pub spec fn equal_share(time: Int, crowd: Int) -> Int { (time + crowd - 1) / crowd }
-
-// A crowded picture never counts for more, and nobody is given a microsecond more than their due.
-pub proof fn crowds_count_for_less(time: Size, few: Size, many: Size) {
-  require 1 <= few <= many
-  claim share(time, many) <= share(time, few)
-  claim time <= share(time, many) * many < time + many
-}
-
-// How long a slide has been on screen by the line `until`: the length of the beats of it that have
-// played.
-pub spec fn time_played(album: Album, position: Size, until: Int) -> Int {
-  claim 0 <= result <= album.music.length()
-
-  slides = album.reel.slides
-  if position >= slides.size { return 0 }
-  start = slides[..position].sum(slide => slide.beats)
-  played = min(until - start, slides[position].beats)
-  if played <= 0 { return 0 }
-  proof music.lines_are_in_order(album.music, start, start + played)
-  album.music.time_before(start + played) - album.music.time_before(start)
-}
-
-// A person's equal share of this much time in front of a photo.
-pub spec fn share_in(album: Album, photo: PhotoId?, person: PersonId, time: Int) -> Int {
-  claim if time >= 0 { result >= 0 }
-
-  id = photo else return 0
-  listed = album.photos.get(id) else return 0
-  if listed.people.has(person) { equal_share(time, listed.people.size) } else { 0 }
 }
 
 // What each person on a slide gets from the part of it that comes before the line `until`.
@@ -68,80 +39,6 @@ fn share_of_slide(album: Album, position: Size, until: Int) -> Int {
   start = album.music.time_of(album.reel.start_of(position))
   end = album.music.time_of(min(album.reel.start_of(position + 1), until))
   share(end - start, album.people_in(album.reel.slides[position].photo).size)
-}
-
-spec fn is_on(album: Album, position: Int, person: PersonId, until: Int) -> Bool {
-  0 <= position < album.reel.slides.size
-    and album.reel.start_of(position) < until
-    and album.people_in(album.reel.slides[position].photo).has(person)
-}
-
-// A person's shares of the first `count` slides.
-spec fn total(album: Album, count: Int, person: PersonId, until: Int) -> Int {
-  if not 0 < count <= album.reel.slides.size { return 0 }
-  last = count - 1
-  total(album, last, person, until)
-    + share_in(album, album.reel.slides[last].photo, person, time_played(album, last, until))
-}
-
-// A person's time over the whole show.
-pub spec fn time_in_all(album: Album, person: PersonId) -> Int {
-  total(album, album.reel.slides.size, person, album.reel.beats)
-}
-
-// As the playhead moves on, nobody's time goes down, so no window dims.
-pub proof fn time_only_grows(album: Album, count: Int, person: PersonId, earlier: Int, later: Int) {
-  require earlier <= later
-  claim 0 <= total(album, count, person, earlier) <= total(album, count, person, later)
-
-  if count > 0 { time_only_grows(album, count - 1, person, earlier, later) }
-}
-
-// Changing one slide's photo changes each person's time by just their share of that slide.
-pub proof fn one_share_changes(
-  before: Album,
-  after: Album,
-  position: Size,
-  count: Size,
-  person: PersonId,
-) {
-  require same_but_for_slides(before, after)
-  require after.reel.slides.size == before.reel.slides.size >= max(position + 1, count)
-  require every i, slide in before.reel.slides {
-    after.reel.slides[i].beats == slide.beats
-      and (i == position or after.reel.slides[i].photo == slide.photo)
-  }
-
-  spec end = before.reel.beats
-  spec time = time_played(before, position, end)
-  spec change = share_in(before, after.reel.slides[position].photo, person, time)
-    - share_in(before, before.reel.slides[position].photo, person, time)
-  claim total(after, count, person, end)
-    == total(before, count, person, end) + if position < count { change } else { 0 }
-
-  if count > 0 {
-    one_share_changes(before, after, position, count - 1, person)
-    prove time_played(after, count - 1, end) == time_played(before, count - 1, end)
-  }
-}
-
-// Someone who is on no other slide has just their share of this one.
-pub proof fn one_share_is_all(album: Album, position: Size, count: Size, person: PersonId) {
-  require album.reel.slides.size >= max(position + 1, count)
-  require every i, slide in album.reel.slides {
-    i == position or not album.people_in(slide.photo).has(person)
-  }
-
-  spec end = album.reel.beats
-  spec time = time_played(album, position, end)
-  claim total(album, count, person, end)
-    == if position < count {
-      share_in(album, album.reel.slides[position].photo, person, time)
-    } else {
-      0
-    }
-
-  if count > 0 { one_share_is_all(album, position, count - 1, person) }
 }
 
 // The screen time of everyone who has appeared before the line `until`, in microseconds.
@@ -248,6 +145,26 @@ pub fn Census.standing_of(self, person: PersonId) -> Standing {
   if @unphotographed.has(person) { :unphotographed } else { :left_out }
 }
 
+// The rules, which are proved of the code above.
+
+// The leeway that the rules allow, in microseconds. The code has its own `leeway`, and if the rules
+// used that, a slip in it would change both and still be proved.
+const half_a_thousandth = 500
+
+// A crowded picture never counts for more.
+pub proof fn crowds_count_for_less(time: Size, few: Size, many: Size) {
+  require 1 <= few <= many
+  claim share(time, many) <= share(time, few)
+}
+
+// As the playhead moves on, nobody's time goes down, so no window dims.
+pub proof fn time_only_grows(album: Album, count: Int, person: PersonId, earlier: Int, later: Int) {
+  require earlier <= later
+  claim 0 <= total(album, count, person, earlier) <= total(album, count, person, later)
+
+  if count > 0 { time_only_grows(album, count - 1, person, earlier, later) }
+}
+
 // Nobody who's missing from the show is counted as in it, and the three ways to be missing are
 // never confused.
 pub proof fn the_missing_are_told_apart(album: Album, census: Census, person: PersonId) {
@@ -271,45 +188,9 @@ pub proof fn a_good_look_is_enough(album: Album, census: Census, person: PersonI
   spec time = time_in_all(album, person)
   claim census.time_of(person) == time
   claim (census.standing_of(person) == :seen)
-    == (album.shows(person) and time + 500 >= album.good_look)
+    == (album.shows(person) and time + half_a_thousandth >= album.good_look)
   claim (census.standing_of(person) == :glimpsed)
-    == (album.shows(person) and time + 500 < album.good_look)
-}
-
-// A person's shares of the first `count` slides, in parts of a microsecond. Nothing is rounded if
-// `parts` is a multiple of every crowd.
-spec fn exact_total(album: Album, count: Int, person: PersonId, parts: Int) -> Int {
-  if not 0 < count <= album.reel.slides.size { return 0 }
-  last = count - 1
-  crowd = album.people_in(album.reel.slides[last].photo)
-  time = time_played(album, last, album.reel.beats)
-  exact_total(album, last, person, parts)
-    + if crowd.has(person) { time * parts / crowd.size } else { 0 }
-}
-
-proof fn shares_round_up(album: Album, count: Int, person: PersonId, parts: Int) {
-  require parts >= 1
-  claim exact_total(album, count, person, parts)
-    <= total(album, count, person, album.reel.beats) * parts
-
-  if 0 < count <= album.reel.slides.size {
-    shares_round_up(album, count - 1, person, parts)
-    spec crowd = album.people_in(album.reel.slides[count - 1].photo)
-    if crowd.has(person) {
-      one_share_rounds_up(
-        total(album, count - 1, person, album.reel.beats),
-        time_played(album, count - 1, album.reel.beats),
-        crowd.size,
-        parts,
-      )
-    }
-  }
-}
-
-// The arithmetic of one slide, which the prover only manages by itself.
-proof fn one_share_rounds_up(earlier: Int, time: Int, crowd: Int, parts: Int) {
-  require time >= 0 and crowd >= 1 and parts >= 1
-  claim earlier * parts + time * parts / crowd <= (earlier + equal_share(time, crowd)) * parts
+    == (album.shows(person) and time + half_a_thousandth < album.good_look)
 }
 
 // Anyone whose exact time reaches a good look, to the nearest thousandth of a second, is seen,
@@ -322,8 +203,66 @@ pub proof fn rounding_costs_no_good_look(
 ) {
   require identical(census, Census(album)) and album.shows(person) and parts >= 1
   require exact_total(album, album.reel.slides.size, person, parts)
-    >= (album.good_look - 500) * parts
+    >= (album.good_look - half_a_thousandth) * parts
   claim census.standing_of(person) == :seen
 
   shares_round_up(album, album.reel.slides.size, person, parts)
+}
+
+// The terms that the claims are written in. They're kept apart from the code that they check.
+
+// What `share` has to give.
+pub spec fn equal_share(time: Int, crowd: Int) -> Int { (time + crowd - 1) / crowd }
+
+// How long a slide has been on screen by the line `until`: the length of the beats of it that have
+// played.
+pub spec fn time_played(album: Album, position: Size, until: Int) -> Int {
+  claim 0 <= result <= album.music.length()
+
+  slides = album.reel.slides
+  if position >= slides.size { return 0 }
+  start = slides[..position].sum(slide => slide.beats)
+  played = min(until - start, slides[position].beats)
+  if played <= 0 { return 0 }
+  proof music.lines_are_in_order(album.music, start, start + played)
+  album.music.time_before(start + played) - album.music.time_before(start)
+}
+
+// A person's equal share of this much time in front of a photo.
+pub spec fn share_in(album: Album, photo: PhotoId?, person: PersonId, time: Int) -> Int {
+  claim if time >= 0 { result >= 0 }
+
+  id = photo else return 0
+  listed = album.photos.get(id) else return 0
+  if listed.people.has(person) { equal_share(time, listed.people.size) } else { 0 }
+}
+
+spec fn is_on(album: Album, position: Int, person: PersonId, until: Int) -> Bool {
+  0 <= position < album.reel.slides.size
+    and album.reel.start_of(position) < until
+    and album.people_in(album.reel.slides[position].photo).has(person)
+}
+
+// A person's shares of the first `count` slides.
+spec fn total(album: Album, count: Int, person: PersonId, until: Int) -> Int {
+  if not 0 < count <= album.reel.slides.size { return 0 }
+  last = count - 1
+  total(album, last, person, until)
+    + share_in(album, album.reel.slides[last].photo, person, time_played(album, last, until))
+}
+
+// A person's time over the whole show.
+pub spec fn time_in_all(album: Album, person: PersonId) -> Int {
+  total(album, album.reel.slides.size, person, album.reel.beats)
+}
+
+// A person's shares of the first `count` slides, in parts of a microsecond. Nothing is rounded if
+// `parts` is a multiple of every crowd.
+spec fn exact_total(album: Album, count: Int, person: PersonId, parts: Int) -> Int {
+  if not 0 < count <= album.reel.slides.size { return 0 }
+  last = count - 1
+  crowd = album.people_in(album.reel.slides[last].photo)
+  time = time_played(album, last, album.reel.beats)
+  exact_total(album, last, person, parts)
+    + if crowd.has(person) { time * parts / crowd.size } else { 0 }
 }

@@ -1,5 +1,5 @@
-// Finds the swaps that bring in overlooked people. The search only proposes, and swaps.stet has
-// the last word on whether a swap is safe.
+// Finds the swaps that bring in overlooked people. They're proved to be safe by the rules in
+// swaps.stet, which tests each again as it's made, since the show may have changed by then.
 import ./album { Album }
 import ./family { HouseholdId, PersonId }
 import ./reel { PhotoId, Slide }
@@ -310,10 +310,7 @@ pub fn suggest(album: Album, wanted: Set<PersonId>) -> List<Suggestion> {
   spec unranked = found
   ranked = found.sorted_by(suggestion => suggestion.rank())
   proof permutation_has_same_items(ranked, unranked)
-
-  safe = ranked.filter(suggestion => suggestion.swap.is_safe(album))
-  prove identical(safe, ranked)
-  safe
+  ranked
 }
 
 // Makes swaps until none would help any of the wanted people, and returns how many it made. Each

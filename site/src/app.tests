@@ -1,6 +1,8 @@
 // The page as a whole.
 import test_tabs { css, open_tab }
-import ./page_helpers { captions, lengths, open_new_show, open_small, retitle, text_of }
+import ./page_helpers {
+  captions, choose_from_file, import_sheet, lengths, open_new_show, open_small, retitle, text_of,
+}
 
 test "a first visit shows the example, with a figure for each person" with test_tabs {
   tab = open_tab("/")
@@ -27,6 +29,29 @@ test "a new show is empty but still fills its music, and every list says what to
 
   retitle(tab, "Lee Day")
   expect text_of(tab, ".screen") == "Lee Day"
+}
+
+test "README.md's example runs as it's shown" with test_tabs {
+  tab = open_tab("/")
+  choose_from_file(tab, "Start a new show")
+  import_sheet(
+    tab,
+    :relatives,
+    "Name,Household\nAnn Lee,Leeds\nBob Lee,Leeds\nCy Ward,York\nDi Ward,York",
+  )
+  expect tab.is_visible("Added 4 relatives.")
+  import_sheet(tab, :photos, "Caption,Date,People\nPorch,1962,Ann\nLake,1970,Ann; Bob; Cy")
+  expect tab.is_visible("Added 2 photos.")
+  tab.click("Add Porch to the show")
+  expect text_of(tab, ".facts span") == "Slide 1 of 1 · 57.6 s"
+
+  tab.click("Swaps")
+  expect text_of(tab, ".roll.left_out li") == "Leeds: Bob | York: Cy"
+  expect text_of(tab, ".roll.unphotographed li") == "York: Di"
+  expect text_of(tab, ".effects strong") == "Brings in Bob and Cy"
+  tab.click("Swap in Lake")
+  expect captions(tab) == ["Lake"] and text_of(tab, ".facts small") == "19.2 s each for 3 people"
+  expect text_of(tab, ".progress") == "3 of 4 relatives and 2 of 2 households so far"
 }
 
 test "every list fits a phone" with test_tabs {

@@ -309,6 +309,7 @@ test "several recordings are added at once, each with its own beat, and one may 
     == "This browser can't play notes.mp3. No beat could be found in Hush, so type in its tempo."
   expect refusal(tab) == "Hush: Give a tempo from 40 to 240."
   tab.click("Remove Hush")
+  expect tab.count(css("form .alert")) == 0
   tab.click("Save")
   expect marks(tab)
     == ["Music box · 60 bpm", "Waltz · 100 bpm", "Polka · 120 bpm", "Waltz · 100 bpm"]
